@@ -1,0 +1,61 @@
+// Finds nearby repeats in a list of word numbers, by comparing it with shifted copies of itself.
+
+// How many words back a repeat may be. It has to fit in a lane of a vector.
+pub type Window = Int where 1 <= it <= 0xffff_ffff
+
+// Four AVX2 vectors. A block's words and its answers both stay in registers across all the shifts.
+const block_size = 32
+
+// Returns how far back each word was last used, or 0 if it wasn't used within the window.
+pub fn distances(numbers: [u32], window: Window) -> List<u32> {
+  tested claim result.size == numbers.size
+  tested claim every at, distance in result { is_nearest(numbers, at, window, distance) }
+
+  // With a block of padding at each end, the first and last words need no loops of their own.
+  var padded = List.filled(block_size, u32(0))
+  padded.extend(numbers)
+  padded.grow_by(block_size, 0)
+
+  var found = List<u32>()
+  while found.size < numbers.size {
+    at = block_size + found.size
+    found.extend(block_distances(padded, at, min(window, at)))
+  }
+
+  found.truncate(numbers.size)
+
+  // A word that matched the padding has no earlier use.
+  for at in 0..min(window, found.size) {
+    if found[at] > at { found[at] = 0 }
+  }
+
+  found
+}
+
+simd fn block_distances(numbers: [u32], at: Size, window: Window) -> [u32; block_size] {
+  require window <= at, at + block_size <= numbers.size
+
+  var block = [u32(0); block_size], nearest = [u32(0); block_size]
+  for lane in 0..block_size { block[lane] = numbers[at + lane] }
+
+  // The smallest shift comes last, so it overwrites the others, and the loop needs no branch.
+  for shift in reverse 1..window + 1 {
+    for lane in 0..block_size {
+      is_match = numbers[at - shift + lane] == block[lane]
+      nearest[lane] = if is_match { u32(shift) } else { nearest[lane] }
+    }
+  }
+
+  nearest
+}
+
+spec fn is_nearest(numbers: [u32], at: Int, window: Int, distance: Int) -> Bool {
+  reach = min(window, at)
+  if not (0 <= at < numbers.size and 0 <= distance <= reach) { return false }
+  if distance == 0 {
+    return every other in at - reach..at { numbers[other] != numbers[at] }
+  }
+
+  numbers[at - distance] == numbers[at]
+    and every other in at - distance + 1..at { numbers[other] != numbers[at] }
+}
