@@ -1,0 +1,71 @@
+// Says where words begin and end, and which spellings count as the same.
+import unicode
+
+// A range of byte offsets.
+pub data Span { start: Size, end: Size }
+
+const ascii_word = ascii_set_where(c => c is 'a'..='z' | 'A'..='Z' | '0'..='9')
+const ascii_other = ascii_set_where(c => c is not 'a'..='z' | 'A'..='Z' | '0'..='9')
+
+// Returns the first word that starts at or after an offset. A word is a run of letters and digits,
+// which may have accents, and apostrophes inside it.
+pub fn next(text: Str, from: Size) -> Span? {
+  var start = from
+  loop {
+    start = text.bytes.skip(start, ascii_other)
+    (char, size) = try text.bytes.decode_char(start)
+    if is_letter_or_digit(char) { return Span { start, end: word_end(text, start) } }
+    start += size
+  }
+}
+
+pub fn list(text: Str) -> List<Str> {
+  var found = List<Str>(), at: Size = 0
+  while next(text, at) is some(span) {
+    found.push(text[span.start..span.end])
+    at = span.end
+  }
+
+  found
+}
+
+// Removes differences of case, of the kind of apostrophe and of how an accent was typed.
+pub fn normalize(word: Str) -> Text {
+  if word.bytes.is_ascii() { return word.lower_ascii() }
+
+  var visible = ""
+  for char in word.chars {
+    if not is_invisible_joiner(char) {
+      visible.push_char(if is_apostrophe(char) { '\'' } else { char })
+    }
+  }
+
+  unicode.name_key(visible)
+}
+
+fn word_end(bytes: [u8], start: Size) -> Size {
+  var end = start
+  loop {
+    end = bytes.skip(end, ascii_word)
+    (char, size) = bytes.decode_char(end) else return end
+    if char == ' ' or not continues_word(char, bytes[end + size..]) { return end }
+    end += size
+  }
+}
+
+fn continues_word(char: Char, rest: [u8]) -> Bool {
+  if is_apostrophe(char) or is_invisible_joiner(char) {
+    return rest.decode_char(0) is some((following, _)) and is_letter_or_digit(following)
+  }
+
+  is_letter_or_digit(char) or unicode.category(char) is :nonspacing_mark | :spacing_mark
+}
+
+pub fn is_letter_or_digit(char: Char) -> Bool { unicode.is_letter(char) or unicode.is_digit(char) }
+
+fn is_apostrophe(char: Char) -> Bool { char is '\'' | '’' }
+
+// A soft hyphen or a zero-width joiner, which word processors leave inside words.
+fn is_invisible_joiner(char: Char) -> Bool {
+  char is '\u{ad}' | '\u{200c}' | '\u{200d}' | '\u{2060}'
+}
