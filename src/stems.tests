@@ -1,0 +1,64 @@
+test "the forms of a word share a stem" {
+  forms = each(
+    "lantern lanterns lantern's",
+    "glimmer glimmers glimmered glimmering glimmeringly",
+    "hope hopes hoped hoping",
+    "hop hops hopped hopping",
+    "dance dances danced dancing",
+    "box boxes boxed",
+    "hiss hisses hissed",
+    "echo echoes echoed echoing",
+    "cry cries cried crying",
+    "die dies died dying",
+    "play plays played playing",
+    "reply replies replied replying",
+    "family families",
+    "use uses used using",
+    "eye eyes eyed eyeing",
+    "agree agrees agreed agreeing",
+    "need needs needed",
+    "add adds added",
+    "purr purrs purred",
+    "travel travelled traveling",
+    "evening evenings evening's",
+    "lens lenses",
+    "soft softly",
+    "fierce fiercely",
+    "weary wearily",
+    "gentle gently",
+    "terrible terribly",
+    "café cafés",
+  )
+    .words()
+    .list()
+
+  for form in forms { expect stem(form) == stem(forms[0]) }
+}
+
+test "words that only look alike stay apart" {
+  unlike = each(
+    "hoping hopping",
+    "stared starred",
+    "care car",
+    "evening even",
+    "early ear",
+    "news new",
+    "string str",
+    "shed she",
+    "seed see",
+    "dying dyed",
+    "wicked wick",
+    "filled filed",
+    "apply apple",
+    "skies ski",
+  )
+    .words()
+    .list()
+
+  expect stem(unlike[0]) != stem(unlike[1])
+}
+
+test "an ending can follow any text" (text: Text) {
+  word = text + each("", "s", "ed", "ing", "ly", "e", "ies")
+  expect stem(word).size <= word.size
+}
