@@ -1,0 +1,34 @@
+fn triggers(text: Str, ignore_list: Str = "") -> Text {
+  var vocabulary = Vocabulary(ignore_list)
+  words.list(text)
+    .filter(word => {
+      number = vocabulary.add(word)
+      vocabulary.is_trigger(number)
+    })
+    .join(" ")
+}
+
+test "the forms of a word share a number" {
+  var vocabulary = Vocabulary()
+  numbers =
+    words.list("Glimmer moth GLIMMERED moth’s will willing").map(word => vocabulary.add(word))
+  expect numbers == [0, 1, 0, 1, 2, 3]
+  expect vocabulary.total_uses == 6
+}
+
+expect triggers("She wasn’t willing, in 1984, to be someone's plan B") == "willing plan"
+
+test "the ignore list covers every form of its words, and has comments" {
+  ignore_list = "\u{feff}# moth\r\nMara, Lanterns  # glass\rZoë"
+  expect triggers("MARA's lantern moth glass zoe\u{308}", ignore_list) == "moth glass"
+}
+
+test "a word is rarer if the manuscript or English uses it less" {
+  var vocabulary = Vocabulary()
+  [gossamer, moth, _, looked, the] = words.list("gossamer moth moth looked the")
+      .map(word => vocabulary.add(word))
+    else panic("there are five words")
+  expect vocabulary.rarity(gossamer) > vocabulary.rarity(moth)
+  expect vocabulary.rarity(moth) > vocabulary.rarity(looked)
+  expect vocabulary.rarity(looked) > vocabulary.rarity(the)
+}
