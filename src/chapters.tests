@@ -1,0 +1,64 @@
+fn texts(text: Str, markers: [Text] = []) -> List<Str> {
+  split(text, markers).map(span => text[span.start..span.end])
+}
+
+test "a heading splits the text, and belongs to neither chapter" {
+  heading = each(
+    "# The Well",
+    "### 3",
+    "#",
+    "#Chapter 2",
+    "Chapter 12",
+    "  CHAPTER XIV. THE WELL",
+    "chapter iv",
+    "Chapter Twenty-one",
+    "Chapter twenty one",
+    "Chapter 2: the well",
+    "Chapter\u{a0}2 — The Well",
+    "**Chapter 2**",
+    "Part Two",
+    "Book I",
+    "Epilogue",
+    "Prologue: Before",
+    "\u{c}Chapter 3 The Well",
+  )
+
+  end = each("\n", "\r\n", "\r")
+  expect texts("a{end}{heading}{end}b") == ["a{end}", "b"]
+}
+
+test "prose and scene breaks aren't headings" {
+  line = each(
+    "Chapter two was dull.",
+    "Part of her knew.",
+    "Book one, she said",
+    "Chapters 2",
+    "#hashtag",
+    "prologue to a war",
+    "Part civil",
+    "* * *",
+    "---",
+    "One day it rained",
+    "I ran.",
+    "Two.",
+  )
+
+  expect texts("a\n\n{line}\n\nb").size == 1
+}
+
+test "a number alone is a heading, unless it ends a wrapped paragraph" {
+  number = each("7", "7.", "XII", "I.", "c", "Twenty-One", "- 7 -")
+  expect texts("a\n\n{number}\nb") == ["a\n\n", "b"]
+  expect texts("a\n{number}\nb").size == 1
+}
+
+expect texts("a\n\nThe Well\n===\nb") == ["a\n\n", "===\nb"]
+expect texts("a\n\nThe Well\n---\nb") == ["a\n\n", "---\nb"]
+expect texts("a\n\nShe left.\n---\nb").size == 1
+expect texts("a\n * * *\nb\nKapitel 2\nz", ["* * *", "Kapitel"]) == ["a\n", "b\n", "z"]
+expect texts("\u{feff}# One\na\n# Two") == ["", "a\n", ""]
+expect texts("") == [""]
+
+test "any text is split in order" (text: Text) {
+  expect split(text, []).flat_map(span => [span.start, span.end]).is_sorted()
+}
