@@ -1,0 +1,41 @@
+// Reads the punctuation between two words, to find where sentences start.
+import unicode
+
+// A pause is any punctuation inside a sentence, such as a comma or a dash.
+pub type Gap = space | pause | sentence_break
+
+const titles: List<Text> = [
+  "Mr", "Mrs", "Ms", "Dr", "St", "Mt", "Prof", "Rev", "Capt", "Col", "Lt", "Sgt",
+]
+
+pub fn classify(before: Str, between: Str, after: Str) -> Gap {
+  if between == " " { return :space }
+  if has_blank_line(between) { return :sentence_break }
+
+  marks = unicode.trim(between)
+  if marks.is_empty() or (marks == "." and is_abbreviation(before)) { return :space }
+  if between == "." { return :space }  // As in 3.14.
+
+  // The sentence goes on in `"Run!" she said`, and in `well... perhaps`.
+  has_full_stop =
+    marks.has('.') and marks.count(".") == 1 and not marks.has(',') and before.size > 1
+  may_end = marks.find_in(ascii_set(".!?")) is not none or marks.contains("…")
+  if has_full_stop or (may_end and not starts_in_lower_case(after)) {
+    :sentence_break
+  } else {
+    :pause
+  }
+}
+
+fn has_blank_line(between: Str) -> Bool {
+  between.bytes.count(byte => byte == '\n') > 1 or between.bytes.count(byte => byte == '\r') > 1
+}
+
+fn is_abbreviation(word: Str) -> Bool {
+  is_initial = word.size == 1 and word[0] is 'A'..='Z' and word != "I"
+  is_initial or titles.any(title => word == title)
+}
+
+fn starts_in_lower_case(word: Str) -> Bool {
+  word.bytes.decode_char(0) is some((first, _)) and unicode.is_lower(first)
+}
