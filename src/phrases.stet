@@ -1,0 +1,120 @@
+// Extends the repeated words of a chapter into phrases.
+import ./shifts { Window }
+
+// The `length` words at `first` are used again at `second`.
+pub data Repeat { first: Size, second: Size, length: Size }
+
+pub fn Repeat.distance(self) -> Int { @second - @first }
+
+fn Repeat.end(self) -> Int { @second + @length }
+
+// Returns the repeats in the order that they end. Each begins and ends with a trigger.
+pub fn find(numbers: [u32], triggers: [Bool], window: Window) -> List<Repeat> {
+  require triggers.size == numbers.size
+  tested claim every repeat in result { is_real(repeat, numbers, triggers, window) }
+
+  distances = shifts.distances(numbers, window)
+  var found = List<Repeat>(), previous = Repeat { first: 0, second: 0, length: 0 }
+  for at, distance in distances {
+    if triggers[at] & (distance != 0) and at >= previous.end() {
+      previous = longest_at(numbers, triggers, distances, at, window, previous)
+      found.push(previous)
+    }
+  }
+
+  without_parts(found)
+}
+
+// The two uses have the same words, don't overlap and are within the window.
+pub spec fn is_real(repeat: Repeat, numbers: [u32], triggers: [Bool], window: Int) -> Bool {
+  is_match(repeat, numbers)
+    and repeat.second - repeat.first <= window
+    and triggers.size == numbers.size
+    and triggers[repeat.second]
+    and triggers[repeat.second + repeat.length - 1]
+}
+
+spec fn is_match(repeat: Repeat, numbers: [u32]) -> Bool {
+  distance = repeat.second - repeat.first
+  1 <= repeat.length <= distance
+    and repeat.second + repeat.length <= numbers.size
+    and every at in repeat.second..repeat.second + repeat.length {
+      numbers[at] == numbers[at - distance]
+    }
+}
+
+// Tries each earlier use of a word, by following the distances from one to the next. The phrase
+// with the most triggers wins, and the nearest if there's a tie.
+fn longest_at(
+  numbers: [u32],
+  triggers: [Bool],
+  distances: [u32],
+  at: Size,
+  window: Window,
+  previous: Repeat,
+) -> Repeat {
+  var earlier: Size = at - distances[at]
+  var best = Repeat { first: earlier, second: at, length: 1 }, best_count = 1
+  loop {
+    // In "a b, a b, a", going back over the previous repeat would invent the phrase "b, a".
+    floor = if at - earlier == previous.distance() { previous.end() } else { 0 }
+    whole = Repeat { first: earlier, second: at, length: 1 }.extended(numbers, floor)
+    count = triggers[whole.second..whole.end()].count(is_trigger => is_trigger)
+    if count > best_count { (best, best_count) = (whole.trimmed(triggers, at), count) }
+
+    // Looking past a use that touches this one would find "ha ha" twice in "ha ha ha ha".
+    step = distances[earlier]
+    if whole.is_back_to_back() or step == 0 or at - earlier + step > window { return best }
+    earlier -= step
+  }
+}
+
+pub fn Repeat.is_back_to_back(self) -> Bool { @length == @distance() }
+
+// Takes in the matching words on both sides, until the two uses touch. The second use doesn't grow
+// back past `floor`.
+pub fn Repeat.extended(self, numbers: [u32], floor: Int = 0) -> Repeat {
+  distance = @distance()
+  var start = @second, end = @end()
+  while end - start < distance and end < numbers.size and numbers[end] == numbers[end - distance] {
+    end += 1
+  }
+
+  lowest = max(floor, max(distance, end - distance))
+  while start > lowest and numbers[start - 1] == numbers[start - 1 - distance] { start -= 1 }
+
+  Repeat { first: start - distance, second: start, length: end - start }
+}
+
+// Drops the words at each end that aren't triggers. `anchor` is a trigger in the second use.
+fn Repeat.trimmed(self, triggers: [Bool], anchor: Size) -> Repeat {
+  var start = @second, last = @end() - 1
+  while start < anchor and not triggers[start] { start += 1 }
+  while last > anchor and not triggers[last] { last -= 1 }
+  Repeat { first: start - @distance(), second: start, length: last + 1 - start }
+}
+
+// Removes each repeat that's only made of a longer one's words, such as "wave" when "wave after
+// wave" is used twice.
+fn without_parts(repeats: [Repeat]) -> List<Repeat> {
+  var parts = Set<Repeat>()
+  for phrase in repeats {
+    if phrase.length == 1 { continue }
+    for start in [phrase.first, phrase.second] {
+      for other in repeats[repeats.partition_point(repeat => repeat.end() <= start)..] {
+        if other.end() > start + phrase.length { break }
+        if other.is_part_of(phrase) { parts.add(other) }
+      }
+    }
+  }
+
+  repeats.filter(repeat => not parts.has(repeat))
+}
+
+fn Repeat.is_part_of(self, phrase: Repeat) -> Bool {
+  slack = phrase.length - @length
+  slack > 0
+    and [@first, @second].all(
+      start => 0 <= start - phrase.first <= slack or 0 <= start - phrase.second <= slack
+    )
+}
