@@ -1,0 +1,71 @@
+// Gathers a manuscript's repeats into echoes, and ranks them.
+import ./manuscript { Chapter, Manuscript }
+import ./phrases { Repeat }
+import ./shifts { Window }
+import ./vocabulary { Vocabulary }
+
+// A phrase of `length` words, which is used at each of `starts` in one chapter.
+pub data Echo {
+  chapter: Size,
+  starts: List<Size>,
+  length: Size,
+  // How many words apart the closest two uses start.
+  distance: Int,
+}
+
+pub data Ranked { echo: Echo, score: Int }
+
+// Returns the loudest first. Echoes with the same score are in reading order.
+pub fn find(manuscript: Manuscript, window: Window) -> List<Ranked> {
+  var found = List<Ranked>()
+  for index, chapter in manuscript.chapters {
+    for echo in in_chapter(chapter, index, manuscript.vocabulary, window) {
+      found.push(Ranked { score: score(echo, chapter, manuscript.vocabulary), echo })
+    }
+  }
+
+  found.sort_by(ranked => (-ranked.score, ranked.echo.chapter, ranked.echo.starts[0]))
+  found
+}
+
+fn in_chapter(chapter: Chapter, index: Size, vocabulary: Vocabulary, window: Window) -> List<Echo> {
+  triggers = chapter.numbers.map(number => vocabulary.is_trigger(number))
+  var found = List<Echo>(), by_last_use = Map<(Size, Size), Size>()
+  for repeat in phrases.find(chapter.numbers, triggers, window) {
+    // A third use joins the echo of the first two.
+    slot = by_last_use.get((repeat.first, repeat.length)) else found.size
+    if slot == found.size {
+      found.push(Echo {
+        chapter: index,
+        starts: [repeat.first],
+        length: repeat.length,
+        distance: repeat.distance(),
+      })
+    }
+
+    found[slot].add(repeat)
+    by_last_use[(repeat.second, repeat.length)] = slot
+  }
+
+  found
+}
+
+fn Echo.add(edit self, repeat: Repeat) {
+  @starts.push(repeat.second)
+  @distance = min(@distance, repeat.distance())
+}
+
+// An echo gains ten points if it's twice as rare, or twice as close. A phrase's rarest word counts
+// in full, and the others for a quarter, since words that go together partly predict each other.
+fn score(echo: Echo, chapter: Chapter, vocabulary: Vocabulary) -> Int {
+  var rarest = 0.0, total = 0.0
+  for number in chapter.numbers[echo.starts[0]..echo.starts[0] + echo.length] {
+    if vocabulary.is_ignored(number) { continue }
+    rarity = vocabulary.rarity(number)
+    rarest = max(rarest, rarity)
+    total += rarity
+  }
+
+  bits = rarest + (total - rarest) / 4.0 - F64(echo.distance).log2()
+  (10.0 * bits).round().to_int() else panic("counts and distances are at least 1")
+}

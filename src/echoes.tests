@@ -1,0 +1,46 @@
+// Lists each echo's uses, loudest first.
+fn listed(text: Str, ignore_list: Str = "", window: Window = 100) -> List<Text> {
+  manuscript = Manuscript(text, ignore_list)
+  find(manuscript, window).map(ranked => {
+    echo = ranked.echo
+    echo.starts.map(start => manuscript.chapters[echo.chapter].phrase(start, echo.length)).join("/")
+  })
+}
+
+fn scores(text: Str, ignore_list: Str = "") -> List<Int> {
+  find(Manuscript(text, ignore_list), 100).map(ranked => ranked.score)
+}
+
+expect listed("").is_empty()
+expect listed("A glimmer, and then it glimmered.") == ["glimmer/glimmered"]
+expect listed("A moth or two moths", window: 3) == ["moth/moths"]
+expect listed("A moth or two moths", window: 2).is_empty()
+
+test "a phrase has one entry, however often it's used" {
+  expect listed("A silver lantern, two silver\nlanterns and her silver lantern")
+    == ["silver lantern/silver\nlanterns/silver lantern"]
+}
+
+test "an echo crosses a paragraph, but not a chapter" {
+  expect listed("A moth.\n\nHer moth.") == ["moth/moth"]
+  expect listed("A moth.\nChapter 2: The Moth\nHer moth.").is_empty()
+  expect listed("A pale moth, so pale\n# Two\nmoth") == ["pale/pale"]
+}
+
+test "an ignored word can only be inside a phrase, where it adds nothing" {
+  expect listed("A moth or two moths", "Moths").is_empty()
+  expect listed("A pale moth, her pale moth", "moth") == ["pale/pale"]
+  text = "A pale moth wing, her pale moth wing"
+  expect listed(text, "moth") == ["pale moth wing/pale moth wing"]
+  expect scores(text, "moth") == scores("A pale wing and her pale wing too")
+}
+
+test "rarer, closer and longer echoes come first" {
+  expect listed("A door or two doors, a moth or her moths") == ["moth/moths", "door/doors"]
+  expect listed("A moth, a fern or two ferns and her moth") == ["fern/ferns", "moth/moth"]
+  expect listed("A fern or two ferns, a pale moth, her pale moth")
+    == ["pale moth/pale moth", "fern/ferns"]
+  expect listed("A fern or two ferns, a moth or her moths") == ["fern/ferns", "moth/moths"]
+}
+
+expect scores("moth, her moth") == [123] and scores("moth, and then her moth") == [113]
