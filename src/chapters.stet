@@ -23,8 +23,7 @@ const number_words: Set<Text> = Set.of(
 // with one of the writer's markers counts as a heading too.
 pub fn split(text: Str, markers: [Text]) -> List<Span> {
   var chapters = List<Span>(), follows_blank = true
-  var start: Size = text.size - text.trim_prefix("\u{feff}").size
-  var at = start
+  var start: Size = 0, at: Size = 0
   while at < text.size {
     (line, next) = line_at(text, at)
     is_break = is_heading(line)
@@ -48,7 +47,9 @@ pub fn split(text: Str, markers: [Text]) -> List<Span> {
 fn line_at(text: Str, start: Size) -> (Str, Size) {
   end = start + text.bytes[start..].find_in_or_end(line_ends)
   next = if text[end..].starts_with("\r\n") { end + 2 } else { min(end + 1, text.size) }
-  (unicode.trim(text[start..end]), next)
+
+  // Joining a file for each chapter can leave a byte-order mark in front of each heading.
+  (unicode.trim(text[start..end].trim_prefix("\u{feff}")), next)
 }
 
 fn is_heading(line: Str) -> Bool {

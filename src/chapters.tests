@@ -56,7 +56,7 @@ expect texts("a\n\nThe Well\n===\nb") == ["a\n\n", "===\nb"]
 expect texts("a\n\nThe Well\n---\nb") == ["a\n\n", "---\nb"]
 expect texts("a\n\nShe left.\n---\nb").size == 1
 expect texts("a\n * * *\nb\nKapitel 2\nz", ["* * *", "Kapitel"]) == ["a\n", "b\n", "z"]
-expect texts("\u{feff}# One\na\n# Two") == ["", "a\n", ""]
+expect texts("\u{feff}# One\na\n\u{feff}# Two") == ["", "a\n", ""]
 expect texts("") == [""]
 
 test "any text is split in order" (text: Text) {

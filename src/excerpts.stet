@@ -33,12 +33,17 @@ pub fn one_line(text: Str) -> Text {
 
 fn last_words(text: Str) -> Text {
   if unicode.display_width(text) <= context_width { return text }
-  kept = unicode.truncate_start(text, context_width)
-  if kept.cut(' ').1 is some(whole_words) { "…{whole_words}" } else { kept }
+  kept = unicode.truncate_start(text, context_width, ellipsis: "")
+  if kept.cut(' ').1 is some(whole_words) and not whole_words.is_empty() { return "…{whole_words}" }
+  unicode.truncate_start(text, context_width)
 }
 
 fn first_words(text: Str) -> Text {
   if unicode.display_width(text) <= context_width { return text }
-  kept = unicode.truncate(text, context_width)
-  if kept.cut_last(' ') is (whole_words, some(_)) { "{whole_words}…" } else { kept }
+  kept = unicode.truncate(text, context_width, ellipsis: "")
+  if kept.cut_last(' ') is (whole_words, some(_)) and not whole_words.is_empty() {
+    return "{whole_words}…"
+  }
+
+  unicode.truncate(text, context_width)
 }
