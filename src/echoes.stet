@@ -56,16 +56,19 @@ fn Echo.add(edit self, repeat: Repeat) {
 }
 
 // An echo gains ten points if it's twice as rare, or twice as close. A phrase's rarest word counts
-// in full, and the others for a quarter, since words that go together partly predict each other.
+// in full, the next for a quarter, and so on, or else any long phrase would bury a striking word.
 fn score(echo: Echo, chapter: Chapter, vocabulary: Vocabulary) -> Int {
-  var rarest = 0.0, total = 0.0
-  for number in chapter.numbers[echo.starts[0]..echo.starts[0] + echo.length] {
-    if vocabulary.is_ignored(number) { continue }
-    rarity = vocabulary.rarity(number)
-    rarest = max(rarest, rarity)
-    total += rarity
-  }
+  numbers = chapter.numbers[echo.starts[0]..echo.starts[0] + echo.length]
+  var rarities = numbers.map(number => if vocabulary.is_ignored(number) {
+    0.0
+  } else {
+    vocabulary.rarity(number)
+  })
 
-  bits = rarest + (total - rarest) / 4.0 - F64(echo.distance).log2()
+  rarities.sort_by(rarity => rarity)
+
+  var bits = 0.0
+  for rarity in rarities { bits = rarity + bits / 4.0 }
+  bits -= F64(echo.distance).log2()
   (10.0 * bits).round().to_int() else panic("counts and distances are at least 1")
 }

@@ -43,4 +43,10 @@ test "rarer, closer and longer echoes come first" {
   expect listed("A fern or two ferns, a moth or her moths") == ["fern/ferns", "moth/moths"]
 }
 
+test "a long phrase of everyday words doesn't bury a striking word" {
+  phrase = "took a long walk down the dark road to the old house"
+  expect listed("She {phrase} and he {phrase} with a moth, and then there was her moth")[0]
+    == "moth/moth"
+}
+
 expect scores("moth, her moth") == [123] and scores("moth, and then her moth") == [113]
