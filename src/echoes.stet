@@ -1,15 +1,19 @@
 // Gathers a manuscript's repeats into echoes, and ranks them.
 import ./manuscript { Chapter, Manuscript }
 import ./phrases { Repeat }
+import ./rhetoric { Device }
 import ./shifts { Window }
 import ./vocabulary { Vocabulary }
+
+pub type Kind = accidental | deliberate(Device)
 
 // A phrase of `length` words, which is used at each of `starts` in one chapter.
 pub data Echo {
   chapter: Size,
   starts: List<Size>,
   length: Size,
-  // How many words apart the closest two uses start.
+  kind: Kind,
+  // How many words apart the closest two uses start, among the pairs of that kind.
   distance: Int,
 }
 
@@ -30,29 +34,43 @@ pub fn find(manuscript: Manuscript, window: Window) -> List<Ranked> {
 
 fn in_chapter(chapter: Chapter, index: Size, vocabulary: Vocabulary, window: Window) -> List<Echo> {
   triggers = chapter.numbers.map(number => vocabulary.is_trigger(number))
-  var found = List<Echo>(), by_last_use = Map<(Size, Size), Size>()
+  var found = List<Echo>(), slots_by_use = Map<(Size, Size), Size>()
   for repeat in phrases.find(chapter.numbers, triggers, window) {
+    Repeat { first, second, length } = repeat
+    kind: Kind = if rhetoric.device(chapter, repeat) is some(device) {
+      :deliberate(device)
+    } else {
+      :accidental
+    }
+
     // A third use joins the echo of the first two.
-    slot = by_last_use.get((repeat.first, repeat.length)) else found.size
+    slot = slots_by_use.get((first, length)) else found.size
     if slot == found.size {
       found.push(Echo {
         chapter: index,
-        starts: [repeat.first],
-        length: repeat.length,
+        starts: [first, second],
+        length,
+        kind,
         distance: repeat.distance(),
       })
+    } else {
+      found[slot].add(repeat, kind)
     }
 
-    found[slot].add(repeat)
-    by_last_use[(repeat.second, repeat.length)] = slot
+    slots_by_use[(second, length)] = slot
   }
 
   found
 }
 
-fn Echo.add(edit self, repeat: Repeat) {
+// An echo is only deliberate if every repeat in it is.
+fn Echo.add(edit self, repeat: Repeat, kind: Kind) {
   @starts.push(repeat.second)
-  @distance = min(@distance, repeat.distance())
+  match (@kind, kind) {
+    (:deliberate(_), :accidental) => (@kind, @distance) = (kind, repeat.distance())
+    (:accidental, :deliberate(_)) => {}
+    else => @distance = min(@distance, repeat.distance())
+  }
 }
 
 // An echo gains ten points if it's twice as rare, or twice as close. A phrase's rarest word counts

@@ -50,3 +50,31 @@ test "a long phrase of everyday words doesn't bury a striking word" {
 }
 
 expect scores("moth, her moth") == [123] and scores("moth, and then her moth") == [113]
+
+fn kinds(text: Str) -> List<Kind> { find(Manuscript(text), 100).map(ranked => ranked.echo.kind) }
+
+test "deliberate repetition is recognized" {
+  expect kinds("It was deep, deep water.") == [:deliberate(:doubling)]
+  expect kinds("The horror—the horror, the horror of it") == [:deliberate(:doubling)]
+  expect kinds("Wave upon wave upon wave came.") == [:deliberate(:pairing)]
+  expect kinds("The bell tolled on. We ran. The bell tolled on.") == [:deliberate(:refrain)]
+  expect kinds("“Run! Run!”") == [:deliberate(:refrain)]
+}
+
+test "slips that resemble it aren't spared" {
+  text = each(
+    "She lit the lantern lantern.",
+    "She lit the lantern. The lantern swung.",
+    "It glimmered, glimmering there.",
+    "She fed the moth. And moth was all she had.",
+    "Then the bell tolled. We ran. The bell tolled.",
+  )
+
+  expect kinds(text) == [:accidental]
+}
+
+test "a deliberate pair doesn't excuse a third use, or make it seem closer" {
+  text = each("Wave upon wave, and then a wave", "A wave, and then came wave upon wave")
+  expect find(Manuscript(text), 100).map(ranked => (ranked.echo.kind, ranked.echo.distance))
+    == [(:accidental, 4)]
+}

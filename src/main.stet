@@ -16,8 +16,9 @@ data Options {
   within: Window = 100,    // how many words apart two uses may be
   ignore: List<cli.File>,  // a file of words that never trigger an echo
   chapter: List<Marker>,   // a line that starts with this is also a chapter break
-  top: Size = 20,          // how many entries to list
+  top: Size = 20,          // how many entries to list in each section
   all: Bool,               // list every entry
+  deliberate: Bool,        // also list what was spared as deliberate
 }
 
 type Marker = Text where not unicode.trim(it).is_empty(), "can't be blank"
@@ -28,7 +29,8 @@ Options is cli.Cli {
   ignore as "-i --ignore FILE",
   chapter as "-c --chapter TEXT",
   top as "-n --top N",
-  all as "-a --all"
+  all as "-a --all",
+  deliberate as "-d --deliberate"
 }
 
 type NotText { name: Text, position: Position }
@@ -60,7 +62,8 @@ fn run(options: Options) -> Text {
   text = decode(input, options.file?.text() else "stdin")
   manuscript = Manuscript(text, ignore_list, options.chapter)
   top: Size? = if options.all { none } else { options.top }
-  report.render(manuscript, echoes.find(manuscript, options.within), top)
+  layout = report.Layout { top, lists_deliberate: options.deliberate }
+  report.render(manuscript, echoes.find(manuscript, options.within), layout)
 }
 
 // Drops any byte-order mark, which editors don't count as a column. A zero byte is valid UTF-8,

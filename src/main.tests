@@ -15,6 +15,8 @@ fn with_tool(scene: fn()) {
 
 test "the whole report" with scenarios {
   expected = """
+    ECHOES
+
     1. "gossamer" twice, 9 words apart (score 101)
        1:14                      The mist was [gossamer]. A door shut, and then two…
        3:7         …and then two doors. “Such [gossamer],” she said.
@@ -23,7 +25,7 @@ test "the whole report" with scenarios {
        2:3           The mist was gossamer. A [door] shut, and then two doors.…
        2:27        …A door shut, and then two [doors]. “Such gossamer,” she said.
 
-    2 echoes in 15 words.
+    15 words: 2 echoes, 0 repeats spared.
 
     """
 
@@ -35,12 +37,21 @@ test "the whole report" with scenarios {
 
 test "each option" with scenarios {
   with_tool(() => {
-    expect run_command("-w 8 story").stdout.contains("1 echo ")
-    expect run_command("-i doors -i silk story").stdout.starts_with("0 echoes ")
-    expect run_command("-c A story").stdout.starts_with("0 echoes ")
+    expect run_command("-w 8 story").stdout.contains(": 1 echo,")
+    expect run_command("-i doors -i silk story").stdout.starts_with("15 words: 0 echoes,")
+    expect run_command("-c A story").stdout.starts_with("8 words: 0 echoes,")
     expect run_command("-n 1 story").stdout.contains("said.\n\n…and 1 more, which --all lists.\n")
     expect run_command("-n 1 --all story") == run_command("story")
     expect run_command("--help").stdout.contains("usage")
+  })
+}
+
+test "deliberate repetition is only listed on request" with scenarios {
+  input = "A deep, deep well."
+  with_tool(() => {
+    expect run_command("", input: input).stdout == "4 words: 0 echoes, 1 repeat spared.\n"
+    expect run_command("-d", input: input).stdout
+      .starts_with("DELIBERATE\n\n1. \"deep\" twice, 1 word apart (a doubling)\n   1:3 ")
   })
 }
 

@@ -1,24 +1,51 @@
 // Writes the report that the writer reads.
 import unicode
-import ./echoes { Ranked }
+import ./echoes { Kind, Ranked }
 import ./excerpts
 import ./manuscript { Manuscript }
 import ./positions
 
 const title_width = 48
 
-// `top` is the most echoes to list, or none for all of them.
-pub fn render(manuscript: Manuscript, found: [Ranked], top: Size?) -> Text {
+table Section | heading: Str | one: Str        | many: Str {
+  echoes      | "ECHOES"     | "echo"          | "echoes"
+  deliberate  | "DELIBERATE" | "repeat spared" | "repeats spared"
+}
+
+table section_of(kind: Kind) -> Section {
+  :accidental    => :echoes
+  :deliberate(_) => :deliberate
+}
+
+pub data Layout {
+  // The most entries to list in each section, or none for all of them.
+  top: Size?,
+  lists_deliberate: Bool,
+}
+
+pub fn render(manuscript: Manuscript, found: [Ranked], layout: Layout) -> Text {
   index = positions.Index(manuscript.text)
-  listed = found.first_items(top else found.size)
-  var out = ""
-  for rank, ranked in listed { out.add("{rank + 1}. {entry(ranked, manuscript, index)}\n") }
-  if listed.size < found.size {
-    out.add("…and {(found.size - listed.size).with_commas()} more, which --all lists.\n\n")
+  var out = "", totals = List<Text>()
+  for section in Section.all {
+    total = found.count(ranked => section_of(ranked.echo.kind) == section)
+    totals.push(counted(total, section.one, section.many))
+    if total == 0 or (section is :deliberate and not layout.lists_deliberate) { continue }
+
+    out.add("{section.heading}\n\n")
+    var listed = 0
+    for ranked in found {
+      if listed == layout.top { break }
+      if section_of(ranked.echo.kind) != section { continue }
+      listed += 1
+      out.add("{listed}. {entry(ranked, manuscript, index)}\n")
+    }
+
+    if listed < total {
+      out.add("…and {(total - listed).with_commas()} more, which --all lists.\n\n")
+    }
   }
 
-  word_count = manuscript.vocabulary.total_uses
-  out + "{counted(found.size, "echo", "echoes")} in {counted(word_count, "word", "words")}.\n"
+  out + "{counted(manuscript.vocabulary.total_uses, "word", "words")}: {totals.join(", ")}.\n"
 }
 
 fn entry(ranked: Ranked, manuscript: Manuscript, index: positions.Index) -> Text {
@@ -27,8 +54,8 @@ fn entry(ranked: Ranked, manuscript: Manuscript, index: positions.Index) -> Text
   title =
     unicode.truncate(excerpts.one_line(chapter.phrase(echo.starts[0], echo.length)), title_width)
   uses = if echo.starts.size == 2 { "twice," } else { "{echo.starts.size} times, the closest" }
-  var out =
-    "\"{title}\" {uses} {counted(echo.distance, "word", "words")} apart (score {ranked.score})\n"
+  note = if echo.kind is :deliberate(device) { "a {device.name}" } else { "score {ranked.score}" }
+  var out = "\"{title}\" {uses} {counted(echo.distance, "word", "words")} apart ({note})\n"
   for start in echo.starts {
     span = chapter.span(start, echo.length)
     position = "{index.locate(chapter.offset + span.start)}"
