@@ -1,5 +1,6 @@
 // Reads the punctuation between two words, to find where sentences start.
 import unicode
+import ./words
 
 // A pause is any punctuation inside a sentence, such as a comma or a dash.
 pub type Gap = space | pause | sentence_break
@@ -20,7 +21,7 @@ pub fn classify(before: Str, between: Str, after: Str) -> Gap {
   has_full_stop =
     marks.has('.') and marks.count(".") == 1 and not marks.has(',') and before.size > 1
   may_end = marks.find_in(ascii_set(".!?")) is not none or marks.contains("…")
-  if has_full_stop or (may_end and not starts_in_lower_case(after)) {
+  if has_full_stop or (may_end and not words.starts_in_lower_case(after)) {
     :sentence_break
   } else {
     :pause
@@ -34,8 +35,4 @@ fn has_blank_line(between: Str) -> Bool {
 fn is_abbreviation(word: Str) -> Bool {
   is_initial = word.size == 1 and word[0] is 'A'..='Z' and word != "I"
   is_initial or titles.any(title => word == title)
-}
-
-fn starts_in_lower_case(word: Str) -> Bool {
-  word.bytes.decode_char(0) is some((first, _)) and unicode.is_lower(first)
 }

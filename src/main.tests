@@ -55,6 +55,13 @@ test "deliberate repetition is only listed on request" with scenarios {
   })
 }
 
+test "a name doesn't echo, and is listed on request" with scenarios {
+  with_tool(() => {
+    expect run_command("-d", input: "Mara ran to Mara's aunt.").stdout
+      == "Free to repeat, as names: Mara\n\n5 words: 0 echoes, 0 repeats spared.\n"
+  })
+}
+
 test "bad options and unreadable files exit with 2" with scenarios {
   with_tool(() => {
     missing = CommandResult { exit_code: 2, stderr: "echoes: \"x\": no such file or folder\n" }

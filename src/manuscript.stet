@@ -35,13 +35,10 @@ fn read_chapter(text: Str, offset: Size, edit vocabulary: Vocabulary) -> Chapter
   var at: Size = 0
   while words.next(text, at) is some(span) {
     word = text[span.start..span.end]
-    gap: Gap = if at == 0 {
-      :sentence_break
-    } else {
-      gaps.classify(previous, text[at..span.start], word)
-    }
-
-    chapter.numbers.push(vocabulary.add(word))
+    between = text[at..span.start]
+    gap: Gap = if at == 0 { :sentence_break } else { gaps.classify(previous, between, word) }
+    is_mid_clause = gap is :space and between.bytes.all(byte => byte is not '\r' | '\n')
+    chapter.numbers.push(vocabulary.add(word, is_mid_clause))
     chapter.spans.push(span)
     chapter.gaps_before.push(gap)
     previous = word

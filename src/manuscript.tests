@@ -21,3 +21,12 @@ test "chapters share their word numbers, and headings have none" {
   expect manuscript.chapters[1].phrase(0, 2) == "Moths, lamp"
   expect manuscript.chapters[2].offset == 25
 }
+
+fn names(text: Str) -> List<Text> { Manuscript(text).vocabulary.names() }
+
+expect names("Mara ran. Then I’m sure Mara met Mr. Pell and Éloïse.") == ["Mara", "Pell", "Éloïse"]
+
+test "other capitals don't make a name" {
+  expect names("Moths flew. Moths fell. She said, “Gossamer” and\n  Lanterns went BANG").is_empty()
+  expect names("She met Rose.\n# Two\nA rose grew.").is_empty()
+}

@@ -45,6 +45,11 @@ pub fn render(manuscript: Manuscript, found: [Ranked], layout: Layout) -> Text {
     }
   }
 
+  names = manuscript.vocabulary.names()
+  if layout.lists_deliberate and not names.is_empty() {
+    out.add("Free to repeat, as names: {excerpts.one_line(names.join(", "))}\n\n")
+  }
+
   out + "{counted(manuscript.vocabulary.total_uses, "word", "words")}: {totals.join(", ")}.\n"
 }
 

@@ -20,7 +20,18 @@ table Kind | assumed_uses: Int {
   unusual  | 0
 }
 
-type Entry { kind: Kind, is_ignored: Bool, uses: Size = 0 }
+type Entry {
+  kind: Kind,
+  is_ignored: Bool,
+  uses: Size = 0,
+  is_ever_lower_case: Bool = false,
+  // Its first spelling with a capital that no sentence, quotation or line of verse explains.
+  capitalized: Text? = none,
+}
+
+fn Entry.is_name(self) -> Bool {
+  @capitalized is not none and not @is_ever_lower_case and @kind is not :grammar
+}
 
 pub type Vocabulary {
   ignored_stems: Set<Text>,
@@ -41,12 +52,26 @@ pub fn Vocabulary.new(ignore_list: Str = "") -> Vocabulary {
   Vocabulary { ignored_stems }
 }
 
-// Counts a use of a word, and returns its number.
-pub fn Vocabulary.add(edit self, spelling: Str) -> u32 {
+// Counts a use of a word, and returns its number. `is_mid_clause` says that only a name would have
+// a capital there.
+pub fn Vocabulary.add(edit self, spelling: Str, is_mid_clause: Bool = false) -> u32 {
   number: u32 = @numbers_by_spelling.get(spelling) else @learn(spelling)
-  @entries.value_at(number).uses += 1
+  edit entry = @entries.value_at(number)
+  entry.uses += 1
+  if not entry.is_ever_lower_case
+      and is_mid_clause
+      and entry.capitalized is none
+      and is_capitalized(spelling) {
+    entry.capitalized = spelling.trim_suffix("'s").trim_suffix("’s")
+  }
+
   @total_uses += 1
   number
+}
+
+// A story has to repeat its names, so they aren't triggers.
+pub fn Vocabulary.names(self) -> List<Text> {
+  @entries.filter_map((_, entry) => if entry.is_name() { entry.capitalized } else { none })
 }
 
 // Whether repeating this word is enough for an echo. Other words can only be part of a phrase.
@@ -54,7 +79,7 @@ pub fn Vocabulary.is_trigger(self, number: u32) -> Bool {
   claim if @is_ignored(number) { not result }
 
   entry = @entries.value_at(number)
-  not entry.is_ignored and entry.kind is not :grammar
+  not entry.is_ignored and entry.kind is not :grammar and not entry.is_name()
 }
 
 pub fn Vocabulary.is_ignored(self, number: u32) -> Bool { @entries.value_at(number).is_ignored }
@@ -71,6 +96,7 @@ fn Vocabulary.learn(edit self, spelling: Str) -> u32 {
   entry = Entry { kind: kind_of(word, stem), is_ignored: @ignored_stems.has(stem) }
   number = u32(@entries.position_or_insert((stem, entry.kind), entry))
   @numbers_by_spelling[spelling] = number
+  if words.starts_in_lower_case(spelling) { @entries.value_at(number).is_ever_lower_case = true }
   number
 }
 
@@ -78,4 +104,9 @@ fn kind_of(word: Str, stem: Str) -> Kind {
   is_number_or_initial = word.char_list().count(unicode.is_letter) < 2
   if is_number_or_initial or grammar_words.has(word.trim_suffix("'s")) { return :grammar }
   if everyday_stems.has(stem) { :everyday } else { :unusual }
+}
+
+// A word that's all in capitals is more likely a shout.
+fn is_capitalized(spelling: Str) -> Bool {
+  not words.starts_in_lower_case(spelling) and unicode.upper(spelling) != spelling
 }

@@ -43,6 +43,10 @@ pub fn normalize(word: Str) -> Text {
   unicode.name_key(visible)
 }
 
+pub fn starts_in_lower_case(text: Str) -> Bool {
+  text.bytes.decode_char(0) is some((first, _)) and unicode.is_lower(first)
+}
+
 fn word_end(bytes: [u8], start: Size) -> Size {
   var end = start
   loop {
