@@ -1,11 +1,12 @@
 // Gathers a manuscript's repeats into echoes, and ranks them.
 import ./manuscript { Chapter, Manuscript }
+import ./openings
 import ./phrases { Repeat }
 import ./rhetoric { Device }
 import ./shifts { Window }
 import ./vocabulary { Vocabulary }
 
-pub type Kind = accidental | deliberate(Device)
+pub type Kind = accidental | opening | deliberate(Device)
 
 // A phrase of `length` words, which is used at each of `starts` in one chapter.
 pub data Echo {
@@ -34,8 +35,20 @@ pub fn find(manuscript: Manuscript, window: Window) -> List<Ranked> {
 
 fn in_chapter(chapter: Chapter, index: Size, vocabulary: Vocabulary, window: Window) -> List<Echo> {
   triggers = chapter.numbers.map(number => vocabulary.is_trigger(number))
+  repeats = phrases.find(chapter.numbers, triggers, window)
+  var found = gather(repeats, chapter, index)
+  for edit echo in found { echo.recognize_opening(chapter) }
+  for run in openings.plain_runs(chapter, vocabulary, repeats, window) {
+    openings.Run { starts, length, distance } = run
+    found.push(Echo { chapter: index, starts, length, kind: :opening, distance })
+  }
+
+  found
+}
+
+fn gather(repeats: [Repeat], chapter: Chapter, index: Size) -> List<Echo> {
   var found = List<Echo>(), slots_by_use = Map<(Size, Size), Size>()
-  for repeat in phrases.find(chapter.numbers, triggers, window) {
+  for repeat in repeats {
     Repeat { first, second, length } = repeat
     kind: Kind = if rhetoric.device(chapter, repeat) is some(device) {
       :deliberate(device)
@@ -73,6 +86,15 @@ fn Echo.add(edit self, repeat: Repeat, kind: Kind) {
   }
 }
 
+// If an accident's uses all open sentences in the same way, it grows back to their first words.
+fn Echo.recognize_opening(edit self, chapter: Chapter) {
+  if @kind is not :accidental { return }
+  lead = openings.shared_lead(chapter, @starts, @length) else return
+  for edit start in @starts { start -= lead }
+  @length += lead
+  @kind = :opening
+}
+
 // An echo gains ten points if it's twice as rare, or twice as close. A phrase's rarest word counts
 // in full, the next for a quarter, and so on, or else any long phrase would bury a striking word.
 fn score(echo: Echo, chapter: Chapter, vocabulary: Vocabulary) -> Int {
@@ -88,5 +110,8 @@ fn score(echo: Echo, chapter: Chapter, vocabulary: Vocabulary) -> Int {
   var bits = 0.0
   for rarity in rarities { bits = rarity + bits / 4.0 }
   bits -= F64(echo.distance).log2()
+
+  // An opening drones more with each sentence, however plain its words are.
+  if echo.kind is :opening { bits += 2.0 * F64(echo.starts.size - 2) }
   (10.0 * bits).round().to_int() else panic("counts and distances are at least 1")
 }

@@ -78,3 +78,34 @@ test "a deliberate pair doesn't excuse a third use, or make it seem closer" {
   expect find(Manuscript(text), 100).map(ranked => (ranked.echo.kind, ranked.echo.distance))
     == [(:accidental, 4)]
 }
+
+test "a repeated opening isn't also an echo" {
+  text = "The lantern swung. We ran. The lantern fell."
+  expect listed(text) == ["The lantern/The lantern"] and kinds(text) == [:opening]
+  expect kinds("The lantern swung. The lantern fell.") == [:opening]
+  expect kinds("The lantern swung. The lantern fell on a lantern.") == [:accidental]
+}
+
+test "a plain opening takes two words or three sentences, in a row" {
+  expect listed("She was cold. She was late.") == ["She was/She was"]
+  expect listed("She ran. She was cold. She was late.") == ["She/She/She"]
+  expect listed("Mara ran. Mara fell. Mara sat. I saw Mara.") == ["Mara/Mara/Mara"]
+  expect listed("She ran. She fell. I sat. She wept.").is_empty()
+  expect listed("So it goes. So it goes.").is_empty()
+}
+
+test "openings obey the ignore list, the window and chapter breaks" {
+  expect listed("She ran. She fell. She sat.", "she").is_empty()
+  expect listed("She was cold. She was late.", "was").is_empty()
+  expect listed("She was cold. She was late.", window: 2).is_empty()
+  expect listed("She was cold.\n# Two\nShe was late.").is_empty()
+}
+
+test "the openings inside a repeated passage have no entries" {
+  expect listed("Rain fell. It was cold. It was late. ".repeat(2)).size == 1
+}
+
+test "a longer run of openings comes first" {
+  expect listed("He ran. He hid. He sat. We ate. We sang. We wept. We left.")
+    == ["We/We/We/We", "He/He/He"]
+}

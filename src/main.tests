@@ -25,7 +25,7 @@ test "the whole report" with scenarios {
        2:3           The mist was gossamer. A [door] shut, and then two doors.…
        2:27        …A door shut, and then two [doors]. “Such gossamer,” she said.
 
-    15 words: 2 echoes, 0 repeats spared.
+    15 words: 2 echoes, 0 repeated openings, 0 repeats spared.
 
     """
 
@@ -46,10 +46,18 @@ test "each option" with scenarios {
   })
 }
 
+test "openings have their own section" with scenarios {
+  with_tool(() => {
+    expect run_command("", input: "It was cold.\nIt was late.").stdout
+      .starts_with("SENTENCE OPENINGS\n\n1. \"It was\" twice, 3 words apart")
+  })
+}
+
 test "deliberate repetition is only listed on request" with scenarios {
   input = "A deep, deep well."
   with_tool(() => {
-    expect run_command("", input: input).stdout == "4 words: 0 echoes, 1 repeat spared.\n"
+    expect run_command("", input: input).stdout
+      == "4 words: 0 echoes, 0 repeated openings, 1 repeat spared.\n"
     expect run_command("-d", input: input).stdout
       .starts_with("DELIBERATE\n\n1. \"deep\" twice, 1 word apart (a doubling)\n   1:3 ")
   })
@@ -58,7 +66,7 @@ test "deliberate repetition is only listed on request" with scenarios {
 test "a name doesn't echo, and is listed on request" with scenarios {
   with_tool(() => {
     expect run_command("-d", input: "Mara ran to Mara's aunt.").stdout
-      == "Free to repeat, as names: Mara\n\n5 words: 0 echoes, 0 repeats spared.\n"
+      == "Free to repeat, as names: Mara\n\n5 words: 0 echoes, 0 repeated openings, 0 repeats spared.\n"
   })
 }
 

@@ -7,13 +7,15 @@ import ./positions
 
 const title_width = 48
 
-table Section | heading: Str | one: Str        | many: Str {
-  echoes      | "ECHOES"     | "echo"          | "echoes"
-  deliberate  | "DELIBERATE" | "repeat spared" | "repeats spared"
+table Section | heading: Str        | one: Str           | many: Str {
+  echoes      | "ECHOES"            | "echo"             | "echoes"
+  openings    | "SENTENCE OPENINGS" | "repeated opening" | "repeated openings"
+  deliberate  | "DELIBERATE"        | "repeat spared"    | "repeats spared"
 }
 
 table section_of(kind: Kind) -> Section {
   :accidental    => :echoes
+  :opening       => :openings
   :deliberate(_) => :deliberate
 }
 
