@@ -25,6 +25,7 @@ test "chapters share their word numbers, and headings have none" {
 fn names(text: Str) -> List<Text> { Manuscript(text).vocabulary.names() }
 
 expect names("Mara ran. Then I’m sure Mara met Mr. Pell and Éloïse.") == ["Mara", "Pell", "Éloïse"]
+expect names("Ines waved. “Hello, Ines.”") == ["Ines"]
 
 test "other capitals don't make a name" {
   expect names("Moths flew. Moths fell. She said, “Gossamer” and\n  Lanterns went BANG").is_empty()
