@@ -29,7 +29,7 @@ pub fn find(manuscript: Manuscript, window: Window) -> List<Ranked> {
     }
   }
 
-  found.sort_by(ranked => (-ranked.score, ranked.echo.chapter, ranked.echo.starts[0]))
+  found.sort_by_int(ranked => -ranked.score)
   found
 }
 
@@ -43,6 +43,7 @@ fn in_chapter(chapter: Chapter, index: Size, vocabulary: Vocabulary, window: Win
     found.push(Echo { chapter: index, starts, length, kind: :opening, distance })
   }
 
+  found.sort_by_int(echo => echo.starts[0])
   found
 }
 
@@ -99,12 +100,9 @@ fn Echo.recognize_opening(edit self, chapter: Chapter) {
 // in full, the next for a quarter, and so on, or else any long phrase would bury a striking word.
 fn score(echo: Echo, chapter: Chapter, vocabulary: Vocabulary) -> Int {
   numbers = chapter.numbers[echo.starts[0]..echo.starts[0] + echo.length]
-  var rarities = numbers.map(number => if vocabulary.is_ignored(number) {
-    0.0
-  } else {
-    vocabulary.rarity(number)
-  })
-
+  var rarities = numbers
+    .filter(number => not vocabulary.is_ignored(number))
+    .map(number => vocabulary.rarity(number))
   rarities.sort_by(rarity => rarity)
 
   var bits = 0.0

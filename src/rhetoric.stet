@@ -15,10 +15,15 @@ pub fn device(chapter: Chapter, repeat: Repeat) -> Device? {
     return :refrain
   }
 
-  if not is_exact_within_sentence(chapter, repeat) { return none }
-  if is_doubling(chapter, repeat) { return :doubling }
-  if is_pairing(chapter, repeat) { return :pairing }
-  none
+  figure: Device = if is_doubling(chapter, repeat) {
+    :doubling
+  } else if is_pairing(chapter, repeat) {
+    :pairing
+  } else {
+    return none
+  }
+
+  if is_exact_within_sentence(chapter, repeat) { figure } else { none }
 }
 
 // If the two uses' sentences are the same up to the repeat, returns how many words come before it.
