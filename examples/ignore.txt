@@ -1,0 +1,2 @@
+# Words that this story is meant to repeat
+ferry, water
