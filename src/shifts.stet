@@ -8,8 +8,8 @@ const block_size = 32
 
 // Returns how far back each word was last used, or 0 if it wasn't used within the window.
 pub fn distances(numbers: [u32], window: Window) -> List<u32> {
-  tested claim result.size == numbers.size
-  tested claim every at, distance in result { is_nearest(numbers, at, window, distance) }
+  claim result.size == numbers.size
+  claim every at, distance in result { is_nearest(numbers, at, window, distance) }
 
   // With a block of padding at each end, the first and last words need no loops of their own.
   var padded = List.filled(block_size, u32(0))
@@ -18,6 +18,8 @@ pub fn distances(numbers: [u32], window: Window) -> List<u32> {
 
   var found = List<u32>()
   while found.size < numbers.size {
+    invariant every at, distance in found { is_nearest(padded, block_size + at, window, distance) }
+
     at = block_size + found.size
     found.extend(block_distances(padded, at, min(window, at)))
   }
@@ -26,6 +28,12 @@ pub fn distances(numbers: [u32], window: Window) -> List<u32> {
 
   // A word that matched the padding has no earlier use.
   for at in 0..min(window, found.size) {
+    invariant found.size == numbers.size
+    invariant every done in 0..at { is_nearest(numbers, done, window, found[done]) }
+    invariant every rest in at..found.size {
+      is_nearest(padded, block_size + rest, window, found[rest])
+    }
+
     if found[at] > at { found[at] = 0 }
   }
 
@@ -34,12 +42,17 @@ pub fn distances(numbers: [u32], window: Window) -> List<u32> {
 
 simd fn block_distances(numbers: [u32], at: Size, window: Window) -> [u32; block_size] {
   require window <= at, at + block_size <= numbers.size
+  claim every lane in 0..block_size { is_nearest(numbers, at + lane, window, result[lane]) }
 
   var block = [u32(0); block_size], nearest = [u32(0); block_size]
   for lane in 0..block_size { block[lane] = numbers[at + lane] }
 
   // The smallest shift comes last, so it overwrites the others, and the loop needs no branch.
   for shift in reverse 1..window + 1 {
+    invariant every lane in 0..block_size {
+      is_nearest_from(numbers, at + lane, shift, window, nearest[lane])
+    }
+
     for lane in 0..block_size {
       is_match = numbers[at - shift + lane] == block[lane]
       nearest[lane] = if is_match { u32(shift) } else { nearest[lane] }
@@ -49,13 +62,19 @@ simd fn block_distances(numbers: [u32], at: Size, window: Window) -> [u32; block
   nearest
 }
 
-spec fn is_nearest(numbers: [u32], at: Int, window: Int, distance: Int) -> Bool {
-  reach = min(window, at)
-  if not (0 <= at < numbers.size and 0 <= distance <= reach) { return false }
+pub spec fn is_nearest(numbers: [u32], at: Int, window: Int, distance: Int) -> Bool {
+  is_nearest_from(numbers, at, 1, min(window, at), distance)
+}
+
+// The distance is the smallest shift from `low` to `high` that finds the same word, or 0 if none
+// does.
+spec fn is_nearest_from(numbers: [u32], at: Int, low: Int, high: Int, distance: Int) -> Bool {
+  if not (1 <= low and 0 <= high <= at < numbers.size) { return false }
   if distance == 0 {
-    return every other in at - reach..at { numbers[other] != numbers[at] }
+    return every other in at - high..at - low + 1 { numbers[other] != numbers[at] }
   }
 
-  numbers[at - distance] == numbers[at]
-    and every other in at - distance + 1..at { numbers[other] != numbers[at] }
+  low <= distance <= high
+    and numbers[at - distance] == numbers[at]
+    and every other in at - distance + 1..at - low + 1 { numbers[other] != numbers[at] }
 }
