@@ -14,11 +14,16 @@ pub fn find(numbers: [u32], triggers: [Bool], window: Window) -> List<Repeat> {
   tested claim every repeat in result { is_real(repeat, numbers, triggers, window) }
 
   distances = shifts.distances(numbers, window)
-  var found = List<Repeat>(), previous = Repeat { first: 0, second: 0, length: 0 }
+  var found = List<Repeat>(), covered = 0
+
+  // Where the latest repeat at each distance ended.
+  var ends = List.filled(min(window, numbers.size) + 1, 0)
   for at, distance in distances {
-    if triggers[at] & (distance != 0) and at >= previous.end() {
-      previous = longest_at(numbers, triggers, distances, at, window, previous)
-      found.push(previous)
+    if triggers[at] & (distance != 0) and at >= covered {
+      repeat = longest_at(numbers, triggers, distances, at, window, ends)
+      found.push(repeat)
+      covered = repeat.end()
+      ends[repeat.distance()] = covered
     }
   }
 
@@ -51,13 +56,13 @@ fn longest_at(
   distances: [u32],
   at: Size,
   window: Window,
-  previous: Repeat,
+  ends: [Int],
 ) -> Repeat {
   var earlier: Size = at - distances[at]
   var best = Repeat { first: earlier, second: at, length: 1 }, best_count = 1
   loop {
-    // In "a b, a b, a", going back over the previous repeat would invent the phrase "b, a".
-    floor = if at - earlier == previous.distance() { previous.end() } else { 0 }
+    // In "a b, a b, a", going back over a repeat at the same distance would invent "b, a".
+    floor = ends[at - earlier]
     whole = Repeat { first: earlier, second: at, length: 1 }.extended(numbers, floor)
     count = triggers[whole.second..whole.end()].count(is_trigger => is_trigger)
     if count > best_count { (best, best_count) = (whole.trimmed(triggers, at), count) }

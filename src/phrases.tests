@@ -51,6 +51,10 @@ fn check_rules(letters: [u8], window: Window) {
       is_inside =
         0 <= inner.first - outer.first <= slack and 0 <= inner.second - outer.second <= slack
       expect is_inside == (index == other_index)
+
+      // Nor do two repeats pair up the same two words.
+      overlaps = inner.second < outer.end() and outer.second < inner.end()
+      expect (overlaps and inner.distance() == outer.distance()) == (index == other_index)
     }
   }
 }
@@ -62,8 +66,16 @@ test "the rules hold for every short chapter" {
   }
 }
 
-test "the rules hold for longer chapters" (seed: u32, size: u8, reach: u8) {
+fn random_letters(seed: u32, size: Size) -> List<u8> {
   var rng = random.new(seed)
   kinds = 1 + rng.below(8)
-  check_rules(List.filled_by(size, _ => "AxBCyDEF"[rng.below(kinds)]), Int(reach) + 1)
+  List.filled_by(size, _ => "AxBCyDEF"[rng.below(kinds)])
+}
+
+test "the rules hold for longer chapters" (seed: u32, size: u8, reach: u8) {
+  check_rules(random_letters(seed, size), Int(reach) + 1)
+}
+
+test "repeats at one distance don't overlap, even with another between them" {
+  check_rules(random_letters(3_666_153, 189), 79)
 }
