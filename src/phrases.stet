@@ -11,7 +11,7 @@ fn Repeat.end(self) -> Int { @second + @length }
 // Returns the repeats in the order that they end. Each begins and ends with a trigger.
 pub fn find(numbers: [u32], triggers: [Bool], window: Window) -> List<Repeat> {
   require triggers.size == numbers.size
-  tested claim every repeat in result { is_real(repeat, numbers, triggers, window) }
+  claim every repeat in result { is_real(repeat, numbers, triggers, window) }
 
   distances = shifts.distances(numbers, window)
   var found = List<Repeat>(), covered = 0
@@ -19,6 +19,8 @@ pub fn find(numbers: [u32], triggers: [Bool], window: Window) -> List<Repeat> {
   // Where the latest repeat at each distance ended.
   var ends = List.filled(min(window, numbers.size) + 1, 0)
   for at, distance in distances {
+    invariant every repeat in found { is_real(repeat, numbers, triggers, window) }
+
     if triggers[at] & (distance != 0) and at >= covered {
       repeat = longest_at(numbers, triggers, distances, at, window, ends)
       found.push(repeat)
@@ -58,9 +60,20 @@ fn longest_at(
   window: Window,
   ends: [Int],
 ) -> Repeat {
+  proved require triggers.size == numbers.size and distances.size == numbers.size
+  proved require at < numbers.size and triggers[at] and distances[at] != 0
+  proved require every word, distance in distances {
+    shifts.is_nearest(numbers, word, window, distance)
+  }
+
+  claim is_real(result, numbers, triggers, window)
+
   var earlier: Size = at - distances[at]
   var best = Repeat { first: earlier, second: at, length: 1 }, best_count = 1
   loop {
+    invariant earlier < at <= earlier + window and numbers[earlier] == numbers[at]
+    invariant is_real(best, numbers, triggers, window)
+
     // In "a b, a b, a", going back over a repeat at the same distance would invent "b, a".
     floor = ends[at - earlier]
     whole = Repeat { first: earlier, second: at, length: 1 }.extended(numbers, floor)
@@ -79,6 +92,9 @@ pub fn Repeat.is_back_to_back(self) -> Bool { @length == @distance() }
 // Takes in the matching words on both sides, until the two uses touch. The second use doesn't grow
 // back past `floor`.
 pub fn Repeat.extended(self, numbers: [u32], floor: Int = 0) -> Repeat {
+  claim if is_match(self, numbers) { is_match(result, numbers) }
+  claim result.distance() == @distance() and result.second <= @second and result.end() >= @end()
+
   distance = @distance()
   var start = @second, end = @end()
   while end - start < distance and end < numbers.size and numbers[end] == numbers[end - distance] {
@@ -93,6 +109,10 @@ pub fn Repeat.extended(self, numbers: [u32], floor: Int = 0) -> Repeat {
 
 // Drops the words at each end that aren't triggers. `anchor` is a trigger in the second use.
 fn Repeat.trimmed(self, triggers: [Bool], anchor: Size) -> Repeat {
+  proved require @second <= anchor < @end() <= triggers.size and triggers[anchor]
+  claim result.distance() == @distance() and @second <= result.second < result.end() <= @end()
+  claim triggers[result.second] and triggers[result.end() - 1]
+
   var start = @second, last = @end() - 1
   while start < anchor and not triggers[start] { start += 1 }
   while last > anchor and not triggers[last] { last -= 1 }
@@ -102,6 +122,8 @@ fn Repeat.trimmed(self, triggers: [Bool], anchor: Size) -> Repeat {
 // Removes each repeat that's only made of a longer one's words, such as "wave" when "wave after
 // wave" is used twice.
 fn without_parts(repeats: [Repeat]) -> List<Repeat> {
+  claim every repeat in result { repeats.has(repeat) }
+
   var parts = Set<Repeat>()
   for phrase in repeats {
     if phrase.length == 1 { continue }
