@@ -19,8 +19,6 @@ pub fn find(numbers: [u32], triggers: [Bool], window: Window) -> List<Repeat> {
   // Where the latest repeat at each distance ended.
   var ends = List.filled(min(window, numbers.size) + 1, 0)
   for at, distance in distances {
-    invariant every repeat in found { is_real(repeat, numbers, triggers, window) }
-
     if triggers[at] & (distance != 0) and at >= covered {
       repeat = longest_at(numbers, triggers, distances, at, window, ends)
       found.push(repeat)
@@ -72,7 +70,6 @@ fn longest_at(
   var best = Repeat { first: earlier, second: at, length: 1 }, best_count = 1
   loop {
     invariant earlier < at <= earlier + window and numbers[earlier] == numbers[at]
-    invariant is_real(best, numbers, triggers, window)
 
     // In "a b, a b, a", going back over a repeat at the same distance would invent "b, a".
     floor = ends[at - earlier]

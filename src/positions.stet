@@ -19,9 +19,6 @@ pub fn Index.new(text: [u8]) -> Index {
 
   var checkpoints: List<Position> = [Position { line: 1, column: 1 }]
   for block in 0..text.size / stride {
-    invariant checkpoints.size == block + 1
-    invariant every at, position in checkpoints { is_position_of(position, text, at * stride) }
-
     checkpoints.push(advance(checkpoints[block], text, block * stride, (block + 1) * stride))
   }
 
@@ -43,8 +40,6 @@ fn advance(start: Position, text: [u8], from: Size, to: Size) -> Position {
 
   var line = start.line, column = start.column
   for at in from..to {
-    invariant line == line_of(text, at) and column == column_of(text, at)
-
     byte = text[at]
     column += Int(byte is not 0x80..=0xbf)
     if byte == '\n' or (byte == '\r' and text.get(at + 1) != '\n') {

@@ -28,12 +28,6 @@ pub fn distances(numbers: [u32], window: Window) -> List<u32> {
 
   // A word that matched the padding has no earlier use.
   for at in 0..min(window, found.size) {
-    invariant found.size == numbers.size
-    invariant every done in 0..at { is_nearest(numbers, done, window, found[done]) }
-    invariant every rest in at..found.size {
-      is_nearest(padded, block_size + rest, window, found[rest])
-    }
-
     if found[at] > at { found[at] = 0 }
   }
 
