@@ -110,7 +110,8 @@ fn is_roman(word: Str) -> Bool {
     if rest.bytes.starts_with_no_case_ascii(symbol) { rest = rest[symbol.size..] }
   }
 
-  rest.is_empty()
+  // "Liv" and "Vi" are names.
+  rest.is_empty() and (word == word.upper_ascii() or word == word.lower_ascii())
 }
 
 // Returns the word at the very start of the text, which is empty if there's none, and the rest.

@@ -41,6 +41,7 @@ test "prose and scene breaks aren't headings" {
     "One day it rained",
     "I ran.",
     "Two.",
+    "Liv.",
   )
 
   expect texts("a\n\n{line}\n\nb").size == 1
