@@ -46,6 +46,105 @@ test "each option" with scenarios {
   })
 }
 
+test "an ignored word is ignored in the singular and the plural" with scenarios {
+  input = """
+    The taxis waited by the buses, and more taxis came behind other buses.
+    One menu lay on another menu.
+
+    """
+
+  expected = """
+    19 words: 0 echoes, 0 repeated openings, 0 repeats spared.
+
+    """
+
+  with_tool(() => {
+    write_file("ignore.txt", "taxi\nbus\nmenus\n")
+    expect run_command("-i ignore.txt", input: input) == CommandResult { stdout: expected }
+  })
+}
+
+test "a noun in i or s echoes its plural" with scenarios {
+  input = """
+    She hailed a taxi, but all the taxis were full.
+    The bus left, and no more buses came.
+
+    """
+
+  expected = """
+    ECHOES
+
+    1. "taxi" twice, 4 words apart (score 113)
+       1:14                      She hailed a [taxi], but all the taxis were…
+       1:32       …hailed a taxi, but all the [taxis] were full. The bus left,…
+
+    2. "bus" twice, 5 words apart (score 110)
+       2:5          …the taxis were full. The [bus] left, and no more buses…
+       2:27        …The bus left, and no more [buses] came.
+
+    18 words: 2 echoes, 0 repeated openings, 0 repeats spared.
+
+    """
+
+  with_tool(() => {
+    expect run_command("", input: input) == CommandResult { stdout: expected }
+  })
+}
+
+test "an adjective in -ic or -ble echoes its adverb" with scenarios {
+  input = """
+    A frantic bird beat frantically at the pane.
+    His feeble hand rose, and then it fell feebly.
+
+    """
+
+  expected = """
+    ECHOES
+
+    1. "frantic" twice, 3 words apart (score 117)
+       1:3                                  A [frantic] bird beat frantically at…
+       1:21               A frantic bird beat [frantically] at the pane. His feeble…
+
+    2. "feeble" twice, 7 words apart (score 105)
+       2:5                  …at the pane. His [feeble] hand rose, and then it…
+       2:40           …rose, and then it fell [feebly].
+
+    17 words: 2 echoes, 0 repeated openings, 0 repeats spared.
+
+    """
+
+  with_tool(() => {
+    expect run_command("", input: input) == CommandResult { stdout: expected }
+  })
+}
+
+test "a word echoes its own forms, and not its lookalikes" with scenarios {
+  input = """
+    The new bell rang with the news, and his belly shook.
+    An iris stood among irises, numb as he numbly waited.
+
+    """
+
+  expected = """
+    ECHOES
+
+    1. "iris" twice, 3 words apart (score 117)
+       2:4           …and his belly shook. An [iris] stood among irises, numb…
+       2:21       …shook. An iris stood among [irises], numb as he numbly waited.
+
+    2. "numb" twice, 3 words apart (score 117)
+       2:29         …iris stood among irises, [numb] as he numbly waited.
+       2:40         …among irises, numb as he [numbly] waited.
+
+    21 words: 2 echoes, 0 repeated openings, 0 repeats spared.
+
+    """
+
+  with_tool(() => {
+    expect run_command("", input: input) == CommandResult { stdout: expected }
+  })
+}
+
 test "openings have their own section" with scenarios {
   with_tool(() => {
     expect run_command("", input: "It was cold.\nIt was late.").stdout

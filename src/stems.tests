@@ -27,6 +27,23 @@ test "the forms of a word share a stem" {
     "weary wearily",
     "gentle gently",
     "terrible terribly",
+    "taxi taxis taxiing",
+    "ski skis skiing",
+    "menu menus",
+    "bus buses busses",
+    "gas gases gassed",
+    "iris irises",
+    "focus focuses focused",
+    "alias aliases",
+    "frantic frantically",
+    "magic magical magically",
+    "feeble feebly",
+    "nimble nimbly",
+    "able ably",
+    "numb numbly",
+    "glib glibly",
+    "wicked wickedly",
+    "hurried hurriedly",
     "café cafés",
   )
     .words()
@@ -51,6 +68,7 @@ test "words that only look alike stay apart" {
     "filled filed",
     "apply apple",
     "skies ski",
+    "bell belly",
   )
     .words()
     .list()
