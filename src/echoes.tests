@@ -109,3 +109,57 @@ test "a longer run of openings comes first" {
   expect listed("He ran. He hid. He sat. We ate. We sang. We wept. We left.")
     == ["We/We/We/We", "He/He/He"]
 }
+
+// Each kind of word that README.md says is folded, with a ~ for its root.
+table Family       | forms: Str {
+  noun             | "~k ~ks ~k's"
+  noun_in_a        | "~a ~as"
+  noun_in_e        | "~e ~es"
+  noun_in_i        | "~i ~is ~i's"
+  noun_in_o        | "~o ~os ~oes"
+  noun_in_u        | "~u ~us ~u's"
+  noun_in_eau      | "~eau ~eaus"
+  noun_in_y        | "~y ~ies"
+  noun_in_as       | "~as ~ases ~as's"
+  noun_in_is       | "~is ~ises ~is's"
+  noun_in_os       | "~os ~oses"
+  noun_in_us       | "~us ~uses ~used"
+  noun_in_ns       | "~ons ~onses"
+  noun_in_ss       | "~ess ~esses"
+  verb             | "~en ~ens ~ened ~ening ~eningly"
+  verb_in_e        | "~e ~es ~ed ~ing"
+  verb_in_se       | "~ise ~ises ~ised ~ising"
+  verb_in_y        | "~y ~ies ~ied ~ying"
+  doubling_verb    | "~ap ~aps ~apped ~apping"
+  adjective        | "~ish ~ishly"
+  adjective_in_y   | "~ty ~tily"
+  adjective_in_ous | "~ous ~ously"
+  adjective_in_ic  | "~ic ~ically ~icly ~ical"
+  adjective_in_ble | "~ble ~bly"
+  adjective_in_ed  | "~ed ~edly"
+  adjective_in_ied | "~ied ~iedly"
+}
+
+type Vowel = a | e | i | o | u | ea | ou
+type Consonants = b | d | l | m | p | s | t | ll | nk | rd
+data Syllable { vowel: Vowel, end: Consonants }
+
+// An invented root is a striking word that no list of exceptions can know.
+fn root(start: Str, first: Syllable, second: Syllable?) -> Text {
+  rest = if second is some(syllable) { syllable.vowel.name + syllable.end.name } else { "" }
+  "{start}{first.vowel.name}{first.end.name}{rest}"
+}
+
+test "any two regular forms echo, unless any form is ignored" (first: Syllable, second: Syllable?) {
+  for family in Family.all {
+    forms = family.forms.words().map(form => form.replace("~", root("zv", first, second)))
+    stranger = family.forms.replace("~", root("kv", first, second))
+    for one in forms {
+      for other in forms {
+        text = "the {one} or her {other}"
+        expect listed(text, stranger) == ["{one}/{other}"]
+        for ignored in forms { expect listed(text, ignored).is_empty() }
+      }
+    }
+  }
+}

@@ -52,6 +52,20 @@ test "the forms of a word share a stem" {
   for form in forms { expect stem(form) == stem(forms[0]) }
 }
 
+test "a word that's listed as whole still takes endings" {
+  word = each(whole_words.keys())
+  plural = if word.ends_with("s") {
+    "{word}es"
+  } else if word.strip_suffix("y") is some(base) {
+    "{base}ies"
+  } else {
+    "{word}s"
+  }
+
+  expect stem(plural) == stem(word)
+  if word.ends_with("ed") or word.ends_with("al") { expect stem("{word}ly") == stem(word) }
+}
+
 test "words that only look alike stay apart" {
   unlike = each(
     "hoping hopping",
@@ -69,6 +83,20 @@ test "words that only look alike stay apart" {
     "apply apple",
     "skies ski",
     "bell belly",
+    "tea tease",
+    "plea pleased",
+    "den dense",
+    "lou louse",
+    "era erased",
+    "diver diverse",
+    "status statue",
+    "malt maltese",
+    "hi his",
+    "pus puss",
+    "canvas canvass",
+    "music musically",
+    "practice practical",
+    "assemble assembly",
   )
     .words()
     .list()
