@@ -7,11 +7,11 @@
 
 ## Rules that must always hold
 1. Every echo points to the exact line and column of each use.
-2. A word on my ignore list never triggers an echo.
+2. A word on my ignore list never triggers an echo, in any of its regular forms that README.md says are folded.
 3. No echo crosses a chapter break.
 4. A repeated phrase is reported once, without separate entries for its words.
 5. Every echo is real: the same words, apart from their endings, within the distance that I asked for.
-6. A striking word that I used twice within that distance is never missed.
+6. A striking word that I used twice within that distance is never missed, in any two such forms.
 
 ## Other rules
 - A column counts Unicode characters from 1, so a tab is one. A byte-order mark at the start isn't counted. Lines end with LF, CR LF or CR.

@@ -43,11 +43,30 @@ Each use is shown at its line and column. The loudest echoes come first: a score
 `-i` and `-c` can be repeated. With no file, it reads standard input. It exits with 0 whether or not there are echoes, with 2 for a bad option or a file that it can't read, and with 3 if output was lost.
 
 ## What counts
-- **Endings** are folded together: -'s, -s, -es, -ed, -ing and -ly. This goes by spelling, so it misses "run" and "ran", and joins a few strangers, such as "suit" and "suite".
+- **Endings** are folded together, in the manuscript and on the ignore list, whichever form is listed. "Which forms are one word", below, has the details.
 - **Grammar words,** such as "the", "was" and "said", numbers in digits and names don't echo, but they can be inside a phrase. A name is a word that has a capital in mid-sentence, and is never in lower case.
 - **Deliberate repetition** is spared: a whole sentence that comes back, a doubling ("deep, deep") and a pairing ("step by step").
 - **Sentence openings** have their own section. Even grammar words and names count there, if two sentences in a row share two words, or three share one.
 - **A chapter break** is a Markdown heading, a line such as `Chapter 12`, `PART II: The Well` or `Epilogue`, or a number by itself after a blank line.
+
+## Which forms are one word
+The regular endings are -'s, -s, -es, -ed, -ing and -ly, with the usual changes of spelling, as in hope/hoping, hop/hopped and weary/wearily. That includes:
+- a noun in i or u, and its plural: taxi/taxis, menu/menus;
+- a noun in s, and its plural: bus/buses, iris/irises, alias/aliases;
+- an adjective in -ic, -ble or -ed, and its adverb: frantic/frantically, feeble/feebly, wicked/wickedly.
+
+Folding goes by spelling, so these kinds **don't fold**. To ignore one, list each form.
+- Irregular forms: run/ran, knife/knives, crisis/crises, cactus/cacti.
+- Other endings, such as -er, -est and -ness.
+- An adverb that loses or changes a letter in another way: shrill/shrilly, full/fully, whole/wholly, due/duly, idle/idly, ample/amply. But gently, simply, subtly and truly do fold.
+- The -es of most nouns in s that have just one run of vowels, since kris/krises looks like rise/rises. But bias, bus, chaos, dais, gas, lens, plus, pus, sis and yes do fold.
+- The -s or -es of a two-letter word, unless it ends in i or u: ad/ads, ax/axes.
+- The -ed of a verb in -i or -ee: ski/skied, knee/kneed. But agreed and freed do fold.
+- An ending after an added k, or after an unusual doubling: panic/panicked, quiz/quizzes, rev/revved, up/upped, gel/gelled, fuel/fuelled.
+- An ending on a word that seems to have one of that kind already: embed/embedded, Jones/Joneses, innings/inningses, jolly/jollily.
+- Lookalikes that are listed in src/stems.stet because they mean something else: new/news, even/evening, hard/hardly, music/musically.
+
+Spelling also joins a few strangers, such as "suit" and "suite". And "comic" joins "comical", since "comically" is the adverb of both.
 
 ## How it works
 src/manuscript.stet turns each chapter into word numbers, and src/shifts.stet compares those with shifted copies of themselves, 32 words at a time, using SIMD. src/phrases.stet extends the matches into phrases, and src/echoes.stet sorts them into kinds and ranks them. A novel of 100,000 words takes about 15 ms, and ten million words take about a second and 500 MB.

@@ -33,6 +33,7 @@ test "the forms of a word share a stem" {
     "bus buses busses",
     "gas gases gassed",
     "iris irises",
+    "dais daises",
     "focus focuses focused",
     "alias aliases",
     "frantic frantically",
