@@ -169,6 +169,65 @@ test "a name doesn't echo, and is listed on request" with scenarios {
   })
 }
 
+test "a speaker's name doesn't echo" with scenarios {
+  input = """
+    "Come in," Tom said. She nodded. "Sit down," Tom said.
+
+    """
+
+  expected = """
+    Free to repeat, as names: Tom
+
+    10 words: 0 echoes, 0 repeated openings, 0 repeats spared.
+
+    """
+
+  with_tool(() => {
+    expect run_command("-d", input: input) == CommandResult { stdout: expected }
+  })
+}
+
+test "curly quotation marks show a speaker's name too" with scenarios {
+  input = """
+    ‘Not now,’ Ines said. The kettle sang. “Very well,” Bram muttered.
+    ‘Thank you,’ Ines whispered. “Goodnight,” Bram said.
+
+    """
+
+  expected = """
+    Free to repeat, as names: Ines, Bram
+
+    18 words: 0 echoes, 0 repeated openings, 0 repeats spared.
+
+    """
+
+  with_tool(() => {
+    expect run_command("-d", input: input) == CommandResult { stdout: expected }
+  })
+}
+
+test "a capital that opens a quotation isn't a name" with scenarios {
+  input = """
+    She said, "Gossamer is fine." He whispered, "Gossamer tears."
+
+    """
+
+  expected = """
+    ECHOES
+
+    1. "Gossamer" twice, 5 words apart (score 110)
+       1:12                        She said, "[Gossamer] is fine." He whispered,…
+       1:46         …is fine." He whispered, "[Gossamer] tears."
+
+    9 words: 1 echo, 0 repeated openings, 0 repeats spared.
+
+    """
+
+  with_tool(() => {
+    expect run_command("-d", input: input) == CommandResult { stdout: expected }
+  })
+}
+
 test "bad options and unreadable files exit with 2" with scenarios {
   with_tool(() => {
     missing = CommandResult { exit_code: 2, stderr: "echoes: \"x\": no such file or folder\n" }
