@@ -31,3 +31,59 @@ test "other capitals don't make a name" {
   expect names("Moths flew. Moths fell. She said, “Gossamer” and\n  Lanterns went BANG").is_empty()
   expect names("She met Rose.\n# Two\nA rose grew.").is_empty()
 }
+
+// The pieces of what can come between two words.
+table Tail     | text: Str {
+  nothing      | ""
+  abbreviation | "."
+  trailing_off | "..."
+  dropped_g    | "’"
+  emphasis     | "_"
+}
+
+table Stop    | text: Str {
+  comma       | ","
+  full_stop   | "."
+  question    | "?"
+  exclamation | "!"
+}
+
+table Quote       | opening: Str | closing: Str {
+  straight_single | "'"          | "'"
+  straight_double | "\""         | "\""
+  curly_single    | "‘"          | "’"
+  curly_double    | "“"          | "”"
+}
+
+table Spacing | text: Str | is_same_line: Bool {
+  one_space   | " "       | true
+  two_spaces  | "  "      | true
+  line_feed   | "\n"      | false
+  indented    | " \r\n "  | false
+  old_mac     | "\r"      | false
+  paragraph   | "\n\n"    | false
+}
+
+test "after speech, a capital is a name just where the sentence goes on" (
+  tail: Tail,
+  inner: Quote?,
+  next: Quote,
+) {
+  for stop in Stop.all {
+    for quote in Quote.all {
+      for spacing in Spacing.all {
+        speech =
+          "{quote.opening}Come in{tail.text}{stop.text}{inner?.closing else ""}{quote.closing}"
+        is_name = stop is :comma and spacing.is_same_line
+        scene = "{speech}{spacing.text}Tom said. "
+        expect names(scene) == if is_name { ["Tom"] } else { [] }
+
+        manuscript = Manuscript("{scene}Tom left.")
+        expect manuscript.vocabulary.is_trigger(manuscript.chapters[0].numbers[2]) != is_name
+
+        expect names("{scene}A tom yowled.").is_empty()
+        expect names("{speech}{spacing.text}{next.opening}Gossamer{next.closing}").is_empty()
+      }
+    }
+  }
+}
