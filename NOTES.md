@@ -12,12 +12,14 @@
 4. A repeated phrase is reported once, without separate entries for its words.
 5. Every echo is real: the same words, apart from their endings, within the distance that I asked for.
 6. A striking word that I used twice within that distance is never missed, in any two such forms.
+7. A name that shows itself only after quoted speech doesn't echo.
 
 ## Other rules
 - A column counts Unicode characters from 1, so a tab is one. A byte-order mark at the start isn't counted. Lines end with LF, CR LF or CR.
 - A file that isn't UTF-8, or has a zero byte, is refused, with the line and column of the fault.
 - Distance runs from the first word of one use to the first word of the next, so neighbors are 1 apart.
 - A hyphen separates words, in the ignore list too. Case is ignored, and accents aren't.
+- Before a speaker's name, several closing quotation marks count as one, and so do several spaces.
 - A heading's own words are neither searched nor counted.
 - A phrase may cross lines, sentences and paragraphs. Ignored words, names and grammar words are left off its ends, except at the start of an opening.
 - An ignored word adds nothing to a score, and doesn't count toward the words that an opening needs.

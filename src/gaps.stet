@@ -1,4 +1,4 @@
-// Reads the punctuation between two words, to find where sentences start.
+// Reads the punctuation between two words, to find where sentences start and names show.
 import unicode
 import ./words
 
@@ -26,6 +26,21 @@ pub fn classify(before: Str, between: Str, after: Str) -> Gap {
   } else {
     :pause
   }
+}
+
+// Whether only a name would have a capital after this gap.
+pub fn is_mid_clause(gap: Gap, between: Str) -> Bool {
+  (gap is not :sentence_break and between.bytes.all(byte => byte is ' ' | ',' | ';' | '.'))
+    or leads_to_speaker(between)
+}
+
+// As in `"Come in," Tom said`. Nested quotations may close together.
+fn leads_to_speaker(between: Str) -> Bool {
+  (_, some(after_comma)) = between.cut_last(',') else return false
+  (marks, some(rest)) = after_comma.cut(' ') else return false
+  not marks.is_empty()
+    and marks.chars.all(mark => mark is '"' | '\'' | '”' | '’')
+    and rest.bytes.all(byte => byte == ' ')
 }
 
 fn has_blank_line(between: Str) -> Bool {
