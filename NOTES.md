@@ -1,9 +1,7 @@
 # Notes
 
 ## Open questions
-- **What is a chapter break?** The spec doesn't say. Headings are, and a scene break such as `* * *` isn't, unless the writer says so.
-- **What if a phrase is used three times?** The spec speaks of "both occurrences", and also says "reported once". It's one entry, which points to every use.
-- **What if a word of a repeated phrase is also used alone nearby?** That use is an echo of its own, since rewording the phrase's second use wouldn't mend it.
+- **Does a comma outside the quotation mark show a name,** as in `"Come in", Tom said`? Only a comma inside the mark does, since that's the rule that was asked for.
 
 ## Rules that must always hold
 1. Every echo points to the exact line and column of each use.
@@ -15,6 +13,9 @@
 7. A name that shows itself only after quoted speech doesn't echo.
 
 ## Other rules
+- A scene break such as `* * *` ends a chapter only if the writer says so.
+- A phrase that's used three times or more is one entry, which points to every use.
+- A word of a repeated phrase that's also used alone nearby is an echo of its own.
 - A column counts Unicode characters from 1, so a tab is one. A byte-order mark at the start isn't counted. Lines end with LF, CR LF or CR.
 - A file that isn't UTF-8, or has a zero byte, is refused, with the line and column of the fault.
 - Distance runs from the first word of one use to the first word of the next, so neighbors are 1 apart.

@@ -86,4 +86,4 @@ src/manuscript.stet turns each chapter into word numbers, and src/shifts.stet co
 - A phrase is reported once, without entries for its words, and no nearby repeat of a striking word is missed.
 - Words, endings, sentences, names, deliberate repetition, openings, ranking and the printed report.
 
-test/manuscripts.py checks whole reports against generated manuscripts. Indexes and arithmetic that aren't proved safe are checked at run time.
+Each kind of regular ending is tried on invented words, as an echo and on the ignore list. test/manuscripts.py checks whole reports against generated manuscripts. Indexes and arithmetic that aren't proved safe are checked at run time.
