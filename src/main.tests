@@ -1,5 +1,9 @@
 // These tests run the real main on a simulated machine.
 import server/scenarios { CommandResult, run_command, start_command, write_file }
+import ./plain/echoes as plain_echoes
+import ./plain/manuscript as plain_manuscript
+import ./plain/report as plain_report
+import ./samples
 
 const story =
   "The mist was gossamer.\nA door shut, and then two doors.\n“Such gossamer,” she said.\n"
@@ -260,5 +264,17 @@ test "damaged input is only refused if it's no longer text" (at: u8, byte: u8) w
   with_tool(() => {
     write_file("damaged", damaged)
     expect run_command("damaged").exit_code == if is_text { 0 } else { 2 }
+  })
+}
+
+test "the report is the plain version's" (seed: u32, size: u8, reach: u8) with scenarios {
+  input = samples.manuscript(seed, size)
+  window = Int(reach) + 1
+  plain = plain_manuscript.Manuscript(input, "door", ["* * *"])
+  layout = plain_report.Layout { top: none, lists_deliberate: true }
+  expected = plain_report.render(plain, plain_echoes.find(plain, window), layout)
+  with_tool(() => {
+    expect run_command("-a -d -i doors -c '* * *' -w {window}", input: input)
+      == CommandResult { stdout: expected }
   })
 }

@@ -1,0 +1,125 @@
+// Finds the chapter breaks in a manuscript.
+import unicode
+import ../words { Span }
+
+const line_ends = ascii_set("\r\n")
+const decoration = ascii_set("*_=-~[] \t")
+
+const numbered_divisions: List<Text> = ["chapter", "part", "book"]
+
+const named_divisions: List<Text> = [
+  "prologue", "epilogue", "interlude", "preface", "foreword", "afterword",
+]
+
+const number_words: Set<Text> = Set.of(
+  """
+    one two three four five six seven eight nine ten eleven twelve thirteen fourteen fifteen sixteen
+    seventeen eighteen nineteen twenty thirty forty fifty sixty seventy eighty ninety hundred
+    """.words()
+    .map(word => copy word)
+)
+
+// Returns the stretches of text between headings, in order. Some may be empty. A line that starts
+// with one of the writer's markers counts as a heading too.
+pub fn split(text: Str, markers: [Text]) -> List<Span> {
+  var chapters = List<Span>(), follows_blank = true
+  var start: Size = 0, at: Size = 0
+  while at < text.size {
+    (line, next) = line_at(text, at)
+    is_break = is_heading(line)
+      or markers.any(marker => line.starts_with(unicode.trim(marker)))
+      or (follows_blank and (is_lone_number(line) or is_underlined(line, text, next)))
+
+    if is_break {
+      chapters.push(Span { start, end: at })
+      start = next
+    }
+
+    follows_blank = is_break or line.is_empty()
+    at = next
+  }
+
+  chapters.push(Span { start, end: text.size })
+  chapters
+}
+
+// Returns a line without the space around it, and the offset of the next line.
+fn line_at(text: Str, start: Size) -> (Str, Size) {
+  end = start + text.bytes[start..].find_in_or_end(line_ends)
+  next = if text[end..].starts_with("\r\n") { end + 2 } else { min(end + 1, text.size) }
+
+  // Joining a file for each chapter can leave a byte-order mark in front of each heading.
+  (unicode.trim(text[start..end].trim_prefix("\u{feff}")), next)
+}
+
+fn is_heading(line: Str) -> Bool {
+  if line.starts_with("#") {
+    title = line.trim_start_chars("#")
+    if title.is_empty() or title[0].is_space() { return true }
+  }
+
+  (first, rest) = cut_word(line.trim_start_chars("#").trim_chars(decoration))
+  if is_one_of(first, named_divisions) { return is_title(rest) }
+  is_one_of(first, numbered_divisions) and after_number(rest) is some(title) and is_title(title)
+}
+
+// Tells what follows in "Chapter 2: The Well" from what follows in "Chapter 2 was dull".
+fn is_title(rest: Str) -> Bool {
+  (first, _) = unicode.trim(rest).bytes.decode_char(0) else return true
+  not unicode.is_lower(first) and first is not ',' | ';' | '?' | '!'
+}
+
+fn is_lone_number(line: Str) -> Bool {
+  bare = line.trim_chars(decoration)
+  after_number(bare) == "" or is_numeral(bare.trim_suffix("."))
+}
+
+// Dashes under a finished sentence are a scene break, and not an underline.
+fn is_underlined(line: Str, text: Str, next_line: Size) -> Bool {
+  mark = text.get(next_line) else return false
+  if line.is_empty() or mark is not '=' | '-' { return false }
+  (underline, _) = line_at(text, next_line)
+  ends_in_word = line.char_list().last() is some(last) and words.is_letter_or_digit(last)
+  underline.size >= 3
+    and underline.bytes.all(byte => byte == mark)
+    and (mark == '=' or ends_in_word)
+}
+
+// Skips a number such as 21, XXI or Twenty-One. Returns none if the text doesn't start with one.
+fn after_number(text: Str) -> Str? {
+  (first, after_first) = cut_word(unicode.trim(text))
+  if is_numeral(first) { return after_first }
+  if not number_words.has(first.lower_ascii()) { return none }
+
+  var rest = after_first
+  loop {
+    (word, after) = cut_word(rest.trim_start().trim_prefix("-"))
+    if not number_words.has(word.lower_ascii()) { return rest }
+    rest = after
+  }
+}
+
+fn is_numeral(word: Str) -> Bool {
+  not word.is_empty() and (word.bytes.all(byte => byte.is_digit()) or is_roman(word))
+}
+
+// This stops at 399, since D and M would let in words such as "Mix" and "Di".
+fn is_roman(word: Str) -> Bool {
+  var rest = word
+  for symbol in ["c", "c", "c", "xc", "xl", "l", "x", "x", "x", "ix", "iv", "v", "i", "i", "i"] {
+    if rest.bytes.starts_with_no_case_ascii(symbol) { rest = rest[symbol.size..] }
+  }
+
+  // "Liv" and "Vi" are names.
+  rest.is_empty() and (word == word.upper_ascii() or word == word.lower_ascii())
+}
+
+// Returns the word at the very start of the text, which is empty if there's none, and the rest.
+fn cut_word(text: Str) -> (Str, Str) {
+  end = if words.next(text, 0) is some(word) and word.start == 0 { word.end } else { 0 }
+  (text[..end], text[end..])
+}
+
+fn is_one_of(word: Str, names: [Text]) -> Bool {
+  names.any(name => word.equals_no_case_ascii(name))
+}

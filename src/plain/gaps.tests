@@ -1,0 +1,53 @@
+// Reads the punctuation between two words, to find where sentences start and names show.
+import unicode
+import ../words
+
+// A pause is any punctuation inside a sentence, such as a comma or a dash.
+pub type Gap = space | pause | sentence_break
+
+const titles: List<Text> = [
+  "Mr", "Mrs", "Ms", "Dr", "St", "Mt", "Prof", "Rev", "Capt", "Col", "Lt", "Sgt",
+]
+
+pub fn classify(before: Str, between: Str, after: Str) -> Gap {
+  if between == " " { return :space }
+  if has_blank_line(between) { return :sentence_break }
+
+  marks = unicode.trim(between)
+  if marks.is_empty() or (marks == "." and is_abbreviation(before)) { return :space }
+  if between == "." { return :space }  // As in 3.14.
+
+  // The sentence goes on in `"Run!" she said`, and in `well... perhaps`.
+  has_full_stop =
+    marks.has('.') and marks.count(".") == 1 and not marks.has(',') and before.size > 1
+  may_end = marks.find_in(ascii_set(".!?")) is not none or marks.contains("…")
+  if has_full_stop or (may_end and not words.starts_in_lower_case(after)) {
+    :sentence_break
+  } else {
+    :pause
+  }
+}
+
+// Whether only a name would have a capital after this gap.
+pub fn is_mid_clause(gap: Gap, between: Str) -> Bool {
+  (gap is not :sentence_break and between.bytes.all(byte => byte is ' ' | ',' | ';' | '.'))
+    or leads_to_speaker(between)
+}
+
+// As in `"Come in," Tom said`. Nested quotations may close together.
+fn leads_to_speaker(between: Str) -> Bool {
+  (_, some(after_comma)) = between.cut_last(',') else return false
+  (marks, some(rest)) = after_comma.cut(' ') else return false
+  not marks.is_empty()
+    and marks.chars.all(mark => mark is '"' | '\'' | '”' | '’')
+    and rest.bytes.all(byte => byte == ' ')
+}
+
+fn has_blank_line(between: Str) -> Bool {
+  between.bytes.count(byte => byte == '\n') > 1 or between.bytes.count(byte => byte == '\r') > 1
+}
+
+fn is_abbreviation(word: Str) -> Bool {
+  is_initial = word.size == 1 and word[0] is 'A'..='Z' and word != "I"
+  is_initial or titles.any(title => word == title)
+}

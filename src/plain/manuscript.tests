@@ -1,0 +1,63 @@
+// Turns a manuscript into a list of word numbers for each chapter.
+import ./chapters
+import ./gaps { Gap }
+import ./vocabulary { Vocabulary }
+import ../words { Span }
+
+// Each list has an item for each word. A search is only ever given one chapter, and counts words
+// from its start, so there's no way to describe an echo that crosses a break.
+pub data Chapter {
+  text: Str,
+  // Where the chapter's text starts in the manuscript's, in bytes.
+  offset: Size,
+  numbers: List<u32> = [],
+  spans: List<Span> = [],
+  gaps_before: List<Gap> = [],
+}
+
+pub data Manuscript { text: Str, chapters: List<Chapter>, vocabulary: Vocabulary }
+
+pub fn Manuscript.new(
+  text: Str,
+  ignore_list: Str = "",
+  chapter_markers: [Text] = [],
+) -> Manuscript {
+  var vocabulary = Vocabulary(ignore_list), found = List<Chapter>()
+  for span in chapters.split(text, chapter_markers) {
+    found.push(read_chapter(text[span.start..span.end], span.start, edit vocabulary))
+  }
+
+  Manuscript { text, chapters: found, vocabulary }
+}
+
+fn read_chapter(text: Str, offset: Size, edit vocabulary: Vocabulary) -> Chapter {
+  var chapter = Chapter { text, offset }, previous = text[..0]
+  var at: Size = 0
+  while words.next(text, at) is some(span) {
+    word = text[span.start..span.end]
+    between = text[at..span.start]
+    gap: Gap = if at == 0 { :sentence_break } else { gaps.classify(previous, between, word) }
+    chapter.numbers.push(vocabulary.add(word, gaps.is_mid_clause(gap, between)))
+    chapter.spans.push(span)
+    chapter.gaps_before.push(gap)
+    previous = word
+    at = span.end
+  }
+
+  chapter
+}
+
+// Returns the bytes of the chapter's text that some consecutive words cover.
+pub fn Chapter.span(self, start: Int, length: Int) -> Span {
+  Span { start: @spans[start].start, end: @spans[start + length - 1].end }
+}
+
+pub fn Chapter.phrase(self, start: Int, length: Int = 1) -> Str {
+  span = @span(start, length)
+  @text[span.start..span.end]
+}
+
+// Whether a sentence starts at this word, or the chapter has just ended.
+pub fn Chapter.is_sentence_edge(self, at: Int) -> Bool {
+  at == @numbers.size or @gaps_before[at] is :sentence_break
+}

@@ -1,0 +1,110 @@
+// Gives each word a number that all of its forms share, and works out how rare it is.
+import unicode
+import ./stems
+import ../words
+
+const grammar_text: [u8] = embed "../grammar_words.txt"
+const everyday_text: [u8] = embed "../everyday_words.txt"
+const grammar_words: Set<Text> = Set.of(grammar_text.words().map(word => word.utf8_lossy()))
+
+const everyday_stems: Set<Text> =
+  Set.of(everyday_text.words().map(word => stems.stem(word.utf8_lossy())))
+
+// A short story is too small to show which words are rare. So counting starts as if we had already
+// read this many words of ordinary English, in which each word had its kind's `assumed_uses`.
+const assumed_words = 20_000
+
+table Kind | assumed_uses: Int {
+  grammar  | 200
+  everyday | 20
+  unusual  | 0
+}
+
+type Entry {
+  kind: Kind,
+  is_ignored: Bool,
+  uses: Size = 0,
+  is_ever_lower_case: Bool = false,
+  // Its first spelling with a capital that no sentence, quotation or line of verse explains.
+  capitalized: Text? = none,
+}
+
+fn Entry.is_name(self) -> Bool {
+  @capitalized is not none and not @is_ever_lower_case and @kind is not :grammar
+}
+
+pub type Vocabulary {
+  ignored_stems: Set<Text>,
+  // A word's number is its position here. The kind is in the key to tell "willing" from "will".
+  entries: Map<(Text, Kind), Entry> = Map(),
+  // This saves normalizing and stemming a spelling more than once.
+  numbers_by_spelling: Map<Text, u32> = Map(),
+  pub readonly total_uses: Size = 0,
+}
+
+// In an ignore list, a # starts a comment that runs to the end of its line.
+pub fn Vocabulary.new(ignore_list: Str = "") -> Vocabulary {
+  var ignored_stems = Set<Text>()
+  for line in ignore_list.split_in(ascii_set("\r\n")) {
+    ignored_stems.extend(words.list(line.cut('#').0).map(word => stems.stem(words.normalize(word))))
+  }
+
+  Vocabulary { ignored_stems }
+}
+
+// Counts a use of a word, and returns its number. `is_mid_clause` says that only a name would have
+// a capital there.
+pub fn Vocabulary.add(edit self, spelling: Str, is_mid_clause: Bool = false) -> u32 {
+  number: u32 = @numbers_by_spelling.get(spelling) else @learn(spelling)
+  edit entry = @entries.value_at(number)
+  entry.uses += 1
+  if not entry.is_ever_lower_case
+      and is_mid_clause
+      and entry.capitalized is none
+      and is_capitalized(spelling) {
+    entry.capitalized = spelling.trim_suffix("'s").trim_suffix("’s")
+  }
+
+  @total_uses += 1
+  number
+}
+
+// A story has to repeat its names, so they aren't triggers.
+pub fn Vocabulary.names(self) -> List<Text> {
+  @entries.filter_map((_, entry) => if entry.is_name() { entry.capitalized } else { none })
+}
+
+// Whether repeating this word is enough for an echo. Other words can only be part of a phrase.
+pub fn Vocabulary.is_trigger(self, number: u32) -> Bool {
+  entry = @entries.value_at(number)
+  not entry.is_ignored and entry.kind is not :grammar and not entry.is_name()
+}
+
+pub fn Vocabulary.is_ignored(self, number: u32) -> Bool { @entries.value_at(number).is_ignored }
+
+// Returns how surprising the word is, in bits. A word that's half as frequent has one more.
+pub fn Vocabulary.rarity(self, number: u32) -> F64 {
+  entry = @entries.value_at(number)
+  (F64(@total_uses + assumed_words) / F64(entry.uses + entry.kind.assumed_uses)).log2()
+}
+
+fn Vocabulary.learn(edit self, spelling: Str) -> u32 {
+  word = words.normalize(spelling)
+  stem = stems.stem(word)
+  entry = Entry { kind: kind_of(word, stem), is_ignored: @ignored_stems.has(stem) }
+  number = u32(@entries.position_or_insert((stem, entry.kind), entry))
+  @numbers_by_spelling[spelling] = number
+  if words.starts_in_lower_case(spelling) { @entries.value_at(number).is_ever_lower_case = true }
+  number
+}
+
+fn kind_of(word: Str, stem: Str) -> Kind {
+  is_number_or_initial = word.char_list().count(unicode.is_letter) < 2
+  if is_number_or_initial or grammar_words.has(word.trim_suffix("'s")) { return :grammar }
+  if everyday_stems.has(stem) { :everyday } else { :unusual }
+}
+
+// A word that's all in capitals is more likely a shout.
+fn is_capitalized(spelling: Str) -> Bool {
+  not words.starts_in_lower_case(spelling) and unicode.upper(spelling) != spelling
+}

@@ -1,0 +1,67 @@
+// Generates manuscripts, for the tests that compare the program with its plain version in plain/.
+import random { Rng }
+
+const common_words = choices([
+  "the|The|she|She|was|and|by|upon|I|a|A|said|moth|Moth|moths|pale|door|Doors|lantern|lanterns",
+  "glimmered|gossamer|Tom|Ines|Rose|wasn’t|Tom's|Mr|will|willing",
+])
+
+const odd_words = choices([
+  "rose|tom|MOTH|Ines’s|J|Prof|3|14|IV|twenty|Chapter|part|café|cafe\u{301}|Éloïse|дом|Дом|蛾",
+  "gos\u{ad}samer|l'été|é’s|o’er’t|unquestionablest|unquestionablests|incomprehensibilities",
+  "Incomprehensibility|ǅ|a\u{200d}b|1\u{fe0f}\u{20e3}|𝐀b|ß",
+])
+
+const common_gaps = choices([", |. |. |\n|.\n\n|? |! |,” |.” | “|,\" |?\" |—|-|; |\r\n|.  "])
+
+const odd_gaps = choices([
+  ".|...|… | . |.\n|., |'|’|''|’ | '|\t|\r|\r\r|\n\r|\r\n\r\n|\n \n|\u{a0}|.\u{a0}|\u{2003}",
+  "\u{2028}|\u{202e}|\u{85}|\u{b}|\u{c}|\u{1b}|\u{7f}| 🙂 | ❤\u{fe0f} |\u{301}| \u{301}|\u{ad}",
+  "\u{ad} |\u{feff}| £| «|_| \u{600} |‼|©\u{fe0f}",
+])
+
+const headings = choices([
+  "\n# Two\n|\n\nCHAPTER 2\n\n|\r\nPart One: Moth\r\n|\n\n7\n|\n\nIV.\n8\n|\n7\n",
+  "\n\nThe Well\n===\n|\n\nPale moth\n---\n|\n* * *\n|\n\n---\n|\r  Epilogue\r",
+  "\n\u{feff}# Three\n|\n\nTwenty-one\n|\n**Book II**\n|\n\nI\n",
+])
+
+fn choices(rows: [Str]) -> List<Text> {
+  rows.flat_map(row => row.split('|').map(choice => copy choice))
+}
+
+// Each seed has its own mixture, from plain prose to a jumble of everything that's unusual.
+pub fn manuscript(seed: u32, word_count: Size) -> Text {
+  var rng = random.new(seed), tokens = List<Text>()
+  oddity = [0, 2, 10, 50][rng.below(4)]
+  heading_rate = [0, 1, 5][rng.below(3)]
+  while tokens.size < word_count {
+    if not tokens.is_empty() and rng.below(12) == 0 {
+      start = tokens.size - 1 - rng.below(min(tokens.size, 20))
+      for at in start..=start + rng.below(6) { tokens.push(tokens[at]) }
+      continue
+    }
+
+    word = pick(edit rng, if rng.below(100) < oddity + 1 { odd_words } else { common_words })
+    gap = if rng.below(100) < heading_rate {
+      pick(edit rng, headings)
+    } else {
+      any_gap(edit rng, oddity)
+    }
+
+    tokens.push(word + gap)
+  }
+
+  tokens.join("") + pick(edit rng, ["", "moth"])
+}
+
+fn any_gap(edit rng: Rng, oddity: Int) -> Text {
+  if rng.below(2000) < oddity {
+    return pick(edit rng, [" ", "\n", "."]).repeat(rng.below(250))
+  }
+
+  if rng.below(100) < oddity { return pick(edit rng, odd_gaps) }
+  if rng.below(3) == 0 { pick(edit rng, common_gaps) } else { " " }
+}
+
+fn pick(edit rng: Rng, choices: [Text]) -> Text { choices[rng.below(choices.size)] }
