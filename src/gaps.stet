@@ -9,28 +9,49 @@ const titles: List<Text> = [
   "Mr", "Mrs", "Ms", "Dr", "St", "Mt", "Prof", "Rev", "Capt", "Col", "Lt", "Sgt",
 ]
 
+const longest_title = titles.map(title => title.size).max() else 1
+
 pub fn classify(before: Str, between: Str, after: Str) -> Gap {
   if between == " " { return :space }
-  if has_blank_line(between) { return :sentence_break }
-
-  marks = unicode.trim(between)
-  if marks.is_empty() or (marks == "." and is_abbreviation(before)) { return :space }
-  if between == "." { return :space }  // As in 3.14.
-
-  // The sentence goes on in `"Run!" she said`, and in `well... perhaps`.
-  has_full_stop =
-    marks.has('.') and marks.count(".") == 1 and not marks.has(',') and before.size > 1
-  may_end = marks.find_in(ascii_set(".!?")) is not none or marks.contains("…")
-  if has_full_stop or (may_end and not words.starts_in_lower_case(after)) {
-    :sentence_break
-  } else {
-    :pause
-  }
+  if ends_sentence(before, between, after) { return :sentence_break }
+  if unicode.trim(between).is_empty() or is_inner_dot(before, between) { :space } else { :pause }
 }
 
+pub fn ends_sentence(before: Str, between: Str, after: Str) -> Bool {
+  var line_feeds = 0, returns = 0, dots = 0, has_comma = false, has_stop = false
+  for byte in between.bytes {
+    line_feeds += Int(byte == '\n')
+    returns += Int(byte == '\r')
+    dots += Int(byte == '.')
+    has_comma |= byte == ','
+    has_stop |= (byte == '.') | (byte == '!') | (byte == '?')
+  }
+
+  if line_feeds > 1 or returns > 1 { return true }
+  if dots == 1 and is_inner_dot(before, between) { return false }
+  if dots == 1 and not has_comma and before.size > 1 { return true }
+
+  // The sentence goes on in `"Run!" she said`, and in `well... perhaps`.
+  (has_stop or between.contains("…")) and not words.starts_in_lower_case(after)
+}
+
+// As in "3.14" and "Mr. Pell".
+fn is_inner_dot(before: Str, between: Str) -> Bool {
+  between == "." or (is_abbreviation(before) and unicode.trim(between) == ".")
+}
+
+// A shortcut for `ends_sentence`, for a gap that's known to have a stop or a blank line in it. It
+// takes no branch, and is true of most such gaps.
+pub inline fn plainly_ends_sentence(before: [u8], between: [u8], after: [u8]) -> Bool {
+  may_be_abbreviation = (before.size <= longest_title) & is_capital(before[0])
+  (between.size > 1) & is_capital(after[0]) & (not may_be_abbreviation)
+}
+
+fn is_capital(byte: u8) -> Bool { byte -% 'A' < 26 }
+
 // Whether only a name would have a capital after this gap.
-pub fn is_mid_clause(gap: Gap, between: Str) -> Bool {
-  (gap is not :sentence_break and between.bytes.all(byte => byte is ' ' | ',' | ';' | '.'))
+pub fn is_mid_clause(is_sentence_break: Bool, between: Str) -> Bool {
+  (not is_sentence_break and between.bytes.all(byte => byte is ' ' | ',' | ';' | '.'))
     or leads_to_speaker(between)
 }
 
@@ -41,10 +62,6 @@ fn leads_to_speaker(between: Str) -> Bool {
   not marks.is_empty()
     and marks.chars.all(mark => mark is '"' | '\'' | '”' | '’')
     and rest.bytes.all(byte => byte == ' ')
-}
-
-fn has_blank_line(between: Str) -> Bool {
-  between.bytes.count(byte => byte == '\n') > 1 or between.bytes.count(byte => byte == '\r') > 1
 }
 
 fn is_abbreviation(word: Str) -> Bool {

@@ -1,18 +1,22 @@
 // Turns a manuscript into a list of word numbers for each chapter.
 import ./chapters
 import ./gaps { Gap }
+import ./spans { Spans }
 import ./vocabulary { Vocabulary }
 import ./words { Span }
 
-// Each list has an item for each word. A search is only ever given one chapter, and counts words
+// A search is only ever given one chapter, and counts words
 // from its start, so there's no way to describe an echo that crosses a break.
 pub data Chapter {
   text: Str,
   // Where the chapter's text starts in the manuscript's, in bytes.
   offset: Size,
+  spans: Spans,
   numbers: List<u32> = [],
-  spans: List<Span> = [],
-  gaps_before: List<Gap> = [],
+  // The first word of each sentence after the first.
+  sentence_starts: List<Size> = [],
+  // Whether a sentence starts at each word, and then true for the chapter's end.
+  sentence_edges: List<Bool> = [],
 }
 
 pub data Manuscript { text: Str, chapters: List<Chapter>, vocabulary: Vocabulary }
@@ -31,25 +35,49 @@ pub fn Manuscript.new(
 }
 
 fn read_chapter(text: Str, offset: Size, edit vocabulary: Vocabulary) -> Chapter {
-  var chapter = Chapter { text, offset }, previous = text[..0]
-  var at: Size = 0
-  while words.next(text, at) is some(span) {
-    word = text[span.start..span.end]
-    between = text[at..span.start]
-    gap: Gap = if at == 0 { :sentence_break } else { gaps.classify(previous, between, word) }
-    chapter.numbers.push(vocabulary.add(word, gaps.is_mid_clause(gap, between)))
-    chapter.spans.push(span)
-    chapter.gaps_before.push(gap)
-    previous = word
-    at = span.end
+  var chapter = Chapter { text, offset, spans: Spans(text) }
+  chapter.find_sentences()
+  for word in 0..chapter.spans.count() {
+    chapter.numbers.push(vocabulary.add(chapter.phrase(word), chapter.is_mid_clause(word)))
   }
 
   chapter
 }
 
+fn Chapter.find_sentences(edit self) {
+  @sentence_edges = List.filled(@spans.count() + 1, false)
+  (@sentence_edges[0], @sentence_edges[@spans.count()]) = (true, true)
+  @sentence_starts.reserve_exact(@spans.after_stops.size)
+  for word in @spans.after_stops {
+    if word == 0 { continue }
+    Span { start, end } = @span(word - 1, 1)
+    next = @spans.start(word)
+    bytes = @text.bytes
+    if gaps.plainly_ends_sentence(bytes[start..end], bytes[end..next], bytes[next..])
+        or gaps.ends_sentence(@text[start..end], @text[end..next], @text[next..]) {
+      @sentence_starts.push(word)
+      @sentence_edges[word] = true
+    }
+  }
+}
+
+pub fn Chapter.gap_before(self, word: Int) -> Gap {
+  if @sentence_edges[word] { return :sentence_break }
+  gaps.classify(@phrase(word - 1), @text_before(word), @phrase(word))
+}
+
+// Whether only a name would have a capital at this word.
+fn Chapter.is_mid_clause(self, word: Int) -> Bool {
+  gaps.is_mid_clause(@sentence_edges[word], @text_before(word))
+}
+
+fn Chapter.text_before(self, word: Int) -> Str {
+  @text[if word == 0 { 0 } else { @spans.end(word - 1) }..@spans.start(word)]
+}
+
 // Returns the bytes of the chapter's text that some consecutive words cover.
-pub fn Chapter.span(self, start: Int, length: Int) -> Span {
-  Span { start: @spans[start].start, end: @spans[start + length - 1].end }
+pub inline fn Chapter.span(self, start: Int, length: Int) -> Span {
+  Span { start: @spans.start(start), end: @spans.end(start + length - 1) }
 }
 
 pub fn Chapter.phrase(self, start: Int, length: Int = 1) -> Str {
@@ -58,6 +86,4 @@ pub fn Chapter.phrase(self, start: Int, length: Int = 1) -> Str {
 }
 
 // Whether a sentence starts at this word, or the chapter has just ended.
-pub fn Chapter.is_sentence_edge(self, at: Int) -> Bool {
-  at == @numbers.size or @gaps_before[at] is :sentence_break
-}
+pub fn Chapter.is_sentence_edge(self, at: Int) -> Bool { @sentence_edges[at] }

@@ -1,3 +1,6 @@
+import ./plain/manuscript as plain
+import ./samples
+
 fn first_words(text: Str) -> Text {
   manuscript = Manuscript(text)
   chapter = manuscript.chapters[0]
@@ -17,9 +20,21 @@ expect first_words("she ran. she fell.") == "she she"
 test "chapters share their word numbers, and headings have none" {
   manuscript = Manuscript("# Well\nMoths, lamp\n# Two\nA moth")
   expect manuscript.chapters.map(chapter => chapter.numbers) == [[], [0, 1], [2, 0]]
-  expect manuscript.chapters[1].gaps_before == [:sentence_break, :pause]
+  expect [0, 1].map(word => manuscript.chapters[1].gap_before(word)) == [:sentence_break, :pause]
   expect manuscript.chapters[1].phrase(0, 2) == "Moths, lamp"
   expect manuscript.chapters[2].offset == 25
+}
+
+test "words and gaps are the plain version's" (seed: u32, size: u8) {
+  text = samples.manuscript(seed, size)
+  expected = plain.Manuscript(text).chapters
+  for index, chapter in Manuscript(text).chapters {
+    expect chapter.numbers == expected[index].numbers
+    for word, gap in expected[index].gaps_before {
+      expect chapter.gap_before(word).name == gap.name
+      expect chapter.is_sentence_edge(word) == (gap is :sentence_break)
+    }
+  }
 }
 
 fn names(text: Str) -> List<Text> { Manuscript(text).vocabulary.names() }

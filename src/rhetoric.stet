@@ -51,14 +51,18 @@ fn ends_sentences(chapter: Chapter, repeat: Repeat) -> Bool {
 }
 
 fn is_exact_within_sentence(chapter: Chapter, repeat: Repeat) -> Bool {
-  not chapter.gaps_before[repeat.first + 1..repeat.second + 1].has(:sentence_break)
+  not chapter.sentence_edges[repeat.first + 1..repeat.second + 1].has(true)
     and unicode.equals_no_case(chapter.phrase(repeat.first), chapter.phrase(repeat.second))
 }
 
 // Without punctuation, a word that's typed twice is more likely a slip.
 fn is_doubling(chapter: Chapter, repeat: Repeat) -> Bool {
-  repeat.extended(chapter.numbers).is_back_to_back()
-    and chapter.gaps_before[repeat.first + repeat.length..repeat.second + 1].has(:pause)
+  if not repeat.extended(chapter.numbers).is_back_to_back() { return false }
+  for word in repeat.first + repeat.length..=repeat.second {
+    if chapter.gap_before(word) is :pause { return true }
+  }
+
+  false
 }
 
 // A longer phrase on both sides of a link, as in "a pale moth and pale moth wings", is no idiom.

@@ -19,15 +19,17 @@ pub fn next(text: Str, from: Size) -> Span? {
   }
 }
 
-pub fn list(text: Str) -> List<Str> {
-  var found = List<Str>(), at: Size = 0
+pub fn spans(text: Str) -> List<Span> {
+  var found = List<Span>(), at: Size = 0
   while next(text, at) is some(span) {
-    found.push(text[span.start..span.end])
+    found.push(span)
     at = span.end
   }
 
   found
 }
+
+pub fn list(text: Str) -> List<Str> { spans(text).map(span => text[span.start..span.end]) }
 
 // Removes differences of case, of the kind of apostrophe and of how an accent was typed.
 pub fn normalize(word: Str) -> Text {
@@ -57,7 +59,7 @@ fn word_end(bytes: [u8], start: Size) -> Size {
   }
 }
 
-fn continues_word(char: Char, rest: [u8]) -> Bool {
+pub fn continues_word(char: Char, rest: [u8]) -> Bool {
   if is_apostrophe(char) or is_invisible_joiner(char) {
     return rest.decode_char(0) is some((following, _)) and is_letter_or_digit(following)
   }

@@ -1,0 +1,44 @@
+// Helps to test 64 bytes of a text at once, which gives a mask with one bit for each byte.
+import masks { Lane64 }
+
+pub const block_size = 64
+
+// A row is a block and the bytes just after it, which hold the rest of its last character.
+pub const row_size = block_size + 3
+
+// Visits each block's offset and row. There's always a block for the offset just after the text,
+// and the bytes from there on are zeros.
+pub inline fn for_each(text: [u8], visit: fn(Size, [u8])) {
+  var at: Size = 0
+  while at + row_size <= text.size {
+    visit(at, text[at..at + row_size])
+    at += block_size
+  }
+
+  var tail = [u8(0); block_size + row_size]
+  tail[..text.size - at].copy_from(text[at..])
+  for from in 0..text.size - at + 1 by block_size { visit(at + from, tail[from..from + row_size]) }
+}
+
+pub fn count(text: [u8]) -> Size { text.size / block_size + 1 }
+
+pub inline fn equal_to(row: [u8], byte: u8) -> u64 {
+  require row.size >= block_size
+
+  masks.bitmask_x64(k => row[k] == byte)
+}
+
+pub inline fn between(row: [u8], low: u8, high: u8) -> u64 {
+  require row.size >= block_size, low <= high
+
+  masks.bitmask_x64(k => row[k] -% low <= high - low)
+}
+
+// Marks the first byte of each dash, quotation mark, ellipsis and the like, from U+2010 to U+2027.
+pub inline fn typographic(row: [u8]) -> u64 {
+  require row.size >= row_size
+
+  equal_to(row, 0xe2) & equal_to(row[1..], 0x80) & between(row[2..], 0x90, 0xa7)
+}
+
+pub inline fn bits_below(bit: Lane64) -> u64 { (u64(1) << bit) - 1 }

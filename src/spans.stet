@@ -1,0 +1,211 @@
+// Finds all of a text's words, 64 bytes at a time, by the rules of `words.next`.
+import masks
+import cpu/simd512
+import ./blocks { block_size }
+import ./words { Span }
+
+// An offset is stored in 16 bits, and counts from the start of its page.
+pub const page_size = 1 << 16
+
+pub type Spans {
+  // Each word's start, and then its end.
+  pub readonly edges: List<u16>,
+  // How many edges come before the end of each page.
+  pub readonly page_ends: List<Size>,
+  // The words that follow a blank line, or any of . ! ? and …
+  pub readonly after_stops: List<Size>,
+}
+
+pub fn Spans.new(text: Str) -> Spans {
+  tested claim result.list() == words.spans(text)
+
+  var marks = mark_bytes(text)
+  mark_rare_letters(edit marks, text)
+  find_edges(marks)
+}
+
+pub fn Spans.count(self) -> Size { @edges.size / 2 }
+
+pub inline fn Spans.start(self, word: Int) -> Size { @offset(2 * word) }
+
+pub inline fn Spans.end(self, word: Int) -> Size { @offset(2 * word + 1) }
+
+pub fn Spans.list(self) -> List<Span> {
+  List.filled_by(@count(), word => Span { start: @start(word), end: @end(word) })
+}
+
+inline fn Spans.offset(self, edge: Int) -> Size {
+  page = if edge < @page_ends[0] { 0 } else { @page_ends.partition_point(end => end <= edge) }
+  page * page_size + @edges[edge]
+}
+
+// A block's masks. `letters` has every byte of a letter or a digit, and the others mark just the
+// first byte of a character.
+data Marks {
+  letters: u64,
+  straight_apostrophes: u64,
+  curly_apostrophes: u64,
+  stops: u64,
+  line_feeds: u64,
+  returns: u64,
+  // The characters that have to be looked up one by one.
+  rare: u64,
+}
+
+simd fn mark_bytes(text: [u8]) -> List<Marks> {
+  simd512.enable()
+  var marks = List<Marks>()
+  marks.reserve_exact(blocks.count(text))
+  blocks.for_each(text, (_, row) => marks.push(Marks.of(row)))
+  marks
+}
+
+inline fn Marks.of(row: [u8]) -> Marks {
+  require row.size == blocks.row_size
+
+  typographic = blocks.typographic(row)
+  ellipses = typographic & blocks.equal_to(row[2..], 0xa6)
+  Marks {
+    letters: masks.bitmask_x64(k => (row[k] | 0x20) -% 'a' < 26) | blocks.between(row, '0', '9'),
+    straight_apostrophes: blocks.equal_to(row, '\''),
+    curly_apostrophes: typographic & blocks.equal_to(row[2..], 0x99),
+    stops: masks.bitmask_x64(k => (row[k] == '.') | (row[k] == '!') | (row[k] == '?')) | ellipses,
+    line_feeds: blocks.equal_to(row, '\n'),
+    returns: blocks.equal_to(row, '\r'),
+    rare: masks.bitmask_x64(k => row[k] >= 0xc0) & ~typographic,
+  }
+}
+
+// An accent or a joiner that continues a word counts as a letter from here on.
+fn mark_rare_letters(edit marks: [Marks], text: [u8]) {
+  for block in 0..marks.size {
+    var rare = marks[block].rare
+    while rare != 0 {
+      at = block * block_size + masks.first_set_bit(rare)
+      rare = masks.clear_first_set_bit(rare)
+      (char, size) = text.decode_char(at) else panic("the text is UTF-8")
+      if words.is_letter_or_digit(char)
+          or (at > 0
+            and is_letter_at(marks, at - 1)
+            and words.continues_word(char, text[at + size..])) {
+        for byte in at..at + size {
+          marks[byte / block_size].letters |= u64(1) << (byte % block_size)
+        }
+      }
+    }
+  }
+}
+
+fn is_letter_at(marks: [Marks], at: Size) -> Bool {
+  (marks[at / block_size].letters >> (at % block_size)) & 1 == 1
+}
+
+simd fn find_edges(marks: [Marks]) -> Spans {
+  var edges = List<u16>(), page_ends = List<Size>(), after_stops = List<Size>()
+
+  // The lists are written past their ends, which saves a branch for each item. An apostrophe can
+  // only make fewer words.
+  most_words = marks.sum(block => (block.letters & ~(block.letters <<% 1)).count_ones())
+  edges.grow_to(2 * most_words + block_size, 0)
+  var edge_count: Size = 0, stop_count: Size = 0, carries = Carries {}
+  for block, here in marks {
+    next_letters = if block + 1 < marks.size { marks[block + 1].letters } else { 0 }
+    (changes, stopped) = carries.advance(here, next_letters)
+
+    if stop_count + block_size > after_stops.size { after_stops.grow_by(8 * block_size, 0) }
+    list_words(stopped, changes, edge_count, edit after_stops[stop_count..stop_count + block_size])
+    stop_count += stopped.count_ones()
+
+    list_bits(
+      changes,
+      u16.wrap(block * block_size),
+      edit edges[edge_count..edge_count + block_size],
+    )
+    edge_count += changes.count_ones()
+    if (block + 1) % (page_size / block_size) == 0 { page_ends.push(edge_count) }
+  }
+
+  edges.truncate(edge_count)
+  page_ends.push(edge_count)
+  after_stops.truncate(stop_count)
+  Spans { edges, page_ends, after_stops }
+}
+
+// The bits that one block passes to the next.
+data Carries {
+  letter: u64 = 0,
+  apostrophe: u64 = 0,
+  word: u64 = 0,
+  line_feed: u64 = 0,
+  carriage_return: u64 = 0,
+  stop: u64 = 0,
+}
+
+// Returns where words start or end in a block, and where they start after a stop.
+inline fn Carries.advance(edit self, marks: Marks, next_letters: u64) -> (u64, u64) {
+  letters = marks.letters
+  after_letter = (letters <<% 1) | @letter
+  straight = marks.straight_apostrophes & after_letter & ((letters >> 1) | (next_letters <<% 63))
+  curly = marks.curly_apostrophes & after_letter & ((letters >> 3) | (next_letters <<% 61))
+  in_words = letters | straight | curly | (curly <<% 1) | (curly <<% 2) | @apostrophe
+  changes = in_words ^ ((in_words <<% 1) | @word)
+  (@letter, @apostrophe, @word) = (letters >> 63, (curly >> 63) | (curly >> 62), in_words >> 63)
+
+  stops = marks.stops
+    | (marks.line_feeds & run_through(~in_words, marks.line_feeds, edit @line_feed))
+    | (marks.returns & run_through(~in_words, marks.returns, edit @carriage_return))
+  (changes, in_words & run_through(~in_words, stops, edit @stop))
+}
+
+// Adds marks to the gaps that they're in, so that a carry runs from a gap's first mark to its end.
+// Of the marks and the words, that leaves the gap's later marks and the first byte of the next
+// word.
+inline fn run_through(gaps: u64, marks: u64, edit carry: u64) -> u64 {
+  sum = gaps +% marks +% carry
+  carry = (marks | (gaps & ~sum)) >> 63
+  sum
+}
+
+// Lists which words begin at `starts`. Few blocks have more than two.
+inline fn list_words(starts: u64, changes: u64, edges_before: Size, edit out: [Size]) {
+  var rest = starts, count: Size = 0
+  loop {
+    for k in 0..2 {
+      out[count + k] = (edges_before + (changes & (rest -% 1) & ~rest).count_ones()) / 2
+      rest = masks.clear_first_set_bit(rest)
+    }
+
+    if rest == 0 { return }
+    count += 2
+  }
+}
+
+// Lists the position of each set bit, counting from `base`. The rest of `out` is left with junk.
+inline fn list_bits(mask: u64, base: u16, edit out: [u16]) {
+  require out.size == block_size
+
+  var count = 0, bases = [base; 8]
+  for part in 0..8 {
+    byte = u8.wrap(mask >> (8 * part))
+    var row = [u16(0); 8]
+    for k in 0..8 { row[k] = set_bits[byte][k] +% bases[k] }
+    for k in 0..8 { out[count + k] = row[k] }
+    for k in 0..8 { bases[k] = bases[k] +% 8 }
+    count += byte.count_ones()
+  }
+}
+
+const set_bits: [[u16; 8]; 256] = list_set_bits()
+
+fn list_set_bits() -> [[u16; 8]; 256] {
+  var rows = [[u16(0); 8]; 256]
+  for byte in 0..256 {
+    var rest = u64(byte)
+    for k in 0..byte.count_ones() {
+      rows[byte][k] = u16(masks.first_set_bit(rest))
+      rest = masks.clear_first_set_bit(rest)
+    }
+  }
+
+  rows
+}
