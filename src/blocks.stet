@@ -42,3 +42,28 @@ pub inline fn typographic(row: [u8]) -> u64 {
 }
 
 pub inline fn bits_below(bit: Lane64) -> u64 { (u64(1) << bit) - 1 }
+
+// Lists the position of each set bit, plus a base that's the same in each lane. The rest of `out`
+// is left with junk.
+pub inline fn list_bits(byte: u8, bases: [u16; 8], edit out: [u16]) {
+  require out.size == 8
+
+  var row = [u16(0); 8]
+  for k in 0..8 { row[k] = set_bits[byte][k] +% bases[k] }
+  for k in 0..8 { out[k] = row[k] }
+}
+
+const set_bits: [[u16; 8]; 256] = list_set_bits()
+
+fn list_set_bits() -> [[u16; 8]; 256] {
+  var rows = [[u16(0); 8]; 256]
+  for byte in 0..256 {
+    var rest = u64(byte)
+    for k in 0..byte.count_ones() {
+      rows[byte][k] = u16(masks.first_set_bit(rest))
+      rest = masks.clear_first_set_bit(rest)
+    }
+  }
+
+  rows
+}

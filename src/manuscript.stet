@@ -37,10 +37,7 @@ pub fn Manuscript.new(
 fn read_chapter(text: Str, offset: Size, edit vocabulary: Vocabulary) -> Chapter {
   var chapter = Chapter { text, offset, spans: Spans(text) }
   chapter.find_sentences()
-  for word in 0..chapter.spans.count() {
-    chapter.numbers.push(vocabulary.add(chapter.phrase(word), chapter.is_mid_clause(word)))
-  }
-
+  chapter.numbers = vocabulary.add(text, offset, chapter.spans, word => chapter.is_mid_clause(word))
   chapter
 }
 

@@ -25,8 +25,10 @@ test "chapters share their word numbers, and headings have none" {
   expect manuscript.chapters[2].offset == 25
 }
 
-test "words and gaps are the plain version's" (seed: u32, size: u8) {
+test "words, gaps and names are the plain version's" (seed: u32, size: u8) {
   text = samples.manuscript(seed, size)
+  expect names(text) == plain.Manuscript(text).vocabulary.names()
+
   expected = plain.Manuscript(text).chapters
   for index, chapter in Manuscript(text).chapters {
     expect chapter.numbers == expected[index].numbers

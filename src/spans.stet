@@ -116,7 +116,7 @@ simd fn find_edges(marks: [Marks]) -> Spans {
     list_words(stopped, changes, edge_count, edit after_stops[stop_count..stop_count + block_size])
     stop_count += stopped.count_ones()
 
-    list_bits(
+    list_edges(
       changes,
       u16.wrap(block * block_size),
       edit edges[edge_count..edge_count + block_size],
@@ -180,32 +180,15 @@ inline fn list_words(starts: u64, changes: u64, edges_before: Size, edit out: [S
   }
 }
 
-// Lists the position of each set bit, counting from `base`. The rest of `out` is left with junk.
-inline fn list_bits(mask: u64, base: u16, edit out: [u16]) {
+// Lists the position of each change, counting from `base`. The rest of `out` is left with junk.
+inline fn list_edges(changes: u64, base: u16, edit out: [u16]) {
   require out.size == block_size
 
   var count = 0, bases = [base; 8]
   for part in 0..8 {
-    byte = u8.wrap(mask >> (8 * part))
-    var row = [u16(0); 8]
-    for k in 0..8 { row[k] = set_bits[byte][k] +% bases[k] }
-    for k in 0..8 { out[count + k] = row[k] }
+    byte = u8.wrap(changes >> (8 * part))
+    blocks.list_bits(byte, bases, edit out[count..count + 8])
     for k in 0..8 { bases[k] = bases[k] +% 8 }
     count += byte.count_ones()
   }
-}
-
-const set_bits: [[u16; 8]; 256] = list_set_bits()
-
-fn list_set_bits() -> [[u16; 8]; 256] {
-  var rows = [[u16(0); 8]; 256]
-  for byte in 0..256 {
-    var rest = u64(byte)
-    for k in 0..byte.count_ones() {
-      rows[byte][k] = u16(masks.first_set_bit(rest))
-      rest = masks.clear_first_set_bit(rest)
-    }
-  }
-
-  rows
 }

@@ -1,6 +1,9 @@
 // Gives each word a number that all of its forms share, and works out how rare it is.
 import unicode
+import ./spans { Spans }
+import ./spellings { Spellings }
 import ./stems
+import ./word_tables { WordTable }
 import ./words
 
 const grammar_text: [u8] = embed "grammar_words.txt"
@@ -20,25 +23,30 @@ table Kind | assumed_uses: Int {
   unusual  | 0
 }
 
-type Entry {
-  kind: Kind,
-  is_ignored: Bool,
-  uses: Size = 0,
-  is_ever_lower_case: Bool = false,
-  // Its first spelling with a capital that no sentence, quotation or line of verse explains.
-  capitalized: Text? = none,
-}
+// What a word's uses have shown so far. It only ever changes to a later case.
+type Casing =
+  | undecided  // Its capitals may all be due to sentences, quotations or lines of verse.
+  | name       // It has had a capital that they don't explain.
+  | common     // It has been in lower case, or it's a grammar word.
 
-fn Entry.is_name(self) -> Bool {
-  @capitalized is not none and not @is_ever_lower_case and @kind is not :grammar
-}
+type Entry { kind: Kind, is_ignored: Bool, casing: Casing }
+
+// A spelling, and where it is in the manuscript.
+data Sighting { offset: Size, spelling: Text }
 
 pub type Vocabulary {
   ignored_stems: Set<Text>,
-  // A word's number is its position here. The kind is in the key to tell "willing" from "will".
-  entries: Map<(Text, Kind), Entry> = Map(),
-  // This saves normalizing and stemming a spelling more than once.
-  numbers_by_spelling: Map<Text, u32> = Map(),
+  // A grammar word's stem has a mark after it, to tell "will" from "willing".
+  numbers_by_stem: WordTable = WordTable(),
+  // These save normalizing and stemming a spelling more than once. One that may yet show a name is
+  // kept apart, so that each of its uses gets looked at.
+  spellings: Spellings = Spellings(),
+  undecided_spellings: WordTable = WordTable(),
+  // Each of these lists has an item for each number.
+  entries: List<Entry> = [],
+  uses: List<Size> = [],
+  // The first spelling that showed each name.
+  name_sightings: Map<u32, Sighting> = Map(),
   pub readonly total_uses: Size = 0,
 }
 
@@ -52,61 +60,114 @@ pub fn Vocabulary.new(ignore_list: Str = "") -> Vocabulary {
   Vocabulary { ignored_stems }
 }
 
-// Counts a use of a word, and returns its number. `is_mid_clause` says that only a name would have
-// a capital there.
-pub fn Vocabulary.add(edit self, spelling: Str, is_mid_clause: Bool = false) -> u32 {
-  number: u32 = @numbers_by_spelling.get(spelling) else @learn(spelling)
-  edit entry = @entries.value_at(number)
-  entry.uses += 1
-  if not entry.is_ever_lower_case
-      and is_mid_clause
-      and entry.capitalized is none
-      and is_capitalized(spelling) {
-    entry.capitalized = spelling.trim_suffix("'s").trim_suffix("’s")
+// Counts the words of a text that starts at `offset` in the manuscript, and returns their numbers.
+// `is_mid_clause` says whether only a name would have a capital at one of them.
+pub fn Vocabulary.add(
+  edit self,
+  text: Str,
+  offset: Size,
+  spans: Spans,
+  is_mid_clause: fn(Size) -> Bool,
+) -> List<u32> {
+  var numbers = List.filled(spans.count(), u32(0))
+  for word in @spellings.get_most(text, spans, edit numbers) {
+    start = spans.start(word)
+    spelling = text[start..spans.end(word)]
+    numbers[word] =
+      @spellings.get(spelling) else @learn(spelling, offset + start, () => is_mid_clause(word))
   }
 
-  @total_uses += 1
-  number
+  for number in numbers { @uses[number] += 1 }
+  @total_uses += numbers.size
+  numbers
 }
 
 // A story has to repeat its names, so they aren't triggers.
 pub fn Vocabulary.names(self) -> List<Text> {
-  @entries.filter_map((_, entry) => if entry.is_name() { entry.capitalized } else { none })
+  @name_sightings.keys()
+    .sorted()
+    .filter(number => @entries[number].casing is :name)
+    .map(number => @name_sightings[number].spelling)
 }
 
 // Whether repeating this word is enough for an echo. Other words can only be part of a phrase.
 pub fn Vocabulary.is_trigger(self, number: u32) -> Bool {
   claim if @is_ignored(number) { not result }
 
-  entry = @entries.value_at(number)
-  not entry.is_ignored and entry.kind is not :grammar and not entry.is_name()
+  entry = @entries[number]
+  not entry.is_ignored and entry.kind is not :grammar and entry.casing is not :name
 }
 
-pub fn Vocabulary.is_ignored(self, number: u32) -> Bool { @entries.value_at(number).is_ignored }
+pub fn Vocabulary.is_ignored(self, number: u32) -> Bool { @entries[number].is_ignored }
 
 // Returns how surprising the word is, in bits. A word that's half as frequent has one more.
 pub fn Vocabulary.rarity(self, number: u32) -> F64 {
-  entry = @entries.value_at(number)
-  (F64(@total_uses + assumed_words) / F64(entry.uses + entry.kind.assumed_uses)).log2()
+  entry = @entries[number]
+  (F64(@total_uses + assumed_words) / F64(@uses[number] + entry.kind.assumed_uses)).log2()
 }
 
-fn Vocabulary.learn(edit self, spelling: Str) -> u32 {
-  word = words.normalize(spelling)
-  stem = stems.stem(word)
-  entry = Entry { kind: kind_of(word, stem), is_ignored: @ignored_stems.has(stem) }
-  number = u32(@entries.position_or_insert((stem, entry.kind), entry))
-  @numbers_by_spelling[spelling] = number
-  if words.starts_in_lower_case(spelling) { @entries.value_at(number).is_ever_lower_case = true }
+fn Vocabulary.learn(edit self, spelling: Str, offset: Size, is_mid_clause: fn() -> Bool) -> u32 {
+  is_lower_case = words.starts_in_lower_case(spelling)
+  known: u32? = if is_lower_case { none } else { @undecided_spellings.get(spelling) }
+  number = known else @number_by_stem(spelling)
+  if is_lower_case {
+    @entries[number].casing = :common
+  } else if @entries[number].casing is :undecided and not is_shout(spelling) {
+    if not is_mid_clause() { return @undecided_spellings.get_or_insert(spelling, number) }
+    @entries[number].casing = :name
+    @name_sightings[number] = Sighting {
+      offset,
+      spelling: spelling.trim_suffix("'s").trim_suffix("’s"),
+    }
+  }
+
+  @spellings.add(spelling, number)
   number
 }
 
-fn kind_of(word: Str, stem: Str) -> Kind {
-  is_number_or_initial = word.char_list().count(unicode.is_letter) < 2
-  if is_number_or_initial or grammar_words.has(word.trim_suffix("'s")) { return :grammar }
-  if everyday_stems.has(stem) { :everyday } else { :unusual }
+fn Vocabulary.number_by_stem(edit self, spelling: Str) -> u32 {
+  word = words.normalize(spelling)
+  is_grammar = is_grammar_word(word)
+  stem = stems.stem(word)
+  unused = u32(@entries.size)
+  number = if is_grammar {
+    @numbers_by_stem.get_or_insert("{stem}-", unused)
+  } else {
+    @numbers_by_stem.get_or_insert(stem, unused)
+  }
+
+  if number == unused {
+    @entries.push(Entry {
+      kind: if is_grammar {
+        :grammar
+      } else if everyday_stems.has(stem) {
+        :everyday
+      } else {
+        :unusual
+      },
+      is_ignored: @ignored_stems.has(stem),
+      casing: if is_grammar { :common } else { :undecided },
+    })
+
+    @uses.push(0)
+  }
+
+  number
 }
 
-// A word that's all in capitals is more likely a shout.
-fn is_capitalized(spelling: Str) -> Bool {
-  not words.starts_in_lower_case(spelling) and unicode.upper(spelling) != spelling
+fn is_grammar_word(word: Str) -> Bool {
+  is_number_or_initial(word) or grammar_words.has(word.trim_suffix("'s"))
 }
+
+fn is_number_or_initial(word: Str) -> Bool {
+  var letters = 0
+  for char in word.chars {
+    letters += Int(unicode.is_letter(char))
+    if letters == 2 { return false }
+  }
+
+  true
+}
+
+// A word that's all in capitals is more likely a shout than a name.
+fn is_shout(spelling: Str) -> Bool { unicode.upper(spelling) == spelling }

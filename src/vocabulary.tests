@@ -1,8 +1,10 @@
+fn Vocabulary.add_text(edit self, text: Str) -> List<u32> { @add(text, 0, Spans(text), _ => false) }
+
 fn triggers(text: Str, ignore_list: Str = "") -> Text {
   var vocabulary = Vocabulary(ignore_list)
   words.list(text)
     .filter(word => {
-      number = vocabulary.add(word)
+      number = vocabulary.add_text(word)[0]
       vocabulary.is_trigger(number)
     })
     .join(" ")
@@ -10,8 +12,7 @@ fn triggers(text: Str, ignore_list: Str = "") -> Text {
 
 test "the forms of a word share a number" {
   var vocabulary = Vocabulary()
-  numbers =
-    words.list("Glimmer moth GLIMMERED moth’s will willing").map(word => vocabulary.add(word))
+  numbers = vocabulary.add_text("Glimmer moth GLIMMERED moth’s will willing")
   expect numbers == [0, 1, 0, 1, 2, 3]
   expect vocabulary.total_uses == 6
 }
@@ -25,9 +26,8 @@ test "the ignore list covers every form of its words, and has comments" {
 
 test "a word is rarer if the manuscript or English uses it less" {
   var vocabulary = Vocabulary()
-  [gossamer, moth, _, looked, the] = words.list("gossamer moth moth looked the")
-      .map(word => vocabulary.add(word))
-    else panic("there are five words")
+  [gossamer, moth, _, looked, the] =
+    vocabulary.add_text("gossamer moth moth looked the") else panic("there are five words")
   expect vocabulary.rarity(gossamer) > vocabulary.rarity(moth)
   expect vocabulary.rarity(moth) > vocabulary.rarity(looked)
   expect vocabulary.rarity(looked) > vocabulary.rarity(the)

@@ -1,0 +1,163 @@
+// Remembers each spelling's word number, and looks up all the words of a chapter together.
+//
+// Most words are found by a vector loop over a small table, and most of the rest by a second loop.
+// Neither branches on what it finds, since the processor couldn't predict that.
+import cpu/simd
+import cpu/simd512
+import ./blocks
+import ./spans { Spans, page_size }
+import ./word_tables { Key, WordTable, key_size }
+
+const lanes = 8
+const short_size = 8
+const short_bits = 16
+
+pub type Spellings {
+  // The first short spelling to need each slot, which tends to be the commonest. The top of a hash
+  // picks the slot, and the slot has the rest of the hash and then the number.
+  short: List<u64> where it.size == 1 << short_bits = List.filled(1 << short_bits, u64(0)),
+  others: WordTable = WordTable(),
+}
+
+pub fn Spellings.new() -> Spellings { Spellings {} }
+
+// The factor is odd, so no two spellings have the same hash. And as a word's first byte isn't zero,
+// nor is its hash's lowest, so it never matches an empty slot.
+inline fn hash_of(bytes: u64) -> u64 { bytes *% 0x9e37_79b9_7f4a_7c15 }
+
+inline fn place_of(hash: u64) -> Int { Int(hash >> (64 - short_bits)) }
+
+// Returns the number in a slot, which is too large for `fits_slot` if the hash isn't the slot's.
+inline fn unpack(slot: u64, hash: u64) -> u64 { slot ^ (hash <<% short_bits) }
+
+inline fn fits_slot(number: u64) -> Bool { number < 1 << short_bits }
+
+pub fn Spellings.add(edit self, spelling: [u8], number: u32) {
+  hash = hash_of(spelling.load_le64_padded())
+  if spelling.size <= short_size and fits_slot(number) and @short[place_of(hash)] == 0 {
+    @short[place_of(hash)] = (hash <<% short_bits) | number
+  } else {
+    _ = @others.get_or_insert(spelling, number)
+  }
+}
+
+pub fn Spellings.get(self, spelling: [u8]) -> u32? {
+  if spelling.size <= short_size {
+    hash = hash_of(spelling.load_le64_padded())
+    number = unpack(@short[place_of(hash)], hash)
+    if fits_slot(number) { return u32(number) }
+  }
+
+  @others.get(spelling)
+}
+
+// Sets the numbers of the words that are quick to find. Returns the other words in order, for
+// `get`.
+pub fn Spellings.get_most(self, text: [u8], spans: Spans, edit numbers: [u32]) -> List<Size> {
+  require numbers.size == spans.count()
+
+  // A whole key is loaded from each word's start, which the text's last words have no room for.
+  var loadable = spans.count()
+  while loadable > 0 and spans.start(loadable - 1) + key_size > text.size { loadable -= 1 }
+
+  var left = List<Size>(), missed = List<u16>(), done: Size = 0, first_edge: Size = 0
+  for page, page_end in spans.page_ends {
+    // This takes whole vectors of the words that start and end in the page.
+    first = replace(edit first_edge, page_end).ceil_div(2)
+    count = (min(page_end / 2, loadable) - first) / lanes * lanes
+    if count <= 0 { continue }
+
+    (bytes, edges) = (text[page * page_size..], spans.edges[2 * first..2 * (first + count)])
+    edit found = numbers[first..first + count]
+    missed.grow_to(count, 0)
+    not_short = get_short(@short, bytes, edges, edit found, edit missed)
+    not_at_home = get_at_home(@others, bytes, edges, edit found, edit missed[..not_short])
+
+    for word in done..first { left.push(word) }
+    for word in missed[..not_at_home] { left.push(first + word) }
+    done = first + count
+  }
+
+  for word in done..numbers.size { left.push(word) }
+  left
+}
+
+// Lists the words that it doesn't find in `missed`, and returns how many there are.
+simd fn get_short(
+  slots: [u64],
+  text: [u8],
+  edges: [u16],
+  edit numbers: [u32],
+  edit missed: [u16],
+) -> Size {
+  require slots.size == 1 << short_bits, edges.size == 2 * numbers.size, numbers.size < page_size
+
+  simd512.enable()
+  simd.enable_gathers()
+  var miss_count: Size = 0
+  for row in 0..numbers.size / lanes {
+    first = row * lanes
+    var pairs = [u32(0); lanes], values = [u64(0); lanes], found = [u64(0); lanes]
+    for k in 0..lanes {
+      pairs[k] = u32(edges[2 * (first + k)]) | (u32(edges[2 * (first + k) + 1]) << 16)
+    }
+
+    for k in 0..lanes { values[k] = text.load_le64(Int(pairs[k] & 0xffff)) }
+    for k in 0..lanes {
+      size = u64((pairs[k] >> 16) -% (pairs[k] & 0xffff))
+      bytes = values[k] & (u64.max_value() >> Int((64 -% 8 *% size) & 63))
+      values[k] = hash_of(if size <= short_size { bytes } else { not_utf8 })
+    }
+
+    for k in 0..lanes { found[k] = slots[place_of(values[k])] }
+    for k in 0..lanes { found[k] = unpack(found[k], values[k]) }
+    for k in 0..lanes { numbers[first + k] = u32.wrap(found[k]) }
+
+    var misses: u8 = 0
+    for k in 0..lanes {
+      misses |= if fits_slot(found[k]) { 0 } else { u8(1) << k }
+    }
+
+    blocks.list_bits(misses, [u16(first); lanes], edit missed[miss_count..miss_count + lanes])
+    miss_count += misses.count_ones()
+  }
+
+  miss_count
+}
+
+// This stands for a word that's too long, and matches no spelling.
+const not_utf8 = u64.max_value()
+
+// Tries one slot for each missed word. Moves those that it doesn't find to the front of `missed`,
+// and returns how many there are.
+simd fn get_at_home(
+  others: WordTable,
+  text: [u8],
+  edges: [u16],
+  edit numbers: [u32],
+  edit missed: [u16],
+) -> Size {
+  var miss_count: Size = 0
+  for at in 0..missed.size {
+    word = Int(missed[at])
+    (start, end) = (edges[2 * word], edges[2 * word + 1])
+    size = end - start
+    mask = key_masks[min(size, key_size)]
+    bytes = text[start..Int(start) + key_size]
+    key = Key { low: bytes.load_le64(0) & mask.low, high: bytes.load_le64(8) & mask.high }
+    slot = others.home_slot(key)
+    numbers[word] = slot.number
+    missed[miss_count] = u16(word)
+    miss_count += Int(
+      ((slot.key.low ^ key.low) | (slot.key.high ^ key.high) != 0) | (size > key_size)
+    )
+  }
+
+  miss_count
+}
+
+// The bits of a key that a word of each size fills.
+const key_masks: List<Key> = List.filled_by(key_size + 1, size => {
+  ones = List.filled_by(key_size, at => if at < size { u8(0xff) } else { 0 })
+  Key { low: ones.load_le64(0), high: ones.load_le64(8) }
+})
