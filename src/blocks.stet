@@ -67,3 +67,33 @@ fn list_set_bits() -> [[u16; 8]; 256] {
 
   rows
 }
+
+// Collects a number for each set bit of some masks, few of which have more than two.
+pub type Collector { items: List<Size> = [], count: Size = 0 }
+
+pub inline fn Collector.new() -> Collector { Collector {} }
+
+// `number` is given the bits below a set one. It may also be given all 64, for a result that's
+// junk.
+pub inline fn Collector.add(edit self, mask: u64, number: fn(u64) -> Size) {
+  if @count + block_size > @items.size { @items.grow_by(8 * block_size, 0) }
+
+  // Storing two items at a time, whether or not there are two, saves a mispredicted branch.
+  var rest = mask, at = @count
+  loop {
+    for edit item in @items[at..at + 2] {
+      item = number((rest -% 1) & ~rest)
+      rest = masks.clear_first_set_bit(rest)
+    }
+
+    if rest == 0 { break }
+    at += 2
+  }
+
+  @count += mask.count_ones()
+}
+
+pub inline fn Collector.into_list(take self) -> List<Size> {
+  @items.truncate(@count)
+  take @items
+}

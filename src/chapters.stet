@@ -1,8 +1,12 @@
 // Finds the chapter breaks in a manuscript.
 import unicode
+import cpu/simd512
+import ./blocks
+import ./prefixes { Prefixes }
 import ./words { Span }
 
 const line_ends = ascii_set("\r\n")
+const indentation = ascii_set(" \t")
 const decoration = ascii_set("*_=-~[] \t")
 
 const numbered_divisions: List<Text> = ["chapter", "part", "book"]
@@ -19,28 +23,104 @@ const number_words: Set<Text> = Set.of(
     .map(word => copy word)
 )
 
-// Returns the stretches of text between headings, in order. Some may be empty. A line that starts
-// with one of the writer's markers counts as a heading too.
-pub fn split(text: Str, markers: [Text]) -> List<Span> {
-  var chapters = List<Span>(), follows_blank = true
-  var start: Size = 0, at: Size = 0
-  while at < text.size {
-    (line, next) = line_at(text, at)
-    is_break = is_heading(line)
-      or markers.any(marker => line.starts_with(unicode.trim(marker)))
-      or (follows_blank and (is_lone_number(line) or is_underlined(line, text, next)))
+// The rules for headings. A line that starts with one of the writer's markers counts as one too.
+pub type Headings { markers: List<Text>, first_bytes: Prefixes }
 
-    if is_break {
+pub fn Headings.new(markers: [Text] = []) -> Headings {
+  trimmed = markers.map(marker => copy unicode.trim(marker))
+  var first_bytes = usual_first_bytes
+  for marker in trimmed {
+    first_bytes.add(marker.size, (at, byte) => byte == marker[at])
+  }
+
+  Headings { markers: trimmed, first_bytes }
+}
+
+const usual_first_bytes = list_first_bytes()
+
+// Most lines are ruled out by how they start. So each kind of heading, and an underline, has to
+// match a pattern here, both with its indentation and without.
+fn list_first_bytes() -> Prefixes {
+  var starts = Prefixes()
+  starts.add(1, (_, byte) => decoration.has(byte) or byte is '#' | '0'..='9' | 0x0b | 0x0c)
+  for word in numbered_divisions + named_divisions + number_words.keys() {
+    starts.add(word.size + 1, (at, byte) => {
+      if at < word.size { byte.lower_ascii() == word[at] } else { not byte.is_letter() }
+    })
+  }
+
+  // A Roman numeral, with no other word after it.
+  starts.add(4, (at, byte) => "ivxlc".has(byte.lower_ascii()) or (at > 0 and not byte.is_letter()))
+
+  // A line so short that the last pattern would reach into the next one.
+  for size in 2..=3 {
+    starts.add(size, (at, byte) => at < size - 1 or line_ends.has(byte))
+  }
+
+  // A byte-order mark or a space that isn't ASCII, but not a quotation mark or a dash.
+  starts.add(1, (_, byte) => byte is 0xc2 | 0xe1 | 0xe3 | 0xef)
+  starts.add(3, (at, byte) => [byte == 0xe2, true, byte is not 0x90..=0x9e][at])
+  starts
+}
+
+// Returns the stretches of text between headings, in order. Some may be empty.
+pub fn Headings.split(self, text: Str) -> List<Span> {
+  var chapters = List<Span>(), start: Size = 0
+  for at in @suspects(text) {
+    if @heading_end(text, at, is_first_line: at == start) is some(next) {
       chapters.push(Span { start, end: at })
       start = next
     }
-
-    follows_blank = is_break or line.is_empty()
-    at = next
   }
 
   chapters.push(Span { start, end: text.size })
   chapters
+}
+
+// Returns the starts of the lines that may be headings, in order.
+fn Headings.suspects(self, text: [u8]) -> List<Size> {
+  var found = List<Size>()
+  for at in line_starts(text) {
+    if @first_bytes.may_match(text[at..])
+        and @first_bytes.may_match(text[text.skip(at, indentation)..]) {
+      if at > 0 and is_underline_mark(text[at]) and found.last() != line_before(text, at) {
+        found.push(line_before(text, at))
+      }
+
+      found.push(at)
+    }
+  }
+
+  found
+}
+
+// If a line is a heading, returns the offset of the next one.
+fn Headings.heading_end(self, text: Str, at: Size, is_first_line: Bool) -> Size? {
+  (line, next) = line_at(text, at)
+  if is_heading(line) or @markers.any(marker => line.starts_with(marker)) { return next }
+  if not is_lone_number(line) and not is_underlined(line, text, next) { return none }
+  if is_first_line or line_at(text, line_before(text, at)).0.is_empty() { next } else { none }
+}
+
+// Leaves out the lines that have no bytes.
+simd fn line_starts(text: [u8]) -> List<Size> {
+  simd512.enable()
+  var starts = blocks.Collector(), carry: u64 = 1
+  blocks.for_each(text, (at, row) => {
+    ends = blocks.equal_to(row, '\n') | blocks.equal_to(row, '\r')
+    starts.add(((ends <<% 1) | carry) & ~ends, before => at + before.count_ones())
+    carry = ends >> 63
+  })
+
+  var found = starts.into_list()
+  if found.last() == text.size { found.pop() }
+  found
+}
+
+// Returns the start of the line before the one at `start`.
+fn line_before(text: [u8], start: Size) -> Size {
+  end = start - if text[..start].ends_with("\r\n") { 2 } else { 1 }
+  (text[..end].find_last_where(byte => line_ends.has(byte)) else -1) + 1
 }
 
 // Returns a line without the space around it, and the offset of the next line.
@@ -77,13 +157,15 @@ fn is_lone_number(line: Str) -> Bool {
 // Dashes under a finished sentence are a scene break, and not an underline.
 fn is_underlined(line: Str, text: Str, next_line: Size) -> Bool {
   mark = text.get(next_line) else return false
-  if line.is_empty() or mark is not '=' | '-' { return false }
+  if line.is_empty() or not is_underline_mark(mark) { return false }
   (underline, _) = line_at(text, next_line)
   ends_in_word = line.char_list().last() is some(last) and words.is_letter_or_digit(last)
   underline.size >= 3
     and underline.bytes.all(byte => byte == mark)
     and (mark == '=' or ends_in_word)
 }
+
+fn is_underline_mark(byte: u8) -> Bool { byte is '=' | '-' }
 
 // Skips a number such as 21, XXI or Twenty-One. Returns none if the text doesn't start with one.
 fn after_number(text: Str) -> Str? {

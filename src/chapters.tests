@@ -1,3 +1,12 @@
+import ./plain/chapters as plain
+import ./samples
+
+fn split(text: Str, markers: [Text]) -> List<Span> {
+  found = Headings(markers).split(text)
+  expect found == plain.split(text, markers)
+  found
+}
+
 fn texts(text: Str, markers: [Text] = []) -> List<Str> {
   split(text, markers).map(span => text[span.start..span.end])
 }
@@ -62,4 +71,22 @@ expect texts("") == [""]
 
 test "any text is split in order" (text: Text) {
   expect split(text, []).flat_map(span => [span.start, span.end]).is_sorted()
+}
+
+test "generated manuscripts are split as the plain version splits them" (seed: u32, size: u8) {
+  _ = split(samples.manuscript(seed, size), [each("---", " The", "“")])
+}
+
+test "no heading is ruled out by its first bytes" {
+  var leads: List<Text> = ["", "\u{feff}", "#", "*", "_", "=", "-", "~", "[", "]", "  * "]
+  for code in 0..=0x3000 {
+    if Char.of(u32(code)) is some(char) and char.is_space() { leads.push("{char}") }
+  }
+
+  lines = ["I", "I.", "ii", "V *", "xl.", "XIV", "CCCXC", "ten", "Nine", "part 1", "Preface"]
+  for lead in leads {
+    _ = split(lines.map(line => "words\n\n{lead}{line}\nwords\n").join(""), [])
+  }
+
+  _ = split(number_words.map(word => "words\n\n{word}\nwords\n").join(""), [])
 }

@@ -27,7 +27,7 @@ pub fn Manuscript.new(
   chapter_markers: [Text] = [],
 ) -> Manuscript {
   var vocabulary = Vocabulary(ignore_list), found = List<Chapter>()
-  for span in chapters.split(text, chapter_markers) {
+  for span in chapters.Headings(chapter_markers).split(text) {
     found.push(read_chapter(text[span.start..span.end], span.start, edit vocabulary))
   }
 

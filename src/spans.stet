@@ -101,21 +101,18 @@ fn is_letter_at(marks: [Marks], at: Size) -> Bool {
 }
 
 simd fn find_edges(marks: [Marks]) -> Spans {
-  var edges = List<u16>(), page_ends = List<Size>(), after_stops = List<Size>()
+  var edges = List<u16>(), page_ends = List<Size>(), after_stops = blocks.Collector()
 
-  // The lists are written past their ends, which saves a branch for each item. An apostrophe can
+  // The list is written past its end, which saves a branch for each item. An apostrophe can
   // only make fewer words.
   most_words = marks.sum(block => (block.letters & ~(block.letters <<% 1)).count_ones())
   edges.grow_to(2 * most_words + block_size, 0)
-  var edge_count: Size = 0, stop_count: Size = 0, carries = Carries {}
+  var edge_count: Size = 0, carries = Carries {}
   for block, here in marks {
     next_letters = if block + 1 < marks.size { marks[block + 1].letters } else { 0 }
     (changes, stopped) = carries.advance(here, next_letters)
 
-    if stop_count + block_size > after_stops.size { after_stops.grow_by(8 * block_size, 0) }
-    list_words(stopped, changes, edge_count, edit after_stops[stop_count..stop_count + block_size])
-    stop_count += stopped.count_ones()
-
+    after_stops.add(stopped, before => (edge_count + (changes & before).count_ones()) / 2)
     list_edges(
       changes,
       u16.wrap(block * block_size),
@@ -127,8 +124,7 @@ simd fn find_edges(marks: [Marks]) -> Spans {
 
   edges.truncate(edge_count)
   page_ends.push(edge_count)
-  after_stops.truncate(stop_count)
-  Spans { edges, page_ends, after_stops }
+  Spans { edges, page_ends, after_stops: after_stops.into_list() }
 }
 
 // The bits that one block passes to the next.
@@ -164,20 +160,6 @@ inline fn run_through(gaps: u64, marks: u64, edit carry: u64) -> u64 {
   sum = gaps +% marks +% carry
   carry = (marks | (gaps & ~sum)) >> 63
   sum
-}
-
-// Lists which words begin at `starts`. Few blocks have more than two.
-inline fn list_words(starts: u64, changes: u64, edges_before: Size, edit out: [Size]) {
-  var rest = starts, count: Size = 0
-  loop {
-    for k in 0..2 {
-      out[count + k] = (edges_before + (changes & (rest -% 1) & ~rest).count_ones()) / 2
-      rest = masks.clear_first_set_bit(rest)
-    }
-
-    if rest == 0 { return }
-    count += 2
-  }
 }
 
 // Lists the position of each change, counting from `base`. The rest of `out` is left with junk.
