@@ -1,4 +1,5 @@
 // Gathers a manuscript's repeats into echoes, and ranks them.
+import ./links
 import ./manuscript { Chapter, Manuscript }
 import ./openings
 import ./phrases { Repeat }
@@ -34,8 +35,9 @@ pub fn find(manuscript: Manuscript, window: Window) -> List<Ranked> {
 }
 
 fn in_chapter(chapter: Chapter, index: Size, vocabulary: Vocabulary, window: Window) -> List<Echo> {
-  triggers = chapter.numbers.map(number => vocabulary.is_trigger(number))
-  repeats = phrases.find(chapter.numbers, triggers, window)
+  var linked = links.find(chapter.numbers, vocabulary.may_trigger, window)
+  linked.retain(link => vocabulary.is_trigger(chapter.numbers[link.at]))
+  repeats = phrases.find(chapter.numbers, linked, window)
   var found = gather(repeats, chapter, index)
   for edit echo in found { echo.recognize_opening(chapter) }
   for run in openings.plain_runs(chapter, vocabulary, repeats, window) {

@@ -29,10 +29,8 @@ pub fn plain_runs(
   repeats: [Repeat],
   window: Window,
 ) -> List<Run> {
-  is_taken = words_in(repeats, chapter.numbers.size)
   var runs = List<Run>(), previous: Size = 0
-  for second in 1..chapter.numbers.size {
-    if not chapter.is_sentence_edge(second) { continue }
+  for second in chapter.sentence_starts {
     first = replace(edit previous, second)
     length = shared_length(chapter, first, second)
     distance = second - first
@@ -40,7 +38,7 @@ pub fn plain_runs(
     if length == 0
         or distance > window
         or is_refrain
-        or is_taken[second..second + length].has(true) {
+        or overlaps_any(repeats, second, second + length, window) {
       continue
     }
 
@@ -73,11 +71,15 @@ fn shared_length(chapter: Chapter, first: Size, second: Size) -> Size {
   length
 }
 
-fn words_in(repeats: [Repeat], word_count: Size) -> List<Bool> {
-  var marks = List.filled(word_count, false)
-  for repeat in repeats {
-    for start in [repeat.first, repeat.second] { marks[start..start + repeat.length].fill(true) }
+// Whether either use of any repeat has a word from `start` to `end`.
+fn overlaps_any(repeats: [Repeat], start: Size, end: Size, window: Window) -> Bool {
+  for repeat in repeats[repeats.partition_point(repeat => repeat.end() <= start)..] {
+    // A repeat's two uses lie within two windows.
+    if repeat.end() - 2 * window >= end { break }
+    if [repeat.first, repeat.second].any(use => (use < end) & (start < use + repeat.length)) {
+      return true
+    }
   }
 
-  marks
+  false
 }

@@ -1,4 +1,5 @@
 // Extends the repeated words of a chapter into phrases.
+import ./links { Link }
 import ./shifts { Window }
 
 // The `length` words at `first` are used again at `second`.
@@ -6,37 +7,45 @@ pub data Repeat { first: Size, second: Size, length: Size }
 
 pub fn Repeat.distance(self) -> Int { @second - @first }
 
-fn Repeat.end(self) -> Int { @second + @length }
+pub fn Repeat.end(self) -> Int { @second + @length }
 
-// Returns the repeats in the order that they end. Each begins and ends with a trigger.
-pub fn find(numbers: [u32], triggers: [Bool], window: Window) -> List<Repeat> {
-  require triggers.size == numbers.size
-  claim every repeat in result { is_real(repeat, numbers, triggers, window) }
+// Returns the repeats in the order that they end. `links` has those of all the triggers, so a word
+// in a repeat's second use is a trigger exactly if it's linked. Each repeat begins and ends with
+// one.
+pub fn find(numbers: [u32], links: [Link], window: Window) -> List<Repeat> {
+  tested claim if every link in links { link.is_real(numbers, window) } {
+    every repeat in result { is_real(repeat, numbers, links, window) }
+  }
 
-  distances = shifts.distances(numbers, window)
+  var distances = List.filled(numbers.size, u32(0))
+  for link in links { distances[link.at] = link.distance }
+
   var found = List<Repeat>(), covered = 0
+  found.reserve_exact(links.size)
 
   // Where the latest repeat at each distance ended.
   var ends = List.filled(min(window, numbers.size) + 1, 0)
-  for at, distance in distances {
-    if triggers[at] & (distance != 0) and at >= covered {
-      repeat = longest_at(numbers, triggers, distances, at, window, ends)
-      found.push(repeat)
-      covered = repeat.end()
-      ends[repeat.distance()] = covered
-    }
+  for link in links {
+    if link.at < covered { continue }
+    repeat = longest_at(numbers, distances, link.at, window, ends)
+    found.push(repeat)
+    covered = repeat.end()
+    ends[repeat.distance()] = covered
   }
 
   without_parts(found)
 }
 
 // The two uses have the same words, don't overlap and are within the window.
-pub spec fn is_real(repeat: Repeat, numbers: [u32], triggers: [Bool], window: Int) -> Bool {
+pub spec fn is_real(repeat: Repeat, numbers: [u32], links: [Link], window: Int) -> Bool {
   is_match(repeat, numbers)
     and repeat.second - repeat.first <= window
-    and triggers.size == numbers.size
-    and triggers[repeat.second]
-    and triggers[repeat.second + repeat.length - 1]
+    and is_linked(repeat.second, links)
+    and is_linked(repeat.second + repeat.length - 1, links)
+}
+
+spec fn is_linked(at: Int, links: [Link]) -> Bool {
+  not every link in links { link.at != at }
 }
 
 spec fn is_match(repeat: Repeat, numbers: [u32]) -> Bool {
@@ -50,32 +59,20 @@ spec fn is_match(repeat: Repeat, numbers: [u32]) -> Bool {
 
 // Tries each earlier use of a word, by following the distances from one to the next. The phrase
 // with the most triggers wins, and the nearest if there's a tie.
-fn longest_at(
-  numbers: [u32],
-  triggers: [Bool],
-  distances: [u32],
-  at: Size,
-  window: Window,
-  ends: [Int],
-) -> Repeat {
-  proved require triggers.size == numbers.size and distances.size == numbers.size
-  proved require at < numbers.size and triggers[at] and distances[at] != 0
-  proved require every word, distance in distances {
-    shifts.is_nearest(numbers, word, window, distance)
-  }
-
-  claim is_real(result, numbers, triggers, window)
-
+fn longest_at(numbers: [u32], distances: [u32], at: Size, window: Window, ends: [Int]) -> Repeat {
   var earlier: Size = at - distances[at]
   var best = Repeat { first: earlier, second: at, length: 1 }, best_count = 1
   loop {
-    invariant earlier < at <= earlier + window and numbers[earlier] == numbers[at]
-
     // In "a b, a b, a", going back over a repeat at the same distance would invent "b, a".
     floor = ends[at - earlier]
     whole = Repeat { first: earlier, second: at, length: 1 }.extended(numbers, floor)
-    count = triggers[whole.second..whole.end()].count(is_trigger => is_trigger)
-    if count > best_count { (best, best_count) = (whole.trimmed(triggers, at), count) }
+    count = if whole.length == 1 {
+      1
+    } else {
+      distances[whole.second..whole.end()].count(distance => distance != 0)
+    }
+
+    if count > best_count { (best, best_count) = (whole.trimmed(distances, at), count) }
 
     // Looking past a use that touches this one would find "ha ha" twice in "ha ha ha ha".
     step = distances[earlier]
@@ -105,40 +102,43 @@ pub fn Repeat.extended(self, numbers: [u32], floor: Int = 0) -> Repeat {
 }
 
 // Drops the words at each end that aren't triggers. `anchor` is a trigger in the second use.
-fn Repeat.trimmed(self, triggers: [Bool], anchor: Size) -> Repeat {
-  proved require @second <= anchor < @end() <= triggers.size and triggers[anchor]
+fn Repeat.trimmed(self, distances: [u32], anchor: Size) -> Repeat {
+  proved require @second <= anchor < @end() <= distances.size and distances[anchor] != 0
   claim result.distance() == @distance() and @second <= result.second < result.end() <= @end()
-  claim triggers[result.second] and triggers[result.end() - 1]
+  claim distances[result.second] != 0 and distances[result.end() - 1] != 0
 
   var start = @second, last = @end() - 1
-  while start < anchor and not triggers[start] { start += 1 }
-  while last > anchor and not triggers[last] { last -= 1 }
+  while start < anchor and distances[start] == 0 { start += 1 }
+  while last > anchor and distances[last] == 0 { last -= 1 }
   Repeat { first: start - @distance(), second: start, length: last + 1 - start }
 }
 
 // Removes each repeat that's only made of a longer one's words, such as "wave" when "wave after
 // wave" is used twice.
-fn without_parts(repeats: [Repeat]) -> List<Repeat> {
-  claim every repeat in result { repeats.has(repeat) }
+fn without_parts(take repeats: List<Repeat>) -> List<Repeat> {
+  tested claim every repeat in result { (old repeats).has(repeat) }
 
   var parts = Set<Repeat>()
-  for phrase in repeats {
+  for index, phrase in repeats {
     if phrase.length == 1 { continue }
-    for start in [phrase.first, phrase.second] {
-      for other in repeats[repeats.partition_point(repeat => repeat.end() <= start)..] {
-        if other.end() > start + phrase.length { break }
-        if other.is_part_of(phrase) { parts.add(other) }
-      }
+
+    // A later repeat ends after the phrase, so it can't be a part of it.
+    for other in reverse repeats[..index] {
+      if other.end() <= phrase.first { break }
+      if other.is_part_of(phrase) { parts.add(other) }
     }
   }
 
-  repeats.filter(repeat => not parts.has(repeat))
+  if not parts.is_empty() { repeats.retain(repeat => not parts.has(repeat)) }
+  repeats
 }
 
-fn Repeat.is_part_of(self, phrase: Repeat) -> Bool {
-  slack = phrase.length - @length
-  slack > 0
-    and [@first, @second].all(
-      start => 0 <= start - phrase.first <= slack or 0 <= start - phrase.second <= slack
-    )
+inline fn Repeat.is_part_of(self, phrase: Repeat) -> Bool {
+  (@length < phrase.length) & phrase.covers(@first, @length) & phrase.covers(@second, @length)
+}
+
+// Whether some words are all inside one of the two uses.
+inline fn Repeat.covers(self, start: Size, length: Size) -> Bool {
+  use = if start < @second { @first } else { @second }
+  (use <= start) & (start + length <= use + @length)
 }

@@ -2,7 +2,9 @@ import random
 
 // Each letter stands for a word, and the capitals are triggers.
 fn repeats_in(letters: [u8], window: Window = 100) -> List<Repeat> {
-  find(letters.map(letter => u32(letter)), letters.map(letter => letter is 'A'..='Z'), window)
+  numbers = letters.map(letter => u32(letter))
+  is_trigger = List.filled_by(128, letter => u8(letter) is 'A'..='Z')
+  find(numbers, links.find(numbers, is_trigger, window), window)
 }
 
 fn listed(letters: Str, window: Window = 100) -> Text {

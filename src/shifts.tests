@@ -10,16 +10,16 @@ fn plain_distances(numbers: [u32], window: Window) -> List<u32> {
   })
 }
 
-expect distances([], 5).is_empty()
-expect distances([7, 8, 7, 7, 9, 8], 4) == [0, 0, 2, 1, 0, 4]
-expect distances([7, 8, 7, 7, 9, 8], 3) == [0, 0, 2, 1, 0, 0]
+expect distances<u32>([], 5).is_empty()
+expect distances<u32>([7, 8, 7, 7, 9, 8], 4) == [0, 0, 2, 1, 0, 4]
+expect distances<u32>([7, 8, 7, 7, 9, 8], 3) == [0, 0, 2, 1, 0, 0]
 
 test "word 0 doesn't match the padding" {
-  expect distances([5, 0, 6, 0], 0xffff_ffff) == [0, 0, 0, 2]
+  expect distances<u32>([5, 0, 6, 0], 0xffff_ffff) == [0, 0, 0, 2]
 }
 
 test "numbers that differ only in their high bits don't match" {
-  expect distances([1, 0x1_0001, 0x8000_0001], 9) == [0, 0, 0]
+  expect distances<u32>([1, 0x1_0001, 0x8000_0001], 9) == [0, 0, 0]
 }
 
 test "agrees with the plain version" (seed: u32, size: u8, kinds: u8, reach: u8) {

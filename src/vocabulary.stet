@@ -45,6 +45,8 @@ pub type Vocabulary {
   // Each of these lists has an item for each number.
   entries: List<Entry> = [],
   uses: List<Size> = [],
+  // Whether a word is a trigger unless it's a name.
+  pub readonly may_trigger: List<Bool> = [],
   // The first spelling that showed each name.
   name_sightings: Map<u32, Sighting> = Map(),
   pub readonly total_uses: Size = 0,
@@ -137,6 +139,7 @@ fn Vocabulary.number_by_stem(edit self, spelling: Str) -> u32 {
   }
 
   if number == unused {
+    is_ignored = @ignored_stems.has(stem)
     @entries.push(Entry {
       kind: if is_grammar {
         :grammar
@@ -145,11 +148,12 @@ fn Vocabulary.number_by_stem(edit self, spelling: Str) -> u32 {
       } else {
         :unusual
       },
-      is_ignored: @ignored_stems.has(stem),
+      is_ignored,
       casing: if is_grammar { :common } else { :undecided },
     })
 
     @uses.push(0)
+    @may_trigger.push(not is_grammar and not is_ignored)
   }
 
   number
