@@ -51,7 +51,7 @@ fn main() -> u8 {
   0
 }
 
-fn run(options: Options) -> Text {
+fn run(options: Options) -> List<u8> {
   var ignore_list = ""
   for file in options.ignore {
     contents = io.read(file.path())

@@ -1,11 +1,12 @@
 // Writes the report that the writer reads.
-import unicode
+import cpu/simd512
 import ./echoes { Kind, Ranked }
 import ./excerpts
 import ./manuscript { Manuscript }
-import ./positions
+import ./output { Output }
+import ./positions { Position }
 
-const title_width = 48
+const position_width = 10
 
 table Section | heading: Str        | one: Str           | many: Str {
   echoes      | "ECHOES"            | "echo"             | "echoes"
@@ -25,9 +26,9 @@ pub data Layout {
   lists_deliberate: Bool,
 }
 
-pub fn render(manuscript: Manuscript, found: [Ranked], layout: Layout) -> Text {
+pub fn render(manuscript: Manuscript, found: [Ranked], layout: Layout) -> List<u8> {
   index = positions.Index(manuscript.text)
-  var out = "", totals = List<Text>()
+  var out = Output(), totals = List<Text>()
   for section in Section.all {
     total = found.count(ranked => section_of(ranked.echo.kind) == section)
     totals.push(counted(total, section.one, section.many))
@@ -39,7 +40,7 @@ pub fn render(manuscript: Manuscript, found: [Ranked], layout: Layout) -> Text {
       if listed == layout.top { break }
       if section_of(ranked.echo.kind) != section { continue }
       listed += 1
-      out.add("{listed}. {entry(ranked, manuscript, index)}\n")
+      add_entry(edit out, listed, ranked, manuscript, index)
     }
 
     if listed < total {
@@ -52,24 +53,62 @@ pub fn render(manuscript: Manuscript, found: [Ranked], layout: Layout) -> Text {
     out.add("Free to repeat, as names: {excerpts.one_line(names.join(", "))}\n\n")
   }
 
-  out + "{counted(manuscript.vocabulary.total_uses, "word", "words")}: {totals.join(", ")}.\n"
+  out.add("{counted(manuscript.vocabulary.total_uses, "word", "words")}: {totals.join(", ")}.\n")
+  out.into_bytes()
 }
 
-fn entry(ranked: Ranked, manuscript: Manuscript, index: positions.Index) -> Text {
+simd fn add_entry(
+  edit out: Output,
+  number: Int,
+  ranked: Ranked,
+  manuscript: Manuscript,
+  index: positions.Index,
+) {
+  simd512.enable()
   echo = ranked.echo
   chapter = manuscript.chapters[echo.chapter]
-  title =
-    unicode.truncate(excerpts.one_line(chapter.phrase(echo.starts[0], echo.length)), title_width)
-  uses = if echo.starts.size == 2 { "twice," } else { "{echo.starts.size} times, the closest" }
-  note = if echo.kind is :deliberate(device) { "a {device.name}" } else { "score {ranked.score}" }
-  var out = "\"{title}\" {uses} {counted(echo.distance, "word", "words")} apart ({note})\n"
+  out.add_int(number)
+  out.add(". \"")
+  excerpts.add_title(edit out, chapter.text, chapter.span(echo.starts[0], echo.length))
+  out.add("\" ")
+  add_summary(edit out, echo.starts.size, echo.distance, echo.kind, ranked.score)
   for start in echo.starts {
     span = chapter.span(start, echo.length)
-    position = "{index.locate(chapter.offset + span.start)}"
-    out.add("   {position.pad_end(10)} {excerpts.excerpt(chapter.text, span)}\n")
+    add_position(edit out, index.locate(chapter.offset + span.start))
+    excerpts.add_excerpt(edit out, chapter.text, span)
+    out.add("\n")
   }
 
-  out
+  out.add("\n")
+}
+
+inline fn add_summary(edit out: Output, uses: Size, distance: Int, kind: Kind, score: Int) {
+  if uses == 2 {
+    out.add("twice, ")
+  } else {
+    out.add_int(uses)
+    out.add(" times, the closest ")
+  }
+
+  if distance < 1000 { out.add_int(distance) } else { out.add(distance.with_commas()) }
+  if distance == 1 { out.add(" word apart (") } else { out.add(" words apart (") }
+  if kind is :deliberate(device) {
+    out.add("a {device.name}")
+  } else {
+    out.add("score ")
+    out.add_int(score)
+  }
+
+  out.add(")\n")
+}
+
+inline fn add_position(edit out: Output, position: Position) {
+  out.add("   ")
+  start = out.size
+  out.add_int(position.line)
+  out.add(":")
+  out.add_int(position.column)
+  out.add_spaces(max(position_width - (out.size - start), 0) + 1)
 }
 
 fn counted(count: Int, one: Str, many: Str) -> Text {
