@@ -71,5 +71,5 @@ fn run(options: Options) -> List<u8> {
 fn decode(bytes: [u8], name: Str) -> Str {
   if bytes.utf8() is some(text) and not text.has(0) { return text.trim_prefix("\u{feff}") }
   at = bytes.find_invalid_utf8() else bytes.find_or_end(0)
-  fail NotText { name, position: positions.Index(bytes).locate(at) }
+  fail NotText { name, position: positions.locate(bytes, at) }
 }

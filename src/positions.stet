@@ -1,4 +1,6 @@
 // Turns byte offsets into lines and columns.
+import cpu/simd512
+import ./blocks { block_size }
 
 // Both count from 1. A column is a Unicode character, and a line ends with LF, CR LF or CR.
 pub data Position { line: Int, column: Int }
@@ -7,47 +9,64 @@ pub Position is Shown {
   fn text(self) -> Text { "{@line}:{@column}" }
 }
 
-// A lookup reads at most this many bytes, even if the whole manuscript is on one line.
-const stride = 256
+pub type Index { pub readonly text: [u8], blocks: List<Block> }
 
-pub type Index { pub readonly text: [u8], checkpoints: List<Position> }
-  claim @checkpoints.size == @text.size / stride + 1
-  claim every at, position in @checkpoints { is_position_of(position, @text, at * stride) }
+// The position of a block's first byte, and masks of the bytes that end a line or start a
+// character.
+data Block { start: Position, line_ends: u64, characters: u64 }
 
-pub fn Index.new(text: [u8]) -> Index {
+pub simd fn Index.new(text: [u8]) -> Index {
   claim result.text == text
 
-  var checkpoints: List<Position> = [Position { line: 1, column: 1 }]
-  for block in 0..text.size / stride {
-    checkpoints.push(advance(checkpoints[block], text, block * stride, (block + 1) * stride))
-  }
+  simd512.enable()
+  var found = List<Block>(), start = Position { line: 1, column: 1 }
+  found.reserve_exact(blocks.count(text))
+  blocks.for_each(text, (_, row) => {
+    block = Block { start, line_ends: line_ends(row), characters: ~blocks.between(row, 0x80, 0xbf) }
+    found.push(block)
+    start = block.position_after(u64.max_value())
+  })
 
-  Index { text, checkpoints }
+  Index { text, blocks: found }
 }
 
-pub fn Index.locate(self, offset: Size) -> Position {
+pub fn locate(text: [u8], offset: Size) -> Position {
+  require offset <= text.size
+  tested claim is_position_of(result, text, offset)
+
+  Index(text).locate(offset)
+}
+
+pub inline fn Index.locate(self, offset: Size) -> Position {
   require offset <= @text.size
-  claim is_position_of(result, @text, offset)
 
-  block = offset / stride
-  advance(@checkpoints[block], @text, block * stride, offset)
+  @blocks[offset / block_size].position_after(blocks.bits_below(offset % block_size))
 }
 
-fn advance(start: Position, text: [u8], from: Size, to: Size) -> Position {
-  require from <= to <= text.size
-  proved require is_position_of(start, text, from)
-  claim is_position_of(result, text, to)
+pub simd fn count_line_ends(text: [u8]) -> Size {
+  simd512.enable()
+  var count: Size = 0
+  blocks.for_each(text, (_, row) => { count += line_ends(row).count_ones() })
+  count
+}
 
-  var line = start.line, column = start.column
-  for at in from..to {
-    byte = text[at]
-    column += Int(byte is not 0x80..=0xbf)
-    if byte == '\n' or (byte == '\r' and text.get(at + 1) != '\n') {
-      (line, column) = (line + 1, 1)
-    }
+inline fn line_ends(row: [u8]) -> u64 {
+  blocks.equal_to(row, '\n') | (blocks.equal_to(row, '\r') & ~blocks.equal_to(row[1..], '\n'))
+}
+
+// `passed` marks the block's first bytes.
+inline fn Block.position_after(self, passed: u64) -> Position {
+  ends = @line_ends & passed
+  last_line = if ends == 0 {
+    passed
+  } else {
+    passed & ~(u64.max_value() >> (ends | 1).leading_zeros())
   }
 
-  Position { line, column }
+  Position {
+    line: @start.line + ends.count_ones(),
+    column: (if ends == 0 { @start.column } else { 1 }) + (@characters & last_line).count_ones(),
+  }
 }
 
 pub spec fn is_position_of(position: Position, text: [u8], offset: Int) -> Bool {
