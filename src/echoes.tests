@@ -1,14 +1,32 @@
+import ./findings { Findings }
+import ./whole { Manuscript }
+
+data Ranked { echo: Echo, score: Int, uses: List<Text> }
+
+// Returns the echoes of all kinds, the loudest first.
+fn ranked_echoes(manuscript: Manuscript, window: Window) -> List<Ranked> {
+  verdicts = manuscript.vocabulary.verdicts()
+  var found = List<Ranked>()
+  for chapter in manuscript.chapters {
+    in_chapter = find(chapter, manuscript.vocabulary, window, number => verdicts.names[number])
+    for echo in in_chapter.sorted_by(echo => echo.first) {
+      var uses = List<Text>()
+      echo.for_each_start(start => uses.push(chapter.phrase(start, echo.length)))
+      Findings(chapter, [echo], with_uses: false)
+        .score_each(verdicts, scored => found.push(Ranked { echo, score: scored.score, uses }))
+    }
+  }
+
+  found.sorted_by(ranked => -ranked.score)
+}
+
 // Lists each echo's uses, loudest first.
 fn listed(text: Str, ignore_list: Str = "", window: Window = 100) -> List<Text> {
-  manuscript = Manuscript(text, ignore_list)
-  find(manuscript, window).map(ranked => {
-    echo = ranked.echo
-    echo.starts.map(start => manuscript.chapters[echo.chapter].phrase(start, echo.length)).join("/")
-  })
+  ranked_echoes(Manuscript(text, ignore_list), window).map(ranked => ranked.uses.join("/"))
 }
 
 fn scores(text: Str, ignore_list: Str = "") -> List<Int> {
-  find(Manuscript(text, ignore_list), 100).map(ranked => ranked.score)
+  ranked_echoes(Manuscript(text, ignore_list), 100).map(ranked => ranked.score)
 }
 
 expect listed("").is_empty()
@@ -51,14 +69,16 @@ test "a long phrase of everyday words doesn't bury a striking word" {
 
 expect scores("moth, her moth") == [123] and scores("moth, and then her moth") == [113]
 
-fn kinds(text: Str) -> List<Kind> { find(Manuscript(text), 100).map(ranked => ranked.echo.kind) }
+fn kinds(text: Str) -> List<Kind> {
+  ranked_echoes(Manuscript(text), 100).map(ranked => ranked.echo.kind)
+}
 
 test "deliberate repetition is recognized" {
-  expect kinds("It was deep, deep water.") == [:deliberate(:doubling)]
-  expect kinds("The horror—the horror, the horror of it") == [:deliberate(:doubling)]
-  expect kinds("Wave upon wave upon wave came.") == [:deliberate(:pairing)]
-  expect kinds("The bell tolled on. We ran. The bell tolled on.") == [:deliberate(:refrain)]
-  expect kinds("“Run! Run!”") == [:deliberate(:refrain)]
+  expect kinds("It was deep, deep water.") == [:doubling]
+  expect kinds("The horror—the horror, the horror of it") == [:doubling]
+  expect kinds("Wave upon wave upon wave came.") == [:pairing]
+  expect kinds("The bell tolled on. We ran. The bell tolled on.") == [:refrain]
+  expect kinds("“Run! Run!”") == [:refrain]
 }
 
 test "slips that resemble it aren't spared" {
@@ -75,7 +95,8 @@ test "slips that resemble it aren't spared" {
 
 test "a deliberate pair doesn't excuse a third use, or make it seem closer" {
   text = each("Wave upon wave, and then a wave", "A wave, and then came wave upon wave")
-  expect find(Manuscript(text), 100).map(ranked => (ranked.echo.kind, ranked.echo.distance))
+  expect ranked_echoes(Manuscript(text), 100)
+      .map(ranked => (ranked.echo.kind, ranked.echo.distance))
     == [(:accidental, 4)]
 }
 

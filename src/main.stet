@@ -4,10 +4,10 @@
 import cli
 import io
 import unicode
-import ./echoes
-import ./manuscript { Manuscript }
+import ./chapters { Headings }
 import ./positions { Position }
-import ./report
+import ./report { Layout, Report }
+import ./survey { Rules, Survey }
 import ./shifts { Window }
 
 // Finds words and phrases that are repeated too close together in a manuscript.
@@ -34,12 +34,14 @@ Options is cli.Cli {
 }
 
 type NotText { name: Text, position: Position }
+type LostOutput { error: io.Error }
 
 fn main() -> u8 {
   options = cli.read<Options>("echoes") catch e { return cli.report(e) }
-  output = run(options) catch e {
+  run(options) catch e {
     return match e {
       io.Error(error) => io.report(2, "echoes: {error}")
+      LostOutput(lost) => io.report(3, "echoes: output was lost: {lost.error}")
       NotText(bad) => io.report(
         2,
         "echoes: {bad.name} isn't plain UTF-8 text, at line {bad.position.line}, column {bad.position.column}",
@@ -47,11 +49,10 @@ fn main() -> u8 {
     }
   }
 
-  io.with_stdout(add => add(output)) catch e { return io.report(3, "echoes: output was lost: {e}") }
   0
 }
 
-fn run(options: Options) -> List<u8> {
+fn run(options: Options) {
   var ignore_list = ""
   for file in options.ignore {
     contents = io.read(file.path())
@@ -60,10 +61,16 @@ fn run(options: Options) -> List<u8> {
 
   input = io.reader_or_stdin(options.file?.path()).read_all()
   text = decode(input, options.file?.text() else "stdin")
-  manuscript = Manuscript(text, ignore_list, options.chapter)
+  survey =
+    Survey(text, Rules { ignore_list, headings: Headings(options.chapter), window: options.within })
   top: Size? = if options.all { none } else { options.top }
-  layout = report.Layout { top, lists_deliberate: options.deliberate }
-  report.render(manuscript, echoes.find(manuscript, options.within), layout)
+  print(Report(text, survey, Layout { top, lists_deliberate: options.deliberate }))
+}
+
+fn print(report: Report) {
+  io.with_stdout(add => for part in report.parts { add(report.render(part)) }) catch error {
+    fail LostOutput { error }
+  }
 }
 
 // Drops any byte-order mark, which editors don't count as a column. A zero byte is valid UTF-8,

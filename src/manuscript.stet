@@ -1,5 +1,4 @@
-// Turns a manuscript into a list of word numbers for each chapter.
-import ./chapters
+// Turns a chapter of a manuscript into a list of word numbers.
 import ./gaps { Gap }
 import ./spans { Spans }
 import ./vocabulary { Vocabulary }
@@ -9,8 +8,6 @@ import ./words { Span }
 // from its start, so there's no way to describe an echo that crosses a break.
 pub data Chapter {
   text: Str,
-  // Where the chapter's text starts in the manuscript's, in bytes.
-  offset: Size,
   spans: Spans,
   numbers: List<u32> = [],
   // The first word of each sentence after the first.
@@ -19,25 +16,19 @@ pub data Chapter {
   sentence_edges: List<Bool> = [],
 }
 
-pub data Manuscript { text: Str, chapters: List<Chapter>, vocabulary: Vocabulary }
-
-pub fn Manuscript.new(
-  text: Str,
-  ignore_list: Str = "",
-  chapter_markers: [Text] = [],
-) -> Manuscript {
-  var vocabulary = Vocabulary(ignore_list), found = List<Chapter>()
-  for span in chapters.Headings(chapter_markers).split(text) {
-    found.push(read_chapter(text[span.start..span.end], span.start, edit vocabulary))
-  }
-
-  Manuscript { text, chapters: found, vocabulary }
-}
-
-fn read_chapter(text: Str, offset: Size, edit vocabulary: Vocabulary) -> Chapter {
-  var chapter = Chapter { text, offset, spans: Spans(text) }
+// Also counts its words. `offset` is where the text starts in the manuscript.
+pub fn Chapter.read(text: Str, offset: Size, edit vocabulary: Vocabulary) -> Chapter {
+  var chapter = Chapter { text, spans: Spans(text) }
   chapter.find_sentences()
   chapter.numbers = vocabulary.add(text, offset, chapter.spans, word => chapter.is_mid_clause(word))
+  chapter
+}
+
+// Returns none if the text has a spelling that the vocabulary hasn't counted.
+pub fn Chapter.reread(text: Str, vocabulary: Vocabulary) -> Chapter? {
+  var chapter = Chapter { text, spans: Spans(text) }
+  chapter.find_sentences()
+  chapter.numbers = try vocabulary.numbers(text, chapter.spans)
   chapter
 }
 

@@ -1,5 +1,6 @@
 import ./plain/manuscript as plain
 import ./samples
+import ./whole { Manuscript }
 
 fn first_words(text: Str) -> Text {
   manuscript = Manuscript(text)
@@ -22,7 +23,7 @@ test "chapters share their word numbers, and headings have none" {
   expect manuscript.chapters.map(chapter => chapter.numbers) == [[], [0, 1], [2, 0]]
   expect [0, 1].map(word => manuscript.chapters[1].gap_before(word)) == [:sentence_break, :pause]
   expect manuscript.chapters[1].phrase(0, 2) == "Moths, lamp"
-  expect manuscript.chapters[2].offset == 25
+  expect manuscript.offsets[2] == 25
 }
 
 test "words, gaps and names are the plain version's" (seed: u32, size: u8) {
@@ -96,7 +97,7 @@ test "after speech, a capital is a name just where the sentence goes on" (
         expect names(scene) == if is_name { ["Tom"] } else { [] }
 
         manuscript = Manuscript("{scene}Tom left.")
-        expect manuscript.vocabulary.is_trigger(manuscript.chapters[0].numbers[2]) != is_name
+        expect manuscript.vocabulary.is_name(manuscript.chapters[0].numbers[2]) == is_name
 
         expect names("{scene}A tom yowled.").is_empty()
         expect names("{speech}{spacing.text}{next.opening}Gossamer{next.closing}").is_empty()

@@ -1,26 +1,11 @@
 // Finds sentences that open alike.
 import ./manuscript { Chapter }
 import ./phrases { Repeat }
-import ./rhetoric
 import ./shifts { Window }
 import ./vocabulary { Vocabulary }
 
 // Consecutive sentences whose first `length` words are the same.
 pub data Run { starts: List<Size>, length: Size, distance: Int }
-
-// If every use of a phrase is part of the same opening, returns how many words come before it.
-pub fn shared_lead(chapter: Chapter, starts: [Size], length: Size) -> Size? {
-  var lead: Size = 0
-  for at in 1..starts.size {
-    lead = try rhetoric.sentence_lead(chapter, Repeat {
-      first: starts[at - 1],
-      second: starts[at],
-      length,
-    })
-  }
-
-  lead
-}
 
 // Finds openings such as "She was", which have no trigger, and so aren't among the repeats.
 pub fn plain_runs(

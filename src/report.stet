@@ -1,24 +1,14 @@
 // Writes the report that the writer reads.
 import cpu/simd512
-import ./echoes { Kind, Ranked }
+import ./echoes { Kind, Section }
 import ./excerpts
-import ./manuscript { Manuscript }
+import ./findings
 import ./output { Output }
 import ./positions { Position }
+import ./ranking { Ranking, Run }
+import ./survey { Survey }
 
 const position_width = 10
-
-table Section | heading: Str        | one: Str           | many: Str {
-  echoes      | "ECHOES"            | "echo"             | "echoes"
-  openings    | "SENTENCE OPENINGS" | "repeated opening" | "repeated openings"
-  deliberate  | "DELIBERATE"        | "repeat spared"    | "repeats spared"
-}
-
-table section_of(kind: Kind) -> Section {
-  :accidental    => :echoes
-  :opening       => :openings
-  :deliberate(_) => :deliberate
-}
 
 pub data Layout {
   // The most entries to list in each section, or none for all of them.
@@ -26,60 +16,112 @@ pub data Layout {
   lists_deliberate: Bool,
 }
 
-pub fn render(manuscript: Manuscript, found: [Ranked], layout: Layout) -> List<u8> {
-  index = positions.Index(manuscript.text)
-  var out = Output(), totals = List<Text>()
+// A chapter that has entries to list.
+data Page { text: Str, lines_before: Size }
+
+// A report is built a part at a time, so that a long one is never in memory all at once.
+pub type Report { pages: List<Page>, ranking: Ranking, pub readonly parts: List<Part> = [] }
+
+pub type Part = text(Text) | entries(Batch)
+
+pub data Batch { first_number: Size, runs: List<Run>, count: Size }
+
+pub fn Report.new(text: Str, survey: Survey, layout: Layout) -> Report {
+  var report = Report {
+    pages: survey.chapters.map(chapter => Page {
+      text: text[chapter.span.start..chapter.span.end],
+      lines_before: chapter.lines_before,
+    }),
+    ranking: Ranking(survey.chapters.map(chapter => ranking.Chapter {
+      findings: chapter.findings,
+      verdicts: survey.verdicts,
+    })),
+  }
+
+  var totals = List<Text>()
   for section in Section.all {
-    total = found.count(ranked => section_of(ranked.echo.kind) == section)
+    total = report.ranking.runs.sum(run => if run.section == section { run.count } else { 0 })
     totals.push(counted(total, section.one, section.many))
-    if total == 0 or (section is :deliberate and not layout.lists_deliberate) { continue }
-
-    out.add("{section.heading}\n\n")
-    var listed = 0
-    for ranked in found {
-      if listed == layout.top { break }
-      if section_of(ranked.echo.kind) != section { continue }
-      listed += 1
-      add_entry(edit out, listed, ranked, manuscript, index)
-    }
-
-    if listed < total {
-      out.add("…and {(total - listed).with_commas()} more, which --all lists.\n\n")
+    if total > 0 and (section is not :deliberate or layout.lists_deliberate) {
+      report.add_section(section, total, min(layout.top else total, total))
     }
   }
 
-  names = manuscript.vocabulary.names()
-  if layout.lists_deliberate and not names.is_empty() {
-    out.add("Free to repeat, as names: {excerpts.one_line(names.join(", "))}\n\n")
+  if layout.lists_deliberate and not survey.names.is_empty() {
+    report.parts.push(
+      :text("Free to repeat, as names: {excerpts.one_line(survey.names.join(", "))}\n\n")
+    )
   }
 
-  out.add("{counted(manuscript.vocabulary.total_uses, "word", "words")}: {totals.join(", ")}.\n")
-  out.into_bytes()
+  report.parts.push(:text("{counted(survey.word_count, "word", "words")}: {totals.join(", ")}.\n"))
+  report
 }
 
-simd fn add_entry(
-  edit out: Output,
-  number: Int,
-  ranked: Ranked,
-  manuscript: Manuscript,
-  index: positions.Index,
-) {
-  simd512.enable()
-  echo = ranked.echo
-  chapter = manuscript.chapters[echo.chapter]
-  out.add_int(number)
-  out.add(". \"")
-  excerpts.add_title(edit out, chapter.text, chapter.span(echo.starts[0], echo.length))
-  out.add("\" ")
-  add_summary(edit out, echo.starts.size, echo.distance, echo.kind, ranked.score)
-  for start in echo.starts {
-    span = chapter.span(start, echo.length)
-    add_position(edit out, index.locate(chapter.offset + span.start))
-    excerpts.add_excerpt(edit out, chapter.text, span)
-    out.add("\n")
+fn Report.add_section(edit self, section: Section, total: Size, wanted: Size) {
+  @parts.push(:text("{section.heading}\n\n"))
+  var listed: Size = 0
+  for whole_run in @ranking.runs {
+    if listed == wanted { break }
+    if whole_run.section != section { continue }
+
+    run = Run { ..whole_run, count: min(whole_run.count, wanted - listed) }
+    if edit @parts.last() is some(:entries(batch)) and batch.count < ranking.longest_run {
+      batch.runs.push(run)
+      batch.count += run.count
+    } else {
+      @parts.push(:entries(Batch { first_number: listed + 1, runs: [run], count: run.count }))
+    }
+
+    listed += run.count
   }
 
-  out.add("\n")
+  if listed < total {
+    @parts.push(:text("…and {(total - listed).with_commas()} more, which --all lists.\n\n"))
+  }
+}
+
+pub fn Report.render(self, part: Part) -> List<u8> {
+  match part {
+    :text(text) => copy text.bytes
+    :entries(batch) => @render_entries(batch)
+  }
+}
+
+const usual_entry_size = 256
+
+simd fn Report.render_entries(self, batch: Batch) -> List<u8> {
+  simd512.enable()
+  var out = Output(batch.count * usual_entry_size), number = batch.first_number
+  for run in batch.runs {
+    var reader = @ranking.reader(run)
+    for _ in 0..run.count {
+      entry = ranking.read_entry(edit reader)
+      page = @pages[entry.chapter]
+      for index in 0..entry.use_count {
+        use = findings.read_use(edit reader)
+        if index == 0 {
+          out.add_int(number)
+          out.add(". \"")
+          excerpts.add_title(edit out, page.text, use.span)
+          out.add("\" ")
+          add_summary(edit out, entry.use_count, entry.distance, entry.kind, run.score)
+        }
+
+        add_position(edit out, Position {
+          ..use.position,
+          line: page.lines_before + use.position.line,
+        })
+
+        excerpts.add_excerpt(edit out, page.text, use.span)
+        out.add("\n")
+      }
+
+      out.add("\n")
+      number += 1
+    }
+  }
+
+  out.into_bytes()
 }
 
 inline fn add_summary(edit out: Output, uses: Size, distance: Int, kind: Kind, score: Int) {
@@ -92,8 +134,8 @@ inline fn add_summary(edit out: Output, uses: Size, distance: Int, kind: Kind, s
 
   if distance < 1000 { out.add_int(distance) } else { out.add(distance.with_commas()) }
   if distance == 1 { out.add(" word apart (") } else { out.add(" words apart (") }
-  if kind is :deliberate(device) {
-    out.add("a {device.name}")
+  if kind.section is :deliberate {
+    out.add("a {kind.name}")
   } else {
     out.add("score ")
     out.add_int(score)

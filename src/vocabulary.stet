@@ -31,6 +31,14 @@ type Casing =
 
 type Entry { kind: Kind, is_ignored: Bool, casing: Casing }
 
+// Whether repeating a word is enough for an echo, unless it's a name. Other words can only be part
+// of a phrase.
+fn Entry.may_trigger(self) -> Bool {
+  claim if @is_ignored { not result }
+
+  not @is_ignored and @kind is not :grammar
+}
+
 // A spelling, and where it is in the manuscript.
 data Sighting { offset: Size, spelling: Text }
 
@@ -45,7 +53,6 @@ pub type Vocabulary {
   // Each of these lists has an item for each number.
   entries: List<Entry> = [],
   uses: List<Size> = [],
-  // Whether a word is a trigger unless it's a name.
   pub readonly may_trigger: List<Bool> = [],
   // The first spelling that showed each name.
   name_sightings: Map<u32, Sighting> = Map(),
@@ -84,6 +91,22 @@ pub fn Vocabulary.add(
   numbers
 }
 
+// Returns what `add` did for a text, or none if it has a spelling that was never added.
+pub fn Vocabulary.numbers(self, text: Str, spans: Spans) -> List<u32>? {
+  var numbers = List.filled(spans.count(), u32(0))
+  for word in @spellings.get_most(text, spans, edit numbers) {
+    spelling = text[spans.start(word)..spans.end(word)]
+    numbers[word] = try (@spellings.get(spelling) else @undecided_spellings.get(spelling))
+  }
+
+  numbers
+}
+
+// This goes by the words so far, and more may change it.
+pub fn Vocabulary.is_name(self, number: u32) -> Bool { @entries[number].casing is :name }
+
+pub fn Vocabulary.is_never_name(self, number: u32) -> Bool { @entries[number].casing is :common }
+
 // A story has to repeat its names, so they aren't triggers.
 pub fn Vocabulary.names(self) -> List<Text> {
   @name_sightings.keys()
@@ -92,20 +115,29 @@ pub fn Vocabulary.names(self) -> List<Text> {
     .map(number => @name_sightings[number].spelling)
 }
 
-// Whether repeating this word is enough for an echo. Other words can only be part of a phrase.
-pub fn Vocabulary.is_trigger(self, number: u32) -> Bool {
-  claim if @is_ignored(number) { not result }
-
-  entry = @entries[number]
-  not entry.is_ignored and entry.kind is not :grammar and entry.casing is not :name
-}
-
 pub fn Vocabulary.is_ignored(self, number: u32) -> Bool { @entries[number].is_ignored }
 
-// Returns how surprising the word is, in bits. A word that's half as frequent has one more.
-pub fn Vocabulary.rarity(self, number: u32) -> F64 {
-  entry = @entries[number]
-  (F64(@total_uses + assumed_words) / F64(@uses[number] + entry.kind.assumed_uses)).log2()
+// What the whole manuscript shows about each word, by its number.
+pub data Verdicts {
+  // How surprising it is, in bits. A word that's half as frequent has one more, and one that's
+  // ignored has none.
+  rarities: List<F64>,
+  names: List<Bool>,
+}
+
+pub fn Vocabulary.verdicts(self) -> Verdicts {
+  Verdicts {
+    rarities: List.filled_by(
+      @entries.size,
+      number => @entries[number].rarity(@uses[number], @total_uses),
+    ),
+    names: @entries.map(entry => entry.casing is :name),
+  }
+}
+
+fn Entry.rarity(self, uses: Size, total_uses: Size) -> F64 {
+  if @is_ignored { return 0.0 }
+  (F64(total_uses + assumed_words) / F64(uses + @kind.assumed_uses)).log2()
 }
 
 fn Vocabulary.learn(edit self, spelling: Str, offset: Size, is_mid_clause: fn() -> Bool) -> u32 {
@@ -139,8 +171,7 @@ fn Vocabulary.number_by_stem(edit self, spelling: Str) -> u32 {
   }
 
   if number == unused {
-    is_ignored = @ignored_stems.has(stem)
-    @entries.push(Entry {
+    entry = Entry {
       kind: if is_grammar {
         :grammar
       } else if everyday_stems.has(stem) {
@@ -148,12 +179,13 @@ fn Vocabulary.number_by_stem(edit self, spelling: Str) -> u32 {
       } else {
         :unusual
       },
-      is_ignored,
+      is_ignored: @ignored_stems.has(stem),
       casing: if is_grammar { :common } else { :undecided },
-    })
+    }
 
+    @entries.push(entry)
     @uses.push(0)
-    @may_trigger.push(not is_grammar and not is_ignored)
+    @may_trigger.push(entry.may_trigger())
   }
 
   number

@@ -5,7 +5,7 @@ fn triggers(text: Str, ignore_list: Str = "") -> Text {
   words.list(text)
     .filter(word => {
       number = vocabulary.add_text(word)[0]
-      vocabulary.is_trigger(number)
+      vocabulary.may_trigger[number]
     })
     .join(" ")
 }
@@ -28,7 +28,8 @@ test "a word is rarer if the manuscript or English uses it less" {
   var vocabulary = Vocabulary()
   [gossamer, moth, _, looked, the] =
     vocabulary.add_text("gossamer moth moth looked the") else panic("there are five words")
-  expect vocabulary.rarity(gossamer) > vocabulary.rarity(moth)
-  expect vocabulary.rarity(moth) > vocabulary.rarity(looked)
-  expect vocabulary.rarity(looked) > vocabulary.rarity(the)
+  rarities = vocabulary.verdicts().rarities
+  expect rarities[gossamer] > rarities[moth]
+  expect rarities[moth] > rarities[looked]
+  expect rarities[looked] > rarities[the]
 }

@@ -1,0 +1,95 @@
+// What's kept of a chapter once it's been searched, which is a few bytes for each echo.
+//
+// An echo can't be scored until the whole manuscript's words have been counted, so its words'
+// numbers are kept until then.
+import ./echoes { Echo, Kind }
+import ./manuscript { Chapter }
+import ./packed { Packed, Reader }
+import ./positions { Position }
+import ./vocabulary { Verdicts }
+import ./words { Span }
+
+pub type Findings {
+  phrases: Packed,
+  // For each echo, how many uses it has, and then each Use. It's empty unless `with_uses` was asked
+  // for.
+  pub readonly uses: Packed,
+}
+
+// Both count from the start of the chapter.
+pub data Use { span: Span, position: Position }
+
+pub fn Findings.new(chapter: Chapter, take found: List<Echo>, with_uses: Bool) -> Findings {
+  if not with_uses {
+    return Findings { phrases: pack_phrases(chapter, found), uses: Packed() }
+  }
+
+  found.sort_by_int(echo => echo.first)
+  Findings { phrases: pack_phrases(chapter, found), uses: pack_uses(chapter, found) }
+}
+
+// Most echoes are one accidental word, which needs only its distance and its number.
+fn pack_phrases(chapter: Chapter, found: [Echo]) -> Packed {
+  var packed = Packed(4 * found.size)
+  for echo in found {
+    is_usual = (echo.length == 1) & (echo.kind is :accidental)
+    packed.push(2 * echo.distance + Int(is_usual))
+    if is_usual {
+      packed.push(chapter.numbers[echo.first])
+    } else {
+      for detail in [Int(echo.kind), echo.use_count(), echo.length] { packed.push(detail) }
+      for number in chapter.numbers[echo.first..echo.first + echo.length] { packed.push(number) }
+    }
+  }
+
+  packed.shrink_to_fit()
+  packed
+}
+
+pub data Scored { kind: Kind, distance: Size, score: Int }
+
+// If the uses were kept, this goes in reading order, as they do.
+pub inline fn Findings.score_each(self, verdicts: Verdicts, visit: fn(Scored)) {
+  var reader = @phrases.reader(), rarities = List<F64>()
+  while reader.has_more() {
+    head = reader.next()
+    distance = head / 2
+    if head % 2 == 1 {
+      score = echoes.score(verdicts.rarities[reader.next()], distance, :accidental, 2)
+      visit(Scored { kind: :accidental, distance, score })
+    } else {
+      (kind, use_count, length) = (Kind.all[reader.next()], reader.next(), reader.next())
+      rarities.clear()
+      for _ in 0..length { rarities.push(verdicts.rarities[reader.next()]) }
+      score = echoes.score(echoes.phrase_rarity(edit rarities), distance, kind, use_count)
+      visit(Scored { kind, distance, score })
+    }
+  }
+}
+
+simd fn pack_uses(chapter: Chapter, found: [Echo]) -> Packed {
+  index = positions.Index(chapter.text)
+  var packed = Packed(found.sum(echo => 1 + 4 * echo.use_count()))
+  for echo in found {
+    packed.push(echo.use_count())
+    echo.for_each_start(start => {
+      span = chapter.span(start, echo.length)
+      position = index.locate(span.start)
+      packed.push(span.start)
+      packed.push(span.end - span.start)
+      packed.push(position.line)
+      packed.push(position.column)
+    })
+  }
+
+  packed.shrink_to_fit()
+  packed
+}
+
+pub inline fn read_use(edit reader: Reader) -> Use {
+  (start, size) = (reader.next(), reader.next())
+  Use {
+    span: Span { start, end: start + size },
+    position: Position { line: reader.next(), column: reader.next() },
+  }
+}

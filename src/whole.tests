@@ -1,0 +1,17 @@
+// Reads all of a small manuscript's chapters before any is searched, for tests that look inside
+// them.
+import ./chapters { Headings }
+import ./manuscript { Chapter }
+import ./vocabulary { Vocabulary }
+
+pub data Manuscript { chapters: List<Chapter>, offsets: List<Size>, vocabulary: Vocabulary }
+
+pub fn Manuscript.new(text: Str, ignore_list: Str = "") -> Manuscript {
+  var vocabulary = Vocabulary(ignore_list), found = List<Chapter>()
+  spans = Headings().split(text)
+  for span in spans {
+    found.push(Chapter.read(text[span.start..span.end], span.start, edit vocabulary))
+  }
+
+  Manuscript { chapters: found, offsets: spans.map(span => span.start), vocabulary }
+}
