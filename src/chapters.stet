@@ -67,7 +67,7 @@ fn list_first_bytes() -> Prefixes {
 pub fn Headings.split(self, text: Str) -> List<Span> {
   var chapters = List<Span>(), start: Size = 0
   for at in @suspects(text) {
-    if @heading_end(text, at, is_first_line: at == start) is some(next) {
+    if @heading_end(text, at, () => at == start or follows_blank_line(text, at)) is some(next) {
       chapters.push(Span { start, end: at })
       start = next
     }
@@ -75,6 +75,25 @@ pub fn Headings.split(self, text: Str) -> List<Span> {
 
   chapters.push(Span { start, end: text.size })
   chapters
+}
+
+// Looks in any stretch of a manuscript's bytes for a place to cut it, so that splitting the two
+// parts finds the same headings as splitting the whole. That's the start of a heading, unless it
+// may also underline the line before.
+pub fn Headings.find_cut(self, bytes: [u8]) -> Size? {
+  first_end = try bytes.find_in(line_ends)
+  start = first_end + if bytes[first_end..].starts_with("\r\n") { 2 } else { 1 }
+  last_end = try bytes.find_last_where(byte => line_ends.has(byte))
+  lines = try bytes[start..last_end + 1].utf8()
+  for at in @suspects(lines) {
+    is_set_apart = follows_blank_line(lines, at)
+    if (is_set_apart or not is_underline_mark(lines[at]))
+        and @heading_end(lines, at, () => is_set_apart) is not none {
+      return start + at
+    }
+  }
+
+  none
 }
 
 // Returns the starts of the lines that may be headings, in order.
@@ -95,11 +114,15 @@ fn Headings.suspects(self, text: [u8]) -> List<Size> {
 }
 
 // If a line is a heading, returns the offset of the next one.
-fn Headings.heading_end(self, text: Str, at: Size, is_first_line: Bool) -> Size? {
+fn Headings.heading_end(self, text: Str, at: Size, is_set_apart: fn() -> Bool) -> Size? {
   (line, next) = line_at(text, at)
   if is_heading(line) or @markers.any(marker => line.starts_with(marker)) { return next }
   if not is_lone_number(line) and not is_underlined(line, text, next) { return none }
-  if is_first_line or line_at(text, line_before(text, at)).0.is_empty() { next } else { none }
+  if is_set_apart() { next } else { none }
+}
+
+fn follows_blank_line(text: Str, at: Size) -> Bool {
+  at > 0 and line_at(text, line_before(text, at)).0.is_empty()
 }
 
 // Leaves out the lines that have no bytes.

@@ -5,10 +5,10 @@ data Ranked { echo: Echo, score: Int, uses: List<Text> }
 
 // Returns the echoes of all kinds, the loudest first.
 fn ranked_echoes(manuscript: Manuscript, window: Window) -> List<Ranked> {
-  verdicts = manuscript.vocabulary.verdicts()
+  verdicts = manuscript.verdicts()
   var found = List<Ranked>()
   for chapter in manuscript.chapters {
-    in_chapter = find(chapter, manuscript.vocabulary, window, number => verdicts.names[number])
+    in_chapter = find(chapter, manuscript.vocabulary, window, number => verdicts.is_name[number])
     for echo in in_chapter.sorted_by(echo => echo.first) {
       var uses = List<Text>()
       echo.for_each_start(start => uses.push(chapter.phrase(start, echo.length)))

@@ -2,12 +2,13 @@
 //
 // Reads a manuscript from the named file or standard input, and prints its echoes.
 import cli
+import cores
 import io
 import unicode
 import ./chapters { Headings }
 import ./positions { Position }
 import ./report { Layout, Report }
-import ./survey { Rules, Survey }
+import ./survey { Rules, Sharing, Survey }
 import ./shifts { Window }
 
 // Finds words and phrases that are repeated too close together in a manuscript.
@@ -61,16 +62,36 @@ fn run(options: Options) {
 
   input = io.reader_or_stdin(options.file?.path()).read_all()
   text = decode(input, options.file?.text() else "stdin")
-  survey =
-    Survey(text, Rules { ignore_list, headings: Headings(options.chapter), window: options.within })
+  survey = Survey(
+    text,
+    Rules { ignore_list, headings: Headings(options.chapter), window: options.within },
+    sharing(text.size),
+  )
   top: Size? = if options.all { none } else { options.top }
   print(Report(text, survey, Layout { top, lists_deliberate: options.deliberate }))
 }
 
+// A piece fits in a core's cache, beside its vocabulary.
+const piece_size = 256 * 1024
+
+// A core spends a while learning its vocabulary, which only pays if it then has enough to read.
+const least_share = 1024 * 1024
+
+fn sharing(size: Size) -> Sharing {
+  Sharing { piece_size, core_count: (size / least_share).clamp(1, cores.count()) }
+}
+
 fn print(report: Report) {
-  io.with_stdout(add => for part in report.parts { add(report.render(part)) }) catch error {
-    fail LostOutput { error }
-  }
+  cores.fold(
+    report.parts,
+    :in_order,
+    (),
+    part => report.render(part),
+    (edit _, take bytes) => Stdout.write(bytes),
+  )
+
+  // This fails if any of that was lost.
+  io.with_stdout(_ => {}) catch error { fail LostOutput { error } }
 }
 
 // Drops any byte-order mark, which editors don't count as a column. A zero byte is valid UTF-8,

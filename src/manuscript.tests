@@ -40,7 +40,7 @@ test "words, gaps and names are the plain version's" (seed: u32, size: u8) {
   }
 }
 
-fn names(text: Str) -> List<Text> { Manuscript(text).vocabulary.names() }
+fn names(text: Str) -> List<Text> { vocabulary.names([Manuscript(text).verdicts()]) }
 
 expect names("Mara ran. Then I’m sure Mara met Mr. Pell and Éloïse.") == ["Mara", "Pell", "Éloïse"]
 expect names("Ines waved. “Hello, Ines.”") == ["Ines"]

@@ -3,6 +3,7 @@
 //
 // Each stretch of chapters is sorted by itself, which leaves *runs* of echoes with the same score.
 // To rank the whole manuscript, only those runs have to be sorted.
+import parallel
 import ./echoes { Kind, Section }
 import ./findings { Findings, Scored }
 import ./packed { Packed, Reader }
@@ -30,7 +31,7 @@ const stretch_count = 64
 
 pub fn Ranking.new(chapters: [Chapter]) -> Ranking {
   size = max(chapters.size.ceil_div(stretch_count), 1)
-  sorted = List.filled_by(
+  sorted = parallel.filled_by(
     chapters.size.ceil_div(size),
     stretch => sort_stretch(chapters.chunk_up_to(stretch, size), stretch * size, stretch),
   )

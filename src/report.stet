@@ -7,6 +7,7 @@ import ./output { Output }
 import ./positions { Position }
 import ./ranking { Ranking, Run }
 import ./survey { Survey }
+import ./vocabulary
 
 const position_width = 10
 
@@ -34,7 +35,7 @@ pub fn Report.new(text: Str, survey: Survey, layout: Layout) -> Report {
     }),
     ranking: Ranking(survey.chapters.map(chapter => ranking.Chapter {
       findings: chapter.findings,
-      verdicts: survey.verdicts,
+      verdicts: survey.verdicts[chapter.core],
     })),
   }
 
@@ -47,10 +48,9 @@ pub fn Report.new(text: Str, survey: Survey, layout: Layout) -> Report {
     }
   }
 
-  if layout.lists_deliberate and not survey.names.is_empty() {
-    report.parts.push(
-      :text("Free to repeat, as names: {excerpts.one_line(survey.names.join(", "))}\n\n")
-    )
+  names = vocabulary.names(survey.verdicts)
+  if layout.lists_deliberate and not names.is_empty() {
+    report.parts.push(:text("Free to repeat, as names: {excerpts.one_line(names.join(", "))}\n\n"))
   }
 
   report.parts.push(:text("{counted(survey.word_count, "word", "words")}: {totals.join(", ")}.\n"))

@@ -42,6 +42,16 @@ fn Entry.may_trigger(self) -> Bool {
 // A spelling, and where it is in the manuscript.
 data Sighting { offset: Size, spelling: Text }
 
+// Where a word that may be a name was first used, and the first spelling that showed it to be one.
+data Capitalized { first_use: Size, as_name: Sighting? = none }
+
+fn Capitalized.merge(edit self, other: Capitalized) {
+  @first_use = min(@first_use, other.first_use)
+  if other.as_name is some(sighting) and sighting.offset < (@as_name?.offset else Int.max_value()) {
+    @as_name = sighting
+  }
+}
+
 pub type Vocabulary {
   ignored_stems: Set<Text>,
   // A grammar word's stem has a mark after it, to tell "will" from "willing".
@@ -54,8 +64,8 @@ pub type Vocabulary {
   entries: List<Entry> = [],
   uses: List<Size> = [],
   pub readonly may_trigger: List<Bool> = [],
-  // The first spelling that showed each name.
-  name_sightings: Map<u32, Sighting> = Map(),
+  // This has every word that isn't common.
+  capitalized: Map<u32, Capitalized> = Map(),
   pub readonly total_uses: Size = 0,
 }
 
@@ -107,14 +117,6 @@ pub fn Vocabulary.is_name(self, number: u32) -> Bool { @entries[number].casing i
 
 pub fn Vocabulary.is_never_name(self, number: u32) -> Bool { @entries[number].casing is :common }
 
-// A story has to repeat its names, so they aren't triggers.
-pub fn Vocabulary.names(self) -> List<Text> {
-  @name_sightings.keys()
-    .sorted()
-    .filter(number => @entries[number].casing is :name)
-    .map(number => @name_sightings[number].spelling)
-}
-
 pub fn Vocabulary.is_ignored(self, number: u32) -> Bool { @entries[number].is_ignored }
 
 // What the whole manuscript shows about each word, by its number.
@@ -122,17 +124,47 @@ pub data Verdicts {
   // How surprising it is, in bits. A word that's half as frequent has one more, and one that's
   // ignored has none.
   rarities: List<F64>,
-  names: List<Bool>,
+  // A story has to repeat its names, so they aren't triggers.
+  is_name: List<Bool>,
+  // The names whose first use this vocabulary counted, each with that use's offset.
+  introduced: List<(Size, Text)>,
 }
 
-pub fn Vocabulary.verdicts(self) -> Verdicts {
+// Each vocabulary has counted a part of the manuscript. The result goes by the numbers of `own`.
+pub fn verdicts(vocabularies: [Vocabulary], own: Size) -> Verdicts {
+  vocabulary = vocabularies[own]
+  var uses = copy vocabulary.uses, capitalized = copy vocabulary.capitalized
+  var casings = vocabulary.entries.map(entry => entry.casing)
+  for index, other in vocabularies {
+    if index == own { continue }
+    vocabulary.numbers_by_stem.for_each_shared(other.numbers_by_stem, (number, its_number) => {
+      uses[number] += other.uses[its_number]
+      casings[number] = Casing.all[max(Int(casings[number]), Int(other.entries[its_number].casing))]
+      if casings[number] is not :common { capitalized[number].merge(other.capitalized[its_number]) }
+    })
+  }
+
+  total_uses = vocabularies.sum(other => other.total_uses)
   Verdicts {
     rarities: List.filled_by(
-      @entries.size,
-      number => @entries[number].rarity(@uses[number], @total_uses),
+      uses.size,
+      number => vocabulary.entries[number].rarity(uses[number], total_uses),
     ),
-    names: @entries.map(entry => entry.casing is :name),
+    is_name: casings.map(casing => casing is :name),
+    introduced: capitalized.filter_map((number, word) => {
+      is_first = word.first_use == vocabulary.capitalized[number].first_use
+      if casings[number] is :name and is_first {
+        (word.first_use, (try word.as_name).spelling)
+      } else {
+        none
+      }
+    }),
   }
+}
+
+// Lists the manuscript's names in the order of their first uses.
+pub fn names(all: [Verdicts]) -> List<Text> {
+  all.flat_map(own => own.introduced).sorted().map(((_, spelling)) => spelling)
 }
 
 fn Entry.rarity(self, uses: Size, total_uses: Size) -> F64 {
@@ -146,12 +178,15 @@ fn Vocabulary.learn(edit self, spelling: Str, offset: Size, is_mid_clause: fn() 
   number = known else @number_by_stem(spelling)
   if is_lower_case {
     @entries[number].casing = :common
-  } else if @entries[number].casing is :undecided and not is_shout(spelling) {
-    if not is_mid_clause() { return @undecided_spellings.get_or_insert(spelling, number) }
-    @entries[number].casing = :name
-    @name_sightings[number] = Sighting {
-      offset,
-      spelling: spelling.trim_suffix("'s").trim_suffix("’s"),
+  } else if @entries[number].casing is :undecided {
+    edit capitalized = @capitalized.get_or_insert(number, Capitalized { first_use: offset })
+    if known is not none or not is_shout(spelling) {
+      if not is_mid_clause() { return @undecided_spellings.get_or_insert(spelling, number) }
+      @entries[number].casing = :name
+      capitalized.as_name = Sighting {
+        offset,
+        spelling: spelling.trim_suffix("'s").trim_suffix("’s"),
+      }
     }
   }
 

@@ -28,7 +28,7 @@ test "a word is rarer if the manuscript or English uses it less" {
   var vocabulary = Vocabulary()
   [gossamer, moth, _, looked, the] =
     vocabulary.add_text("gossamer moth moth looked the") else panic("there are five words")
-  rarities = vocabulary.verdicts().rarities
+  rarities = verdicts([vocabulary], 0).rarities
   expect rarities[gossamer] > rarities[moth]
   expect rarities[moth] > rarities[looked]
   expect rarities[looked] > rarities[the]

@@ -2,7 +2,7 @@
 // them.
 import ./chapters { Headings }
 import ./manuscript { Chapter }
-import ./vocabulary { Vocabulary }
+import ./vocabulary { Verdicts, Vocabulary }
 
 pub data Manuscript { chapters: List<Chapter>, offsets: List<Size>, vocabulary: Vocabulary }
 
@@ -15,3 +15,5 @@ pub fn Manuscript.new(text: Str, ignore_list: Str = "") -> Manuscript {
 
   Manuscript { chapters: found, offsets: spans.map(span => span.start), vocabulary }
 }
+
+pub fn Manuscript.verdicts(self) -> Verdicts { vocabulary.verdicts([@vocabulary], 0) }

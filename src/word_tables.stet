@@ -42,6 +42,20 @@ pub fn WordTable.get_or_insert(edit self, word: [u8], number: u32) -> u32 {
   number
 }
 
+// Visits the two numbers of each word that both tables have. Their slots are in the same order, so
+// this reads each from start to end.
+pub inline fn WordTable.for_each_shared(self, other: WordTable, visit: fn(u32, u32)) {
+  for slot in @slots {
+    if slot.key.low != 0 and other.get_by_key(slot.key) is some(number) {
+      visit(slot.number, number)
+    }
+  }
+
+  for word, own_number in @without_keys {
+    if other.without_keys.get(word) is some(number) { visit(own_number, number) }
+  }
+}
+
 // Returns the slot that's most likely to have a key.
 pub inline fn WordTable.home_slot(self, key: Key) -> Slot { @slots[@home(key)] }
 

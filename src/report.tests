@@ -1,0 +1,49 @@
+import ./chapters { Headings }
+import ./plain/echoes as plain_echoes
+import ./plain/manuscript as plain_manuscript
+import ./plain/report as plain
+import ./samples
+import ./survey { Rules, Sharing }
+
+// Returns the report, which has to be the plain version's however the work is shared.
+fn checked_report(text: Str, sharing: Sharing, top: Size? = none, marker: Str = "* * *") -> Text {
+  rules = Rules { ignore_list: "door", headings: Headings([marker]), window: 30 }
+  report = Report(text, Survey(text, rules, sharing), Layout { top, lists_deliberate: true })
+  found = report.parts.flat_map(part => report.render(part)).into_text_lossy()
+
+  manuscript = plain_manuscript.Manuscript(text, "door", [marker])
+  layout = plain.Layout { top, lists_deliberate: true }
+  expect found == plain.render(manuscript, plain_echoes.find(manuscript, 30), layout)
+  found
+}
+
+test "any sharing gives the plain version's report" (
+  seed: u32,
+  size: u8,
+  piece_size: u8,
+  top: u8?,
+) {
+  _ = checked_report(
+    samples.manuscript(seed, size),
+    Sharing { piece_size: Int(piece_size) + 20, core_count: 3 },
+    top.map(most => Size(most % 5)),
+    ["* * *", "---", "="][seed % 3],
+  )
+}
+
+const far_apart = """
+  # One
+  Rose ran, and so did Rose. Ines hid and Ines laughed. A moth met a moth.
+  # Two
+  Bram came. Then more came by. Bram left. Pell’s hat fell.
+  # Three
+  A rose grew by Pell's door, and by Bram.
+  # Four
+  They called Pell, and then Pells, and a moth.
+  """
+
+test "names are settled by the whole manuscript, whichever core reads each chapter" {
+  found = simulate(() => checked_report(far_apart, Sharing { piece_size: 20, core_count: 3 }))
+  expect found.contains("\"Rose\" twice") and not found.contains("\"Bram\"")
+  expect found.contains("as names: Ines, Bram, Pell\n")
+}
