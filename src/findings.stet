@@ -2,7 +2,7 @@
 //
 // An echo can't be scored until the whole manuscript's words have been counted, so its words'
 // numbers are kept until then.
-import ./echoes { Echo, Kind }
+import ./echoes { Echo, Kind, Section }
 import ./manuscript { Chapter }
 import ./packed { Packed, Reader }
 import ./positions { Position }
@@ -10,6 +10,8 @@ import ./vocabulary { Verdicts }
 import ./words { Span }
 
 pub type Findings {
+  // How many echoes each section has.
+  pub readonly counts: [Int; Section.all.size],
   phrases: Packed,
   // For each echo, how many uses it has, and then each Use. It's empty unless `with_uses` was asked
   // for.
@@ -20,12 +22,14 @@ pub type Findings {
 pub data Use { span: Span, position: Position }
 
 pub fn Findings.new(chapter: Chapter, take found: List<Echo>, with_uses: Bool) -> Findings {
-  if not with_uses {
-    return Findings { phrases: pack_phrases(chapter, found), uses: Packed() }
+  var counts = [0; Section.all.size]
+  for echo in found { counts[Int(echo.kind.section)] += 1 }
+  if with_uses { found.sort_by_int(echo => echo.first) }
+  Findings {
+    counts,
+    phrases: pack_phrases(chapter, found),
+    uses: if with_uses { pack_uses(chapter, found) } else { Packed() },
   }
-
-  found.sort_by_int(echo => echo.first)
-  Findings { phrases: pack_phrases(chapter, found), uses: pack_uses(chapter, found) }
 }
 
 // Most echoes are one accidental word, which needs only its distance and its number.
@@ -65,6 +69,17 @@ pub inline fn Findings.score_each(self, verdicts: Verdicts, visit: fn(Scored)) {
       visit(Scored { kind, distance, score })
     }
   }
+}
+
+// Returns the highest score in each section, or the lowest Int if it has none.
+pub simd fn Findings.best_scores(self, verdicts: Verdicts) -> [Int; Section.all.size] {
+  var best = [Int.min_value(); Section.all.size]
+  @score_each(verdicts, scored => {
+    edit score = best[Int(scored.kind.section)]
+    score = max(score, scored.score)
+  })
+
+  best
 }
 
 simd fn pack_uses(chapter: Chapter, found: [Echo]) -> Packed {

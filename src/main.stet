@@ -6,10 +6,12 @@ import cores
 import io
 import unicode
 import ./chapters { Headings }
+import ./first_pass { Rules, Sharing }
 import ./positions { Position }
 import ./report { Layout, Report }
-import ./survey { Rules, Sharing, Survey }
 import ./shifts { Window }
+import ./sources { Source }
+import ./survey { Survey }
 
 // Finds words and phrases that are repeated too close together in a manuscript.
 data Options {
@@ -60,15 +62,44 @@ fn run(options: Options) {
     ignore_list.add("{decode(contents, file.text())}\n")
   }
 
-  input = io.reader_or_stdin(options.file?.path()).read_all()
-  text = decode(input, options.file?.text() else "stdin")
-  survey = Survey(
-    text,
-    Rules { ignore_list, headings: Headings(options.chapter), window: options.within },
-    sharing(text.size),
-  )
+  rules = Rules { ignore_list, headings: Headings(options.chapter), window: options.within }
   top: Size? = if options.all { none } else { options.top }
-  print(Report(text, survey, Layout { top, lists_deliberate: options.deliberate }))
+  layout = Layout { top, lists_deliberate: options.deliberate }
+
+  opened: io.File? = if options.file?.path() is some(path) {
+    io.open(path)
+  } else {
+    io.open_stdin()
+  }
+
+  if opened is some(file) and survey_in_pieces(file, rules, top) is some((source, survey)) {
+    return print(Report(source, survey, layout))
+  }
+
+  input = if take opened is some(file) {
+    file.into_reader().read_all()
+  } else {
+    io.stdin().read_all()
+  }
+
+  source: Source = :memory(decode(input, options.file?.text() else "stdin"))
+  survey = Survey(source, rules, sharing(source.size()), top) catch sources.Unusable(_) {
+    panic("text in memory can't change")
+  }
+
+  print(Report(source, survey, layout))
+}
+
+// Returns none if the file has to be read whole, as a pipe does, or one that's being written to.
+// That also gives the right message for any fault.
+fn survey_in_pieces(file: io.File, rules: Rules, top: Size?) -> (Source, Survey)? {
+  {
+    if file.size() < piece_size { return none }
+    source = Source.of_file(file)
+    (source, file.fail_if_changed(() => Survey(source, rules, sharing(source.size()), top)))
+  } catch _ {
+    none
+  }
 }
 
 // A piece fits in a core's cache, beside its vocabulary.
@@ -97,7 +128,10 @@ fn print(report: Report) {
 // Drops any byte-order mark, which editors don't count as a column. A zero byte is valid UTF-8,
 // but means that the file is really UTF-16, or a word processor's.
 fn decode(bytes: [u8], name: Str) -> Str {
-  if bytes.utf8() is some(text) and not text.has(0) { return text.trim_prefix("\u{feff}") }
+  if bytes.utf8() is some(text) and not text.has(0) {
+    return text.trim_prefix(sources.byte_order_mark)
+  }
+
   at = bytes.find_invalid_utf8() else bytes.find_or_end(0)
   fail NotText { name, position: positions.locate(bytes, at) }
 }

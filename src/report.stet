@@ -6,6 +6,7 @@ import ./findings
 import ./output { Output }
 import ./positions { Position }
 import ./ranking { Ranking, Run }
+import ./sources { Source }
 import ./survey { Survey }
 import ./vocabulary
 
@@ -27,10 +28,10 @@ pub type Part = text(Text) | entries(Batch)
 
 pub data Batch { first_number: Size, runs: List<Run>, count: Size }
 
-pub fn Report.new(text: Str, survey: Survey, layout: Layout) -> Report {
+pub fn Report.new(source: Source, survey: Survey, layout: Layout) -> Report {
   var report = Report {
     pages: survey.chapters.map(chapter => Page {
-      text: text[chapter.span.start..chapter.span.end],
+      text: source.text(survey.texts[chapter.piece], chapter.span),
       lines_before: chapter.lines_before,
     }),
     ranking: Ranking(survey.chapters.map(chapter => ranking.Chapter {
@@ -41,7 +42,7 @@ pub fn Report.new(text: Str, survey: Survey, layout: Layout) -> Report {
 
   var totals = List<Text>()
   for section in Section.all {
-    total = report.ranking.runs.sum(run => if run.section == section { run.count } else { 0 })
+    total = survey.totals[Int(section)]
     totals.push(counted(total, section.one, section.many))
     if total > 0 and (section is not :deliberate or layout.lists_deliberate) {
       report.add_section(section, total, min(layout.top else total, total))

@@ -1,14 +1,15 @@
 import ./chapters { Headings }
+import ./first_pass { Rules, Sharing }
 import ./plain/echoes as plain_echoes
 import ./plain/manuscript as plain_manuscript
 import ./plain/report as plain
 import ./samples
-import ./survey { Rules, Sharing }
 
 // Returns the report, which has to be the plain version's however the work is shared.
 fn checked_report(text: Str, sharing: Sharing, top: Size? = none, marker: Str = "* * *") -> Text {
   rules = Rules { ignore_list: "door", headings: Headings([marker]), window: 30 }
-  report = Report(text, Survey(text, rules, sharing), Layout { top, lists_deliberate: true })
+  survey = Survey(:memory(text), rules, sharing, top)
+  report = Report(:memory(text), survey, Layout { top, lists_deliberate: true })
   found = report.parts.flat_map(part => report.render(part)).into_text_lossy()
 
   manuscript = plain_manuscript.Manuscript(text, "door", [marker])

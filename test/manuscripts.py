@@ -19,11 +19,11 @@ def report(text, *options):
     return result.stdout.decode()
 
 
-def generate(rng):
+def generate(rng, chapter_count):
     """Returns a text, its chapters' root words, and the (chapter, index) at each position."""
     text, chapters, places = ["\ufeff"], [], {}
     line, column = 1, 1
-    for chapter in range(40):
+    for chapter in range(chapter_count):
         roots, size = [], rng.randrange(400)
         while len(roots) < size:
             if roots and rng.random() < 0.05:
@@ -47,8 +47,9 @@ def generate(rng):
     return "".join(text), chapters, places
 
 
-def check_rules(seed):
-    text, chapters, places = generate(random.Random(seed))
+def check_rules(seed, chapter_count=40):
+    """Returns the manuscript that it checked."""
+    text, chapters, places = generate(random.Random(seed), chapter_count)
     output = report(text, "--all", "--deliberate", f"--within={WINDOW}", "--ignore=ignored")
     reported, pairs = set(), set()
     for entry in re.findall(r"^\d+\. .*\n((?:   .*\n)+)", output, re.M):
@@ -74,6 +75,28 @@ def check_rules(seed):
             if root in STRIKING:
                 is_repeated = roots[max(at - WINDOW, 0):at + WINDOW + 1].count(root) > 1
                 assert ((chapter, at) in reported) == is_repeated, (seed, chapter, at)
+    return text
+
+
+def run_on_file(contents, *options, cores=4):
+    with open("large", "wb") as file:
+        file.write(contents)
+    command = [os.environ["PROGRAM"], *options, "large"]
+    result = subprocess.run(command, capture_output=True, env={"STET_CORES": str(cores)})
+    return result.returncode, result.stdout.decode(), result.stderr.decode()
+
+
+def check_large_file(text):
+    """A large file is read in pieces by several cores, while a pipe is read whole."""
+    for options in [[], ["--top=3", "--deliberate"], ["--all", "--deliberate"]]:
+        expected = (0, report(text, *options), "")
+        for cores in [1, 4]:
+            assert run_on_file(text.encode(), *options, cores=cores) == expected, (options, cores)
+
+    line = len(re.findall("\r\n|\r|\n", text)) + 1
+    message = f"echoes: large isn't plain UTF-8 text, at line {line}, column 4\n"
+    for byte in [b"\0", b"\xe9"]:
+        assert run_on_file(text.encode() + b"caf" + byte + text.encode()) == (2, "", message)
 
 
 def check_million_words_on_one_line():
@@ -87,4 +110,5 @@ with open("ignored", "w", encoding="utf-8") as file:
     file.write("\n".join(IGNORED))
 for seed in range(30):
     check_rules(seed)
+check_large_file(check_rules(30, chapter_count=1600))
 check_million_words_on_one_line()

@@ -23,6 +23,11 @@ expect_exit 0 "$PROGRAM" in
 expect_text out '"moth" twice, 3 words apart'
 expect_text out '   2:9 '
 
+if [ -w /dev/full ]; then
+  expect_exit 3 sh -c '"$PROGRAM" in > /dev/full'
+  expect_text err 'output was lost'
+fi
+
 expect_exit 2 "$PROGRAM" missing
 expect_text err 'no such file or folder'
 
