@@ -56,6 +56,7 @@ fn main() -> u8 {
 }
 
 fn run(options: Options) {
+  cores.use_huge_pages()
   var ignore_list = ""
   for file in options.ignore {
     contents = io.read(file.path())

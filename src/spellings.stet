@@ -12,6 +12,9 @@ const lanes = 8
 const short_size = 8
 const short_bits = 16
 
+// How many bytes are loaded to make a Key.
+const load_size = 16
+
 pub type Spellings {
   // The first short spelling to need each slot, which tends to be the commonest. The top of a hash
   // picks the slot, and the slot has the rest of the hash and then the number.
@@ -32,12 +35,13 @@ inline fn unpack(slot: u64, hash: u64) -> u64 { slot ^ (hash <<% short_bits) }
 
 inline fn fits_slot(number: u64) -> Bool { number < 1 << short_bits }
 
+// The spelling mustn't have been added before.
 pub fn Spellings.add(edit self, spelling: [u8], number: u32) {
   hash = hash_of(spelling.load_le64_padded())
   if spelling.size <= short_size and fits_slot(number) and @short[place_of(hash)] == 0 {
     @short[place_of(hash)] = (hash <<% short_bits) | number
   } else {
-    _ = @others.get_or_insert(spelling, number)
+    @others.insert(spelling, number)
   }
 }
 
@@ -58,7 +62,7 @@ pub fn Spellings.get_most(self, text: [u8], spans: Spans, edit numbers: [u32]) -
 
   // A whole key is loaded from each word's start, which the text's last words have no room for.
   var loadable = spans.count()
-  while loadable > 0 and spans.start(loadable - 1) + key_size > text.size { loadable -= 1 }
+  while loadable > 0 and spans.start(loadable - 1) + load_size > text.size { loadable -= 1 }
 
   var left = List<Size>(), missed = List<u16>(), done: Size = 0, first_edge: Size = 0
   for page, page_end in spans.page_ends {
@@ -94,35 +98,47 @@ simd fn get_short(
 
   simd512.enable()
   simd.enable_gathers()
-  var miss_count: Size = 0
-  for row in 0..numbers.size / lanes {
-    first = row * lanes
-    var pairs = [u32(0); lanes], values = [u64(0); lanes], found = [u64(0); lanes]
-    for k in 0..lanes {
-      pairs[k] = u32(edges[2 * (first + k)]) | (u32(edges[2 * (first + k) + 1]) << 16)
+  var miss_count: Size = 0, hashes = [[u64(0); lanes]; 32]
+
+  // Short loops let the processor have more loads from the table under way.
+  for batch in 0..numbers.size by lanes * hashes.size {
+    rows = min((numbers.size - batch) / lanes, hashes.size)
+    for row in 0..rows {
+      hashes[row] = hash_row(text, edges[2 * (batch + row * lanes)..][..2 * lanes])
     }
 
-    for k in 0..lanes { values[k] = text.load_le64(Int(pairs[k] & 0xffff)) }
-    for k in 0..lanes {
-      size = u64((pairs[k] >> 16) -% (pairs[k] & 0xffff))
-      bytes = values[k] & (u64.max_value() >> Int((64 -% 8 *% size) & 63))
-      values[k] = hash_of(if size <= short_size { bytes } else { not_utf8 })
+    for row in 0..rows {
+      first = batch + row * lanes
+      var found = [u64(0); lanes], misses: u8 = 0
+      for k in 0..lanes { found[k] = slots[place_of(hashes[row][k])] }
+      for k in 0..lanes { found[k] = unpack(found[k], hashes[row][k]) }
+      edit row_numbers = numbers[first..first + lanes]
+      for k in 0..lanes { row_numbers[k] = u32.wrap(found[k]) }
+      for k in 0..lanes {
+        misses |= if fits_slot(found[k]) { 0 } else { u8(1) << k }
+      }
+
+      blocks.list_bits(misses, [u16(first); lanes], edit missed[miss_count..miss_count + lanes])
+      miss_count += misses.count_ones()
     }
-
-    for k in 0..lanes { found[k] = slots[place_of(values[k])] }
-    for k in 0..lanes { found[k] = unpack(found[k], values[k]) }
-    for k in 0..lanes { numbers[first + k] = u32.wrap(found[k]) }
-
-    var misses: u8 = 0
-    for k in 0..lanes {
-      misses |= if fits_slot(found[k]) { 0 } else { u8(1) << k }
-    }
-
-    blocks.list_bits(misses, [u16(first); lanes], edit missed[miss_count..miss_count + lanes])
-    miss_count += misses.count_ones()
   }
 
   miss_count
+}
+
+inline fn hash_row(text: [u8], edges: [u16]) -> [u64; lanes] {
+  require edges.size == 2 * lanes
+
+  var pairs = [u32(0); lanes], values = [u64(0); lanes]
+  for k in 0..lanes { pairs[k] = u32(edges[2 * k]) | (u32(edges[2 * k + 1]) << 16) }
+  for k in 0..lanes { values[k] = text.load_le64(Int(pairs[k] & 0xffff)) }
+  for k in 0..lanes {
+    size = u64((pairs[k] >> 16) -% (pairs[k] & 0xffff))
+    bytes = values[k] & (u64.max_value() >> Int((64 -% 8 *% size) & 63))
+    values[k] = hash_of(if size <= short_size { bytes } else { not_utf8 })
+  }
+
+  values
 }
 
 // This stands for a word that's too long, and matches no spelling.
@@ -137,27 +153,39 @@ simd fn get_at_home(
   edit numbers: [u32],
   edit missed: [u16],
 ) -> Size {
-  var miss_count: Size = 0
-  for at in 0..missed.size {
-    word = Int(missed[at])
-    (start, end) = (edges[2 * word], edges[2 * word + 1])
-    size = end - start
-    mask = key_masks[min(size, key_size)]
-    bytes = text[start..Int(start) + key_size]
-    key = Key { low: bytes.load_le64(0) & mask.low, high: bytes.load_le64(8) & mask.high }
-    slot = others.home_slot(key)
-    numbers[word] = slot.number
-    missed[miss_count] = u16(word)
-    miss_count += Int(
-      ((slot.key.low ^ key.low) | (slot.key.high ^ key.high) != 0) | (size > key_size)
-    )
+  // A batch's slots are all asked for before any is used, since few are in the cache.
+  var miss_count: Size = 0, batch = [Probe {}; 64]
+  for first in 0..missed.size by batch.size {
+    count = min(missed.size - first, batch.size)
+    for at in 0..count {
+      word = missed[first + at]
+      start = Int(edges[2 * Int(word)])
+      key = load_key(text[start..start + load_size], edges[2 * Int(word) + 1] - start)
+      batch[at] = Probe { key, word, place: others.home(key) }
+      others.slots.prefetch(batch[at].place)
+    }
+
+    for probe in batch[..count] {
+      slot = others.slots[probe.place]
+      numbers[probe.word] = slot.number()
+      missed[miss_count] = probe.word
+      miss_count += Int(not slot.has(probe.key))
+    }
   }
 
   miss_count
 }
 
+data Probe { key: Key = Key {}, place: Int = 0, word: u16 = 0 }
+
+inline fn load_key(bytes: [u8], size: Size) -> Key {
+  mask = key_masks[min(size, key_size)]
+  low = bytes.load_le64(0) & mask.low
+  Key { low: if size <= key_size { low } else { not_utf8 }, high: bytes.load_le64(8) & mask.high }
+}
+
 // The bits of a key that a word of each size fills.
 const key_masks: List<Key> = List.filled_by(key_size + 1, size => {
-  ones = List.filled_by(key_size, at => if at < size { u8(0xff) } else { 0 })
+  ones = List.filled_by(load_size, at => if at < size { u8(0xff) } else { 0 })
   Key { low: ones.load_le64(0), high: ones.load_le64(8) }
 })

@@ -40,4 +40,4 @@ test "a word that's longer than a page isn't taken for a short one" {
   _ = check("a ".repeat(20) + "a".repeat(page_size + 1) + " a".repeat(40))
 }
 
-expect check("moth ".repeat(100)) < 2 * lanes and check("unquestionably ".repeat(100)) < 2 * lanes
+expect check("moth ".repeat(100)) < 2 * lanes and check("unquestioning ".repeat(100)) < 2 * lanes

@@ -1,7 +1,8 @@
 // Folds the simple endings of English words together: -'s, -s, -es, -ed, -ing, -ly and -ically.
+import ./word_sets { WordSet }
 
 // These only look as if they had an ending, or mean something else without it.
-const whole_words: Set<Text> = word_set("""
+const whole_words = word_set("""
   atlas bias bus canvas chaos gas his lens news plus pus sis this thus yes
   crooked hatred naked ragged rugged wicked
   earring evening herring morning shilling
@@ -12,17 +13,19 @@ const whole_words: Set<Text> = word_set("""
 
 // Without its e, each of these would be taken for another word: "erase" for "era", or "statue" for
 // "status".
-const words_with_own_e: Set<Text> = word_set("""
+const words_with_own_e = word_set("""
   abuse anise arise averse chaise demise devise diverse elise erase expose guise house louse
   overdose pause peruse poise raise rehearse repose reverse souse
   argue statue venue
   """)
 
+const bases_of_own_e = WordSet.of(words_with_own_e.words.map(word => copy word.trim_suffix("e")))
+
 // The roots of "busses", "gassed" and the like. Any other double s is part of its word.
-const doubled_s: Set<Text> = word_set("biass buss focuss gass pluss yess")
+const doubled_s = word_set("biass buss focuss gass pluss yess")
 
 // Any other adverb in -bly comes from an adjective in -ble.
-const adjectives_in_b: Set<Text> = word_set("drab dumb glib numb plumb superb")
+const adjectives_in_b = word_set("drab dumb glib numb plumb superb")
 
 // Returns a key that the forms of a normalized word share. It needn't be a word itself.
 pub fn stem(word: Str) -> Text {
@@ -33,9 +36,16 @@ pub fn stem(word: Str) -> Text {
 
   // "families" has to become "family" before anything takes that for an adverb.
   var root = without_tense(singular)
-  if root.strip_suffix("ie") is some(base) { root = "{base}y" }
+  if root.ends_with("ie") { change_ending(edit root, 2, "y") }
+  drop_ly(edit root)
 
-  without_double(without_last_s(without_silent_e(without_al(without_ly(root)))))
+  root.truncate(without_double(without_last_s(without_silent_e(without_al(root)))).size)
+  root
+}
+
+fn change_ending(edit word: Text, size: Size, ending: Str) {
+  word.truncate(word.size - size)
+  word.add(ending)
 }
 
 // This comes first, so that "wickedly" and "hurriedly" go wherever "wicked" and "hurried" do.
@@ -61,13 +71,17 @@ fn without_tense(word: Str) -> Text {
   if keeps_silent_e(base) and not word.ends_with("ying") { "{base}e" } else { base }
 }
 
-fn without_ly(word: Str) -> Text {
-  base = word.strip_suffix("ly") else return word
-  if whole_words.has(word) { return word }
-  if adjectives_in_b.has(base) { return base }
-  if ends_with_any(base, ["b", "simp", "gent", "subt"]) { return "{base}le" }
-  if base.size < 3 { return word }
-  if base.strip_suffix("i") is some(root) { "{root}y" } else { base }
+fn drop_ly(edit word: Text) {
+  base = word.strip_suffix("ly") else return
+  if whole_words.has(word) { return }
+  if adjectives_in_b.has(base) { return change_ending(edit word, 2, "") }
+  if ends_with_any(base, ["b", "simp", "gent", "subt"]) { return change_ending(edit word, 2, "le") }
+  if base.size < 3 { return }
+  if base.ends_with("i") {
+    change_ending(edit word, 3, "y")
+  } else {
+    change_ending(edit word, 2, "")
+  }
 }
 
 // "comically" is the adverb of both "comic" and "comical", so all three are one word.
@@ -98,7 +112,7 @@ fn without_double(word: Str) -> Str {
 
 // Whether an e makes another word, as it does after one short syllable in "hop" and "hope".
 fn keeps_silent_e(base: Str) -> Bool {
-  if base.size <= 2 or words_with_own_e.has("{base}e") { return true }
+  if base.size <= 2 or bases_of_own_e.has(base) { return true }
   if whole_words.has(base) { return false }
 
   // "tease" has to stay apart from "tea", and "Maltese" from "malt".
@@ -116,18 +130,21 @@ fn keeps_silent_e(base: Str) -> Bool {
 
 // Counts the runs of vowels.
 fn syllables(word: Str) -> Int {
-  var count = 0
-  for at, letter in word.bytes {
-    if is_vowel(letter) and (at == 0 or not is_vowel(word[at - 1])) { count += 1 }
+  var count = 0, follows_vowel = false
+  for letter in word.bytes {
+    count += Int(is_vowel(letter) & (not follows_vowel))
+    follows_vowel = is_vowel(letter)
   }
 
   count
 }
 
-fn is_vowel(letter: u8) -> Bool { letter is 'a' | 'e' | 'i' | 'o' | 'u' | 'y' }
+const vowels = ascii_set("aeiouy")
 
-fn ends_with_any(word: Str, endings: [Str]) -> Bool {
+fn is_vowel(letter: u8) -> Bool { vowels.has(letter) }
+
+inline fn ends_with_any(word: Str, endings: [Str]) -> Bool {
   endings.any(ending => word.ends_with(ending))
 }
 
-fn word_set(text: Str) -> Set<Text> { Set.of(text.words().map(word => copy word)) }
+fn word_set(text: Str) -> WordSet { WordSet.of(text.words().map(word => copy word)) }

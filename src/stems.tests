@@ -1,3 +1,5 @@
+import ./plain/stems as plain
+
 test "the forms of a word share a stem" {
   forms = each(
     "lantern lanterns lantern's",
@@ -54,7 +56,7 @@ test "the forms of a word share a stem" {
 }
 
 test "a word that's listed as whole still takes endings" {
-  word = each(whole_words.keys())
+  word = each(whole_words.words.keys())
   plural = if word.ends_with("s") {
     "{word}es"
   } else if word.strip_suffix("y") is some(base) {
@@ -108,4 +110,23 @@ test "words that only look alike stay apart" {
 test "an ending can follow any text" (text: Text) {
   word = text + each("", "s", "ed", "ing", "ly", "e", "ies")
   expect stem(word).size <= word.size
+}
+
+fn check_against_plain(root: Str) {
+  endings = ["", "s", "es", "e", "ed", "ing", "ly", "y", "ie", "i", "ical", "'s"]
+  for first in endings {
+    for second in endings {
+      expect stem(root + first + second) == plain.stem(root + first + second)
+    }
+  }
+}
+
+test "any word's stem is the plain version's" (letters: List<u8>) {
+  check_against_plain(letters.first_items(5).map(letter => "aeiuybslptw"[letter % 11]).utf8_lossy())
+}
+
+test "a listed word's stem is the plain version's" {
+  for listed in [whole_words, bases_of_own_e, doubled_s, adjectives_in_b] {
+    for root in listed.words { check_against_plain(root) }
+  }
 }

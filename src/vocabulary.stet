@@ -3,15 +3,15 @@ import unicode
 import ./spans { Spans }
 import ./spellings { Spellings }
 import ./stems
+import ./word_sets { WordSet }
 import ./word_tables { WordTable }
 import ./words
 
 const grammar_text: [u8] = embed "grammar_words.txt"
 const everyday_text: [u8] = embed "everyday_words.txt"
-const grammar_words: Set<Text> = Set.of(grammar_text.words().map(word => word.utf8_lossy()))
+const grammar_words = WordSet.of(grammar_text.words().map(word => word.utf8_lossy()))
 
-const everyday_stems: Set<Text> =
-  Set.of(everyday_text.words().map(word => stems.stem(word.utf8_lossy())))
+const everyday_stems = WordSet.of(everyday_text.words().map(word => stems.stem(word.utf8_lossy())))
 
 // A short story is too small to show which words are rare. So counting starts as if we had already
 // read this many words of ordinary English, in which each word had its kind's `assumed_uses`.
@@ -53,9 +53,8 @@ fn Capitalized.merge(edit self, other: Capitalized) {
 }
 
 pub type Vocabulary {
-  ignored_stems: Set<Text>,
-  // A grammar word's stem has a mark after it, to tell "will" from "willing".
-  numbers_by_stem: WordTable = WordTable(),
+  ignored_stems: WordSet,
+  numbers_by_root: WordTable = WordTable(),
   // These save normalizing and stemming a spelling more than once. One that may yet show a name is
   // kept apart, so that each of its uses gets looked at.
   spellings: Spellings = Spellings(),
@@ -71,12 +70,12 @@ pub type Vocabulary {
 
 // In an ignore list, a # starts a comment that runs to the end of its line.
 pub fn Vocabulary.new(ignore_list: Str = "") -> Vocabulary {
-  var ignored_stems = Set<Text>()
+  var ignored_stems = List<Text>()
   for line in ignore_list.split_in(ascii_set("\r\n")) {
     ignored_stems.extend(words.list(line.cut('#').0).map(word => stems.stem(words.normalize(word))))
   }
 
-  Vocabulary { ignored_stems }
+  Vocabulary { ignored_stems: WordSet.of(ignored_stems) }
 }
 
 // Counts the words of a text that starts at `offset` in the manuscript, and returns their numbers.
@@ -89,11 +88,27 @@ pub fn Vocabulary.add(
   is_mid_clause: fn(Size) -> Bool,
 ) -> List<u32> {
   var numbers = List.filled(spans.count(), u32(0))
-  for word in @spellings.get_most(text, spans, edit numbers) {
-    start = spans.start(word)
-    spelling = text[start..spans.end(word)]
-    numbers[word] =
-      @spellings.get(spelling) else @learn(spelling, offset + start, () => is_mid_clause(word))
+  left = @spellings.get_most(text, spans, edit numbers)
+
+  // A few words' stems are asked for from memory before any is looked up.
+  var unknown = List<(Size, Root?)>()
+  for batch in left.chunks(16) {
+    unknown.clear()
+    for word in batch {
+      spelling = text[spans.start(word)..spans.end(word)]
+      if @spellings.get(spelling) is some(number) {
+        numbers[word] = number
+      } else {
+        unknown.push((word, @prepare(spelling)))
+      }
+    }
+
+    for (word, root) in unknown {
+      start = spans.start(word)
+      spelling = text[start..spans.end(word)]
+      numbers[word] = @spellings.get(spelling)
+        else @learn(spelling, root, offset + start, () => is_mid_clause(word))
+    }
   }
 
   for number in numbers { @uses[number] += 1 }
@@ -137,7 +152,7 @@ pub fn verdicts(vocabularies: [Vocabulary], own: Size) -> Verdicts {
   var casings = vocabulary.entries.map(entry => entry.casing)
   for index, other in vocabularies {
     if index == own { continue }
-    vocabulary.numbers_by_stem.for_each_shared(other.numbers_by_stem, (number, its_number) => {
+    vocabulary.numbers_by_root.for_each_shared(other.numbers_by_root, (number, its_number) => {
       uses[number] += other.uses[its_number]
       casings[number] = Casing.all[max(Int(casings[number]), Int(other.entries[its_number].casing))]
       if casings[number] is not :common { capitalized[number].merge(other.capitalized[its_number]) }
@@ -172,16 +187,50 @@ fn Entry.rarity(self, uses: Size, total_uses: Size) -> F64 {
   (F64(total_uses + assumed_words) / F64(uses + @kind.assumed_uses)).log2()
 }
 
-fn Vocabulary.learn(edit self, spelling: Str, offset: Size, is_mid_clause: fn() -> Bool) -> u32 {
-  is_lower_case = words.starts_in_lower_case(spelling)
-  known: u32? = if is_lower_case { none } else { @undecided_spellings.get(spelling) }
-  number = known else @number_by_stem(spelling)
-  if is_lower_case {
+// What decides a word's number. A grammar word's key has a mark after its stem, to tell "will" from
+// "willing".
+data Root { key: Text, is_grammar: Bool }
+
+const grammar_mark = "-"
+
+fn Root.of(spelling: Str) -> Root {
+  word = words.normalize(spelling)
+  var root = Root { key: stems.stem(word), is_grammar: is_grammar_word(word) }
+  if root.is_grammar { root.key.add(grammar_mark) }
+  root
+}
+
+// Returns none for an undecided spelling, which already has a number.
+fn Vocabulary.prepare(self, spelling: Str) -> Root? {
+  if @undecided_number(spelling) is not none { return none }
+  root = Root.of(spelling)
+  @numbers_by_root.prefetch(root.key)
+  root
+}
+
+fn Vocabulary.undecided_number(self, spelling: Str) -> u32? {
+  if words.starts_in_lower_case(spelling) { none } else { @undecided_spellings.get(spelling) }
+}
+
+fn Vocabulary.learn(
+  edit self,
+  spelling: Str,
+  root: Root?,
+  offset: Size,
+  is_mid_clause: fn() -> Bool,
+) -> u32 {
+  known = @undecided_number(spelling)
+  number = known else @number_by_root(root else panic("a spelling has a number or a root"))
+  if words.starts_in_lower_case(spelling) {
     @entries[number].casing = :common
   } else if @entries[number].casing is :undecided {
     edit capitalized = @capitalized.get_or_insert(number, Capitalized { first_use: offset })
     if known is not none or not is_shout(spelling) {
-      if not is_mid_clause() { return @undecided_spellings.get_or_insert(spelling, number) }
+      if not is_mid_clause() {
+        if known is none { @undecided_spellings.insert(spelling, number) }
+        return number
+      }
+
       @entries[number].casing = :name
       capitalized.as_name = Sighting {
         offset,
@@ -194,35 +243,22 @@ fn Vocabulary.learn(edit self, spelling: Str, offset: Size, is_mid_clause: fn() 
   number
 }
 
-fn Vocabulary.number_by_stem(edit self, spelling: Str) -> u32 {
-  word = words.normalize(spelling)
-  is_grammar = is_grammar_word(word)
-  stem = stems.stem(word)
-  unused = u32(@entries.size)
-  number = if is_grammar {
-    @numbers_by_stem.get_or_insert("{stem}-", unused)
-  } else {
-    @numbers_by_stem.get_or_insert(stem, unused)
+fn Vocabulary.number_by_root(edit self, root: Root) -> u32 {
+  if @numbers_by_root.get(root.key) is some(number) { return number }
+
+  stem = root.key.trim_suffix(grammar_mark)
+  kind: Kind = if everyday_stems.has(stem) { :everyday } else { :unusual }
+  entry = Entry {
+    kind: if root.is_grammar { :grammar } else { kind },
+    is_ignored: @ignored_stems.has(stem),
+    casing: if root.is_grammar { :common } else { :undecided },
   }
 
-  if number == unused {
-    entry = Entry {
-      kind: if is_grammar {
-        :grammar
-      } else if everyday_stems.has(stem) {
-        :everyday
-      } else {
-        :unusual
-      },
-      is_ignored: @ignored_stems.has(stem),
-      casing: if is_grammar { :common } else { :undecided },
-    }
-
-    @entries.push(entry)
-    @uses.push(0)
-    @may_trigger.push(entry.may_trigger())
-  }
-
+  number = u32(@entries.size)
+  @numbers_by_root.insert(root.key, number)
+  @entries.push(entry)
+  @uses.push(0)
+  @may_trigger.push(entry.may_trigger())
   number
 }
 
