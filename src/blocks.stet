@@ -53,6 +53,36 @@ pub inline fn list_bits(byte: u8, bases: [u16; 8], edit out: [u16]) {
   for k in 0..8 { out[k] = row[k] }
 }
 
+// Returns the indexes below `size` that pass a test. `test_row` tests 16 of them from a given one.
+pub inline fn indexes_where(
+  size: Size,
+  test_row: fn(Size) -> u16,
+  test: fn(Size) -> Bool,
+) -> List<Size> {
+  var found = List<Size>(), batch = [u16(0); 512]
+  found.reserve_exact(size)
+  rows_end = size / 16 * 16
+  for first in 0..rows_end by batch.size {
+    var count: Size = 0
+    for at in 0..min(rows_end - first, batch.size) by 16 {
+      passed = test_row(first + at)
+      for half in 0..2 {
+        byte = u8.wrap(passed >> (8 * half))
+        list_bits(byte, [u16(at + 8 * half); 8], edit batch[count..count + 8])
+        count += byte.count_ones()
+      }
+    }
+
+    for at in batch[..count] { found.push(first + at) }
+  }
+
+  for at in rows_end..size {
+    if test(at) { found.push(at) }
+  }
+
+  found
+}
+
 const set_bits: [[u16; 8]; 256] = list_set_bits()
 
 fn list_set_bits() -> [[u16; 8]; 256] {

@@ -79,22 +79,25 @@ fn gather(repeats: [Repeat], chapter: Chapter) -> List<Echo> {
   var found = List<Echo>()
   found.reserve_exact(repeats.size + 8)
 
-  // No two repeats end at the same word. This has the echo of the one that ends at each, counting
-  // from 1.
-  var slots_by_end = List<Size>.filled(chapter.numbers.size + 1, 0)
-  for repeat in repeats {
+  var slots = List<Size>(), ends_repeat = List.filled(chapter.numbers.size + 1, false)
+  slots.reserve_exact(repeats.size)
+  for index, repeat in repeats {
     Repeat { first, second, length } = repeat
     kind = kind_of(rhetoric.device(chapter, repeat))
 
-    // A third use joins the echo of the first two.
-    slot = slots_by_end[first + length]
-    if slot != 0 and found[slot - 1].length == length {
-      found[slot - 1].add(repeat, kind)
-      slots_by_end[repeat.end()] = slot
+    // A third use joins the echo of the first two. No two repeats end at the same word.
+    if ends_repeat[first + length]
+        and repeats[..index].find_last_where(other => other.end() == first + length)
+          is some(earlier)
+        and repeats[earlier].length == length {
+      found[slots[earlier]].add(repeat, kind)
+      slots.push(slots[earlier])
     } else {
+      slots.push(found.size)
       found.push(Echo { first, second, length, kind, distance: repeat.distance() })
-      slots_by_end[repeat.end()] = found.size
     }
+
+    ends_repeat[repeat.end()] = true
   }
 
   found

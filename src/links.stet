@@ -1,5 +1,9 @@
 // Links each use of a word to the one before it, leaving out the words that could never echo.
+import masks
+import cpu/simd
 import cpu/simd512
+import ./blocks
+import ./flags { Flags }
 import ./shifts { Lane, Window }
 
 // The word at `at` was last used `distance` words earlier.
@@ -13,7 +17,7 @@ pub spec fn Link.is_real(self, numbers: [u32], window: Int) -> Bool {
 
 // Returns a link for each wanted word that has an earlier use within the window, in order.
 // `is_wanted` has an item for each number.
-pub fn find(numbers: [u32], is_wanted: [Bool], window: Window) -> List<Link> {
+pub fn find(numbers: [u32], is_wanted: Flags, window: Window) -> List<Link> {
   tested claim same as plain_find
 
   // Over half of a novel's words are grammar. Without them there are fewer words to compare, and
@@ -27,11 +31,11 @@ pub fn find(numbers: [u32], is_wanted: [Bool], window: Window) -> List<Link> {
   }
 }
 
-fn plain_find(numbers: [u32], is_wanted: [Bool], window: Window) -> List<Link> {
+fn plain_find(numbers: [u32], is_wanted: Flags, window: Window) -> List<Link> {
   var found = List<Link>()
   for at, number in numbers {
     earlier = numbers[..at].last_items(window)
-    if is_wanted[number] and earlier.find_last(number) is some(last) {
+    if is_wanted.has(number) and earlier.find_last(number) is some(last) {
       found.push(Link { at, distance: u32(earlier.size - last) })
     }
   }
@@ -39,15 +43,14 @@ fn plain_find(numbers: [u32], is_wanted: [Bool], window: Window) -> List<Link> {
   found
 }
 
-fn places_of_wanted(numbers: [u32], is_wanted: [Bool]) -> List<Size> {
-  var places = List<Size>.filled(numbers.size, 0), count: Size = 0
-  for at, number in numbers {
-    places[count] = at
-    count += Int(is_wanted[number])
-  }
-
-  places.truncate(count)
-  places
+simd fn places_of_wanted(numbers: [u32], is_wanted: Flags) -> List<Size> {
+  simd512.enable()
+  simd.enable_gathers()
+  blocks.indexes_where(
+    numbers.size,
+    at => is_wanted.gather(numbers[at..at + 16]),
+    at => is_wanted.has(numbers[at]),
+  )
 }
 
 // Returns the most places that any place has in the window before it, or 1 if that's more.
@@ -68,15 +71,20 @@ inline fn has_run_within(places: [Size], steps: Size, window: Window) -> Bool {
 }
 
 // Turns distances between places into distances between words.
-inline fn within<T: Lane + Plain>(window: Window, places: [Size], steps: [T]) -> List<Link> {
-  var repeated = List<Size>.filled(steps.size, 0), count: Size = 0
-  for index, step in steps {
-    repeated[count] = index
-    count += Int(step.widen() != 0)
-  }
+simd fn within<T: Lane + Plain + Equal>(window: Window, places: [Size], steps: [T]) -> List<Link> {
+  simd512.enable()
+  zero = T.narrow(0)
+  repeated = blocks.indexes_where(
+    steps.size,
+    at => {
+      row = steps[at..at + 16]
+      masks.bitmask_x16(k => row[k] != zero)
+    },
+    at => steps[at] != zero,
+  )
 
-  var links = List.filled(count, Link { at: 0, distance: 0 }), kept: Size = 0
-  for index in repeated[..count] {
+  var links = List.filled(repeated.size, Link { at: 0, distance: 0 }), kept: Size = 0
+  for index in repeated {
     distance = places[index] - places[index - steps[index].widen()]
     links[kept] = Link { at: places[index], distance: u32(min(distance, window)) }
     kept += Int(distance <= window)

@@ -1,9 +1,11 @@
 import random
+import ./flags { Flags }
+
+const is_trigger = Flags(List.filled_by(128, letter => u8(letter) is 'A'..='Z'))
 
 // Each letter stands for a word, and the capitals are triggers.
 fn repeats_in(letters: [u8], window: Window = 100) -> List<Repeat> {
   numbers = letters.map(letter => u32(letter))
-  is_trigger = List.filled_by(128, letter => u8(letter) is 'A'..='Z')
   find(numbers, links.find(numbers, is_trigger, window), window)
 }
 

@@ -1,8 +1,10 @@
 // Gives each word a number that all of its forms share, and works out how rare it is.
 import unicode
+import ./flags { Flags }
 import ./spans { Spans }
 import ./spellings { Spellings }
 import ./stems
+import ./tallies { Tallies }
 import ./word_sets { WordSet }
 import ./word_tables { WordTable }
 import ./words
@@ -59,10 +61,12 @@ pub type Vocabulary {
   // kept apart, so that each of its uses gets looked at.
   spellings: Spellings = Spellings(),
   undecided_spellings: WordTable = WordTable(),
-  // Each of these lists has an item for each number.
+  // Each of these has an item for each number.
   entries: List<Entry> = [],
-  uses: List<Size> = [],
-  pub readonly may_trigger: List<Bool> = [],
+  uses: Tallies = Tallies(),
+  pub readonly may_trigger: Flags = Flags(),
+  // A quick way to rule out most words as names.
+  began_common: Flags = Flags(),
   // This has every word that isn't common.
   capitalized: Map<u32, Capitalized> = Map(),
   pub readonly total_uses: Size = 0,
@@ -111,7 +115,7 @@ pub fn Vocabulary.add(
     }
   }
 
-  for number in numbers { @uses[number] += 1 }
+  @uses.count(numbers)
   @total_uses += numbers.size
   numbers
 }
@@ -130,7 +134,9 @@ pub fn Vocabulary.numbers(self, text: Str, spans: Spans) -> List<u32>? {
 // This goes by the words so far, and more may change it.
 pub fn Vocabulary.is_name(self, number: u32) -> Bool { @entries[number].casing is :name }
 
-pub fn Vocabulary.is_never_name(self, number: u32) -> Bool { @entries[number].casing is :common }
+pub inline fn Vocabulary.is_never_name(self, number: u32) -> Bool {
+  @began_common.has(number) or @entries[number].casing is :common
+}
 
 pub fn Vocabulary.is_ignored(self, number: u32) -> Bool { @entries[number].is_ignored }
 
@@ -148,12 +154,14 @@ pub data Verdicts {
 // Each vocabulary has counted a part of the manuscript. The result goes by the numbers of `own`.
 pub fn verdicts(vocabularies: [Vocabulary], own: Size) -> Verdicts {
   vocabulary = vocabularies[own]
-  var uses = copy vocabulary.uses, capitalized = copy vocabulary.capitalized
+  var uses = List.filled_by(vocabulary.entries.size, number => vocabulary.uses.get(number))
+  var capitalized = copy vocabulary.capitalized
   var casings = vocabulary.entries.map(entry => entry.casing)
   for index, other in vocabularies {
     if index == own { continue }
     vocabulary.numbers_by_root.for_each_shared(other.numbers_by_root, (number, its_number) => {
-      uses[number] += other.uses[its_number]
+      uses[number] += other.uses.get(its_number)
+      if casings[number] is :common { return }
       casings[number] = Casing.all[max(Int(casings[number]), Int(other.entries[its_number].casing))]
       if casings[number] is not :common { capitalized[number].merge(other.capitalized[its_number]) }
     })
@@ -219,9 +227,11 @@ fn Vocabulary.learn(
   offset: Size,
   is_mid_clause: fn() -> Bool,
 ) -> u32 {
+  is_lower_case = words.starts_in_lower_case(spelling)
   known = @undecided_number(spelling)
-  number = known else @number_by_root(root else panic("a spelling has a number or a root"))
-  if words.starts_in_lower_case(spelling) {
+  number =
+    known else @number_by_root(root else panic("a spelling has a number or a root"), is_lower_case)
+  if is_lower_case {
     @entries[number].casing = :common
   } else if @entries[number].casing is :undecided {
     edit capitalized = @capitalized.get_or_insert(number, Capitalized { first_use: offset })
@@ -243,7 +253,7 @@ fn Vocabulary.learn(
   number
 }
 
-fn Vocabulary.number_by_root(edit self, root: Root) -> u32 {
+fn Vocabulary.number_by_root(edit self, root: Root, is_lower_case: Bool) -> u32 {
   if @numbers_by_root.get(root.key) is some(number) { return number }
 
   stem = root.key.trim_suffix(grammar_mark)
@@ -251,13 +261,14 @@ fn Vocabulary.number_by_root(edit self, root: Root) -> u32 {
   entry = Entry {
     kind: if root.is_grammar { :grammar } else { kind },
     is_ignored: @ignored_stems.has(stem),
-    casing: if root.is_grammar { :common } else { :undecided },
+    casing: if root.is_grammar or is_lower_case { :common } else { :undecided },
   }
 
   number = u32(@entries.size)
   @numbers_by_root.insert(root.key, number)
   @entries.push(entry)
-  @uses.push(0)
+  @uses.add_number()
+  @began_common.push(entry.casing is :common)
   @may_trigger.push(entry.may_trigger())
   number
 }

@@ -5,7 +5,7 @@ fn triggers(text: Str, ignore_list: Str = "") -> Text {
   words.list(text)
     .filter(word => {
       number = vocabulary.add_text(word)[0]
-      vocabulary.may_trigger[number]
+      vocabulary.may_trigger.has(number)
     })
     .join(" ")
 }
