@@ -30,6 +30,13 @@ pub inline fn add_excerpt(edit out: Output, text: Str, span: Span) {
   }
 }
 
+// Asks for the memory that `add_excerpt` will read.
+pub inline fn prefetch(text: [u8], span: Span) {
+  for at in [span.start - block_size, span.start, span.end, span.end + block_size] {
+    text.prefetch(at)
+  }
+}
+
 pub inline fn add_title(edit out: Output, text: Str, span: Span) {
   if not add_simple_phrase(edit out, text, span) {
     out.add(unicode.truncate(one_line(text[span.start..span.end]), title_width))

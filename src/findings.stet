@@ -13,9 +13,10 @@ pub type Findings {
   // How many echoes each section has.
   pub readonly counts: [Int; Section.all.size],
   phrases: Packed,
-  // For each echo, how many uses it has, and then each Use. It's empty unless `with_uses` was asked
-  // for.
+  // For each echo, how many uses it has and then each Use, and where in that list it starts. Both
+  // are empty unless `with_uses` was asked for.
   pub readonly uses: Packed,
+  pub readonly use_starts: Packed,
 }
 
 // Both count from the start of the chapter.
@@ -25,20 +26,18 @@ pub fn Findings.new(chapter: Chapter, take found: List<Echo>, with_uses: Bool) -
   var counts = [0; Section.all.size]
   for echo in found { counts[Int(echo.kind.section)] += 1 }
   if with_uses { found.sort_by_int(echo => echo.first) }
-  Findings {
-    counts,
-    phrases: pack_phrases(chapter, found),
-    uses: if with_uses { pack_uses(chapter, found) } else { Packed() },
-  }
+  (uses, use_starts) = if with_uses { pack_uses(chapter, found) } else { (Packed(), Packed()) }
+  Findings { counts, phrases: pack_phrases(chapter, found), uses, use_starts }
 }
 
 // Most echoes are one accidental word, which needs only its distance and its number.
+inline fn is_usual(echo: Echo) -> Bool { (echo.length == 1) & (echo.kind is :accidental) }
+
 fn pack_phrases(chapter: Chapter, found: [Echo]) -> Packed {
-  var packed = Packed(4 * found.size)
+  var packed = Packed(found.sum(echo => if is_usual(echo) { 2 } else { 4 + echo.length }))
   for echo in found {
-    is_usual = (echo.length == 1) & (echo.kind is :accidental)
-    packed.push(2 * echo.distance + Int(is_usual))
-    if is_usual {
+    packed.push(2 * echo.distance + Int(is_usual(echo)))
+    if is_usual(echo) {
       packed.push(chapter.numbers[echo.first])
     } else {
       for detail in [Int(echo.kind), echo.use_count(), echo.length] { packed.push(detail) }
@@ -82,10 +81,12 @@ pub simd fn Findings.best_scores(self, verdicts: Verdicts) -> [Int; Section.all.
   best
 }
 
-simd fn pack_uses(chapter: Chapter, found: [Echo]) -> Packed {
+simd fn pack_uses(chapter: Chapter, found: [Echo]) -> (Packed, Packed) {
   index = positions.Index(chapter.text)
   var packed = Packed(found.sum(echo => 1 + 4 * echo.use_count()))
+  var starts = Packed(found.size)
   for echo in found {
+    starts.push(packed.units.size)
     packed.push(echo.use_count())
     echo.for_each_start(start => {
       span = chapter.span(start, echo.length)
@@ -98,7 +99,7 @@ simd fn pack_uses(chapter: Chapter, found: [Echo]) -> Packed {
   }
 
   packed.shrink_to_fit()
-  packed
+  (packed, starts)
 }
 
 pub inline fn read_use(edit reader: Reader) -> Use {

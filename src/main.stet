@@ -56,7 +56,6 @@ fn main() -> u8 {
 }
 
 fn run(options: Options) {
-  cores.use_huge_pages()
   var ignore_list = ""
   for file in options.ignore {
     contents = io.read(file.path())
@@ -84,7 +83,7 @@ fn run(options: Options) {
   }
 
   source: Source = :memory(decode(input, options.file?.text() else "stdin"))
-  survey = Survey(source, rules, sharing(source.size()), top) catch sources.Unusable(_) {
+  survey = run_survey(source, rules, top) catch sources.Unusable(_) {
     panic("text in memory can't change")
   }
 
@@ -97,7 +96,7 @@ fn survey_in_pieces(file: io.File, rules: Rules, top: Size?) -> (Source, Survey)
   {
     if file.size() < piece_size { return none }
     source = Source.of_file(file)
-    (source, file.fail_if_changed(() => Survey(source, rules, sharing(source.size()), top)))
+    (source, file.fail_if_changed(() => run_survey(source, rules, top)))
   } catch _ {
     none
   }
@@ -109,8 +108,14 @@ const piece_size = 256 * 1024
 // A core spends a while learning its vocabulary, which only pays if it then has enough to read.
 const least_share = 1024 * 1024
 
-fn sharing(size: Size) -> Sharing {
-  Sharing { piece_size, core_count: (size / least_share).clamp(1, cores.count()) }
+// Below this, huge pages cost more to clear than they save.
+const least_for_huge_pages = 16 * 1024 * 1024
+
+fn run_survey(source: Source, rules: Rules, top: Size?) -> Survey {
+  size = source.size()
+  if size >= least_for_huge_pages { cores.use_huge_pages() }
+  core_count = (size / least_share).clamp(1, cores.count())
+  Survey(source, rules, Sharing { piece_size, core_count }, top)
 }
 
 fn print(report: Report) {

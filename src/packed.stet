@@ -27,16 +27,15 @@ fn Packed.push_large(edit self, number: Size) {
   @units.push(u16(rest))
 }
 
-// Adds a stretch of another list, between two places that a Reader has been at.
-pub inline fn Packed.extend(edit self, other: Packed, from: Size, to: Size) {
-  @units.extend(other.units[from..to])
-}
-
 pub fn Packed.shrink_to_fit(edit self) { @units.shrink_to_fit() }
 
 pub type Reader { units: [u16], pub readonly at: Size }
 
 pub inline fn Packed.reader(self, at: Size = 0) -> Reader { Reader { units: @units, at } }
+
+pub inline fn Reader.moved_to(self, at: Size) -> Reader { Reader { units: @units, at } }
+
+pub inline fn Reader.prefetch(self) { @units.prefetch(@at) }
 
 pub inline fn Reader.has_more(self) -> Bool { @at < @units.size }
 

@@ -5,7 +5,7 @@
 // To rank the whole manuscript, only those runs have to be sorted.
 import parallel
 import ./echoes { Kind, Section }
-import ./findings { Findings, Scored }
+import ./findings { Findings }
 import ./packed { Packed, Reader }
 import ./vocabulary { Verdicts }
 
@@ -14,12 +14,18 @@ pub const longest_run = 512
 
 pub data Run { section: Section, score: Int, stretch: Size, at: Size, count: Size }
 
-pub data Entry { chapter: Size, kind: Kind, distance: Size, use_count: Size }
+// `uses_at` is a place in the chapter's findings.
+pub data Entry { chapter: Size, kind: Kind, distance: Size, uses_at: Size }
 
-// An entry is followed by its uses.
-pub inline fn read_entry(edit reader: Reader) -> Entry {
-  (chapter, both, use_count) = (reader.next(), reader.next(), reader.next())
-  Entry { chapter, kind: Kind.all[both % Kind.all.size], distance: both / Kind.all.size, use_count }
+inline fn Entry.write(self, edit packed: Packed) {
+  packed.push(@chapter)
+  packed.push(@distance * Kind.all.size + Int(@kind))
+  packed.push(@uses_at)
+}
+
+inline fn Entry.read(edit reader: Reader) -> Entry {
+  (chapter, both, uses_at) = (reader.next(), reader.next(), reader.next())
+  Entry { chapter, kind: Kind.all[both % Kind.all.size], distance: both / Kind.all.size, uses_at }
 }
 
 // The findings have to include their uses.
@@ -46,40 +52,43 @@ pub fn Ranking.new(chapters: [Chapter]) -> Ranking {
   ranking
 }
 
-// Reads a run's entries.
-pub inline fn Ranking.reader(self, run: Run) -> Reader { @stretches[run.stretch].reader(run.at) }
+pub inline fn Ranking.for_each_entry(self, run: Run, visit: fn(Entry)) {
+  var reader = @stretches[run.stretch].reader(run.at)
+  for _ in 0..run.count { visit(Entry.read(edit reader)) }
+}
 
-// An echo, and where its uses are in its chapter's findings.
-data Unsorted { scored: Scored, chapter: Size, from: Size, to: Size }
+data Unsorted { score: Int, entry: Entry }
 
-fn sort_stretch(chapters: [Chapter], first_chapter: Size, stretch: Size) -> (Packed, List<Run>) {
+simd fn sort_stretch(
+  chapters: [Chapter],
+  first_chapter: Size,
+  stretch: Size,
+) -> (Packed, List<Run>) {
   var found = List<Unsorted>()
+  found.reserve_exact(chapters.sum(chapter => chapter.findings.counts.sum()))
   for index, chapter in chapters {
-    var uses = chapter.findings.uses.reader()
+    var starts = chapter.findings.use_starts.reader()
     chapter.findings.score_each(chapter.verdicts, scored => {
-      from = uses.at
-      for _ in 0..uses.next() { _ = findings.read_use(edit uses) }
-      found.push(Unsorted { scored, chapter: index, from, to: uses.at })
+      findings.Scored { kind, distance, score } = scored
+      entry = Entry { chapter: first_chapter + index, kind, distance, uses_at: starts.next() }
+      found.push(Unsorted { score, entry })
     })
   }
 
-  found.sort_by_int(echo => -echo.scored.score * Section.all.size + Int(echo.scored.kind.section))
+  found.sort_by_int(echo => -echo.score * Section.all.size + Int(echo.entry.kind.section))
 
-  var entries = Packed(2 * found.size + chapters.sum(chapter => chapter.findings.uses.units.size))
-  var runs = List<Run>()
-  for echo in found {
-    Scored { kind, distance, score } = echo.scored
+  var entries = Packed(3 * found.size), runs = List<Run>()
+  for Unsorted { score, entry } in found {
+    section = entry.kind.section
     if edit runs.last() is some(run)
-        and (run.section, run.score) == (kind.section, score)
+        and (run.section, run.score) == (section, score)
         and run.count < longest_run {
       run.count += 1
     } else {
-      runs.push(Run { section: kind.section, score, stretch, at: entries.units.size, count: 1 })
+      runs.push(Run { section, score, stretch, at: entries.units.size, count: 1 })
     }
 
-    entries.push(first_chapter + echo.chapter)
-    entries.push(distance * Kind.all.size + Int(kind))
-    entries.extend(chapters[echo.chapter].findings.uses, echo.from, echo.to)
+    entry.write(edit entries)
   }
 
   (entries, runs)

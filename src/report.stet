@@ -4,11 +4,13 @@ import ./echoes { Kind, Section }
 import ./excerpts
 import ./findings
 import ./output { Output }
+import ./packed { Reader }
 import ./positions { Position }
-import ./ranking { Ranking, Run }
+import ./ranking { Entry, Ranking, Run }
 import ./sources { Source }
 import ./survey { Survey }
 import ./vocabulary
+import ./words { Span }
 
 const position_width = 10
 
@@ -19,7 +21,7 @@ pub data Layout {
 }
 
 // A chapter that has entries to list.
-data Page { text: Str, lines_before: Size }
+data Page { text: Str, lines_before: Size, uses: Reader }
 
 // A report is built a part at a time, so that a long one is never in memory all at once.
 pub type Report { pages: List<Page>, ranking: Ranking, pub readonly parts: List<Part> = [] }
@@ -33,6 +35,7 @@ pub fn Report.new(source: Source, survey: Survey, layout: Layout) -> Report {
     pages: survey.chapters.map(chapter => Page {
       text: source.text(survey.texts[chapter.piece], chapter.span),
       lines_before: chapter.lines_before,
+      uses: chapter.findings.uses.reader(),
     }),
     ranking: Ranking(survey.chapters.map(chapter => ranking.Chapter {
       findings: chapter.findings,
@@ -84,42 +87,71 @@ fn Report.add_section(edit self, section: Section, total: Size, wanted: Size) {
 pub fn Report.render(self, part: Part) -> List<u8> {
   match part {
     :text(text) => copy text.bytes
-    :entries(batch) => @render_entries(batch)
+    :entries(batch) => {
+      (headings, lines) = @unpack(batch)
+      render_entries(batch.first_number, headings, lines)
+    }
   }
 }
 
-const usual_entry_size = 256
+// An entry is a heading, and then a line for each use.
+data Heading { entry: Entry, score: Int, use_count: Size = 0 }
+data Line { text: Str, span: Span, position: Position }
 
-simd fn Report.render_entries(self, batch: Batch) -> List<u8> {
-  simd512.enable()
-  var out = Output(batch.count * usual_entry_size), number = batch.first_number
+// Entries with the same score are far apart in memory. So each stage of building them asks for what
+// it will need well before it needs it.
+fn Report.unpack(self, batch: Batch) -> (List<Heading>, List<Line>) {
+  var headings = List<Heading>(), lines = List<Line>()
+  headings.reserve_exact(batch.count)
   for run in batch.runs {
-    var reader = @ranking.reader(run)
-    for _ in 0..run.count {
-      entry = ranking.read_entry(edit reader)
-      page = @pages[entry.chapter]
-      for index in 0..entry.use_count {
-        use = findings.read_use(edit reader)
-        if index == 0 {
-          out.add_int(number)
-          out.add(". \"")
-          excerpts.add_title(edit out, page.text, use.span)
-          out.add("\" ")
-          add_summary(edit out, entry.use_count, entry.distance, entry.kind, run.score)
-        }
+    @ranking.for_each_entry(run, entry => {
+      @pages[entry.chapter].uses.moved_to(entry.uses_at).prefetch()
+      headings.push(Heading { entry, score: run.score })
+    })
+  }
 
-        add_position(edit out, Position {
-          ..use.position,
-          line: page.lines_before + use.position.line,
-        })
-
-        excerpts.add_excerpt(edit out, page.text, use.span)
-        out.add("\n")
-      }
-
-      out.add("\n")
-      number += 1
+  lines.reserve_exact(3 * batch.count)
+  for edit heading in headings {
+    page = @pages[heading.entry.chapter]
+    var reader = page.uses.moved_to(heading.entry.uses_at)
+    heading.use_count = reader.next()
+    for _ in 0..heading.use_count {
+      findings.Use { span, position } = findings.read_use(edit reader)
+      line = page.lines_before + position.line
+      lines.push(Line { text: page.text, span, position: Position { ..position, line } })
     }
+  }
+
+  (headings, lines)
+}
+
+const usual_line_size = 80
+const lines_ahead = 8
+
+simd fn render_entries(first_number: Size, headings: [Heading], lines: [Line]) -> List<u8> {
+  simd512.enable()
+  var out = Output((headings.size + lines.size) * usual_line_size), first: Size = 0
+  for index, heading in headings {
+    out.add_int(first_number + index)
+    out.add(". \"")
+    excerpts.add_title(edit out, lines[first].text, lines[first].span)
+    out.add("\" ")
+    add_summary(
+      edit out,
+      heading.use_count,
+      heading.entry.distance,
+      heading.entry.kind,
+      heading.score,
+    )
+    for at in first..first + heading.use_count {
+      if lines.get(at + lines_ahead) is some(later) { excerpts.prefetch(later.text, later.span) }
+      add_position(edit out, lines[at].position)
+      excerpts.add_excerpt(edit out, lines[at].text, lines[at].span)
+      out.add("\n")
+    }
+
+    out.add("\n")
+    first += heading.use_count
   }
 
   out.into_bytes()
