@@ -17,9 +17,6 @@ import ./words { Span }
 
 pub data Rules { ignore_list: Text, headings: Headings, window: Window }
 
-// How the work is shared out, which never changes the answer.
-pub data Sharing { piece_size: Size where it > 0, core_count: Size where it > 0 }
-
 pub data Searched {
   span: Span,
   lines_before: Size,
@@ -44,10 +41,15 @@ pub data Reading {
 }
 
 // `keeps_all` asks for the text and the uses of every echo, which are needed to list it.
-pub fn run(source: Source, rules: Rules, sharing: Sharing, keeps_all: Bool) -> Reading {
-  cuts = find_cuts(source, rules.headings, sharing.piece_size)
+pub fn run(
+  source: Source,
+  rules: Rules,
+  cuts: [Size],
+  core_count: Size,
+  keeps_all: Bool,
+) -> Reading {
   job = Job { source, rules, cuts, keeps_all }
-  core_numbers = List.filled_by(min(sharing.core_count, cuts.size - 1), core => core)
+  core_numbers = List.filled_by(min(core_count, cuts.size - 1), core => core)
   shares = with Pieces = Counter {} { cores.map(core_numbers, core => job.read_share(core)) }
 
   var reading = Reading {}, pieces = List<Piece>(), lines_before: Size = 0
@@ -71,7 +73,7 @@ pub fn run(source: Source, rules: Rules, sharing: Sharing, keeps_all: Bool) -> R
 const glance_size = 8192
 
 // Returns where each piece starts, and where the last one ends.
-fn find_cuts(source: Source, headings: Headings, piece_size: Size) -> List<Size> {
+pub fn find_cuts(source: Source, headings: Headings, piece_size: Size) -> List<Size> {
   size = source.size()
   starts = List.filled_by(size / piece_size, piece => (piece + 1) * piece_size)
   found = cores.map(starts, start => find_cut(source, headings, Span {

@@ -6,12 +6,12 @@ import cores
 import io
 import unicode
 import ./chapters { Headings }
-import ./first_pass { Rules, Sharing }
+import ./first_pass { Rules }
 import ./positions { Position }
 import ./report { Layout, Report }
 import ./shifts { Window }
 import ./sources { Source }
-import ./survey { Survey }
+import ./survey { Sharing, Survey }
 
 // Finds words and phrases that are repeated too close together in a manuscript.
 data Options {
@@ -94,7 +94,7 @@ fn run(options: Options) {
 // That also gives the right message for any fault.
 fn survey_in_pieces(file: io.File, rules: Rules, top: Size?) -> (Source, Survey)? {
   {
-    if file.size() < piece_size { return none }
+    if file.size() < least_share { return none }
     source = Source.of_file(file)
     (source, file.fail_if_changed(() => run_survey(source, rules, top)))
   } catch _ {
@@ -102,8 +102,10 @@ fn survey_in_pieces(file: io.File, rules: Rules, top: Size?) -> (Source, Survey)
   }
 }
 
-// A piece fits in a core's cache, beside its vocabulary.
-const piece_size = 256 * 1024
+// A piece that's dropped once it's read should fit in a core's cache, beside its vocabulary. Those
+// that are kept waste less memory if they're larger.
+const passing_piece_size = 256 * 1024
+const kept_piece_size = 1024 * 1024
 
 // A core spends a while learning its vocabulary, which only pays if it then has enough to read.
 const least_share = 1024 * 1024
@@ -115,6 +117,8 @@ fn run_survey(source: Source, rules: Rules, top: Size?) -> Survey {
   size = source.size()
   if size >= least_for_huge_pages { cores.use_huge_pages() }
   core_count = (size / least_share).clamp(1, cores.count())
+  cores.at_most(core_count)
+  piece_size = if top is none { kept_piece_size } else { passing_piece_size }
   Survey(source, rules, Sharing { piece_size, core_count }, top)
 }
 

@@ -1,9 +1,10 @@
 import ./chapters { Headings }
-import ./first_pass { Rules, Sharing }
+import ./first_pass { Rules }
 import ./plain/echoes as plain_echoes
 import ./plain/manuscript as plain_manuscript
 import ./plain/report as plain
 import ./samples
+import ./survey { Sharing }
 
 // Returns the report, which has to be the plain version's however the work is shared.
 fn checked_report(text: Str, sharing: Sharing, top: Size? = none, marker: Str = "* * *") -> Text {

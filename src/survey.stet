@@ -4,11 +4,14 @@ import cores
 import parallel
 import ./echoes { Section }
 import ./findings { Findings }
-import ./first_pass { Reading, Rules, Searched, Sharing }
+import ./first_pass { Reading, Rules, Searched }
 import ./manuscript { Chapter }
 import ./shifts { Window }
 import ./sources { Loaded, Source }
 import ./vocabulary { Verdicts, Vocabulary }
+
+// How the work is shared out, which never changes the answer.
+pub data Sharing { piece_size: Size where it > 0, core_count: Size where it > 0 }
 
 pub data Survey {
   // These have the top echoes of each section, with their uses.
@@ -23,14 +26,11 @@ pub data Survey {
 
 // `top` is how many entries each section will list, or none for all of them.
 pub fn Survey.new(source: Source, rules: Rules, sharing: Sharing, top: Size?) -> Survey {
-  // Going back for the top entries doesn't pay if they may be in most of the chapters.
-  few: Size? = if top is some(most) and most < 4 * source.size() / sharing.piece_size {
-    most
-  } else {
-    none
-  }
+  cuts = first_pass.find_cuts(source, rules.headings, sharing.piece_size)
 
-  var reading = first_pass.run(source, rules, sharing, keeps_all: few is none)
+  // Going back for the top entries doesn't pay if they may be in every piece.
+  few: Size? = if top is some(most) and most < cuts.size - 1 { most } else { none }
+  var reading = first_pass.run(source, rules, cuts, sharing.core_count, keeps_all: few is none)
   vocabularies = take reading.vocabularies
   var chapters = take reading.chapters, texts = take reading.texts
   verdicts = parallel.filled_by(vocabularies.size, core => vocabulary.verdicts(vocabularies, core))

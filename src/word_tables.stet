@@ -99,7 +99,7 @@ inline fn WordTable.find(self, key: Key) -> Int {
 }
 
 fn WordTable.grow(edit self) {
-  @bits += if @bits < 16 { 4 } else { 1 }
+  @bits += if @bits < 16 { 2 } else { 1 }
   for slot in replace(edit @slots, List.filled(1 << @bits, Slot {})) {
     if not slot.is_vacant() { @slots[@find(slot.key())] = slot }
   }
