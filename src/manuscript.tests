@@ -40,6 +40,13 @@ test "words, gaps and names are the plain version's" (seed: u32, size: u8) {
   }
 }
 
+test "a chapter can be read again, unless it has gained a spelling" {
+  text = "Moths met Tom, by Tom’s unquestionably pale lamp."
+  manuscript = Manuscript(text)
+  expect Chapter.reread(text, manuscript.vocabulary)?.numbers == manuscript.chapters[0].numbers
+  expect Chapter.reread("{text} A lantern.", manuscript.vocabulary) is none
+}
+
 fn names(text: Str) -> List<Text> { vocabulary.names([Manuscript(text).verdicts()]) }
 
 expect names("Mara ran. Then I’m sure Mara met Mr. Pell and Éloïse.") == ["Mara", "Pell", "Éloïse"]

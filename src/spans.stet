@@ -7,11 +7,15 @@ import ./words { Span }
 // An offset is stored in 16 bits, and counts from the start of its page.
 pub const page_size = 1 << 16
 
+const group_size = 256
+
 pub type Spans {
   // Each word's start, and then its end.
   pub readonly edges: List<u16>,
   // How many edges come before the end of each page.
   pub readonly page_ends: List<Size>,
+  // For each group of edges, the page that its first one is in.
+  first_pages: List<Size>,
   // The words that follow a blank line, or any of . ! ? and …
   pub readonly after_stops: List<Size>,
 }
@@ -35,7 +39,10 @@ pub fn Spans.list(self) -> List<Span> {
 }
 
 inline fn Spans.offset(self, edge: Int) -> Size {
-  page = if edge < @page_ends[0] { 0 } else { @page_ends.partition_point(end => end <= edge) }
+  if edge < @page_ends[0] { return @edges[edge] }
+
+  var page = @first_pages[edge / group_size]
+  while @page_ends[page] <= edge { page += 1 }
   page * page_size + @edges[edge]
 }
 
@@ -109,6 +116,7 @@ simd fn find_edges(marks: [Marks]) -> Spans {
   edges.grow_to(2 * most_words + block_size, 0)
   var edge_count: Size = 0, carries = Carries {}
   for block, here in marks {
+    if block > 0 and block % (page_size / block_size) == 0 { page_ends.push(edge_count) }
     next_letters = if block + 1 < marks.size { marks[block + 1].letters } else { 0 }
     (changes, stopped) = carries.advance(here, next_letters)
 
@@ -119,12 +127,14 @@ simd fn find_edges(marks: [Marks]) -> Spans {
       edit edges[edge_count..edge_count + block_size],
     )
     edge_count += changes.count_ones()
-    if (block + 1) % (page_size / block_size) == 0 { page_ends.push(edge_count) }
   }
 
   edges.truncate(edge_count)
   page_ends.push(edge_count)
-  Spans { edges, page_ends, after_stops: after_stops.into_list() }
+
+  var first_pages = List<Size>()
+  for page, end in page_ends { first_pages.grow_to(end.ceil_div(group_size), page) }
+  Spans { edges, page_ends, first_pages, after_stops: after_stops.into_list() }
 }
 
 // The bits that one block passes to the next.

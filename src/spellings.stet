@@ -1,4 +1,4 @@
-// Remembers each spelling's word number, and looks up all the words of a chapter together.
+// Remembers each spelling's word number, and looks up all the words of a page together.
 //
 // Most words are found by a vector loop over a small table, and most of the rest by a second loop.
 // Neither branches on what it finds, since the processor couldn't predict that.
@@ -55,34 +55,33 @@ pub fn Spellings.get(self, spelling: [u8]) -> u32? {
   @others.get(spelling)
 }
 
-// Sets the numbers of the words that are quick to find. Returns the other words in order, for
-// `get`.
-pub fn Spellings.get_most(self, text: [u8], spans: Spans, edit numbers: [u32]) -> List<Size> {
+// Of the words that start in a page, sets the numbers of those that are quick to find. Returns the
+// others in order, for `get`.
+pub fn Spellings.get_most(
+  self,
+  text: [u8],
+  spans: Spans,
+  page: Size,
+  edit numbers: [u32],
+) -> List<Size> {
   require numbers.size == spans.count()
 
-  // A whole key is loaded from each word's start, which the text's last words have no room for.
-  var loadable = spans.count()
-  while loadable > 0 and spans.start(loadable - 1) + load_size > text.size { loadable -= 1 }
+  first = if page == 0 { 0 } else { spans.page_ends[page - 1].ceil_div(2) }
 
-  var left = List<Size>(), missed = List<u16>(), done: Size = 0, first_edge: Size = 0
-  for page, page_end in spans.page_ends {
-    // This takes whole vectors of the words that start and end in the page.
-    first = replace(edit first_edge, page_end).ceil_div(2)
-    count = (min(page_end / 2, loadable) - first) / lanes * lanes
-    if count <= 0 { continue }
+  // The vector loops take whole rows of the words that also end in the page, and have room after
+  // them to load a key.
+  var end = spans.page_ends[page] / 2
+  while end > first and spans.start(end - 1) + load_size > text.size { end -= 1 }
+  count = max(end - first, 0) / lanes * lanes
 
-    (bytes, edges) = (text[page * page_size..], spans.edges[2 * first..2 * (first + count)])
-    edit found = numbers[first..first + count]
-    missed.grow_to(count, 0)
-    not_short = get_short(@short, bytes, edges, edit found, edit missed)
-    not_at_home = get_at_home(@others, bytes, edges, edit found, edit missed[..not_short])
+  var missed = List.filled(count, u16(0))
+  (bytes, edges) = (text[page * page_size..], spans.edges[2 * first..2 * (first + count)])
+  edit found = numbers[first..first + count]
+  not_short = get_short(@short, bytes, edges, edit found, edit missed)
+  not_at_home = get_at_home(@others, bytes, edges, edit found, edit missed[..not_short])
 
-    for word in done..first { left.push(word) }
-    for word in missed[..not_at_home] { left.push(first + word) }
-    done = first + count
-  }
-
-  for word in done..numbers.size { left.push(word) }
+  var left = missed[..not_at_home].map(word => Size(first + word))
+  for word in first + count..spans.page_ends[page].ceil_div(2) { left.push(word) }
   left
 }
 

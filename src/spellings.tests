@@ -14,7 +14,10 @@ fn check(text: Str, first_number: u32 = 0) -> Size {
   }
 
   var numbers = List.filled(all.size, u32(0))
-  left = known.get_most(text, Spans(text), edit numbers)
+  found = Spans(text)
+  left = List
+    .filled_by(found.page_ends.size, page => known.get_most(text, found, page, edit numbers))
+    .flatten()
   is_left = Set.of(left)
   expect left.is_sorted() and is_left.size == left.size
   for at, word in all {
@@ -38,6 +41,10 @@ test "a word isn't taken for a shorter one that it starts with" {
 
 test "a word that's longer than a page isn't taken for a short one" {
   _ = check("a ".repeat(20) + "a".repeat(page_size + 1) + " a".repeat(40))
+}
+
+test "a word or the text can end anywhere near the end of a page" {
+  _ = check(" ".repeat(page_size - each(96..=104)) + "moth ".repeat(each(20, 40)))
 }
 
 expect check("moth ".repeat(100)) < 2 * lanes and check("unquestioning ".repeat(100)) < 2 * lanes

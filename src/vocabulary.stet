@@ -92,8 +92,26 @@ pub fn Vocabulary.add(
   is_mid_clause: fn(Size) -> Bool,
 ) -> List<u32> {
   var numbers = List.filled(spans.count(), u32(0))
-  left = @spellings.get_most(text, spans, edit numbers)
+  for page in 0..spans.page_ends.size {
+    left = @spellings.get_most(text, spans, page, edit numbers)
+    @add_each(left, text, offset, spans, is_mid_clause, edit numbers)
+  }
 
+  @uses.count(numbers)
+  @total_uses += numbers.size
+  numbers
+}
+
+// Numbers the words that the quick lookup left, and learns those that are new.
+fn Vocabulary.add_each(
+  edit self,
+  left: [Size],
+  text: Str,
+  offset: Size,
+  spans: Spans,
+  is_mid_clause: fn(Size) -> Bool,
+  edit numbers: [u32],
+) {
   // A few words' stems are asked for from memory before any is looked up.
   var unknown = List<(Size, Root?)>()
   for batch in left.chunks(16) {
@@ -114,18 +132,16 @@ pub fn Vocabulary.add(
         else @learn(spelling, root, offset + start, () => is_mid_clause(word))
     }
   }
-
-  @uses.count(numbers)
-  @total_uses += numbers.size
-  numbers
 }
 
 // Returns what `add` did for a text, or none if it has a spelling that was never added.
 pub fn Vocabulary.numbers(self, text: Str, spans: Spans) -> List<u32>? {
   var numbers = List.filled(spans.count(), u32(0))
-  for word in @spellings.get_most(text, spans, edit numbers) {
-    spelling = text[spans.start(word)..spans.end(word)]
-    numbers[word] = try (@spellings.get(spelling) else @undecided_spellings.get(spelling))
+  for page in 0..spans.page_ends.size {
+    for word in @spellings.get_most(text, spans, page, edit numbers) {
+      spelling = text[spans.start(word)..spans.end(word)]
+      numbers[word] = try (@spellings.get(spelling) else @undecided_spellings.get(spelling))
+    }
   }
 
   numbers
