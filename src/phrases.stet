@@ -13,13 +13,11 @@ pub fn Repeat.end(self) -> Int { @second + @length }
 // in a repeat's second use is a trigger exactly if it's linked. Each repeat begins and ends with
 // one.
 pub fn find(numbers: [u32], links: [Link], window: Window) -> List<Repeat> {
-  tested claim if every link in links { link.is_real(numbers, window) } {
+  claim if are_real_links(links, numbers, window) {
     every repeat in result { is_real(repeat, numbers, links, window) }
   }
 
-  var distances = List.filled(numbers.size, u32(0))
-  for link in links { distances[link.at] = link.distance }
-
+  distances = spread(links, numbers, window)
   var found = List<Repeat>(), covered = 0
   found.reserve_exact(links.size)
 
@@ -34,6 +32,40 @@ pub fn find(numbers: [u32], links: [Link], window: Window) -> List<Repeat> {
   }
 
   without_parts(found)
+}
+
+// Returns each word's distance, or 0 if it has no link.
+fn spread(links: [Link], numbers: [u32], window: Window) -> List<u32> {
+  claim result.size == numbers.size
+  claim if are_real_links(links, numbers, window) {
+    are_real_distances(result, numbers, window) and every link in links { result[link.at] != 0 }
+  }
+
+  claim every at, distance in result { distance == 0 or is_linked(at, links) }
+
+  var distances = List.filled(numbers.size, u32(0))
+  for index, link in links {
+    invariant if are_real_links(links, numbers, window) {
+      are_real_distances(distances, numbers, window)
+        and every done in 0..index { distances[links[done].at] != 0 }
+    }
+
+    invariant every at, distance in distances { distance == 0 or is_linked(at, links) }
+
+    distances[link.at] = link.distance
+  }
+
+  distances
+}
+
+spec fn are_real_links(links: [Link], numbers: [u32], window: Int) -> Bool {
+  every link in links { link.is_real(numbers, window) }
+}
+
+spec fn are_real_distances(distances: [u32], numbers: [u32], window: Int) -> Bool {
+  distances.size == numbers.size and every at, distance in distances {
+    distance <= window and distance <= at and numbers[at - distance] == numbers[at]
+  }
 }
 
 // The two uses have the same words, don't overlap and are within the window.
@@ -60,9 +92,21 @@ spec fn is_match(repeat: Repeat, numbers: [u32]) -> Bool {
 // Tries each earlier use of a word, by following the distances from one to the next. The phrase
 // with the most triggers wins, and the nearest if there's a tie.
 fn longest_at(numbers: [u32], distances: [u32], at: Size, window: Window, ends: [Int]) -> Repeat {
+  require distances.size == numbers.size, at < numbers.size, distances[at] != 0
+  claim if are_real_distances(distances, numbers, window) {
+    is_match(result, numbers)
+      and result.distance() <= window
+      and distances[result.second] != 0
+      and distances[result.end() - 1] != 0
+  }
+
   var earlier: Size = at - distances[at]
   var best = Repeat { first: earlier, second: at, length: 1 }, best_count = 1
   loop {
+    invariant if are_real_distances(distances, numbers, window) {
+      earlier < at <= earlier + window and numbers[earlier] == numbers[at]
+    }
+
     // In "a b, a b, a", going back over a repeat at the same distance would invent "b, a".
     floor = ends[at - earlier]
     whole = Repeat { first: earlier, second: at, length: 1 }.extended(numbers, floor)
@@ -116,7 +160,7 @@ fn Repeat.trimmed(self, distances: [u32], anchor: Size) -> Repeat {
 // Removes each repeat that's only made of a longer one's words, such as "wave" when "wave after
 // wave" is used twice.
 fn without_parts(take repeats: List<Repeat>) -> List<Repeat> {
-  tested claim every repeat in result { (old repeats).has(repeat) }
+  claim every repeat in result { (old repeats).has(repeat) }
 
   var parts = Set<Repeat>()
   for index, phrase in repeats {
