@@ -1,5 +1,4 @@
 // Shows a use of a phrase among the words around it, on one line.
-import hint
 import masks
 import printf
 import unicode
@@ -44,7 +43,6 @@ pub inline fn add_title(edit out: Output, text: Str, span: Span) {
 }
 
 fn lead(before: Str) -> Text {
-  hint.no_inline()
   unicode.pad_start(
     last_words(one_line(before.last_bytes(context_bytes)).trim_start()),
     context_width,
@@ -52,7 +50,6 @@ fn lead(before: Str) -> Text {
 }
 
 fn tail(after: Str) -> Text {
-  hint.no_inline()
   first_words(one_line(after.first_bytes(context_bytes)).trim_end())
 }
 
@@ -141,12 +138,10 @@ const view_size = 2 * block_size
 // Any part of the view that's outside the text has spaces.
 inline fn with_view(text: [u8], from: Int, use: fn([u8]) -> Bool) -> Bool {
   if 0 <= from <= text.size - view_size { return use(text[from..from + view_size]) }
-  hint.cold_path()
   use(padded_view(text, from))
 }
 
 fn padded_view(text: [u8], from: Int) -> [u8; view_size] {
-  hint.no_inline()
   var view = [u8(' '); view_size]
   (start, end) = (max(from, 0), min(from + view_size, text.size))
   view[start - from..end - from].copy_from(text[start..end])

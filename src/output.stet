@@ -1,8 +1,6 @@
 // Builds the report's bytes. A short piece is written with one wide store that overshoots its end,
 // and the next piece covers the junk.
 
-import hint
-
 pub type Output { buffer: List<u8> = [], pub readonly size: Size = 0 }
 
 pub fn Output.new(capacity: Size = 0) -> Output { Output { buffer: List.filled(capacity, u8(0)) } }
@@ -19,10 +17,7 @@ pub inline fn Output.add_with(edit self, room: Size, write: fn(edit [u8]) -> Siz
   @size += kept
 }
 
-fn Output.grow(edit self, room: Size) {
-  hint.no_inline()
-  @buffer.grow_to(@size + room + @size / 4, 0)
-}
+fn Output.grow(edit self, room: Size) { @buffer.grow_to(@size + room + @size / 4, 0) }
 
 pub inline fn Output.add(edit self, bytes: [u8]) {
   @add_with(bytes.size, (edit room) => {
@@ -51,10 +46,7 @@ pub inline fn Output.add_int(edit self, number: Int) {
   })
 }
 
-fn Output.add_any_int(edit self, number: Int) {
-  hint.no_inline()
-  @add("{number}")
-}
+fn Output.add_any_int(edit self, number: Int) { @add("{number}") }
 
 // A byte for each digit's value, with the thousands lowest.
 const four_digits: List<u32> = List.filled_by(

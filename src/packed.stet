@@ -1,8 +1,6 @@
 // A compact list of numbers. Nearly all take one u16, so reading and writing them is predictable. A
 // larger one takes several, of 15 bits each, and all but the last have their top bit set.
 
-import hint
-
 const more = 0x8000
 
 pub type Packed { pub readonly units: List<u16> = [] }
@@ -43,7 +41,6 @@ pub inline fn Reader.next(edit self) -> Size {
   var unit = Int(@units[@at]), number = unit, scale = 1
   @at += 1
   while unit >= more {
-    hint.cold_path()
     unit = @units[@at]
     @at += 1
     scale *= more

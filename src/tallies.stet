@@ -1,8 +1,6 @@
 // Counts each number's uses. Only the low bits of a count change often, so they're kept together,
 // where they take little of the cache.
 
-import hint
-
 pub type Tallies { low: List<u16> = [], carries: List<Size> = [] }
 
 pub fn Tallies.new() -> Tallies { Tallies {} }
@@ -17,10 +15,7 @@ pub fn Tallies.count(edit self, numbers: [u32]) { count_into(edit @low, edit @ca
 fn count_into(edit low: [u16], edit carries: [Size], numbers: [u32]) {
   for number in numbers {
     low[number] = low[number] +% 1
-    if low[number] == 0 {
-      hint.cold_path()
-      carries[number] += 1
-    }
+    if low[number] == 0 { carries[number] += 1 }
   }
 }
 
