@@ -94,7 +94,7 @@ fn run(options: Options) {
 // That also gives the right message for any fault.
 fn survey_in_pieces(file: io.File, rules: Rules, top: Size?) -> (Source, Survey)? {
   {
-    if file.size() < least_share { return none }
+    if file.size() < kept_piece_size { return none }
     source = Source.of_file(file)
     (source, file.fail_if_changed(() => run_survey(source, rules, top)))
   } catch _ {
@@ -107,16 +107,16 @@ fn survey_in_pieces(file: io.File, rules: Rules, top: Size?) -> (Source, Survey)
 const passing_piece_size = 256 * 1024
 const kept_piece_size = 1024 * 1024
 
-// A core spends a while learning its vocabulary, which only pays if it then has enough to read.
-const least_share = 1024 * 1024
-
 // Below this, huge pages cost more to clear than they save.
 const least_for_huge_pages = 16 * 1024 * 1024
 
 fn run_survey(source: Source, rules: Rules, top: Size?) -> Survey {
   size = source.size()
   if size >= least_for_huge_pages { cores.use_huge_pages() }
-  core_count = (size / least_share).clamp(1, cores.count())
+
+  // Each core learns its own vocabulary and compares it with every other's, so it takes four times
+  // the text for twice the cores to pay.
+  core_count = (size / passing_piece_size).isqrt().clamp(1, cores.count())
   cores.at_most(core_count)
   piece_size = if top is none { kept_piece_size } else { passing_piece_size }
   Survey(source, rules, Sharing { piece_size, core_count }, top)

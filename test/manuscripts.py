@@ -4,6 +4,7 @@ import os
 import random
 import re
 import subprocess
+import tempfile
 
 WINDOW = 40
 STRIKING = [a + b + "ork" for a in "bdfgéдk" for b in "lmnprtvwz"]
@@ -99,6 +100,19 @@ def check_large_file(text):
         assert run_on_file(text.encode() + b"caf" + byte + text.encode()) == (2, "", message)
 
 
+def check_changing_file(text):
+    """A file that seems to change while its pieces are read is read again, whole."""
+    expected = run_on_file(text.encode(), "--top=3")[1]
+    with tempfile.TemporaryFile() as output:
+        process = subprocess.Popen([os.environ["PROGRAM"], "--top=3", "large"], stdout=output)
+        seconds = 0
+        while process.poll() is None:
+            seconds += 1
+            os.utime("large", (seconds, seconds))
+        output.seek(0)
+        assert (process.returncode, output.read().decode()) == (0, expected)
+
+
 def check_million_words_on_one_line():
     filler = "".join(f"word{n % 70_000} " for n in range(1_000_000))
     output = report(filler + "gossamer, so gossamer")
@@ -110,5 +124,7 @@ with open("ignored", "w", encoding="utf-8") as file:
     file.write("\n".join(IGNORED))
 for seed in range(30):
     check_rules(seed)
-check_large_file(check_rules(30, chapter_count=1600))
+large_text = check_rules(30, chapter_count=1600)
+check_large_file(large_text)
+check_changing_file(large_text)
 check_million_words_on_one_line()
