@@ -44,16 +44,7 @@ fn spread(links: [Link], numbers: [u32], window: Window) -> List<u32> {
   claim every at, distance in result { distance == 0 or is_linked(at, links) }
 
   var distances = List.filled(numbers.size, u32(0))
-  for index, link in links {
-    invariant if are_real_links(links, numbers, window) {
-      are_real_distances(distances, numbers, window)
-        and every done in 0..index { distances[links[done].at] != 0 }
-    }
-
-    invariant every at, distance in distances { distance == 0 or is_linked(at, links) }
-
-    distances[link.at] = link.distance
-  }
+  for link in links { distances[link.at] = link.distance }
 
   distances
 }
