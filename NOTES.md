@@ -18,6 +18,7 @@
 - A word of a repeated phrase that's also used alone nearby is an echo of its own.
 - A column counts Unicode characters from 1, so a tab is one. A byte-order mark at the start isn't counted. Lines end with LF, CR LF or CR.
 - A file that isn't UTF-8, or has a zero byte, is refused, with the line and column of the fault.
+- A large file that changes while it's being checked is read again, whole, and the report is for that reading.
 - Distance runs from the first word of one use to the first word of the next, so neighbors are 1 apart.
 - A hyphen separates words, in the ignore list too. Case is ignored, and accents aren't.
 - Before a speaker's name, several closing quotation marks count as one, and so do several spaces.

@@ -73,17 +73,36 @@ Folding goes by spelling, so these kinds **don't fold**. To ignore one, list eac
 Spelling also joins a few strangers, such as "suit" and "suite". And "comic" joins "comical", since "comically" is the adverb of both.
 
 ## How it works
-src/manuscript.stet turns each chapter into word numbers, and src/shifts.stet compares those with shifted copies of themselves, 32 words at a time, using SIMD. src/phrases.stet extends the matches into phrases, and src/echoes.stet sorts them into kinds and ranks them. A novel of 100,000 words takes about 15 ms, and ten million words take about a second and 500 MB.
+1. src/first_pass.stet cuts the manuscript at headings, and shares the pieces among the cores.
+2. src/manuscript.stet turns each chapter into word numbers. src/spans.stet finds the words, and src/spellings.stet looks them up.
+3. src/links.stet keeps the words that could echo, and src/shifts.stet compares that list with shifted copies of itself, 64 words at a time, using SIMD.
+4. src/phrases.stet extends the matches into phrases, and src/echoes.stet sorts them into kinds. A few bytes are kept for each.
+5. Once every word has been counted, src/survey.stet settles the names, and goes back to the chapters that need it.
+6. src/ranking.stet puts the echoes in order, and src/report.stet prints them a batch at a time.
+
+## Speed
+These times are for four cores with AVX-512, on a shared machine where they vary by a quarter. With only AVX2 they're about 15% longer.
+
+| Manuscript | Report | Time | Memory |
+|-|-|-|-|
+| A novel of 100,000 words | default | 10 ms | under 15 MB |
+| A shelf of 20 million words (122 MB) | default | 0.14 s | 44 MB |
+| The same | `--all`, with its 184 MB discarded | 0.22 s | 185 MB |
+
+The text stays in memory for `--all`, or if it comes from a pipe or has few chapters. A chapter is searched by one core, however long it is. `STET_CORES=1` uses one core and less memory, for the same report.
+
+bench/shelf.py writes that shelf. The build is guided by src/main.counts, which bench/train.sh renews.
 
 ## What's proved
-- The vector search finds each word's nearest earlier use within the distance, whenever there is one.
-- Each repeat that the phrase search returns has the same word numbers in both uses, which don't overlap and are within the distance. It begins and ends with a word that's marked as able to trigger an echo.
-- A word that's marked as ignored is never called a trigger. Matching the ignore list to the manuscript's words, and applying it to sentence openings, are only tested.
-- The line and column worked out for a place in the text are exact. That the report asks about the right places is only tested.
+- In the list that it's given, the vector search finds each word's nearest earlier use within the shifts that it's asked for, whenever there is one. Choosing that list and those shifts, and turning the result into links between a chapter's words, are only tested.
+- If those links are real, each repeat that the phrase search returns has the same word numbers in both uses, which don't overlap and are within the distance. It begins and ends with a linked word.
+- The rule for which words may trigger an echo never accepts one that's marked as ignored. Matching the ignore list to the manuscript's words, passing the rule's answers to the search, and applying the list to sentence openings are only tested.
 
 ## What's only tested
+- Every line and column is exact.
 - No echo crosses a chapter break. Each chapter is searched by itself, so this rests on recognizing the headings.
 - A phrase is reported once, without entries for its words, and no nearby repeat of a striking word is missed.
+- The report is the same however the manuscript is cut up and shared among cores.
 - Words, endings, sentences, names, deliberate repetition, openings, ranking and the printed report.
 
-Each kind of regular ending is tried on invented words, as an echo and on the ignore list. test/manuscripts.py checks whole reports against generated manuscripts. Indexes and arithmetic that aren't proved safe are checked at run time.
+src/plain/ has a plain version of the program, and the tests compare the two on generated manuscripts. To change a rule, change it in both. Each kind of regular ending is tried on invented words, as an echo and on the ignore list. test/manuscripts.py checks the built program's reports against generated manuscripts. Indexes and arithmetic that aren't proved safe are checked at run time.

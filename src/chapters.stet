@@ -49,7 +49,7 @@ fn list_first_bytes() -> Prefixes {
     })
   }
 
-  // A Roman numeral, with no other word after it.
+  // A Roman numeral, which no other letter follows.
   starts.add(4, (at, byte) => "ivxlc".has(byte.lower_ascii()) or (at > 0 and not byte.is_letter()))
 
   // A line so short that the last pattern would reach into the next one.

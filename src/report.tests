@@ -33,6 +33,13 @@ test "any sharing gives the plain version's report" (
   )
 }
 
+const ferry: [u8] = embed "../examples/ferry.md"
+const readme: [u8] = embed "../README.md"
+
+test "real prose gives the plain version's report" {
+  _ = checked_report(each(ferry, readme).utf8_lossy(), Sharing { piece_size: 1000, core_count: 2 })
+}
+
 const far_apart = """
   # One
   Rose ran, and so did Rose. Ines hid and Ines laughed. A moth met a moth.
