@@ -138,10 +138,9 @@ fn print(report: Report) {
 // Drops any byte-order mark, which editors don't count as a column. A zero byte is valid UTF-8,
 // but means that the file is really UTF-16, or a word processor's.
 fn decode(bytes: [u8], name: Str) -> Str {
-  if bytes.utf8() is some(text) and not text.has(0) {
-    return text.trim_prefix(sources.byte_order_mark)
-  }
+  unmarked = bytes.strip_prefix(sources.byte_order_mark) else bytes
+  if unmarked.utf8() is some(text) and not text.has(0) { return text }
 
-  at = bytes.find_invalid_utf8() else bytes.find_or_end(0)
-  fail NotText { name, position: positions.locate(bytes, at) }
+  at = unmarked.find_invalid_utf8() else unmarked.find_or_end(0)
+  fail NotText { name, position: positions.locate(unmarked, at) }
 }

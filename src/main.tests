@@ -249,6 +249,15 @@ test "bad options and unreadable files exit with 2" with scenarios {
   })
 }
 
+test "a byte-order mark isn't a column of a fault's position" with scenarios {
+  with_tool(() => {
+    for byte in [u8(0), 0xe9] {
+      write_file("bad", concat(["\u{feff}caf", [byte]]))
+      expect run_command("bad").stderr.ends_with("at line 1, column 4\n")
+    }
+  })
+}
+
 test "a reader that goes away ends the tool with 141" with scenarios {
   with_tool(() => {
     process = start_command("story")
