@@ -6,11 +6,10 @@ import re
 import subprocess
 import tempfile
 
+import invented
+
 WINDOW = 40
-STRIKING = [a + b + "ork" for a in "bdfgéдk" for b in "lmnprtvwz"]
-IGNORED = ["ferry", "zoë"]
-GRAMMAR = ["the", "she", "was", "wasn’t", "and"]
-GAPS = [" "] * 12 + [", ", ". ", ".” ", "—", "\t", " 🙂 ", "\n", "\r\n", "\r", "\n\n"]
+RULES = [f"--within={WINDOW}", "--ignore=ignored", f"--chapter={invented.MARKER}"]
 
 
 def report(text, *options):
@@ -20,63 +19,86 @@ def report(text, *options):
     return result.stdout.decode()
 
 
-def generate(rng, chapter_count):
-    """Returns a text, its chapters' root words, and the (chapter, index) at each position."""
-    text, chapters, places = ["\ufeff"], [], {}
-    line, column = 1, 1
-    for chapter in range(chapter_count):
-        roots, size = [], rng.randrange(400)
-        while len(roots) < size:
-            if roots and rng.random() < 0.05:
-                roots += roots[-rng.randrange(1, 2 * WINDOW):][:rng.randrange(2, 9)]
+def sections(output):
+    """Returns the entries under each heading."""
+    _, *parts = re.split(r"^([A-Z ]+)\n\n", output, flags=re.M)
+    return {
+        heading: re.findall(r"^\d+\. .*\n(?:   .*\n)+", body, re.M)
+        for heading, body in zip(parts[::2], parts[1::2])
+    }
+
+
+def locate(entry, manuscript):
+    """Returns an entry's chapter, the word that each use starts at, and its roots."""
+    uses = re.findall(r"^   (\d+:\d+) .*\[(.*)\]", entry, re.M)
+    places = [manuscript.places[position] for position, _ in uses]
+    chapter, first = places[0]
+    words = manuscript.chapters[chapter]
+    length = len(re.findall(r"\w+(?:['’]\w+)*", uses[0][1]))
+    phrase = tuple(word.root for word in words[first:first + length])
+    for (its_chapter, start), (_, shown) in zip(places, uses):
+        assert its_chapter == chapter, ("crosses a chapter break", entry)
+        head, *rest = used = words[start:start + length]
+        written = head.spelling + "".join(word.gap + word.spelling for word in rest)
+        assert shown == " ".join(written.split()), ("isn't what's at its position", entry)
+        assert tuple(word.root for word in used) == phrase, ("has different words", entry)
+    return chapter, [start for _, start in places], phrase
+
+
+def check_entries(manuscript, listed):
+    """Returns the (chapter, index) of each word that's in an entry."""
+    reported, pairs, uses = set(), set(), set()
+    for heading, entries in listed.items():
+        for entry in entries:
+            chapter, starts, phrase = locate(entry, manuscript)
+            if heading == "SENTENCE OPENINGS":
+                counted = [root for root in phrase if root not in manuscript.ignored]
+                is_plain = set(phrase) <= manuscript.non_triggers
+                assert len(counted) >= (2 if is_plain and len(starts) == 2 else 1), entry
             else:
-                roots.append(rng.choice(rng.choice([STRIKING, STRIKING, GRAMMAR, IGNORED])))
+                assert not {phrase[0], phrase[-1]} & manuscript.non_triggers, ("no trigger", entry)
 
-        gap = ""
-        for index, root in enumerate(roots):
-            places[f"{line}:{column}"] = (chapter, index)
-            word = root if root in GRAMMAR else root + rng.choice(["", "", "s", "’s"])
-            word = word.upper() if gap == ".” " else word
-            gap = rng.choice(GAPS)
-            text.append(word + gap)
-            line_ends = len(re.findall("\r\n|\r|\n", gap))
-            line, column = (line + line_ends, 1) if line_ends else (line, column + len(word + gap))
+            for start in starts:
+                assert (chapter, start, phrase) not in uses, ("is reported twice", entry)
+                uses.add((chapter, start, phrase))
+                reported.update((chapter, start + at) for at in range(len(phrase)))
 
-        text.append(f".\nChapter {chapter + 2}\n")
-        line, column = line + 2, 1
-        chapters.append(roots)
-    return "".join(text), chapters, places
+            # No two entries pair up the same two words.
+            assert len(starts) >= 2, entry
+            for earlier, later in zip(starts, starts[1:]):
+                assert len(phrase) <= later - earlier <= WINDOW, entry
+                new_pairs = {(chapter, earlier + at, later + at) for at in range(len(phrase))}
+                assert not pairs & new_pairs, entry
+                pairs |= new_pairs
+    return reported
 
 
 def check_rules(seed, chapter_count=40):
-    """Returns the manuscript that it checked."""
-    text, chapters, places = generate(random.Random(seed), chapter_count)
-    output = report(text, "--all", "--deliberate", f"--within={WINDOW}", "--ignore=ignored")
-    reported, pairs = set(), set()
-    for entry in re.findall(r"^\d+\. .*\n((?:   .*\n)+)", output, re.M):
-        uses = re.findall(r"^   (\d+:\d+) .*\[(.*)\]", entry, re.M)
-        starts = [places[position] for position, _ in uses]
-        chapter, first = starts[0]
-        phrase = chapters[chapter][first:first + len(re.findall(r"[\w’]+", uses[0][1]))]
-        assert len(uses) >= 2 and not set(phrase) <= set(IGNORED), entry
-        for (its_chapter, start), (_, shown) in zip(starts, uses):
-            assert its_chapter == chapter and shown.lower().startswith(phrase[0]), entry
-            assert chapters[chapter][start:start + len(phrase)] == phrase, entry
-            reported.update((chapter, start + at) for at in range(len(phrase)))
-
-        # No two entries pair up the same two words.
-        for (_, earlier), (_, later) in zip(starts, starts[1:]):
-            assert len(phrase) <= later - earlier <= WINDOW, entry
-            new_pairs = {(chapter, earlier + at, later + at) for at in range(len(phrase))}
-            assert not pairs & new_pairs, entry
-            pairs |= new_pairs
-
-    for chapter, roots in enumerate(chapters):
+    """Returns the text that it checked."""
+    manuscript = invented.Manuscript(random.Random(seed), chapter_count)
+    with open("ignored", "w", encoding="utf-8") as file:
+        file.write(manuscript.ignore_list)
+    output = report(manuscript.text, "--all", "--deliberate", *RULES)
+    listed = sections(output)
+    reported = check_entries(manuscript, listed)
+    for chapter, words in enumerate(manuscript.chapters):
+        roots = [word.root for word in words]
         for at, root in enumerate(roots):
-            if root in STRIKING:
+            if root not in manuscript.non_triggers:
                 is_repeated = roots[max(at - WINDOW, 0):at + WINDOW + 1].count(root) > 1
                 assert ((chapter, at) in reported) == is_repeated, (seed, chapter, at)
-    return text
+
+    roots = {form: root for root, forms in manuscript.forms.items() for form in forms}
+    names = re.findall(r"\w+", "".join(re.findall(r"^Free to .* names: (.*)", output, re.M)))
+    assert sorted(roots[name.lower()] for name in names) == sorted(manuscript.names)
+    assert f"\n{len(manuscript.places):,} words: " in output
+
+    # A short report is the start of each section, though it only goes back to a few chapters.
+    for top in [1, 5]:
+        short = report(manuscript.text, f"--top={top}", "--deliberate", *RULES)
+        assert sections(short) == {heading: entries[:top] for heading, entries in listed.items()}
+        assert short.splitlines()[-1] == output.splitlines()[-1]
+    return manuscript.text
 
 
 def run_on_file(contents, *options, cores=4):
@@ -89,7 +111,7 @@ def run_on_file(contents, *options, cores=4):
 
 def check_large_file(text):
     """A large file is read in pieces by several cores, while a pipe is read whole."""
-    for options in [[], ["--top=3", "--deliberate"], ["--all", "--deliberate"]]:
+    for options in [[], ["--top=3", "-d", *RULES], ["--all", "-d", *RULES]]:
         expected = (0, report(text, *options), "")
         for cores in [1, 4]:
             assert run_on_file(text.encode(), *options, cores=cores) == expected, (options, cores)
@@ -120,8 +142,6 @@ def check_million_words_on_one_line():
     assert "1,000,003 words: 1 echo," in output
 
 
-with open("ignored", "w", encoding="utf-8") as file:
-    file.write("\n".join(IGNORED))
 for seed in range(30):
     check_rules(seed)
 large_text = check_rules(30, chapter_count=1600)
