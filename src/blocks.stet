@@ -8,16 +8,15 @@ pub const row_size = block_size + 3
 
 // Visits each block's offset and row. There's always a block for the offset just after the text,
 // and the bytes from there on are zeros.
-pub inline fn for_each(text: [u8], visit: fn(Size, [u8])) {
-  var at: Size = 0
-  while at + row_size <= text.size {
-    visit(at, text[at..at + row_size])
-    at += block_size
-  }
-
+pub inline fn for_each(text: [u8], visit: fn(Int, [u8])) {
+  tail_start = max(text.size - (row_size - block_size), 0) / block_size * block_size
   var tail = [u8(0); block_size + row_size]
-  tail[..text.size - at].copy_from(text[at..])
-  for from in 0..text.size - at + 1 by block_size { visit(at + from, tail[from..from + row_size]) }
+  tail[..text.size - tail_start].copy_from(text[tail_start..])
+  for block in 0..count(text) {
+    at = block * block_size
+    row = if at < tail_start { text[at..][..row_size] } else { tail[at - tail_start..][..row_size] }
+    visit(at, row)
+  }
 }
 
 pub fn count(text: [u8]) -> Size { text.size / block_size + 1 }
