@@ -1,5 +1,8 @@
 // Helps to test 64 bytes of a text at once, which gives a mask with one bit for each byte.
+part proofs/blocks
+
 import masks { Lane64 }
+import ./proofs/bits { first_bits, is_nth, lists, rank }
 
 pub const block_size = 64
 
@@ -46,6 +49,7 @@ pub inline fn bits_below(bit: Lane64) -> u64 { (u64(1) << bit) - 1 }
 // is left with junk.
 pub inline fn list_bits(byte: u8, bases: [u16; 8], edit out: [u16]) {
   require out.size == 8
+  claim every n in 0..byte.count_ones() { out[n] == bases[n] +% set_bits[byte][n] }
 
   var row = [u16(0); 8]
   for k in 0..8 { row[k] = set_bits[byte][k] +% bases[k] }
@@ -53,29 +57,65 @@ pub inline fn list_bits(byte: u8, bases: [u16; 8], edit out: [u16]) {
 }
 
 // Returns the indexes below `size` that pass a test. `test_row` tests 16 of them from a given one.
+// `passes` has the test's answers, for the proof.
 pub inline fn indexes_where(
   size: Size,
   test_row: fn(Size) -> u16,
   test: fn(Size) -> Bool,
+  passes: ProofOnly<List<Bool>>,
 ) -> List<Size> {
+  proved require passes.size == size
+  proved require every at in 0..size {
+    if test(at) returns passed { passed == passes[at] }
+  }
+
+  proved require every at in 0..size - 15 {
+    if test_row(at) returns passed {
+      every k in 0..16 { has_bit(passed, k) == passes[at + k] }
+    }
+  }
+
+  claim lists(result, passes, size)
+
   var found = List<Size>(), batch = [u16(0); 512]
   found.reserve_exact(size)
   rows_end = size / 16 * 16
-  for first in 0..rows_end by batch.size {
+  for batch_index in 0..rows_end.ceil_div(batch.size) {
+    invariant lists(found, passes, min(batch_index * batch.size, rows_end))
+
+    first = batch_index * batch.size
     var count: Size = 0
-    for at in 0..min(rows_end - first, batch.size) by 16 {
+    for row in 0..min(rows_end - first, batch.size) / 16 {
+      invariant found.size + count == rank(passes, first + 16 * row) and count <= 16 * row
+      invariant every n in 0..count { is_nth(first + batch[n], passes, found.size + n) }
+
+      at = 16 * row
       passed = test_row(first + at)
       for half in 0..2 {
+        invariant found.size + count == rank(passes, first + at + 8 * half)
+          and count <= at + 8 * half
+        invariant every n in 0..count { is_nth(first + batch[n], passes, found.size + n) }
+
         byte = u8.wrap(passed >> (8 * half))
+        prove every k in 0..8 { has_bit(byte, k) == has_bit(passed, 8 * half + k) } by bits
+        proof lists_byte(byte, passes, first + at + 8 * half)
         list_bits(byte, [u16(at + 8 * half); 8], edit batch[count..count + 8])
         count += byte.count_ones()
       }
     }
 
-    for at in batch[..count] { found.push(first + at) }
+    spec done = found.size
+    for listed, at in batch[..count] {
+      invariant found.size == done + listed
+      invariant every n, index in found { is_nth(index, passes, n) }
+
+      found.push(first + at)
+    }
   }
 
   for at in rows_end..size {
+    invariant lists(found, passes, at)
+
     if test(at) { found.push(at) }
   }
 
