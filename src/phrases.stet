@@ -1,5 +1,7 @@
 // Extends the repeated words of a chapter into phrases.
-import ./links { Link }
+part proofs/phrases
+
+import ./links { Link, is_in_order, is_linked }
 import ./shifts { Window }
 
 // The `length` words at `first` are used again at `second`.
@@ -13,8 +15,20 @@ pub fn Repeat.end(self) -> Int { @second + @length }
 // in a repeat's second use is a trigger exactly if it's linked. Each repeat begins and ends with
 // one.
 pub fn find(numbers: [u32], links: [Link], window: Window) -> List<Repeat> {
-  claim if are_real_links(links, numbers, window) {
-    every repeat in result { is_real(repeat, numbers, links, window) }
+  proved require every link in links { link.is_real(numbers, window) }
+  proved require is_in_order(links)
+  claim every repeat in result { is_real(repeat, numbers, links, window) }
+
+  // No repeated word is missed, at either of its uses.
+  claim if are_nearest(links, numbers, window) {
+    every link in links {
+      is_covered(link.at, result) and is_covered(link.at - link.distance, result)
+    }
+  }
+
+  // Nothing is reported twice, whether whole or in part.
+  claim every later, phrase in result {
+    every other in result[..later] { is_apart(other, phrase) and not is_inside(other, phrase) }
   }
 
   distances = spread(links, numbers, window)
@@ -23,7 +37,19 @@ pub fn find(numbers: [u32], links: [Link], window: Window) -> List<Repeat> {
 
   // Where the latest repeat at each distance ended.
   var ends = List.filled(min(window, numbers.size) + 1, 0)
-  for link in links {
+  for done, link in links {
+    invariant every repeat in found { is_real(repeat, numbers, links, window) }
+    invariant every repeat in found {
+      repeat.end() <= covered and repeat.end() <= (ends.get(repeat.distance()) else 0)
+    }
+
+    invariant every end in ends { end <= covered }
+    invariant are_apart(found)
+    invariant every earlier in links[..done] { is_repeated(earlier.at, found) }
+    invariant every later in links[done..] {
+      if later.at < covered { is_repeated(later.at, found) }
+    }
+
     if link.at < covered { continue }
     repeat = longest_at(numbers, distances, link.at, window, ends)
     found.push(repeat)
@@ -31,26 +57,55 @@ pub fn find(numbers: [u32], links: [Link], window: Window) -> List<Repeat> {
     ends[repeat.distance()] = covered
   }
 
+  proof covers_both_uses(found, numbers, links, window)
   without_parts(found)
+}
+
+// No link passes over a nearer use, and a word with an earlier use is linked if any of its uses is.
+pub spec fn are_nearest(links: [Link], numbers: [u32], window: Int) -> Bool {
+  every link in links {
+    link.is_real(numbers, window) and every far in max(link.at - window, 0)..link.at {
+      if numbers[far] == numbers[link.at] and far != link.at - link.distance {
+        far < link.at - link.distance and is_linked(link.at - link.distance, links)
+      }
+    }
+  }
+}
+
+pub spec fn is_covered(at: Int, repeats: [Repeat]) -> Bool {
+  any repeat in repeats { repeat.has_words(at, 1) }
+}
+
+// Whether some words are all inside one of the two uses.
+pub spec fn Repeat.has_words(self, start: Int, length: Int) -> Bool {
+  0 <= start - @first <= @length - length or 0 <= start - @second <= @length - length
+}
+
+// Both of a repeat's uses are made of a longer one's words.
+pub spec fn is_inside(part: Repeat, phrase: Repeat) -> Bool {
+  part.length < phrase.length
+    and phrase.has_words(part.first, part.length)
+    and phrase.has_words(part.second, part.length)
+}
+
+// The later repeat ends later, and doesn't pair up any of the same words.
+pub spec fn is_apart(earlier: Repeat, later: Repeat) -> Bool {
+  earlier.second + earlier.length < later.second + later.length
+    and (earlier.second - earlier.first != later.second - later.first
+      or earlier.second + earlier.length <= later.second)
 }
 
 // Returns each word's distance, or 0 if it has no link.
 fn spread(links: [Link], numbers: [u32], window: Window) -> List<u32> {
-  claim result.size == numbers.size
-  claim if are_real_links(links, numbers, window) {
-    are_real_distances(result, numbers, window) and every link in links { result[link.at] != 0 }
-  }
-
+  proved require every link in links { link.is_real(numbers, window) }
+  claim are_real_distances(result, numbers, window)
+  claim every link in links { result[link.at] != 0 }
   claim every at, distance in result { distance == 0 or is_linked(at, links) }
 
   var distances = List.filled(numbers.size, u32(0))
   for link in links { distances[link.at] = link.distance }
 
   distances
-}
-
-spec fn are_real_links(links: [Link], numbers: [u32], window: Int) -> Bool {
-  every link in links { link.is_real(numbers, window) }
 }
 
 spec fn are_real_distances(distances: [u32], numbers: [u32], window: Int) -> Bool {
@@ -67,11 +122,7 @@ pub spec fn is_real(repeat: Repeat, numbers: [u32], links: [Link], window: Int) 
     and is_linked(repeat.second + repeat.length - 1, links)
 }
 
-spec fn is_linked(at: Int, links: [Link]) -> Bool {
-  not every link in links { link.at != at }
-}
-
-spec fn is_match(repeat: Repeat, numbers: [u32]) -> Bool {
+pub spec fn is_match(repeat: Repeat, numbers: [u32]) -> Bool {
   distance = repeat.second - repeat.first
   1 <= repeat.length <= distance
     and repeat.second + repeat.length <= numbers.size
@@ -84,19 +135,17 @@ spec fn is_match(repeat: Repeat, numbers: [u32]) -> Bool {
 // with the most triggers wins, and the nearest if there's a tie.
 fn longest_at(numbers: [u32], distances: [u32], at: Size, window: Window, ends: [Int]) -> Repeat {
   require distances.size == numbers.size, at < numbers.size, distances[at] != 0
-  claim if are_real_distances(distances, numbers, window) {
-    is_match(result, numbers)
-      and result.distance() <= window
-      and distances[result.second] != 0
-      and distances[result.end() - 1] != 0
-  }
+  proved require are_real_distances(distances, numbers, window), every end in ends { end <= at }
+  claim is_match(result, numbers) and result.distance() <= window
+  claim distances[result.second] != 0 and distances[result.end() - 1] != 0
+  claim ends.get(result.distance()) is some(floor) and floor <= result.second <= at < result.end()
 
   var earlier: Size = at - distances[at]
   var best = Repeat { first: earlier, second: at, length: 1 }, best_count = 1
   loop {
-    invariant if are_real_distances(distances, numbers, window) {
-      earlier < at <= earlier + window and numbers[earlier] == numbers[at]
-    }
+    invariant earlier < at <= earlier + window and numbers[earlier] == numbers[at]
+    invariant best.second <= at < best.end() and best.distance() <= at - earlier
+    invariant (ends.get(best.distance()) else 0) <= best.second
 
     // In "a b, a b, a", going back over a repeat at the same distance would invent "b, a".
     floor = ends[at - earlier]
@@ -123,6 +172,7 @@ pub fn Repeat.is_back_to_back(self) -> Bool { @length == @distance() }
 pub fn Repeat.extended(self, numbers: [u32], floor: Int = 0) -> Repeat {
   claim if is_match(self, numbers) { is_match(result, numbers) }
   claim result.distance() == @distance() and result.second <= @second and result.end() >= @end()
+  claim result.second >= min(floor, @second)
 
   distance = @distance()
   var start = @second, end = @end()
@@ -139,7 +189,8 @@ pub fn Repeat.extended(self, numbers: [u32], floor: Int = 0) -> Repeat {
 // Drops the words at each end that aren't triggers. `anchor` is a trigger in the second use.
 fn Repeat.trimmed(self, distances: [u32], anchor: Size) -> Repeat {
   proved require @second <= anchor < @end() <= distances.size and distances[anchor] != 0
-  claim result.distance() == @distance() and @second <= result.second < result.end() <= @end()
+  claim result.distance() == @distance()
+    and @second <= result.second <= anchor < result.end() <= @end()
   claim distances[result.second] != 0 and distances[result.end() - 1] != 0
 
   var start = @second, last = @end() - 1
@@ -151,20 +202,56 @@ fn Repeat.trimmed(self, distances: [u32], anchor: Size) -> Repeat {
 // Removes each repeat that's only made of a longer one's words, such as "wave" when "wave after
 // wave" is used twice.
 fn without_parts(take repeats: List<Repeat>) -> List<Repeat> {
+  proved require are_apart(repeats),
+    every repeat in repeats { 1 <= repeat.length <= repeat.second - repeat.first }
   claim every repeat in result { (old repeats).has(repeat) }
+  claim every at: Int {
+    if is_covered(at, old repeats) { is_covered(at, result) }
+  }
+
+  claim every later, phrase in result {
+    every other in result[..later] { is_apart(other, phrase) and not is_inside(other, phrase) }
+  }
 
   var parts = Set<Repeat>()
   for index, phrase in repeats {
+    invariant every part in parts { is_inside_any(part, repeats) }
+    invariant every later in 0..index {
+      every earlier in 0..later {
+        if is_inside(repeats[earlier], repeats[later]) { parts.has(repeats[earlier]) }
+      }
+    }
+
     if phrase.length == 1 { continue }
 
     // A later repeat ends after the phrase, so it can't be a part of it.
-    for other in reverse repeats[..index] {
+    for at, other in reverse repeats[..index] {
+      invariant every part in parts { is_inside_any(part, repeats) }
+      invariant every later in 0..index {
+        every earlier in 0..later {
+          if is_inside(repeats[earlier], repeats[later]) { parts.has(repeats[earlier]) }
+        }
+      }
+
+      invariant every earlier in at..index {
+        if is_inside(repeats[earlier], phrase) { parts.has(repeats[earlier]) }
+      }
+
       if other.end() <= phrase.first { break }
       if other.is_part_of(phrase) { parts.add(other) }
     }
   }
 
   if not parts.is_empty() { repeats.retain(repeat => not parts.has(repeat)) }
+  prove every repeat in old repeats { repeats.has(repeat) or is_inside_any(repeat, old repeats) }
+  prove every index, repeat in old repeats {
+    every at in repeat.first..repeat.second + repeat.length {
+      if repeat.has_words(at, 1) { is_covered(at, repeats) }
+    }
+  } by {
+    stays_covered(old repeats, repeats, index, at)
+  }
+
   repeats
 }
 

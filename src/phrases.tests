@@ -59,6 +59,9 @@ fn check_rules(letters: [u8], window: Window) {
       // Nor do two repeats pair up the same two words.
       overlaps = inner.second < outer.end() and outer.second < inner.end()
       expect (overlaps and inner.distance() == outer.distance()) == (index == other_index)
+
+      // A phrase's uses form one chain, which is what lets them be gathered into one entry.
+      expect (slack == 0 and inner.first == outer.first) == (index == other_index)
     }
   }
 }
