@@ -71,16 +71,50 @@ pub type Vocabulary {
   capitalized: Map<u32, Capitalized> = Map(),
   pub readonly total_uses: Size = 0,
 }
+  // The flags that a search reads are set for just the words that aren't ignored or grammar.
+  claim @may_trigger.size == @entries.size and @began_common.size == @entries.size
+  claim every number, entry in @entries {
+    @may_trigger.is_set(number) == (not entry.is_ignored and entry.kind is not :grammar)
+  }
+  claim every number, entry in @entries {
+    if @began_common.is_set(number) { entry.casing is :common }
+  }
+  // Reading more never changes what an earlier chapter's search took for certain.
+  claim every method { @has_grown_from(old self) }
 
-// In an ignore list, a # starts a comment that runs to the end of its line.
+spec fn Vocabulary.has_grown_from(self, before: Vocabulary) -> Bool {
+  identical(@ignored_stems, before.ignored_stems)
+    and before.entries.size <= @entries.size
+    and every number, was in before.entries {
+      entry = @entries[number]
+      entry.kind == was.kind
+        and entry.is_ignored == was.is_ignored
+        and Int(entry.casing) >= Int(was.casing)
+    }
+}
+
+pub spec fn Vocabulary.ignores(self, number: Int) -> Bool {
+  @entries.get(number) is some(entry) and entry.is_ignored
+}
+
+pub spec fn Vocabulary.is_common(self, number: Int) -> Bool {
+  @entries.get(number) is some(entry) and entry.casing is :common
+}
+
 pub fn Vocabulary.new(ignore_list: Str = "") -> Vocabulary {
-  var ignored_stems = List<Text>()
-  for line in ignore_list.split_in(ascii_set("\r\n")) {
-    ignored_stems.extend(words.list(line.cut('#').0).map(word => stems.stem(words.normalize(word))))
+  claim if listed_words(ignore_list) returns listed {
+    every word in listed { result.ignored_stems.words.has(stem_of(word)) }
   }
 
-  Vocabulary { ignored_stems: WordSet.of(ignored_stems) }
+  Vocabulary { ignored_stems: WordSet.of(listed_words(ignore_list).map(word => stem_of(word))) }
 }
+
+// In an ignore list, a # starts a comment that runs to the end of its line.
+fn listed_words(ignore_list: Str) -> List<Str> {
+  ignore_list.split_in(ascii_set("\r\n")).list().flat_map(line => words.list(line.cut('#').0))
+}
+
+fn stem_of(spelling: Str) -> Text { stems.stem(words.normalize(spelling)) }
 
 // Counts the words of a text that starts at `offset` in the manuscript, and returns their numbers.
 // `is_mid_clause` says whether only a name would have a capital at one of them.
@@ -151,6 +185,8 @@ pub fn Vocabulary.numbers(self, text: Str, spans: Spans) -> List<u32>? {
 pub fn Vocabulary.is_name(self, number: u32) -> Bool { @entries[number].casing is :name }
 
 pub inline fn Vocabulary.is_never_name(self, number: u32) -> Bool {
+  claim result == @is_common(number)
+
   @began_common.has(number) or @entries[number].casing is :common
 }
 
@@ -169,13 +205,30 @@ pub data Verdicts {
 
 // Each vocabulary has counted a part of the manuscript. The result goes by the numbers of `own`.
 pub fn verdicts(vocabularies: [Vocabulary], own: Size) -> Verdicts {
+  require own < vocabularies.size
+
+  // What a core took for certain is never overruled.
+  claim every number, is_name in result.is_name {
+    if vocabularies[own].is_common(number) { not is_name }
+  }
+
   vocabulary = vocabularies[own]
   var uses = List.filled_by(vocabulary.entries.size, number => vocabulary.uses.get(number))
   var capitalized = copy vocabulary.capitalized
   var casings = vocabulary.entries.map(entry => entry.casing)
   for index, other in vocabularies {
+    invariant casings.size == vocabulary.entries.size
+      and every common, entry in vocabulary.entries {
+        if entry.casing is :common { casings[common] is :common }
+      }
+
     if index == own { continue }
     vocabulary.numbers_by_root.for_each_shared(other.numbers_by_root, (number, its_number) => {
+      invariant casings.size == vocabulary.entries.size
+        and every common, entry in vocabulary.entries {
+          if entry.casing is :common { casings[common] is :common }
+        }
+
       uses[number] += other.uses.get(its_number)
       if casings[number] is :common { return }
       casings[number] = Casing.all[max(Int(casings[number]), Int(other.entries[its_number].casing))]
@@ -218,10 +271,16 @@ data Root { key: Text, is_grammar: Bool }
 const grammar_mark = "-"
 
 fn Root.of(spelling: Str) -> Root {
+  claim result.stem() == stem_of(spelling)
+
   word = words.normalize(spelling)
   var root = Root { key: stems.stem(word), is_grammar: is_grammar_word(word) }
   if root.is_grammar { root.key.add(grammar_mark) }
   root
+}
+
+fn Root.stem(self) -> Str {
+  if @is_grammar { @key.trim_suffix(grammar_mark) } else { @key }
 }
 
 // Returns none for an undecided spelling, which already has a number.
@@ -270,9 +329,14 @@ fn Vocabulary.learn(
 }
 
 fn Vocabulary.number_by_root(edit self, root: Root, is_lower_case: Bool) -> u32 {
+  // A new word is ignored just if a word on the list has its stem.
+  claim if @entries.size > old @entries.size {
+    result == old @entries.size and @ignores(result) == @ignored_stems.words.has(root.stem())
+  }
+
   if @numbers_by_root.get(root.key) is some(number) { return number }
 
-  stem = root.key.trim_suffix(grammar_mark)
+  stem = root.stem()
   kind: Kind = if everyday_stems.has(stem) { :everyday } else { :unusual }
   entry = Entry {
     kind: if root.is_grammar { :grammar } else { kind },

@@ -4,14 +4,25 @@
 const bit_count = 1 << 14
 
 pub type WordSet { pub readonly words: Set<Text>, bits: [u64; bit_count / 64] }
+  claim every word in @words { has_bit(@bits[bit_of(word) / 64], bit_of(word) % 64) }
 
 pub fn WordSet.of(words: [Text]) -> WordSet {
+  claim result.words == Set.of(words)
+
   var bits = [u64(0); bit_count / 64]
-  for word in words { bits[bit_of(word) / 64] |= u64(1) << (bit_of(word) % 64) }
+  for done, word in words {
+    invariant every added in words[..done] { has_bit(bits[bit_of(added) / 64], bit_of(added) % 64) }
+
+    proof set_bit_if(bits[bit_of(word) / 64], bit_of(word) % 64, true)
+    bits[bit_of(word) / 64] |= u64(1) << (bit_of(word) % 64)
+  }
+
   WordSet { words: Set.of(words), bits }
 }
 
 pub inline fn WordSet.has(self, word: Str) -> Bool {
+  claim result == @words.has(word)
+
   bit = bit_of(word)
   (@bits[bit / 64] >> (bit % 64)) & 1 == 1 and @words.has(word)
 }
