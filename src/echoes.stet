@@ -1,8 +1,10 @@
 // Gathers a chapter's repeats into echoes, and says how loud an echo is.
-import ./links
+part proofs/echoes
+
+import ./links { Link, is_in_order, is_linked }
 import ./manuscript { Chapter }
 import ./openings
-import ./phrases { Repeat }
+import ./phrases { Repeat, are_alike }
 import ./rhetoric { Device }
 import ./shifts { Window }
 import ./vocabulary { Vocabulary }
@@ -48,19 +50,133 @@ pub inline fn Echo.for_each_start(self, visit: fn(Size)) {
   for start in @later { visit(start) }
 }
 
-// `is_name` is only asked about the words whose answer matters.
+pub spec fn Echo.starts(self) -> [Size] { [@first, @second] + @later }
+
+// Each use lies in the chapter, has the same words as the one before it, and is within the window
+// of that one.
+pub spec fn Echo.is_real(self, numbers: [u32], window: Int) -> Bool {
+  @length >= 1 and every use in 1..@starts().size {
+    (earlier, later) = (@starts()[use - 1], @starts()[use])
+    earlier < later <= earlier + window and are_alike(numbers, earlier, later, @length)
+  }
+}
+
+pub spec fn is_reported(at: Int, found: [Echo]) -> Bool {
+  any echo in found {
+    any start in echo.starts() { start <= at < start + echo.length }
+  }
+}
+
+// Whether a word is neither ignored, nor grammar, nor a name.
+pub spec fn is_striking(number: u32?, vocabulary: Vocabulary, is_name: [Bool]) -> Bool {
+  number is some(word) and vocabulary.may_trigger.is_set(word) and is_name.get(word) == false
+}
+
+// `is_name` has an item for each number.
 pub fn find(
   chapter: Chapter,
   vocabulary: Vocabulary,
   window: Window,
-  is_name: fn(u32) -> Bool,
+  is_name: [Bool],
 ) -> List<Echo> {
-  var linked = links.find(chapter.numbers, vocabulary.may_trigger, window)
-  linked.retain(link => not is_name(chapter.numbers[link.at]))
+  claim every echo in result { echo.is_real(chapter.numbers, window) }
+
+  // An echo begins and ends with a striking word. An opening needn't, but it's never made of
+  // ignored words alone.
+  claim every echo in result {
+    if echo.kind is :opening {
+      any at in echo.second..echo.second + echo.length {
+        chapter.numbers.get(at) is some(number) and not vocabulary.ignores(number)
+      }
+    } else {
+      is_striking(chapter.numbers.get(echo.second), vocabulary, is_name)
+        and is_striking(chapter.numbers.get(echo.second + echo.length - 1), vocabulary, is_name)
+    }
+  }
+
+  // A striking word that has another use within the window is always reported.
+  claim every at, number in chapter.numbers {
+    every earlier in max(at - window, 0)..at {
+      if chapter.numbers[earlier] == number and is_striking(number, vocabulary, is_name) {
+        is_reported(earlier, result) and is_reported(at, result)
+      }
+    }
+  }
+
+  all = links.find(chapter.numbers, vocabulary.may_trigger, window)
+  linked = all.filter(link => not is_name[chapter.numbers[link.at]])
+  prove every at, number in chapter.numbers {
+    every earlier in max(at - window, 0)..at {
+      if chapter.numbers[earlier] == number and is_striking(number, vocabulary, is_name) {
+        is_linked(at, linked)
+      }
+    }
+  }
+
+  prove phrases.are_nearest(linked, chapter.numbers, window)
+  prove every link in linked {
+    is_striking(chapter.numbers[link.at], vocabulary, is_name)
+      and not vocabulary.ignores(chapter.numbers[link.at])
+  }
+
+  from_links(chapter, vocabulary, window, linked)
+}
+
+// Does the rest of `find`, given the links of the striking words.
+pub fn from_links(
+  chapter: Chapter,
+  vocabulary: Vocabulary,
+  window: Window,
+  linked: [Link],
+) -> List<Echo> {
+  proved require is_in_order(linked), every link in linked { link.is_real(chapter.numbers, window) }
+  claim every echo in result { echo.is_real(chapter.numbers, window) }
+  claim every echo in result {
+    if echo.kind is :opening {
+      is_linked(echo.second + echo.length - 1, linked)
+        or any at in echo.second..echo.second + echo.length {
+          chapter.numbers.get(at) is some(number) and not vocabulary.ignores(number)
+        }
+    } else {
+      is_linked(echo.second, linked) and is_linked(echo.second + echo.length - 1, linked)
+    }
+  }
+
+  claim if phrases.are_nearest(linked, chapter.numbers, window) {
+    every link in linked {
+      is_reported(link.at, result) and is_reported(link.at - link.distance, result)
+    }
+  }
+
   repeats = phrases.find(chapter.numbers, linked, window)
-  var found = gather(repeats, chapter)
-  for edit echo in found { echo.recognize_opening(chapter) }
+  var found = gather(repeats, chapter, proof_only(window))
+  spec gathered = found
+  for done, edit echo in found {
+    invariant found.size == gathered.size
+    invariant every at in done..found.size { found[at] == gathered[at] }
+    invariant every at in 0..done {
+      found[at].is_real(chapter.numbers, window) and found[at].has_grown_from(gathered[at])
+    }
+
+    echo.recognize_opening(chapter, proof_only(window))
+  }
+
+  prove every at: Int {
+    if is_reported(at, gathered) { is_reported(at, found) }
+  }
+
+  spec recognized = found
   for run in openings.plain_runs(chapter, vocabulary, repeats, window) {
+    invariant recognized.is_prefix_of(found)
+    invariant every index in recognized.size..found.size {
+      echo = found[index]
+      echo.kind is :opening
+        and echo.is_real(chapter.numbers, window)
+        and any at in echo.second..echo.second + echo.length {
+          chapter.numbers.get(at) is some(number) and not vocabulary.ignores(number)
+        }
+    }
+
     openings.Run { starts, length, distance } = run
     found.push(Echo {
       first: starts[0],
@@ -70,18 +186,53 @@ pub fn find(
       kind: :opening,
       distance,
     })
+
+    prove found[found.size - 1].starts() == starts
   }
 
   found
 }
 
-fn gather(repeats: [Repeat], chapter: Chapter) -> List<Echo> {
+fn gather(repeats: [Repeat], chapter: Chapter, window: ProofOnly<Int>) -> List<Echo> {
+  proved require phrases.are_apart(repeats)
+  proved require every repeat in repeats {
+    phrases.is_match(repeat, chapter.numbers) and repeat.second - repeat.first <= window
+  }
+
+  claim every echo in result {
+    echo.is_real(chapter.numbers, window) and echo.kind is not :opening
+  }
+
+  claim every echo in result {
+    repeats.has(Repeat { first: echo.first, second: echo.second, length: echo.length })
+  }
+
+  claim every repeat in repeats {
+    any echo in result { echo.has(repeat) }
+  }
+
   var found = List<Echo>()
   found.reserve_exact(repeats.size + 8)
 
   var slots = List<Size>(), ends_repeat = List.filled(chapter.numbers.size + 1, false)
   slots.reserve_exact(repeats.size)
   for index, repeat in repeats {
+    invariant slots.size == index
+    invariant every done, slot in slots { slot < found.size and found[slot].has(repeats[done]) }
+    invariant every echo in found {
+      echo.is_real(chapter.numbers, window) and echo.kind is not :opening
+    }
+
+    invariant every echo in found {
+      repeats.has(Repeat { first: echo.first, second: echo.second, length: echo.length })
+    }
+
+    invariant every echo in found {
+      every next in repeats[index..] {
+        (echo.starts().last() else 0) + echo.length < next.second + next.length
+      }
+    }
+
     Repeat { first, second, length } = repeat
     kind = kind_of(rhetoric.device(chapter, repeat))
 
@@ -90,6 +241,7 @@ fn gather(repeats: [Repeat], chapter: Chapter) -> List<Echo> {
         and repeats[..index].find_last_where(other => other.end() == first + length)
           is some(earlier)
         and repeats[earlier].length == length {
+      proof joins(found[slots[earlier]], repeat, chapter.numbers, window)
       found[slots[earlier]].add(repeat, kind)
       slots.push(slots[earlier])
     } else {
@@ -105,6 +257,9 @@ fn gather(repeats: [Repeat], chapter: Chapter) -> List<Echo> {
 
 // An echo is only deliberate if every repeat in it is.
 fn Echo.add(edit self, repeat: Repeat, kind: Kind) {
+  claim @starts() == (old self).starts() + [repeat.second] and @length == old @length
+  claim @first == old @first and @second == old @second and (@kind == old @kind or @kind == kind)
+
   @later.push(repeat.second)
   match (@kind.section, kind.section) {
     (:deliberate, :echoes) => (@kind, @distance) = (kind, repeat.distance())
@@ -114,20 +269,36 @@ fn Echo.add(edit self, repeat: Repeat, kind: Kind) {
 }
 
 // If an accident's uses all open sentences in the same way, it grows back to their first words.
-fn Echo.recognize_opening(edit self, chapter: Chapter) {
+fn Echo.recognize_opening(edit self, chapter: Chapter, window: ProofOnly<Int>) {
+  proved require @is_real(chapter.numbers, window)
+  claim @is_real(chapter.numbers, window) and @has_grown_from(old self)
+
   if @kind is not :accidental { return }
   lead = @shared_lead(chapter) else return
   (@first, @second) = (@first - lead, @second - lead)
   for edit start in @later { start -= lead }
   @length += lead
   @kind = :opening
+  prove @starts().size == (old self).starts().size
+    and every use, start in @starts() { start == (old self).starts()[use] - lead }
 }
 
 // If every use is part of the same opening, returns how many words come before it.
 fn Echo.shared_lead(self, chapter: Chapter) -> Size? {
+  claim if result is some(lead) {
+    every use in 1..@starts().size {
+      rhetoric.is_lead(chapter, @starts()[use - 1], @starts()[use], lead)
+    }
+  }
+
   var pair = Repeat { first: @first, second: @second, length: @length }
   var lead = try rhetoric.sentence_lead(chapter, pair)
-  for start in @later {
+  for done, start in @later {
+    invariant pair.second == @starts()[done + 1]
+    invariant every use in 1..done + 2 {
+      rhetoric.is_lead(chapter, @starts()[use - 1], @starts()[use], lead)
+    }
+
     pair = Repeat { ..pair, first: pair.second, second: start }
     lead = try rhetoric.sentence_lead(chapter, pair)
   }

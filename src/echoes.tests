@@ -8,7 +8,7 @@ fn ranked_echoes(manuscript: Manuscript, window: Window) -> List<Ranked> {
   verdicts = manuscript.verdicts()
   var found = List<Ranked>()
   for chapter in manuscript.chapters {
-    in_chapter = find(chapter, manuscript.vocabulary, window, number => verdicts.is_name[number])
+    in_chapter = find(chapter, manuscript.vocabulary, window, verdicts.is_name)
     for echo in in_chapter.sorted_by(echo => echo.first) {
       var uses = List<Text>()
       echo.for_each_start(start => uses.push(chapter.phrase(start, echo.length)))

@@ -8,6 +8,7 @@ import cores
 import ./chapters { Headings }
 import ./echoes
 import ./findings { Findings }
+import ./links
 import ./manuscript { Chapter }
 import ./positions
 import ./shifts { Window }
@@ -158,12 +159,14 @@ fn search_by_guesses(
   vocabulary: Vocabulary,
   window: Window,
 ) -> (List<echoes.Echo>, List<Guess>) {
-  var uncertain = Set<u32>()
-  found = echoes.find(chapter, vocabulary, window, number => {
-    if vocabulary.is_never_name(number) { return false }
+  var linked = links.find(chapter.numbers, vocabulary.may_trigger, window), uncertain = Set<u32>()
+  linked.retain(link => {
+    number = chapter.numbers[link.at]
+    if vocabulary.is_never_name(number) { return true }
     uncertain.add(number)
-    vocabulary.is_name(number)
+    not vocabulary.is_name(number)
   })
 
-  (found, uncertain.map(number => Guess { number, is_name: vocabulary.is_name(number) }))
+  guesses = uncertain.map(number => Guess { number, is_name: vocabulary.is_name(number) })
+  (echoes.from_links(chapter, vocabulary, window, linked), guesses)
 }

@@ -1,11 +1,18 @@
 // Finds sentences that open alike.
 import ./manuscript { Chapter }
-import ./phrases { Repeat }
+import ./phrases { Repeat, are_alike }
 import ./shifts { Window }
 import ./vocabulary { Vocabulary }
 
 // Consecutive sentences whose first `length` words are the same.
 pub data Run { starts: List<Size>, length: Size, distance: Int }
+
+pub spec fn Run.is_real(self, numbers: [u32], window: Int) -> Bool {
+  @length >= 1 and @starts.size >= 2 and every use in 1..@starts.size {
+    (earlier, later) = (@starts[use - 1], @starts[use])
+    earlier < later <= earlier + window and are_alike(numbers, earlier, later, @length)
+  }
+}
 
 // Finds openings such as "She was", which have no trigger, and so aren't among the repeats.
 pub fn plain_runs(
@@ -14,8 +21,20 @@ pub fn plain_runs(
   repeats: [Repeat],
   window: Window,
 ) -> List<Run> {
+  claim every run in result { run.is_real(chapter.numbers, window) }
+
+  // Ignored words don't count toward the two words that a pair of sentences needs, or the one that
+  // a longer run does.
+  claim every run in result {
+    words = chapter.numbers[run.starts[0]..run.starts[0] + run.length]
+    words.count(number => not vocabulary.ignores(number))
+      >= if run.starts.size == 2 { 2 } else { 1 }
+  }
+
   var runs = List<Run>(), previous: Size = 0
   for second in chapter.sentence_starts {
+    invariant every run in runs { run.is_real(chapter.numbers, window) }
+
     first = replace(edit previous, second)
     length = shared_length(chapter, first, second)
     distance = second - first
@@ -47,6 +66,9 @@ fn is_noticeable(run: Run, chapter: Chapter, vocabulary: Vocabulary) -> Bool {
 }
 
 fn shared_length(chapter: Chapter, first: Size, second: Size) -> Size {
+  require first < second
+  claim result == 0 or are_alike(chapter.numbers, first, second, result)
+
   var length: Size = 0
   while chapter.numbers[first + length] == chapter.numbers[second + length] {
     length += 1

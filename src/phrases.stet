@@ -131,6 +131,12 @@ pub spec fn is_match(repeat: Repeat, numbers: [u32]) -> Bool {
     }
 }
 
+pub spec fn are_alike(numbers: [u32], one: Int, other: Int, length: Int) -> Bool {
+  0 <= one <= numbers.size - length
+    and 0 <= other <= numbers.size - length
+    and every at in other..other + length { numbers[at] == numbers[at - other + one] }
+}
+
 // Tries each earlier use of a word, by following the distances from one to the next. The phrase
 // with the most triggers wins, and the nearest if there's a tie.
 fn longest_at(numbers: [u32], distances: [u32], at: Size, window: Window, ends: [Int]) -> Repeat {

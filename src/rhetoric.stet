@@ -1,7 +1,7 @@
 // Recognizes repetition that the writer meant.
 import unicode
 import ./manuscript { Chapter }
-import ./phrases { Repeat }
+import ./phrases { Repeat, are_alike }
 
 pub type Device =
   | refrain   // A whole sentence comes back.
@@ -28,7 +28,20 @@ pub fn device(chapter: Chapter, repeat: Repeat) -> Device? {
 
 // If the two uses' sentences are the same up to the repeat, returns how many words come before it.
 pub fn sentence_lead(chapter: Chapter, repeat: Repeat) -> Size? {
+  claim if result is some(lead) { is_lead(chapter, repeat.first, repeat.second, lead) }
+
   for lead in 0..=repeat.distance() - repeat.length {
+    invariant every at in repeat.first - lead + 1..repeat.first + 1 {
+      chapter.sentence_edges.get(at) == false
+    }
+
+    invariant every at in repeat.second - lead + 1..repeat.second + 1 {
+      chapter.sentence_edges.get(at) == false
+    }
+
+    invariant lead == 0
+      or are_alike(chapter.numbers, repeat.first - lead, repeat.second - lead, lead)
+
     (first, second) = (repeat.first - lead, repeat.second - lead)
     if chapter.is_sentence_edge(first) != chapter.is_sentence_edge(second) { break }
     if chapter.is_sentence_edge(first) { return lead }
@@ -36,6 +49,17 @@ pub fn sentence_lead(chapter: Chapter, repeat: Repeat) -> Size? {
   }
 
   none
+}
+
+pub spec fn is_lead(chapter: Chapter, first: Int, second: Int, lead: Int) -> Bool {
+  is_into_sentence(chapter, first, lead)
+    and is_into_sentence(chapter, second, lead)
+    and (lead == 0 or are_alike(chapter.numbers, first - lead, second - lead, lead))
+}
+
+spec fn is_into_sentence(chapter: Chapter, word: Int, lead: Int) -> Bool {
+  chapter.sentence_edges.get(word - lead) == true
+    and every at in word - lead + 1..word + 1 { chapter.sentence_edges.get(at) == false }
 }
 
 // Whether the two uses' sentences are the same from the repeat to their ends.

@@ -106,5 +106,5 @@ fn SecondPass.search(self, searched: Searched, loaded: Loaded, with_uses: Bool) 
   is_name = @verdicts[searched.core].is_name
   chapter = Chapter.reread(@source.text(loaded, searched.span), vocabulary)
     else fail sources.Unusable {}
-  Findings(chapter, echoes.find(chapter, vocabulary, @window, number => is_name[number]), with_uses)
+  Findings(chapter, echoes.find(chapter, vocabulary, @window, is_name), with_uses)
 }

@@ -190,7 +190,11 @@ pub inline fn Vocabulary.is_never_name(self, number: u32) -> Bool {
   @began_common.has(number) or @entries[number].casing is :common
 }
 
-pub fn Vocabulary.is_ignored(self, number: u32) -> Bool { @entries[number].is_ignored }
+pub fn Vocabulary.is_ignored(self, number: u32) -> Bool {
+  claim result == @ignores(number)
+
+  @entries[number].is_ignored
+}
 
 // What the whole manuscript shows about each word, by its number.
 pub data Verdicts {

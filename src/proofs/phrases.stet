@@ -1,7 +1,7 @@
 // Shows that the phrase search loses no repeated word.
 part of phrases
 
-spec fn are_apart(repeats: [Repeat]) -> Bool {
+pub spec fn are_apart(repeats: [Repeat]) -> Bool {
   every later in 0..repeats.size {
     every earlier in 0..later { is_apart(repeats[earlier], repeats[later]) }
   }

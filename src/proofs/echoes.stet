@@ -1,0 +1,41 @@
+// Shows that gathering repeats into echoes keeps each one real, and loses none.
+part of echoes
+
+spec fn Echo.has(self, repeat: Repeat) -> Bool {
+  @length == repeat.length and @starts().has(repeat.first) and @starts().has(repeat.second)
+}
+
+// It's the same, or else it's an opening that has taken in some words before each use.
+spec fn Echo.has_grown_from(self, before: Echo) -> Bool {
+  self == before
+    or (@kind is :opening
+      and @length >= before.length
+      and @starts().size == before.starts().size
+      and every use, start in before.starts() { @starts()[use] + @length == start + before.length })
+}
+
+// A repeat of any of an echo's uses is also a repeat of its last.
+proof fn joins(echo: Echo, repeat: Repeat, numbers: [u32], window: Int) {
+  require echo.is_real(numbers, window),
+    echo.starts().has(repeat.first),
+    echo.length == repeat.length
+  require phrases.is_match(repeat, numbers)
+  claim echo.starts().last() is some(last)
+    and repeat.first <= last
+    and are_alike(numbers, last, repeat.second, repeat.length)
+
+  if echo.starts().find(repeat.first) is some(use) {
+    reaches_last(echo, use, repeat.second, numbers, window)
+  }
+}
+
+proof fn reaches_last(echo: Echo, use: Int, other: Int, numbers: [u32], window: Int) {
+  require echo.is_real(numbers, window), 0 <= use < echo.starts().size
+  require are_alike(numbers, echo.starts()[use], other, echo.length)
+  claim echo.starts().last() is some(last)
+    and echo.starts()[use] <= last
+    and are_alike(numbers, last, other, echo.length)
+  decreases echo.starts().size - use
+
+  if use + 1 < echo.starts().size { reaches_last(echo, use + 1, other, numbers, window) }
+}
