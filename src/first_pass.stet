@@ -32,7 +32,13 @@ pub data Searched {
 pub data Guess { number: u32, is_name: Bool }
 
 pub fn Searched.guessed_right(self, verdicts: [Verdicts]) -> Bool {
+  claim if verdicts.get(@core) is some(own) { result == are_right(@guesses, own.is_name) }
+
   @guesses.all(guess => verdicts[@core].is_name[guess.number] == guess.is_name)
+}
+
+pub spec fn are_right(guesses: [Guess], is_name: [Bool]) -> Bool {
+  every guess in guesses { is_name.get(guess.number) == guess.is_name }
 }
 
 pub data Reading {
@@ -159,14 +165,42 @@ fn search_by_guesses(
   vocabulary: Vocabulary,
   window: Window,
 ) -> (List<echoes.Echo>, List<Guess>) {
-  var linked = links.find(chapter.numbers, vocabulary.may_trigger, window), uncertain = Set<u32>()
-  linked.retain(link => {
+  // If the guesses turn out right, the echoes are those that knowing the names would have given.
+  claim every is_name: List<Bool> {
+    if vocabulary.allows_names(is_name)
+        and are_right(result.1, is_name)
+        and echoes.find(chapter, vocabulary, window, is_name) returns expected {
+      result.0 == expected
+    }
+  }
+
+  all = links.find(chapter.numbers, vocabulary.may_trigger, window)
+  var uncertain = Set<u32>()
+  for done, link in all {
+    invariant every earlier in all[..done] {
+      vocabulary.is_common(chapter.numbers[earlier.at])
+        or uncertain.has(chapter.numbers[earlier.at])
+    }
+
     number = chapter.numbers[link.at]
-    if vocabulary.is_never_name(number) { return true }
-    uncertain.add(number)
-    not vocabulary.is_name(number)
-  })
+    if not vocabulary.is_never_name(number) { uncertain.add(number) }
+  }
 
   guesses = uncertain.map(number => Guess { number, is_name: vocabulary.is_name(number) })
+  linked = all.filter(link => not vocabulary.is_name(chapter.numbers[link.at]))
+  prove every link in all {
+    number = chapter.numbers[link.at]
+    vocabulary.is_common(number)
+      or guesses.has(Guess { number, is_name: vocabulary.seems_name(number) })
+  }
+
+  prove every is_name: List<Bool> {
+    if vocabulary.allows_names(is_name) and are_right(guesses, is_name) {
+      (every link in all {
+        is_name[chapter.numbers[link.at]] == vocabulary.seems_name(chapter.numbers[link.at])
+      }) and linked == all.filter(link => not is_name[chapter.numbers[link.at]])
+    }
+  }
+
   (echoes.from_links(chapter, vocabulary, window, linked), guesses)
 }

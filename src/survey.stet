@@ -73,6 +73,18 @@ data SecondPass { source: Source, window: Window, vocabularies: [Vocabulary], ve
 
 // `texts` is empty unless the first pass kept everything.
 fn SecondPass.correct(self, edit chapters: [Searched], texts: [Loaded]) {
+  // A chapter only keeps its first findings if all its guesses were right.
+  claim chapters.size == old chapters.size
+  claim every index, was in old chapters {
+    if succeeds
+        and @verdicts.get(was.core) is some(own)
+        and not first_pass.are_right(was.guesses, own.is_name) {
+      any SecondPass.search(_, searched, _, _) returned findings {
+        searched.span == was.span and identical(chapters[index].findings, findings)
+      }
+    }
+  }
+
   misled = indexes_where(chapters, chapter => not chapter.guessed_right(@verdicts))
   corrected = cores.map(misled, index => {
     chapter = chapters[index]
@@ -83,7 +95,25 @@ fn SecondPass.correct(self, edit chapters: [Searched], texts: [Loaded]) {
     }
   })
 
-  for at, findings in take corrected { chapters[misled[at]].findings = findings }
+  prove every index, was in chapters {
+    if @verdicts.get(was.core) is some(own) and not first_pass.are_right(was.guesses, own.is_name) {
+      misled.has(index)
+    }
+  }
+
+  spec all = corrected
+  prove every at, index in misled {
+    any SecondPass.search(_, searched, _, _) returned findings {
+      searched.span == chapters[index].span and identical(all[at], findings)
+    }
+  }
+
+  for at, findings in take corrected {
+    invariant chapters.size == old chapters.size
+    invariant every done in 0..at { identical(chapters[misled[done]].findings, all[done]) }
+
+    chapters[misled[at]].findings = findings
+  }
 }
 
 fn SecondPass.with_uses(self, take chapters: List<Searched>) -> (List<Searched>, List<Loaded>) {

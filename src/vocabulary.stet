@@ -101,9 +101,28 @@ pub spec fn Vocabulary.is_common(self, number: Int) -> Bool {
   @entries.get(number) is some(entry) and entry.casing is :common
 }
 
+pub spec fn Vocabulary.seems_name(self, number: Int) -> Bool {
+  @entries.get(number) is some(entry) and entry.casing is :name
+}
+
+// Whether these could be the whole manuscript's names, given what has been read so far.
+pub spec fn Vocabulary.allows_names(self, is_name: [Bool]) -> Bool {
+  is_name.size >= @entries.size
+    and every number in 0..@entries.size { not (is_name[number] and @is_common(number)) }
+}
+
+// So the final names are among those that each earlier search allowed for.
+pub proof fn allowed_all_along(earlier: Vocabulary, later: Vocabulary, is_name: [Bool]) {
+  require later.has_grown_from(earlier), later.allows_names(is_name)
+  claim earlier.allows_names(is_name)
+}
+
 pub fn Vocabulary.new(ignore_list: Str = "") -> Vocabulary {
   claim if listed_words(ignore_list) returns listed {
-    every word in listed { result.ignored_stems.words.has(stem_of(word)) }
+    (every word in listed { result.ignored_stems.words.has(stem_of(word)) })
+      and every stem in result.ignored_stems.words {
+        any word in listed { stem == stem_of(word) }
+      }
   }
 
   Vocabulary { ignored_stems: WordSet.of(listed_words(ignore_list).map(word => stem_of(word))) }
@@ -182,7 +201,11 @@ pub fn Vocabulary.numbers(self, text: Str, spans: Spans) -> List<u32>? {
 }
 
 // This goes by the words so far, and more may change it.
-pub fn Vocabulary.is_name(self, number: u32) -> Bool { @entries[number].casing is :name }
+pub inline fn Vocabulary.is_name(self, number: u32) -> Bool {
+  claim result == @seems_name(number)
+
+  not @began_common.has(number) and @entries[number].casing is :name
+}
 
 pub inline fn Vocabulary.is_never_name(self, number: u32) -> Bool {
   claim result == @is_common(number)
@@ -212,9 +235,7 @@ pub fn verdicts(vocabularies: [Vocabulary], own: Size) -> Verdicts {
   require own < vocabularies.size
 
   // What a core took for certain is never overruled.
-  claim every number, is_name in result.is_name {
-    if vocabularies[own].is_common(number) { not is_name }
-  }
+  claim vocabularies[own].allows_names(result.is_name)
 
   vocabulary = vocabularies[own]
   var uses = List.filled_by(vocabulary.entries.size, number => vocabulary.uses.get(number))
