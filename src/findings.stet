@@ -2,7 +2,9 @@
 //
 // An echo can't be scored until the whole manuscript's words have been counted, so its words'
 // numbers are kept until then.
+import arrays
 import ./echoes { Echo, Kind, Section }
+import ./leaders { Best, Score }
 import ./manuscript { Chapter }
 import ./packed { Packed, Reader }
 import ./positions { Position }
@@ -70,15 +72,14 @@ pub inline fn Findings.score_each(self, verdicts: Verdicts, visit: fn(Scored)) {
   }
 }
 
-// Returns the highest score in each section, or the lowest Int if it has none.
-pub simd fn Findings.best_scores(self, verdicts: Verdicts) -> [Int; Section.all.size] {
+pub simd fn Findings.best_scores(self, verdicts: Verdicts) -> Best {
   var best = [Int.min_value(); Section.all.size]
   @score_each(verdicts, scored => {
     edit score = best[Int(scored.kind.section)]
     score = max(score, scored.score)
   })
 
-  best
+  arrays.map(best, score => Score.of(score))
 }
 
 simd fn pack_uses(chapter: Chapter, found: [Echo]) -> (Packed, Packed) {

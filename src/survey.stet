@@ -5,6 +5,7 @@ import parallel
 import ./echoes { Section }
 import ./findings { Findings }
 import ./first_pass { Reading, Rules, Searched }
+import ./leaders
 import ./manuscript { Chapter }
 import ./shifts { Window }
 import ./sources { Loaded, Source }
@@ -55,14 +56,7 @@ pub fn Survey.new(source: Source, rules: Rules, sharing: Sharing, top: Size?) ->
 // A section's top echoes are all in the chapters whose best echoes are its top ones.
 fn loudest(chapters: [Searched], verdicts: [Verdicts], top: Size) -> List<Searched> {
   best = parallel.map(chapters, chapter => chapter.findings.best_scores(verdicts[chapter.core]))
-  var chosen = Set<Int>()
-  for section in 0..Section.all.size {
-    var order = indexes_where(chapters, chapter => chapter.findings.counts[section] > 0)
-    order.sort_by_int(index => -best[index][section])
-    chosen.extend(order.first_items(top))
-  }
-
-  chosen.keys().sorted().map(index => chapters[index])
+  leaders.of_any_section(best, top).map(index => chapters[index])
 }
 
 fn indexes_where(chapters: [Searched], test: fn(Searched) -> Bool) -> List<Int> {
