@@ -2,7 +2,7 @@
 part proofs/blocks
 
 import masks { Lane64 }
-import ./proofs/bits { first_bits, is_nth, lists, rank }
+import ./proofs/bits { first_bits, is_nth, lists, nth_bit, rank, without_lowest }
 
 pub const block_size = 64
 
@@ -139,19 +139,43 @@ fn list_set_bits() -> [[u16; 8]; 256] {
 
 // Collects a number for each set bit of some masks, few of which have more than two.
 pub type Collector { items: List<Size> = [], count: Size = 0 }
+  claim @count <= @items.size
+
+pub spec fn Collector.list(self) -> [Size] { @items[..min(@count, @items.size)] }
 
 pub inline fn Collector.new() -> Collector { Collector {} }
 
 // `number` is given the bits below a set one. It may also be given all 64, for a result that's
 // junk.
 pub inline fn Collector.add(edit self, mask: u64, number: fn(u64) -> Size) {
+  claim (old self).list().is_prefix_of(@list())
+  claim @list().size == (old self).list().size + mask.count_ones()
+  claim every n in 0..mask.count_ones() {
+    if number(first_bits(nth_bit(mask, n))) returns item {
+      item == @list()[(old self).list().size + n]
+    }
+  }
+
   if @count + block_size > @items.size { @items.grow_by(8 * block_size, 0) }
 
   // Storing two items at a time, whether or not there are two, saves a mispredicted branch.
   var rest = mask, at = @count
   loop {
-    for edit item in @items[at..at + 2] {
-      item = number((rest -% 1) & ~rest)
+    invariant @count <= at and @count <= @items.size and @items[..@count] == (old self).list()
+    invariant rest == without_lowest(mask, at - @count) and at <= @items.size
+    invariant every n in 0..at - @count {
+      if number(first_bits(nth_bit(mask, n))) returns item { item == @items[@count + n] }
+    }
+
+    for k in 0..2 {
+      invariant @count <= @items.size and @items[..@count] == (old self).list()
+      invariant rest == without_lowest(mask, at + k - @count) and at + k <= @items.size
+      invariant every n in 0..at + k - @count {
+        if number(first_bits(nth_bit(mask, n))) returns item { item == @items[@count + n] }
+      }
+
+      proof bits.lowest_bit(rest)
+      @items[at + k] = number((rest -% 1) & ~rest)
       rest = masks.clear_first_set_bit(rest)
     }
 
@@ -159,10 +183,16 @@ pub inline fn Collector.add(edit self, mask: u64, number: fn(u64) -> Size) {
     at += 2
   }
 
+  prove at + 2 - @count >= mask.count_ones() by {
+    if at + 2 - @count < mask.count_ones() { bits.finds_nth_bit(mask, at + 2 - @count) }
+  }
+
   @count += mask.count_ones()
 }
 
 pub inline fn Collector.into_list(take self) -> List<Size> {
+  claim result == (old self).list()
+
   @items.truncate(@count)
   take @items
 }

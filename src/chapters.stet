@@ -2,7 +2,9 @@
 import unicode
 import cpu/simd512
 import ./blocks
+import ./positions { follows_line_end, is_between_lines }
 import ./prefixes { Prefixes }
+import ./proofs/bits
 import ./words { Span }
 
 const line_ends = ascii_set("\r\n")
@@ -65,9 +67,51 @@ fn list_first_bytes() -> Prefixes {
 
 // Returns the stretches of text between headings, in order. Some may be empty.
 pub fn Headings.split(self, text: Str) -> List<Span> {
+  claim every chapter in result {
+    is_between_lines(text, chapter.start) and is_between_lines(text, chapter.end)
+  }
+
+  // Nothing is left out but the lines of headings.
+  claim result.first()?.start == 0 and result.last()?.end == text.size
+  claim every later in 1..result.size {
+    if @end_of_break(text, result[later - 1]) returns next { next == result[later].start }
+  }
+
+  // No chapter has a heading in it, among the lines that aren't ruled out by how they start.
+  claim if @suspects(text) returns suspects {
+    every at in suspects {
+      if @is_break(text, at) returns true {
+        every chapter in result { not chapter.start <= at < chapter.end }
+      }
+    }
+  }
+
   var chapters = List<Span>(), start: Size = 0
-  for at in @suspects(text) {
-    if @heading_end(text, at, () => at == start or follows_blank_line(text, at)) is some(next) {
+  suspects = @suspects(text)
+  for done, at in suspects {
+    invariant is_between_lines(text, start)
+    invariant (chapters.first()?.start else start) == 0
+    invariant every chapter in chapters {
+      is_between_lines(text, chapter.start) and is_between_lines(text, chapter.end)
+    }
+
+    invariant every later in 1..=chapters.size {
+      if @end_of_break(text, chapters[later - 1]) returns next {
+        next == (chapters.get(later)?.start else start)
+      }
+    }
+
+    invariant every chapter in chapters {
+      every later in suspects[done..] { chapter.end <= later }
+    }
+
+    invariant every earlier in suspects[..done] {
+      if @is_break(text, earlier) returns true {
+        earlier < start and every chapter in chapters { not chapter.start <= earlier < chapter.end }
+      }
+    }
+
+    if @end_of_break(text, Span { start, end: at }) is some(next) {
       chapters.push(Span { start, end: at })
       start = next
     }
@@ -77,10 +121,23 @@ pub fn Headings.split(self, text: Str) -> List<Span> {
   chapters
 }
 
+// If a heading comes just after a chapter, returns the offset of the line after that.
+pub fn Headings.end_of_break(self, text: Str, chapter: Span) -> Size? {
+  Span { start, end } = chapter
+  @heading_end(text, end, () => end == start or follows_blank_line(text, end))
+}
+
+// Whether the line at `at` is a heading, even without another just before it.
+pub fn Headings.is_break(self, text: Str, at: Size) -> Bool {
+  @heading_end(text, at, () => follows_blank_line(text, at)) is not none
+}
+
 // Looks in any stretch of a manuscript's bytes for a place to cut it, so that splitting the two
 // parts finds the same headings as splitting the whole. That's the start of a heading, unless it
 // may also underline the line before.
 pub fn Headings.find_cut(self, bytes: [u8]) -> Size? {
+  claim if result is some(cut) { cut < bytes.size and follows_line_end(bytes, cut) }
+
   first_end = try bytes.find_in(line_ends)
   start = first_end + if bytes[first_end..].starts_with("\r\n") { 2 } else { 1 }
   last_end = try bytes.find_last_where(byte => line_ends.has(byte))
@@ -98,10 +155,32 @@ pub fn Headings.find_cut(self, bytes: [u8]) -> Size? {
 
 // Returns the starts of the lines that may be headings, in order.
 fn Headings.suspects(self, text: [u8]) -> List<Size> {
+  claim every later in 0..result.size {
+    every earlier in 0..later { result[earlier] <= result[later] }
+  }
+
+  claim every at in result { at < text.size and is_between_lines(text, at) }
+  claim every at in 0..text.size {
+    if starts_line(text, at) and @may_start(text, at) returns true { result.has(at) }
+  }
+
   var found = List<Size>()
-  for at in line_starts(text) {
-    if @first_bytes.may_match(text[at..])
-        and @first_bytes.may_match(text[text.skip(at, indentation)..]) {
+  starts = line_starts(text)
+  for done, at in starts {
+    invariant every later in 0..found.size {
+      every earlier in 0..later { found[earlier] <= found[later] }
+    }
+
+    invariant every suspect in found { suspect < text.size and is_between_lines(text, suspect) }
+    invariant every suspect in found {
+      every later in starts[done..] { suspect < later }
+    }
+
+    invariant every earlier in starts[..done] {
+      if @may_start(text, earlier) returns true { found.has(earlier) }
+    }
+
+    if @may_start(text, at) {
       if at > 0 and is_underline_mark(text[at]) and found.last() != line_before(text, at) {
         found.push(line_before(text, at))
       }
@@ -111,6 +190,10 @@ fn Headings.suspects(self, text: [u8]) -> List<Size> {
   }
 
   found
+}
+
+inline fn Headings.may_start(self, text: [u8], at: Size) -> Bool {
+  @first_bytes.may_match(text[at..]) and @first_bytes.may_match(text[text.skip(at, indentation)..])
 }
 
 // If a line is a heading, returns the offset of the next one.
@@ -126,28 +209,62 @@ fn follows_blank_line(text: Str, at: Size) -> Bool {
 }
 
 // Leaves out the lines that have no bytes.
+spec fn starts_line(text: [u8], at: Int) -> Bool {
+  (at == 0 or ends_line(text, at - 1)) and not ends_line(text, at)
+}
+
+spec fn ends_line(text: [u8], at: Int) -> Bool { text.get(at) == '\n' or text.get(at) == '\r' }
+
 simd fn line_starts(text: [u8]) -> List<Size> {
+  claim bits.is_rising(result)
+  claim every at in result { at < text.size and starts_line(text, at) }
+  claim every at in 0..text.size {
+    if starts_line(text, at) { result.has(at) }
+  }
+
   simd512.enable()
+  spec passes = range_list(0, blocks.count(text) * 64).map(at => starts_line(text, at))
   var starts = blocks.Collector(), carry: u64 = 1
   blocks.for_each(text, (at, row) => {
+    invariant bits.lists(starts.list(), passes, at)
+    invariant carry == if at == 0 or ends_line(text, at - 1) { 1 } else { 0 }
+
     ends = blocks.equal_to(row, '\n') | blocks.equal_to(row, '\r')
-    starts.add(((ends <<% 1) | carry) & ~ends, before => at + before.count_ones())
+    firsts = ((ends <<% 1) | carry) & ~ends
+    prove every k in 0..64 { has_bit(ends, k) == ends_line(text, at + k) }
+    prove every k in 0..64 {
+      has_bit(firsts, k)
+        == ((if k == 0 { carry == 1 } else { has_bit(ends, k - 1) }) and not has_bit(ends, k))
+    } by bits
+
+    proof bits.lists_mask(firsts, passes, at)
+    starts.add(firsts, before => at + before.count_ones())
     carry = ends >> 63
+    prove carry == if has_bit(ends, 63) { 1 } else { 0 } by bits
   })
 
   var found = starts.into_list()
+  proof bits.lists_each_once(found, passes)
   if found.last() == text.size { found.pop() }
   found
 }
 
 // Returns the start of the line before the one at `start`.
 fn line_before(text: [u8], start: Size) -> Size {
+  claim if follows_line_end(text, start) {
+    result < start
+      and is_between_lines(text, result)
+      and every at in result + 1..start { not follows_line_end(text, at) }
+  }
+
   end = start - if text[..start].ends_with("\r\n") { 2 } else { 1 }
   (text[..end].find_last_where(byte => line_ends.has(byte)) else -1) + 1
 }
 
 // Returns a line without the space around it, and the offset of the next line.
 fn line_at(text: Str, start: Size) -> (Str, Size) {
+  claim is_between_lines(text, result.1) and min(start + 1, text.size) <= result.1 <= text.size
+
   end = start + text.bytes[start..].find_in_or_end(line_ends)
   next = if text[end..].starts_with("\r\n") { end + 2 } else { min(end + 1, text.size) }
 

@@ -115,6 +115,11 @@ spec fn column_of(text: [u8], offset: Int) -> Int {
   column_of(text, offset - 1) + if starts_character { 1 } else { 0 }
 }
 
-spec fn follows_line_end(text: [u8], offset: Int) -> Bool {
+pub spec fn follows_line_end(text: [u8], offset: Int) -> Bool {
   text.get(offset - 1) == '\n' or (text.get(offset - 1) == '\r' and text.get(offset) != '\n')
+}
+
+// Cutting a text here leaves each line whole.
+pub spec fn is_between_lines(text: [u8], offset: Int) -> Bool {
+  offset == 0 or offset == text.size or follows_line_end(text, offset)
 }

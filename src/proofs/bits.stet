@@ -69,3 +69,83 @@ pub proof fn lists_each_once(found: [Size], passes: [Bool]) {
     rank_grows(passes, at, end)
   }
 }
+
+// What's left of a mask without its lowest `n` set bits.
+pub spec fn without_lowest(mask: u64, n: Int) -> u64 {
+  if n <= 0 { return mask }
+  rest = without_lowest(mask, n - 1)
+  rest & (rest -% 1)
+}
+
+pub spec fn nth_bit(mask: u64, n: Int) -> Int { without_lowest(mask, n).trailing_zeros() }
+
+pub proof fn finds_nth_bit(mask: u64, n: Int) {
+  require 0 <= n <= mask.count_ones()
+  claim without_lowest(mask, n) == mask & ~first_bits(nth_bit(mask, n))
+  claim (mask & first_bits(nth_bit(mask, n))).count_ones() == n
+  claim has_bit(mask, nth_bit(mask, n)) == (n < mask.count_ones())
+  claim (without_lowest(mask, n) != 0) == (n < mask.count_ones())
+  decreases n
+
+  (rest, k) = (without_lowest(mask, n), nth_bit(mask, n))
+  if n == 0 {
+    prove rest == mask & ~first_bits(k) and mask & first_bits(k) == 0 by { lowest_bit(mask) }
+  } else {
+    finds_nth_bit(mask, n - 1)
+    next_bit(mask, without_lowest(mask, n - 1))
+    counts_next_bit(mask, nth_bit(mask, n - 1))
+  }
+
+  lowest_bit(rest)
+  if rest != 0 {
+    prove has_bit(mask, k)
+    counts_next_bit(mask, k)
+    count_grows(mask, k + 1)
+  }
+}
+
+pub proof fn lowest_bit(mask: u64) {
+  claim (mask -% 1) & ~mask == first_bits(mask.trailing_zeros()) by bits
+  claim mask & first_bits(mask.trailing_zeros()) == 0 by bits
+  claim has_bit(mask, mask.trailing_zeros()) == (mask != 0) by bits
+  claim (mask.trailing_zeros() == 64) == (mask == 0) by bits
+}
+
+proof fn next_bit(mask: u64, rest: u64) {
+  require rest != 0, rest == mask & ~first_bits(rest.trailing_zeros())
+  claim rest & (rest -% 1) == mask & ~first_bits((rest & (rest -% 1)).trailing_zeros()) by bits
+  claim mask & first_bits((rest & (rest -% 1)).trailing_zeros())
+    == mask & first_bits(rest.trailing_zeros() + 1) by bits
+}
+
+proof fn count_grows(mask: u64, k: Int) {
+  require 0 <= k <= 64
+  claim (mask & first_bits(k)).count_ones() <= mask.count_ones()
+  decreases 64 - k
+
+  if k < 64 {
+    count_grows(mask, k + 1)
+    counts_next_bit(mask, k)
+  }
+}
+
+// A mask that has a bit for each of 64 items lists those that pass.
+pub proof fn lists_mask(mask: u64, passes: [Bool], at: Int) {
+  require 0 <= at <= passes.size - 64, every k in 0..64 { has_bit(mask, k) == passes[at + k] }
+  claim rank(passes, at + 64) == rank(passes, at) + mask.count_ones()
+  claim every n in 0..mask.count_ones() {
+    first_bits(nth_bit(mask, n)).count_ones() == nth_bit(mask, n)
+      and is_nth(at + nth_bit(mask, n), passes, rank(passes, at) + n)
+  } by {
+    finds_nth_bit(mask, n)
+    ranks_bits(mask, passes, at, nth_bit(mask, n))
+    counts_first_bits(nth_bit(mask, n))
+  }
+
+  ranks_bits(mask, passes, at, 64)
+}
+
+proof fn counts_first_bits(k: Int) {
+  require 0 <= k <= 64
+  claim first_bits(k).count_ones() == k by { cases k }
+}
