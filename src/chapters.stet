@@ -1,4 +1,6 @@
 // Finds the chapter breaks in a manuscript.
+part proofs/chapters
+
 import unicode
 import cpu/simd512
 import ./blocks
@@ -132,20 +134,39 @@ pub fn Headings.is_break(self, text: Str, at: Size) -> Bool {
   @heading_end(text, at, () => follows_blank_line(text, at)) is not none
 }
 
+pub fn Headings.may_cut(self, text: Str, at: Size) -> Bool {
+  @is_break(text, at) and (follows_blank_line(text, at) or not is_underline_mark(text[at]))
+}
+
 // Looks in any stretch of a manuscript's bytes for a place to cut it, so that splitting the two
 // parts finds the same headings as splitting the whole. That's the start of a heading, unless it
 // may also underline the line before.
 pub fn Headings.find_cut(self, bytes: [u8]) -> Size? {
   claim if result is some(cut) { cut < bytes.size and follows_line_end(bytes, cut) }
 
+  // Whatever text the bytes came from, the cut is at a heading that underlines nothing.
+  claim every text: Text, from: Size {
+    if result is some(cut)
+        and appears_at(text, bytes, from)
+        and @may_cut(text, from + cut) returns is_safe {
+      is_safe
+    }
+  }
+
   first_end = try bytes.find_in(line_ends)
   start = first_end + if bytes[first_end..].starts_with("\r\n") { 2 } else { 1 }
   last_end = try bytes.find_last_where(byte => line_ends.has(byte))
   lines = try bytes[start..last_end + 1].utf8()
   for at in @suspects(lines) {
-    is_set_apart = follows_blank_line(lines, at)
-    if (is_set_apart or not is_underline_mark(lines[at]))
-        and @heading_end(lines, at, () => is_set_apart) is not none {
+    if @may_cut(lines, at) {
+      prove every text: Text, from: Size {
+        if appears_at(text, bytes, from) and @may_cut(text, from + start + at) returns is_safe {
+          is_safe
+        }
+      } by {
+        breaks_whole(self, text, lines, from + start, at)
+      }
+
       return start + at
     }
   }
