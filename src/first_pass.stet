@@ -10,7 +10,7 @@ import ./echoes
 import ./findings { Findings }
 import ./links
 import ./manuscript { Chapter }
-import ./positions
+import ./positions { follows_line_end, is_between_lines, line_of }
 import ./shifts { Window }
 import ./sources { Loaded, Source }
 import ./vocabulary { Verdicts, Vocabulary }
@@ -27,6 +27,14 @@ pub data Searched {
   core: Size,
   findings: Findings,
   guesses: List<Guess>,
+}
+
+// The chapter is whole lines of a text, and the count of those before it is right.
+pub spec fn Searched.is_placed(self, text: [u8], uncounted_lines: Int) -> Bool {
+  @span.start < @span.end <= text.size
+    and is_between_lines(text, @span.start)
+    and is_between_lines(text, @span.end)
+    and uncounted_lines + @lines_before + 1 == line_of(text, @span.start)
 }
 
 pub data Guess { number: u32, is_name: Bool }
@@ -55,25 +63,83 @@ pub fn run(
   core_count: Size,
   keeps_all: Bool,
 ) -> Reading {
+  claim every contents: List<u8> {
+    text = source.manuscript(contents)
+    if succeeds and source.holds(contents) and are_cuts(cuts, text) {
+      every chapter in result.chapters { chapter.is_placed(text, 0) }
+    }
+  }
+
   job = Job { source, rules, cuts, keeps_all }
   core_numbers = List.filled_by(min(core_count, cuts.size - 1), core => core)
   shares = with Pieces = Counter {} { cores.map(core_numbers, core => job.read_share(core)) }
 
-  var reading = Reading {}, pieces = List<Piece>(), lines_before: Size = 0
+  prove every contents: List<u8> {
+    text = source.manuscript(contents)
+    if source.holds(contents) and are_cuts(cuts, text) {
+      every share in shares {
+        every piece in share.1 { piece.is_counted(text, cuts) }
+      }
+    }
+  }
+
+  var vocabularies = List<Vocabulary>(), pieces = List<Piece>()
   for (vocabulary, its_pieces) in take shares {
-    reading.vocabularies.push(vocabulary)
+    invariant every contents: List<u8> {
+      text = source.manuscript(contents)
+      if source.holds(contents) and are_cuts(cuts, text) {
+        every piece in pieces { piece.is_counted(text, cuts) }
+      }
+    }
+
+    vocabularies.push(vocabulary)
     pieces.append(its_pieces)
   }
 
   pieces.sort_by(piece => piece.index)
-  for edit piece in pieces {
-    for edit chapter in piece.chapters { chapter.lines_before += lines_before }
-    lines_before += piece.line_count
-    reading.chapters.append(piece.chapters.take())
-    if piece.text.take() is some(text) { reading.texts.push(text) }
+  Reading { ..join(pieces, cuts), vocabularies }
+}
+
+// Puts the pieces end to end, and counts their chapters' lines from the start of the first.
+fn join(take pieces: List<Piece>, cuts: [Size]) -> Reading {
+  require pieces.size == cuts.size - 1, every index, piece in pieces { piece.index == index }
+  claim every text: List<u8> {
+    if are_cuts(cuts, text) and every piece in old pieces { piece.is_counted(text, cuts) } {
+      every chapter in result.chapters { chapter.is_placed(text, 0) }
+    }
+  }
+
+  var reading = Reading {}, lines_before: Size = 0
+  for index, piece in take pieces {
+    invariant every text: List<u8> {
+      if are_cuts(cuts, text) and every each in old pieces { each.is_counted(text, cuts) } {
+        lines_before + 1 == line_of(text, cuts[index])
+          and every chapter in reading.chapters { chapter.is_placed(text, 0) }
+      }
+    }
+
+    Piece { chapters, line_count, text: kept, .. } = take piece
+    reading.chapters.append(moved_down(chapters, lines_before))
+    lines_before += line_count
+    if take kept is some(loaded) { reading.texts.push(loaded) }
   }
 
   reading
+}
+
+fn moved_down(take chapters: List<Searched>, lines: Size) -> List<Searched> {
+  claim result.size == old chapters.size and every at, was in old chapters {
+    result[at].span == was.span and result[at].lines_before == was.lines_before + lines
+  }
+
+  for edit chapter in chapters { chapter.lines_before += lines }
+  chapters
+}
+
+pub spec fn are_cuts(cuts: [Size], text: [u8]) -> Bool {
+  cuts.first() == 0
+    and cuts.last() == text.size
+    and every cut in cuts { cut <= text.size and is_between_lines(text, cut) }
 }
 
 // How much text is searched for a heading at a time.
@@ -81,6 +147,10 @@ const glance_size = 8192
 
 // Returns where each piece starts, and where the last one ends.
 pub fn find_cuts(source: Source, headings: Headings, piece_size: Size) -> List<Size> {
+  claim every contents: List<u8> {
+    if succeeds and source.holds(contents) { are_cuts(result, source.manuscript(contents)) }
+  }
+
   size = source.size()
   starts = List.filled_by(size / piece_size, piece => (piece + 1) * piece_size)
   found = cores.map(starts, start => find_cut(source, headings, Span {
@@ -95,6 +165,13 @@ pub fn find_cuts(source: Source, headings: Headings, piece_size: Size) -> List<S
 }
 
 fn find_cut(source: Source, headings: Headings, span: Span) -> Size? {
+  claim every contents: List<u8> {
+    text = source.manuscript(contents)
+    if succeeds and source.holds(contents) and span.end <= text.size and result is some(cut) {
+      cut < text.size and follows_line_end(text, cut)
+    }
+  }
+
   for start in span.start..span.end by glance_size {
     glance = source.bytes(Span { start, end: min(start + glance_size, span.end) })
     if headings.find_cut(glance) is some(cut) { return start + cut }
@@ -113,6 +190,12 @@ data Piece {
   text: Loaded? = none,
 }
 
+spec fn Piece.is_counted(self, text: [u8], cuts: [Size]) -> Bool {
+  @index + 1 < cuts.size
+    and line_of(text, cuts[@index]) + @line_count == line_of(text, cuts[@index + 1])
+    and every chapter in @chapters { chapter.is_placed(text, line_of(text, cuts[@index]) - 1) }
+}
+
 type Counter { taken: Size = 0 }
 
 fn Counter.take_next(edit self) -> Size { replace(edit @taken, @taken + 1) }
@@ -121,8 +204,22 @@ locked port Pieces = Counter { take_next }
 
 // A core gets its pieces in reading order, so its first sighting of a word is its earliest.
 fn Job.read_share(self, core: Size) -> (Vocabulary, List<Piece>) {
+  claim every contents: List<u8> {
+    text = @source.manuscript(contents)
+    if succeeds and @source.holds(contents) and are_cuts(@cuts, text) {
+      every piece in result.1 { piece.is_counted(text, @cuts) }
+    }
+  }
+
   var vocabulary = Vocabulary(@rules.ignore_list), pieces = List<Piece>()
   loop {
+    invariant every contents: List<u8> {
+      text = @source.manuscript(contents)
+      if @source.holds(contents) and are_cuts(@cuts, text) {
+        every piece in pieces { piece.is_counted(text, @cuts) }
+      }
+    }
+
     index = Pieces.take_next()
     if index + 1 >= @cuts.size { return (vocabulary, pieces) }
     pieces.push(@read_piece(index, core, edit vocabulary))
@@ -130,19 +227,58 @@ fn Job.read_share(self, core: Size) -> (Vocabulary, List<Piece>) {
 }
 
 fn Job.read_piece(self, index: Size, core: Size, edit vocabulary: Vocabulary) -> Piece {
+  claim every contents: List<u8> {
+    text = @source.manuscript(contents)
+    if succeeds and @source.holds(contents) and are_cuts(@cuts, text) {
+      result.is_counted(text, @cuts)
+    }
+  }
+
   whole = Span { start: @cuts[index], end: @cuts[index + 1] }
   loaded = @source.load(whole)
-  text = @source.text(loaded, whole)
+  var piece = @search_piece(@source.text(loaded, whole), index, core, edit vocabulary)
+  if @keeps_all { piece.text = loaded }
+  piece
+}
 
+fn Job.search_piece(
+  self,
+  text: Str,
+  index: Size,
+  core: Size,
+  edit vocabulary: Vocabulary,
+) -> Piece {
+  require index + 1 < @cuts.size
+  claim every whole: List<u8> {
+    if is_piece(text, whole, @cuts, index) { result.is_counted(whole, @cuts) }
+  }
+
+  offset = @cuts[index]
   var piece = Piece { index }, counted: Size = 0
   for Span { start, end } in @rules.headings.split(text) {
-    piece.line_count += positions.count_line_ends(text[replace(edit counted, start)..start])
+    invariant piece.index == index and counted <= text.size and is_between_lines(text, counted)
+    invariant piece.line_count + 1 == line_of(text, counted)
+    invariant every whole: List<u8> {
+      if is_piece(text, whole, @cuts, index) {
+        every chapter in piece.chapters { chapter.is_placed(whole, line_of(whole, offset) - 1) }
+      }
+    }
+
+    piece.line_count += count_lines(text, replace(edit counted, start), start)
     if start == end { continue }
 
-    span = Span { start: whole.start + start, end: whole.start + end }
+    span = Span { start: offset + start, end: offset + end }
     chapter = Chapter.read(text[start..end], span.start, edit vocabulary)
     (found, guesses) = search_by_guesses(chapter, vocabulary, @rules.window)
     if found.is_empty() and guesses.is_empty() { continue }
+
+    prove every whole: List<u8> {
+      if is_piece(text, whole, @cuts, index) {
+        line_of(whole, span.start) == line_of(whole, offset) + piece.line_count
+      }
+    } by {
+      positions.counts_from_part(whole, offset, offset + text.size, start)
+    }
 
     findings = Findings(chapter, found, with_uses: @keeps_all)
     piece.chapters.push(Searched {
@@ -155,9 +291,34 @@ fn Job.read_piece(self, index: Size, core: Size, edit vocabulary: Vocabulary) ->
     })
   }
 
-  piece.line_count += positions.count_line_ends(text[counted..])
-  if @keeps_all { piece.text = loaded }
+  piece.line_count += count_lines(text, counted, text.size)
+  prove every whole: List<u8> {
+    if is_piece(text, whole, @cuts, index) {
+      line_of(whole, offset + text.size) == line_of(whole, offset) + piece.line_count
+    }
+  } by {
+    if text.size > 0 {
+      positions.counts_from_part(whole, offset, offset + text.size, text.size)
+    }
+  }
+
   piece
+}
+
+spec fn is_piece(part: [u8], text: [u8], cuts: [Size], index: Int) -> Bool {
+  are_cuts(cuts, text)
+    and 0 <= index < cuts.size - 1
+    and cuts[index] <= cuts[index + 1]
+    and part == text[cuts[index]..cuts[index + 1]]
+}
+
+fn count_lines(text: [u8], start: Size, end: Size) -> Size {
+  require start <= end <= text.size
+  proved require is_between_lines(text, start), is_between_lines(text, end)
+  claim line_of(text, start) + result == line_of(text, end)
+
+  proof if start < end { positions.counts_from_part(text, start, end, end - start) }
+  positions.count_line_ends(text[start..end])
 }
 
 fn search_by_guesses(

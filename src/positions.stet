@@ -109,7 +109,7 @@ pub spec fn line_of(text: [u8], offset: Int) -> Int {
   line_of(text, offset - 1) + if follows_line_end(text, offset) { 1 } else { 0 }
 }
 
-spec fn column_of(text: [u8], offset: Int) -> Int {
+pub spec fn column_of(text: [u8], offset: Int) -> Int {
   if not 0 < offset <= text.size or follows_line_end(text, offset) { return 1 }
   starts_character = text[offset - 1] < 0x80 or text[offset - 1] >= 0xc0
   column_of(text, offset - 1) + if starts_character { 1 } else { 0 }
@@ -122,4 +122,18 @@ pub spec fn follows_line_end(text: [u8], offset: Int) -> Bool {
 // Cutting a text here leaves each line whole.
 pub spec fn is_between_lines(text: [u8], offset: Int) -> Bool {
   offset == 0 or offset == text.size or follows_line_end(text, offset)
+}
+
+// In a part of a text that starts a line, a column is the same as in the whole, and a line is short
+// by the lines before that part.
+pub proof fn counts_from_part(text: [u8], start: Int, end: Int, offset: Int) {
+  require 0 <= start <= start + offset <= end <= text.size
+  require start == 0 or follows_line_end(text, start)
+  require start + offset < end or is_between_lines(text, end)
+  claim line_of(text, start + offset)
+    == line_of(text, start) - 1 + line_of(text[start..end], offset)
+  claim column_of(text, start + offset) == column_of(text[start..end], offset)
+  decreases offset
+
+  if offset > 0 { counts_from_part(text, start, end, offset - 1) }
 }

@@ -20,6 +20,21 @@ pub fn Source.of_file(file: io.File) -> Source {
   :file(file, Span { start, end })
 }
 
+// Whether all that has been read agrees with a manuscript. A file may change, so proofs suppose
+// this.
+pub spec fn Source.holds(self, contents: [u8]) -> Bool {
+  match self {
+    :memory(text) => text == contents
+    :file(file, whole) =>
+      io.holds(file.name, contents) and whole.start <= whole.end == contents.size
+  }
+}
+
+// Leaves out a file's byte-order mark.
+pub spec fn Source.manuscript(self, contents: [u8]) -> [u8] {
+  if self is :file(_, whole) { contents[min(whole.start, contents.size)..] } else { contents }
+}
+
 pub fn Source.size(self) -> Size {
   match self {
     :memory(text) => text.size
@@ -29,6 +44,12 @@ pub fn Source.size(self) -> Size {
 
 // The bytes may start or end inside a character.
 pub fn Source.bytes(self, span: Span) -> List<u8> {
+  claim every contents: List<u8> {
+    if succeeds and @holds(contents) and span.start <= span.end <= @manuscript(contents).size {
+      result == @manuscript(contents)[span.start..span.end]
+    }
+  }
+
   match self {
     :memory(text) => text.bytes[span.start..span.end]
     :file(file, whole) => file.read_exact(whole.start + span.start, span.end - span.start)

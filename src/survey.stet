@@ -27,6 +27,13 @@ pub data Survey {
 
 // `top` is how many entries each section will list, or none for all of them.
 pub fn Survey.new(source: Source, rules: Rules, sharing: Sharing, top: Size?) -> Survey {
+  // Each chapter that's listed starts a line, and has the right count of the lines before it.
+  claim every contents: List<u8> {
+    if succeeds and source.holds(contents) {
+      every chapter in result.chapters { chapter.is_placed(source.manuscript(contents), 0) }
+    }
+  }
+
   cuts = first_pass.find_cuts(source, rules.headings, sharing.piece_size)
 
   // Going back for the top entries doesn't pay if they may be in every piece.
@@ -55,6 +62,10 @@ pub fn Survey.new(source: Source, rules: Rules, sharing: Sharing, top: Size?) ->
 
 // A section's top echoes are all in the chapters whose best echoes are its top ones.
 fn loudest(chapters: [Searched], verdicts: [Verdicts], top: Size) -> List<Searched> {
+  claim every chosen in result {
+    any chapter in chapters { identical(chosen, chapter) }
+  }
+
   best = parallel.map(chapters, chapter => chapter.findings.best_scores(verdicts[chapter.core]))
   leaders.of_any_section(best, top).map(index => chapters[index])
 }
@@ -67,8 +78,9 @@ data SecondPass { source: Source, window: Window, vocabularies: [Vocabulary], ve
 
 // `texts` is empty unless the first pass kept everything.
 fn SecondPass.correct(self, edit chapters: [Searched], texts: [Loaded]) {
+  claim are_in_same_places(chapters, old chapters)
+
   // A chapter only keeps its first findings if all its guesses were right.
-  claim chapters.size == old chapters.size
   claim every index, was in old chapters {
     if succeeds
         and @verdicts.get(was.core) is some(own)
@@ -103,7 +115,7 @@ fn SecondPass.correct(self, edit chapters: [Searched], texts: [Loaded]) {
   }
 
   for at, findings in take corrected {
-    invariant chapters.size == old chapters.size
+    invariant are_in_same_places(chapters, old chapters)
     invariant every done in 0..at { identical(chapters[misled[done]].findings, all[done]) }
 
     chapters[misled[at]].findings = findings
@@ -111,6 +123,8 @@ fn SecondPass.correct(self, edit chapters: [Searched], texts: [Loaded]) {
 }
 
 fn SecondPass.with_uses(self, take chapters: List<Searched>) -> (List<Searched>, List<Loaded>) {
+  claim if succeeds { are_in_same_places(result.0, old chapters) }
+
   found = cores.map(chapters, chapter => {
     text = @source.load(chapter.span)
     (@search(chapter, text, with_uses: true), text)
@@ -118,6 +132,8 @@ fn SecondPass.with_uses(self, take chapters: List<Searched>) -> (List<Searched>,
 
   var texts = List<Loaded>()
   for index, (findings, text) in take found {
+    invariant are_in_same_places(chapters, old chapters)
+
     (chapters[index].findings, chapters[index].piece) = (findings, index)
     texts.push(text)
   }
@@ -131,4 +147,10 @@ fn SecondPass.search(self, searched: Searched, loaded: Loaded, with_uses: Bool) 
   chapter = Chapter.reread(@source.text(loaded, searched.span), vocabulary)
     else fail sources.Unusable {}
   Findings(chapter, echoes.find(chapter, vocabulary, @window, is_name), with_uses)
+}
+
+spec fn are_in_same_places(chapters: [Searched], before: [Searched]) -> Bool {
+  chapters.size == before.size and every at, was in before {
+    chapters[at].span == was.span and chapters[at].lines_before == was.lines_before
+  }
 }
