@@ -1,7 +1,10 @@
 // Finds all of a text's words, 64 bytes at a time, by the rules of `words.next`.
+part proofs/spans
+
 import masks
 import cpu/simd512
 import ./blocks { block_size }
+import ./proofs/bits { is_nth, nth, rank }
 import ./words { Span }
 
 // An offset is stored in 16 bits, and counts from the start of its page.
@@ -18,7 +21,17 @@ pub type Spans {
   first_pages: List<Size>,
   // The words that follow a blank line, or any of . ! ? and …
   pub readonly after_stops: List<Size>,
+  // Whether a word starts or ends at each byte.
+  is_edge: ProofOnly<List<Bool>>,
 }
+  claim @edges.size == rank(@is_edge, @is_edge.size)
+  claim are_paged(@edges, @page_ends, @is_edge)
+  claim every group, page in @first_pages {
+    (@page_ends.get(page - 1) else 0) <= group * group_size
+  }
+
+// The offset of a word's start, for an even edge, or of its end.
+pub spec fn Spans.edge(self, edge: Int) -> Int { nth(@is_edge, edge) }
 
 pub fn Spans.new(text: Str) -> Spans {
   tested claim result.list() == words.spans(text)
@@ -39,10 +52,17 @@ pub fn Spans.list(self) -> List<Span> {
 }
 
 inline fn Spans.offset(self, edge: Int) -> Size {
+  claim result == @edge(edge) by { bits.nth_is(result, @is_edge, edge) }
+
   if edge < @page_ends[0] { return @edges[edge] }
 
   var page = @first_pages[edge / group_size]
-  while @page_ends[page] <= edge { page += 1 }
+  while @page_ends[page] <= edge {
+    invariant (@page_ends.get(page - 1) else 0) <= edge
+
+    page += 1
+  }
+
   page * page_size + @edges[edge]
 }
 
@@ -108,6 +128,9 @@ fn is_letter_at(marks: [Marks], at: Size) -> Bool {
 }
 
 simd fn find_edges(marks: [Marks]) -> Spans {
+  claim result.is_edge == marked_edges(marks)
+
+  spec is_edge = marked_edges(marks)
   var edges = List<u16>(), page_ends = List<Size>(), after_stops = blocks.Collector()
 
   // The list is written past its end, which saves a branch for each item. An apostrophe can
@@ -116,15 +139,27 @@ simd fn find_edges(marks: [Marks]) -> Spans {
   edges.grow_to(2 * most_words + block_size, 0)
   var edge_count: Size = 0, carries = Carries {}
   for block, here in marks {
+    invariant carries.lead_into(marks, block * block_size)
+    invariant edge_count == rank(is_edge, block * block_size) and edge_count <= edges.size
+    invariant page_ends.size == max(block - 1, 0) / (page_size / block_size)
+    invariant every end in page_ends { end <= edge_count }
+    invariant are_paged(edges, page_ends + [edge_count], is_edge)
+
     if block > 0 and block % (page_size / block_size) == 0 { page_ends.push(edge_count) }
     next_letters = if block + 1 < marks.size { marks[block + 1].letters } else { 0 }
+    prove are_paged(edges, page_ends + [edge_count], is_edge)
+    spec carried = carries
     (changes, stopped) = carries.advance(here, next_letters)
+    proof advances(marks, block, carried, next_letters)
+    prove carries.lead_into(marks, (block + 1) * block_size)
 
     after_stops.add(stopped, before => (edge_count + (changes & before).count_ones()) / 2)
     list_edges(
       changes,
       u16.wrap(block * block_size),
       edit edges[edge_count..edge_count + block_size],
+      proof_only(is_edge),
+      proof_only(block * block_size),
     )
     edge_count += changes.count_ones()
   }
@@ -133,8 +168,22 @@ simd fn find_edges(marks: [Marks]) -> Spans {
   page_ends.push(edge_count)
 
   var first_pages = List<Size>()
-  for page, end in page_ends { first_pages.grow_to(end.ceil_div(group_size), page) }
-  Spans { edges, page_ends, first_pages, after_stops: after_stops.into_list() }
+  for page, end in page_ends {
+    invariant (page_ends.get(page - 1) else 0) <= first_pages.size * group_size
+    invariant every group, first in first_pages {
+      (page_ends.get(first - 1) else 0) <= group * group_size
+    }
+
+    first_pages.grow_to(end.ceil_div(group_size), page)
+  }
+
+  Spans {
+    edges,
+    page_ends,
+    first_pages,
+    after_stops: after_stops.into_list(),
+    is_edge: proof_only(is_edge),
+  }
 }
 
 // The bits that one block passes to the next.
@@ -150,10 +199,8 @@ data Carries {
 // Returns where words start or end in a block, and where they start after a stop.
 inline fn Carries.advance(edit self, marks: Marks, next_letters: u64) -> (u64, u64) {
   letters = marks.letters
-  after_letter = (letters <<% 1) | @letter
-  straight = marks.straight_apostrophes & after_letter & ((letters >> 1) | (next_letters <<% 63))
-  curly = marks.curly_apostrophes & after_letter & ((letters >> 3) | (next_letters <<% 61))
-  in_words = letters | straight | curly | (curly <<% 1) | (curly <<% 2) | @apostrophe
+  curly = @between_letters(letters, next_letters, 3) & marks.curly_apostrophes
+  in_words = @in_words(marks, next_letters)
   changes = in_words ^ ((in_words <<% 1) | @word)
   (@letter, @apostrophe, @word) = (letters >> 63, (curly >> 63) | (curly >> 62), in_words >> 63)
 
@@ -161,6 +208,19 @@ inline fn Carries.advance(edit self, marks: Marks, next_letters: u64) -> (u64, u
     | (marks.line_feeds & run_through(~in_words, marks.line_feeds, edit @line_feed))
     | (marks.returns & run_through(~in_words, marks.returns, edit @carriage_return))
   (changes, in_words & run_through(~in_words, stops, edit @stop))
+}
+
+inline fn Carries.in_words(self, marks: Marks, next_letters: u64) -> u64 {
+  straight = @between_letters(marks.letters, next_letters, 1) & marks.straight_apostrophes
+  curly = @between_letters(marks.letters, next_letters, 3) & marks.curly_apostrophes
+  marks.letters | straight | curly | (curly <<% 1) | (curly <<% 2) | @apostrophe
+}
+
+// Marks where a character of `size` bytes would have a letter on each side.
+inline fn Carries.between_letters(self, letters: u64, next_letters: u64, size: Int) -> u64 {
+  require 1 <= size <= 3
+
+  ((letters <<% 1) | @letter) & ((letters >> size) | (next_letters <<% (64 - size)))
 }
 
 // Adds marks to the gaps that they're in, so that a carry runs from a gap's first mark to its end.
@@ -173,12 +233,31 @@ inline fn run_through(gaps: u64, marks: u64, edit carry: u64) -> u64 {
 }
 
 // Lists the position of each change, counting from `base`. The rest of `out` is left with junk.
-inline fn list_edges(changes: u64, base: u16, edit out: [u16]) {
+inline fn list_edges(
+  changes: u64,
+  base: u16,
+  edit out: [u16],
+  is_edge: ProofOnly<List<Bool>>,
+  at: ProofOnly<Int>,
+) {
   require out.size == block_size
+  proved require 0 <= at <= is_edge.size - block_size and base + block_size <= page_size
+  proved require every k in 0..block_size { has_bit(changes, k) == is_edge[at + k] }
+  claim rank(is_edge, at + block_size) == rank(is_edge, at) + changes.count_ones()
+  claim every n in 0..changes.count_ones() {
+    is_nth(at - base + out[n], is_edge, rank(is_edge, at) + n)
+  }
 
+  proof bits.ranks_bits(changes, is_edge, at, block_size)
   var count = 0, bases = [base; 8]
   for part in 0..8 {
+    invariant rank(is_edge, at) + count == rank(is_edge, at + 8 * part) and 0 <= count <= 8 * part
+    invariant every k in 0..8 { bases[k] == base +% u16(8 * part) }
+    invariant every n in 0..count { is_nth(at - base + out[n], is_edge, rank(is_edge, at) + n) }
+
     byte = u8.wrap(changes >> (8 * part))
+    prove every k in 0..8 { has_bit(byte, k) == has_bit(changes, 8 * part + k) } by bits
+    proof blocks.lists_byte(byte, is_edge, at + 8 * part)
     blocks.list_bits(byte, bases, edit out[count..count + 8])
     for k in 0..8 { bases[k] = bases[k] +% 8 }
     count += byte.count_ones()

@@ -149,3 +149,17 @@ proof fn counts_first_bits(k: Int) {
   require 0 <= k <= 64
   claim first_bits(k).count_ones() == k by { cases k }
 }
+
+// Returns the index of the item that passes after `n` others have.
+pub spec fn nth(passes: [Bool], n: Int) -> Int {
+  range_list(0, passes.size).find_where(at => is_nth(at, passes, n)) else -1
+}
+
+pub proof fn nth_is(at: Int, passes: [Bool], n: Int) {
+  require is_nth(at, passes, n)
+  claim nth(passes, n) == at
+
+  prove is_nth(range_list(0, passes.size)[at], passes, n)
+
+  if nth(passes, n) < at { rank_grows(passes, nth(passes, n), at) }
+}
