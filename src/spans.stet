@@ -34,11 +34,20 @@ pub type Spans {
 pub spec fn Spans.edge(self, edge: Int) -> Int { nth(@is_edge, edge) }
 
 pub fn Spans.new(text: Str) -> Spans {
+  claim if words.spans(text) returns found {
+    result.count() == found.size and every word, span in found {
+      result.edge(2 * word) == span.start and result.edge(2 * word + 1) == span.end
+    }
+  }
+
   tested claim result.list() == words.spans(text)
 
   var marks = mark_bytes(text)
   mark_rare_letters(edit marks, text)
-  find_edges(marks)
+  proof marks_words(marks, text)
+  spans = find_edges(marks)
+  proof if words.spans(text) returns found { lists_words(spans, found, text) }
+  spans
 }
 
 pub fn Spans.count(self) -> Size { @edges.size / 2 }
@@ -80,15 +89,33 @@ data Marks {
 }
 
 simd fn mark_bytes(text: [u8]) -> List<Marks> {
+  claim are_marks(result, text)
+  claim every at in 0..result.size * block_size {
+    has_letter(result, at) == words.is_ascii_letter(text, at)
+  }
+
   simd512.enable()
   var marks = List<Marks>()
   marks.reserve_exact(blocks.count(text))
-  blocks.for_each(text, (_, row) => marks.push(Marks.of(row)))
+  blocks.for_each(text, (at, row) => {
+    invariant at == marks.size * block_size
+    invariant every block, here in marks {
+      here.describe(text, block * block_size) and every k in 0..block_size {
+        has_bit(here.letters, k) == words.is_ascii_letter(text, block * block_size + k)
+      }
+    }
+
+    prove every k in 0..blocks.row_size { row[k] == (text.get(at + k) else 0) }
+    marks.push(Marks.of(row))
+  })
+
   marks
 }
 
 inline fn Marks.of(row: [u8]) -> Marks {
   require row.size == blocks.row_size
+  claim result.describe(row, 0)
+  claim every k in 0..block_size { has_bit(result.letters, k) == words.is_ascii_letter(row, k) }
 
   typographic = blocks.typographic(row)
   ellipses = typographic & blocks.equal_to(row[2..], 0xa6)
@@ -104,21 +131,64 @@ inline fn Marks.of(row: [u8]) -> Marks {
 }
 
 // An accent or a joiner that continues a word counts as a letter from here on.
-fn mark_rare_letters(edit marks: [Marks], text: [u8]) {
+fn mark_rare_letters(edit marks: [Marks], text: Str) {
+  proved require are_marks(marks, text) and has_letters_before(marks, text, 0)
+  claim are_marks(marks, text) and has_letters_before(marks, text, text.size)
+
   for block in 0..marks.size {
+    invariant are_marks(marks, text) and has_letters_before(marks, text, block * block_size)
+
     var rare = marks[block].rare
+    spec var done = block * block_size
     while rare != 0 {
-      at = block * block_size + masks.first_set_bit(rare)
-      rare = masks.clear_first_set_bit(rare)
-      (char, size) = text.decode_char(at) else panic("the text is UTF-8")
-      if words.is_letter_or_digit(char)
-          or (at > 0
-            and is_letter_at(marks, at - 1)
-            and words.continues_word(char, text[at + size..])) {
-        for byte in at..at + size {
-          marks[byte / block_size].letters |= u64(1) << (byte % block_size)
-        }
+      invariant block * block_size <= done <= (block + 1) * block_size
+      invariant are_marks(marks, text) and has_letters_before(marks, text, done)
+      invariant every k in 0..block_size {
+        has_bit(rare, k)
+          == (block * block_size + k >= done and words.is_rare(text, block * block_size + k))
       }
+
+      at = block * block_size + masks.first_set_bit(rare)
+      proof passes_usual(marks, text, done, at)
+      rare = masks.clear_first_set_bit(rare)
+      mark_if_letter(edit marks, text, at)
+      spec done = at + 1
+    }
+
+    proof passes_usual(marks, text, done, (block + 1) * block_size)
+  }
+}
+
+inline fn mark_if_letter(edit marks: [Marks], text: Str, at: Size) {
+  proved require are_marks(marks, text)
+    and has_letters_before(marks, text, at)
+    and words.is_rare(text, at)
+  claim are_marks(marks, text) and has_letters_before(marks, text, at + 1)
+
+  proof words.reads_char(text, at)
+  (char, size) = text.bytes.decode_char(at) else panic("the text is UTF-8")
+  prove every byte in 0..marks.size * block_size {
+    (words.char_start(text, byte) == at) == (at <= byte < at + size)
+  } by {
+    words.is_in_char(text, byte)
+  }
+
+  prove has_letter(marks, at - 1) == words.is_letter_byte(text, at - 1) by {
+    words.is_ascii_or_rare(text, at - 1)
+  }
+
+  if words.is_letter_or_digit(char)
+      or (at > 0
+        and is_letter_at(marks, at - 1)
+        and words.continues_word(char, text.bytes[at + size..])) {
+    for byte in at..at + size {
+      invariant are_marks(marks, text)
+      invariant every other in 0..marks.size * block_size {
+        has_letter(marks, other) == (has_letter(old marks, other) or at <= other < byte)
+      }
+
+      proof set_bit_if(marks[byte / block_size].letters, byte % block_size, true)
+      marks[byte / block_size].letters |= u64(1) << (byte % block_size)
     }
   }
 }

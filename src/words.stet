@@ -1,5 +1,8 @@
 // Says where words begin and end, and which spellings count as the same.
+part proofs/words
+
 import unicode
+import ./proofs/bits { is_nth, rank }
 
 // A range of byte offsets.
 pub data Span { start: Size, end: Size }
@@ -10,9 +13,29 @@ const ascii_other = ascii_set_where(c => c is not 'a'..='z' | 'A'..='Z' | '0'..=
 // Returns the first word that starts at or after an offset. A word is a run of letters and digits,
 // which may have accents, and apostrophes inside it.
 pub fn next(text: Str, from: Size) -> Span? {
+  claim if is_outside_word(text, from) {
+    if result is some(word) {
+      from <= word.start < word.end <= text.size
+        and is_outside_word(text, word.end)
+        and not is_in_word(text, word.end)
+        and (every at in from..word.start { not is_in_word(text, at) })
+        and every at in word.start..word.end { is_in_word(text, at) }
+    } else {
+      every at in from..text.size { not is_in_word(text, at) }
+    }
+  }
+
   var start = from
   loop {
+    invariant if is_outside_word(text, from) {
+      from <= start
+        and is_outside_word(text, start)
+        and every at in from..start { not is_in_word(text, at) }
+    }
+
+    spec before = start
     start = text.bytes.skip(start, ascii_other)
+    proof if is_outside_word(text, from) { skips_gap(text, before, start) }
     (char, size) = try text.bytes.decode_char(start)
     if is_letter_or_digit(char) { return Span { start, end: word_end(text, start) } }
     start += size
@@ -20,8 +43,13 @@ pub fn next(text: Str, from: Size) -> Span? {
 }
 
 pub fn spans(text: Str) -> List<Span> {
+  claim are_words(result, text, text.size)
+
   var found = List<Span>(), at: Size = 0
   while next(text, at) is some(span) {
+    invariant is_outside_word(text, at) and are_words(found, text, at)
+    invariant (found.last()?.end else 0) == at
+
     found.push(span)
     at = span.end
   }
@@ -49,10 +77,27 @@ pub fn starts_in_lower_case(text: Str) -> Bool {
   text.bytes.decode_char(0) is some((first, _)) and unicode.is_lower(first)
 }
 
-fn word_end(bytes: [u8], start: Size) -> Size {
+fn word_end(text: Str, start: Size) -> Size {
+  claim if starts_letter(text, start) {
+    start < result <= text.size
+      and is_outside_word(text, result)
+      and not is_in_word(text, result)
+      and every at in start..result { is_in_word(text, at) }
+  }
+
+  bytes = text.bytes
   var end = start
   loop {
+    invariant if starts_letter(text, start) {
+      start <= end
+        and is_inside_word(text, end)
+        and (end > start or starts_letter(text, end))
+        and every at in start..end { is_in_word(text, at) }
+    }
+
+    spec before = end
     end = bytes.skip(end, ascii_word)
+    proof if starts_letter(text, start) { skips_letters(text, before, end) }
     (char, size) = bytes.decode_char(end) else return end
     if char == ' ' or not continues_word(char, bytes[end + size..]) { return end }
     end += size
@@ -64,10 +109,12 @@ pub fn continues_word(char: Char, rest: [u8]) -> Bool {
     return rest.decode_char(0) is some((following, _)) and is_letter_or_digit(following)
   }
 
-  is_letter_or_digit(char) or unicode.category(char) is :nonspacing_mark | :spacing_mark
+  is_letter_or_digit(char) or is_accent(char)
 }
 
 pub fn is_letter_or_digit(char: Char) -> Bool { unicode.is_letter(char) or unicode.is_digit(char) }
+
+fn is_accent(char: Char) -> Bool { unicode.category(char) is :nonspacing_mark | :spacing_mark }
 
 fn is_apostrophe(char: Char) -> Bool { char is '\'' | '’' }
 

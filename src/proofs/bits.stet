@@ -163,3 +163,11 @@ pub proof fn nth_is(at: Int, passes: [Bool], n: Int) {
 
   if nth(passes, n) < at { rank_grows(passes, nth(passes, n), at) }
 }
+
+pub proof fn rank_stays(passes: [Bool], at: Int, end: Int) {
+  require 0 <= at <= end <= passes.size, every between in at..end { not passes[between] }
+  claim rank(passes, end) == rank(passes, at)
+  decreases end
+
+  if at < end { rank_stays(passes, at, end - 1) }
+}

@@ -1,4 +1,5 @@
-// Shows that the edges that are listed are those of the marked words.
+// Shows that the edges that are listed are those of the marked words, and that those are the
+// text's.
 part of spans
 
 spec fn are_paged(edges: [u16], page_ends: [Int], is_edge: [Bool]) -> Bool {
@@ -136,4 +137,102 @@ proof fn carries_top_bits(mask: u64) {
   claim mask >> 63 == Int(has_bit(mask, 63)) by bits
   claim (mask >> 63) | (mask >> 62)
     == if has_bit(mask, 63) { 3 } else { Int(has_bit(mask, 62)) } by bits
+}
+
+// Every mask that a word depends on is right, except perhaps the letters.
+spec fn Marks.describe(self, text: [u8], at: Int) -> Bool {
+  every k in 0..block_size {
+    has_bit(@straight_apostrophes, k) == (text.get(at + k) == '\'')
+      and has_bit(@curly_apostrophes, k) == words.is_curly(text, at + k)
+      and has_bit(@rare, k) == words.is_rare(text, at + k)
+  }
+}
+
+spec fn are_marks(marks: [Marks], text: [u8]) -> Bool {
+  marks.size == text.size / block_size + 1
+    and every block, here in marks { here.describe(text, block * block_size) }
+}
+
+// The ASCII letters are marked, and so are the others that start before `end`.
+spec fn has_letters_before(marks: [Marks], text: Str, end: Int) -> Bool {
+  every at in 0..marks.size * block_size {
+    has_letter(marks, at)
+      == (words.is_ascii_letter(text, at)
+        or (words.is_letter_byte(text, at) and 0 <= words.char_start(text, at) < end))
+  }
+}
+
+proof fn passes_usual(marks: [Marks], text: Str, from: Int, to: Int) {
+  require from <= to,
+    has_letters_before(marks, text, from),
+    every at in from..to { not words.is_rare(text, at) }
+  claim has_letters_before(marks, text, to)
+
+  prove every at in 0..marks.size * block_size {
+    words.is_ascii_letter(text, at)
+      or not (words.is_letter_byte(text, at) and from <= words.char_start(text, at) < to)
+  } by {
+    words.is_ascii_or_rare(text, at)
+  }
+}
+
+proof fn marks_words(marks: [Marks], text: Str) {
+  require text.size <= Size.max_items()
+  require are_marks(marks, text), has_letters_before(marks, text, text.size)
+  claim every at in -1..marks.size * block_size {
+    is_marked(marks, at) == words.is_in_word(text, at)
+  }
+
+  prove every at in -4..marks.size * block_size + 4 {
+    has_letter(marks, at) == words.is_letter_byte(text, at)
+  } by {
+    words.is_ascii_or_rare(text, at)
+  }
+
+  prove every at in -4..marks.size * block_size {
+    has_curly(marks, at) == words.is_curly(text, at)
+      and has_straight(marks, at) == (text.bytes.get(at) == '\'')
+  }
+}
+
+spec fn are_edges(is_edge: [Bool], text: Str) -> Bool {
+  text.size <= Size.max_items() and text.size < is_edge.size and every at, changes in is_edge {
+    changes == (words.is_in_word(text, at) != words.is_in_word(text, at - 1))
+  }
+}
+
+// The edges before a word are the starts and ends of the words before it.
+proof fn counts_edges(found: [Span], text: Str, is_edge: [Bool], word: Int) {
+  require are_edges(is_edge, text), words.are_words(found, text, text.size), 0 <= word <= found.size
+
+  start = found.get(word)?.start else is_edge.size
+  claim rank(is_edge, start) == 2 * word
+  claim if found.get(word) is some(span) {
+    is_nth(span.start, is_edge, 2 * word) and is_nth(span.end, is_edge, 2 * word + 1)
+  }
+
+  decreases word
+
+  if word == 0 {
+    bits.rank_stays(is_edge, 0, start)
+  } else {
+    counts_edges(found, text, is_edge, word - 1)
+    bits.rank_stays(is_edge, found[word - 1].end + 1, start)
+  }
+
+  if found.get(word) is some(span) { bits.rank_stays(is_edge, span.start + 1, span.end) }
+}
+
+proof fn lists_words(spans: Spans, found: [Span], text: Str) {
+  require are_edges(spans.is_edge, text), words.are_words(found, text, text.size)
+  claim spans.edges.size == 2 * found.size
+  claim every word, span in found {
+    span.start == spans.edge(2 * word) and span.end == spans.edge(2 * word + 1)
+  } by {
+    counts_edges(found, text, spans.is_edge, word)
+    bits.nth_is(span.start, spans.is_edge, 2 * word)
+    bits.nth_is(span.end, spans.is_edge, 2 * word + 1)
+  }
+
+  counts_edges(found, text, spans.is_edge, found.size)
 }
