@@ -6,8 +6,8 @@ import arrays
 import ./echoes { Echo, Kind, Section }
 import ./leaders { Best, Score }
 import ./manuscript { Chapter }
-import ./packed { Packed, Reader }
-import ./positions { Position }
+import ./packed { Packed, Reader, decode }
+import ./positions { Position, column_of, line_of }
 import ./vocabulary { Verdicts }
 import ./words { Span }
 
@@ -19,32 +19,93 @@ pub type Findings {
   // are empty unless `with_uses` was asked for.
   pub readonly uses: Packed,
   pub readonly use_starts: Packed,
+  // The echoes, in the order that they were packed.
+  kept: ProofOnly<List<Echo>>,
 }
 
 // Both count from the start of the chapter.
 pub data Use { span: Span, position: Position }
 
 pub fn Findings.new(chapter: Chapter, take found: List<Echo>, with_uses: Bool) -> Findings {
+  // Each echo is counted once and kept once, and its two records are in the same order.
+  claim every section in Section.all {
+    result.counts[Int(section)] == (old found).count(echo => echo.kind.section == section)
+  }
+
+  claim is_permutation(result.kept, old found)
+  claim decode(result.phrases.units, 0)
+    == result.kept.flat_map(echo => phrase_record(echo, chapter.numbers))
+  claim if with_uses {
+    has_uses(result.uses, result.use_starts, result.kept, chapter)
+  }
+
   var counts = [0; Section.all.size]
-  for echo in found { counts[Int(echo.kind.section)] += 1 }
+  for done, echo in found {
+    invariant every section in Section.all {
+      counts[Int(section)] == found[..done].count(each => each.kind.section == section)
+    }
+
+    counts[Int(echo.kind.section)] += 1
+  }
+
   if with_uses { found.sort_by_int(echo => echo.first) }
   (uses, use_starts) = if with_uses { pack_uses(chapter, found) } else { (Packed(), Packed()) }
-  Findings { counts, phrases: pack_phrases(chapter, found), uses, use_starts }
+  Findings {
+    counts,
+    phrases: pack_phrases(chapter, found),
+    uses,
+    use_starts,
+    kept: proof_only(found),
+  }
 }
 
 // Most echoes are one accidental word, which needs only its distance and its number.
 inline fn is_usual(echo: Echo) -> Bool { (echo.length == 1) & (echo.kind is :accidental) }
 
+// The numbers that are kept to score an echo.
+spec fn phrase_record(echo: Echo, numbers: [u32]) -> [Int] {
+  words = words_of(echo, numbers).map(word => Int(word))
+  if echo.length == 1 and echo.kind is :accidental {
+    [2 * echo.distance + 1] + words
+  } else {
+    [2 * echo.distance, Int(echo.kind), 2 + echo.later.size, Int(echo.length)] + words
+  }
+}
+
+spec fn words_of(echo: Echo, numbers: [u32]) -> [u32] {
+  if echo.first + echo.length <= numbers.size {
+    numbers[echo.first..echo.first + echo.length]
+  } else {
+    []
+  }
+}
+
 fn pack_phrases(chapter: Chapter, found: [Echo]) -> Packed {
+  claim decode(result.units, 0) == found.flat_map(echo => phrase_record(echo, chapter.numbers))
+
   var packed = Packed(found.sum(echo => if is_usual(echo) { 2 } else { 4 + echo.length }))
-  for echo in found {
+  for done, echo in found {
+    invariant decode(packed.units, 0)
+      == found[..done].flat_map(each => phrase_record(each, chapter.numbers))
+
+    spec before = decode(packed.units, 0)
     packed.push(2 * echo.distance + Int(is_usual(echo)))
     if is_usual(echo) {
       packed.push(chapter.numbers[echo.first])
     } else {
-      for detail in [Int(echo.kind), echo.use_count(), echo.length] { packed.push(detail) }
-      for number in chapter.numbers[echo.first..echo.first + echo.length] { packed.push(number) }
+      packed.push(Int(echo.kind))
+      packed.push(echo.use_count())
+      packed.push(echo.length)
+      spec head = decode(packed.units, 0)
+      for at, number in chapter.numbers[echo.first..echo.first + echo.length] {
+        invariant decode(packed.units, 0)
+          == head + words_of(echo, chapter.numbers)[..at].map(word => Int(word))
+
+        packed.push(number)
+      }
     }
+
+    prove decode(packed.units, 0) == before + phrase_record(echo, chapter.numbers)
   }
 
   packed.shrink_to_fit()
@@ -56,20 +117,55 @@ pub data Scored { kind: Kind, distance: Size, score: Int }
 // If the uses were kept, this goes in reading order, as they do.
 pub inline fn Findings.score_each(self, verdicts: Verdicts, visit: fn(Scored)) {
   var reader = @phrases.reader(), rarities = List<F64>()
-  while reader.has_more() {
-    head = reader.next()
-    distance = head / 2
-    if head % 2 == 1 {
-      score = echoes.score(verdicts.rarities[reader.next()], distance, :accidental, 2)
-      visit(Scored { kind: :accidental, distance, score })
-    } else {
-      (kind, use_count, length) = (Kind.all[reader.next()], reader.next(), reader.next())
-      rarities.clear()
-      for _ in 0..length { rarities.push(verdicts.rarities[reader.next()]) }
-      score = echoes.score(echoes.phrase_rarity(edit rarities), distance, kind, use_count)
-      visit(Scored { kind, distance, score })
+  while reader.has_more() { visit(read_scored(edit reader, verdicts, edit rarities)) }
+}
+
+// `rarities` is scratch space.
+inline fn read_scored(edit reader: Reader, verdicts: Verdicts, edit rarities: List<F64>) -> Scored {
+  // It reads back the echo that was packed, and stops at the next one.
+  claim every echo: Echo, numbers: List<u32> {
+    record = phrase_record(echo, numbers)
+    if echo.first + echo.length <= numbers.size and record.is_prefix_of((old reader).rest()) {
+      reader.rest() == (old reader).rest()[record.size..]
+        and result.kind == echo.kind
+        and result.distance == echo.distance
+        and if score_of(echo, words_of(echo, numbers), verdicts) returns score {
+          result.score == score
+        }
     }
   }
+
+  head = reader.next()
+  distance = head / 2
+  if head % 2 == 1 {
+    score = echoes.score(verdicts.rarities[reader.next()], distance, :accidental, 2)
+    return Scored { kind: :accidental, distance, score }
+  }
+
+  (kind, use_count, length) = (Kind.all[reader.next()], reader.next(), reader.next())
+  rarities.clear()
+  spec words = reader.rest()
+  for done in 0..length {
+    invariant done <= words.size and reader.rest() == words[done..]
+    invariant rarities.size == done and every at, rarity in rarities {
+      words[at] < verdicts.rarities.size and identical(rarity, verdicts.rarities[words[at]])
+    }
+
+    rarities.push(verdicts.rarities[reader.next()])
+  }
+
+  Scored {
+    kind,
+    distance,
+    score: echoes.score(echoes.phrase_rarity(edit rarities), distance, kind, use_count),
+  }
+}
+
+// The score that an echo would have if it were never packed.
+fn score_of(echo: Echo, words: [u32], verdicts: Verdicts) -> Int {
+  var rarities = words.map(word => verdicts.rarities[word])
+  rarity = if is_usual(echo) { rarities[0] } else { echoes.phrase_rarity(edit rarities) }
+  echoes.score(rarity, echo.distance, echo.kind, echo.use_count())
 }
 
 pub simd fn Findings.best_scores(self, verdicts: Verdicts) -> Best {
@@ -82,31 +178,90 @@ pub simd fn Findings.best_scores(self, verdicts: Verdicts) -> Best {
   arrays.map(best, score => Score.of(score))
 }
 
+// The numbers that are kept to list an echo.
+pub spec fn uses_record(echo: Echo, chapter: Chapter) -> [Int] {
+  [Int(echo.starts().size)] + echo.starts().flat_map(word => use_record(word, echo.length, chapter))
+}
+
+// Where a use starts, its size, and its line and column.
+spec fn use_record(word: Int, length: Int, chapter: Chapter) -> [Int] {
+  start = chapter.spans.edge(2 * word)
+  end = chapter.spans.edge(2 * (word + length) - 1)
+  [start, end - start, line_of(chapter.text, start), column_of(chapter.text, start)]
+}
+
+// Each echo's record is at the place that `starts` has for it.
+pub spec fn has_uses(uses: Packed, starts: Packed, found: [Echo], chapter: Chapter) -> Bool {
+  places = decode(starts.units, 0)
+  places.size == found.size and every index, echo in found {
+    places[index] <= uses.units.size
+      and uses_record(echo, chapter).is_prefix_of(decode(uses.units, places[index]))
+  }
+}
+
 simd fn pack_uses(chapter: Chapter, found: [Echo]) -> (Packed, Packed) {
+  claim has_uses(result.0, result.1, found, chapter)
+
   index = positions.Index(chapter.text)
   var packed = Packed(found.sum(echo => 1 + 4 * echo.use_count()))
   var starts = Packed(found.size)
-  for echo in found {
+  for done, echo in found {
+    invariant has_uses(packed, starts, found[..done], chapter)
+
     starts.push(packed.units.size)
-    packed.push(echo.use_count())
-    echo.for_each_start(start => {
-      span = chapter.span(start, echo.length)
-      position = index.locate(span.start)
-      packed.push(span.start)
-      packed.push(span.end - span.start)
-      packed.push(position.line)
-      packed.push(position.column)
-    })
+    pack_echo(edit packed, echo, chapter, index)
   }
 
   packed.shrink_to_fit()
   (packed, starts)
 }
 
+inline fn pack_echo(edit packed: Packed, echo: Echo, chapter: Chapter, index: positions.Index) {
+  proved require index.text == chapter.text
+  claim packed.extends(old packed, uses_record(echo, chapter))
+
+  packed.push(echo.use_count())
+  pack_use(edit packed, echo.first, echo.length, chapter, index)
+  pack_use(edit packed, echo.second, echo.length, chapter, index)
+  for done, start in echo.later {
+    invariant packed.extends(
+      old packed,
+      [Int(echo.starts().size)]
+        + echo.starts()[..done + 2].flat_map(word => use_record(word, echo.length, chapter)),
+    )
+
+    pack_use(edit packed, start, echo.length, chapter, index)
+  }
+}
+
+inline fn pack_use(
+  edit packed: Packed,
+  word: Size,
+  length: Size,
+  chapter: Chapter,
+  index: positions.Index,
+) {
+  proved require index.text == chapter.text
+  claim packed.extends(old packed, use_record(word, length, chapter))
+
+  span = chapter.span(word, length)
+  position = index.locate(span.start)
+  packed.push(span.start)
+  packed.push(span.end - span.start)
+  packed.push(position.line)
+  packed.push(position.column)
+}
+
 pub inline fn read_use(edit reader: Reader) -> Use {
+  claim (old reader).rest() == result.record() + reader.rest()
+
   (start, size) = (reader.next(), reader.next())
   Use {
     span: Span { start, end: start + size },
     position: Position { line: reader.next(), column: reader.next() },
   }
+}
+
+pub spec fn Use.record(self) -> [Int] {
+  [Int(@span.start), @span.end - @span.start, @position.line, @position.column]
 }
