@@ -184,10 +184,24 @@ pub spec fn uses_record(echo: Echo, chapter: Chapter) -> [Int] {
 }
 
 // Where a use starts, its size, and its line and column.
-spec fn use_record(word: Int, length: Int, chapter: Chapter) -> [Int] {
+pub spec fn use_record(word: Int, length: Int, chapter: Chapter) -> [Int] {
   start = chapter.spans.edge(2 * word)
   end = chapter.spans.edge(2 * (word + length) - 1)
   [start, end - start, line_of(chapter.text, start), column_of(chapter.text, start)]
+}
+
+pub proof fn has_each_use(starts: [Size], length: Int, chapter: Chapter, use: Int) {
+  require 0 <= use < starts.size
+
+  records = starts.flat_map(word => use_record(word, length, chapter))
+  claim records.size == 4 * starts.size
+  claim records[4 * use..4 * use + 4] == use_record(starts[use], length, chapter)
+
+  decreases starts.size
+
+  if starts.size > 1 {
+    has_each_use(starts[..starts.size - 1], length, chapter, min(use, starts.size - 2))
+  }
 }
 
 // Each echo's record is at the place that `starts` has for it.

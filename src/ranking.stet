@@ -17,13 +17,25 @@ pub data Run { section: Section, score: Int, stretch: Size, at: Size, count: Siz
 // `uses_at` is a place in the chapter's findings.
 pub data Entry { chapter: Size, kind: Kind, distance: Size, uses_at: Size }
 
+spec fn Entry.record(self) -> [Int] {
+  [Int(@chapter), @distance * Kind.all.size + Int(@kind), Int(@uses_at)]
+}
+
 inline fn Entry.write(self, edit packed: Packed) {
+  claim packed.extends(old packed, @record())
+
   packed.push(@chapter)
   packed.push(@distance * Kind.all.size + Int(@kind))
   packed.push(@uses_at)
 }
 
 inline fn Entry.read(edit reader: Reader) -> Entry {
+  claim every entry: Entry {
+    if entry.record().is_prefix_of((old reader).rest()) {
+      result == entry and reader.rest() == (old reader).rest()[3..]
+    }
+  }
+
   (chapter, both, uses_at) = (reader.next(), reader.next(), reader.next())
   Entry { chapter, kind: Kind.all[both % Kind.all.size], distance: both / Kind.all.size, uses_at }
 }

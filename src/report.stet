@@ -1,8 +1,12 @@
 // Writes the report that the writer reads.
+part proofs/report
+
 import cpu/simd512
-import ./echoes { Kind, Section }
+import ./echoes { Echo, Kind, Section }
 import ./excerpts
 import ./findings
+import ./first_pass { Searched }
+import ./manuscript { Chapter }
 import ./output { Output }
 import ./packed { Reader }
 import ./positions { Position }
@@ -112,17 +116,45 @@ fn Report.unpack(self, batch: Batch) -> (List<Heading>, List<Line>) {
 
   lines.reserve_exact(3 * batch.count)
   for edit heading in headings {
-    page = @pages[heading.entry.chapter]
-    var reader = page.uses.moved_to(heading.entry.uses_at)
-    heading.use_count = reader.next()
-    for _ in 0..heading.use_count {
-      findings.Use { span, position } = findings.read_use(edit reader)
-      line = page.lines_before + position.line
-      lines.push(Line { text: page.text, span, position: Position { ..position, line } })
-    }
+    heading.use_count = @pages[heading.entry.chapter].add_lines(heading.entry.uses_at, edit lines)
   }
 
   (headings, lines)
+}
+
+// Adds a line for each use of the echo whose record is at `uses_at`, and returns how many.
+inline fn Page.add_lines(self, uses_at: Size, edit lines: List<Line>) -> Size {
+  from self
+
+  claim (old lines).is_prefix_of(lines) and lines.size == old lines.size + result
+  claim @has_lines(@uses.moved_to(uses_at).rest(), lines[old lines.size..])
+
+  var reader = @uses.moved_to(uses_at)
+  spec record = reader.rest()
+  use_count = reader.next()
+  for done in 0..use_count {
+    invariant (old lines).is_prefix_of(lines) and lines.size == old lines.size + done
+    invariant 1 + 4 * done <= record.size and reader.rest() == record[1 + 4 * done..]
+    invariant every use in 0..done { @has_line(record, use, lines[old lines.size + use]) }
+
+    findings.Use { span, position } = findings.read_use(edit reader)
+    line = @lines_before + position.line
+    lines.push(Line { text: @text, span, position: Position { ..position, line } })
+  }
+
+  use_count
+}
+
+spec fn Page.has_lines(self, record: [Int], lines: [Line]) -> Bool {
+  record.first() == lines.size and every use, line in lines { @has_line(record, use, line) }
+}
+
+spec fn Page.has_line(self, record: [Int], use: Int, line: Line) -> Bool {
+  Line { span, position, .. } = line
+  at = 1 + 4 * use
+  0 <= at <= record.size - 4
+    and record[at..at + 4]
+      == [Int(span.start), span.end - span.start, position.line - @lines_before, position.column]
 }
 
 const usual_line_size = 80
