@@ -20,7 +20,7 @@ pub type Findings {
   pub readonly uses: Packed,
   pub readonly use_starts: Packed,
   // The echoes, in the order that they were packed.
-  kept: ProofOnly<List<Echo>>,
+  pub readonly kept: ProofOnly<List<Echo>>,
 }
 
 // Both count from the start of the chapter.

@@ -253,11 +253,24 @@ fn Job.search_piece(
     if is_piece(text, whole, @cuts, index) { result.is_counted(whole, @cuts) }
   }
 
+  // A chapter is only dropped if it has no echo, and no guess that could have hidden one.
+  claim every search_by_guesses(_, _, _) returned outcome {
+    (outcome.0.is_empty() and outcome.1.is_empty()) or any chapter in result.chapters {
+      chapter.guesses == outcome.1 and is_permutation(chapter.findings.kept, outcome.0)
+    }
+  }
+
   offset = @cuts[index]
   var piece = Piece { index }, counted: Size = 0
   for Span { start, end } in @rules.headings.split(text) {
     invariant piece.index == index and counted <= text.size and is_between_lines(text, counted)
     invariant piece.line_count + 1 == line_of(text, counted)
+    invariant every search_by_guesses(_, _, _) returned outcome {
+      (outcome.0.is_empty() and outcome.1.is_empty()) or any chapter in piece.chapters {
+        chapter.guesses == outcome.1 and is_permutation(chapter.findings.kept, outcome.0)
+      }
+    }
+
     invariant every whole: List<u8> {
       if is_piece(text, whole, @cuts, index) {
         every chapter in piece.chapters { chapter.is_placed(whole, line_of(whole, offset) - 1) }

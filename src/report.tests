@@ -56,3 +56,9 @@ test "names are settled by the whole manuscript, whichever core reads each chapt
   expect found.contains("\"Rose\" twice") and not found.contains("\"Bram\"")
   expect found.contains("as names: Ines, Bram, Pell\n")
 }
+
+test "a chapter's only echo comes back if its word turns out not to be a name" {
+  text = "# One\nRose ran, and so did Rose.\n# Two\nA rose grew.\n# Three\nIt fell."
+  sharing = Sharing { piece_size: each(10, 1000), core_count: each(1, 3) }
+  expect checked_report(text, sharing, each(none, some(1))).contains("\"Rose\" twice")
+}

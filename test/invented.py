@@ -58,7 +58,7 @@ class Manuscript:
             for stem, family in zip(stems, itertools.cycle(FAMILIES))
         }
         self.striking, self.ignored = stems[:60], stems[60:63]
-        self.ignore_list = f"# {self.striking[0]}\n" + "\n".join(
+        self.ignore_list = f"# {self.forms[self.striking[0]][0]}\n" + "\n".join(
             rng.choice([str.lower, str.upper])(rng.choice(self.forms[root]))
             for root in self.ignored
         )
@@ -79,9 +79,13 @@ class Manuscript:
         self.non_triggers = self.names | {*self.ignored, *GRAMMAR, *LOOKALIKE_GRAMMAR}
 
     def add_chapter(self):
-        rng, roots = self.rng, []
+        rng = self.rng
         size = rng.choice([0, 3, 200, 300, 400])
         cast = rng.sample(self.cast, 2)
+
+        # There's an echo just after the byte-order mark, and some short chapters only have one if
+        # a word turns out not to be a name.
+        roots = rng.choice([[], [cast[0]] * 2]) if self.chapters else [self.striking[0]] * 2
         while len(roots) < size:
             if roots and rng.random() < 0.05:
                 roots += roots[-rng.randrange(1, 80):][:rng.randrange(2, 9)]
