@@ -94,10 +94,8 @@ pub inline fn indexes_where(
       for half in 0..2 {
         invariant found.size + count == rank(passes, first + at + 8 * half)
           and count <= at + 8 * half
-        invariant every n in 0..count { is_nth(first + batch[n], passes, found.size + n) }
 
         byte = u8.wrap(passed >> (8 * half))
-        prove every k in 0..8 { has_bit(byte, k) == has_bit(passed, 8 * half + k) } by bits
         proof lists_byte(byte, passes, first + at + 8 * half)
         list_bits(byte, [u16(at + 8 * half); 8], edit batch[count..count + 8])
         count += byte.count_ones()

@@ -253,15 +253,10 @@ simd fn line_starts(text: [u8]) -> List<Size> {
     ends = blocks.equal_to(row, '\n') | blocks.equal_to(row, '\r')
     firsts = ((ends <<% 1) | carry) & ~ends
     prove every k in 0..64 { has_bit(ends, k) == ends_line(text, at + k) }
-    prove every k in 0..64 {
-      has_bit(firsts, k)
-        == ((if k == 0 { carry == 1 } else { has_bit(ends, k - 1) }) and not has_bit(ends, k))
-    } by bits
 
     proof bits.lists_mask(firsts, passes, at)
     starts.add(firsts, before => at + before.count_ones())
     carry = ends >> 63
-    prove carry == if has_bit(ends, 63) { 1 } else { 0 } by bits
   })
 
   var found = starts.into_list()

@@ -114,10 +114,6 @@ pub fn find(
   }
 
   prove phrases.are_nearest(linked, chapter.numbers, window)
-  prove every link in linked {
-    is_striking(chapter.numbers[link.at], vocabulary, is_name)
-      and not vocabulary.ignores(chapter.numbers[link.at])
-  }
 
   from_links(chapter, vocabulary, window, linked)
 }
@@ -150,33 +146,9 @@ pub fn from_links(
 
   repeats = phrases.find(chapter.numbers, linked, window)
   var found = gather(repeats, chapter, proof_only(window))
-  spec gathered = found
-  for done, edit echo in found {
-    invariant found.size == gathered.size
-    invariant every at in done..found.size { found[at] == gathered[at] }
-    invariant every at in 0..done {
-      found[at].is_real(chapter.numbers, window) and found[at].has_grown_from(gathered[at])
-    }
+  for edit echo in found { echo.recognize_opening(chapter, proof_only(window)) }
 
-    echo.recognize_opening(chapter, proof_only(window))
-  }
-
-  prove every at: Int {
-    if is_reported(at, gathered) { is_reported(at, found) }
-  }
-
-  spec recognized = found
   for run in openings.plain_runs(chapter, vocabulary, repeats, window) {
-    invariant recognized.is_prefix_of(found)
-    invariant every index in recognized.size..found.size {
-      echo = found[index]
-      echo.kind is :opening
-        and echo.is_real(chapter.numbers, window)
-        and any at in echo.second..echo.second + echo.length {
-          chapter.numbers.get(at) is some(number) and not vocabulary.ignores(number)
-        }
-    }
-
     openings.Run { starts, length, distance } = run
     found.push(Echo {
       first: starts[0],
@@ -186,8 +158,6 @@ pub fn from_links(
       kind: :opening,
       distance,
     })
-
-    prove found[found.size - 1].starts() == starts
   }
 
   found
@@ -221,10 +191,6 @@ fn gather(repeats: [Repeat], chapter: Chapter, window: ProofOnly<Int>) -> List<E
     invariant every done, slot in slots { slot < found.size and found[slot].has(repeats[done]) }
     invariant every echo in found {
       echo.is_real(chapter.numbers, window) and echo.kind is not :opening
-    }
-
-    invariant every echo in found {
-      repeats.has(Repeat { first: echo.first, second: echo.second, length: echo.length })
     }
 
     invariant every echo in found {
@@ -279,8 +245,6 @@ fn Echo.recognize_opening(edit self, chapter: Chapter, window: ProofOnly<Int>) {
   for edit start in @later { start -= lead }
   @length += lead
   @kind = :opening
-  prove @starts().size == (old self).starts().size
-    and every use, start in @starts() { start == (old self).starts()[use] - lead }
 }
 
 // If every use is part of the same opening, returns how many words come before it.

@@ -40,13 +40,7 @@ pub fn Findings.new(chapter: Chapter, take found: List<Echo>, with_uses: Bool) -
   }
 
   var counts = [0; Section.all.size]
-  for done, echo in found {
-    invariant every section in Section.all {
-      counts[Int(section)] == found[..done].count(each => each.kind.section == section)
-    }
-
-    counts[Int(echo.kind.section)] += 1
-  }
+  for echo in found { counts[Int(echo.kind.section)] += 1 }
 
   if with_uses { found.sort_by_int(echo => echo.first) }
   (uses, use_starts) = if with_uses { pack_uses(chapter, found) } else { (Packed(), Packed()) }

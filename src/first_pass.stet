@@ -213,13 +213,6 @@ fn Job.read_share(self, core: Size) -> (Vocabulary, List<Piece>) {
 
   var vocabulary = Vocabulary(@rules.ignore_list), pieces = List<Piece>()
   loop {
-    invariant every contents: List<u8> {
-      text = @source.manuscript(contents)
-      if @source.holds(contents) and are_cuts(@cuts, text) {
-        every piece in pieces { piece.is_counted(text, @cuts) }
-      }
-    }
-
     index = Pieces.take_next()
     if index + 1 >= @cuts.size { return (vocabulary, pieces) }
     pieces.push(@read_piece(index, core, edit vocabulary))
@@ -263,19 +256,7 @@ fn Job.search_piece(
   offset = @cuts[index]
   var piece = Piece { index }, counted: Size = 0
   for Span { start, end } in @rules.headings.split(text) {
-    invariant piece.index == index and counted <= text.size and is_between_lines(text, counted)
     invariant piece.line_count + 1 == line_of(text, counted)
-    invariant every search_by_guesses(_, _, _) returned outcome {
-      (outcome.0.is_empty() and outcome.1.is_empty()) or any chapter in piece.chapters {
-        chapter.guesses == outcome.1 and is_permutation(chapter.findings.kept, outcome.0)
-      }
-    }
-
-    invariant every whole: List<u8> {
-      if is_piece(text, whole, @cuts, index) {
-        every chapter in piece.chapters { chapter.is_placed(whole, line_of(whole, offset) - 1) }
-      }
-    }
 
     piece.line_count += count_lines(text, replace(edit counted, start), start)
     if start == end { continue }
@@ -330,7 +311,6 @@ fn count_lines(text: [u8], start: Size, end: Size) -> Size {
   proved require is_between_lines(text, start), is_between_lines(text, end)
   claim line_of(text, start) + result == line_of(text, end)
 
-  proof if start < end { positions.counts_from_part(text, start, end, end - start) }
   positions.count_line_ends(text[start..end])
 }
 

@@ -49,12 +49,8 @@ pub inline fn Flags.gather(self, indexes: [u32]) -> u16 {
       has_bit(found, lane) == (lane < k and @is_set(indexes[lane]))
     }
 
-    spec before = found
     is_set = (row[k] >> Int(indexes[k] & 31)) & 1 == 1
     found |= if is_set { u16(1) << k } else { 0 }
-    prove every lane in 0..16 {
-      has_bit(found, lane) == (has_bit(before, lane) or (is_set and lane == k))
-    } by bits
   }
 
   found

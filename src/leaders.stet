@@ -44,8 +44,6 @@ fn choose(best: [Score?], top: Size) -> List<Int> {
   var order =
     List.filled_by(best.size, chapter => chapter).filter(chapter => best[chapter] is not none)
   order.sort_by_int(chapter => -(best[chapter] else 0))
-  prove every chapter, score in best { score is none or order.has(chapter) }
-  prove every chapter in order { best.get(chapter) is some(some(_)) }
   prove every later in 0..order.size {
     every earlier in 0..later { is_ahead(best, order[earlier], order[later]) }
   }

@@ -95,15 +95,7 @@ simd fn most_within(places: [Size], window: Window) -> Window {
     invariant reaches(most, places, window, 64 * block)
 
     from = 64 * block
-    while has_run_within(places[from..].first_items(64 + most + 1), most + 1, window) {
-      invariant reaches(most, places, window, from)
-
-      most += 1
-    }
-
-    prove every at in from..min(from + 64, places.size - most - 1) {
-      places[at + most + 1] - places[at] > window
-    }
+    while has_run_within(places[from..].first_items(64 + most + 1), most + 1, window) { most += 1 }
   }
 
   most
@@ -122,11 +114,7 @@ inline fn has_run_within(places: [Size], steps: Size, window: Window) -> Bool {
   claim result or every at in 0..places.size - steps { places[at + steps] - places[at] > window }
 
   var shortest = Int.max_value()
-  for at in steps..places.size {
-    invariant every done in 0..at - steps { places[done + steps] - places[done] >= shortest }
-
-    shortest = min(shortest, places[at] - places[at - steps])
-  }
+  for at in steps..places.size { shortest = min(shortest, places[at] - places[at - steps]) }
 
   shortest <= window
 }
@@ -147,21 +135,13 @@ simd fn within<T: Lane + Plain + Equal>(window: Window, places: [Size], steps: [
   )
 
   var links = List.filled(repeated.size, Link { at: 0, distance: 0 }), kept: Size = 0
-  spec passes = steps.map(step => step != zero)
   spec widened = steps.map(step => step.widen())
-  proof lists_each_once(repeated, passes)
   for done, index in repeated {
-    invariant kept <= done and links.size == repeated.size
     invariant are_kept(links[..kept], window, places, widened, repeated.get(done) else steps.size)
 
-    spec before = links[..kept]
     distance = places[index] - places[index - steps[index].widen()]
     links[kept] = Link { at: places[index], distance: u32(min(distance, window)) }
     kept += Int(distance <= window)
-    prove links[..kept] == if distance <= window { before + [links[kept - 1]] } else { before }
-    prove every skipped in index + 1..(repeated.get(done + 1) else steps.size) {
-      widened[skipped] == 0
-    }
   }
 
   links.truncate(kept)

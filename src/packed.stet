@@ -36,7 +36,6 @@ pub inline fn Packed.push(edit self, number: Size) {
   claim @extends(old self, [number])
 
   if number < more { @units.push(u16(number)) } else { @push_large(number) }
-  proof reads_back(old @units, number, old @units.size)
   prove every at in 0..=old @units.size {
     decode(@units, at) == decode(old @units, at) + [number]
   } by {
@@ -49,8 +48,6 @@ fn Packed.push_large(edit self, number: Size) {
 
   var rest = number
   while rest >= more {
-    invariant @units + encode(rest) == old @units + encode(number)
-
     @units.push(u16(more + rest % more))
     rest /= more
   }
@@ -84,7 +81,6 @@ proof fn reads_last(units: [u16], number: Int) {
 
   if number >= more {
     longer = units + [u16(more + number % more)]
-    prove units + encode(number) == longer + encode(number / more)
     reads_last(longer, number / more)
   }
 }
@@ -109,7 +105,6 @@ pub inline fn Reader.next(edit self) -> Size {
   var unit = Int(@units[@at]), number = unit, scale = 1
   @at += 1
   while unit >= more {
-    invariant @units == old @units and scale >= 1
     invariant (old self).rest()
       == if unit < more {
         [number] + @rest()

@@ -44,7 +44,6 @@ pub fn find(numbers: [u32], links: [Link], window: Window) -> List<Repeat> {
     }
 
     invariant every end in ends { end <= covered }
-    invariant are_apart(found)
     invariant every earlier in links[..done] { is_repeated(earlier.at, found) }
     invariant every later in links[done..] {
       if later.at < covered { is_repeated(later.at, found) }
@@ -57,7 +56,6 @@ pub fn find(numbers: [u32], links: [Link], window: Window) -> List<Repeat> {
     ends[repeat.distance()] = covered
   }
 
-  proof covers_both_uses(found, numbers, links, window)
   without_parts(found)
 }
 
@@ -221,13 +219,6 @@ fn without_parts(take repeats: List<Repeat>) -> List<Repeat> {
 
   var parts = Set<Repeat>()
   for index, phrase in repeats {
-    invariant every part in parts { is_inside_any(part, repeats) }
-    invariant every later in 0..index {
-      every earlier in 0..later {
-        if is_inside(repeats[earlier], repeats[later]) { parts.has(repeats[earlier]) }
-      }
-    }
-
     if phrase.length == 1 { continue }
 
     // A later repeat ends after the phrase, so it can't be a part of it.

@@ -27,12 +27,9 @@ pub simd fn Index.new(text: [u8]) -> Index {
   var found = List<Block>(), start = Position { line: 1, column: 1 }
   found.reserve_exact(blocks.count(text))
   blocks.for_each(text, (at, row) => {
-    invariant at == found.size * block_size
     invariant if at <= text.size { is_position_of(start, text, at) }
-    invariant every index, block in found { block.describes(text, index * block_size) }
 
     block = Block { start, line_ends: line_ends(row), characters: ~blocks.between(row, 0x80, 0xbf) }
-    prove block.describes(text, at)
     proof passes_bytes(block, text, at, block_size)
     found.push(block)
     start = block.position_after(u64.max_value())
@@ -67,8 +64,6 @@ pub simd fn count_line_ends(text: [u8]) -> Size {
   simd512.enable()
   var count: Size = 0
   blocks.for_each(text, (at, row) => {
-    invariant count + 1 == line_of(text, min(at, text.size))
-
     proof counts_lines(line_ends(row), text, at, block_size)
     count += line_ends(row).count_ones()
   })

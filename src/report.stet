@@ -133,7 +133,6 @@ inline fn Page.add_lines(self, uses_at: Size, edit lines: List<Line>) -> Size {
   spec record = reader.rest()
   use_count = reader.next()
   for done in 0..use_count {
-    invariant (old lines).is_prefix_of(lines) and lines.size == old lines.size + done
     invariant 1 + 4 * done <= record.size and reader.rest() == record[1 + 4 * done..]
     invariant every use in 0..done { @has_line(record, use, lines[old lines.size + use]) }
 

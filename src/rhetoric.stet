@@ -31,17 +31,6 @@ pub fn sentence_lead(chapter: Chapter, repeat: Repeat) -> Size? {
   claim if result is some(lead) { is_lead(chapter, repeat.first, repeat.second, lead) }
 
   for lead in 0..=repeat.distance() - repeat.length {
-    invariant every at in repeat.first - lead + 1..repeat.first + 1 {
-      chapter.sentence_edges.get(at) == false
-    }
-
-    invariant every at in repeat.second - lead + 1..repeat.second + 1 {
-      chapter.sentence_edges.get(at) == false
-    }
-
-    invariant lead == 0
-      or are_alike(chapter.numbers, repeat.first - lead, repeat.second - lead, lead)
-
     (first, second) = (repeat.first - lead, repeat.second - lead)
     if chapter.is_sentence_edge(first) != chapter.is_sentence_edge(second) { break }
     if chapter.is_sentence_edge(first) { return lead }

@@ -66,11 +66,7 @@ inline fn Spans.offset(self, edge: Int) -> Size {
   if edge < @page_ends[0] { return @edges[edge] }
 
   var page = @first_pages[edge / group_size]
-  while @page_ends[page] <= edge {
-    invariant (@page_ends.get(page - 1) else 0) <= edge
-
-    page += 1
-  }
+  while @page_ends[page] <= edge { page += 1 }
 
   page * page_size + @edges[edge]
 }
@@ -105,7 +101,6 @@ simd fn mark_bytes(text: [u8]) -> List<Marks> {
       }
     }
 
-    prove every k in 0..blocks.row_size { row[k] == (text.get(at + k) else 0) }
     marks.push(Marks.of(row))
   })
 
@@ -136,8 +131,6 @@ fn mark_rare_letters(edit marks: [Marks], text: Str) {
   claim are_marks(marks, text) and has_letters_before(marks, text, text.size)
 
   for block in 0..marks.size {
-    invariant are_marks(marks, text) and has_letters_before(marks, text, block * block_size)
-
     var rare = marks[block].rare
     spec var done = block * block_size
     while rare != 0 {
@@ -154,8 +147,6 @@ fn mark_rare_letters(edit marks: [Marks], text: Str) {
       mark_if_letter(edit marks, text, at)
       spec done = at + 1
     }
-
-    proof passes_usual(marks, text, done, (block + 1) * block_size)
   }
 }
 
@@ -167,11 +158,6 @@ inline fn mark_if_letter(edit marks: [Marks], text: Str, at: Size) {
 
   proof words.reads_char(text, at)
   (char, size) = text.bytes.decode_char(at) else panic("the text is UTF-8")
-  prove every byte in 0..marks.size * block_size {
-    (words.char_start(text, byte) == at) == (at <= byte < at + size)
-  } by {
-    words.is_in_char(text, byte)
-  }
 
   prove has_letter(marks, at - 1) == words.is_letter_byte(text, at - 1) by {
     words.is_ascii_or_rare(text, at - 1)
@@ -182,12 +168,10 @@ inline fn mark_if_letter(edit marks: [Marks], text: Str, at: Size) {
         and is_letter_at(marks, at - 1)
         and words.continues_word(char, text.bytes[at + size..])) {
     for byte in at..at + size {
-      invariant are_marks(marks, text)
       invariant every other in 0..marks.size * block_size {
         has_letter(marks, other) == (has_letter(old marks, other) or at <= other < byte)
       }
 
-      proof set_bit_if(marks[byte / block_size].letters, byte % block_size, true)
       marks[byte / block_size].letters |= u64(1) << (byte % block_size)
     }
   }
@@ -217,11 +201,9 @@ simd fn find_edges(marks: [Marks]) -> Spans {
 
     if block > 0 and block % (page_size / block_size) == 0 { page_ends.push(edge_count) }
     next_letters = if block + 1 < marks.size { marks[block + 1].letters } else { 0 }
-    prove are_paged(edges, page_ends + [edge_count], is_edge)
     spec carried = carries
     (changes, stopped) = carries.advance(here, next_letters)
     proof advances(marks, block, carried, next_letters)
-    prove carries.lead_into(marks, (block + 1) * block_size)
 
     after_stops.add(stopped, before => (edge_count + (changes & before).count_ones()) / 2)
     list_edges(
@@ -240,9 +222,6 @@ simd fn find_edges(marks: [Marks]) -> Spans {
   var first_pages = List<Size>()
   for page, end in page_ends {
     invariant (page_ends.get(page - 1) else 0) <= first_pages.size * group_size
-    invariant every group, first in first_pages {
-      (page_ends.get(first - 1) else 0) <= group * group_size
-    }
 
     first_pages.grow_to(end.ceil_div(group_size), page)
   }
@@ -326,7 +305,6 @@ inline fn list_edges(
     invariant every n in 0..count { is_nth(at - base + out[n], is_edge, rank(is_edge, at) + n) }
 
     byte = u8.wrap(changes >> (8 * part))
-    prove every k in 0..8 { has_bit(byte, k) == has_bit(changes, 8 * part + k) } by bits
     proof blocks.lists_byte(byte, is_edge, at + 8 * part)
     blocks.list_bits(byte, bases, edit out[count..count + 8])
     for k in 0..8 { bases[k] = bases[k] +% 8 }

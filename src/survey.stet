@@ -115,7 +115,6 @@ fn SecondPass.correct(self, edit chapters: [Searched], texts: [Loaded]) {
   }
 
   for at, findings in take corrected {
-    invariant are_in_same_places(chapters, old chapters)
     invariant every done in 0..at { identical(chapters[misled[done]].findings, all[done]) }
 
     chapters[misled[at]].findings = findings
@@ -132,8 +131,6 @@ fn SecondPass.with_uses(self, take chapters: List<Searched>) -> (List<Searched>,
 
   var texts = List<Loaded>()
   for index, (findings, text) in take found {
-    invariant are_in_same_places(chapters, old chapters)
-
     (chapters[index].findings, chapters[index].piece) = (findings, index)
     texts.push(text)
   }

@@ -13,7 +13,6 @@ pub fn WordSet.of(words: [Text]) -> WordSet {
   for done, word in words {
     invariant every added in words[..done] { has_bit(bits[bit_of(added) / 64], bit_of(added) % 64) }
 
-    proof set_bit_if(bits[bit_of(word) / 64], bit_of(word) % 64, true)
     bits[bit_of(word) / 64] |= u64(1) << (bit_of(word) % 64)
   }
 

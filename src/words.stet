@@ -47,7 +47,6 @@ pub fn spans(text: Str) -> List<Span> {
 
   var found = List<Span>(), at: Size = 0
   while next(text, at) is some(span) {
-    invariant is_outside_word(text, at) and are_words(found, text, at)
     invariant (found.last()?.end else 0) == at
 
     found.push(span)

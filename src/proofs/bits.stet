@@ -7,9 +7,7 @@ pub spec fn first_bits(count: Int) -> u64 {
 pub proof fn counts_next_bit(mask: u64, k: Int) {
   require 0 <= k < 64
   claim (mask & first_bits(k + 1)).count_ones()
-      == (mask & first_bits(k)).count_ones() + Int(has_bit(mask, k)) by {
-    cases k
-  }
+    == (mask & first_bits(k)).count_ones() + Int(has_bit(mask, k))
 }
 
 // How many of the items before `end` pass a test.
@@ -62,12 +60,6 @@ pub proof fn lists_each_once(found: [Size], passes: [Bool]) {
   claim every at, passed in passes {
     if passed { found.get(rank(passes, at)) == at }
   }
-
-  prove every end in 0..=passes.size {
-    every at in 0..end { rank(passes, at) + Int(passes[at]) <= rank(passes, end) }
-  } by {
-    rank_grows(passes, at, end)
-  }
 }
 
 // What's left of a mask without its lowest `n` set bits.
@@ -89,7 +81,7 @@ pub proof fn finds_nth_bit(mask: u64, n: Int) {
 
   (rest, k) = (without_lowest(mask, n), nth_bit(mask, n))
   if n == 0 {
-    prove rest == mask & ~first_bits(k) and mask & first_bits(k) == 0 by { lowest_bit(mask) }
+    prove rest == mask & ~first_bits(k) and mask & first_bits(k) == 0
   } else {
     finds_nth_bit(mask, n - 1)
     next_bit(mask, without_lowest(mask, n - 1))
@@ -100,7 +92,6 @@ pub proof fn finds_nth_bit(mask: u64, n: Int) {
   if rest != 0 {
     prove has_bit(mask, k)
     counts_next_bit(mask, k)
-    count_grows(mask, k + 1)
   }
 }
 
@@ -116,17 +107,6 @@ proof fn next_bit(mask: u64, rest: u64) {
   claim rest & (rest -% 1) == mask & ~first_bits((rest & (rest -% 1)).trailing_zeros()) by bits
   claim mask & first_bits((rest & (rest -% 1)).trailing_zeros())
     == mask & first_bits(rest.trailing_zeros() + 1) by bits
-}
-
-proof fn count_grows(mask: u64, k: Int) {
-  require 0 <= k <= 64
-  claim (mask & first_bits(k)).count_ones() <= mask.count_ones()
-  decreases 64 - k
-
-  if k < 64 {
-    count_grows(mask, k + 1)
-    counts_next_bit(mask, k)
-  }
 }
 
 // A mask that has a bit for each of 64 items lists those that pass.
@@ -147,7 +127,7 @@ pub proof fn lists_mask(mask: u64, passes: [Bool], at: Int) {
 
 proof fn counts_first_bits(k: Int) {
   require 0 <= k <= 64
-  claim first_bits(k).count_ones() == k by { cases k }
+  claim first_bits(k).count_ones() == k
 }
 
 // Returns the index of the item that passes after `n` others have.
@@ -160,8 +140,6 @@ pub proof fn nth_is(at: Int, passes: [Bool], n: Int) {
   claim nth(passes, n) == at
 
   prove is_nth(range_list(0, passes.size)[at], passes, n)
-
-  if nth(passes, n) < at { rank_grows(passes, nth(passes, n), at) }
 }
 
 pub proof fn rank_stays(passes: [Bool], at: Int, end: Int) {

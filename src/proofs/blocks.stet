@@ -10,11 +10,6 @@ pub proof fn lists_byte(byte: u8, passes: [Bool], at: Int) {
   }
 
   prove set_bits_are_right
-  prove every k in 0..=8 {
-    rank(passes, at + k) == rank(passes, at) + (u64(byte) & first_bits(k)).count_ones()
-  } by {
-    bits.ranks_bits(byte, passes, at, k)
-  }
 
   prove (u64(byte) & first_bits(8)).count_ones() == byte.count_ones()
     and byte.count_ones() <= 8 by bits

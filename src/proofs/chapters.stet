@@ -18,10 +18,7 @@ proof fn breaks_whole(headings: Headings, text: Str, lines: Str, from: Size, at:
     if next < lines.size { same_line(text, lines, from, next) }
   }
 
-  if at > 0 {
-    same_line_before(text, lines, from, at)
-    if line_before(lines, at) returns before { same_line(text, lines, from, before) }
-  }
+  if at > 0 { same_line_before(text, lines, from, at) }
 }
 
 proof fn same_line(text: Str, lines: Str, from: Size, at: Size) {
@@ -31,10 +28,6 @@ proof fn same_line(text: Str, lines: Str, from: Size, at: Size) {
       line == whole_line and (next == lines.size or whole_next == from + next)
     }
   }
-
-  end = at + lines.bytes[at..].find_in_or_end(line_ends)
-  skip_to_in_is(text, from + at, line_ends, from + end)
-  prove text.bytes[from + at..from + end] == lines.bytes[at..end]
 }
 
 proof fn same_line_before(text: Str, lines: Str, from: Size, at: Size) {

@@ -16,32 +16,6 @@ spec fn is_inside_any(part: Repeat, repeats: [Repeat]) -> Bool {
   any phrase in repeats { is_inside(part, phrase) }
 }
 
-// A word's nearest earlier use is either the one that its repeat pairs it with, or has a link too.
-proof fn covers_both_uses(repeats: [Repeat], numbers: [u32], links: [Link], window: Int) {
-  require every repeat in repeats { is_real(repeat, numbers, links, window) }
-  require every link in links { is_repeated(link.at, repeats) }
-  claim if are_nearest(links, numbers, window) {
-    every link in links {
-      is_covered(link.at, repeats) and is_covered(link.at - link.distance, repeats)
-    }
-  }
-
-  if are_nearest(links, numbers, window) {
-    prove every link in links {
-      every repeat in repeats {
-        if repeat.second <= link.at < repeat.second + repeat.length {
-          is_covered(link.at - link.distance, repeats)
-        }
-      }
-    } by {
-      far = link.at - (repeat.second - repeat.first)
-      prove numbers[far] == numbers[link.at]
-      prove repeat.has_words(far, 1)
-      prove far == link.at - link.distance or is_repeated(link.at - link.distance, repeats)
-    }
-  }
-}
-
 // A repeat is only dropped for a later one that has its words, and the last such is kept.
 proof fn stays_covered(all: [Repeat], kept: [Repeat], index: Int, at: Int) {
   require are_apart(all), every repeat in all { repeat.first <= repeat.second }

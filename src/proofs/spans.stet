@@ -65,13 +65,6 @@ proof fn advances(marks: [Marks], block: Int, carries: Carries, next_letters: u6
     word: in_words >> 63,
   }.lead_into(marks, at + block_size)
 
-  prove every k in -1..block_size + 3 {
-    has_letter(marks, at + k)
-      == (has_bit(here.letters, k)
-        or has_bit(next_letters, k - 64)
-        or (k == -1 and carries.letter == 1))
-  }
-
   prove every k in 0..block_size {
     has_bit(straight, k)
       == (has_straight(marks, at + k)
@@ -81,22 +74,14 @@ proof fn advances(marks: [Marks], block: Int, carries: Carries, next_letters: u6
     is_between_letters(carries, here.letters, next_letters, 1, here.straight_apostrophes, k)
   }
 
-  prove every k in 0..block_size { has_bit(curly, k) == has_inner_curly(marks, at + k) } by {
-    is_between_letters(carries, here.letters, next_letters, 3, here.curly_apostrophes, k)
-  }
+  prove every k in 0..block_size { has_bit(curly, k) == has_inner_curly(marks, at + k) }
 
-  prove every k in 0..block_size { has_bit(in_words, k) == is_marked(marks, at + k) } by {
-    spreads_apostrophes(here.letters, straight, curly, carries.apostrophe, k)
-  }
+  prove every k in 0..block_size { has_bit(in_words, k) == is_marked(marks, at + k) }
 
   prove every k in 0..block_size {
     has_bit(changes, k) == (is_marked(marks, at + k) != is_marked(marks, at + k - 1))
-  } by {
-    finds_change(in_words, carries.word, k)
   }
 
-  carries_top_bits(here.letters)
-  carries_top_bits(in_words)
   carries_top_bits(curly)
 }
 
@@ -113,24 +98,6 @@ proof fn is_between_letters(
     == (has_bit(mask, k)
       and (has_bit(letters, k - 1) or (k == 0 and carries.letter == 1))
       and (has_bit(letters, k + size) or has_bit(next_letters, k + size - 64))) by bits
-}
-
-proof fn spreads_apostrophes(letters: u64, straight: u64, curly: u64, carried: u64, k: Int) {
-  require carried == 0 or carried == 1 or carried == 3, 0 <= k < 64
-  claim has_bit(letters | straight | curly | (curly <<% 1) | (curly <<% 2) | carried, k)
-    == (has_bit(letters, k)
-      or has_bit(straight, k)
-      or has_bit(curly, k)
-      or has_bit(curly, k - 1)
-      or has_bit(curly, k - 2)
-      or (k == 0 and carried != 0)
-      or (k == 1 and carried == 3)) by bits
-}
-
-proof fn finds_change(mask: u64, carried: u64, k: Int) {
-  require carried <= 1, 0 <= k < 64
-  claim has_bit(mask ^ ((mask <<% 1) | carried), k)
-    == (has_bit(mask, k) != (has_bit(mask, k - 1) or (k == 0 and carried == 1))) by bits
 }
 
 proof fn carries_top_bits(mask: u64) {
@@ -231,7 +198,6 @@ proof fn lists_words(spans: Spans, found: [Span], text: Str) {
   } by {
     counts_edges(found, text, spans.is_edge, word)
     bits.nth_is(span.start, spans.is_edge, 2 * word)
-    bits.nth_is(span.end, spans.is_edge, 2 * word + 1)
   }
 
   counts_edges(found, text, spans.is_edge, found.size)

@@ -116,9 +116,7 @@ pub proof fn reads_char(text: Str, at: Int) {
         and not is_apostrophe(char)
         and continues_word(char, text.bytes[at + size..])))
 
-  utf8_part(text, at, text.size)
   utf8_rest(text.bytes[at..])
-  if at + size < text.size { utf8_rest(text.bytes[at + size..]) }
   if not is_rare(text, at) { is_usual(char) }
 }
 
@@ -142,10 +140,7 @@ pub proof fn is_ascii_or_rare(text: Str, at: Int) {
     == (is_ascii_letter(text, at)
       or (is_letter_byte(text, at) and is_rare(text, char_start(text, at))))
 
-  if 0 <= at < text.size {
-    is_in_char(text, at)
-    reads_char(text, char_start(text, at))
-  }
+  if 0 <= at < text.size { reads_char(text, char_start(text, at)) }
 }
 
 // A character starts here, which is only in a word if it's a letter or a digit.
@@ -184,10 +179,7 @@ proof fn skips_gap(text: Str, from: Int, to: Int) {
       and every byte in to..to + utf8_width(text[to]) { not is_in_word(text, byte) })
   decreases to - from
 
-  if from < to {
-    skips_gap(text, from, to - 1)
-    reads_char(text, to - 1)
-  }
+  if from < to { skips_gap(text, from, to - 1) }
 
   if to < text.size { leaves_gap(text, to) }
 }
