@@ -124,17 +124,18 @@ pub fn Headings.split(self, text: Str) -> List<Span> {
 }
 
 // If a heading comes just after a chapter, returns the offset of the line after that.
-pub fn Headings.end_of_break(self, text: Str, chapter: Span) -> Size? {
+fn Headings.end_of_break(self, text: Str, chapter: Span) -> Size? {
   Span { start, end } = chapter
   @heading_end(text, end, () => end == start or follows_blank_line(text, end))
 }
 
 // Whether the line at `at` is a heading, even without another just before it.
-pub fn Headings.is_break(self, text: Str, at: Size) -> Bool {
+fn Headings.is_break(self, text: Str, at: Size) -> Bool {
   @heading_end(text, at, () => follows_blank_line(text, at)) is not none
 }
 
-pub fn Headings.may_cut(self, text: Str, at: Size) -> Bool {
+// A heading that may underline the line before has to stay in the same piece as that line.
+fn Headings.may_cut(self, text: Str, at: Size) -> Bool {
   @is_break(text, at) and (follows_blank_line(text, at) or not is_underline_mark(text[at]))
 }
 

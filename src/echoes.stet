@@ -44,12 +44,6 @@ pub data Echo {
 
 pub fn Echo.use_count(self) -> Size { 2 + @later.size }
 
-pub inline fn Echo.for_each_start(self, visit: fn(Size)) {
-  visit(@first)
-  visit(@second)
-  for start in @later { visit(start) }
-}
-
 pub spec fn Echo.starts(self) -> [Size] { [@first, @second] + @later }
 
 // Each use lies in the chapter, has the same words as the one before it, and is within the window
@@ -181,13 +175,33 @@ fn gather(repeats: [Repeat], chapter: Chapter, window: ProofOnly<Int>) -> List<E
     any echo in result { echo.has(repeat) }
   }
 
+  // Each repeat adds just one use, and those that carry on from one another make one echo.
+  claim result.sum(echo => 1 + echo.later.size) == repeats.size
+  claim every later, repeat in repeats {
+    every other in repeats[..later] {
+      if other.second == repeat.first and other.length == repeat.length {
+        any echo in result { echo.has(other) and echo.has(repeat) }
+      }
+    }
+  }
+
   var found = List<Echo>()
   found.reserve_exact(repeats.size + 8)
 
   var slots = List<Size>(), ends_repeat = List.filled(chapter.numbers.size + 1, false)
   slots.reserve_exact(repeats.size)
   for index, repeat in repeats {
-    invariant slots.size == index
+    invariant slots.size == index and found.sum(echo => 1 + echo.later.size) == index
+    invariant every done in repeats[..index] { ends_repeat.get(done.second + done.length) == true }
+    invariant every later in 0..index {
+      every earlier in 0..later {
+        if repeats[earlier].second == repeats[later].first
+            and repeats[earlier].length == repeats[later].length {
+          slots[earlier] == slots[later]
+        }
+      }
+    }
+
     invariant every done, slot in slots { slot < found.size and found[slot].has(repeats[done]) }
     invariant every echo in found {
       echo.is_real(chapter.numbers, window) and echo.kind is not :opening

@@ -10,8 +10,8 @@ fn ranked_echoes(manuscript: Manuscript, window: Window) -> List<Ranked> {
   for chapter in manuscript.chapters {
     in_chapter = find(chapter, manuscript.vocabulary, window, verdicts.is_name)
     for echo in in_chapter.sorted_by(echo => echo.first) {
-      var uses = List<Text>()
-      echo.for_each_start(start => uses.push(chapter.phrase(start, echo.length)))
+      starts: List<Size> = [echo.first, echo.second] + echo.later
+      uses = starts.map(start => copy chapter.phrase(start, echo.length))
       Findings(chapter, [echo], with_uses: false)
         .score_each(verdicts, scored => found.push(Ranked { echo, score: scored.score, uses }))
     }

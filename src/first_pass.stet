@@ -29,7 +29,8 @@ pub data Searched {
   guesses: List<Guess>,
 }
 
-// The chapter is whole lines of a text, and the count of those before it is right.
+// The chapter is whole lines of a text, and the count of those before it is right, apart from any
+// that are before its piece and haven't been added yet.
 pub spec fn Searched.is_placed(self, text: [u8], uncounted_lines: Int) -> Bool {
   @span.start < @span.end <= text.size
     and is_between_lines(text, @span.start)
@@ -109,8 +110,11 @@ fn join(take pieces: List<Piece>, cuts: [Size]) -> Reading {
     }
   }
 
+  claim result.chapters.size == (old pieces).sum(piece => piece.chapters.size)
+
   var reading = Reading {}, lines_before: Size = 0
   for index, piece in take pieces {
+    invariant reading.chapters.size == (old pieces)[..index].sum(done => done.chapters.size)
     invariant every text: List<u8> {
       if are_cuts(cuts, text) and every each in old pieces { each.is_counted(text, cuts) } {
         lines_before + 1 == line_of(text, cuts[index])

@@ -31,6 +31,11 @@ pub fn find(numbers: [u32], links: [Link], window: Window) -> List<Repeat> {
     every other in result[..later] { is_apart(other, phrase) and not is_inside(other, phrase) }
   }
 
+  // A phrase isn't cut short, which would leave its later words an entry of their own.
+  claim every repeat in result {
+    every link in links { not repeat.could_reach(link.at, numbers) }
+  }
+
   distances = spread(links, numbers, window)
   var found = List<Repeat>(), covered = 0
   found.reserve_exact(links.size)
@@ -43,6 +48,7 @@ pub fn find(numbers: [u32], links: [Link], window: Window) -> List<Repeat> {
       repeat.end() <= covered and repeat.end() <= (ends.get(repeat.distance()) else 0)
     }
 
+    invariant every repeat in found { is_whole(repeat, numbers, distances) }
     invariant every end in ends { end <= covered }
     invariant every earlier in links[..done] { is_repeated(earlier.at, found) }
     invariant every later in links[done..] {
@@ -68,6 +74,16 @@ pub spec fn are_nearest(links: [Link], numbers: [u32], window: Int) -> Bool {
       }
     }
   }
+}
+
+// The two uses go on matching as far as a later word, and taking it in wouldn't make them overlap.
+pub spec fn Repeat.could_reach(self, word: Int, numbers: [u32]) -> Bool {
+  length = word + 1 - @second
+  @length < length <= @second - @first and are_alike(numbers, @first, @second, length)
+}
+
+spec fn is_whole(repeat: Repeat, numbers: [u32], distances: [u32]) -> Bool {
+  every word, distance in distances { distance == 0 or not repeat.could_reach(word, numbers) }
 }
 
 pub spec fn is_covered(at: Int, repeats: [Repeat]) -> Bool {
@@ -142,6 +158,7 @@ fn longest_at(numbers: [u32], distances: [u32], at: Size, window: Window, ends: 
   proved require are_real_distances(distances, numbers, window), every end in ends { end <= at }
   claim is_match(result, numbers) and result.distance() <= window
   claim distances[result.second] != 0 and distances[result.end() - 1] != 0
+  claim is_whole(result, numbers, distances)
   claim ends.get(result.distance()) is some(floor) and floor <= result.second <= at < result.end()
 
   var earlier: Size = at - distances[at]
@@ -151,6 +168,11 @@ fn longest_at(numbers: [u32], distances: [u32], at: Size, window: Window, ends: 
     invariant best.second <= at < best.end() and best.distance() <= at - earlier
     invariant (ends.get(best.distance()) else 0) <= best.second
 
+    invariant is_whole(best, numbers, distances)
+      or (earlier == at - distances[at]
+        and best_count == 1
+        and best == Repeat { first: earlier, second: at, length: 1 })
+
     // In "a b, a b, a", going back over a repeat at the same distance would invent "b, a".
     floor = ends[at - earlier]
     whole = Repeat { first: earlier, second: at, length: 1 }.extended(numbers, floor)
@@ -158,6 +180,10 @@ fn longest_at(numbers: [u32], distances: [u32], at: Size, window: Window, ends: 
       1
     } else {
       distances[whole.second..whole.end()].count(distance => distance != 0)
+    }
+
+    prove every word in at + 1..whole.end() { distances[word] == 0 or count >= 2 } by {
+      counts_two(distances[whole.second..whole.end()], at - whole.second, word - whole.second)
     }
 
     if count > best_count { (best, best_count) = (whole.trimmed(distances, at), count) }
@@ -177,6 +203,11 @@ pub fn Repeat.extended(self, numbers: [u32], floor: Int = 0) -> Repeat {
   claim if is_match(self, numbers) { is_match(result, numbers) }
   claim result.distance() == @distance() and result.second <= @second and result.end() >= @end()
   claim result.second >= min(floor, @second)
+  claim if is_match(self, numbers) {
+    result.end() == numbers.size
+      or result.end() == @second + @distance()
+      or numbers[result.end()] != numbers[result.end() - @distance()]
+  }
 
   distance = @distance()
   var start = @second, end = @end()
@@ -196,6 +227,7 @@ fn Repeat.trimmed(self, distances: [u32], anchor: Size) -> Repeat {
   claim result.distance() == @distance()
     and @second <= result.second <= anchor < result.end() <= @end()
   claim distances[result.second] != 0 and distances[result.end() - 1] != 0
+  claim every word in result.end()..@end() { distances[word] == 0 }
 
   var start = @second, last = @end() - 1
   while start < anchor and distances[start] == 0 { start += 1 }

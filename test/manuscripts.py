@@ -63,8 +63,11 @@ def check_entries(manuscript, listed):
                 uses.add((chapter, start, phrase))
                 reported.update((chapter, start + at) for at in range(len(phrase)))
 
+            times, distance = re.search(r'" (twice|\d+ times), \D*(\d+) words? ap', entry).groups()
+            assert times == ("twice" if len(starts) == 2 else f"{len(starts)} times"), entry
+            assert any(start + int(distance) in starts for start in starts), entry
+
             # No two entries pair up the same two words.
-            assert len(starts) >= 2, entry
             for earlier, later in zip(starts, starts[1:]):
                 assert len(phrase) <= later - earlier <= WINDOW, entry
                 new_pairs = {(chapter, earlier + at, later + at) for at in range(len(phrase))}
