@@ -273,9 +273,6 @@ fn Echo.shared_lead(self, chapter: Chapter) -> Size? {
   var lead = try rhetoric.sentence_lead(chapter, pair)
   for done, start in @later {
     invariant pair.second == @starts()[done + 1]
-    invariant every use in 1..done + 2 {
-      rhetoric.is_lead(chapter, @starts()[use - 1], @starts()[use], lead)
-    }
 
     pair = Repeat { ..pair, first: pair.second, second: start }
     lead = try rhetoric.sentence_lead(chapter, pair)

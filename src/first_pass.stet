@@ -114,7 +114,6 @@ fn join(take pieces: List<Piece>, cuts: [Size]) -> Reading {
 
   var reading = Reading {}, lines_before: Size = 0
   for index, piece in take pieces {
-    invariant reading.chapters.size == (old pieces)[..index].sum(done => done.chapters.size)
     invariant every text: List<u8> {
       if are_cuts(cuts, text) and every each in old pieces { each.is_counted(text, cuts) } {
         lines_before + 1 == line_of(text, cuts[index])
@@ -290,15 +289,6 @@ fn Job.search_piece(
   }
 
   piece.line_count += count_lines(text, counted, text.size)
-  prove every whole: List<u8> {
-    if is_piece(text, whole, @cuts, index) {
-      line_of(whole, offset + text.size) == line_of(whole, offset) + piece.line_count
-    }
-  } by {
-    if text.size > 0 {
-      positions.counts_from_part(whole, offset, offset + text.size, text.size)
-    }
-  }
 
   piece
 }

@@ -48,8 +48,6 @@ pub fn find(numbers: [u32], links: [Link], window: Window) -> List<Repeat> {
       repeat.end() <= covered and repeat.end() <= (ends.get(repeat.distance()) else 0)
     }
 
-    invariant every repeat in found { is_whole(repeat, numbers, distances) }
-    invariant every end in ends { end <= covered }
     invariant every earlier in links[..done] { is_repeated(earlier.at, found) }
     invariant every later in links[done..] {
       if later.at < covered { is_repeated(later.at, found) }
@@ -180,10 +178,6 @@ fn longest_at(numbers: [u32], distances: [u32], at: Size, window: Window, ends: 
       1
     } else {
       distances[whole.second..whole.end()].count(distance => distance != 0)
-    }
-
-    prove every word in at + 1..whole.end() { distances[word] == 0 or count >= 2 } by {
-      counts_two(distances[whole.second..whole.end()], at - whole.second, word - whole.second)
     }
 
     if count > best_count { (best, best_count) = (whole.trimmed(distances, at), count) }

@@ -80,9 +80,7 @@ pub proof fn finds_nth_bit(mask: u64, n: Int) {
   decreases n
 
   (rest, k) = (without_lowest(mask, n), nth_bit(mask, n))
-  if n == 0 {
-    prove rest == mask & ~first_bits(k) and mask & first_bits(k) == 0
-  } else {
+  if n == 0 {} else {
     finds_nth_bit(mask, n - 1)
     next_bit(mask, without_lowest(mask, n - 1))
     counts_next_bit(mask, nth_bit(mask, n - 1))

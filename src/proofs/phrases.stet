@@ -28,12 +28,3 @@ proof fn stays_covered(all: [Repeat], kept: [Repeat], index: Int, at: Int) {
     stays_covered(all, kept, later, at)
   }
 }
-
-proof fn counts_two(distances: [u32], one: Int, other: Int) {
-  require 0 <= one < other < distances.size
-  claim if distances[one] != 0 and distances[other] != 0 {
-    distances.count(distance => distance != 0) >= 2
-  }
-
-  count_join(distances[..other], distances[other..], distance => distance != 0)
-}
