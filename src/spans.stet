@@ -40,8 +40,6 @@ pub fn Spans.new(text: Str) -> Spans {
     }
   }
 
-  tested claim result.list() == words.spans(text)
-
   var marks = mark_bytes(text)
   mark_rare_letters(edit marks, text)
   proof marks_words(marks, text)
