@@ -2,7 +2,6 @@
 //
 // An echo can't be scored until the whole manuscript's words have been counted, so its words'
 // numbers are kept until then.
-import arrays
 import ./echoes { Echo, Kind, Section }
 import ./leaders { Best, Score }
 import ./manuscript { Chapter }
@@ -169,7 +168,9 @@ pub simd fn Findings.best_scores(self, verdicts: Verdicts) -> Best {
     score = max(score, scored.score)
   })
 
-  arrays.map(best, score => Score.of(score))
+  var scores: Best = [none; Section.all.size]
+  for section, score in best { scores[section] = Score.of(score) }
+  scores
 }
 
 // The numbers that are kept to list an echo.
