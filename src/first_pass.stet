@@ -322,9 +322,9 @@ fn search_by_guesses(
     }
   }
 
-  all = links.find(chapter.numbers, vocabulary.may_trigger, window)
-  var uncertain = Set<u32>()
-  for done, link in all {
+  var linked = links.find(chapter.numbers, vocabulary.may_trigger, window), uncertain = Set<u32>()
+  spec all = linked
+  for done, link in linked {
     invariant every earlier in all[..done] {
       vocabulary.is_common(chapter.numbers[earlier.at])
         or uncertain.has(chapter.numbers[earlier.at])
@@ -335,7 +335,7 @@ fn search_by_guesses(
   }
 
   guesses = uncertain.map(number => Guess { number, is_name: vocabulary.is_name(number) })
-  linked = all.filter(link => not vocabulary.is_name(chapter.numbers[link.at]))
+  linked.retain(link => not vocabulary.is_name(chapter.numbers[link.at]))
   prove every link in all {
     number = chapter.numbers[link.at]
     vocabulary.is_common(number)
