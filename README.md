@@ -77,7 +77,7 @@ Spelling also joins a few strangers, such as "suit" and "suite". And "comic" joi
 2. src/manuscript.stet turns each chapter into word numbers. src/spans.stet finds the words, and src/spellings.stet looks them up.
 3. src/links.stet keeps the words that could echo, and src/shifts.stet compares that list with shifted copies of itself, 64 words at a time, using SIMD.
 4. src/phrases.stet extends the matches into phrases, and src/echoes.stet sorts them into kinds. A few bytes are kept for each.
-5. Once every word has been counted, src/survey.stet settles the names, and goes back to the chapters that need it.
+5. Once every word has been counted, src/survey.stet settles the names, and goes back to the chapters that need it. src/leaders.stet chooses those with the top entries.
 6. src/ranking.stet puts the echoes in order, and src/report.stet prints them a batch at a time.
 
 ## Speed
@@ -94,15 +94,36 @@ The text stays in memory for `--all`, or if it comes from a pipe or has few chap
 bench/shelf.py writes that shelf. The build is guided by src/main.counts, which bench/train.sh renews.
 
 ## What's proved
-- In the list that it's given, the vector search finds each word's nearest earlier use within the shifts that it's asked for, whenever there is one. Choosing that list and those shifts, and turning the result into links between a chapter's words, are only tested.
-- If those links are real, each repeat that the phrase search returns has the same word numbers in both uses, which don't overlap and are within the distance. It begins and ends with a linked word.
-- The rule for which words may trigger an echo never accepts one that's marked as ignored. Matching the ignore list to the manuscript's words, passing the rule's answers to the search, and applying the list to sentence openings are only tested.
+The numbers are those of the rules in NOTES.md. Each proof is about runs that finish, and the longer ones are in src/proofs/.
+
+The search works on word numbers. So here "the same word" means the same number, and a *striking* word is one that isn't marked as ignored, as grammar or as a name. **Giving each spelling the right number, and deciding what's a name, are only tested.**
+
+| Rule | What's proved | Where that stops |
+|-|-|-|
+| 1. Positions | Each use is stored with the exact line and column of its first word in its chapter. Each chapter has the right count of lines before it, across pieces and cores, if the file doesn't change. Reading a use back and adding that count gives its exact position in the manuscript. | Skipping a byte-order mark, matching each ranked entry with its chapter and its stored uses, and printing the digits are only tested. |
+| 2. The ignore list | The stems that are ignored are just those of the listed words. A new word is marked as ignored just if it has one of them, the flags that the search reads agree, and neither ever changes. An echo begins and ends with a striking word. An opening is never all ignored words. The search for openings with no striking word doesn't count ignored ones toward the words that they need. | Splitting the list into words and comments, and that a word's forms share a stem, are only tested. |
+| 3. Chapters | All of an echo's uses are in the chapter that was searched. Chapters are whole lines, and nothing but headings is left out between them. A heading that passes the quick test of its first bytes is never inside one. | What counts as a heading, and that the quick test lets each through, are only tested. So is a lone number or an underlined title straight after another heading. |
+| 4. One entry | A repeated phrase runs on to the last striking word that its two uses share, unless they'd overlap. No repeat is made only of a later, longer one's words, and no two pair up the same words. A repeat that carries on from another's second use joins its entry. | That a phrase also reaches back as far as it should, that the longest is chosen, and that an opening isn't listed twice are only tested. |
+| 5. Real echoes | Each use of an echo or an opening has the same words as the use before, and is within the distance of it. | The distance that's printed is only tested. |
+| 6. No misses | If a striking word is used twice in a chapter within the distance, the search returns entries that cover both uses. | Searching every chapter, sorting entries into sections, ranking them and printing them are only tested. So is finding the openings that have no striking word. |
+
+The shortcuts that make it fast have proofs of their own:
+- **Words.** The vector code finds the same words as the plain rule in src/words.stet.
+- **Cuts.** A place that's found for a cut is the start of a heading, which doesn't underline the line before. That the pieces then have the same chapters as the whole is only tested.
+- **Guesses.** If a chapter's guesses about names were right, it has the echoes that knowing the names would have given. Otherwise it's searched again. Once searched, it's only dropped if it has no echo and no guess. That the second search sees the same words and the final names is only tested.
+- **Top entries.** A chapter is only left out if enough others have a better best score, or the same and come earlier. Working out each chapter's best score is only tested.
+- **Packing.** Each echo is counted and stored once, and its record reads back with the same kind, distance, score and uses. Stepping through those records to rank them is only tested.
 
 ## What's only tested
-- Every line and column is exact.
-- No echo crosses a chapter break. Each chapter is searched by itself, so this rests on recognizing the headings.
-- A phrase is reported once, without entries for its words, and no nearby repeat of a striking word is missed.
+Besides what's named above:
+- Rule 7, that a speaker's name doesn't echo.
+- Endings, sentences, deliberate repetition, scores, excerpts and the printed report.
 - The report is the same however the manuscript is cut up and shared among cores.
-- Words, endings, sentences, names, deliberate repetition, openings, ranking and the printed report.
+- A file that isn't text is refused, and one that changes is read again.
 
-src/plain/ has a plain version of the program, and the tests compare the two on generated manuscripts. To change a rule, change it in both. Each kind of regular ending is tried on invented words, as an echo and on the ignore list. test/manuscripts.py checks the built program's reports against generated manuscripts. Indexes and arithmetic that aren't proved safe are checked at run time.
+src/plain/ has a plain version of the program, and the tests compare the two on generated manuscripts. To change a rule, change it in both. Each kind of regular ending is tried on invented words, as an echo and on the ignore list.
+
+test/manuscripts.py checks the built program's reports against all seven rules, without the plain version. Its manuscripts come from test/invented.py, which knows each word's root, position and chapter from how it wrote it. They have names, every form of heading, lines that only look like headings, and each kind of regular ending.
+
+## What's checked as it runs
+Each piece of the manuscript has to have been read exactly once, and sentences have to start in order. Indexes and arithmetic that aren't proved safe are checked too. If such a check fails, the program stops.
