@@ -26,6 +26,11 @@ expect_text out '   2:9 '
 if [ -w /dev/full ]; then
   expect_exit 3 sh -c '"$PROGRAM" in > /dev/full'
   expect_text err 'output was lost'
+
+  # This report has about 100 MB.
+  awk 'BEGIN { for (n = 0; n < 600000; n++) print "A moth or two moths\n#" }' > long
+  expect_exit 3 sh -c '"$PROGRAM" --all long > /dev/full'
+  expect_text err 'output was lost'
 fi
 
 expect_exit 2 "$PROGRAM" missing
