@@ -40,7 +40,7 @@ Each use is shown at its line and column. The loudest echoes come first: a score
 | `-a`, `--all` | Lists every entry. |
 | `-d`, `--deliberate` | Also lists the repeats and names that were spared. |
 
-`-i` and `-c` can be repeated. With no file, it reads standard input. It exits with 0 whether or not there are echoes, with 2 for a bad option or a file that it can't read, and with 3 if output was lost.
+`-i` and `-c` can be repeated. With no file, it reads standard input. It exits with 0 whether or not there are echoes, with 2 for a bad option or a file that it can't read, and with 3 if output was lost. If its reader goes away, as after `| head`, it stops quietly with 141.
 
 ## What counts
 - **Endings** are folded together, in the manuscript and on the ignore list, whichever form is listed. "Which forms are one word", below, has the details.

@@ -39,11 +39,15 @@ Options is cli.Cli {
 type NotText { name: Text, position: Position }
 type LostOutput { error: io.Error }
 
+// What any command exits with after `| head`.
+const closed_pipe_code: u8 = 141
+
 fn main() -> u8 {
   options = cli.read<Options>("echoes") catch e { return cli.report(e) }
   run(options) catch e {
     return match e {
       io.Error(error) => io.report(2, "echoes: {error}")
+      LostOutput(lost) if lost.error.reason is :closed => closed_pipe_code
       LostOutput(lost) => io.report(3, "echoes: output was lost: {lost.error}")
       NotText(bad) => io.report(
         2,
@@ -128,11 +132,10 @@ fn print(report: Report) {
     :in_order,
     (),
     part => report.render(part),
-    (edit _, take bytes) => Stdout.write(bytes),
-  )
-
-  // This fails if any of that was lost.
-  io.with_stdout(_ => {}) catch error { fail LostOutput { error } }
+    (edit _, take bytes) => io.write_stdout(bytes),
+  ) catch error {
+    fail LostOutput { error }
+  }
 }
 
 // Drops any byte-order mark, which editors don't count as a column. A zero byte is valid UTF-8,
