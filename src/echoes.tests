@@ -45,6 +45,11 @@ test "an echo crosses a paragraph, but not a chapter" {
   expect listed("A pale moth, so pale\n# Two\nmoth") == ["pale/pale"]
 }
 
+test "a wrapped line that starts like a heading is still searched" {
+  expect listed("The gossamer hung through a brief\ninterlude. Then her gossamer tore.")
+    == ["gossamer/gossamer"]
+}
+
 test "an ignored word can only be inside a phrase, where it adds nothing" {
   expect listed("A moth or two moths", "Moths").is_empty()
   expect listed("A pale moth, her pale moth", "moth") == ["pale/pale"]
