@@ -56,6 +56,25 @@ test "prose and scene breaks aren't headings" {
   expect texts("a\n\n{line}\n\nb").size == 1
 }
 
+test "wrapping a sentence at any space doesn't make a heading" {
+  numbered = numbered_divisions.flat_map(word => ["3", "three", "I"].map(n => "{word} {n}"))
+  for division in named_divisions + numbered {
+    for rest in [".", ". Then", ": it", "—so", " (a dull one)", ".” So", "…", " Tom wrote"] {
+      for emphasis in ["", "_"] {
+        text = "She read the brief, {emphasis}{division}{emphasis}{rest} and the {division}{rest}"
+        for at, byte in text.bytes {
+          if byte == ' ' { expect texts("{text[..at]}\n{text[at + 1..]}").size == 1 }
+        }
+      }
+    }
+  }
+}
+
+test "a title in lower case is a heading where no sentence is under way" {
+  before = each("", "a\n\n", "She left.\n", "“Go!”\r\n", "# Book\n")
+  expect texts("{before}{each("chapter 2: the well", "epilogue.")}\nb").last() == "b"
+}
+
 test "a number alone is a heading, unless it ends a wrapped paragraph" {
   number = each("7", "7.", "XII", "I.", "c", "Twenty-One", "- 7 -")
   expect texts("a\n\n{number}\nb") == ["a\n\n", "b"]
