@@ -221,9 +221,19 @@ inline fn Headings.may_start(self, text: [u8], at: Size) -> Bool {
 // If a line is a heading, returns the offset of the next one.
 fn Headings.heading_end(self, text: Str, at: Size, is_set_apart: fn() -> Bool) -> Size? {
   (line, next) = line_at(text, at)
-  if is_heading(line) or @markers.any(marker => line.starts_with(marker)) { return next }
-  if not is_lone_number(line) and not is_underlined(line, text, next) { return none }
-  if is_set_apart() { next } else { none }
+  if @markers.any(marker => line.starts_with(marker)) { return next }
+
+  is_break = if is_heading(line) {
+    not may_be_prose(line) or follows_sentence(text, at) or is_set_apart()
+  } else {
+    (is_lone_number(line) or is_underlined(line, text, next)) and is_set_apart()
+  }
+
+  if is_break { next } else { none }
+}
+
+fn follows_sentence(text: Str, at: Size) -> Bool {
+  at > 0 and not stops_mid_sentence(line_at(text, line_before(text, at)).0)
 }
 
 fn follows_blank_line(text: Str, at: Size) -> Bool {
@@ -295,9 +305,30 @@ fn is_heading(line: Str) -> Bool {
     if title.is_empty() or title[0].is_space() { return true }
   }
 
-  (first, rest) = cut_word(line.trim_start_chars("#").trim_chars(decoration))
-  if is_one_of(first, named_divisions) { return is_title(rest) }
-  is_one_of(first, numbered_divisions) and after_number(rest) is some(title) and is_title(title)
+  after_division(line.trim_start_chars("#").trim_chars(decoration)) is some(rest) and is_title(rest)
+}
+
+// Skips "Chapter 2", "Epilogue" or the like. Returns none if the text doesn't start with one.
+fn after_division(text: Str) -> Str? {
+  (first, rest) = cut_word(text)
+  if is_one_of(first, named_divisions) { return rest }
+  if is_one_of(first, numbered_divisions) { after_number(rest) } else { none }
+}
+
+// Wrapping a paragraph can leave a line such as "interlude. Then she left".
+fn may_be_prose(heading: Str) -> Bool {
+  bare = heading.trim_chars(decoration)
+  words.starts_in_lower_case(bare) and after_division(bare) != ""
+}
+
+fn stops_mid_sentence(line: Str) -> Bool {
+  last = last_char(line) else return false
+  words.is_letter_or_digit(last) or last is ',' | ';' | ':' | '—'
+}
+
+// Looks past any marks that close a quotation, a bracket or emphasis.
+fn last_char(line: Str) -> Char? {
+  line.char_list().last_where(char => char is not '"' | '\'' | '”' | '’' | ')' | ']' | '*' | '_')
 }
 
 // Tells what follows in "Chapter 2: The Well" from what follows in "Chapter 2 was dull".

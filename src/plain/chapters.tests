@@ -22,11 +22,11 @@ const number_words: Set<Text> = Set.of(
 // Returns the stretches of text between headings, in order. Some may be empty. A line that starts
 // with one of the writer's markers counts as a heading too.
 pub fn split(text: Str, markers: [Text]) -> List<Span> {
-  var chapters = List<Span>(), follows_blank = true
+  var chapters = List<Span>(), follows_blank = true, is_mid_sentence = false
   var start: Size = 0, at: Size = 0
   while at < text.size {
     (line, next) = line_at(text, at)
-    is_break = is_heading(line)
+    is_break = (is_heading(line) and not (is_mid_sentence and may_be_prose(line)))
       or markers.any(marker => line.starts_with(unicode.trim(marker)))
       or (follows_blank and (is_lone_number(line) or is_underlined(line, text, next)))
 
@@ -36,6 +36,7 @@ pub fn split(text: Str, markers: [Text]) -> List<Span> {
     }
 
     follows_blank = is_break or line.is_empty()
+    is_mid_sentence = not is_break and stops_mid_sentence(line)
     at = next
   }
 
@@ -58,9 +59,30 @@ fn is_heading(line: Str) -> Bool {
     if title.is_empty() or title[0].is_space() { return true }
   }
 
-  (first, rest) = cut_word(line.trim_start_chars("#").trim_chars(decoration))
-  if is_one_of(first, named_divisions) { return is_title(rest) }
-  is_one_of(first, numbered_divisions) and after_number(rest) is some(title) and is_title(title)
+  after_division(line.trim_start_chars("#").trim_chars(decoration)) is some(rest) and is_title(rest)
+}
+
+// Skips "Chapter 2", "Epilogue" or the like. Returns none if the text doesn't start with one.
+fn after_division(text: Str) -> Str? {
+  (first, rest) = cut_word(text)
+  if is_one_of(first, named_divisions) { return rest }
+  if is_one_of(first, numbered_divisions) { after_number(rest) } else { none }
+}
+
+// Wrapping a paragraph can leave a line such as "interlude. Then she left".
+fn may_be_prose(heading: Str) -> Bool {
+  bare = heading.trim_chars(decoration)
+  words.starts_in_lower_case(bare) and after_division(bare) != ""
+}
+
+fn stops_mid_sentence(line: Str) -> Bool {
+  last = last_char(line) else return false
+  words.is_letter_or_digit(last) or last is ',' | ';' | ':' | '—'
+}
+
+// Looks past any marks that close a quotation, a bracket or emphasis.
+fn last_char(line: Str) -> Char? {
+  line.char_list().last_where(char => char is not '"' | '\'' | '”' | '’' | ')' | ']' | '*' | '_')
 }
 
 // Tells what follows in "Chapter 2: The Well" from what follows in "Chapter 2 was dull".
