@@ -81,6 +81,38 @@ test "a number alone is a heading, unless it ends a wrapped paragraph" {
   expect texts("a\n{number}\nb").size == 1
 }
 
+test "any number in words makes a heading" {
+  units = "one two three four five six seven eight nine".words().list()
+  teens = "ten eleven twelve thirteen fourteen fifteen sixteen seventeen eighteen nineteen"
+  var numbers = (units + teens.words().list()).map(word => copy word)
+  for tens in "twenty thirty forty fifty sixty seventy eighty ninety".words() {
+    numbers.push(tens)
+    numbers.append(units.map(unit => "{tens}-{unit}"))
+  }
+
+  lead = each("", "Chapter ") + each("", "One Hundred ", "Two Hundred and ", "ONE-HUNDRED-AND-")
+  for number in numbers { expect texts("a\n\n{lead}{number}\nb") == ["a\n\n", "b"] }
+}
+
+test "only hundreds go on with an and" {
+  line = each("Two and two", "One hundred and", "Chapter one hundred and the rest")
+  expect texts("a\n\n{line}\nb").size == 1
+}
+
+test "any underline makes a heading, but for dashes under a finished sentence" {
+  for style in ["~", "*~*", "__~__", "“~”", "'~'", "A (~)", "[~]"] {
+    for stop in ["", ".", "?", "!"] {
+      for indent in ["", "   "] {
+        for underline in ["=", "==", "======== ", "-", "--", "-------- "] {
+          title = style.replace("~", "Deep Well{stop}")
+          is_break = stop == "" or underline[0] == '='
+          expect texts("a\n\n{indent}{title}\n{indent}{underline}\nwords").size == 1 + Int(is_break)
+        }
+      }
+    }
+  }
+}
+
 expect texts("a\n\nThe Well\n===\nb") == ["a\n\n", "===\nb"]
 expect texts("a\n\nThe Well\n---\nb") == ["a\n\n", "---\nb"]
 expect texts("a\n\nShe left.\n---\nb").size == 1

@@ -24,6 +24,7 @@ const headings = choices([
   "\n# Two\n|\n\nCHAPTER 2\n\n|\r\nPart One: Moth\r\n|\n\n7\n|\n\nIV.\n8\n|\n7\n",
   "\n\nThe Well\n===\n|\n\nPale moth\n---\n|\n* * *\n|\n\n---\n|\r  Epilogue\r",
   "\n\u{feff}# Three\n|\n\nTwenty-one\n|\n**Book II**\n|\n\nI\n",
+  "\n\n *Pale moth*\n ---\n|\n\nRose\n =\n|\ninterlude. A moth\n|.\nchapter 2: rose\n",
 ])
 
 fn choices(rows: [Str]) -> List<Text> {

@@ -37,6 +37,7 @@ HEADINGS = [
     "Chapter 2: ~", "**Chapter 2**", "PART II: The ~", "Book One", "Prologue", "Epilogue",
     "Interlude: ~", "Preface", "Foreword", "Afterword", "\ufeff# ~", "\fChapter 3", "|7", "|12.",
     "|XII", "|Twenty-One", "|- 7 -", "|The ~|===", "|The ~|---", MARKER, f"  {MARKER} ~",
+    "Chapter One Hundred and One", "|*The ~*|---", "|  The ~|  ==",
 ]
 
 # These don't end a chapter, and their words are part of it.
