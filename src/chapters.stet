@@ -136,7 +136,7 @@ fn Headings.is_break(self, text: Str, at: Size) -> Bool {
 
 // A heading that may underline the line before has to stay in the same piece as that line.
 fn Headings.may_cut(self, text: Str, at: Size) -> Bool {
-  @is_break(text, at) and (follows_blank_line(text, at) or not is_underline_mark(text[at]))
+  @is_break(text, at) and (follows_blank_line(text, at) or not may_underline(text, at))
 }
 
 // Looks in any stretch of a manuscript's bytes for a place to cut it, so that splitting the two
@@ -176,7 +176,7 @@ pub fn Headings.find_cut(self, bytes: [u8]) -> Size? {
 }
 
 // Returns the starts of the lines that may be headings, in order.
-fn Headings.suspects(self, text: [u8]) -> List<Size> {
+fn Headings.suspects(self, text: Str) -> List<Size> {
   claim every later in 0..result.size {
     every earlier in 0..later { result[earlier] <= result[later] }
   }
@@ -203,7 +203,7 @@ fn Headings.suspects(self, text: [u8]) -> List<Size> {
     }
 
     if @may_start(text, at) {
-      if at > 0 and is_underline_mark(text[at]) and found.last() != line_before(text, at) {
+      if at > 0 and may_underline(text, at) and found.last() != line_before(text, at) {
         found.push(line_before(text, at))
       }
 
@@ -322,8 +322,11 @@ fn may_be_prose(heading: Str) -> Bool {
 }
 
 fn stops_mid_sentence(line: Str) -> Bool {
-  last = last_char(line) else return false
-  words.is_letter_or_digit(last) or last is ',' | ';' | ':' | '—'
+  ends_in_word(line) or last_char(line) is some(',' | ';' | ':' | '—')
+}
+
+fn ends_in_word(line: Str) -> Bool {
+  last_char(line) is some(last) and words.is_letter_or_digit(last)
 }
 
 // Looks past any marks that close a quotation, a bracket or emphasis.
@@ -344,16 +347,14 @@ fn is_lone_number(line: Str) -> Bool {
 
 // Dashes under a finished sentence are a scene break, and not an underline.
 fn is_underlined(line: Str, text: Str, next_line: Size) -> Bool {
-  mark = text.get(next_line) else return false
-  if line.is_empty() or not is_underline_mark(mark) { return false }
+  if line.is_empty() or next_line == text.size { return false }
   (underline, _) = line_at(text, next_line)
-  ends_in_word = line.char_list().last() is some(last) and words.is_letter_or_digit(last)
-  underline.size >= 3
-    and underline.bytes.all(byte => byte == mark)
-    and (mark == '=' or ends_in_word)
+  mark = underline.get(0) else return false
+  underline.bytes.all(byte => byte == mark)
+    and (mark == '=' or (mark == '-' and ends_in_word(line)))
 }
 
-fn is_underline_mark(byte: u8) -> Bool { byte is '=' | '-' }
+fn may_underline(text: Str, at: Size) -> Bool { line_at(text, at).0.get(0) is some('=' | '-') }
 
 // Skips a number such as 21, XXI or Twenty-One. Returns none if the text doesn't start with one.
 fn after_number(text: Str) -> Str? {
@@ -361,11 +362,16 @@ fn after_number(text: Str) -> Str? {
   if is_numeral(first) { return after_first }
   if not number_words.has(first.lower_ascii()) { return none }
 
-  var rest = after_first
+  var rest = after_first, unread = after_first, previous = first
   loop {
-    (word, after) = cut_word(rest.trim_start().trim_prefix("-"))
-    if not number_words.has(word.lower_ascii()) { return rest }
-    rest = after
+    (word, after) = cut_word(unread.trim_start().trim_prefix("-"))
+    if number_words.has(word.lower_ascii()) {
+      rest = after
+    } else if not (previous.equals_no_case_ascii("hundred") and word.equals_no_case_ascii("and")) {
+      return rest
+    }
+
+    (previous, unread) = (word, after)
   }
 }
 

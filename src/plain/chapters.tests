@@ -76,8 +76,11 @@ fn may_be_prose(heading: Str) -> Bool {
 }
 
 fn stops_mid_sentence(line: Str) -> Bool {
-  last = last_char(line) else return false
-  words.is_letter_or_digit(last) or last is ',' | ';' | ':' | '—'
+  ends_in_word(line) or last_char(line) is some(',' | ';' | ':' | '—')
+}
+
+fn ends_in_word(line: Str) -> Bool {
+  last_char(line) is some(last) and words.is_letter_or_digit(last)
 }
 
 // Looks past any marks that close a quotation, a bracket or emphasis.
@@ -98,13 +101,11 @@ fn is_lone_number(line: Str) -> Bool {
 
 // Dashes under a finished sentence are a scene break, and not an underline.
 fn is_underlined(line: Str, text: Str, next_line: Size) -> Bool {
-  mark = text.get(next_line) else return false
-  if line.is_empty() or mark is not '=' | '-' { return false }
+  if line.is_empty() or next_line == text.size { return false }
   (underline, _) = line_at(text, next_line)
-  ends_in_word = line.char_list().last() is some(last) and words.is_letter_or_digit(last)
-  underline.size >= 3
-    and underline.bytes.all(byte => byte == mark)
-    and (mark == '=' or ends_in_word)
+  mark = underline.get(0) else return false
+  underline.bytes.all(byte => byte == mark)
+    and (mark == '=' or (mark == '-' and ends_in_word(line)))
 }
 
 // Skips a number such as 21, XXI or Twenty-One. Returns none if the text doesn't start with one.
@@ -113,11 +114,16 @@ fn after_number(text: Str) -> Str? {
   if is_numeral(first) { return after_first }
   if not number_words.has(first.lower_ascii()) { return none }
 
-  var rest = after_first
+  var rest = after_first, unread = after_first, previous = first
   loop {
-    (word, after) = cut_word(rest.trim_start().trim_prefix("-"))
-    if not number_words.has(word.lower_ascii()) { return rest }
-    rest = after
+    (word, after) = cut_word(unread.trim_start().trim_prefix("-"))
+    if number_words.has(word.lower_ascii()) {
+      rest = after
+    } else if not (previous.equals_no_case_ascii("hundred") and word.equals_no_case_ascii("and")) {
+      return rest
+    }
+
+    (previous, unread) = (word, after)
   }
 }
 
