@@ -33,6 +33,7 @@ expect listed("").is_empty()
 expect listed("A glimmer, and then it glimmered.") == ["glimmer/glimmered"]
 expect listed("A moth or two moths", window: 3) == ["moth/moths"]
 expect listed("A moth or two moths", window: 2).is_empty()
+expect listed("3rd place (3rd of nine)").is_empty()
 
 test "a phrase has one entry, however often it's used" {
   expect listed("A silver lantern, two silver\nlanterns and her silver lantern")

@@ -57,6 +57,8 @@ test "other capitals don't make a name" {
   expect names("She met Rose.\n# Two\nA rose grew.").is_empty()
 }
 
+expect names("On the 19th she left at 10am.").is_empty()
+
 // The pieces of what can come between two words.
 table Tail     | text: Str {
   nothing      | ""
