@@ -182,6 +182,15 @@ fn root(start: Str, first: Syllable, second: Syllable?) -> Text {
   "{start}{first.vowel.name}{first.end.name}{rest}"
 }
 
+test "a number is no name and no echo, whatever letters follow it" (number: u16, unit: Syllable) {
+  for suffix in ["", "s", "’s", "th", "TH", "am", "x4", root("", unit, none)] {
+    for gap in [" ", ", ", " (", "\n"] {
+      text = "the{gap}{number}{suffix} or her{gap}{number}{suffix}"
+      expect listed(text).is_empty() and not Manuscript(text).verdicts().is_name.has(true)
+    }
+  }
+}
+
 test "any two regular forms echo, unless any form is ignored" (first: Syllable, second: Syllable?) {
   for family in Family.all {
     forms = family.forms.words().map(form => form.replace("~", root("zv", first, second)))
