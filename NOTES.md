@@ -20,6 +20,7 @@
 - A file that isn't UTF-8, or has a zero byte, is refused, with the line and column of the fault.
 - A large file that changes while it's being checked is read again, whole, and the report is for that reading.
 - Distance runs from the first word of one use to the first word of the next, so neighbors are 1 apart.
+- A word that starts with a digit, such as "19th" or "10am", is a number.
 - A hyphen separates words, in the ignore list too. Case is ignored, and accents aren't.
 - Before a speaker's name, several closing quotation marks count as one, and so do several spaces.
 - An underlined title is one line, after a blank line or a heading. Dashes only underline one that ends in a word, apart from closing marks. Otherwise they're a scene break.

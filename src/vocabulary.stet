@@ -383,6 +383,8 @@ fn is_grammar_word(word: Str) -> Bool {
 }
 
 fn is_number_or_initial(word: Str) -> Bool {
+  if word.get(0) is some('0'..='9') { return true }
+
   var letters = 0
   for char in word.chars {
     letters += Int(unicode.is_letter(char))

@@ -99,7 +99,8 @@ fn Vocabulary.learn(edit self, spelling: Str) -> u32 {
 }
 
 fn kind_of(word: Str, stem: Str) -> Kind {
-  is_number_or_initial = word.char_list().count(unicode.is_letter) < 2
+  is_number_or_initial =
+    word.get(0) is some('0'..='9') or word.char_list().count(unicode.is_letter) < 2
   if is_number_or_initial or grammar_words.has(word.trim_suffix("'s")) { return :grammar }
   if everyday_stems.has(stem) { :everyday } else { :unusual }
 }
