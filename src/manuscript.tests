@@ -58,6 +58,8 @@ test "other capitals don't make a name" {
 }
 
 expect names("On the 19th she left at 10am.").is_empty()
+expect names("It fell.Gossamer tore.").is_empty()
+expect names("Mr.\u{a0}Pell sat.") == ["Pell"]
 
 // The pieces of what can come between two words.
 table Tail     | text: Str {
