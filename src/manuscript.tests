@@ -61,6 +61,21 @@ expect names("On the 19th she left at 10am.").is_empty()
 expect names("It fell.Gossamer tore.").is_empty()
 expect names("Mr.\u{a0}Pell sat.") == ["Pell"]
 
+test "the mark before a capital decides whether it's a name, and the kind of space doesn't" {
+  space = each("", " ", "  ", "\u{a0}", "\u{2009}", "\u{202f}", "\u{a0} ")
+  for lead in ["Mr.", "Prof.", "J.", "J.R.", "so,", "so;"] {
+    expect names("{lead}{space}Pell") == ["Pell"]
+  }
+
+  for lead in ["so", "“so,”"] {
+    if not space.is_empty() { expect names("{lead}{space}Pell") == ["Pell"] }
+  }
+
+  for lead in ["so.", "I.", "3.", "so?", "so!", "so...", "so…", "so:", "so—", "“so.”"] {
+    expect names("{lead}{space}Pell").is_empty()
+  }
+}
+
 // The pieces of what can come between two words.
 table Tail     | text: Str {
   nothing      | ""
