@@ -22,7 +22,7 @@
 - Distance runs from the first word of one use to the first word of the next, so neighbors are 1 apart.
 - A word that starts with a digit, such as "19th" or "10am", is a number.
 - A hyphen separates words, in the ignore list too. Case is ignored, and accents aren't.
-- Before a speaker's name, several closing quotation marks count as one, and so do several spaces.
+- Before a speaker's name, several closing quotation marks count as one, and so do several spaces. Before any name, a no-break or thin space counts as a space.
 - An underlined title is one line, after a blank line or a heading. Dashes only underline one that ends in a word, apart from closing marks. Otherwise they're a scene break.
 - A line in lower case such as "interlude. Then she left" is prose if the line before stops in mid-sentence. With nothing after its word or number, as in "chapter iv", it's always a heading.
 - A heading's own words are neither searched nor counted.

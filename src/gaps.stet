@@ -50,9 +50,23 @@ pub inline fn plainly_ends_sentence(before: [u8], between: [u8], after: [u8]) ->
 fn is_capital(byte: u8) -> Bool { byte -% 'A' < 26 }
 
 // Whether only a name would have a capital after this gap.
-pub fn is_mid_clause(is_sentence_break: Bool, between: Str) -> Bool {
-  (not is_sentence_break and between.bytes.all(byte => byte is ' ' | ',' | ';' | '.'))
-    or leads_to_speaker(between)
+pub fn is_mid_clause(is_sentence_break: Bool, before: Str, between: Str) -> Bool {
+  // A bare dot may be a full stop whose space was left out.
+  if between == "." { return is_abbreviation(before) }
+
+  marks = with_plain_spaces(between)
+  (not is_sentence_break and marks.bytes.all(byte => byte is ' ' | ',' | ';' | '.'))
+    or leads_to_speaker(marks)
+}
+
+// Replaces no-break spaces and the like, but not tabs or line ends.
+fn with_plain_spaces(text: Str) -> Text {
+  var plain = ""
+  for char in text.chars {
+    plain.push_char(if unicode.category(char) is :space_separator { ' ' } else { char })
+  }
+
+  plain
 }
 
 // As in `"Come in," Tom said`. Nested quotations may close together.

@@ -56,7 +56,8 @@ pub fn Chapter.gap_before(self, word: Int) -> Gap {
 
 // Whether only a name would have a capital at this word.
 fn Chapter.is_mid_clause(self, word: Int) -> Bool {
-  gaps.is_mid_clause(@sentence_edges[word], @text_before(word))
+  before = if word == 0 { "" } else { @phrase(word - 1) }
+  gaps.is_mid_clause(@sentence_edges[word], before, @text_before(word))
 }
 
 fn Chapter.text_before(self, word: Int) -> Str {

@@ -29,9 +29,23 @@ pub fn classify(before: Str, between: Str, after: Str) -> Gap {
 }
 
 // Whether only a name would have a capital after this gap.
-pub fn is_mid_clause(gap: Gap, between: Str) -> Bool {
-  (gap is not :sentence_break and between.bytes.all(byte => byte is ' ' | ',' | ';' | '.'))
-    or leads_to_speaker(between)
+pub fn is_mid_clause(gap: Gap, before: Str, between: Str) -> Bool {
+  // A bare dot may be a full stop whose space was left out.
+  if between == "." { return is_abbreviation(before) }
+
+  marks = with_plain_spaces(between)
+  (gap is not :sentence_break and marks.bytes.all(byte => byte is ' ' | ',' | ';' | '.'))
+    or leads_to_speaker(marks)
+}
+
+// Replaces no-break spaces and the like, but not tabs or line ends.
+fn with_plain_spaces(text: Str) -> Text {
+  var plain = ""
+  for char in text.chars {
+    plain.push_char(if unicode.category(char) is :space_separator { ' ' } else { char })
+  }
+
+  plain
 }
 
 // As in `"Come in," Tom said`. Nested quotations may close together.

@@ -37,7 +37,7 @@ fn read_chapter(text: Str, offset: Size, edit vocabulary: Vocabulary) -> Chapter
     word = text[span.start..span.end]
     between = text[at..span.start]
     gap: Gap = if at == 0 { :sentence_break } else { gaps.classify(previous, between, word) }
-    chapter.numbers.push(vocabulary.add(word, gaps.is_mid_clause(gap, between)))
+    chapter.numbers.push(vocabulary.add(word, gaps.is_mid_clause(gap, previous, between)))
     chapter.spans.push(span)
     chapter.gaps_before.push(gap)
     previous = word
