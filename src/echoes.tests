@@ -133,6 +133,11 @@ test "openings obey the ignore list, the window and chapter breaks" {
   expect listed("She was cold.\n# Two\nShe was late.").is_empty()
 }
 
+test "an opening isn't lost when the next sentence shares only an ignored word" {
+  expect listed("She was not cold. She was not late. She ran.", "she")
+    == ["She was not/She was not"]
+}
+
 test "the openings inside a repeated passage have no entries" {
   expect listed("Rain fell. It was cold. It was late. ".repeat(2)).size == 1
 }
