@@ -138,6 +138,17 @@ test "an opening isn't lost when the next sentence shares only an ignored word" 
     == ["She was not/She was not"]
 }
 
+test "two sentences that share two words are listed, whatever opens their neighbors" {
+  leads = ["It", "She", "She is", "She was", "She was not", "She was so"]
+  ignored = each("", "she", "was", "not")
+  for before in leads {
+    for after in leads {
+      found = listed("{before} 10. SHE was not 20. SHE was not 30. {after} 40.", ignored)
+      expect found.size == 1 and found[0].count("SHE") == 2
+    }
+  }
+}
+
 test "the openings inside a repeated passage have no entries" {
   expect listed("Rain fell. It was cold. It was late. ".repeat(2)).size == 1
 }
