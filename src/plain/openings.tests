@@ -37,7 +37,7 @@ pub fn plain_runs(
     length = shared_length(chapter, first, second)
     distance = second - first
     is_refrain = length == distance and chapter.is_sentence_edge(second + length)
-    if length == 0
+    if chapter.numbers[second..second + length].all(number => vocabulary.is_ignored(number))
         or distance > window
         or is_refrain
         or is_taken[second..second + length].has(true) {
