@@ -40,6 +40,18 @@ test "a phrase has one entry, however often it's used" {
     == ["silver lantern/silver\nlanterns/silver lantern"]
 }
 
+test "a phrase has one entry, though its middle uses are in a longer one" {
+  expect listed("A pale moth, her pale moth wing, his pale moth wing, my pale moth")
+    == ["pale moth wing/pale moth wing", "pale moth/pale moth/pale moth/pale moth"]
+  expect listed("She was late. She was cold now. She was cold then. She was early.")
+    == ["She was cold/She was cold", "She was/She was/She was/She was"]
+}
+
+test "a word that's used alone is ranked by its closest use, though that's in a phrase" {
+  text = "A storm lantern, and so it was that we had no lantern, not one storm lantern"
+  expect ranked_echoes(Manuscript(text), 100).map(ranked => ranked.echo.distance) == [13, 4]
+}
+
 test "an echo crosses a paragraph, but not a chapter" {
   expect listed("A moth.\n\nHer moth.") == ["moth/moth"]
   expect listed("A moth.\nChapter 2: The Moth\nHer moth.").is_empty()
