@@ -1,3 +1,4 @@
+import random
 import ./findings { Findings }
 import ./whole { Manuscript }
 
@@ -10,8 +11,7 @@ fn ranked_echoes(manuscript: Manuscript, window: Window) -> List<Ranked> {
   for chapter in manuscript.chapters {
     in_chapter = find(chapter, manuscript.vocabulary, window, verdicts.is_name)
     for echo in in_chapter.sorted_by(echo => echo.first) {
-      starts: List<Size> = [echo.first, echo.second] + echo.later
-      uses = starts.map(start => copy chapter.phrase(start, echo.length))
+      uses = echo.uses().map(start => copy chapter.phrase(start, echo.length))
       Findings(chapter, [echo], with_uses: false)
         .score_each(verdicts, scored => found.push(Ranked { echo, score: scored.score, uses }))
     }
@@ -50,6 +50,47 @@ test "a phrase has one entry, though its middle uses are in a longer one" {
 test "a word that's used alone is ranked by its closest use, though that's in a phrase" {
   text = "A storm lantern, and so it was that we had no lantern, not one storm lantern"
   expect ranked_echoes(Manuscript(text), 100).map(ranked => ranked.echo.distance) == [13, 4]
+}
+
+fn Echo.uses(self) -> List<Size> { [@first, @second] + @later }
+
+fn Echo.covers(self, word: Int) -> Bool { @uses().any(start => start <= word < start + @length) }
+
+// No phrase has two entries, unless their uses overlap, as in "ha ha ha".
+fn check_listed_once(found: [Echo], numbers: [u32]) {
+  for index, echo in found {
+    for other in found[..index] {
+      if numbers[echo.first..][..echo.length] == numbers[other.first..][..other.length] {
+        expect echo.uses()
+          .any(one => other.uses().any(start => 0 < (start - one).abs() < echo.length))
+      }
+    }
+  }
+}
+
+// A use that's in no phrase is listed along with the uses on each side of it.
+fn check_lone_uses(found: [Echo], chapter: Chapter) {
+  for at, number in chapter.numbers {
+    earlier = chapter.numbers[..at].find_last(number) else continue
+    if chapter.phrase(at) == "that" { continue }
+    if [earlier, at].any(word => not found.any(echo => echo.length > 1 and echo.covers(word))) {
+      expect found.any(echo => echo.covers(earlier) and echo.covers(at))
+    }
+  }
+}
+
+test "each phrase has one whole entry, in every short chapter" {
+  lines = List.filled_by(3.pow(7), code => {
+    List.filled_by(8, at => ["moth", "fern", "that"][code / 3.pow(at) % 3]).join(" ")
+  })
+
+  manuscript = Manuscript(lines.join("\n#\n"))
+  is_name = manuscript.verdicts().is_name
+  for chapter in manuscript.chapters {
+    found = find(chapter, manuscript.vocabulary, 100, is_name)
+    check_listed_once(found, chapter.numbers)
+    check_lone_uses(found, chapter)
+  }
 }
 
 test "an echo crosses a paragraph, but not a chapter" {
@@ -159,6 +200,14 @@ test "two sentences that share two words are listed, whatever opens their neighb
       expect found.size == 1 and found[0].count("SHE") == 2
     }
   }
+}
+
+test "a run of openings is one entry, whatever is repeated in the middle of it" (seed: u32) {
+  var rng = random.new(seed)
+  middle = List.filled_by(rng.below(6), _ => ["there", "cold", "cold now", "so"][rng.below(4)])
+  sentences = (["late"] + middle + ["early"]).map(rest => "She was {rest}.")
+  expect listed(sentences.join(" ")).filter(uses => uses.starts_with("She was/"))
+    == [sentences.map(_ => "She was").join("/")]
 }
 
 test "the openings inside a repeated passage have no entries" {

@@ -1,5 +1,6 @@
 #!/usr/bin/env python3
 """Runs the built program on generated manuscripts, and checks its reports against their text."""
+import collections
 import os
 import random
 import re
@@ -47,7 +48,8 @@ def locate(entry, manuscript):
 
 def check_entries(manuscript, listed):
     """Returns the (chapter, index) of each word that's in an entry."""
-    reported, pairs, uses = set(), set(), set()
+    reported, uses = set(), set()
+    pairs, extents = collections.defaultdict(list), collections.defaultdict(list)
     for heading, entries in listed.items():
         for entry in entries:
             chapter, starts, phrase = locate(entry, manuscript)
@@ -67,12 +69,25 @@ def check_entries(manuscript, listed):
             assert times == ("twice" if len(starts) == 2 else f"{len(starts)} times"), entry
             assert any(start + int(distance) in starts for start in starts), entry
 
-            # No two entries pair up the same two words.
+            if not set(phrase) <= manuscript.non_triggers:
+                extents[chapter, phrase].append((starts[0], starts[-1]))
+
             for earlier, later in zip(starts, starts[1:]):
                 assert len(phrase) <= later - earlier <= WINDOW, entry
-                new_pairs = {(chapter, earlier + at, later + at) for at in range(len(phrase))}
-                assert not pairs & new_pairs, entry
-                pairs |= new_pairs
+                is_midway = starts[0] < earlier and later < starts[-1]
+                for at in range(len(phrase)):
+                    pairs[chapter, earlier + at, later + at].append((len(phrase), is_midway))
+
+    # Two entries only pair up the same two words if the shorter has uses on both sides of them.
+    for pair, owners in pairs.items():
+        owners.sort()
+        for (length, is_midway), (next_length, _) in zip(owners, owners[1:]):
+            assert is_midway and length < next_length, ("is paired twice", pair)
+
+    for phrase, spans in extents.items():
+        spans.sort()
+        for (_, last), (first, _) in zip(spans, spans[1:]):
+            assert first - last > WINDOW, ("has two entries", phrase)
     return reported
 
 
