@@ -14,8 +14,8 @@
 
 ## Other rules
 - A scene break such as `* * *` ends a chapter only if the writer says so.
-- A phrase that's used three times or more is one entry, which points to every use.
-- A word of a repeated phrase that's also used alone nearby is an echo of its own.
+- A phrase that's used three times or more is one entry, which points to every use. Uses can't overlap, so "ha ha ha" may end one entry for "ha ha" and begin another.
+- A word or a part of a repeated phrase that's also used alone nearby is an echo of its own. That points to its lone uses, the uses on each side of those, and any in between. Those in between don't affect its distance.
 - A column counts Unicode characters from 1, so a tab is one. A byte-order mark at the start isn't counted. Lines end with LF, CR LF or CR.
 - A file that isn't UTF-8, or has a zero byte, is refused, with the line and column of the fault.
 - A large file that changes while it's being checked is read again, whole, and the report is for that reading.

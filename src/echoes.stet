@@ -1,10 +1,10 @@
 // Gathers a chapter's repeats into echoes, and says how loud an echo is.
-part proofs/echoes
+part chains, proofs/echoes
 
 import ./links { Link, is_in_order, is_linked }
 import ./manuscript { Chapter }
 import ./openings
-import ./phrases { Repeat, are_alike }
+import ./phrases { Repeat, are_alike, is_chain }
 import ./rhetoric { Device }
 import ./shifts { Window }
 import ./vocabulary { Vocabulary }
@@ -49,10 +49,7 @@ pub spec fn Echo.starts(self) -> [Size] { [@first, @second] + @later }
 // Each use lies in the chapter, has the same words as the one before it, and is within the window
 // of that one.
 pub spec fn Echo.is_real(self, numbers: [u32], window: Int) -> Bool {
-  @length >= 1 and every use in 1..@starts().size {
-    (earlier, later) = (@starts()[use - 1], @starts()[use])
-    earlier < later <= earlier + window and are_alike(numbers, earlier, later, @length)
-  }
+  @length >= 1 and is_chain(@starts(), @length, numbers, window)
 }
 
 pub spec fn is_reported(at: Int, found: [Echo]) -> Bool {
@@ -139,7 +136,11 @@ pub fn from_links(
   }
 
   repeats = phrases.find(chapter.numbers, linked, window)
-  var found = gather(repeats, chapter, proof_only(window))
+  var found = join_chains(gather(repeats, chapter, proof_only(window)), chapter, linked, window)
+  prove every repeat in repeats {
+    any echo in found { echo.has(repeat) }
+  }
+
   for edit echo in found { echo.recognize_opening(chapter, proof_only(window)) }
 
   for run in openings.plain_runs(chapter, vocabulary, repeats, window) {
@@ -235,16 +236,20 @@ fn gather(repeats: [Repeat], chapter: Chapter, window: ProofOnly<Int>) -> List<E
   found
 }
 
-// An echo is only deliberate if every repeat in it is.
 fn Echo.add(edit self, repeat: Repeat, kind: Kind) {
   claim @starts() == (old self).starts() + [repeat.second] and @length == old @length
   claim @first == old @first and @second == old @second and (@kind == old @kind or @kind == kind)
 
   @later.push(repeat.second)
+  @weigh(kind, repeat.distance())
+}
+
+// An echo is only deliberate if every repeat in it is.
+fn Echo.weigh(edit self, kind: Kind, distance: Int) {
   match (@kind.section, kind.section) {
-    (:deliberate, :echoes) => (@kind, @distance) = (kind, repeat.distance())
+    (:deliberate, :echoes) => (@kind, @distance) = (kind, distance)
     (:echoes, :deliberate) => {}
-    else => @distance = min(@distance, repeat.distance())
+    else => @distance = min(@distance, distance)
   }
 }
 

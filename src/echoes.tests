@@ -44,7 +44,7 @@ test "a phrase has one entry, though its middle uses are in a longer one" {
   expect listed("A pale moth, her pale moth wing, his pale moth wing, my pale moth")
     == ["pale moth wing/pale moth wing", "pale moth/pale moth/pale moth/pale moth"]
   expect listed("She was late. She was cold now. She was cold then. She was early.")
-    == ["She was cold/She was cold", "She was/She was/She was/She was"]
+    == ["She was/She was/She was/She was", "She was cold/She was cold"]
 }
 
 test "a word that's used alone is ranked by its closest use, though that's in a phrase" {

@@ -1,6 +1,6 @@
 // Finds sentences that open alike.
 import ./manuscript { Chapter }
-import ./phrases { Repeat, are_alike }
+import ./phrases { Repeat, are_alike, is_chain }
 import ./shifts { Window }
 import ./vocabulary { Vocabulary }
 
@@ -8,10 +8,7 @@ import ./vocabulary { Vocabulary }
 pub data Run { starts: List<Size>, length: Size, distance: Int }
 
 pub spec fn Run.is_real(self, numbers: [u32], window: Int) -> Bool {
-  @length >= 1 and @starts.size >= 2 and every use in 1..@starts.size {
-    (earlier, later) = (@starts[use - 1], @starts[use])
-    earlier < later <= earlier + window and are_alike(numbers, earlier, later, @length)
-  }
+  @length >= 1 and @starts.size >= 2 and is_chain(@starts, @length, numbers, window)
 }
 
 // Finds openings such as "She was", which have no trigger, and so aren't among the repeats.
@@ -32,26 +29,43 @@ pub fn plain_runs(
   }
 
   var runs = List<Run>(), previous: Size = 0
+
+  // The sentences since the last run that repeat in some other way, and how many words they all
+  // share with it. They join the run if it goes on after them.
+  var passed = List<Size>(), common: Size = 0
   for second in chapter.sentence_starts {
     invariant every run in runs { run.is_real(chapter.numbers, window) }
+    invariant if common > 0 {
+      runs.last() is some(run)
+        and run.starts.last() is some(last)
+        and common <= run.length
+        and (passed.last() else last) == previous
+        and is_chain([last] + passed, common, chapter.numbers, window)
+    }
 
     first = replace(edit previous, second)
     length = shared_length(chapter, first, second)
     distance = second - first
-    is_refrain = length == distance and chapter.is_sentence_edge(second + length)
-    if chapter.numbers[second..second + length].all(number => vocabulary.is_ignored(number))
-        or distance > window
-        or is_refrain
-        or overlaps_any(repeats, second, second + length, window) {
+    if distance > window
+        or chapter.numbers[second..second + length].all(number => vocabulary.is_ignored(number)) {
+      common = 0
       continue
     }
 
-    if edit runs.last() is some(run) and run.starts.last() == first {
-      run.starts.push(second)
-      (run.length, run.distance) = (min(run.length, length), min(run.distance, distance))
+    common = min(common, length)
+    passed.push(second)
+    is_refrain = length == distance and chapter.is_sentence_edge(second + length)
+    if is_refrain or overlaps_any(repeats, second, second + length, window) { continue }
+
+    if common > 0 and edit runs.last() is some(run) {
+      run.starts.extend(passed)
+      (run.length, run.distance) = (common, min(run.distance, distance))
     } else {
       runs.push(Run { starts: [first, second], length, distance })
+      common = length
     }
+
+    passed.clear()
   }
 
   runs.retain(run => is_noticeable(run, chapter, vocabulary))

@@ -149,6 +149,14 @@ pub spec fn are_alike(numbers: [u32], one: Int, other: Int, length: Int) -> Bool
     and every at in other..other + length { numbers[at] == numbers[at - other + one] }
 }
 
+// Each use has the same words as the one before it, and is within the window of that one.
+pub spec fn is_chain(starts: [Size], length: Int, numbers: [u32], window: Int) -> Bool {
+  every use in 1..starts.size {
+    (earlier, later) = (starts[use - 1], starts[use])
+    earlier < later <= earlier + window and are_alike(numbers, earlier, later, length)
+  }
+}
+
 // Tries each earlier use of a word, by following the distances from one to the next. The phrase
 // with the most triggers wins, and the nearest if there's a tie.
 fn longest_at(numbers: [u32], distances: [u32], at: Size, window: Window, ends: [Int]) -> Repeat {

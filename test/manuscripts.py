@@ -84,10 +84,14 @@ def check_entries(manuscript, listed):
         for (length, is_midway), (next_length, _) in zip(owners, owners[1:]):
             assert is_midway and length < next_length, ("is paired twice", pair)
 
-    for phrase, spans in extents.items():
+    # An entry's uses can't overlap, so "ha ha ha" may end one of "ha ha" and begin another.
+    for (chapter, phrase), spans in extents.items():
         spans.sort()
+        roots = tuple(word.root for word in manuscript.chapters[chapter])
         for (_, last), (first, _) in zip(spans, spans[1:]):
-            assert first - last > WINDOW, ("has two entries", phrase)
+            starts = [at for at in range(last, first + 1) if roots[at:at + len(phrase)] == phrase]
+            gaps = [later - earlier for earlier, later in zip(starts, starts[1:])]
+            assert not all(len(phrase) <= gap <= WINDOW for gap in gaps), ("is split", phrase)
     return reported
 
 

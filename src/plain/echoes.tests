@@ -36,7 +36,7 @@ pub fn find(manuscript: Manuscript, window: Window) -> List<Ranked> {
 fn in_chapter(chapter: Chapter, index: Size, vocabulary: Vocabulary, window: Window) -> List<Echo> {
   triggers = chapter.numbers.map(number => vocabulary.is_trigger(number))
   repeats = phrases.find(chapter.numbers, triggers, window)
-  var found = gather(repeats, chapter, index)
+  var found = join_chains(gather(repeats, chapter, index), chapter, window)
   for edit echo in found { echo.recognize_opening(chapter) }
   for run in openings.plain_runs(chapter, vocabulary, repeats, window) {
     openings.Run { starts, length, distance } = run
@@ -51,11 +51,7 @@ fn gather(repeats: [Repeat], chapter: Chapter, index: Size) -> List<Echo> {
   var found = List<Echo>(), slots_by_use = Map<(Size, Size), Size>()
   for repeat in repeats {
     Repeat { first, second, length } = repeat
-    kind: Kind = if rhetoric.device(chapter, repeat) is some(device) {
-      :deliberate(device)
-    } else {
-      :accidental
-    }
+    kind = kind_of(repeat, chapter)
 
     // A third use joins the echo of the first two.
     slot = slots_by_use.get((first, length)) else found.size
@@ -68,7 +64,7 @@ fn gather(repeats: [Repeat], chapter: Chapter, index: Size) -> List<Echo> {
         distance: repeat.distance(),
       })
     } else {
-      found[slot].add(repeat, kind)
+      found[slot].add([second], kind, repeat.distance())
     }
 
     slots_by_use[(second, length)] = slot
@@ -77,13 +73,69 @@ fn gather(repeats: [Repeat], chapter: Chapter, index: Size) -> List<Echo> {
   found
 }
 
+fn kind_of(repeat: Repeat, chapter: Chapter) -> Kind {
+  if rhetoric.device(chapter, repeat) is some(device) { :deliberate(device) } else { :accidental }
+}
+
+// Carries each echo on to the later ones of its phrase, and to the use after each that stands
+// alone.
+fn join_chains(found: [Echo], chapter: Chapter, window: Window) -> List<Echo> {
+  var joined = List<Echo>(), left = copy found
+  while not left.is_empty() {
+    var echo = left.remove(0), passed = List<Size>()
+    length = echo.length
+    while next_repeat(chapter, passed.last() else echo.starts[echo.starts.size - 1], length, window)
+        is some(repeat) {
+      pair = [repeat.first, repeat.second]
+      if left.find_where(other => other.length == length and other.starts[..2] == pair)
+          is some(at) {
+        other = left.remove(at)
+        echo.add(replace(edit passed, []) + other.starts[1..], other.kind, other.distance)
+      } else if found.any(other => other.length == length and other.starts[1] == repeat.second) {
+        break
+      } else if stands_alone(repeat.first, length, found) {
+        echo.add(
+          replace(edit passed, []) + [repeat.second],
+          kind_of(repeat, chapter),
+          repeat.distance(),
+        )
+      } else {
+        passed.push(repeat.second)
+      }
+    }
+
+    joined.push(echo)
+  }
+
+  joined
+}
+
+fn next_repeat(chapter: Chapter, first: Size, length: Size, window: Window) -> Repeat? {
+  for second in first + 1..=min(first + window, chapter.numbers.size - length) {
+    if chapter.numbers[second..second + length] == chapter.numbers[first..first + length] {
+      return if second < first + length { none } else { Repeat { first, second, length } }
+    }
+  }
+
+  none
+}
+
+// Whether any word of a use is outside all the longer phrases.
+fn stands_alone(start: Size, length: Size, found: [Echo]) -> Bool {
+  List.filled_by(length, at => start + at).any(word => {
+    not found.any(
+      echo => echo.length > length and echo.starts.any(use => use <= word < use + echo.length)
+    )
+  })
+}
+
 // An echo is only deliberate if every repeat in it is.
-fn Echo.add(edit self, repeat: Repeat, kind: Kind) {
-  @starts.push(repeat.second)
+fn Echo.add(edit self, starts: [Size], kind: Kind, distance: Int) {
+  @starts.extend(starts)
   match (@kind, kind) {
-    (:deliberate(_), :accidental) => (@kind, @distance) = (kind, repeat.distance())
+    (:deliberate(_), :accidental) => (@kind, @distance) = (kind, distance)
     (:accidental, :deliberate(_)) => {}
-    else => @distance = min(@distance, repeat.distance())
+    else => @distance = min(@distance, distance)
   }
 }
 

@@ -44,9 +44,9 @@ pub fn plain_runs(
       continue
     }
 
-    if edit runs.last() is some(run) and run.starts.last() == first {
-      run.starts.push(second)
-      (run.length, run.distance) = (min(run.length, length), min(run.distance, distance))
+    if edit runs.last() is some(run)
+        and run.extended_to(second, chapter, vocabulary, window) is some(longer) {
+      run = Run { ..longer, distance: min(run.distance, distance) }
     } else {
       runs.push(Run { starts: [first, second], length, distance })
     }
@@ -54,6 +54,27 @@ pub fn plain_runs(
 
   runs.retain(run => is_noticeable(run, chapter, vocabulary))
   runs
+}
+
+// Returns none unless each sentence on the way opens like the one before it.
+fn Run.extended_to(
+  self,
+  end: Size,
+  chapter: Chapter,
+  vocabulary: Vocabulary,
+  window: Window,
+) -> Run? {
+  var run = self, last = @starts[@starts.size - 1]
+  for next in last + 1..=end {
+    if not chapter.is_sentence_edge(next) { continue }
+    run.length = min(run.length, shared_length(chapter, last, next))
+    words = chapter.numbers[next..next + run.length]
+    if next - last > window or words.all(number => vocabulary.is_ignored(number)) { return none }
+    run.starts.push(next)
+    last = next
+  }
+
+  run
 }
 
 // A reader notices two plain words the second time, and one the third time.

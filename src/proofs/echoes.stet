@@ -5,6 +5,14 @@ spec fn Echo.has(self, repeat: Repeat) -> Bool {
   @length == repeat.length and @starts().has(repeat.first) and @starts().has(repeat.second)
 }
 
+spec fn Echo.includes(self, other: Echo) -> Bool {
+  @length == other.length and every start in other.starts() { @starts().has(start) }
+}
+
+spec fn are_gathered(found: [Echo], numbers: [u32], window: Int) -> Bool {
+  every echo in found { echo.is_real(numbers, window) and echo.kind is not :opening }
+}
+
 // It's the same, or else it's an opening that has taken in some words before each use.
 spec fn Echo.has_grown_from(self, before: Echo) -> Bool {
   self == before
