@@ -28,6 +28,10 @@ test "the forms of a word share a stem" {
     "fierce fiercely",
     "weary wearily",
     "gentle gently",
+    "ungentle ungently",
+    "urgent urgently",
+    "pungent pungently",
+    "diligent diligently",
     "terrible terribly",
     "taxi taxis taxiing",
     "ski skis skiing",
