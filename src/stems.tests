@@ -59,6 +59,16 @@ test "the forms of a word share a stem" {
   for form in forms { expect stem(form) == stem(forms[0]) }
 }
 
+test "an adjective goes with its adverb, whatever its last syllable is" {
+  end = each("nt", "nd", "ct", "st", "ng", "d", "l", "m", "n", "r", "t", "se", "te", "ve")
+  for start in "bcdfghjklmnprstvwxz".chars {
+    for vowel in "aeiou".chars {
+      adjective = "zur{start}{vowel}{end}"
+      expect stem("{adjective}ly") == stem(adjective)
+    }
+  }
+}
+
 test "a word that's listed as whole still takes endings" {
   word = each(whole_words.words.keys())
   plural = if word.ends_with("s") {
