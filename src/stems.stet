@@ -75,7 +75,10 @@ fn drop_ly(edit word: Text) {
   base = word.strip_suffix("ly") else return
   if whole_words.has(word) { return }
   if adjectives_in_b.has(base) { return change_ending(edit word, 2, "") }
-  if ends_with_any(base, ["b", "simp", "gent", "subt"]) { return change_ending(edit word, 2, "le") }
+  if ends_with_any(base, ["b", "simp", "subt"]) or base is "gent" | "ungent" {
+    return change_ending(edit word, 2, "le")
+  }
+
   if base.size < 3 { return }
   if base.ends_with("i") {
     change_ending(edit word, 3, "y")

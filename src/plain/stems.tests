@@ -65,7 +65,7 @@ fn without_ly(word: Str) -> Text {
   base = word.strip_suffix("ly") else return word
   if whole_words.has(word) { return word }
   if adjectives_in_b.has(base) { return base }
-  if ends_with_any(base, ["b", "simp", "gent", "subt"]) { return "{base}le" }
+  if ends_with_any(base, ["b", "simp", "subt"]) or base is "gent" | "ungent" { return "{base}le" }
   if base.size < 3 { return word }
   if base.strip_suffix("i") is some(root) { "{root}y" } else { base }
 }
