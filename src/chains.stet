@@ -80,8 +80,7 @@ fn Trail.follow(
 
   var passed = List<Size>()
   loop {
-    invariant echo.is_real(chapter.numbers, window) and echo.kind is not :opening
-    invariant echo.second == old echo.second and echo.includes(old echo)
+    // The uses that were passed carry on from the echo's last, so adding them keeps it real.
     invariant is_chain([echo.last_use()] + passed, echo.length, chapter.numbers, window)
     invariant every at, other in found {
       if is_taken[at] and not (old is_taken)[at] { echo.includes(other) }

@@ -14,6 +14,8 @@ proof fn breaks_whole(headings: Headings, text: Str, lines: Str, from: Size, at:
   }
 
   same_line(text, lines, from, at)
+
+  // The next line may underline this one.
   if line_at(lines, at) returns (_, next) {
     if next < lines.size { same_line(text, lines, from, next) }
   }

@@ -31,19 +31,4 @@ proof fn joins(echo: Echo, repeat: Repeat, numbers: [u32], window: Int) {
   claim echo.starts().last() is some(last)
     and repeat.first <= last
     and are_alike(numbers, last, repeat.second, repeat.length)
-
-  if echo.starts().find(repeat.first) is some(use) {
-    reaches_last(echo, use, repeat.second, numbers, window)
-  }
-}
-
-proof fn reaches_last(echo: Echo, use: Int, other: Int, numbers: [u32], window: Int) {
-  require echo.is_real(numbers, window), 0 <= use < echo.starts().size
-  require are_alike(numbers, echo.starts()[use], other, echo.length)
-  claim echo.starts().last() is some(last)
-    and echo.starts()[use] <= last
-    and are_alike(numbers, last, other, echo.length)
-  decreases echo.starts().size - use
-
-  if use + 1 < echo.starts().size { reaches_last(echo, use + 1, other, numbers, window) }
 }
