@@ -2,6 +2,10 @@
 
 ## Open questions
 - **Does a comma outside the quotation mark show a name,** as in `"Come in", Tom said`? Only a comma inside the mark does, since that's the rule that was asked for.
+- **Is a word that two different phrases share "used alone"?** "storm lantern … lantern light … storm lantern … lantern light" lists both phrases, and also "lantern" for its first two uses. The later uses only appear in their phrases, even if they're closer. It could instead have no entry, or one with all four.
+- **Is a paragraph that starts like a heading a chapter break,** as in "Chapter one. That was all he had written…"? It is, however long, and that line's words aren't searched. A limit on a title's length would keep most such prose.
+- **Are "Chapter 2, The Well", "Chapter the First", "Two." and "Who Goes There?" over dashes chapter breaks?** They aren't, since prose or a scene break can look the same. `--chapter` can make them so.
+- **Does a refrain have to keep its endings?** "The bell tolled" and "The bells toll" are spared as one sentence that comes back, though a doubling has to be exact.
 
 ## Rules that must always hold
 1. Every echo points to the exact line and column of each use.
@@ -26,7 +30,7 @@
 - An underlined title is one line, after a blank line or a heading. Dashes only underline one that ends in a word, apart from closing marks. Otherwise they're a scene break.
 - A line in lower case such as "interlude. Then she left" is prose if the line before stops in mid-sentence. With nothing after its word or number, as in "chapter iv", it's always a heading.
 - A heading's own words are neither searched nor counted.
-- A phrase may cross lines, sentences and paragraphs. Ignored words, names and grammar words are left off its ends, except at the start of an opening.
+- A phrase may cross lines, sentences and paragraphs. Ignored words, names and grammar words are left off its ends, except at the start of an opening. An opening with no striking word has all the words that its sentences share.
 - An ignored word adds nothing to a score, and doesn't count toward the words that an opening needs.
 - A phrase's rarest word counts in full, its next rarest for a quarter, and so on. An opening gains 20 points for each sentence after the second. Ties are in reading order.
 - Rarity comes from the whole manuscript, and from a built-in list of everyday words.

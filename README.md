@@ -76,7 +76,7 @@ Spelling also joins a few strangers, such as "suit" and "suite". And "comic" joi
 1. src/first_pass.stet cuts the manuscript at headings, and shares the pieces among the cores.
 2. src/manuscript.stet turns each chapter into word numbers. src/spans.stet finds the words, and src/spellings.stet looks them up.
 3. src/links.stet keeps the words that could echo, and src/shifts.stet compares that list with shifted copies of itself, 64 words at a time, using SIMD.
-4. src/phrases.stet extends the matches into phrases, and src/echoes.stet sorts them into kinds. A few bytes are kept for each.
+4. src/phrases.stet extends the matches into phrases, src/chains.stet joins each phrase's uses, and src/echoes.stet sorts them into kinds. A few bytes are kept for each.
 5. Once every word has been counted, src/survey.stet settles the names, and goes back to the chapters that need it. src/leaders.stet chooses those with the top entries.
 6. src/ranking.stet puts the echoes in order, and src/report.stet prints them a batch at a time.
 
@@ -103,15 +103,15 @@ The search works on word numbers. So here "the same word" means the same number,
 | 1. Positions | Each use is stored with the exact line and column of its first word in its chapter. Each chapter has the right count of lines before it, across pieces and cores, if the file doesn't change. Reading a use back and adding that count gives its exact position in the manuscript. | Skipping a byte-order mark, matching each ranked entry with its chapter and its stored uses, and printing the digits are only tested. |
 | 2. The ignore list | The stems that are ignored are just those of the listed words. A new word is marked as ignored just if it has one of them, the flags that the search reads agree, and neither ever changes. An echo begins and ends with a striking word. An opening is never all ignored words. The search for openings with no striking word doesn't count ignored ones toward the words that they need. | Splitting the list into words and comments, and that a word's forms share a stem, are only tested. |
 | 3. Chapters | All of an echo's uses are in the chapter that was searched. Chapters are whole lines, and nothing but headings is left out between them. A heading that passes the quick test of its first bytes is never inside one. | What counts as a heading, and that the quick test lets each through, are only tested. So is a lone number or an underlined title straight after another heading. |
-| 4. One entry | A repeated phrase runs on to the last striking word that its two uses share, unless they'd overlap. No repeat is made only of a later, longer one's words, and no two pair up the same words. A repeat that carries on from another's second use joins its entry. | That a phrase also reaches back as far as it should, that the longest is chosen, and that an opening isn't listed twice are only tested. |
+| 4. One entry | A repeated phrase runs on to the last striking word that its two uses share, unless they'd overlap. Of the pairs of uses that the search finds, none is made only of a later, longer one's words, and no two match up the same words. A pair that carries on from another's second use is in the same entry. | That a phrase has just one entry where a longer one takes some of its uses is only tested. So is that it reaches back as far as it should, that the longest is chosen, and that an opening isn't listed twice. |
 | 5. Real echoes | Each use of an echo or an opening has the same words as the use before, and is within the distance of it. | The distance that's printed is only tested. |
-| 6. No misses | If a striking word is used twice in a chapter within the distance, the search returns entries that cover both uses. | Searching every chapter, sorting entries into sections, ranking them and printing them are only tested. So is finding the openings that have no striking word. |
+| 6. No misses | If a striking word is used twice in a chapter within the distance, each use is in an entry that the search returns. | They may be in different entries, or in one that's spared. That a use which is in no phrase shares an entry with its neighbors is only tested. Searching every chapter, sorting entries into sections, ranking them and printing them are only tested. So is finding the openings that have no striking word. |
 
 The shortcuts that make it fast have proofs of their own:
 - **Words.** The vector code finds the same words as the plain rule in src/words.stet.
 - **Cuts.** A place that's found for a cut is the start of a heading, which doesn't underline the line before. That the pieces then have the same chapters as the whole is only tested.
-- **Guesses.** If a chapter's guesses about names were right, it has the echoes that knowing the names would have given. Otherwise it's searched again. Once searched, it's only dropped if it has no echo and no guess. That the second search sees the same words and the final names is only tested.
-- **Top entries.** A chapter is only left out if enough others have a better best score, or the same and come earlier. Working out each chapter's best score is only tested.
+- **Guesses.** If a chapter's guesses about names were right, it has the echoes that knowing the names would have given. Otherwise it's searched again. Once searched, it's only dropped if it has no echo and no guess. That every run takes that step, and that the second search sees the same words and the final names, is only tested.
+- **Top entries.** A chapter is only left out if enough others have a better best score, or the same and come earlier. Working out each chapter's best score, and going back to each one that's chosen, are only tested.
 - **Packing.** Each echo is counted and stored once, and its record reads back with the same kind, distance, score and uses. Stepping through those records to rank them is only tested.
 
 ## What's only tested
@@ -121,7 +121,7 @@ Besides what's named above:
 - The report is the same however the manuscript is cut up and shared among cores.
 - A file that isn't text is refused, and one that changes is read again.
 
-src/plain/ has a plain version of the program, and the tests compare the two on generated manuscripts. To change a rule, change it in both. Each kind of regular ending is tried on invented words, as an echo and on the ignore list.
+src/plain/ has a plain version of the program, and the tests compare the two on generated manuscripts. To change a rule, change it in both. Its rules for headings, endings and names are close copies of the program's, so it can't show that those are right. Each kind of regular ending is tried on invented words, as an echo and on the ignore list.
 
 test/manuscripts.py checks the built program's reports against all seven rules, without the plain version. Its manuscripts come from test/invented.py, which knows each word's root, position and chapter from how it wrote it. They have names, every form of heading, lines that only look like headings, and each kind of regular ending.
 
