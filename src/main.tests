@@ -232,6 +232,54 @@ test "a capital that opens a quotation isn't a name" with scenarios {
   })
 }
 
+test "a long paragraph that starts like a heading is searched" with scenarios {
+  input = """
+    The gossamer hung.
+
+    Chapter one. That was all he had written, and it was all that he would write while the gossamer lay there.
+
+    """
+
+  expected = """
+    ECHOES
+
+    1. "gossamer" twice, 20 words apart (score 90)
+       1:5                                The [gossamer] hung. Chapter one. That…
+       3:88         …he would write while the [gossamer] lay there.
+
+    24 words: 1 echo, 0 repeated openings, 0 repeats spared.
+
+    """
+
+  with_tool(() => {
+    expect run_command("", input: input) == CommandResult { stdout: expected }
+  })
+}
+
+test "a heading may have twenty words, or any number in Markdown" with scenarios {
+  input = """
+    The gossamer hung.
+
+    Chapter 2: In Which She Goes Down to the Well and Finds That It Is Not as She Left It
+
+    A gossamer thread.
+
+    # Chapter 3: In Which She Goes Down to the Well and Finds That It Is Not as She Left It at All
+
+    Her gossamer tore.
+
+    """
+
+  expected = """
+    9 words: 0 echoes, 0 repeated openings, 0 repeats spared.
+
+    """
+
+  with_tool(() => {
+    expect run_command("", input: input) == CommandResult { stdout: expected }
+  })
+}
+
 test "bad options and unreadable files exit with 2" with scenarios {
   with_tool(() => {
     missing = CommandResult { exit_code: 2, stderr: "echoes: \"x\": no such file or folder\n" }
