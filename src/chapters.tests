@@ -70,6 +70,26 @@ test "wrapping a sentence at any space doesn't make a heading" {
   }
 }
 
+test "a line that starts like a heading is prose past twenty words, unless it's marked as one" {
+  leads = numbered_divisions.flat_map(word => ["3", "twenty-one"].map(n => "{word} {n}"))
+  (word, gap) = each(("So", " "), ("wasn’t", ", "), ("19th", "-"), ("Éloïse", " — "), ("a", "…"))
+  for lead in leads + named_divisions {
+    for style in ["~", "  ~.", "**~**", "#~"] {
+      for count in [5, 19, 20, 21, 22, 200] {
+        title = List.filled(count - words.list(lead).size, word).join(gap)
+        bare = "{lead.upper_ascii()}: {title}"
+        line = style.replace("~", bare)
+        expect texts("a\n\n{line}\nb").size == if count <= 20 { 2 } else { 1 }
+        for marked in ["# {line}", "{line}\n===", "{bare}\n---"] {
+          expect texts("a\n\n{marked}\nb").size == 2
+        }
+
+        expect texts("a\n\n{line}\nb", [line.first_bytes(5)]).size == 2
+      }
+    }
+  }
+}
+
 test "a title in lower case is a heading where no sentence is under way" {
   before = each("", "a\n\n", "She left.\n", "“Go!”\r\n", "# Book\n")
   expect texts("{before}{each("chapter 2: the well", "epilogue.")}\nb").last() == "b"

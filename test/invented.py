@@ -38,12 +38,13 @@ HEADINGS = [
     "Interlude: ~", "Preface", "Foreword", "Afterword", "\ufeff# ~", "\fChapter 3", "|7", "|12.",
     "|XII", "|Twenty-One", "|- 7 -", "|The ~|===", "|The ~|---", MARKER, f"  {MARKER} ~",
     "Chapter One Hundred and One", "|*The ~*|---", "|  The ~|  ==",
+    "Part 2:" + " ~" * 18, "# Part 2:" + " ~" * 19, "|Part 2:" + " ~" * 19 + "|===",
 ]
 
 # These don't end a chapter, and their words are part of it.
 LOOKALIKES = [
     "|* * *|", "|---|", "7", "|Chapter two was dull.|", "|Part of her knew.|", "|#hashtag|",
-    "|She went.|---|", "|Book one, she said|", "§",
+    "|She went.|---|", "|Book one, she said|", "§", "|Chapter one." + " she went," * 9 + " and|",
 ]
 LOOKALIKE_GRAMMAR = ["7", "two", "of", "her", "one", "went"]
 
