@@ -3,7 +3,6 @@
 ## Open questions
 - **Does a comma outside the quotation mark show a name,** as in `"Come in", Tom said`? Only a comma inside the mark does, since that's the rule that was asked for.
 - **Is a word that two different phrases share "used alone"?** "storm lantern … lantern light … storm lantern … lantern light" lists both phrases, and also "lantern" for its first two uses. The later uses only appear in their phrases, even if they're closer. It could instead have no entry, or one with all four.
-- **Is a paragraph that starts like a heading a chapter break,** as in "Chapter one. That was all he had written…"? It is, however long, and that line's words aren't searched. A limit on a title's length would keep most such prose.
 - **Are "Chapter 2, The Well", "Chapter the First", "Two." and "Who Goes There?" over dashes chapter breaks?** They aren't, since prose or a scene break can look the same. `--chapter` can make them so.
 - **Does a refrain have to keep its endings?** "The bell tolled" and "The bells toll" are spared as one sentence that comes back, though a doubling has to be exact.
 

@@ -13,6 +13,9 @@ const line_ends = ascii_set("\r\n")
 const indentation = ascii_set(" \t")
 const decoration = ascii_set("*_=-~[] \t")
 
+// A longer line that starts with "Chapter 2" or the like is taken for a paragraph.
+const max_heading_words = 20
+
 const numbered_divisions: List<Text> = ["chapter", "part", "book"]
 
 const named_divisions: List<Text> = [
@@ -305,7 +308,14 @@ fn is_heading(line: Str) -> Bool {
     if title.is_empty() or title[0].is_space() { return true }
   }
 
-  after_division(line.trim_start_chars("#").trim_chars(decoration)) is some(rest) and is_title(rest)
+  rest = after_division(line.trim_start_chars("#").trim_chars(decoration)) else return false
+  is_title(rest) and not is_too_long(line)
+}
+
+fn is_too_long(line: Str) -> Bool {
+  var at: Size = 0
+  for _ in 0..=max_heading_words { at = words.next(line, at)?.end else return false }
+  true
 }
 
 // Skips "Chapter 2", "Epilogue" or the like. Returns none if the text doesn't start with one.

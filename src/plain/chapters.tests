@@ -59,7 +59,8 @@ fn is_heading(line: Str) -> Bool {
     if title.is_empty() or title[0].is_space() { return true }
   }
 
-  after_division(line.trim_start_chars("#").trim_chars(decoration)) is some(rest) and is_title(rest)
+  rest = after_division(line.trim_start_chars("#").trim_chars(decoration)) else return false
+  is_title(rest) and words.list(line).size <= 20
 }
 
 // Skips "Chapter 2", "Epilogue" or the like. Returns none if the text doesn't start with one.
