@@ -280,6 +280,65 @@ test "a heading may have twenty words, or any number in Markdown" with scenarios
   })
 }
 
+test "a word that's only in two repeated phrases has no entry" with scenarios {
+  input = """
+    The storm lantern swung. We saw lantern light on it. Her storm lantern fell, and his lantern light died.
+
+    """
+
+  expected = """
+    ECHOES
+
+    1. "storm lantern" twice, 10 words apart (score 130)
+       1:5                                The [storm lantern] swung. We saw lantern…
+       1:58         …lantern light on it. Her [storm lantern] fell, and his lantern…
+
+    2. "lantern light" twice, 10 words apart (score 114)
+       1:33            …lantern swung. We saw [lantern light] on it. Her storm lantern…
+       1:86            …lantern fell, and his [lantern light] died.
+
+    19 words: 2 echoes, 0 repeated openings, 0 repeats spared.
+
+    """
+
+  with_tool(() => {
+    expect run_command("-d", input: input) == CommandResult { stdout: expected }
+  })
+}
+
+test "a word of two repeated phrases keeps its entry if it's also used alone" with scenarios {
+  input = """
+    The storm lantern swung. We saw lantern light on it. Her storm lantern fell, and his lantern light died. I had a lantern too.
+
+    """
+
+  expected = """
+    ECHOES
+
+    1. "storm lantern" twice, 10 words apart (score 130)
+       1:5                                The [storm lantern] swung. We saw lantern…
+       1:58         …lantern light on it. Her [storm lantern] fell, and his lantern…
+
+    2. "lantern light" twice, 10 words apart (score 111)
+       1:33            …lantern swung. We saw [lantern light] on it. Her storm lantern…
+       1:86            …lantern fell, and his [lantern light] died. I had a lantern too.
+
+    3. "lantern" 5 times, the closest 4 words apart (score 100)
+       1:11                         The storm [lantern] swung. We saw lantern…
+       1:33            …lantern swung. We saw [lantern] light on it. Her storm…
+       1:64           …light on it. Her storm [lantern] fell, and his lantern…
+       1:86            …lantern fell, and his [lantern] light died. I had a…
+       1:114             …light died. I had a [lantern] too.
+
+    24 words: 3 echoes, 0 repeated openings, 0 repeats spared.
+
+    """
+
+  with_tool(() => {
+    expect run_command("", input: input) == CommandResult { stdout: expected }
+  })
+}
+
 test "bad options and unreadable files exit with 2" with scenarios {
   with_tool(() => {
     missing = CommandResult { exit_code: 2, stderr: "echoes: \"x\": no such file or folder\n" }
