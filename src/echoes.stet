@@ -58,6 +58,21 @@ pub spec fn is_reported(at: Int, found: [Echo]) -> Bool {
   }
 }
 
+// Some words lie wholly inside a use of an entry that has more.
+spec fn is_in_longer(start: Int, length: Int, found: [Echo]) -> Bool {
+  any echo in found {
+    echo.length > length and any use in echo.starts() { use <= start <= use + echo.length - length }
+  }
+}
+
+// Apart from openings, each entry has a use that no longer entry has the words of.
+pub spec fn has_no_parts(found: [Echo]) -> Bool {
+  every echo in found {
+    echo.kind is :opening
+      or any start in echo.starts() { not is_in_longer(start, echo.length, found) }
+  }
+}
+
 // Whether a word is neither ignored, nor grammar, nor a name.
 pub spec fn is_striking(number: u32?, vocabulary: Vocabulary, is_name: [Bool]) -> Bool {
   number is some(word) and vocabulary.may_trigger.is_set(word) and is_name.get(word) == false
@@ -71,6 +86,7 @@ pub fn find(
   is_name: [Bool],
 ) -> List<Echo> {
   claim every echo in result { echo.is_real(chapter.numbers, window) }
+  claim has_no_parts(result)
 
   // An echo begins and ends with a striking word. An opening needn't, but it's never made of
   // ignored words alone.
@@ -118,6 +134,7 @@ pub fn from_links(
 ) -> List<Echo> {
   proved require is_in_order(linked), every link in linked { link.is_real(chapter.numbers, window) }
   claim every echo in result { echo.is_real(chapter.numbers, window) }
+  claim has_no_parts(result)
   claim every echo in result {
     if echo.kind is :opening {
       is_linked(echo.second + echo.length - 1, linked)

@@ -1,5 +1,6 @@
 import random
 import ./findings { Findings }
+import ./samples
 import ./whole { Manuscript }
 
 data Ranked { echo: Echo, score: Int, uses: List<Text> }
@@ -79,6 +80,18 @@ fn check_lone_uses(found: [Echo], chapter: Chapter) {
   }
 }
 
+// Apart from openings, every entry shows a use that no longer entry does.
+fn check_no_parts(found: [Echo]) {
+  for echo in found.filter(echo => echo.kind is not :opening) {
+    longer = found.filter(other => other.length > echo.length)
+    expect echo.uses().any(start => {
+      not longer.any(
+        other => other.uses().any(use => 0 <= start - use <= other.length - echo.length)
+      )
+    })
+  }
+}
+
 test "each phrase has one whole entry, in every short chapter" {
   lines = List.filled_by(3.pow(7), code => {
     List.filled_by(8, at => ["moth", "fern", "that"][code / 3.pow(at) % 3]).join(" ")
@@ -90,6 +103,16 @@ test "each phrase has one whole entry, in every short chapter" {
     found = find(chapter, manuscript.vocabulary, 100, is_name)
     check_listed_once(found, chapter.numbers)
     check_lone_uses(found, chapter)
+    check_no_parts(found)
+  }
+}
+
+test "nothing is listed twice in a chapter that's crowded with repeats" (seed: u32, reach: u8) {
+  manuscript = Manuscript(samples.crowded(seed))
+  is_name = manuscript.verdicts().is_name
+  for chapter in manuscript.chapters {
+    found = find(chapter, manuscript.vocabulary, Int(reach) % 40 + 1, is_name)
+    check_no_parts(found)
   }
 }
 

@@ -384,7 +384,7 @@ test "damaged input is only refused if it's no longer text" (at: u8, byte: u8) w
 }
 
 test "the report is the plain version's" (seed: u32, size: u8, reach: u8) with scenarios {
-  input = samples.manuscript(seed, size)
+  input = samples.manuscript(seed, size) + each("", "\n#\n{samples.crowded(seed)}")
   window = Int(reach) + 1
   plain = plain_manuscript.Manuscript(input, "door", ["* * *"])
   layout = plain_report.Layout { top: none, lists_deliberate: true }

@@ -57,6 +57,23 @@ pub fn manuscript(seed: u32, word_count: Size) -> Text {
   tokens.join("") + pick(edit rng, ["", "moth"])
 }
 
+// Some chapters with so few different words that their phrases share words, and their uses overlap.
+pub fn crowded(seed: u32) -> Text {
+  var rng = random.new(seed), text = ""
+  for _ in 0..8 {
+    kinds = 2 + rng.below(4)
+    gaps = 1 + rng.below(5)
+    for _ in 0..rng.below(60) {
+      text.add(["drip", "that", "moth", "fern", "so"][rng.below(kinds)])
+      text.add([" ", ", ", " ", ". ", " "][rng.below(gaps)])
+    }
+
+    text.add("\n#\n")
+  }
+
+  text
+}
+
 fn any_gap(edit rng: Rng, oddity: Int) -> Text {
   if rng.below(2000) < oddity {
     return pick(edit rng, [" ", "\n", "."]).repeat(rng.below(250))

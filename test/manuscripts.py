@@ -1,6 +1,7 @@
 #!/usr/bin/env python3
 """Runs the built program on generated manuscripts, and checks its reports against their text."""
 import collections
+import itertools
 import os
 import random
 import re
@@ -49,6 +50,7 @@ def locate(entry, manuscript):
 def check_entries(manuscript, listed):
     """Returns the (chapter, index) of each word that's in an entry."""
     reported, uses = set(), set()
+    in_longer, not_openings = set(), []
     pairs, extents = collections.defaultdict(list), collections.defaultdict(list)
     for heading, entries in listed.items():
         for entry in entries:
@@ -59,11 +61,14 @@ def check_entries(manuscript, listed):
                 assert len(counted) >= (2 if is_plain and len(starts) == 2 else 1), entry
             else:
                 assert not {phrase[0], phrase[-1]} & manuscript.non_triggers, ("no trigger", entry)
+                not_openings.append({(chapter, start, start + len(phrase)) for start in starts})
 
             for start in starts:
                 assert (chapter, start, phrase) not in uses, ("is reported twice", entry)
                 uses.add((chapter, start, phrase))
                 reported.update((chapter, start + at) for at in range(len(phrase)))
+                parts = itertools.combinations(range(start, start + len(phrase) + 1), 2)
+                in_longer.update((chapter, a, b) for a, b in parts if b - a < len(phrase))
 
             times, distance = re.search(r'" (twice|\d+ times), \D*(\d+) words? ap', entry).groups()
             assert times == ("twice" if len(starts) == 2 else f"{len(starts)} times"), entry
@@ -77,6 +82,9 @@ def check_entries(manuscript, listed):
                 is_midway = starts[0] < earlier and later < starts[-1]
                 for at in range(len(phrase)):
                     pairs[chapter, earlier + at, later + at].append((len(phrase), is_midway))
+
+    for its_uses in not_openings:
+        assert not its_uses <= in_longer, ("is only part of longer entries", its_uses)
 
     # Two entries only pair up the same two words if the shorter has uses on both sides of them.
     for pair, owners in pairs.items():
