@@ -2,7 +2,6 @@
 
 ## Open questions
 - **Does a comma outside the quotation mark show a name,** as in `"Come in", Tom said`? Only a comma inside the mark does, since that's the rule that was asked for.
-- **Is a word that two different phrases share "used alone"?** "storm lantern … lantern light … storm lantern … lantern light" lists both phrases, and also "lantern" for its first two uses. The later uses only appear in their phrases, even if they're closer. It could instead have no entry, or one with all four.
 - **Are "Chapter 2, The Well", "Chapter the First", "Two." and "Who Goes There?" over dashes chapter breaks?** They aren't, since prose or a scene break can look the same. `--chapter` can make them so.
 - **Does a refrain have to keep its endings?** "The bell tolled" and "The bells toll" are spared as one sentence that comes back, though a doubling has to be exact.
 
@@ -10,7 +9,7 @@
 1. Every echo points to the exact line and column of each use.
 2. A word on my ignore list never triggers an echo, in any of its regular forms that README.md says are folded.
 3. No echo crosses a chapter break.
-4. A repeated phrase is reported once, without separate entries for its words.
+4. A repeated phrase is reported once, without separate entries for its words, even where phrases share a word.
 5. Every echo is real: the same words, apart from their endings, within the distance that I asked for.
 6. A striking word that I used twice within that distance is never missed, in any two such forms.
 7. A name that shows itself only after quoted speech doesn't echo.
@@ -19,6 +18,7 @@
 - A scene break such as `* * *` ends a chapter only if the writer says so.
 - A phrase that's used three times or more is one entry, which points to every use. Uses can't overlap, so "ha ha ha" may end one entry for "ha ha" and begin another.
 - A word or a part of a repeated phrase that's also used alone nearby is an echo of its own. That points to its lone uses, the uses on each side of those, and any in between. Those in between don't affect its distance.
+- A word or phrase has no entry, and isn't counted, if each of that entry's uses lies wholly inside a use of a longer entry. Those may be different entries, in any section, printed or not. An entry with any other use keeps all its uses, and a repeated opening is never dropped.
 - A column counts Unicode characters from 1, so a tab is one. A byte-order mark at the start isn't counted. Lines end with LF, CR LF or CR.
 - A file that isn't UTF-8, or has a zero byte, is refused, with the line and column of the fault.
 - A large file that changes while it's being checked is read again, whole, and the report is for that reading.

@@ -1,5 +1,5 @@
 // Gathers a chapter's repeats into echoes, and says how loud an echo is.
-part chains, proofs/echoes
+part chains, overlaps, proofs/echoes
 
 import ./links { Link, is_in_order, is_linked }
 import ./manuscript { Chapter }
@@ -65,12 +65,14 @@ spec fn is_in_longer(start: Int, length: Int, found: [Echo]) -> Bool {
   }
 }
 
-// Apart from openings, each entry has a use that no longer entry has the words of.
+// An entry has nothing to show that longer ones don't, and it isn't an opening.
+spec fn is_part(echo: Echo, found: [Echo]) -> Bool {
+  echo.kind is not :opening
+    and every start in echo.starts() { is_in_longer(start, echo.length, found) }
+}
+
 pub spec fn has_no_parts(found: [Echo]) -> Bool {
-  every echo in found {
-    echo.kind is :opening
-      or any start in echo.starts() { not is_in_longer(start, echo.length, found) }
-  }
+  every echo in found { not is_part(echo, found) }
 }
 
 // Whether a word is neither ignored, nor grammar, nor a name.
@@ -172,7 +174,7 @@ pub fn from_links(
     })
   }
 
-  found
+  without_parts(found, chapter.numbers.size)
 }
 
 fn gather(repeats: [Repeat], chapter: Chapter, window: ProofOnly<Int>) -> List<Echo> {

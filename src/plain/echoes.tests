@@ -44,7 +44,17 @@ fn in_chapter(chapter: Chapter, index: Size, vocabulary: Vocabulary, window: Win
   }
 
   found.sort_by_int(echo => echo.starts[0])
-  found
+  found.filter(echo => echo.kind is :opening or not is_part(echo, found))
+}
+
+// Whether each use lies wholly inside a use of a longer entry.
+fn is_part(echo: Echo, found: [Echo]) -> Bool {
+  longer = found.filter(other => other.length > echo.length)
+  echo.starts.all(start => {
+    longer.any(
+      other => other.starts.any(use => use <= start and start + echo.length <= use + other.length)
+    )
+  })
 }
 
 fn gather(repeats: [Repeat], chapter: Chapter, index: Size) -> List<Echo> {
