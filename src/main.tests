@@ -339,6 +339,30 @@ test "a word of two repeated phrases keeps its entry if it's also used alone" wi
   })
 }
 
+test "a phrase whose uses overlap has one entry" with scenarios {
+  input = """
+    It went drip, drip all night, then drip, drip, drip, and at dawn drip, drip again.
+
+    """
+
+  expected = """
+    ECHOES
+
+    1. "drip, drip" 4 times, the closest 5 words apart (score 120)
+       1:9                            It went [drip, drip] all night, then drip,…
+       1:36       …drip, drip all night, then [drip, drip], drip, and at dawn drip,…
+       1:42       …drip all night, then drip, [drip, drip], and at dawn drip, drip…
+       1:66          …drip, drip, and at dawn [drip, drip] again.
+
+    16 words: 1 echo, 0 repeated openings, 0 repeats spared.
+
+    """
+
+  with_tool(() => {
+    expect run_command("-d", input: input) == CommandResult { stdout: expected }
+  })
+}
+
 test "bad options and unreadable files exit with 2" with scenarios {
   with_tool(() => {
     missing = CommandResult { exit_code: 2, stderr: "echoes: \"x\": no such file or folder\n" }
