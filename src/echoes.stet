@@ -75,6 +75,23 @@ pub spec fn has_no_parts(found: [Echo]) -> Bool {
   every echo in found { not is_part(echo, found) }
 }
 
+// Apart from openings, two entries for the same words have no uses within the window of each other.
+pub spec fn has_no_twins(found: [Echo], numbers: [u32], window: Int) -> Bool {
+  every later, echo in found {
+    every other in found[..later] { not are_twins(other, echo, numbers, window) }
+  }
+}
+
+spec fn are_twins(one: Echo, other: Echo, numbers: [u32], window: Int) -> Bool {
+  one.kind is not :opening
+    and other.kind is not :opening
+    and one.length == other.length
+    and are_alike(numbers, one.first, other.first, one.length)
+    and any start in one.starts() {
+      any use in other.starts() { start - window <= use <= start + window }
+    }
+}
+
 // Whether a word is neither ignored, nor grammar, nor a name.
 pub spec fn is_striking(number: u32?, vocabulary: Vocabulary, is_name: [Bool]) -> Bool {
   number is some(word) and vocabulary.may_trigger.is_set(word) and is_name.get(word) == false
@@ -88,7 +105,7 @@ pub fn find(
   is_name: [Bool],
 ) -> List<Echo> {
   claim every echo in result { echo.is_real(chapter.numbers, window) }
-  claim has_no_parts(result)
+  claim has_no_parts(result), has_no_twins(result, chapter.numbers, window)
 
   // An echo begins and ends with a striking word. An opening needn't, but it's never made of
   // ignored words alone.
@@ -136,7 +153,7 @@ pub fn from_links(
 ) -> List<Echo> {
   proved require is_in_order(linked), every link in linked { link.is_real(chapter.numbers, window) }
   claim every echo in result { echo.is_real(chapter.numbers, window) }
-  claim has_no_parts(result)
+  claim has_no_parts(result), has_no_twins(result, chapter.numbers, window)
   claim every echo in result {
     if echo.kind is :opening {
       is_linked(echo.second + echo.length - 1, linked)

@@ -57,13 +57,13 @@ fn Echo.uses(self) -> List<Size> { [@first, @second] + @later }
 
 fn Echo.covers(self, word: Int) -> Bool { @uses().any(start => start <= word < start + @length) }
 
-// No phrase has two entries, unless their uses overlap, as in "ha ha ha".
-fn check_listed_once(found: [Echo], numbers: [u32]) {
-  for index, echo in found {
-    for other in found[..index] {
+// Apart from openings, two entries for the same words have no uses within the window of each other.
+fn check_listed_once(found: [Echo], numbers: [u32], window: Window) {
+  others = found.filter(echo => echo.kind is not :opening)
+  for index, echo in others {
+    for other in others[..index] {
       if numbers[echo.first..][..echo.length] == numbers[other.first..][..other.length] {
-        expect echo.uses()
-          .any(one => other.uses().any(start => 0 < (start - one).abs() < echo.length))
+        expect echo.uses().all(one => other.uses().all(start => (start - one).abs() > window))
       }
     }
   }
@@ -101,7 +101,8 @@ test "each phrase has one whole entry, in every short chapter" {
   is_name = manuscript.verdicts().is_name
   for chapter in manuscript.chapters {
     found = find(chapter, manuscript.vocabulary, 100, is_name)
-    check_listed_once(found, chapter.numbers)
+    expect found.all(echo => echo.kind is not :opening)
+    check_listed_once(found, chapter.numbers, 100)
     check_lone_uses(found, chapter)
     check_no_parts(found)
   }
@@ -111,9 +112,34 @@ test "nothing is listed twice in a chapter that's crowded with repeats" (seed: u
   manuscript = Manuscript(samples.crowded(seed))
   is_name = manuscript.verdicts().is_name
   for chapter in manuscript.chapters {
-    found = find(chapter, manuscript.vocabulary, Int(reach) % 40 + 1, is_name)
+    window = Int(reach) % 40 + 1
+    found = find(chapter, manuscript.vocabulary, window, is_name)
+    check_listed_once(found, chapter.numbers, window)
     check_no_parts(found)
   }
+}
+
+// Returns the kind, the distance and the uses of each entry for a two-word phrase.
+fn pairs_of_words(text: Str, window: Window = 100) -> List<(Kind, Int, List<Size>)> {
+  ranked_echoes(Manuscript(text), window)
+    .filter(ranked => ranked.echo.length == 2)
+    .map(ranked => (ranked.echo.kind, ranked.echo.distance, ranked.echo.uses()))
+}
+
+test "entries that become one have the smaller distance, unless just one was spared" {
+  expect pairs_of_words("A drip drip so so drip drip drip so drip drip")
+    == [(:accidental, 3, [1, 5, 6, 9])]
+  expect pairs_of_words("Drip drip. So. Drip drip. Drip so so, drip drip.")
+    == [(:accidental, 4, [0, 3, 4, 8])]
+  expect pairs_of_words("Drip drip so so drip drip drip so, drip drip so.")
+    == [(:accidental, 4, [0, 4, 5, 8])]
+  expect pairs_of_words("So drip drip, so, drip, drip, drip so, drip, drip, so so.")
+    == [(:doubling, 3, [1, 4, 5, 8])]
+}
+
+test "a repeated opening isn't merged with another entry for its words" {
+  expect pairs_of_words("Drip drip. Moth. Drip. Drip drip so drip, drip.")
+    == [(:opening, 3, [0, 3]), (:accidental, 3, [4, 7])]
 }
 
 test "an echo crosses a paragraph, but not a chapter" {

@@ -55,7 +55,8 @@ def check_entries(manuscript, listed):
     for heading, entries in listed.items():
         for entry in entries:
             chapter, starts, phrase = locate(entry, manuscript)
-            if heading == "SENTENCE OPENINGS":
+            is_opening = heading == "SENTENCE OPENINGS"
+            if is_opening:
                 counted = [root for root in phrase if root not in manuscript.ignored]
                 is_plain = set(phrase) <= manuscript.non_triggers
                 assert len(counted) >= (2 if is_plain and len(starts) == 2 else 1), entry
@@ -75,10 +76,10 @@ def check_entries(manuscript, listed):
             assert any(start + int(distance) in starts for start in starts), entry
 
             if not set(phrase) <= manuscript.non_triggers:
-                extents[chapter, phrase].append((starts[0], starts[-1]))
+                extents[chapter, phrase].append((starts[0], starts[-1], is_opening))
 
             for earlier, later in zip(starts, starts[1:]):
-                assert len(phrase) <= later - earlier <= WINDOW, entry
+                assert (len(phrase) if is_opening else 1) <= later - earlier <= WINDOW, entry
                 is_midway = starts[0] < earlier and later < starts[-1]
                 for at in range(len(phrase)):
                     pairs[chapter, earlier + at, later + at].append((len(phrase), is_midway))
@@ -92,11 +93,15 @@ def check_entries(manuscript, listed):
         for (length, is_midway), (next_length, _) in zip(owners, owners[1:]):
             assert is_midway and length < next_length, ("is paired twice", pair)
 
-    # An entry's uses can't overlap, so "ha ha ha" may end one of "ha ha" and begin another.
     for (chapter, phrase), spans in extents.items():
         spans.sort()
+        others = [(first, last) for first, last, is_opening in spans if not is_opening]
+        for (_, last), (first, _) in zip(others, others[1:]):
+            assert first - last > WINDOW, ("has two entries", phrase)
+
+        # An opening's uses can't overlap, so "ha ha ha" may end one of "ha ha" and begin an entry.
         roots = tuple(word.root for word in manuscript.chapters[chapter])
-        for (_, last), (first, _) in zip(spans, spans[1:]):
+        for (_, last, _), (first, _, _) in zip(spans, spans[1:]):
             starts = [at for at in range(last, first + 1) if roots[at:at + len(phrase)] == phrase]
             gaps = [later - earlier for earlier, later in zip(starts, starts[1:])]
             assert not all(len(phrase) <= gap <= WINDOW for gap in gaps), ("is split", phrase)
