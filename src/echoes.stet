@@ -75,7 +75,8 @@ pub spec fn has_no_parts(found: [Echo]) -> Bool {
   every echo in found { not is_part(echo, found) }
 }
 
-// Apart from openings, two entries for the same words have no uses within the window of each other.
+// Apart from openings, two entries for the same phrase have no uses within the window of each
+// other.
 pub spec fn has_no_twins(found: [Echo], numbers: [u32], window: Int) -> Bool {
   every later, echo in found {
     every other in found[..later] { not are_twins(other, echo, numbers, window) }
@@ -85,7 +86,7 @@ pub spec fn has_no_twins(found: [Echo], numbers: [u32], window: Int) -> Bool {
 spec fn are_twins(one: Echo, other: Echo, numbers: [u32], window: Int) -> Bool {
   one.kind is not :opening
     and other.kind is not :opening
-    and one.length == other.length
+    and one.length == other.length > 1
     and are_alike(numbers, one.first, other.first, one.length)
     and any start in one.starts() {
       any use in other.starts() { start - window <= use <= start + window }
@@ -178,6 +179,7 @@ pub fn from_links(
   }
 
   for edit echo in found { echo.recognize_opening(chapter, proof_only(window)) }
+  found = merge_twins(found, chapter.numbers, window)
 
   for run in openings.plain_runs(chapter, vocabulary, repeats, window) {
     openings.Run { starts, length, distance } = run

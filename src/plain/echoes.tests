@@ -44,7 +44,31 @@ fn in_chapter(chapter: Chapter, index: Size, vocabulary: Vocabulary, window: Win
   }
 
   found.sort_by_int(echo => echo.starts[0])
+  while find_twins(found, chapter, window) is some((earlier, later)) {
+    other = found.remove(later)
+    edit echo = found[earlier]
+    echo.add(other.starts.filter(start => not echo.starts.has(start)), other.kind, other.distance)
+    echo.starts.sort()
+  }
+
   found.filter(echo => echo.kind is :opening or not is_part(echo, found))
+}
+
+// Finds two entries for the same words, with a use of one within the window of a use of the other.
+fn find_twins(found: [Echo], chapter: Chapter, window: Window) -> (Int, Int)? {
+  words = found.map(echo => chapter.numbers[echo.starts[0]..echo.starts[0] + echo.length])
+  for later, other in found {
+    for earlier, echo in found[..later] {
+      if echo.kind is not :opening
+          and other.kind is not :opening
+          and words[earlier] == words[later]
+          and echo.starts.any(start => other.starts.any(use => (use - start).abs() <= window)) {
+        return (earlier, later)
+      }
+    }
+  }
+
+  none
 }
 
 // Whether each use lies wholly inside a use of a longer entry.
