@@ -363,6 +363,34 @@ test "a phrase whose uses overlap has one entry" with scenarios {
   })
 }
 
+test "an ordinal after Chapter makes a break" with scenarios {
+  input = """
+    The gossamer hung.
+
+    Chapter First
+
+    A gossamer thread.
+
+    Chapter the Second
+
+    Her gossamer tore.
+
+    CHAPTER THE TWENTY-FIRST: The Well
+
+    His gossamer shone.
+
+    """
+
+  expected = """
+    12 words: 0 echoes, 0 repeated openings, 0 repeats spared.
+
+    """
+
+  with_tool(() => {
+    expect run_command("-d", input: input) == CommandResult { stdout: expected }
+  })
+}
+
 test "bad options and unreadable files exit with 2" with scenarios {
   with_tool(() => {
     missing = CommandResult { exit_code: 2, stderr: "echoes: \"x\": no such file or folder\n" }
