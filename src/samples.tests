@@ -26,6 +26,7 @@ const headings = choices([
   "\n\u{feff}# Three\n|\n\nTwenty-one\n|\n**Book II**\n|\n\nI\n",
   "\n\n *Pale moth*\n ---\n|\n\nRose\n =\n|\ninterlude. A moth\n|.\nchapter 2: rose\n",
   "\nPart 2. {"A moth ".repeat(9)}\n|\nEpilogue. {"A moth ".repeat(10)}\n",
+  "\n\nChapter the Twenty-first\n|\nchapter second: rose\n|\n\nBook First\n",
 ])
 
 fn choices(rows: [Str]) -> List<Text> {

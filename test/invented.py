@@ -38,6 +38,7 @@ HEADINGS = [
     "Interlude: ~", "Preface", "Foreword", "Afterword", "\ufeff# ~", "\fChapter 3", "|7", "|12.",
     "|XII", "|Twenty-One", "|- 7 -", "|The ~|===", "|The ~|---", MARKER, f"  {MARKER} ~",
     "Chapter One Hundred and One", "|*The ~*|---", "|  The ~|  ==",
+    "Chapter First", "Chapter the twelfth", "CHAPTER THE NINETY-NINTH: ~",
     "Part 2:" + " ~" * 18, "# Part 2:" + " ~" * 19, "|Part 2:" + " ~" * 19 + "|===",
 ]
 
@@ -45,6 +46,7 @@ HEADINGS = [
 LOOKALIKES = [
     "|* * *|", "|---|", "7", "|Chapter two was dull.|", "|Part of her knew.|", "|#hashtag|",
     "|She went.|---|", "|Book one, she said|", "§", "|Chapter one." + " she went," * 9 + " and|",
+    "|Chapter the second was dull.|", "|Part the second|",
 ]
 LOOKALIKE_GRAMMAR = ["7", "two", "of", "her", "one", "went"]
 
