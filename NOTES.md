@@ -2,7 +2,7 @@
 
 ## Open questions
 - **Does a comma outside the quotation mark show a name,** as in `"Come in", Tom said`? Only a comma inside the mark does, since that's the rule that was asked for.
-- **Are "Chapter 2, The Well", "Chapter the First", "Two." and "Who Goes There?" over dashes chapter breaks?** They aren't, since prose or a scene break can look the same. `--chapter` can make them so.
+- **Are "Chapter 2, The Well", "Two." and "Who Goes There?" over dashes chapter breaks?** They aren't, since prose or a scene break can look the same. `--chapter` can make them so.
 - **Does a refrain have to keep its endings?** "The bell tolled" and "The bells toll" are spared as one sentence that comes back, though a doubling has to be exact.
 
 ## Rules that must always hold
@@ -29,6 +29,7 @@
 - Before a speaker's name, several closing quotation marks count as one, and so do several spaces. Before any name, a no-break or thin space counts as a space.
 - An underlined title is one line, after a blank line or a heading. Dashes only underline one that ends in a word, apart from closing marks. Otherwise they're a scene break.
 - A line in lower case such as "interlude. Then she left" is prose if the line before stops in mid-sentence. With nothing after its word or number, as in "chapter iv", it's always a heading.
+- An ordinal after Chapter follows the rules of any other number, so "Chapter the second was dull" is prose. "Part Twenty-First" is a break only because it reads as Part Twenty and a title.
 - A heading's own words are neither searched nor counted.
 - A phrase may cross lines, sentences and paragraphs. Ignored words, names and grammar words are left off its ends, except at the start of an opening. An opening with no striking word has all the words that its sentences share.
 - An ignored word adds nothing to a score, and doesn't count toward the words that an opening needs.

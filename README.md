@@ -52,6 +52,7 @@ Each use is shown at its line and column. The loudest echoes come first: a score
 - **Deliberate repetition** is spared: a whole sentence that comes back, a doubling ("deep, deep") and a pairing ("step by step").
 - **Sentence openings** have their own section. Even grammar words and names count there, if two sentences in a row share two words, or three share one.
 - **A chapter break** is a Markdown heading, a line such as `Chapter 12`, `PART II: The Well` or `Epilogue`, or a number by itself after a blank line.
+  - After Chapter, the number may be an ordinal in words, from first to ninety-ninth, with or without "the", as in `Chapter the Second`. Part and Book take no ordinals.
   - A line that starts with Chapter, Part, Epilogue or the like may have up to 20 words, counting from its start. A longer one is prose, unless it's underlined. Markdown headings and `--chapter` lines may be any length too.
   - A shorter line of prose, such as `Chapter one. That was all.`, can still be mistaken for a heading, and then it isn't searched.
 

@@ -19,6 +19,20 @@ const number_words: Set<Text> = Set.of(
     .map(word => copy word)
 )
 
+const tens_words: List<Text> = [
+  "twenty", "thirty", "forty", "fifty", "sixty", "seventy", "eighty", "ninety",
+]
+
+const unit_ordinals: List<Text> = [
+  "first", "second", "third", "fourth", "fifth", "sixth", "seventh", "eighth", "ninth",
+]
+
+const larger_ordinals: List<Text> = [
+  "tenth", "eleventh", "twelfth", "thirteenth", "fourteenth", "fifteenth", "sixteenth",
+  "seventeenth", "eighteenth", "nineteenth", "twentieth", "thirtieth", "fortieth", "fiftieth",
+  "sixtieth", "seventieth", "eightieth", "ninetieth",
+]
+
 // Returns the stretches of text between headings, in order. Some may be empty. A line that starts
 // with one of the writer's markers counts as a heading too.
 pub fn split(text: Str, markers: [Text]) -> List<Span> {
@@ -67,6 +81,7 @@ fn is_heading(line: Str) -> Bool {
 fn after_division(text: Str) -> Str? {
   (first, rest) = cut_word(text)
   if is_one_of(first, named_divisions) { return rest }
+  if first.equals_no_case_ascii("chapter") and after_ordinal(rest) is some(title) { return title }
   if is_one_of(first, numbered_divisions) { after_number(rest) } else { none }
 }
 
@@ -126,6 +141,20 @@ fn after_number(text: Str) -> Str? {
 
     (previous, unread) = (word, after)
   }
+}
+
+// Skips an ordinal such as First or the Twenty-First. Returns none if the text doesn't start with
+// one.
+fn after_ordinal(text: Str) -> Str? {
+  (article, after_article) = cut_word(unicode.trim(text))
+  ordinal = if article.equals_no_case_ascii("the") { after_article } else { text }
+  (first, rest) = cut_word(unicode.trim(ordinal))
+  if is_one_of(first, unit_ordinals) or is_one_of(first, larger_ordinals) { return rest }
+  if not is_one_of(first, tens_words) { return none }
+
+  joined = unicode.trim(rest).trim_prefix("-").trim_prefix("\u{2010}").trim_prefix("\u{2011}")
+  (unit, after_unit) = cut_word(joined)
+  if is_one_of(unit, unit_ordinals) { after_unit } else { none }
 }
 
 fn is_numeral(word: Str) -> Bool {
