@@ -391,6 +391,25 @@ test "an ordinal after Chapter makes a break" with scenarios {
   })
 }
 
+test "a comma outside the quotation mark shows a speaker's name too" with scenarios {
+  input = """
+    "Come in", Tom said. She nodded. "Sit down", Tom said.
+    ‘Not now’, Ines muttered. The kettle sang. “Very well”, Ines whispered.
+
+    """
+
+  expected = """
+    Free to repeat, as names: Tom, Ines
+
+    21 words: 0 echoes, 0 repeated openings, 0 repeats spared.
+
+    """
+
+  with_tool(() => {
+    expect run_command("-d", input: input) == CommandResult { stdout: expected }
+  })
+}
+
 test "bad options and unreadable files exit with 2" with scenarios {
   with_tool(() => {
     missing = CommandResult { exit_code: 2, stderr: "echoes: \"x\": no such file or folder\n" }
