@@ -131,3 +131,32 @@ test "after speech, a capital is a name just where the sentence goes on" (
     }
   }
 }
+
+test "a comma shows a speaker on either side of the closing mark, whatever comes before" (
+  before: Text,
+  tail: Tail,
+  next: Quote,
+) {
+  other_marks = before.char_list().filter(char => not words.is_letter_or_digit(char))
+  var ends = Stop.all.map(stop => copy stop.text) + ["", "—", " ", "\n", ",’"]
+  ends.push(other_marks.map(char => "{char}").join(""))
+  for end in ends {
+    for quote in Quote.all {
+      for marks in [",{quote.closing}", "{quote.closing},"] {
+        speech = "{quote.opening}Come in{tail.text}{end}{marks}"
+        for spacing in Spacing.all {
+          expect names("{speech}{spacing.text}Tom said.")
+            == if spacing.is_same_line { ["Tom"] } else { [] }
+          expect names("{speech}{spacing.text}{next.opening}Gossamer{next.closing}").is_empty()
+        }
+
+        expect names("{speech}\u{a0}Tom said.") == ["Tom"]
+        expect names("{speech} Tom said. A tom yowled.").is_empty()
+      }
+    }
+  }
+}
+
+test "a comma after any other mark shows no name" {
+  expect names("It was so{each(")", "_", "“", "‘", "”)", "” ", "?")}, Gossamer").is_empty()
+}

@@ -12,7 +12,7 @@ const odd_words = choices([
   "Incomprehensibility|ǅ|a\u{200d}b|1\u{fe0f}\u{20e3}|𝐀b|ß",
 ])
 
-const common_gaps = choices([", |. |. |\n|.\n\n|? |! |,” |.” | “|,\" |?\" |—|-|; |\r\n|.  "])
+const common_gaps = choices([", |. |. |\n|.\n\n|? |! |,” |”, |.” | “|,\" |?\" |—|-|; |\r\n|.  "])
 
 const odd_gaps = choices([
   ".|...|… | . |.\n|., |'|’|''|’ | '|\t|\r|\r\r|\n\r|\r\n\r\n|\n \n|\u{a0}|.\u{a0}|\u{2003}",

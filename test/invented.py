@@ -21,10 +21,10 @@ GRAMMAR = ["the", "she", "was", "wasn’t", "and", "by", "said", "mr", "j", "198
 
 # What comes between two words, by whether a capital after it shows a name.
 IN_CLAUSE = [" "] * 24 + [", ", "; ", "  "]
-BEFORE_SPEAKER = [",” ", '," ', ",’ ", ",' ", ",’”  "]
+BEFORE_SPEAKER = [",” ", '," ', ",’ ", ",' ", ",’”  ", "”, ", '", ', "?’, ", ".', "]
 SHOWING_NOTHING = [
-    ". ", ". ", ". ", "? ", "! ", ".” ", "?” ", '!" ', "”, ", ", “", ' "', ": ", "—", "-", "\t",
-    " 🙂 ", "\n", "\r\n", "\r", "\n\n", ",”\n", "\n  ",
+    ". ", ". ", ". ", "? ", "! ", ".” ", "?” ", '!" ', "”, “", ", “", ' "', ": ", "—", "-", "\t",
+    " 🙂 ", "\n", "\r\n", "\r", "\n\n", ",”\n", "”,\n", "\n  ",
 ]
 ABBREVIATIONS = ["Mr", "J"]
 
