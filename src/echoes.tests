@@ -142,6 +142,11 @@ test "a repeated opening isn't merged with another entry for its words" {
     == [(:opening, 3, [0, 3]), (:accidental, 3, [4, 7])]
 }
 
+test "two phrases that only share some of their words both stay" {
+  expect listed("A fern too. Moth wing fern too. Moth wing fern so").sorted()
+    == ["Moth wing fern/Moth wing fern", "fern too. Moth wing/fern too. Moth wing"]
+}
+
 test "an echo crosses a paragraph, but not a chapter" {
   expect listed("A moth.\n\nHer moth.") == ["moth/moth"]
   expect listed("A moth.\nChapter 2: The Moth\nHer moth.").is_empty()
