@@ -1,7 +1,6 @@
 # Notes
 
 ## Open questions
-- **Does a comma outside the quotation mark show a name,** as in `"Come in", Tom said`? Only a comma inside the mark does, since that's the rule that was asked for.
 - **Are "Chapter 2, The Well", "Two." and "Who Goes There?" over dashes chapter breaks?** They aren't, since prose or a scene break can look the same. `--chapter` can make them so.
 - **Does a refrain have to keep its endings?** "The bell tolled" and "The bells toll" are spared as one sentence that comes back, though a doubling has to be exact.
 

@@ -47,7 +47,7 @@ Each use is shown at its line and column. The loudest echoes come first: a score
 - **Grammar words,** such as "the", "was" and "said", numbers in digits and names don't echo, but they can be inside a phrase.
 - **A name** is a word that has a capital in mid-sentence, and is never in lower case. A word that's all in capitals doesn't show one.
   - A capital counts after a space, a comma or a semicolon inside a sentence, and after a title or an initial, as in `Mr. Pell`.
-  - It also counts after a comma, a closing quotation mark and a space, on the same line, as in `"Come in," Tom said`. The mark may be single or double, straight or curly.
+  - It also counts after a comma, a closing quotation mark and a space, on the same line, as in `"Come in," Tom said`. The comma may be outside the mark, as in `"Come in", Tom said`, whatever comes before that. The mark may be single or double, straight or curly.
   - It shows nothing at the start of a line, after an opening quotation mark, or after other punctuation. That includes a full stop, a question mark or an exclamation mark, with or without a closing quotation mark, as in `"Who?" Tom said`.
 - **Deliberate repetition** is spared: a whole sentence that comes back, a doubling ("deep, deep") and a pairing ("step by step").
 - **Sentence openings** have their own section. Even grammar words and names count there, if two sentences in a row share two words, or three share one.

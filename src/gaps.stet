@@ -69,14 +69,20 @@ fn with_plain_spaces(text: Str) -> Text {
   plain
 }
 
-// As in `"Come in," Tom said`. Nested quotations may close together.
+// As in `"Come in," Tom said` or `"Come in", Tom said`. Nested quotations may close together.
 fn leads_to_speaker(between: Str) -> Bool {
-  (_, some(after_comma)) = between.cut_last(',') else return false
+  (before_comma, some(after_comma)) = between.cut_last(',') else return false
   (marks, some(rest)) = after_comma.cut(' ') else return false
-  not marks.is_empty()
-    and marks.chars.all(mark => mark is '"' | '\'' | '”' | '’')
-    and rest.bytes.all(byte => byte == ' ')
+  is_closed = if marks.is_empty() {
+    before_comma.char_list().last() is some(mark) and is_closing_mark(mark)
+  } else {
+    marks.chars.all(is_closing_mark)
+  }
+
+  is_closed and rest.bytes.all(byte => byte == ' ')
 }
+
+fn is_closing_mark(char: Char) -> Bool { char is '"' | '\'' | '”' | '’' }
 
 fn is_abbreviation(word: Str) -> Bool {
   is_initial = word.size == 1 and word[0] is 'A'..='Z' and word != "I"
