@@ -1,8 +1,7 @@
 # Notes
 
 ## Open questions
-- **Are "Chapter 2, The Well", "Two." and "Who Goes There?" over dashes chapter breaks?** They aren't, since prose or a scene break can look the same. `--chapter` can make them so.
-- **Does a refrain have to keep its endings?** "The bell tolled" and "The bells toll" are spared as one sentence that comes back, though a doubling has to be exact.
+None.
 
 ## Rules that must always hold
 1. Every echo points to the exact line and column of each use.
@@ -10,11 +9,13 @@
 3. No echo crosses a chapter break.
 4. A repeated phrase is reported once, without separate entries for its words, even where phrases share a word or uses overlap.
 5. Every echo is real: the same words, apart from their endings, within the distance that I asked for.
-6. A striking word that I used twice within that distance is never missed, in any two such forms.
+6. A striking word that I used twice within that distance is never missed, in any two such forms. Each use is in some entry.
 7. A name that shows itself only after quoted speech doesn't echo.
 
 ## Other rules
 - A scene break such as `* * *` ends a chapter only if the writer says so.
+- "Chapter 2, The Well", "Two.", "2. The Well" and a question over dashes aren't chapter breaks, unless they're Markdown headings or match `--chapter`.
+- A sentence that comes back with other endings, such as "The bell tolled" and "The bells toll", is spared as a refrain. A doubling has to be exact.
 - A phrase that's used three times or more is one entry, which points to every use.
 - Two entries for the same words in a chapter become one if a use of one starts within the distance of a use of the other. It has the uses of both, in reading order, even where they overlap, and the smaller of their distances. If just one was spared, it's an echo, with the other's distance. If both were, it's named after the earlier one's device. Repeated openings are never merged.
 - A word or a part of a repeated phrase that's also used alone nearby is an echo of its own. That points to its lone uses, the uses on each side of those, and any in between. Those in between don't affect its distance.

@@ -49,12 +49,13 @@ Each use is shown at its line and column. The loudest echoes come first: a score
   - A capital counts after a space, a comma or a semicolon inside a sentence, and after a title or an initial, as in `Mr. Pell`.
   - It also counts after a comma, a closing quotation mark and a space, on the same line, as in `"Come in," Tom said`. The comma may be outside the mark, as in `"Come in", Tom said`, whatever comes before that. The mark may be single or double, straight or curly.
   - It shows nothing at the start of a line, after an opening quotation mark, or after other punctuation. That includes a full stop, a question mark or an exclamation mark, with or without a closing quotation mark, as in `"Who?" Tom said`.
-- **Deliberate repetition** is spared: a whole sentence that comes back, a doubling ("deep, deep") and a pairing ("step by step").
+- **Deliberate repetition** is spared: a whole sentence that comes back, even with other endings, a doubling ("deep, deep") and a pairing ("step by step").
 - **Sentence openings** have their own section. Even grammar words and names count there, if two sentences in a row share two words, or three share one.
 - **A chapter break** is a Markdown heading, a line such as `Chapter 12`, `PART II: The Well` or `Epilogue`, or a number by itself after a blank line.
   - After Chapter, the number may be an ordinal in words, from first to ninety-ninth, with or without "the", as in `Chapter the Second`. Part and Book take no ordinals.
   - A line that starts with Chapter, Part, Epilogue or the like may have up to 20 words, counting from its start. A longer one is prose, unless it's underlined. Markdown headings and `--chapter` lines may be any length too.
   - A shorter line of prose, such as `Chapter one. That was all.`, can still be mistaken for a heading, and then it isn't searched.
+  - `Chapter 2, The Well`, `Two.`, `2. The Well` and a question over dashes aren't breaks. To make one a break, write it as a Markdown heading, or use `--chapter`.
 
 ## Which forms are one word
 The regular endings are -'s, -s, -es, -ed, -ing and -ly, with the usual changes of spelling, as in hope/hoping, hop/hopped and weary/wearily. That includes:

@@ -56,6 +56,13 @@ test "prose and scene breaks aren't headings" {
   expect texts("a\n\n{line}\n\nb").size == 1
 }
 
+test "a line that prose could look like is only a heading if it's marked as one" {
+  line = each("Chapter 2, The Well", "Two.", "2. The Well", "Who Goes There?\n---")
+  expect texts("a\n\n{line}\n\nb").size == 1
+  expect texts("a\n\n# {line}\n\nb").size == 2
+  expect texts("a\n\n{line}\n\nb", [line.first_bytes(4)]).size == 2
+}
+
 test "wrapping a sentence at any space doesn't make a heading" {
   numbered = numbered_divisions.flat_map(word => ["3", "three", "I"].map(n => "{word} {n}"))
   for division in named_divisions + numbered {

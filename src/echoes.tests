@@ -196,6 +196,7 @@ test "deliberate repetition is recognized" {
   expect kinds("The horror—the horror, the horror of it") == [:doubling]
   expect kinds("Wave upon wave upon wave came.") == [:pairing]
   expect kinds("The bell tolled on. We ran. The bell tolled on.") == [:refrain]
+  expect kinds("The bell tolled. We ran. The bells toll.") == [:refrain]
   expect kinds("“Run! Run!”") == [:refrain]
 }
 

@@ -410,6 +410,36 @@ test "a comma outside the quotation mark shows a speaker's name too" with scenar
   })
 }
 
+test "prose with an ordinal, and a number with a full stop, aren't breaks" with scenarios {
+  input = """
+    The gossamer hung.
+
+    Chapter the second was dull.
+
+    Two.
+
+    2. The Well
+
+    A gossamer thread.
+
+    """
+
+  expected = """
+    ECHOES
+
+    1. "gossamer" twice, 12 words apart (score 97)
+       1:5                                The [gossamer] hung. Chapter the second…
+       9:3          …dull. Two. 2. The Well A [gossamer] thread.
+
+    15 words: 1 echo, 0 repeated openings, 0 repeats spared.
+
+    """
+
+  with_tool(() => {
+    expect run_command("", input: input) == CommandResult { stdout: expected }
+  })
+}
+
 test "bad options and unreadable files exit with 2" with scenarios {
   with_tool(() => {
     missing = CommandResult { exit_code: 2, stderr: "echoes: \"x\": no such file or folder\n" }
