@@ -1,5 +1,5 @@
 // Gathers a chapter's repeats into echoes, and says how loud an echo is.
-part chains, overlaps, proofs/echoes
+part chains, overlaps, proofs/echoes, proofs/overlaps
 
 import ./links { Link, is_in_order, is_linked }
 import ./manuscript { Chapter }
@@ -46,6 +46,10 @@ pub fn Echo.use_count(self) -> Size { 2 + @later.size }
 
 pub spec fn Echo.starts(self) -> [Size] { [@first, @second] + @later }
 
+spec fn Echo.words(self, numbers: [u32]) -> [u32] {
+  if @first + @length <= numbers.size { numbers[@first..@first + @length] } else { [] }
+}
+
 // Each use lies in the chapter, has the same words as the one before it, and is within the window
 // of that one.
 pub spec fn Echo.is_real(self, numbers: [u32], window: Int) -> Bool {
@@ -86,8 +90,8 @@ pub spec fn has_no_twins(found: [Echo], numbers: [u32], window: Int) -> Bool {
 spec fn are_twins(one: Echo, other: Echo, numbers: [u32], window: Int) -> Bool {
   one.kind is not :opening
     and other.kind is not :opening
-    and one.length == other.length > 1
-    and are_alike(numbers, one.first, other.first, one.length)
+    and one.length > 1
+    and one.words(numbers) == other.words(numbers)
     and any start in one.starts() {
       any use in other.starts() { start - window <= use <= start + window }
     }
@@ -145,6 +149,11 @@ pub fn find(
   from_links(chapter, vocabulary, window, linked)
 }
 
+// Some use of the word at `at` is linked.
+pub spec fn is_word_linked(at: Int, numbers: [u32], linked: [Link]) -> Bool {
+  any link in linked { numbers.get(link.at) == numbers.get(at) }
+}
+
 // Does the rest of `find`, given the links of the striking words.
 pub fn from_links(
   chapter: Chapter,
@@ -162,7 +171,8 @@ pub fn from_links(
           chapter.numbers.get(at) is some(number) and not vocabulary.ignores(number)
         }
     } else {
-      is_linked(echo.second, linked) and is_linked(echo.second + echo.length - 1, linked)
+      is_word_linked(echo.second, chapter.numbers, linked)
+        and is_word_linked(echo.second + echo.length - 1, chapter.numbers, linked)
     }
   }
 
@@ -179,7 +189,6 @@ pub fn from_links(
   }
 
   for edit echo in found { echo.recognize_opening(chapter, proof_only(window)) }
-  found = merge_twins(found, chapter.numbers, window)
 
   for run in openings.plain_runs(chapter, vocabulary, repeats, window) {
     openings.Run { starts, length, distance } = run
@@ -193,7 +202,7 @@ pub fn from_links(
     })
   }
 
-  without_parts(found, chapter.numbers.size)
+  tidy(found, chapter.numbers, window)
 }
 
 fn gather(repeats: [Repeat], chapter: Chapter, window: ProofOnly<Int>) -> List<Echo> {
