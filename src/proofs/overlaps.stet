@@ -34,25 +34,6 @@ spec fn is_soon_after(at: Int, starts: [Size], window: Int) -> Bool {
 proof fn pools(echo: Echo, numbers: [u32], window: Int) {
   require echo.is_real(numbers, window)
   claim echo.is_pooled(numbers, window)
-
-  spans_chain(echo.starts(), echo.length, numbers, window)
-}
-
-proof fn spans_chain(starts: [Size], length: Int, numbers: [u32], window: Int) {
-  require starts.size >= 2, is_chain(starts, length, numbers, window)
-
-  last = starts[starts.size - 1]
-  claim every start in starts {
-    starts[0] <= start <= last and are_alike(numbers, starts[0], start, length)
-  }
-
-  claim every at in starts[0] + 1..last + window + 1 { is_soon_after(at, starts, window) }
-
-  decreases starts.size
-
-  if starts.size > 2 {
-    spans_chain(starts[..starts.size - 1], length, numbers, window)
-  }
 }
 
 spec fn are_far_apart(found: [Echo], numbers: [u32], window: Int) -> Bool {
@@ -92,21 +73,7 @@ proof fn chains_in_order(echo: Echo, starts: [Size], numbers: [u32], window: Int
   claim starts.size >= 2 and starts[0] == echo.first
   claim is_chain(starts, echo.length, numbers, window)
 
-  prove starts.has(echo.first) and starts.has(echo.second)
-  prove every start in starts { are_alike(numbers, echo.first, start, echo.length) }
   prove every use in 1..starts.size { is_soon_after(starts[use], echo.starts(), window) }
-  prove every use in 1..starts.size { is_soon_after(starts[use], starts, window) }
-  prove every use in 1..starts.size { starts[use] <= starts[use - 1] + window }
-  prove every use in 1..starts.size {
-    are_alike(numbers, starts[use - 1], starts[use], echo.length)
-  } by {
-    both_alike(numbers, echo.first, starts[use - 1], starts[use], echo.length)
-  }
-}
-
-proof fn both_alike(numbers: [u32], first: Int, one: Int, other: Int, length: Int) {
-  require are_alike(numbers, first, one, length), are_alike(numbers, first, other, length)
-  claim are_alike(numbers, one, other, length)
 }
 
 proof fn stay_apart(pooled: [Echo], sorted: [Echo], numbers: [u32], window: Int) {
@@ -116,11 +83,6 @@ proof fn stay_apart(pooled: [Echo], sorted: [Echo], numbers: [u32], window: Int)
   }
 
   claim has_no_twins(sorted, numbers, window)
-
-  prove every at, echo in sorted {
-    echo.words(numbers) == pooled[at].words(numbers)
-      and every start in echo.starts() { pooled[at].first <= start <= pooled[at].last_use() }
-  }
 }
 
 // An entry is only dropped for longer ones that have its words, and the longest such is kept.
