@@ -46,7 +46,7 @@ pub fn Echo.use_count(self) -> Size { 2 + @later.size }
 
 pub spec fn Echo.starts(self) -> [Size] { [@first, @second] + @later }
 
-spec fn Echo.words(self, numbers: [u32]) -> [u32] {
+pub spec fn Echo.words(self, numbers: [u32]) -> [u32] {
   if @first + @length <= numbers.size { numbers[@first..@first + @length] } else { [] }
 }
 

@@ -57,19 +57,11 @@ inline fn is_usual(echo: Echo) -> Bool { (echo.length == 1) & (echo.kind is :acc
 
 // The numbers that are kept to score an echo.
 spec fn phrase_record(echo: Echo, numbers: [u32]) -> [Int] {
-  words = words_of(echo, numbers).map(word => Int(word))
+  words = echo.words(numbers).map(word => Int(word))
   if echo.length == 1 and echo.kind is :accidental {
     [2 * echo.distance + 1] + words
   } else {
     [2 * echo.distance, Int(echo.kind), 2 + echo.later.size, Int(echo.length)] + words
-  }
-}
-
-spec fn words_of(echo: Echo, numbers: [u32]) -> [u32] {
-  if echo.first + echo.length <= numbers.size {
-    numbers[echo.first..echo.first + echo.length]
-  } else {
-    []
   }
 }
 
@@ -92,7 +84,7 @@ fn pack_phrases(chapter: Chapter, found: [Echo]) -> Packed {
       spec head = decode(packed.units, 0)
       for at, number in chapter.numbers[echo.first..echo.first + echo.length] {
         invariant decode(packed.units, 0)
-          == head + words_of(echo, chapter.numbers)[..at].map(word => Int(word))
+          == head + echo.words(chapter.numbers)[..at].map(word => Int(word))
 
         packed.push(number)
       }
@@ -122,9 +114,7 @@ inline fn read_scored(edit reader: Reader, verdicts: Verdicts, edit rarities: Li
       reader.rest() == (old reader).rest()[record.size..]
         and result.kind == echo.kind
         and result.distance == echo.distance
-        and if score_of(echo, words_of(echo, numbers), verdicts) returns score {
-          result.score == score
-        }
+        and if score_of(echo, echo.words(numbers), verdicts) returns score { result.score == score }
     }
   }
 
