@@ -180,9 +180,16 @@ def check_million_words_on_one_line():
     assert "1,000,003 words: 1 echo," in output
 
 
+def check_many_entries_becoming_one():
+    """Each overlap but the last starts a new entry, so that one's second use is never paired."""
+    text = "".join(f"drip, drip {n} {n}x drip, drip, drip {n}y " for n in range(100_000))
+    assert report(text).count('"drip, drip" 299999 times') == 1
+
+
 for seed in range(30):
     check_rules(seed)
 large_text = check_rules(30, chapter_count=1600)
 check_large_file(large_text)
 check_changing_file(large_text)
 check_million_words_on_one_line()
+check_many_entries_becoming_one()
