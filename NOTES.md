@@ -1,7 +1,7 @@
 # Notes
 
 ## Open questions
-None.
+- **Are entries merged before those inside longer ones are dropped?** They are. So if a phrase has two entries that become one, and just one of them is wholly inside longer entries, the merged entry keeps the uses of both. The other order would leave those uses out.
 
 ## Rules that must always hold
 1. Every echo points to the exact line and column of each use.
@@ -19,7 +19,7 @@ None.
 - A phrase that's used three times or more is one entry, which points to every use.
 - Two entries for the same words in a chapter become one if a use of one starts within the distance of a use of the other. It has the uses of both, in reading order, even where they overlap, and the smaller of their distances. If just one was spared, it's an echo, with the other's distance. If both were, it's named after the earlier one's device. Repeated openings are never merged.
 - A word or a part of a repeated phrase that's also used alone nearby is an echo of its own. That points to its lone uses, the uses on each side of those, and any in between. Those in between don't affect its distance.
-- A word or phrase has no entry, and isn't counted, if each of that entry's uses lies wholly inside a use of a longer entry. Those may be different entries, in any section, printed or not. An entry with any other use keeps all its uses, and a repeated opening is never dropped. This is judged after entries have been merged.
+- A word or phrase has no entry, and isn't counted, if each of that entry's uses lies wholly inside a use of a longer entry. Those may be different entries, in any section, printed or not. An entry with any other use keeps all its uses, and a repeated opening is never dropped.
 - A column counts Unicode characters from 1, so a tab is one. A byte-order mark at the start isn't counted. Lines end with LF, CR LF or CR.
 - A file that isn't UTF-8, or has a zero byte, is refused, with the line and column of the fault.
 - A large file that changes while it's being checked is read again, whole, and the report is for that reading.

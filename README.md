@@ -50,6 +50,7 @@ Each use is shown at its line and column. The loudest echoes come first: a score
   - It also counts after a comma, a closing quotation mark and a space, on the same line, as in `"Come in," Tom said`. The comma may be outside the mark, as in `"Come in", Tom said`, whatever comes before that. The mark may be single or double, straight or curly.
   - It shows nothing at the start of a line, after an opening quotation mark, or after other punctuation. That includes a full stop, a question mark or an exclamation mark, with or without a closing quotation mark, as in `"Who?" Tom said`.
 - **Deliberate repetition** is spared: a whole sentence that comes back, even with other endings, a doubling ("deep, deep") and a pairing ("step by step").
+- **A phrase** has one entry, even where its uses overlap, as in "drip, drip, drip". Its words have none of their own, unless they're also used outside the longer entries.
 - **Sentence openings** have their own section. Even grammar words and names count there, if two sentences in a row share two words, or three share one.
 - **A chapter break** is a Markdown heading, a line such as `Chapter 12`, `PART II: The Well` or `Epilogue`, or a number by itself after a blank line.
   - After Chapter, the number may be an ordinal in words, from first to ninety-ninth, with or without "the", as in `Chapter the Second`. Part and Book take no ordinals.
@@ -80,7 +81,7 @@ Spelling also joins a few strangers, such as "suit" and "suite". And "comic" joi
 1. src/first_pass.stet cuts the manuscript at headings, and shares the pieces among the cores.
 2. src/manuscript.stet turns each chapter into word numbers. src/spans.stet finds the words, and src/spellings.stet looks them up.
 3. src/links.stet keeps the words that could echo, and src/shifts.stet compares that list with shifted copies of itself, 64 words at a time, using SIMD.
-4. src/phrases.stet extends the matches into phrases, src/chains.stet joins each phrase's uses, and src/echoes.stet sorts them into kinds. A few bytes are kept for each.
+4. src/phrases.stet extends the matches into phrases, src/chains.stet joins each phrase's uses, and src/echoes.stet sorts them into kinds. src/overlaps.stet merges or drops the entries that say the same thing. A few bytes are kept for each.
 5. Once every word has been counted, src/survey.stet settles the names, and goes back to the chapters that need it. src/leaders.stet chooses those with the top entries.
 6. src/ranking.stet puts the echoes in order, and src/report.stet prints them a batch at a time.
 
@@ -107,7 +108,7 @@ The search works on word numbers. So here "the same word" means the same number,
 | 1. Positions | Each use is stored with the exact line and column of its first word in its chapter. Each chapter has the right count of lines before it, across pieces and cores, if the file doesn't change. Reading a use back and adding that count gives its exact position in the manuscript. | Skipping a byte-order mark, matching each ranked entry with its chapter and its stored uses, and printing the digits are only tested. |
 | 2. The ignore list | The stems that are ignored are just those of the listed words. A new word is marked as ignored just if it has one of them, the flags that the search reads agree, and neither ever changes. An echo begins and ends with a striking word. An opening is never all ignored words. The search for openings with no striking word doesn't count ignored ones toward the words that they need. | Splitting the list into words and comments, and that a word's forms share a stem, are only tested. |
 | 3. Chapters | All of an echo's uses are in the chapter that was searched. Chapters are whole lines, and nothing but headings is left out between them. A heading that passes the quick test of its first bytes is never inside one. | What counts as a heading, and that the quick test lets each through, are only tested. So is a lone number or an underlined title straight after another heading. |
-| 4. One entry | A repeated phrase runs on to the last striking word that its two uses share, unless they'd overlap. Of the pairs of uses that the search finds, none is made only of a later, longer one's words, and no two match up the same words. A pair that carries on from another's second use is in the same entry. | That a phrase has just one entry where a longer one takes some of its uses is only tested. So is that it reaches back as far as it should, that the longest is chosen, and that an opening isn't listed twice. |
+| 4. One entry | Apart from openings, no two entries for the same phrase of two words or more have uses within the distance of each other, and no entry has all its uses inside those of longer entries. Merging loses no use, only such an entry is dropped, and neither step changes an opening. A repeated phrase runs on to the last striking word that its two uses share, unless they'd overlap. Of the pairs of uses that the search finds, no two match up the same words. | That a single word has just one entry is only tested. So are a merged entry's section and distance, that a phrase reaches back as far as it should, that the longest is chosen, and that an opening isn't listed twice. |
 | 5. Real echoes | Each use of an echo or an opening has the same words as the use before, and is within the distance of it. | The distance that's printed is only tested. |
 | 6. No misses | If a striking word is used twice in a chapter within the distance, each use is in an entry that the search returns. | They may be in different entries, or in one that's spared. That a use which is in no phrase shares an entry with its neighbors is only tested. Searching every chapter, sorting entries into sections, ranking them and printing them are only tested. So is finding the openings that have no striking word. |
 
