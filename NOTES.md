@@ -1,7 +1,7 @@
 # Notes
 
 ## Open questions
-- **Are entries merged before those inside longer ones are dropped?** They are. So if a phrase has two entries that become one, and just one of them is wholly inside longer entries, the merged entry keeps the uses of both. The other order would leave those uses out.
+None.
 
 ## Rules that must always hold
 1. Every echo points to the exact line and column of each use.
@@ -11,6 +11,9 @@
 5. Every echo is real: the same words, apart from their endings, within the distance that I asked for.
 6. A striking word that I used twice within that distance is never missed, in any two such forms. Each use is in some entry.
 7. A name that shows itself only after quoted speech doesn't echo.
+8. Keeping never hides something that I haven't seen. An entry is kept only if one saved entry shows every one of its uses.
+9. With `--all --deliberate`, each entry is listed exactly once, with the same uses and score as without `--keep`.
+10. If I give back a draft's `--all` report, with the same draft and options, no echo or repeated opening is left.
 
 ## Other rules
 - A scene break such as `* * *` ends a chapter only if the writer says so.
@@ -20,6 +23,7 @@
 - Two entries for the same words in a chapter become one if a use of one starts within the distance of a use of the other. It has the uses of both, in reading order, even where they overlap, and the smaller of their distances. If just one was spared, it's an echo, with the other's distance. If both were, it's named after the earlier one's device. Repeated openings are never merged.
 - A word or a part of a repeated phrase that's also used alone nearby is an echo of its own. That points to its lone uses, the uses on each side of those, and any in between. Those in between don't affect its distance.
 - A word or phrase has no entry, and isn't counted, if each of that entry's uses lies wholly inside a use of a longer entry. Those may be different entries, in any section, printed or not. An entry with any other use keeps all its uses, and a repeated opening is never dropped.
+- Entries are merged before those inside longer ones are dropped. So if a phrase has two entries that become one, and just one of them is wholly inside longer entries, the merged entry keeps the uses of both.
 - A column counts Unicode characters from 1, so a tab is one. A byte-order mark at the start isn't counted. Lines end with LF, CR LF or CR.
 - A file that isn't UTF-8, or has a zero byte, is refused, with the line and column of the fault.
 - A large file that changes while it's being checked is read again, whole, and the report is for that reading.
@@ -37,3 +41,7 @@
 - Rarity comes from the whole manuscript, and from a built-in list of everyday words.
 - An entry is spared only if all its repeats are deliberate, and is an opening only if all its uses open sentences in the same way.
 - A striking word that's doubled with no punctuation is an echo. "the the" isn't reported.
+- A saved entry's first line has the whole form that the report prints, so a note on that line makes it no entry. Its numbers and its title may be anything, and its distance may be written with or without commas.
+- A saved line for a use is a line and a column, then spaces or tabs, and then any text. So a note such as "10:30 call Ann" doesn't end an entry, and is a spare line.
+- A saved entry ends with its file. A byte-order mark is skipped at the start of any line, so saved files can be joined.
+- Keeping changes no score, use or name, and a kept phrase's words get no entries of their own.
