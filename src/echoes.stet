@@ -13,14 +13,17 @@ pub table Section | heading: Str        | one: Str           | many: Str {
   echoes          | "ECHOES"            | "echo"             | "echoes"
   openings        | "SENTENCE OPENINGS" | "repeated opening" | "repeated openings"
   deliberate      | "DELIBERATE"        | "repeat spared"    | "repeats spared"
+  kept            | "KEPT"              | "kept"             | "kept"
 }
 
+// The search never finds a kept echo. An echo or an opening only becomes one as it's ranked.
 pub table Kind | section: Section {
   accidental   | :echoes
   opening      | :openings
   refrain      | :deliberate
   doubling     | :deliberate
   pairing      | :deliberate
+  kept         | :kept
 }
 
 table kind_of(device: Device?) -> Kind {

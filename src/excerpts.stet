@@ -29,6 +29,13 @@ pub inline fn add_excerpt(edit out: Output, text: Str, span: Span) {
   }
 }
 
+// What `add_excerpt` prints, without the spaces that line it up.
+pub fn trimmed(text: Str, span: Span) -> Text {
+  var out = Output()
+  add_excerpt(edit out, text, span)
+  out.into_bytes().trim().utf8() else panic("an excerpt is UTF-8")
+}
+
 // Asks for the memory that `add_excerpt` will read.
 pub inline fn prefetch(text: [u8], span: Span) {
   for at in [span.start - block_size, span.start, span.end, span.end + block_size] {

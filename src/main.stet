@@ -7,8 +7,10 @@ import io
 import unicode
 import ./chapters { Headings }
 import ./first_pass { Rules }
+import ./keeping { KeepList }
 import ./positions { Position }
 import ./report { Layout, Report }
+import ./saved
 import ./shifts { Window }
 import ./sources { Source }
 import ./survey { Sharing, Survey }
@@ -18,10 +20,11 @@ data Options {
   file: cli.FileOrDash?,   // the manuscript, as plain text or Markdown (default: standard input)
   within: Window = 100,    // how many words apart two uses may be
   ignore: List<cli.File>,  // a file of words that never trigger an echo
+  keep: List<cli.File>,    // an earlier report, whose entries are left out until they change
   chapter: List<Marker>,   // a line that starts with this is also a chapter break
   top: Size = 20,          // how many entries to list in each section
   all: Bool,               // list every entry
-  deliberate: Bool,        // also list what was spared as deliberate
+  deliberate: Bool,        // also list what was spared as deliberate, or kept
 }
 
 type Marker = Text where not unicode.trim(it).is_empty(), "can't be blank"
@@ -30,6 +33,7 @@ Options is cli.Cli {
   file as "FILE",
   within as "-w --within WORDS",
   ignore as "-i --ignore FILE",
+  keep as "-k --keep FILE",
   chapter as "-c --chapter TEXT",
   top as "-n --top N",
   all as "-a --all",
@@ -61,14 +65,18 @@ fn main() -> u8 {
 
 fn run(options: Options) {
   var ignore_list = ""
-  for file in options.ignore {
-    contents = io.read(file.path())
-    ignore_list.add("{decode(contents, file.text())}\n")
+  for file in options.ignore { ignore_list.add("{read_text(file)}\n") }
+
+  reports = options.keep.map(file => read_text(file))
+  keep_list: KeepList? = if reports.is_empty() {
+    none
+  } else {
+    KeepList(reports.flat_map(text => saved.read(text)))
   }
 
   rules = Rules { ignore_list, headings: Headings(options.chapter), window: options.within }
   top: Size? = if options.all { none } else { options.top }
-  layout = Layout { top, lists_deliberate: options.deliberate }
+  layout = Layout { top, lists_deliberate: options.deliberate, keep_list }
 
   opened: io.File? = if options.file?.path() is some(path) {
     io.open(path)
@@ -76,7 +84,8 @@ fn run(options: Options) {
     io.open_stdin()
   }
 
-  if opened is some(file) and survey_in_pieces(file, rules, top) is some((source, survey)) {
+  if opened is some(file)
+      and survey_in_pieces(file, rules, layout.needed()) is some((source, survey)) {
     return print(Report(source, survey, layout))
   }
 
@@ -87,7 +96,7 @@ fn run(options: Options) {
   }
 
   source: Source = :memory(decode(input, options.file?.text() else "stdin"))
-  survey = run_survey(source, rules, top) catch sources.Unusable(_) {
+  survey = run_survey(source, rules, layout.needed()) catch sources.Unusable(_) {
     panic("text in memory can't change")
   }
 
@@ -136,6 +145,11 @@ fn print(report: Report) {
   ) catch error {
     fail LostOutput { error }
   }
+}
+
+fn read_text(file: cli.File) -> Text {
+  contents = io.read(file.path())
+  decode(contents, file.text())
 }
 
 // Drops any byte-order mark, which editors don't count as a column. A zero byte is valid UTF-8,

@@ -47,11 +47,11 @@ pub type Ranking { stretches: List<Packed>, pub readonly runs: List<Run> }
 
 const stretch_count = 64
 
-pub fn Ranking.new(chapters: [Chapter]) -> Ranking {
+pub fn Ranking.new(chapters: [Chapter], is_kept: pure fn(Entry) -> Bool) -> Ranking {
   size = max(chapters.size.ceil_div(stretch_count), 1)
   sorted = parallel.filled_by(
     chapters.size.ceil_div(size),
-    stretch => sort_stretch(chapters.chunk_up_to(stretch, size), stretch * size, stretch),
+    stretch => sort_stretch(chapters.chunk_up_to(stretch, size), stretch * size, stretch, is_kept),
   )
 
   var ranking = Ranking { stretches: [], runs: [] }
@@ -62,6 +62,10 @@ pub fn Ranking.new(chapters: [Chapter]) -> Ranking {
 
   ranking.runs.sort_by_int(run => -run.score)
   ranking
+}
+
+pub fn Ranking.count(self, section: Section) -> Int {
+  @runs.sum(run => if run.section == section { run.count } else { 0 })
 }
 
 pub inline fn Ranking.for_each_entry(self, run: Run, visit: fn(Entry)) {
@@ -75,6 +79,7 @@ simd fn sort_stretch(
   chapters: [Chapter],
   first_chapter: Size,
   stretch: Size,
+  is_kept: pure fn(Entry) -> Bool,
 ) -> (Packed, List<Run>) {
   var found = List<Unsorted>()
   found.reserve_exact(chapters.sum(chapter => chapter.findings.counts.sum()))
@@ -82,7 +87,8 @@ simd fn sort_stretch(
     var starts = chapter.findings.use_starts.reader()
     chapter.findings.score_each(chapter.verdicts, scored => {
       findings.Scored { kind, distance, score } = scored
-      entry = Entry { chapter: first_chapter + index, kind, distance, uses_at: starts.next() }
+      var entry = Entry { chapter: first_chapter + index, kind, distance, uses_at: starts.next() }
+      if is_kept(entry) { entry.kind = :kept }
       found.push(Unsorted { score, entry })
     })
   }

@@ -6,6 +6,7 @@ import ./echoes { Echo, Kind, Section }
 import ./excerpts
 import ./findings
 import ./first_pass { Searched }
+import ./keeping { KeepList }
 import ./manuscript { Chapter }
 import ./output { Output }
 import ./packed { Reader }
@@ -22,6 +23,13 @@ pub data Layout {
   // The most entries to list in each section, or none for all of them.
   top: Size?,
   lists_deliberate: Bool,
+  keep_list: KeepList? = none,
+}
+
+// How many of each section's entries the survey has to supply, or none for all of them. Any entry
+// may be kept, and it takes its uses to tell.
+pub fn Layout.needed(self) -> Size? {
+  if @keep_list is none { @top } else { none }
 }
 
 // A chapter that has entries to list.
@@ -35,23 +43,34 @@ pub type Part = text(Text) | entries(Batch)
 pub data Batch { first_number: Size, runs: List<Run>, count: Size }
 
 pub fn Report.new(source: Source, survey: Survey, layout: Layout) -> Report {
-  var report = Report {
-    pages: survey.chapters.map(chapter => Page {
-      text: source.text(survey.texts[chapter.piece], chapter.span),
-      lines_before: chapter.lines_before,
-      uses: chapter.findings.uses.reader(),
-    }),
-    ranking: Ranking(survey.chapters.map(chapter => ranking.Chapter {
+  pages = survey.chapters.map(chapter => Page {
+    text: source.text(survey.texts[chapter.piece], chapter.span),
+    lines_before: chapter.lines_before,
+    uses: chapter.findings.uses.reader(),
+  })
+
+  ranked = Ranking(
+    survey.chapters.map(chapter => ranking.Chapter {
       findings: chapter.findings,
       verdicts: survey.verdicts[chapter.core],
-    })),
-  }
+    }),
+    entry => layout.keep_list is some(list) and pages[entry.chapter].is_kept(entry, list),
+  )
 
+  var report = Report { pages, ranking: ranked }
   var totals = List<Text>()
   for section in Section.all {
-    total = survey.totals[Int(section)]
+    if section is :kept and layout.keep_list is none { continue }
+
+    // The survey's totals are from before anything was kept.
+    total = if layout.keep_list is none {
+      survey.totals[Int(section)]
+    } else {
+      report.ranking.count(section)
+    }
+
     totals.push(counted(total, section.one, section.many))
-    if total > 0 and (section is not :deliberate or layout.lists_deliberate) {
+    if total > 0 and (section is :echoes | :openings or layout.lists_deliberate) {
       report.add_section(section, total, min(layout.top else total, total))
     }
   }
@@ -63,6 +82,15 @@ pub fn Report.new(source: Source, survey: Survey, layout: Layout) -> Report {
 
   report.parts.push(:text("{counted(survey.word_count, "word", "words")}: {totals.join(", ")}.\n"))
   report
+}
+
+fn Page.is_kept(self, entry: Entry, list: KeepList) -> Bool {
+  if entry.kind.section is :deliberate { return false }
+
+  var lines = List<Line>()
+  _ = @add_lines(entry.uses_at, edit lines)
+  shown = lines.map(line => excerpts.trimmed(line.text, line.span))
+  list.keeps(shown.map(excerpt => excerpt[..]), entry.distance)
 }
 
 fn Report.add_section(edit self, section: Section, total: Size, wanted: Size) {
