@@ -4,17 +4,31 @@ import ./plain/echoes as plain_echoes
 import ./plain/manuscript as plain_manuscript
 import ./plain/report as plain
 import ./samples
+import ./saved
 import ./survey { Sharing }
 
 // Returns the report, which has to be the plain version's however the work is shared.
-fn checked_report(text: Str, sharing: Sharing, top: Size? = none, marker: Str = "* * *") -> Text {
+fn checked_report(
+  text: Str,
+  sharing: Sharing,
+  top: Size? = none,
+  marker: Str = "* * *",
+  keep: [Text] = [],
+) -> Text {
   rules = Rules { ignore_list: "door", headings: Headings([marker]), window: 30 }
-  survey = Survey(:memory(text), rules, sharing, top)
-  report = Report(:memory(text), survey, Layout { top, lists_deliberate: true })
+  keep_list: KeepList? = if keep.is_empty() {
+    none
+  } else {
+    KeepList(keep.flat_map(file => saved.read(file)))
+  }
+
+  wanted = Layout { top, lists_deliberate: true, keep_list }
+  survey = Survey(:memory(text), rules, sharing, wanted.needed())
+  report = Report(:memory(text), survey, wanted)
   found = report.parts.flat_map(part => report.render(part)).into_text_lossy()
 
   manuscript = plain_manuscript.Manuscript(text, "door", [marker])
-  layout = plain.Layout { top, lists_deliberate: true }
+  layout = plain.Layout { top, lists_deliberate: true, keep }
   expect found == plain.render(manuscript, plain_echoes.find(manuscript, 30), layout)
   found
 }
@@ -31,6 +45,25 @@ test "any sharing gives the plain version's report" (
     top.map(most => Size(most % 5)),
     ["* * *", "---", "="][seed % 3],
   )
+}
+
+fn draft(seed: u32, size: u8) -> Text {
+  if seed % 4 == 0 { samples.crowded(seed) } else { samples.manuscript(seed, size) }
+}
+
+test "an earlier draft's report keeps what the plain version does" (seed: u32, size: u8, top: u8?) {
+  (text, sharing) = (draft(seed, size), Sharing { piece_size: 50, core_count: 3 })
+  earlier = checked_report(text, sharing)
+  _ = checked_report(samples.revised(text, seed), sharing, top.map(most => Size(most % 5)), keep: [
+    samples.pasted(earlier, seed),
+    samples.pasted(earlier, seed +% 1),
+  ])
+}
+
+test "a draft's own report leaves no echo or opening" (seed: u32, size: u8) {
+  (text, sharing) = (draft(seed, size), Sharing { piece_size: 50, core_count: 3 })
+  report = checked_report(text, sharing, keep: [checked_report(text, sharing)])
+  expect report.contains(": 0 echoes, 0 repeated openings, ")
 }
 
 const ferry: [u8] = embed "../examples/ferry.md"

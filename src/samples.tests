@@ -75,6 +75,40 @@ pub fn crowded(seed: u32) -> Text {
   text
 }
 
+// Edits a few places in a draft, by cutting a word or copying a passage.
+pub fn revised(draft: Str, seed: u32) -> Text {
+  var rng = random.new(seed), tokens = draft.split(' ').map(token => copy token)
+  for _ in 0..rng.below(6) {
+    at = rng.below(tokens.size)
+    passage = tokens[at..].first_items(rng.below(30)).join(" ")
+    if rng.below(2) == 0 {
+      tokens[at] = ""
+    } else {
+      tokens[rng.below(tokens.size)].add(" {passage}")
+    }
+  }
+
+  tokens.join(" ")
+}
+
+// Mistreats some of a report's lines, as pasting them might, and changes some of its distances.
+pub fn pasted(report: Str, seed: u32) -> Text {
+  var rng = random.new(seed), text = ""
+  end = pick(edit rng, ["\n", "\r\n", "\r"])
+  for line in report.lines() {
+    text.add(match rng.below(24) {
+      0 => ""
+      1 => "{line}{end}{line}{end}"
+      2 => "{pick(edit rng, ["", "I meant this.", "10:30 tea"])}{end}{line}{end}"
+      3 => "\t{line.trim()} \t{end}"
+      4..=9 => line.replace("twice, ", "twice, 1") + end
+      else => "{line}{end}"
+    })
+  }
+
+  text
+}
+
 fn any_gap(edit rng: Rng, oddity: Int) -> Text {
   if rng.below(2000) < oddity {
     return pick(edit rng, [" ", "\n", "."]).repeat(rng.below(250))

@@ -2,6 +2,7 @@
 import unicode
 import ./echoes { Kind, Ranked }
 import ./excerpts
+import ./keeping { Saved }
 import ./manuscript { Manuscript }
 
 const title_width = 48
@@ -10,6 +11,7 @@ table Section | heading: Str        | one: Str           | many: Str {
   echoes      | "ECHOES"            | "echo"             | "echoes"
   openings    | "SENTENCE OPENINGS" | "repeated opening" | "repeated openings"
   deliberate  | "DELIBERATE"        | "repeat spared"    | "repeats spared"
+  kept        | "KEPT"              | "kept"             | "kept"
 }
 
 table section_of(kind: Kind) -> Section {
@@ -22,20 +24,33 @@ pub data Layout {
   // The most entries to list in each section, or none for all of them.
   top: Size?,
   lists_deliberate: Bool,
+  // The text of each file to keep.
+  keep: List<Text> = [],
 }
 
 pub fn render(manuscript: Manuscript, found: [Ranked], layout: Layout) -> Text {
+  saved = Saved(layout.keep)
+  sections = found.map(ranked => {
+    if not layout.keep.is_empty() and saved.keeps("1. {entry(ranked, manuscript)}") {
+      Section.kept
+    } else {
+      section_of(ranked.echo.kind)
+    }
+  })
+
   var out = "", totals = List<Text>()
   for section in Section.all {
-    total = found.count(ranked => section_of(ranked.echo.kind) == section)
+    if section is :kept and layout.keep.is_empty() { continue }
+
+    total = sections.count(each => each == section)
     totals.push(counted(total, section.one, section.many))
-    if total == 0 or (section is :deliberate and not layout.lists_deliberate) { continue }
+    if total == 0 or (section is :deliberate | :kept and not layout.lists_deliberate) { continue }
 
     out.add("{section.heading}\n\n")
     var listed = 0
-    for ranked in found {
+    for at, ranked in found {
       if listed == layout.top { break }
-      if section_of(ranked.echo.kind) != section { continue }
+      if sections[at] != section { continue }
       listed += 1
       out.add("{listed}. {entry(ranked, manuscript)}\n")
     }
