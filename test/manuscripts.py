@@ -139,6 +139,54 @@ def check_rules(seed, chapter_count=40):
     return manuscript.text
 
 
+def save(contents):
+    with open("seen", "w", encoding="utf-8") as file:
+        file.write(contents)
+
+
+def unnumbered(entries):
+    return [entry.partition(". ")[2] for entry in entries]
+
+
+def excerpts(entry):
+    return collections.Counter(line.split(maxsplit=1)[1] for line in entry.splitlines()[1:])
+
+
+def check_keeping(seed):
+    """Saves some of a draft's entries, less some of their lines, and then revises the draft."""
+    rng = random.Random(seed)
+    draft = check_rules(seed)
+    output = report(draft, "--all", *RULES)
+    save(output)
+    assert sections(report(draft, "--keep=seen", *RULES)) == {}
+
+    saved = []
+    for entry in itertools.chain(*sections(output).values()):
+        first_line, *uses = entry.splitlines(keepends=True)
+        saved.append(first_line + "".join(use for use in uses if rng.random() < 0.9))
+    save("".join(saved))
+    seen = [excerpts(entry) for entry in saved]
+
+    text = re.sub(" ", lambda _: " so " if rng.random() < 0.01 else " ", draft)
+    before = sections(report(text, "--all", "--deliberate", *RULES))
+    after = sections(report(text, "--all", "--deliberate", "--keep=seen", *RULES))
+    short = sections(report(text, "--top=2", "--deliberate", "--keep=seen", *RULES))
+    assert short == {heading: entries[:2] for heading, entries in after.items()}
+
+    kept = unnumbered(after.pop("KEPT"))
+    for entry in kept:
+        uses = excerpts(entry)
+        assert any(not uses - lines for lines in seen if uses.keys() <= lines.keys()), entry
+
+    moved = []
+    for heading, entries in before.items():
+        left = [entry for entry in unnumbered(entries) if entry not in kept]
+        assert unnumbered(after.pop(heading, [])) == left, (seed, heading)
+        if heading != "DELIBERATE":
+            moved += [entry for entry in unnumbered(entries) if entry in kept]
+    assert sorted(moved) == sorted(kept) and not after and len(kept) < len(saved)
+
+
 def run_on_file(contents, *options, cores=4):
     with open("large", "wb") as file:
         file.write(contents)
@@ -149,7 +197,9 @@ def run_on_file(contents, *options, cores=4):
 
 def check_large_file(text):
     """A large file is read in pieces by several cores, while a pipe is read whole."""
-    for options in [[], ["--top=3", "-d", *RULES], ["--all", "-d", *RULES]]:
+    save(report(text, "--top=500", *RULES))
+    keeping = ["--keep=seen", "--top=3", "-d", *RULES]
+    for options in [[], ["--top=3", "-d", *RULES], ["--all", "-d", *RULES], keeping]:
         expected = (0, report(text, *options), "")
         for cores in [1, 4]:
             assert run_on_file(text.encode(), *options, cores=cores) == expected, (options, cores)
@@ -186,10 +236,32 @@ def check_many_entries_becoming_one():
     assert report(text).count('"drip, drip" 299999 times') == 1
 
 
+def check_keeping_is_quick(text):
+    """Goes by processor time, which a busy machine doesn't add to."""
+    save(report(text, "--all"))
+    start = os.times()
+    output = report(text, "--keep=seen")
+    end = os.times()
+    assert " words: 0 echoes, 0 repeated openings, " in output
+    assert end.children_user - start.children_user < 1
+
+
+def check_keeping_novels(text):
+    """Each has 100,000 words or more. In all but the first, many uses have the same excerpt."""
+    check_keeping_is_quick(text)
+    check_keeping_is_quick("moth " * 100_000)
+    check_keeping_is_quick("A moth met a moth.\n#\n" * 20_000)
+    lead = "The moth was there as it had been before them, and "
+    check_keeping_is_quick("".join(f"{lead}{n} the moth.\n#\n" for n in range(8000)))
+
+
 for seed in range(30):
     check_rules(seed)
+for seed in range(5):
+    check_keeping(seed)
 large_text = check_rules(30, chapter_count=1600)
 check_large_file(large_text)
 check_changing_file(large_text)
+check_keeping_novels(large_text)
 check_million_words_on_one_line()
 check_many_entries_becoming_one()
