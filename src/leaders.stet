@@ -20,6 +20,12 @@ pub fn of_any_section(best: [Best], top: Size) -> List<Int> {
 
   var chosen = Set<Int>()
   for section in 0..Section.all.size {
+    invariant every done in 0..section {
+      if choose(best.map(scores => scores[done]), top) returns needed {
+        every chapter in needed { chosen.has(chapter) }
+      }
+    }
+
     chosen.extend(choose(best.map(scores => scores[section]), top))
   }
 
