@@ -82,6 +82,8 @@ fn Trail.follow(
   loop {
     // The uses that were passed carry on from the echo's last, so adding them keeps it real.
     invariant is_chain([echo.last_use()] + passed, echo.length, chapter.numbers, window)
+
+    // Each echo that has been taken is now part of this one, so none of its uses is lost.
     invariant every at, other in found {
       if is_taken[at] and not (old is_taken)[at] { echo.includes(other) }
     }
