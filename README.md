@@ -35,12 +35,27 @@ Each use is shown at its line and column. The loudest echoes come first: a score
 |-|-|
 | `-w`, `--within WORDS` | Sets how far apart two uses may be. The default is 100 words. |
 | `-i`, `--ignore FILE` | Reads words that never trigger an echo, in any of their forms. `#` starts a comment. |
+| `-k`, `--keep FILE` | Leaves out the entries that are in an earlier report, until they change. |
 | `-c`, `--chapter TEXT` | Makes each line that starts with TEXT a chapter break, as in `-c '* * *'`. |
 | `-n`, `--top N` | Lists N entries in each section. The default is 20. |
 | `-a`, `--all` | Lists every entry. |
-| `-d`, `--deliberate` | Also lists the repeats and names that were spared. |
+| `-d`, `--deliberate` | Also lists the repeats and names that were spared, and any entries that were kept. |
 
-`-i` and `-c` can be repeated. With no file, it reads standard input. It exits with 0 whether or not there are echoes, with 2 for a bad option or a file that it can't read, and with 3 if output was lost. If its reader goes away, as after `| head`, it stops quietly with 141.
+`-i`, `-k` and `-c` can be repeated. With no file, it reads standard input. It exits with 0 whether or not there are echoes, with 2 for a bad option or a file that it can't read, and with 3 if output was lost. If its reader goes away, as after `| head`, it stops quietly with 141.
+
+## Keeping the echoes that you meant
+Save a draft's report, and delete the entries that you mean to fix. Then give what's left to the next draft's check:
+
+    tmp/echoes --all draft1.md > kept.txt
+    tmp/echoes --keep kept.txt draft2.md
+
+That lists only what's new or changed, and its last line counts the rest, as in `81 words: 4 echoes, 1 repeated opening, 2 repeats spared, 1 kept.` With `--deliberate`, they're listed under `KEPT`. To keep more, paste them into kept.txt, or into a file for another `--keep`. Don't send a report to kept.txt with `>` while you're using it, since the shell empties it first.
+
+- **A saved entry** is an entry's first line, as it was printed, and the lines for uses that come straight after it. Any other line, even a blank one, ends it and is skipped, so you can write notes between entries. Indentation, line endings and a byte-order mark don't matter.
+- **An echo or an opening is kept** if a single saved entry has a score, a line with the same excerpt for each of its uses, and at most twice its distance. The excerpt is the text after the line and column.
+- **It stays kept** when it moves, is copied or loses a use. Positions, numbering, titles, counts, sections and scores aren't compared.
+- **It comes back,** with all its uses, when it gains one or its distance falls below half. **An edit within an excerpt also brings it back,** even an edit of the words around the brackets.
+- **A spared repeat** is never kept, and one that was saved keeps nothing.
 
 ## What counts
 - **Endings** are folded together, in the manuscript and on the ignore list, whichever form is listed. "Which forms are one word", below, has the details.
@@ -83,7 +98,7 @@ Spelling also joins a few strangers, such as "suit" and "suite". And "comic" joi
 3. src/links.stet keeps the words that could echo, and src/shifts.stet compares that list with shifted copies of itself, 64 words at a time, using SIMD.
 4. src/phrases.stet extends the matches into phrases, src/chains.stet joins each phrase's uses, and src/echoes.stet sorts them into kinds. src/overlaps.stet merges or drops the entries that say the same thing. A few bytes are kept for each.
 5. Once every word has been counted, src/survey.stet settles the names, and goes back to the chapters that need it. src/leaders.stet chooses those with the top entries.
-6. src/ranking.stet puts the echoes in order, and src/report.stet prints them a batch at a time.
+6. src/ranking.stet puts the echoes in order, and src/report.stet prints them a batch at a time. With `--keep`, src/saved.stet reads the saved entries, and src/keeping.stet says which echoes they keep.
 
 ## Speed
 These times are for four cores with AVX-512, on a shared machine where they vary by a quarter. With only AVX2 they're about 15% longer.
@@ -91,10 +106,12 @@ These times are for four cores with AVX-512, on a shared machine where they vary
 | Manuscript | Report | Time | Memory |
 |-|-|-|-|
 | A novel of 100,000 words | default | 10 ms | under 15 MB |
+| The same | `--keep`, with its own `--all` report | 15 ms | about 15 MB |
 | A shelf of 20 million words (122 MB) | default | 0.14 s | 44 MB |
 | The same | `--all`, with its 184 MB discarded | 0.22 s | 185 MB |
+| The same | `--keep`, with its own `--all` report | 1.3 s | 410 MB |
 
-The text stays in memory for `--all`, or if it comes from a pipe or has few chapters. A chapter is searched by one core, however long it is. `STET_CORES=1` uses one core and less memory, for the same report.
+The text stays in memory for `--all` or `--keep`, or if it comes from a pipe or has few chapters. A chapter is searched by one core, however long it is. `STET_CORES=1` uses one core and less memory, for the same report.
 
 bench/shelf.py writes that shelf. The build is guided by src/main.counts, which bench/train.sh renews.
 
@@ -111,6 +128,7 @@ The search works on word numbers. So here "the same word" means the same number,
 | 4. One entry | Apart from openings, no two entries for the same phrase of two words or more have uses within the distance of each other, and no entry has all its uses inside those of longer entries. Merging loses no use, only such an entry is dropped, and neither step changes an opening. A repeated phrase runs on to the last striking word that its two uses share, unless they'd overlap. Of the pairs of uses that the search finds, no two match up the same words. | That a single word has just one entry is only tested. So are a merged entry's section and distance, that a phrase reaches back as far as it should, that the longest is chosen, and that an opening isn't listed twice. |
 | 5. Real echoes | Each use of an echo or an opening has the same words as the use before, and is within the distance of it. | The distance that's printed is only tested. |
 | 6. No misses | If a striking word is used twice in a chapter within the distance, each use is in an entry that the search returns. | They may be in different entries, or in one that's spared. That a use which is in no phrase shares an entry with its neighbors is only tested. Searching every chapter, sorting entries into sections, ranking them and printing them are only tested. So is finding the openings that have no striking word. |
+| 8. Keeping | Given the saved entries, and an echo's excerpts and distance, it's kept just if one of those entries has a line of its own for each use, and at most twice that distance. | Reading the saved entries from their files, working out the excerpts, passing over spared repeats and moving a kept entry to its section are only tested. |
 
 The shortcuts that make it fast have proofs of their own:
 - **Words.** The vector code finds the same words as the plain rule in src/words.stet.
@@ -122,13 +140,14 @@ The shortcuts that make it fast have proofs of their own:
 ## What's only tested
 Besides what's named above:
 - Rule 7, that a speaker's name doesn't echo.
+- Rules 9 and 10, that keeping loses and changes no entry, and that a draft's own report keeps all its echoes and openings.
 - Endings, sentences, deliberate repetition, scores, excerpts and the printed report.
 - The report is the same however the manuscript is cut up and shared among cores.
 - A file that isn't text is refused, and one that changes is read again.
 
 src/plain/ has a plain version of the program, and the tests compare the two on generated manuscripts. To change a rule, change it in both. Its rules for headings, endings and names are close copies of the program's, so it can't show that those are right. Each kind of regular ending is tried on invented words, as an echo and on the ignore list.
 
-test/manuscripts.py checks the built program's reports against all seven rules, without the plain version. Its manuscripts come from test/invented.py, which knows each word's root, position and chapter from how it wrote it. They have names, every form of heading, lines that only look like headings, and each kind of regular ending.
+test/manuscripts.py checks the built program's reports against all ten rules, without the plain version. Its manuscripts come from test/invented.py, which knows each word's root, position and chapter from how it wrote it. They have names, every form of heading, lines that only look like headings, and each kind of regular ending.
 
 ## What's checked as it runs
 Each piece of the manuscript has to have been read exactly once, and sentences have to start in order. Indexes and arithmetic that aren't proved safe are checked too. If such a check fails, the program stops.
