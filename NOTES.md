@@ -1,7 +1,7 @@
 # Notes
 
 ## Open questions
-None.
+- Should a comment count toward the columns after it on its line? The ticket for comments asks for the report that a typed space would give, but that report's columns would miss their words in the file, against rule 1. Rule 1 was kept, so a comment takes up all its columns.
 
 ## Rules that must always hold
 1. Every echo points to the exact line and column of each use.
@@ -14,6 +14,8 @@ None.
 8. Keeping never hides something that I haven't seen. An entry is kept only if one saved entry shows every one of its uses.
 9. With `--all --deliberate`, each entry is listed exactly once, with the same uses and score as without `--keep`.
 10. If I give back a draft's `--all` report, with the same draft and options, no echo or repeated opening is left.
+11. No word inside a comment is ever counted, or shown in a report.
+12. A manuscript without comments gets the same report as if comments weren't looked for.
 
 ## Other rules
 - A scene break such as `* * *` ends a chapter only if the writer says so.
@@ -24,8 +26,8 @@ None.
 - A word or a part of a repeated phrase that's also used alone nearby is an echo of its own. That points to its lone uses, the uses on each side of those, and any in between. Those in between don't affect its distance.
 - A word or phrase has no entry, and isn't counted, if each of that entry's uses lies wholly inside a use of a longer entry. Those may be different entries, in any section, printed or not. An entry with any other use keeps all its uses, and a repeated opening is never dropped.
 - Entries are merged before those inside longer ones are dropped. So if a phrase has two entries that become one, and just one of them is wholly inside longer entries, the merged entry keeps the uses of both.
-- A column counts Unicode characters from 1, so a tab is one. A byte-order mark at the start isn't counted. Lines end with LF, CR LF or CR.
-- A file that isn't UTF-8, or has a zero byte, is refused, with the line and column of the fault.
+- A column counts Unicode characters from 1, so a tab is one, and a comment's characters all count. A byte-order mark at the start isn't counted. Lines end with LF, CR LF or CR.
+- A file that isn't UTF-8, or has a zero byte, is refused, with the line and column of the fault, even if that's inside a comment.
 - A large file that changes while it's being checked is read again, whole, and the report is for that reading.
 - Distance runs from the first word of one use to the first word of the next, so neighbors are 1 apart.
 - A word that starts with a digit, such as "19th" or "10am", is a number.
@@ -34,6 +36,7 @@ None.
 - An underlined title is one line, after a blank line or a heading. Dashes only underline one that ends in a word, apart from closing marks. Otherwise they're a scene break.
 - A line in lower case such as "interlude. Then she left" is prose if the line before stops in mid-sentence. With nothing after its word or number, as in "chapter iv", it's always a heading.
 - An ordinal after Chapter follows the rules of any other number, so "Chapter the second was dull" is prose. "Part Twenty-First" is a break only because it reads as Part Twenty and a title.
+- `--chapter` is matched against a line with its comments read as spaces, so a comment can't be a chapter marker.
 - A heading's own words are neither searched nor counted.
 - A phrase may cross lines, sentences and paragraphs. Ignored words, names and grammar words are left off its ends, except at the start of an opening. An opening with no striking word has all the words that its sentences share.
 - An ignored word adds nothing to a score, and doesn't count toward the words that an opening needs.
