@@ -4,6 +4,7 @@ part proofs/chapters
 import unicode
 import cpu/simd512
 import ./blocks
+import ./comments { Prose }
 import ./positions { follows_line_end, is_between_lines }
 import ./prefixes { Prefixes }
 import ./proofs/bits
@@ -76,6 +77,14 @@ fn list_first_bytes() -> Prefixes {
   // A line so short that the last pattern would reach into the next one.
   for size in 2..=3 {
     starts.add(size, (at, byte) => at < size - 1 or line_ends.has(byte))
+  }
+
+  // A comment among these bytes may hide how the line really starts.
+  for start in 0..prefixes.depth {
+    starts.add(
+      start + comments.opening.size,
+      (at, byte) => at < start or byte == comments.opening[at - start],
+    )
   }
 
   // A byte-order mark or a space that isn't ASCII, but not a quotation mark or a dash.
@@ -305,15 +314,16 @@ fn line_before(text: [u8], start: Size) -> Size {
   (text[..end].find_last_where(byte => line_ends.has(byte)) else -1) + 1
 }
 
-// Returns a line without the space around it, and the offset of the next line.
-fn line_at(text: Str, start: Size) -> (Str, Size) {
+// Returns a line without its comments or the space around it, and the offset of the next line.
+fn line_at(text: Str, start: Size) -> (Text, Size) {
   claim is_between_lines(text, result.1) and min(start + 1, text.size) <= result.1 <= text.size
 
   end = start + text.bytes[start..].find_in_or_end(line_ends)
   next = if text[end..].starts_with("\r\n") { end + 2 } else { min(end + 1, text.size) }
+  line = Prose(text[start..end])
 
   // Joining a file for each chapter can leave a byte-order mark in front of each heading.
-  (unicode.trim(text[start..end].trim_prefix("\u{feff}")), next)
+  (unicode.trim(line.text().trim_prefix("\u{feff}")), next)
 }
 
 fn is_heading(line: Str) -> Bool {

@@ -1,9 +1,15 @@
 import ./plain/chapters as plain
+import ./plain/comments as plain_comments
 import ./samples
 
 fn split(text: Str, markers: [Text]) -> List<Span> {
   found = Headings(markers).split(text)
-  expect found == plain.split(text, markers)
+  uncommented = plain_comments.remove(text)
+  expect found == plain.split(uncommented.text, markers).map(span => Span {
+    start: uncommented.origins[span.start],
+    end: uncommented.origins[span.end],
+  })
+
   found
 }
 
@@ -212,4 +218,33 @@ test "no heading is ruled out by its first bytes" {
   }
 
   _ = split(number_words.map(word => "words\n\n{word}\nwords\n").join(""), [])
+}
+
+test "a comment anywhere in or around a heading is a space" {
+  lines = ["Chapter 2", "Part Two", "Part 2 was dull", "  IV", "Ten", "# A", "The Well\n---", "§ 1"]
+  for line in lines {
+    chars = "words\n\n{line}\nwords\n".char_list().map(char => "{char}")
+    for at in 0..=chars.size {
+      (before, after) = (chars[..at].join(""), chars[at..].join(""))
+      expect texts("{before}<!-- so? -->{after}", ["§ 1"]).size
+        == texts("{before} {after}", ["§ 1"]).size
+    }
+
+    _ = split("words\n\n{line.replace(" ", "<!---->")}\nwords\n", ["§ 1"])
+  }
+}
+
+test "a comment doesn't count toward a heading's words" {
+  expect texts("a\nChapter 2 <!--{" too slow".repeat(20)} -->\nb") == ["a\n", "b"]
+}
+
+test "a line of comments is blank" {
+  expect texts("a\n<!-- b --> <!-- c -->\n3\nd").size == 2
+  expect texts("a\n\n<!-- b -->\n===\nc").size == 1
+  expect texts("a\n<!-- break -->\nb", ["<!-- break"]).size == 1
+}
+
+test "a manuscript is only cut at a line that's a heading without its comments" {
+  expect Headings().find_cut("a\n<!-- b -->\n3 <!-- c -->\nd\n") == 13
+  expect Headings().find_cut("a\n\nChapter 2 <!-- b --> was dull\nc\n") is none
 }

@@ -1,7 +1,7 @@
 // Tests the start of a text against many patterns at once, with one lookup for each byte.
 
 // How many bytes are tested. The rest of a longer pattern is left out, so it matches more.
-const depth = 5
+pub const depth = 5
 
 pub type Prefixes {
   // For each position and byte, a bit for each pattern that allows it there.
