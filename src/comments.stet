@@ -34,6 +34,15 @@ pub inline fn Prose.text(self) -> Str {
   if @spaces.is_empty() { @written } else { @edited }
 }
 
+// Where a byte of `text()` was written. The space for a comment is at that comment's start.
+pub spec fn Prose.origin(self, offset: Int) -> Int {
+  offset + @spaces.sum(space => if space.at < offset {
+    space.comment.end - space.comment.start - 1
+  } else {
+    0
+  })
+}
+
 // Turns an offset in `text()` into one in the written text.
 pub inline fn Prose.written_offset(self, offset: Size) -> Size {
   passed = @spaces.partition_point(space => space.at < offset)

@@ -1,4 +1,5 @@
 import random
+import ./comments { Prose }
 import ./findings { Findings }
 import ./samples
 import ./whole { Manuscript }
@@ -13,7 +14,7 @@ fn ranked_echoes(manuscript: Manuscript, window: Window) -> List<Ranked> {
     in_chapter = find(chapter, manuscript.vocabulary, window, verdicts.is_name)
     for echo in in_chapter.sorted_by(echo => echo.first) {
       uses = echo.uses().map(start => copy chapter.phrase(start, echo.length))
-      Findings(chapter, [echo], with_uses: false)
+      Findings(chapter, Prose(chapter.text), [echo], with_uses: false)
         .score_each(verdicts, scored => found.push(Ranked { echo, score: scored.score, uses }))
     }
   }

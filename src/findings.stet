@@ -2,6 +2,7 @@
 //
 // An echo can't be scored until the whole manuscript's words have been counted, so its words'
 // numbers are kept until then.
+import ./comments { Prose }
 import ./echoes { Echo, Kind, Section }
 import ./leaders { Best, Score }
 import ./manuscript { Chapter }
@@ -22,10 +23,17 @@ pub type Findings {
   pub readonly kept: ProofOnly<List<Echo>>,
 }
 
-// Both count from the start of the chapter.
+// Both count from the start of the chapter. The span is in its text without comments, but the
+// position is in what was written.
 pub data Use { span: Span, position: Position }
 
-pub fn Findings.new(chapter: Chapter, take found: List<Echo>, with_uses: Bool) -> Findings {
+// `prose` is what the chapter was read from.
+pub fn Findings.new(
+  chapter: Chapter,
+  prose: Prose,
+  take found: List<Echo>,
+  with_uses: Bool,
+) -> Findings {
   // Each echo is counted once and kept once, and its two records are in the same order.
   claim every section in Section.all {
     result.counts[Int(section)] == (old found).count(echo => echo.kind.section == section)
@@ -35,14 +43,19 @@ pub fn Findings.new(chapter: Chapter, take found: List<Echo>, with_uses: Bool) -
   claim decode(result.phrases.units, 0)
     == result.kept.flat_map(echo => phrase_record(echo, chapter.numbers))
   claim if with_uses {
-    has_uses(result.uses, result.use_starts, result.kept, chapter)
+    has_uses(result.uses, result.use_starts, result.kept, chapter, prose)
   }
 
   var counts = [0; Section.all.size]
   for echo in found { counts[Int(echo.kind.section)] += 1 }
 
   if with_uses { found.sort_by_int(echo => echo.first) }
-  (uses, use_starts) = if with_uses { pack_uses(chapter, found) } else { (Packed(), Packed()) }
+  (uses, use_starts) = if with_uses {
+    pack_uses(chapter, prose, found)
+  } else {
+    (Packed(), Packed())
+  }
+
   Findings {
     counts,
     phrases: pack_phrases(chapter, found),
@@ -164,72 +177,86 @@ pub simd fn Findings.best_scores(self, verdicts: Verdicts) -> Best {
 }
 
 // The numbers that are kept to list an echo.
-pub spec fn uses_record(echo: Echo, chapter: Chapter) -> [Int] {
-  [Int(echo.starts().size)] + echo.starts().flat_map(word => use_record(word, echo.length, chapter))
+pub spec fn uses_record(echo: Echo, chapter: Chapter, prose: Prose) -> [Int] {
+  [Int(echo.starts().size)]
+    + echo.starts().flat_map(word => use_record(word, echo.length, chapter, prose))
 }
 
 // Where a use starts, its size, and its line and column.
-pub spec fn use_record(word: Int, length: Int, chapter: Chapter) -> [Int] {
+pub spec fn use_record(word: Int, length: Int, chapter: Chapter, prose: Prose) -> [Int] {
   start = chapter.spans.edge(2 * word)
   end = chapter.spans.edge(2 * (word + length) - 1)
-  [start, end - start, line_of(chapter.text, start), column_of(chapter.text, start)]
+  origin = prose.origin(start)
+  [start, end - start, line_of(prose.written, origin), column_of(prose.written, origin)]
 }
 
-pub proof fn has_each_use(starts: [Size], length: Int, chapter: Chapter, use: Int) {
+pub proof fn has_each_use(starts: [Size], length: Int, chapter: Chapter, prose: Prose, use: Int) {
   require 0 <= use < starts.size
 
-  records = starts.flat_map(word => use_record(word, length, chapter))
+  records = starts.flat_map(word => use_record(word, length, chapter, prose))
   claim records.size == 4 * starts.size
-  claim records[4 * use..4 * use + 4] == use_record(starts[use], length, chapter)
+  claim records[4 * use..4 * use + 4] == use_record(starts[use], length, chapter, prose)
 
   decreases starts.size
 
   if starts.size > 1 {
-    has_each_use(starts[..starts.size - 1], length, chapter, min(use, starts.size - 2))
+    has_each_use(starts[..starts.size - 1], length, chapter, prose, min(use, starts.size - 2))
   }
 }
 
 // Each echo's record is at the place that `starts` has for it.
-pub spec fn has_uses(uses: Packed, starts: Packed, found: [Echo], chapter: Chapter) -> Bool {
+pub spec fn has_uses(
+  uses: Packed,
+  starts: Packed,
+  found: [Echo],
+  chapter: Chapter,
+  prose: Prose,
+) -> Bool {
   places = decode(starts.units, 0)
   places.size == found.size and every index, echo in found {
     places[index] <= uses.units.size
-      and uses_record(echo, chapter).is_prefix_of(decode(uses.units, places[index]))
+      and uses_record(echo, chapter, prose).is_prefix_of(decode(uses.units, places[index]))
   }
 }
 
-simd fn pack_uses(chapter: Chapter, found: [Echo]) -> (Packed, Packed) {
-  claim has_uses(result.0, result.1, found, chapter)
+simd fn pack_uses(chapter: Chapter, prose: Prose, found: [Echo]) -> (Packed, Packed) {
+  claim has_uses(result.0, result.1, found, chapter, prose)
 
-  index = positions.Index(chapter.text)
+  index = positions.Index(prose.written)
   var packed = Packed(found.sum(echo => 1 + 4 * echo.use_count()))
   var starts = Packed(found.size)
   for done, echo in found {
-    invariant has_uses(packed, starts, found[..done], chapter)
+    invariant has_uses(packed, starts, found[..done], chapter, prose)
 
     starts.push(packed.units.size)
-    pack_echo(edit packed, echo, chapter, index)
+    pack_echo(edit packed, echo, chapter, prose, index)
   }
 
   packed.shrink_to_fit()
   (packed, starts)
 }
 
-inline fn pack_echo(edit packed: Packed, echo: Echo, chapter: Chapter, index: positions.Index) {
-  proved require index.text == chapter.text
-  claim packed.extends(old packed, uses_record(echo, chapter))
+inline fn pack_echo(
+  edit packed: Packed,
+  echo: Echo,
+  chapter: Chapter,
+  prose: Prose,
+  index: positions.Index,
+) {
+  proved require index.text == prose.written
+  claim packed.extends(old packed, uses_record(echo, chapter, prose))
 
   packed.push(echo.use_count())
-  pack_use(edit packed, echo.first, echo.length, chapter, index)
-  pack_use(edit packed, echo.second, echo.length, chapter, index)
+  pack_use(edit packed, echo.first, echo.length, chapter, prose, index)
+  pack_use(edit packed, echo.second, echo.length, chapter, prose, index)
   for done, start in echo.later {
     invariant packed.extends(
       old packed,
       [Int(echo.starts().size)]
-        + echo.starts()[..done + 2].flat_map(word => use_record(word, echo.length, chapter)),
+        + echo.starts()[..done + 2].flat_map(word => use_record(word, echo.length, chapter, prose)),
     )
 
-    pack_use(edit packed, start, echo.length, chapter, index)
+    pack_use(edit packed, start, echo.length, chapter, prose, index)
   }
 }
 
@@ -238,13 +265,14 @@ inline fn pack_use(
   word: Size,
   length: Size,
   chapter: Chapter,
+  prose: Prose,
   index: positions.Index,
 ) {
-  proved require index.text == chapter.text
-  claim packed.extends(old packed, use_record(word, length, chapter))
+  proved require index.text == prose.written
+  claim packed.extends(old packed, use_record(word, length, chapter, prose))
 
   span = chapter.span(word, length)
-  position = index.locate(span.start)
+  position = index.locate(prose.written_offset(span.start))
   packed.push(span.start)
   packed.push(span.end - span.start)
   packed.push(position.line)

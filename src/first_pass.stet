@@ -6,6 +6,7 @@
 // read so far, and notes what it guessed.
 import cores
 import ./chapters { Headings }
+import ./comments { Prose }
 import ./echoes
 import ./findings { Findings }
 import ./links
@@ -265,7 +266,8 @@ fn Job.search_piece(
     if start == end { continue }
 
     span = Span { start: offset + start, end: offset + end }
-    chapter = Chapter.read(text[start..end], span.start, edit vocabulary)
+    prose = Prose(text[start..end])
+    chapter = Chapter.read(prose.text(), span.start, edit vocabulary)
     (found, guesses) = search_by_guesses(chapter, vocabulary, @rules.window)
     if found.is_empty() and guesses.is_empty() { continue }
 
@@ -277,7 +279,7 @@ fn Job.search_piece(
       positions.counts_from_part(whole, offset, offset + text.size, start)
     }
 
-    findings = Findings(chapter, found, with_uses: @keeps_all)
+    findings = Findings(chapter, prose, found, with_uses: @keeps_all)
     piece.chapters.push(Searched {
       span,
       lines_before: piece.line_count,

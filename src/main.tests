@@ -860,6 +860,219 @@ test "a spared repeat is never kept, even by an entry with a score" with scenari
   })
 }
 
+test "a comment's words aren't searched or counted" with scenarios {
+  input = """
+    A gossamer thread hung from the gate. <!-- gossamer again? -->
+
+    """
+
+  expected = """
+    7 words: 0 echoes, 0 repeated openings, 0 repeats spared.
+
+    """
+
+  with_tool(() => {
+    expect run_command("", input: input) == CommandResult { stdout: expected }
+  })
+}
+
+test "a comment adds nothing to a distance" with scenarios {
+  input = """
+    The kestrel hung over the weir. <!-- Does a kestrel hunt at dusk? Check. -->
+    Then the kestrel was gone.
+
+    """
+
+  expected = """
+    ECHOES
+
+    1. "kestrel" twice, 7 words apart (score 105)
+       1:5                                The [kestrel] hung over the weir. Then…
+       2:10          …over the weir. Then the [kestrel] was gone.
+
+    11 words: 1 echo, 0 repeated openings, 0 repeats spared.
+
+    """
+
+  with_tool(() => {
+    expect run_command("-w 7", input: input) == CommandResult { stdout: expected }
+  })
+}
+
+test "a comment separates words, and a phrase may run across it" with scenarios {
+  input = """
+    She raised the storm <!-- or hurricane? -->
+    lantern and waited.
+    Nobody saw her storm<!---->lantern.
+
+    """
+
+  expected = """
+    ECHOES
+
+    1. "storm lantern" twice, 7 words apart (score 138)
+       1:16                    She raised the [storm lantern] and waited. Nobody saw her…
+       3:16       …and waited. Nobody saw her [storm lantern].
+
+    12 words: 1 echo, 0 repeated openings, 0 repeats spared.
+
+    """
+
+  with_tool(() => {
+    expect run_command("", input: input) == CommandResult { stdout: expected }
+  })
+}
+
+test "a comment has no say in what's a name" with scenarios {
+  input = """
+    She waved to Mark. <!-- mark this for later -->
+    Nobody else had seen Mark.
+
+    """
+
+  expected = """
+    Free to repeat, as names: Mark
+
+    9 words: 0 echoes, 0 repeated openings, 0 repeats spared.
+
+    """
+
+  with_tool(() => {
+    expect run_command("-d", input: input) == CommandResult { stdout: expected }
+  })
+}
+
+test "a comment beside or above a heading leaves it a break" with scenarios {
+  note = "This is too slow, so cut the walk to the mill and start it at the gate"
+  input = """
+    A moth.
+
+    Chapter 2 <!-- {note}, when she has the letter. -->
+
+    Her moth.
+    <!-- move the next one? -->
+    3 <!-- or 4 -->
+
+    His moth.
+
+    """
+
+  expected = """
+    6 words: 0 echoes, 0 repeated openings, 0 repeats spared.
+
+    """
+
+  with_tool(() => {
+    expect run_command("", input: input) == CommandResult { stdout: expected }
+  })
+}
+
+test "a line may have several comments, which don't nest" with scenarios {
+  input = """
+    A moth <!-- one moth --> flew <!-- two <!-- moths --> home --> late.
+
+    """
+
+  expected = """
+    5 words: 0 echoes, 0 repeated openings, 0 repeats spared.
+
+    """
+
+  with_tool(() => {
+    expect run_command("", input: input) == CommandResult { stdout: expected }
+  })
+}
+
+test "a comment that isn't closed on its line is prose" with scenarios {
+  input = """
+    A moth flew in. <!-- is the
+    moth too much? -->
+
+    """
+
+  expected = """
+    ECHOES
+
+    1. "moth" twice, 5 words apart (score 110)
+       1:3                                  A [moth] flew in. <!-- is the moth…
+       2:1        A moth flew in. <!-- is the [moth] too much? -->
+
+    9 words: 1 echo, 0 repeated openings, 0 repeats spared.
+
+    """
+
+  with_tool(() => {
+    expect run_command("", input: input) == CommandResult { stdout: expected }
+  })
+}
+
+test "a long comment doesn't bring back a kept entry" with scenarios {
+  note = "Is it brass or tin? It was tin in the first draft, and brass at the café. "
+  input = """
+    Her lantern stood there. <!-- {note.repeat(4)}-->
+    At six she lit the lantern and sat down.
+
+    """
+
+  kept = """
+    ECHOES
+
+    1. "lantern" twice, 8 words apart (score 103)
+       1:5                                Her [lantern] stood there. At six she…
+       2:20        …there. At six she lit the [lantern] and sat down.
+
+    13 words: 1 echo, 0 repeated openings, 0 repeats spared.
+
+    """
+
+  expected = """
+    KEPT
+
+    1. "lantern" twice, 8 words apart (score 103)
+       1:5                                Her [lantern] stood there. At six she…
+       2:20        …there. At six she lit the [lantern] and sat down.
+
+    13 words: 0 echoes, 0 repeated openings, 0 repeats spared, 1 kept.
+
+    """
+
+  with_tool(() => {
+    write_file("kept.txt", kept)
+    expect run_command("-k kept.txt -d", input: input) == CommandResult { stdout: expected }
+  })
+}
+
+test "a use after a comment has the column where it was written" with scenarios {
+  input = "<!-- café -->A moth <!-- again? --> met<!---->a moth.\n"
+  with_tool(() => {
+    typed = run_command("", input: " A moth   met a moth.\n").stdout
+    expected = typed.replace("1:17", "1:49").replace("1:4 ", "1:16")
+    expect expected != typed and run_command("", input: input) == CommandResult { stdout: expected }
+  })
+}
+
+test "ignore lists and saved reports have no Markdown comments" with scenarios {
+  with_tool(() => {
+    write_file("ignore.txt", "<!-- door gossamer -->")
+    expect run_command("-i ignore.txt story").stdout.starts_with("15 words: 0 echoes,")
+
+    write_file("kept.txt", run_command("story").stdout.replace("mist was", "mist<!---->was"))
+    expect run_command("-k kept.txt story").stdout.ends_with(" 0 kept.\n")
+  })
+}
+
+test "a fault inside a comment is refused" with scenarios {
+  with_tool(() => {
+    for byte in [u8(0), 0xe9] {
+      write_file("bad", concat(["<!---->a<!-- caf", [byte], " -->"]))
+      expect run_command("bad") == CommandResult {
+        exit_code: 2,
+        stderr: "echoes: bad isn't plain UTF-8 text, at line 1, column 17\n",
+      }
+    }
+  })
+}
+
 test "bad options and unreadable files exit with 2" with scenarios {
   with_tool(() => {
     missing = CommandResult { exit_code: 2, stderr: "echoes: \"x\": no such file or folder\n" }

@@ -1,7 +1,9 @@
 // Writes the report that the writer reads.
 part proofs/report
 
+import parallel
 import cpu/simd512
+import ./comments { Prose }
 import ./echoes { Echo, Kind, Section }
 import ./excerpts
 import ./findings
@@ -33,7 +35,7 @@ pub fn Layout.needed(self) -> Size? {
 }
 
 // A chapter that has entries to list.
-data Page { text: Str, lines_before: Size, uses: Reader }
+data Page { prose: Prose, lines_before: Size, uses: Reader }
 
 // A report is built a part at a time, so that a long one is never in memory all at once.
 pub type Report { pages: List<Page>, ranking: Ranking, pub readonly parts: List<Part> = [] }
@@ -43,10 +45,11 @@ pub type Part = text(Text) | entries(Batch)
 pub data Batch { first_number: Size, runs: List<Run>, count: Size }
 
 pub fn Report.new(source: Source, survey: Survey, layout: Layout) -> Report {
-  pages = survey.chapters.map(chapter => Page {
-    text: source.text(survey.texts[chapter.piece], chapter.span),
-    lines_before: chapter.lines_before,
-    uses: chapter.findings.uses.reader(),
+  texts = survey.chapters.map(chapter => source.text(survey.texts[chapter.piece], chapter.span))
+  pages = parallel.filled_by(texts.size, at => Page {
+    prose: Prose(texts[at]),
+    lines_before: survey.chapters[at].lines_before,
+    uses: survey.chapters[at].findings.uses.reader(),
   })
 
   ranked = Ranking(
@@ -166,7 +169,7 @@ inline fn Page.add_lines(self, uses_at: Size, edit lines: List<Line>) -> Size {
 
     findings.Use { span, position } = findings.read_use(edit reader)
     line = @lines_before + position.line
-    lines.push(Line { text: @text, span, position: Position { ..position, line } })
+    lines.push(Line { text: @prose.text(), span, position: Position { ..position, line } })
   }
 
   use_count

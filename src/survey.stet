@@ -2,6 +2,7 @@
 // those that were searched with a wrong guess about a name, and those that have entries to list.
 import cores
 import parallel
+import ./comments { Prose }
 import ./echoes { Section }
 import ./findings { Findings }
 import ./first_pass { Reading, Rules, Searched }
@@ -141,9 +142,9 @@ fn SecondPass.with_uses(self, take chapters: List<Searched>) -> (List<Searched>,
 fn SecondPass.search(self, searched: Searched, loaded: Loaded, with_uses: Bool) -> Findings {
   vocabulary = @vocabularies[searched.core]
   is_name = @verdicts[searched.core].is_name
-  chapter = Chapter.reread(@source.text(loaded, searched.span), vocabulary)
-    else fail sources.Unusable {}
-  Findings(chapter, echoes.find(chapter, vocabulary, @window, is_name), with_uses)
+  prose = Prose(@source.text(loaded, searched.span))
+  chapter = Chapter.reread(prose.text(), vocabulary) else fail sources.Unusable {}
+  Findings(chapter, prose, echoes.find(chapter, vocabulary, @window, is_name), with_uses)
 }
 
 spec fn are_in_same_places(chapters: [Searched], before: [Searched]) -> Bool {

@@ -7,24 +7,34 @@ pub proof fn lists_exact_positions(
   text: [u8],
   searched: Searched,
   chapter: Chapter,
+  prose: Prose,
   echo: Echo,
   page: Page,
   record: [Int],
   lines: [Line],
 ) {
-  require searched.is_placed(text, 0), chapter.text == text[searched.span.start..searched.span.end]
-  require findings.uses_record(echo, chapter).is_prefix_of(record)
+  require searched.is_placed(text, 0), prose.written == text[searched.span.start..searched.span.end]
+  require findings.uses_record(echo, chapter, prose).is_prefix_of(record)
   require page.lines_before == searched.lines_before, page.has_lines(record, lines)
   claim lines.size == echo.starts().size
   claim every use, line in lines {
     line.span.start == chapter.spans.edge(2 * echo.starts()[use])
-      and if line.span.start <= chapter.text.size {
-        positions.is_position_of(line.position, text, searched.span.start + line.span.start)
+      and if 0 <= prose.origin(line.span.start) <= prose.written.size {
+        positions.is_position_of(
+          line.position,
+          text,
+          searched.span.start + prose.origin(line.span.start),
+        )
       }
   } by {
-    findings.has_each_use(echo.starts(), echo.length, chapter, use)
-    if line.span.start <= chapter.text.size {
-      positions.counts_from_part(text, searched.span.start, searched.span.end, line.span.start)
+    findings.has_each_use(echo.starts(), echo.length, chapter, prose, use)
+    if 0 <= prose.origin(line.span.start) <= prose.written.size {
+      positions.counts_from_part(
+        text,
+        searched.span.start,
+        searched.span.end,
+        prose.origin(line.span.start),
+      )
     }
   }
 }
