@@ -66,6 +66,30 @@ test "a draft's own report leaves no echo or opening" (seed: u32, size: u8) {
   expect report.contains(": 0 echoes, 0 repeated openings, ")
 }
 
+test "comments are read as the plain version reads them, with any sharing" (
+  seed: u32,
+  size: u8,
+  piece_size: u8,
+  top: u8?,
+) {
+  _ = checked_report(
+    samples.annotated(draft(seed, size), seed),
+    Sharing { piece_size: Int(piece_size) + 20, core_count: 3 },
+    top.map(most => Size(most % 5)),
+    ["* * *", "---", "="][seed % 3],
+  )
+}
+
+test "a comment in place of each space is never shown, and brings back nothing that was kept" (
+  seed: u32,
+  size: u8,
+) {
+  (text, sharing) = (draft(seed, size), Sharing { piece_size: 200, core_count: 3 })
+  earlier = checked_report(text, sharing)
+  report = checked_report(text.replace(" ", "<!--zebra. Zebra-->"), sharing, keep: [earlier])
+  expect report.contains(": 0 echoes, 0 repeated openings, ") and not report.contains("ebra")
+}
+
 const ferry: [u8] = embed "../examples/ferry.md"
 const readme: [u8] = embed "../README.md"
 

@@ -29,6 +29,10 @@ const headings = choices([
   "\n\nChapter the Twenty-first\n|\nchapter second: rose\n|\n\nBook First\n",
 ])
 
+const comment_marks = choices([
+  "<!---->|<!----><!-- é -->| <!-- Tom? --> |\n<!-- a -->\n|<!-- <!-- -->|<!--|-->|<!-->|<!--->",
+])
+
 fn choices(rows: [Str]) -> List<Text> {
   rows.flat_map(row => row.split('|').map(choice => copy choice))
 }
@@ -89,6 +93,24 @@ pub fn revised(draft: Str, seed: u32) -> Text {
   }
 
   tokens.join(" ")
+}
+
+// Adds comments, and a few marks that may not be. They can go anywhere, but favor a line's ends.
+pub fn annotated(draft: Str, seed: u32) -> Text {
+  var rng = random.new(seed), text = ""
+  rarity = [2, 10, 40][rng.below(3)]
+  for char in draft.chars {
+    is_edge = char == '\n' or text.is_empty() or text.ends_with("\n")
+    if rng.below(if is_edge { rarity } else { 10 * rarity }) == 0 {
+      note = manuscript(u32(rng.below(1000)), rng.below(40)).replace("\n", " ").replace("\r", " ")
+      text.add(if rng.below(2) == 0 { "<!--{note}-->" } else { pick(edit rng, comment_marks) })
+      if char == ' ' and rng.below(2) == 0 { continue }
+    }
+
+    text.push_char(char)
+  }
+
+  text
 }
 
 // Mistreats some of a report's lines, as pasting them might, and changes some of its distances.

@@ -1,5 +1,6 @@
 // Turns a manuscript into a list of word numbers for each chapter.
 import ./chapters
+import ./comments
 import ./gaps { Gap }
 import ./vocabulary { Vocabulary }
 import ../words { Span }
@@ -7,9 +8,9 @@ import ../words { Span }
 // Each list has an item for each word. A search is only ever given one chapter, and counts words
 // from its start, so there's no way to describe an echo that crosses a break.
 pub data Chapter {
-  text: Str,
-  // Where the chapter's text starts in the manuscript's, in bytes.
-  offset: Size,
+  text: Text,
+  // Where each byte of the text is in the manuscript, which still has its comments.
+  origins: List<Size>,
   numbers: List<u32> = [],
   spans: List<Span> = [],
   gaps_before: List<Gap> = [],
@@ -23,15 +24,16 @@ pub fn Manuscript.new(
   chapter_markers: [Text] = [],
 ) -> Manuscript {
   var vocabulary = Vocabulary(ignore_list), found = List<Chapter>()
-  for span in chapters.split(text, chapter_markers) {
-    found.push(read_chapter(text[span.start..span.end], span.start, edit vocabulary))
+  prose = comments.remove(text)
+  for Span { start, end } in chapters.split(prose.text, chapter_markers) {
+    found.push(read_chapter(prose.text[start..end], prose.origins[start..end], edit vocabulary))
   }
 
   Manuscript { text, chapters: found, vocabulary }
 }
 
-fn read_chapter(text: Str, offset: Size, edit vocabulary: Vocabulary) -> Chapter {
-  var chapter = Chapter { text, offset }, previous = text[..0]
+fn read_chapter(text: Str, origins: [Size], edit vocabulary: Vocabulary) -> Chapter {
+  var chapter = Chapter { text, origins }, previous = text[..0]
   var at: Size = 0
   while words.next(text, at) is some(span) {
     word = text[span.start..span.end]

@@ -78,7 +78,7 @@ fn entry(ranked: Ranked, manuscript: Manuscript) -> Text {
   var out = "\"{title}\" {uses} {counted(echo.distance, "word", "words")} apart ({note})\n"
   for start in echo.starts {
     span = chapter.span(start, echo.length)
-    position = position_after(manuscript.text[..chapter.offset + span.start])
+    position = position_after(manuscript.text[..chapter.origins[span.start]])
     out.add("   {position.pad_end(10)} {excerpts.excerpt(chapter.text, span)}\n")
   }
 
