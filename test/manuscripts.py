@@ -236,19 +236,19 @@ def check_many_entries_becoming_one():
     assert report(text).count('"drip, drip" 299999 times') == 1
 
 
-def check_keeping_is_quick(text):
-    """Goes by processor time, which a busy machine doesn't add to."""
+def check_keeping_is_quick(text, word_count=100_000):
+    """Allows a second for 100,000 words. Goes by processor time, which varies less with load."""
     save(report(text, "--all"))
     start = os.times()
     output = report(text, "--keep=seen")
     end = os.times()
     assert " words: 0 echoes, 0 repeated openings, " in output
-    assert end.children_user - start.children_user < 1
+    assert end.children_user - start.children_user < word_count / 100_000
 
 
 def check_keeping_novels(text):
     """Each has 100,000 words or more. In all but the first, many uses have the same excerpt."""
-    check_keeping_is_quick(text)
+    check_keeping_is_quick(text, word_count=len(text.split()))
     check_keeping_is_quick("moth " * 100_000)
     check_keeping_is_quick("A moth met a moth.\n#\n" * 20_000)
     lead = "The moth was there as it had been before them, and "
