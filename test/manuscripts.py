@@ -187,6 +187,32 @@ def check_keeping(seed):
     assert sorted(moved) == sorted(kept) and not after and len(kept) < len(saved)
 
 
+def check_comments(draft, seed):
+    """Writes comments for some spaces, which may only move columns. Returns the new text."""
+    rng = random.Random(seed)
+    spellings = re.findall(r"\w+", draft)
+    lines, moved = [], {}
+    for number, line in enumerate(re.findall(r"[^\r\n]*(?:\r\n?|\n|$)", draft[1:]), 1):
+        written = ""
+        for column, char in enumerate(line, 1):
+            if len(written) + 1 != column:
+                moved[f"{number}:{column}"] = f"{number}:{len(written) + 1}"
+            if char == " " and rng.random() < 0.2:
+                note = rng.choices(spellings, k=rng.choice([0, 1, 2, 3, 30]))
+                char = f"<!--{rng.choice([' ', '. ', '” <!-- ']).join(note)}-->"
+            written += char
+        lines.append(written)
+
+    def move(use):
+        return f"   {moved.get(use[1], use[1]):10} "
+
+    text = "\ufeff" + "".join(lines)
+    for options in [["--all", "-d", *RULES], ["--top=2", "-d", *RULES]]:
+        expected = re.sub(r"^   (?=(\d+:\d+)).{11}", move, report(draft, *options), flags=re.M)
+        assert report(text, *options) == expected, (seed, options)
+    return text
+
+
 def run_on_file(contents, *options, cores=4):
     with open("large", "wb") as file:
         file.write(contents)
@@ -230,6 +256,16 @@ def check_million_words_on_one_line():
     assert "1,000,003 words: 1 echo," in output
 
 
+def check_millions_of_comment_marks():
+    """Each of these would take many minutes if a search went over the same text again."""
+    count = 2_000_000
+    for lead in ["<!--é-->" * count, "<!--" * count, "<!--" + "moth " * count + "-->"]:
+        output = report(lead + "moth, so moth")
+        assert re.findall(r" 1:(\d+) ", output) == [str(len(lead) + 1), str(len(lead) + 10)]
+        assert "\n3 words: 1 echo," in output
+    assert "\n3 words: 1 echo," in report("<!--\n" * count + "moth, so moth -->")
+
+
 def check_many_entries_becoming_one():
     """Each overlap but the last starts a new entry, so that one's second use is never paired."""
     text = "".join(f"drip, drip {n} {n}x drip, drip, drip {n}y " for n in range(100_000))
@@ -259,9 +295,12 @@ for seed in range(30):
     check_rules(seed)
 for seed in range(5):
     check_keeping(seed)
+    check_comments(check_rules(seed), seed)
 large_text = check_rules(30, chapter_count=1600)
 check_large_file(large_text)
+check_large_file(check_comments(large_text, 30))
 check_changing_file(large_text)
 check_keeping_novels(large_text)
 check_million_words_on_one_line()
+check_millions_of_comment_marks()
 check_many_entries_becoming_one()
