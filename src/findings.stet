@@ -27,13 +27,14 @@ pub type Findings {
 // position is in what was written.
 pub data Use { span: Span, position: Position }
 
-// `prose` is what the chapter was read from.
 pub fn Findings.new(
   chapter: Chapter,
   prose: Prose,
   take found: List<Echo>,
   with_uses: Bool,
 ) -> Findings {
+  proved require chapter.text == prose.text()
+
   // Each echo is counted once and kept once, and its two records are in the same order.
   claim every section in Section.all {
     result.counts[Int(section)] == (old found).count(echo => echo.kind.section == section)

@@ -2,7 +2,7 @@
 part of report
 
 // The lines that are read from an echo's record are its uses, each with its exact line and column
-// in the whole manuscript.
+// in the whole manuscript, as it was written.
 pub proof fn lists_exact_positions(
   text: [u8],
   searched: Searched,
@@ -14,12 +14,13 @@ pub proof fn lists_exact_positions(
   lines: [Line],
 ) {
   require searched.is_placed(text, 0), prose.written == text[searched.span.start..searched.span.end]
+  require chapter.text == prose.text()
   require findings.uses_record(echo, chapter, prose).is_prefix_of(record)
   require page.lines_before == searched.lines_before, page.has_lines(record, lines)
   claim lines.size == echo.starts().size
   claim every use, line in lines {
     line.span.start == chapter.spans.edge(2 * echo.starts()[use])
-      and if 0 <= prose.origin(line.span.start) <= prose.written.size {
+      and if line.span.start <= chapter.text.size {
         positions.is_position_of(
           line.position,
           text,
@@ -28,7 +29,7 @@ pub proof fn lists_exact_positions(
       }
   } by {
     findings.has_each_use(echo.starts(), echo.length, chapter, prose, use)
-    if 0 <= prose.origin(line.span.start) <= prose.written.size {
+    if line.span.start <= chapter.text.size {
       positions.counts_from_part(
         text,
         searched.span.start,
