@@ -32,6 +32,7 @@ pub fn Prose.new(written: Str) -> Prose {
   var edited = "", spaces = List<Space>(), copied: Size = 0
   spec var origins: List<Int> = [0]
   while next_comment(written, copied) is some(comment) {
+    // The edited text stands for all that was written before `copied`.
     invariant origins.last() == copied and copied <= written.size
     invariant is_reading(edited, written, origins) and are_mapped(origins, spaces)
     invariant every space in spaces { space.at < edited.size }
@@ -46,7 +47,6 @@ pub fn Prose.new(written: Str) -> Prose {
     if spaces.is_empty() { edited.reserve(written.size) }
     edited.add(written[copied..comment.start])
     spec origins = origins + range_list(copied + 1, comment.start + 1)
-    prove is_reading(edited, written, origins) and are_mapped(origins, spaces)
     spaces.push(Space { at: edited.size, comment_end: comment.end })
     edited.push(' ')
     spec origins = origins + [Int(comment.end)]
