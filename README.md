@@ -57,6 +57,18 @@ That lists only what's new or changed, and its last line counts the rest, as in 
 - **It comes back,** with all its uses, when it gains one or its distance falls below half. **An edit within an excerpt also brings it back,** even an edit of the words around the brackets.
 - **A spared repeat** is never kept, and one that was saved keeps nothing.
 
+## Notes to yourself
+A Markdown comment in the manuscript is read as a single space:
+
+    A gossamer thread hung from the gate. <!-- gossamer again? -->
+
+- **A comment has to close on the line where it opens.** It runs from `<!--` to the first `-->` after those four characters. A line may have several, and they don't nest. A `<!--` that isn't closed on its line is ordinary text, and so is a stray `-->`.
+- **Its words** aren't searched, counted or shown, and have no say in distances, rarity or names. Its punctuation ends no sentence, and a phrase may run across it. So a note after a sentence doesn't bring back an entry that you kept.
+- **A line with nothing but comments is blank,** so `--chapter` can't make it a break. A comment beside a heading doesn't count toward its 20 words.
+- **Columns do count a comment's characters,** so that each position still leads to its word in your file.
+
+This is only for the manuscript, and not for ignore lists or saved reports.
+
 ## What counts
 - **Endings** are folded together, in the manuscript and on the ignore list, whichever form is listed. "Which forms are one word", below, has the details.
 - **Grammar words,** such as "the", "was" and "said", numbers in digits and names don't echo, but they can be inside a phrase.
@@ -94,7 +106,7 @@ Spelling also joins a few strangers, such as "suit" and "suite". And "comic" joi
 
 ## How it works
 1. src/first_pass.stet cuts the manuscript at headings, and shares the pieces among the cores.
-2. src/manuscript.stet turns each chapter into word numbers. src/spans.stet finds the words, and src/spellings.stet looks them up.
+2. src/comments.stet puts a space for each comment, and src/manuscript.stet turns each chapter into word numbers. src/spans.stet finds the words, and src/spellings.stet looks them up.
 3. src/links.stet keeps the words that could echo, and src/shifts.stet compares that list with shifted copies of itself, 64 words at a time, using SIMD.
 4. src/phrases.stet extends the matches into phrases, src/chains.stet joins each phrase's uses, and src/echoes.stet sorts them into kinds. src/overlaps.stet merges or drops the entries that say the same thing. A few bytes are kept for each.
 5. Once every word has been counted, src/survey.stet settles the names, and goes back to the chapters that need it. src/leaders.stet chooses those with the top entries.
@@ -111,7 +123,7 @@ These times are for four cores with AVX-512, on a shared machine where they vary
 | The same | `--all`, with its 184 MB discarded | 0.22 s | 185 MB |
 | The same | `--keep`, with its own `--all` report | 1.3 s | 410 MB |
 
-The text stays in memory for `--all` or `--keep`, or if it comes from a pipe or has few chapters. A chapter is searched by one core, however long it is. `STET_CORES=1` uses one core and less memory, for the same report.
+The text stays in memory for `--all` or `--keep`, or if it comes from a pipe or has few chapters. A chapter that has both comments and entries to list is held twice. A chapter is searched by one core, however long it is. `STET_CORES=1` uses one core and less memory, for the same report.
 
 bench/shelf.py writes that shelf. The build is guided by src/main.counts, which bench/train.sh renews.
 
@@ -122,13 +134,14 @@ The search works on word numbers. So here "the same word" means the same number,
 
 | Rule | What's proved | Where that stops |
 |-|-|-|
-| 1. Positions | Each use is stored with the exact line and column of its first word in its chapter. Each chapter has the right count of lines before it, across pieces and cores, if the file doesn't change. Reading a use back and adding that count gives its exact position in the manuscript. | Skipping a byte-order mark, matching each ranked entry with its chapter and its stored uses, and printing the digits are only tested. |
+| 1. Positions | Each use is stored with the exact line and column of its first word in its chapter as it was written, comments included. Each chapter has the right count of lines before it, across pieces and cores, if the file doesn't change. Reading a use back and adding that count gives its exact position in the manuscript. | Skipping a byte-order mark, matching each ranked entry with its chapter and its stored uses, and printing the digits are only tested. |
 | 2. The ignore list | The stems that are ignored are just those of the listed words. A new word is marked as ignored just if it has one of them, the flags that the search reads agree, and neither ever changes. An echo begins and ends with a striking word. An opening is never all ignored words. The search for openings with no striking word doesn't count ignored ones toward the words that they need. | Splitting the list into words and comments, and that a word's forms share a stem, are only tested. |
 | 3. Chapters | All of an echo's uses are in the chapter that was searched. Chapters are whole lines, and nothing but headings is left out between them. A heading that passes the quick test of its first bytes is never inside one. | What counts as a heading, and that the quick test lets each through, are only tested. So is a lone number or an underlined title straight after another heading. |
 | 4. One entry | Apart from openings, no two entries for the same phrase of two words or more have uses within the distance of each other, and no entry has all its uses inside those of longer entries. Merging loses no use, only such an entry is dropped, and neither step changes an opening. A repeated phrase runs on to the last striking word that its two uses share, unless they'd overlap. Of the pairs of uses that the search finds, no two match up the same words. | That a single word has just one entry is only tested. So are a merged entry's section and distance, that a phrase reaches back as far as it should, that the longest is chosen, and that an opening isn't listed twice. |
 | 5. Real echoes | Each use of an echo or an opening has the same words as the use before, and is within the distance of it. | The distance that's printed is only tested. |
 | 6. No misses | If a striking word is used twice in a chapter within the distance, each use is in an entry that the search returns. | They may be in different entries, or in one that's spared. That a use which is in no phrase shares an entry with its neighbors is only tested. Searching every chapter, sorting entries into sections, ranking them and printing them are only tested. So is finding the openings that have no striking word. |
 | 8. Keeping | Given the saved entries, and an echo's excerpts and distance, it's kept just if one of those entries has a line of its own for each use, and at most twice that distance. | Reading the saved entries from their files, working out the excerpts, passing over spared repeats and moving a kept entry to its section are only tested. |
+| 11 and 12. Comments | When a stretch of text is read, each comment becomes one space, and all else is left as it was. No comment runs past its line. A text without comments is unchanged, and so are its offsets. A chapter whose echoes are stored was read in that way. | That the headings, word count, names, titles and excerpts all go by that text is only tested. So is the printed report, with or without comments. |
 
 The shortcuts that make it fast have proofs of their own:
 - **Words.** The vector code finds the same words as the plain rule in src/words.stet.
@@ -147,7 +160,7 @@ Besides what's named above:
 
 src/plain/ has a plain version of the program, and the tests compare the two on generated manuscripts. To change a rule, change it in both. Its rules for headings, endings and names are close copies of the program's, so it can't show that those are right. Each kind of regular ending is tried on invented words, as an echo and on the ignore list.
 
-test/manuscripts.py checks the built program's reports against all ten rules, without the plain version. Its manuscripts come from test/invented.py, which knows each word's root, position and chapter from how it wrote it. They have names, every form of heading, lines that only look like headings, and each kind of regular ending.
+test/manuscripts.py checks the built program's reports against the first eleven rules, without the plain version. Its manuscripts come from test/invented.py, which knows each word's root, position and chapter from how it wrote it. They have names, every form of heading, lines that only look like headings, and each kind of regular ending. Putting comments in place of their spaces has to move the columns, and change nothing else.
 
 ## What's checked as it runs
 Each piece of the manuscript has to have been read exactly once, and sentences have to start in order. Indexes and arithmetic that aren't proved safe are checked too. If such a check fails, the program stops.
