@@ -130,25 +130,29 @@ bench/shelf.py writes that shelf. The build is guided by src/main.counts, which 
 ## What's proved
 The numbers are those of the rules in NOTES.md. Each proof is about runs that finish, and the longer ones are in src/proofs/.
 
-The search works on word numbers. So here "the same word" means the same number, and a *striking* word is one that isn't marked as ignored, as grammar or as a name. **Giving each spelling the right number, and deciding what's a name, are only tested.**
+All the rules share two gaps, which are **only tested**:
+- **Telling words apart.** That's deciding which spellings are the same word, and which words are grammar or names. The proofs take those decisions as given. A *striking* word is one that isn't ignored, grammar or a name.
+- **Putting the steps together.** Most proofs are about one step, such as searching one chapter. They don't show that every chapter is searched, with its own text and your options, or that what's found is then put in the right section, ranked, totaled and printed.
 
-| Rule | What's proved | Where that stops |
+| Rule | What's proved | What's only tested |
 |-|-|-|
-| 1. Positions | Each use is stored with the exact line and column of its first word in its chapter as it was written, comments included. Each chapter has the right count of lines before it, across pieces and cores, if the file doesn't change. Reading a use back and adding that count gives its exact position in the manuscript. | Skipping a byte-order mark, matching each ranked entry with its chapter and its stored uses, and printing the digits are only tested. |
-| 2. The ignore list | The stems that are ignored are just those of the listed words. A new word is marked as ignored just if it has one of them, the flags that the search reads agree, and neither ever changes. An echo begins and ends with a striking word. An opening is never all ignored words. The search for openings with no striking word doesn't count ignored ones toward the words that they need. | Splitting the list into words and comments, and that a word's forms share a stem, are only tested. |
-| 3. Chapters | All of an echo's uses are in the chapter that was searched. Chapters are whole lines, and nothing but headings is left out between them. A heading that passes the quick test of its first bytes is never inside one. | What counts as a heading, and that the quick test lets each through, are only tested. So is a lone number or an underlined title straight after another heading. |
-| 4. One entry | Apart from openings, no two entries for the same phrase of two words or more have uses within the distance of each other, and no entry has all its uses inside those of longer entries. Merging loses no use, only such an entry is dropped, and neither step changes an opening. A repeated phrase runs on to the last striking word that its two uses share, unless they'd overlap. Of the pairs of uses that the search finds, no two match up the same words. | That a single word has just one entry is only tested. So are a merged entry's section and distance, that a phrase reaches back as far as it should, that the longest is chosen, and that an opening isn't listed twice. |
-| 5. Real echoes | Each use of an echo or an opening has the same words as the use before, and is within the distance of it. | The distance that's printed is only tested. |
-| 6. No misses | If a striking word is used twice in a chapter within the distance, each use is in an entry that the search returns. | They may be in different entries, or in one that's spared. That a use which is in no phrase shares an entry with its neighbors is only tested. Searching every chapter, sorting entries into sections, ranking them and printing them are only tested. So is finding the openings that have no striking word. |
-| 8. Keeping | Given the saved entries, and an echo's excerpts and distance, it's kept just if one of those entries has a line of its own for each use, and at most twice that distance. | Reading the saved entries from their files, working out the excerpts, passing over spared repeats and moving a kept entry to its section are only tested. |
-| 11 and 12. Comments | When a stretch of text is read, each comment becomes one space, and all else is left as it was. No comment runs past its line. A text without comments is unchanged, and so are its offsets. A chapter whose echoes are stored was read in that way. | That the headings, word count, names, titles and excerpts all go by that text is only tested. So is the printed report, with or without comments. |
+| 1. Positions are exact | Each use is stored with the line and column of its first word in its chapter, comments included. Reading that back and adding the lines before the chapter gives its exact position in the manuscript, if the file doesn't change. | Skipping a byte-order mark, and looking up the right chapter and uses for each entry. |
+| 2. Ignored words trigger nothing | A word is ignored exactly when it has the stem of a word on the list. An echo begins and ends with a striking word, and an opening is never all ignored words. In an opening with no striking word, ignored words don't count toward those that it needs. | Reading the list, and that a word's forms share a stem. |
+| 3. No echo crosses a chapter break | All of an echo's uses are in the chapter that was searched. Chapters are whole lines, and only headings are left out between them. A line that's recognized as a heading is never inside a chapter. | Recognizing headings, including the quick test that rules out most lines by how they start. The proof also leaves out a lone number or an underlined title on the first line, or straight after another heading. |
+| 4. A phrase is reported once | Apart from openings, a phrase of two words or more never has two entries with uses within the distance of each other, and no entry lies wholly inside longer ones. Merging entries loses no use, dropping one loses no word, and neither changes an opening. A match between two uses runs on to the last striking word that they share, unless they'd overlap. | That a single word or an opening has just one entry. A merged entry's section and distance. That a phrase reaches back as far as it should, and that the longest match is chosen. |
+| 5. Every echo is real | Each use of an echo or an opening has the same words as the use before, and is within the distance of it. | The distance that's printed. |
+| 6. No striking repeat is missed | If a striking word is used twice in a chapter within the distance, the search puts each use in an entry. They may be in different entries, or in one that's spared. | That a use outside any phrase shares an entry with its neighbors. Finding the openings that have no striking word. |
+| 8. Keeping hides nothing new | An entry passes the check for keeping exactly when one saved entry has a separate line with each of its excerpts, and at most twice its distance. | Reading saved reports, working out the excerpts, and that a spared repeat is never kept. |
+| 11 and 12. Comments are left out | Taking the comments out of a text turns each into one space, and changes nothing else. No comment runs past its line. A text without comments is unchanged. | That the search, headings, word count, names, titles and excerpts all use the text with its comments taken out. |
 
 The shortcuts that make it fast have proofs of their own:
-- **Words.** The vector code finds the same words as the plain rule in src/words.stet.
-- **Cuts.** A place that's found for a cut is the start of a heading, which doesn't underline the line before. That the pieces then have the same chapters as the whole is only tested.
-- **Guesses.** If a chapter's guesses about names were right, it has the echoes that knowing the names would have given. Otherwise it's searched again. Once searched, it's only dropped if it has no echo and no guess. That every run takes that step, and that the second search sees the same words and the final names, is only tested.
-- **Top entries.** A chapter is only left out if enough others have a better best score, or the same and come earlier. Working out each chapter's best score, and going back to each one that's chosen, are only tested.
-- **Packing.** Each echo is counted and stored once, and its record reads back with the same kind, distance, score and uses. Stepping through those records to rank them is only tested.
+- **Finding words.** The SIMD code finds the same words as the plain rule in src/words.stet.
+- **Cutting the manuscript into pieces for the cores.** A place that's found for a cut is the start of a heading, and never comes between a title and its underline. That the pieces then have the same chapters as the whole is only tested.
+- **Guessing names.** A chapter is searched before the whole book has shown which words are names, so the search guesses. If it guessed right, it found the echoes that knowing the names would have given. The step that checks the guesses searches the chapter again if any was wrong, and no chapter with an echo or a guess is dropped by the first search. That the second search sees the same words and the final names is only tested.
+- **Choosing chapters for `--top N`.** A chapter with entries in a section is only passed over if N others each have a better best score there, or the same and come earlier. Working out each chapter's best score, and going back to those that are chosen, are only tested.
+- **Storing entries in a few bytes.** Each of a chapter's entries is counted and stored once, and reads back with the same kind, distance, score and uses.
+
+REVIEWS.md lists the bugs that have been found in the parts that are only tested.
 
 ## What's only tested
 Besides what's named above:
