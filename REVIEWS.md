@@ -51,3 +51,52 @@ These follow the written rules, or could fairly be wanted, but may hurt a writer
 - A speaker who only follows `?"` or `!"` is a repeated opening: `"Who?" Tom asked. "Run!" Tom said.`
 
 **Speed.** A million words with no chapter break took 33 s at `--within 1000000`, and 0.2 s at `--within 5000`. A novel of 120,000 words took 0.2 s at the larger distance.
+
+## 2027-01-08, at ba63684
+This is a second look at the same code. I found five more bugs, of which the first two hide real echoes. There was no panic, and no fault in `--keep`. The four bugs above are still open.
+
+### What I tried
+- About 80 short manuscripts, on dialogue, titles, contractions, refrains, `--chapter` markers and ignore lists. Also each option's limits, a named pipe, partly read input, and closed input and output.
+- 190,000 random chapters of short sentences, checked for missed openings, double entries and false refrains. Nothing was listed twice.
+- 45 documents of real prose, each kept by its own report after it was moved, copied, respaced or given comments. On 180 edited drafts with damaged reports, `--keep` agreed with a separate model of README.md's rule, with and without `--top`.
+- Every assigned Unicode character, beside and inside a word. And 12 large drafts crowded with headings, whose reports didn't depend on where they were cut for the cores.
+- A novel pasted three times at `--within 1000000`, 200 joined reports, an ignore list of 600,000 lines and 3,000 markers. Each took about a second or less.
+
+### Bugs, worst first
+1. **A repeated dialogue tag is spared as a refrain, if the speaker is "I" or a name and the speech ends in `?`, `!` or `...`.**
+   - Input: `"Who is it?" I whispered. Nobody came. "Is that you?" I whispered.`
+   - Right answer: one echo of "whispered", as it gives with "she" for "I". README.md spares "a whole sentence that comes back", and these two sentences differ. Such tags are common in fiction, so a first-person novel would lose many echoes.
+   - It gave `0 echoes`, and `1 repeat spared` as a refrain.
+   - Likewise `"Run!" Tom bellowed. She looked at Tom. "Faster!" Tom bellowed.`
+2. **A space at the end of a `--chapter` marker is dropped, so prose is taken for a heading and isn't searched.**
+   - Input: `Day 1\n\nDaylight lay on the gossamer, and more gossamer hung there.\n`, with `-c 'Day '`.
+   - Right answer: `10 words: 1 echo`, as with `-c 'Day 1'`. README.md says that a break is a line that starts with TEXT, and "Daylight" doesn't start with `Day `. The space is how a writer would ask for the whole word.
+   - It gave `0 words: 0 echoes`, with no warning. So does `-c 'Act '` on a paragraph that starts "Actually".
+3. **A name doesn't show after many titles, or after an accented initial.**
+   - Input: `She thanked Fr. Brennan at the gate. The road home took Fr. Brennan an hour.`
+   - Right answer: nothing, as with "Dr.". README.md says that a capital counts "after a title or an initial", and gives no exceptions.
+   - It gave `1 repeated opening`, "Brennan", though neither use opens a sentence. Likewise after `Gen.`, `Mme.`, `Hon.`, `Mx.` and `É.`
+4. **Some common contractions of grammar words echo as rare words.**
+   - Input: `She would've gone, but he would've stayed.`
+   - Right answer: nothing, as with "would have", "wouldn't" or "they've". README.md says that grammar words don't echo.
+   - It gave an echo with a score of 113, which is what "gossamer" would get. Likewise could've, should've, might've, must've, that'll and there'd, and also "yourselves".
+5. **A name whose capital isn't its first letter echoes.**
+   - Input: `He met d'Artagnan there, and d'Artagnan bowed.`
+   - Right answer: nothing, as with "D'Artagnan". It has a capital in mid-sentence and is never in lower case, which is README.md's rule for a name.
+   - It gave `1 echo`.
+
+The first review's bug 1 also has another form. `She was early at the lantern. She was cold.` has the opening "She was", which is lost if `He took the lantern. She was cold.` follows.
+
+### For the owner to decide
+**An echo is hidden.**
+- A pairing is spared across a comma or a semicolon: `She dropped the lantern, and lantern oil spread over the floor.`
+- The same words are a refrain even if they're cut into other sentences: `The ferry came late. The ferry came. Late.`
+- A phrase on the ignore list silences each of its words everywhere. With "storm lantern" listed, `A storm, another storm.` has no echo.
+- After a blank line, a line with just `xxx` (a placeholder), `[1]` (a footnote's mark) or `I-` (broken speech) is a number, and ends the chapter.
+
+**An entry is false or misleading.**
+- An echo crosses `Chapter 3a`, `Chapter Zero` and `**Chapter** 2`.
+- A name that's always in italics echoes: `We saw _Titanic_ sink, and _Titanic_ rose.`
+- Only `'` and `’` are apostrophes. With `ʼ` (U+02BC), "donʼt" echoes and "mothʼs" misses "moth". With `‘`, "didn‘t" echoes as "didn".
+- The strangers that spelling joins include everyday words: quite/quit, past/paste, united/unit and severe/sever.
+- A spared pair doesn't count toward "the closest". `Silence fell on the house. Silence. Silence.` is `3 times, the closest 5 words apart`, though two of the uses shown are neighbors.
