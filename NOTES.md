@@ -1,7 +1,7 @@
 # Notes
 
 ## Open questions
-- Should a comment count toward the columns after it on its line? The ticket for comments asks for the report that a typed space would give, but that report's columns would miss their words in the file, against rule 1. Rule 1 was kept, so a comment takes up all its columns.
+None.
 
 ## Rules that must always hold
 1. Every echo points to the exact line and column of each use.
