@@ -1073,6 +1073,25 @@ test "a fault inside a comment is refused" with scenarios {
   })
 }
 
+test "a contraction of grammar words doesn't echo" with scenarios {
+  input = """
+    She would've gone, but he would’ve stayed.
+    I shouldn't've, and you shouldn't've either.
+    So that'll do, if there'd been none, and that'll be all there'd be.
+    Help yourselves, and seat yourselves.
+
+    """
+
+  expected = """
+    31 words: 0 echoes, 0 repeated openings, 0 repeats spared.
+
+    """
+
+  with_tool(() => {
+    expect run_command("-d", input: input) == CommandResult { stdout: expected }
+  })
+}
+
 test "bad options and unreadable files exit with 2" with scenarios {
   with_tool(() => {
     missing = CommandResult { exit_code: 2, stderr: "echoes: \"x\": no such file or folder\n" }
