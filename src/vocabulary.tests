@@ -19,6 +19,19 @@ test "the forms of a word share a number" {
 
 expect triggers("She wasn’t willing, in 1984, to be someone's plan B") == "willing plan"
 
+test "a contraction is grammar just if its first word is" {
+  endings: List<Text> = ["'ve", "’ve", "'ll", "’ll", "'d", "’d", "'re", "’RE"]
+  tails = endings + endings.flat_map(one => endings.map(other => one + other)) + ["'d've’ll"]
+  for word in grammar_words.words.keys() + ["There’s"] {
+    expect triggers(tails.map(tail => word + tail).join(" ")) == ""
+  }
+
+  others = tails.map(tail => "moth{tail} willing{tail} the{tail}n so{tail}'em").join(" ")
+  expect triggers(others) == others
+}
+
+expect triggers("myself yourself himself herself itself ourselves yourselves themselves") == ""
+
 test "the ignore list covers every form of its words, and has comments" {
   ignore_list = "\u{feff}# moth\r\nMara, Lanterns  # glass\rZoë"
   expect triggers("MARA's lantern moth glass zoe\u{308}", ignore_list) == "moth glass"
