@@ -71,7 +71,7 @@ This is only for the manuscript, and not for ignore lists or saved reports.
 
 ## What counts
 - **Endings** are folded together, in the manuscript and on the ignore list, whichever form is listed. "Which forms are one word", below, has the details.
-- **Grammar words,** such as "the", "was" and "said", numbers in digits and names don't echo, but they can be inside a phrase.
+- **Grammar words,** such as "the", "was" and "said", numbers in digits and names don't echo, but they can be inside a phrase. A grammar word is still one with any number of 've, 'll, 'd and 're after it, as in "shouldn't've".
 - **A name** is a word that has a capital in mid-sentence, and is never in lower case. A word that's all in capitals doesn't show one.
   - A capital counts after a space, a comma or a semicolon inside a sentence, and after a title or an initial, as in `Mr. Pell`.
   - It also counts after a comma, a closing quotation mark and a space, on the same line, as in `"Come in," Tom said`. The comma may be outside the mark, as in `"Come in", Tom said`, whatever comes before that. The mark may be single or double, straight or curly.

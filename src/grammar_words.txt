@@ -12,4 +12,4 @@ than that the their theirs them themselves then there these they they'd they'll 
 those though three through till to too toward towards two under unless until up upon us very was
 wasn't we we'd we'll we're we've well went were weren't what when where whether which while who
 who'd whom whose why will with within without won't would wouldn't yes yet you you'd you'll you're
-you've your yours yourself
+you've your yours yourself yourselves

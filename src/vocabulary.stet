@@ -1,6 +1,7 @@
 // Gives each word a number that all of its forms share, and works out how rare it is.
 import unicode
 import ./flags { Flags }
+import ./grammar
 import ./spans { Spans }
 import ./spellings { Spellings }
 import ./stems
@@ -9,10 +10,7 @@ import ./word_sets { WordSet }
 import ./word_tables { WordTable }
 import ./words
 
-const grammar_text: [u8] = embed "grammar_words.txt"
 const everyday_text: [u8] = embed "everyday_words.txt"
-const grammar_words = WordSet.of(grammar_text.words().map(word => word.utf8_lossy()))
-
 const everyday_stems = WordSet.of(everyday_text.words().map(word => stems.stem(word.utf8_lossy())))
 
 // A short story is too small to show which words are rare. So counting starts as if we had already
@@ -378,9 +376,7 @@ fn Vocabulary.number_by_root(edit self, root: Root, is_lower_case: Bool) -> u32 
   number
 }
 
-fn is_grammar_word(word: Str) -> Bool {
-  is_number_or_initial(word) or grammar_words.has(word.trim_suffix("'s"))
-}
+fn is_grammar_word(word: Str) -> Bool { is_number_or_initial(word) or grammar.has(word) }
 
 fn is_number_or_initial(word: Str) -> Bool {
   if word.get(0) is some('0'..='9') { return true }

@@ -22,7 +22,7 @@ expect triggers("She wasn’t willing, in 1984, to be someone's plan B") == "wil
 test "a contraction is grammar just if its first word is" {
   endings: List<Text> = ["'ve", "’ve", "'ll", "’ll", "'d", "’d", "'re", "’RE"]
   tails = endings + endings.flat_map(one => endings.map(other => one + other)) + ["'d've’ll"]
-  for word in grammar_words.words.keys() + ["There’s"] {
+  for word in grammar.listed.words.keys() + ["There’s"] {
     expect triggers(tails.map(tail => word + tail).join(" ")) == ""
   }
 

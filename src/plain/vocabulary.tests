@@ -101,8 +101,15 @@ fn Vocabulary.learn(edit self, spelling: Str) -> u32 {
 fn kind_of(word: Str, stem: Str) -> Kind {
   is_number_or_initial =
     word.get(0) is some('0'..='9') or word.char_list().count(unicode.is_letter) < 2
-  if is_number_or_initial or grammar_words.has(word.trim_suffix("'s")) { return :grammar }
+  if is_number_or_initial or is_grammar(word) { return :grammar }
   if everyday_stems.has(stem) { :everyday } else { :unusual }
+}
+
+pub fn is_grammar(word: Str) -> Bool {
+  grammar_words.has(word.trim_suffix("'s"))
+    or ["'ve", "'ll", "'d", "'re"].any(
+      end => word.strip_suffix(end) is some(base) and is_grammar(base)
+    )
 }
 
 // A word that's all in capitals is more likely a shout.
