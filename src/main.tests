@@ -1092,6 +1092,73 @@ test "a contraction of grammar words doesn't echo" with scenarios {
   })
 }
 
+test "a repeated dialogue tag is an echo" with scenarios {
+  input = """
+    "Who is it?" I whispered. Nobody came. "Is that you?" I whispered.
+
+    """
+
+  expected = """
+    ECHOES
+
+    1. "whispered" twice, 7 words apart (score 105)
+       1:16                    "Who is it?" I [whispered]. Nobody came. "Is that…
+       1:57           …came. "Is that you?" I [whispered].
+
+    12 words: 1 echo, 0 repeated openings, 0 repeats spared.
+
+    """
+
+  with_tool(() => {
+    expect run_command("-d", input: input) == CommandResult { stdout: expected }
+  })
+}
+
+test "a tag may start with a name or a title, and is only a refrain along with its speech"
+    with scenarios {
+  input = """
+    “Run!” Tom bellowed. We looked at Tom. “Faster…” Tom bellowed.
+
+    # 2
+
+    "Who?" Mr. Pell muttered. Nobody came. "Well..." Mr. Pell muttered.
+
+    # 3
+
+    "Jump!" I shrieked. Nobody did. "Jump!" I shrieked.
+
+    # 4
+
+    "Who?" She was cold. She was early.
+
+    """
+
+  expected = """
+    ECHOES
+
+    1. "muttered" twice, 6 words apart (score 107)
+       5:17                   "Who?" Mr. Pell [muttered]. Nobody came. "Well..."…
+       5:59         …came. "Well..." Mr. Pell [muttered].
+
+    2. "bellowed" twice, 7 words apart (score 105)
+       1:12                        “Run!” Tom [bellowed]. We looked at Tom.…
+       1:54            …at Tom. “Faster…” Tom [bellowed].
+
+    SENTENCE OPENINGS
+
+    1. "She was" twice, 3 words apart (score 67)
+       13:8                            "Who?" [She was] cold. She was early.
+       13:22             "Who?" She was cold. [She was] early.
+
+    35 words: 2 echoes, 1 repeated opening, 1 repeat spared.
+
+    """
+
+  with_tool(() => {
+    expect run_command("", input: input) == CommandResult { stdout: expected }
+  })
+}
+
 test "bad options and unreadable files exit with 2" with scenarios {
   with_tool(() => {
     missing = CommandResult { exit_code: 2, stderr: "echoes: \"x\": no such file or folder\n" }
