@@ -108,7 +108,7 @@ table Spacing | text: Str | is_same_line: Bool {
   paragraph   | "\n\n"    | false
 }
 
-test "after speech, a capital is a name just where the sentence goes on" (
+test "after speech, a capital is a name just after a comma on its line" (
   tail: Tail,
   inner: Quote?,
   next: Quote,
@@ -159,4 +159,40 @@ test "a comma shows a speaker on either side of the closing mark, whatever comes
 
 test "a comma after any other mark shows no name" {
   expect names("It was so{each(")", "_", "“", "‘", "”)", "” ", "?")}, Gossamer").is_empty()
+}
+
+test "a speech and its tag are one sentence, whoever speaks" (inner: Quote?, next: Quote) {
+  speakers = ["I", "Tom", "Éloïse", "TOM", "Mr. Pell", "Mrs Pell", "Dr. Pell", "J. Pell", "Silence"]
+  for stop in ["?", "!", "?!", "...", "…", " . . . ?", ".?", "?_", "....", ".", ".."] {
+    for quote in Quote.all {
+      for spacing in Spacing.all {
+        speech = "{quote.opening}Who{stop}{inner?.closing else ""}{quote.closing}{spacing.text}"
+        goes_on = stop is not "." | ".." and spacing is not :paragraph
+        for speaker in speakers {
+          expect is_one_sentence("{speech}{speaker}") == goes_on
+          expect not is_one_sentence("{speech}{next.opening}{speaker}")
+        }
+
+        for word in ["She", "THE", "A", "I’m", "That’ll"] {
+          expect not is_one_sentence("{speech}{word}")
+        }
+      }
+    }
+  }
+}
+
+fn is_one_sentence(text: Str) -> Bool {
+  var chapter = Chapter { text, spans: Spans(text) }
+  chapter.find_sentences()
+  chapter.sentence_starts.is_empty()
+}
+
+test "a straight quotation mark opens or closes by what's beside it" {
+  for gap in [`?"`, ` ... " `, `?"—`, `?", `, `?"... `, `?" *`, `'?" `] {
+    expect is_one_sentence("Who{gap}Tom")
+  }
+
+  for gap in [`? `, `? "`, `... "*`, `?""`, `?"—"`, `?" *"`, `?" " `, `"? `, `?". `, `. "..." `] {
+    expect not is_one_sentence("Who{gap}Tom")
+  }
 }

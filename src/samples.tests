@@ -18,6 +18,7 @@ const odd_gaps = choices([
   ".|...|… | . |.\n|., |'|’|''|’ | '|\t|\r|\r\r|\n\r|\r\n\r\n|\n \n|\u{a0}|.\u{a0}|\u{2003}",
   "\u{2028}|\u{202e}|\u{85}|\u{b}|\u{c}|\u{1b}|\u{7f}| 🙂 | ❤\u{fe0f} |\u{301}| \u{301}|\u{ad}",
   "\u{ad} |\u{feff}| £| «|_| \u{600} |‼|©\u{fe0f}",
+  "!” |…’ |...' |?’”\n|?” “|!\" \"|?\"\"|?\"|? \"|? ' |?”\n\n|?”. |.?” |?_\" |!”, |?” «",
 ])
 
 const headings = choices([
