@@ -33,6 +33,7 @@ None.
 - A word that starts with a digit, such as "19th" or "10am", is a number.
 - A hyphen separates words, in the ignore list too. Case is ignored, and accents aren't.
 - Before a speaker's name, several closing quotation marks count as one, and so do several spaces. Before any name, a no-break or thin space counts as a space.
+- After `?"` and the like, a number or an initial carries the sentence on, as a name does. "I'm" and "I'd" start a new one, and so does any word after a full stop, as in `"Who?". Tom`.
 - An underlined title is one line, after a blank line or a heading. Dashes only underline one that ends in a word, apart from closing marks. Otherwise they're a scene break.
 - A line in lower case such as "interlude. Then she left" is prose if the line before stops in mid-sentence. With nothing after its word or number, as in "chapter iv", it's always a heading.
 - An ordinal after Chapter follows the rules of any other number, so "Chapter the second was dull" is prose. "Part Twenty-First" is a break only because it reads as Part Twenty and a title.

@@ -1,5 +1,6 @@
 // Reads the punctuation between two words, to find where sentences start and names show.
 import unicode
+import ./grammar
 import ./words
 
 // A pause is any punctuation inside a sentence, such as a comma or a dash.
@@ -29,10 +30,45 @@ pub fn ends_sentence(before: Str, between: Str, after: Str) -> Bool {
 
   if line_feeds > 1 or returns > 1 { return true }
   if dots == 1 and is_inner_dot(before, between) { return false }
-  if dots == 1 and not has_comma and before.size > 1 { return true }
 
   // The sentence goes on in `"Run!" she said`, and in `well... perhaps`.
-  (has_stop or between.contains("…")) and not words.starts_in_lower_case(after)
+  seems_to_end = (dots == 1 and not has_comma and before.size > 1)
+    or ((has_stop or between.contains("…")) and not words.starts_in_lower_case(after))
+  seems_to_end and not (may_lead_to_tag(between) and may_start_tag(after))
+}
+
+// Whether a gap closes a speech after ?, ! or an ellipsis, with no full stop or new speech after
+// that.
+fn may_lead_to_tag(between: Str) -> Bool {
+  var dots = 0, may_go_on = false, is_closed = false, is_apart = false
+  for (at, char) in unicode.char_indices(between) {
+    dots = if char == '.' { dots + 1 } else { 0 }
+    match char {
+      '.' | '?' | '!' | '…' => (may_go_on, is_apart) = (dots is not 1 | 2, false)
+      '“' | '‘' | '«' | '„' => return false
+      '”' | '’' => is_closed |= may_go_on
+      '"' | '\'' => {
+        if is_opening(between[at + 1..], is_apart, is_closed) { return false }
+        is_closed |= may_go_on
+      }
+      else => is_apart |= char is not '*' | '_' | ')' | ']' | ','
+    }
+  }
+
+  may_go_on and is_closed
+}
+
+// Whether a straight mark opens a quotation. That goes by the rest of its gap, whether it stands
+// apart from the stop before it, and whether the speech has been closed already.
+fn is_opening(rest: Str, is_apart: Bool, is_closed: Bool) -> Bool {
+  if is_closed { return is_apart or rest.is_empty() }
+  is_apart and not (rest.bytes.decode_char(0) is some((next, _)) and next.is_space())
+}
+
+// As in `"Who?" Tom asked`, but not `"Who?" She turned`. Names aren't known yet, so any word that
+// could be one has to count.
+fn may_start_tag(word: Str) -> Bool {
+  word == "I" or is_title(word) or not grammar.has(words.normalize(word))
 }
 
 // As in "3.14" and "Mr. Pell".
@@ -44,7 +80,8 @@ fn is_inner_dot(before: Str, between: Str) -> Bool {
 // takes no branch, and is true of most such gaps.
 pub inline fn plainly_ends_sentence(before: [u8], between: [u8], after: [u8]) -> Bool {
   may_be_abbreviation = (before.size <= longest_title) & is_capital(before[0])
-  (between.size > 1) & is_capital(after[0]) & (not may_be_abbreviation)
+  is_bare_stop = (between.size <= 3) & (between[between.size / 2] <= ' ')
+  is_bare_stop & is_capital(after[0]) & (not may_be_abbreviation)
 }
 
 fn is_capital(byte: u8) -> Bool { byte -% 'A' < 26 }
@@ -86,5 +123,7 @@ fn is_closing_mark(char: Char) -> Bool { char is '"' | '\'' | '”' | '’' }
 
 fn is_abbreviation(word: Str) -> Bool {
   is_initial = word.size == 1 and word[0] is 'A'..='Z' and word != "I"
-  is_initial or titles.any(title => word == title)
+  is_initial or is_title(word)
 }
+
+fn is_title(word: Str) -> Bool { titles.any(title => word == title) }

@@ -42,7 +42,7 @@ fn Chapter.find_sentences(edit self) {
     next = @spans.start(word)
     bytes = @text.bytes
     if gaps.plainly_ends_sentence(bytes[start..end], bytes[end..next], bytes[next..])
-        or gaps.ends_sentence(@text[start..end], @text[end..next], @text[next..]) {
+        or gaps.ends_sentence(@text[start..end], @text[end..next], @phrase(word)) {
       @sentence_starts.push(word)
       @sentence_edges[word] = true
     }

@@ -1,5 +1,6 @@
 // Reads the punctuation between two words, to find where sentences start and names show.
 import unicode
+import ./vocabulary
 import ../words
 
 // A pause is any punctuation inside a sentence, such as a comma or a dash.
@@ -17,6 +18,11 @@ pub fn classify(before: Str, between: Str, after: Str) -> Gap {
   if marks.is_empty() or (marks == "." and is_abbreviation(before)) { return :space }
   if between == "." { return :space }  // As in 3.14.
 
+  may_be_speaker = after == "I"
+    or titles.any(title => after == title)
+    or not vocabulary.is_grammar(words.normalize(after))
+  if may_be_speaker and may_lead_to_tag(between.char_list()) { return :pause }
+
   // The sentence goes on in `"Run!" she said`, and in `well... perhaps`.
   has_full_stop =
     marks.has('.') and marks.count(".") == 1 and not marks.has(',') and before.size > 1
@@ -26,6 +32,35 @@ pub fn classify(before: Str, between: Str, after: Str) -> Gap {
   } else {
     :pause
   }
+}
+
+// The last stop isn't a full stop, a speech is closed after such a stop, and none is opened.
+fn may_lead_to_tag(gap: [Char]) -> Bool {
+  var is_closed = false
+  for at, char in gap {
+    if char is '“' | '‘' | '«' | '„' { return false }
+    if char is '"' | '\'' {
+      since_stop = gap[(gap[..at].find_last_where(is_stop) else -1) + 1..at]
+      is_apart = since_stop.any(
+        mark => not is_closing_mark(mark) and mark is not '*' | '_' | ')' | ']' | ','
+      )
+      is_before_space = gap.get(at + 1) is some(next) and next.is_space()
+      if is_apart and not is_before_space { return false }
+      if is_closed and (is_apart or at == gap.size - 1) { return false }
+    }
+
+    is_closed |= is_closing_mark(char) and may_go_on(gap[..at])
+  }
+
+  is_closed and may_go_on(gap)
+}
+
+fn is_stop(char: Char) -> Bool { char is '.' | '?' | '!' | '…' }
+
+// Whether the last stop is ?, ! or an ellipsis.
+fn may_go_on(marks: [Char]) -> Bool {
+  at = marks.find_last_where(is_stop) else return false
+  marks[at] != '.' or marks[..at].last_items(2).count(mark => mark == '.') == 2
 }
 
 // Whether only a name would have a capital after this gap.
