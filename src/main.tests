@@ -1159,6 +1159,59 @@ test "a tag may start with a name or a title, and is only a refrain along with i
   })
 }
 
+test "a comment can mark a chapter break" with scenarios {
+  input = """
+    A moth.
+
+    <!-- scene 2 -->
+
+    Her moth.
+      <!-- scene 3 --> The Well
+    His moth.
+    <!-- cut? --> * * *
+    My moth. <!-- scene of the moth -->
+
+    """
+
+  expected = """
+    8 words: 0 echoes, 0 repeated openings, 0 repeats spared.
+
+    """
+
+  with_tool(() => {
+    expect run_command("-c '<!-- scene' -c '* * *'", input: input)
+      == CommandResult { stdout: expected }
+  })
+}
+
+test "a marker that ends in a space doesn't match a longer word" with scenarios {
+  input = """
+    Day 1
+
+    Daylight lay on the gossamer, and more gossamer hung there.
+
+    Day
+
+    Her gossamer tore.
+
+    """
+
+  expected = """
+    ECHOES
+
+    1. "gossamer" twice, 3 words apart (score 111)
+       3:21               Daylight lay on the [gossamer], and more gossamer hung…
+       3:40        …on the gossamer, and more [gossamer] hung there.
+
+    13 words: 1 echo, 0 repeated openings, 0 repeats spared.
+
+    """
+
+  with_tool(() => {
+    expect run_command("-c 'Day '", input: input) == CommandResult { stdout: expected }
+  })
+}
+
 test "bad options and unreadable files exit with 2" with scenarios {
   with_tool(() => {
     missing = CommandResult { exit_code: 2, stderr: "echoes: \"x\": no such file or folder\n" }
