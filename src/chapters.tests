@@ -234,6 +234,32 @@ test "a comment anywhere in or around a heading is a space" {
   }
 }
 
+test "a marked line is a break, and a longer word is too unless the marker ends in space" (
+  drawn: Text,
+) {
+  any_word = drawn.char_list().filter(char => not char.is_space()).map(char => "{char}").join("")
+  spaces = ["", " ", "\t ", "\u{a0}"]
+  for text in ["Day", "§", "* * *", "<!-- scene", "<!-- cut -->", "Day <!-- a", "@{any_word}"] {
+    for lead in spaces {
+      for end in spaces {
+        headings = Headings(["{lead}{text}{end}"])
+        for indent in spaces[..] + ["\u{feff}"] {
+          for rest in ["", " 2", "\t2 -->", "\u{2003}--> The Well", "light", "s -->", ":"] {
+            is_break = end == "" or rest is not "light" | "s -->" | ":"
+            manuscript = "She left.\nA moth\n{indent}{text}{rest}\r\nHer moth\n"
+            expect headings.split(manuscript).size == 1 + Int(is_break)
+            expect headings.find_cut(manuscript) == if is_break { some(17) } else { none }
+          }
+        }
+
+        expect headings.split("A moth\nSo {text} 2 -->\nHer moth").size == 1
+      }
+    }
+  }
+}
+
+expect texts("a\n<!-- b --> Day<!-- c -->2\nz", ["Day "]) == ["a\n", "z"]
+
 test "a comment doesn't count toward a heading's words" {
   expect texts("a\nChapter 2 <!--{" too slow".repeat(20)} -->\nb") == ["a\n", "b"]
 }
