@@ -16,6 +16,7 @@ None.
 10. If I give back a draft's `--all` report, with the same draft and options, no echo or repeated opening is left.
 11. No word inside a comment is ever counted, or shown in a report.
 12. A manuscript without comments gets the same report as if comments weren't looked for.
+13. No echo crosses a line that I marked with `--chapter`, even a comment.
 
 ## Other rules
 - A scene break such as `* * *` ends a chapter only if the writer says so.
@@ -37,7 +38,7 @@ None.
 - An underlined title is one line, after a blank line or a heading. Dashes only underline one that ends in a word, apart from closing marks. Otherwise they're a scene break.
 - A line in lower case such as "interlude. Then she left" is prose if the line before stops in mid-sentence. With nothing after its word or number, as in "chapter iv", it's always a heading.
 - An ordinal after Chapter follows the rules of any other number, so "Chapter the second was dull" is prose. "Part Twenty-First" is a break only because it reads as Part Twenty and a title.
-- `--chapter` is matched against a line with its comments read as spaces, so a comment can't be a chapter marker.
+- Space before a `--chapter` marker or a line is skipped. A marker that's a comment has to come first on its line, even before other comments.
 - A heading's own words are neither searched nor counted.
 - A phrase may cross lines, sentences and paragraphs. Ignored words, names and grammar words are left off its ends, except at the start of an opening. An opening with no striking word has all the words that its sentences share.
 - An ignored word adds nothing to a score, and doesn't count toward the words that an opening needs.

@@ -36,7 +36,7 @@ Each use is shown at its line and column. The loudest echoes come first: a score
 | `-w`, `--within WORDS` | Sets how far apart two uses may be. The default is 100 words. |
 | `-i`, `--ignore FILE` | Reads words that never trigger an echo, in any of their forms. `#` starts a comment. |
 | `-k`, `--keep FILE` | Leaves out the entries that are in an earlier report, until they change. |
-| `-c`, `--chapter TEXT` | Makes each line that starts with TEXT a chapter break, as in `-c '* * *'`. |
+| `-c`, `--chapter TEXT` | Makes each line that starts with TEXT a chapter break, as in `-c '* * *'`. If TEXT ends in white space, then white space or the line's end has to follow it, so `-c 'Day '` doesn't match "Daylight". |
 | `-n`, `--top N` | Lists N entries in each section. The default is 20. |
 | `-a`, `--all` | Lists every entry. |
 | `-d`, `--deliberate` | Also lists the repeats and names that were spared, and any entries that were kept. |
@@ -64,7 +64,8 @@ A Markdown comment in the manuscript is read as a single space:
 
 - **A comment has to close on the line where it opens.** It runs from `<!--` to the first `-->` after those four characters. A line may have several, and they don't nest. A `<!--` that isn't closed on its line is ordinary text, and so is a stray `-->`.
 - **Its words** aren't searched, counted or shown, and have no say in distances, rarity or names. Its punctuation ends no sentence, and a phrase may run across it. So a note after a sentence doesn't bring back an entry that you kept.
-- **A line with nothing but comments is blank,** so `--chapter` can't make it a break. A comment beside a heading doesn't count toward its 20 words.
+- **A line with nothing but comments is blank.** A comment beside a heading doesn't count toward its 20 words.
+- **A comment can mark a break,** as with `-c '<!-- scene'`. A line is one if it starts with the marker, either as it's written or with its comments read as spaces.
 - **Columns do count a comment's characters,** so that each position still leads to its word in your file.
 
 This is only for the manuscript, and not for ignore lists or saved reports.

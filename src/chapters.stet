@@ -45,17 +45,33 @@ const larger_ordinals: List<Text> = [
   "sixtieth", "seventieth", "eightieth", "ninetieth",
 ]
 
-// The rules for headings. A line that starts with one of the writer's markers counts as one too.
-pub type Headings { markers: List<Text>, first_bytes: Prefixes }
+// One of the writer's markers, without the space around it.
+data Marker { text: Text, ends_in_space: Bool }
 
-pub fn Headings.new(markers: [Text] = []) -> Headings {
-  trimmed = markers.map(marker => copy unicode.trim(marker))
+fn Marker.of(typed: Str) -> Marker {
+  Marker {
+    text: unicode.trim(typed),
+    ends_in_space: typed.char_list().last() is some(last) and last.is_space(),
+  }
+}
+
+fn Marker.starts(self, line: Str) -> Bool {
+  rest = line.strip_prefix(@text) else return false
+  (next, _) = rest.bytes.decode_char(0) else return true
+  next.is_space() or not @ends_in_space
+}
+
+// The rules for headings. A line that starts with one of the writer's markers counts as one too.
+pub type Headings { markers: List<Marker>, first_bytes: Prefixes }
+
+pub fn Headings.new(typed_markers: [Text] = []) -> Headings {
+  markers = typed_markers.map(typed => Marker.of(typed))
   var first_bytes = usual_first_bytes
-  for marker in trimmed {
-    first_bytes.add(marker.size, (at, byte) => byte == marker[at])
+  for marker in markers {
+    first_bytes.add(marker.text.size, (at, byte) => byte == marker.text[at])
   }
 
-  Headings { markers: trimmed, first_bytes }
+  Headings { markers, first_bytes }
 }
 
 const usual_first_bytes = list_first_bytes()
@@ -247,7 +263,8 @@ inline fn Headings.may_start(self, text: [u8], at: Size) -> Bool {
 // If a line is a heading, returns the offset of the next one.
 fn Headings.heading_end(self, text: Str, at: Size, is_set_apart: fn() -> Bool) -> Size? {
   (line, next) = line_at(text, at)
-  if @markers.any(marker => line.starts_with(marker)) { return next }
+  (written, _) = written_line_at(text, at)
+  if @is_marked(written) or @is_marked(line) { return next }
 
   is_break = if is_heading(line) {
     not may_be_prose(line) or follows_sentence(text, at) or is_set_apart()
@@ -257,6 +274,8 @@ fn Headings.heading_end(self, text: Str, at: Size, is_set_apart: fn() -> Bool) -
 
   if is_break { next } else { none }
 }
+
+fn Headings.is_marked(self, line: Str) -> Bool { @markers.any(marker => marker.starts(line)) }
 
 fn follows_sentence(text: Str, at: Size) -> Bool {
   at > 0 and not stops_mid_sentence(line_at(text, line_before(text, at)).0)
@@ -316,14 +335,20 @@ fn line_before(text: [u8], start: Size) -> Size {
 
 // Returns a line without its comments or the space around it, and the offset of the next line.
 fn line_at(text: Str, start: Size) -> (Text, Size) {
+  (written, next) = written_line_at(text, start)
+  line = Prose(written)
+  (unicode.trim(line.text()), next)
+}
+
+// The same, but with its comments.
+fn written_line_at(text: Str, start: Size) -> (Str, Size) {
   claim is_between_lines(text, result.1) and min(start + 1, text.size) <= result.1 <= text.size
 
   end = start + text.bytes[start..].find_in_or_end(line_ends)
   next = if text[end..].starts_with("\r\n") { end + 2 } else { min(end + 1, text.size) }
-  line = Prose(text[start..end])
 
   // Joining a file for each chapter can leave a byte-order mark in front of each heading.
-  (unicode.trim(line.text().trim_prefix("\u{feff}")), next)
+  (unicode.trim(text[start..end].trim_prefix("\u{feff}")), next)
 }
 
 fn is_heading(line: Str) -> Bool {

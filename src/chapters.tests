@@ -5,7 +5,7 @@ import ./samples
 fn split(text: Str, markers: [Text]) -> List<Span> {
   found = Headings(markers).split(text)
   uncommented = plain_comments.remove(text)
-  expect found == plain.split(uncommented.text, markers).map(span => Span {
+  expect found == plain.split(uncommented.text, text, markers).map(span => Span {
     start: uncommented.origins[span.start],
     end: uncommented.origins[span.end],
   })
@@ -203,7 +203,7 @@ test "any text is split in order" (text: Text) {
 }
 
 test "generated manuscripts are split as the plain version splits them" (seed: u32, size: u8) {
-  _ = split(samples.manuscript(seed, size), [each("---", " The", "“")])
+  _ = split(samples.manuscript(seed, size), [each("---", " The", "“", "moth ")])
 }
 
 test "no heading is ruled out by its first bytes" {
@@ -246,9 +246,9 @@ test "a marked line is a break, and a longer word is too unless the marker ends 
         for indent in spaces[..] + ["\u{feff}"] {
           for rest in ["", " 2", "\t2 -->", "\u{2003}--> The Well", "light", "s -->", ":"] {
             is_break = end == "" or rest is not "light" | "s -->" | ":"
-            manuscript = "She left.\nA moth\n{indent}{text}{rest}\r\nHer moth\n"
-            expect headings.split(manuscript).size == 1 + Int(is_break)
-            expect headings.find_cut(manuscript) == if is_break { some(17) } else { none }
+            lines = "{indent}{text}{rest}\r\nHer moth\n"
+            expect headings.split("A moth\n{lines}").size == 1 + Int(is_break)
+            expect headings.find_cut("A moth\n\n{lines}") == if is_break { some(8) } else { none }
           }
         }
 
@@ -264,10 +264,10 @@ test "a comment doesn't count toward a heading's words" {
   expect texts("a\nChapter 2 <!--{" too slow".repeat(20)} -->\nb") == ["a\n", "b"]
 }
 
-test "a line of comments is blank" {
+test "a line of comments is blank, unless it's marked as a break" {
   expect texts("a\n<!-- b --> <!-- c -->\n3\nd").size == 2
   expect texts("a\n\n<!-- b -->\n===\nc").size == 1
-  expect texts("a\n<!-- break -->\nb", ["<!-- break"]).size == 1
+  expect texts("a\n<!-- break -->\nb", ["<!-- break"]).size == 2
 }
 
 test "a manuscript is only cut at a line that's a heading without its comments" {

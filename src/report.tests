@@ -76,7 +76,7 @@ test "comments are read as the plain version reads them, with any sharing" (
     samples.annotated(draft(seed, size), seed),
     Sharing { piece_size: Int(piece_size) + 20, core_count: 3 },
     top.map(most => Size(most % 5)),
-    ["* * *", "---", "="][seed % 3],
+    ["* * *", "---", "=", "<!--", "<!-- "][seed % 5],
   )
 }
 

@@ -34,14 +34,16 @@ const larger_ordinals: List<Text> = [
 ]
 
 // Returns the stretches of text between headings, in order. Some may be empty. A line that starts
-// with one of the writer's markers counts as a heading too.
-pub fn split(text: Str, markers: [Text]) -> List<Span> {
+// with one of the writer's markers counts as a heading too, either in `text` or in `written`, which
+// has the same lines with their comments.
+pub fn split(text: Str, written: Str, markers: [Text]) -> List<Span> {
   var chapters = List<Span>(), follows_blank = true, is_mid_sentence = false
-  var start: Size = 0, at: Size = 0
+  var start: Size = 0, at: Size = 0, written_at: Size = 0
   while at < text.size {
     (line, next) = line_at(text, at)
+    (written_line, written_next) = line_at(written, written_at)
     is_break = (is_heading(line) and not (is_mid_sentence and may_be_prose(line)))
-      or markers.any(marker => line.starts_with(unicode.trim(marker)))
+      or markers.any(marker => is_marked(line, marker) or is_marked(written_line, marker))
       or (follows_blank and (is_lone_number(line) or is_underlined(line, text, next)))
 
     if is_break {
@@ -51,11 +53,17 @@ pub fn split(text: Str, markers: [Text]) -> List<Span> {
 
     follows_blank = is_break or line.is_empty()
     is_mid_sentence = not is_break and stops_mid_sentence(line)
-    at = next
+    (at, written_at) = (next, written_next)
   }
 
   chapters.push(Span { start, end: text.size })
   chapters
+}
+
+fn is_marked(line: Str, marker: Str) -> Bool {
+  text = unicode.trim(marker)
+  rest = line.strip_prefix(text) else return false
+  marker.ends_with(text) or rest.is_empty() or unicode.trim(rest) != rest
 }
 
 // Returns a line without the space around it, and the offset of the next line.

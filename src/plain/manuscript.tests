@@ -25,7 +25,7 @@ pub fn Manuscript.new(
 ) -> Manuscript {
   var vocabulary = Vocabulary(ignore_list), found = List<Chapter>()
   prose = comments.remove(text)
-  for Span { start, end } in chapters.split(prose.text, chapter_markers) {
+  for Span { start, end } in chapters.split(prose.text, text, chapter_markers) {
     found.push(read_chapter(prose.text[start..end], prose.origins[start..end], edit vocabulary))
   }
 

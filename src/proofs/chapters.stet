@@ -30,6 +30,10 @@ proof fn same_line(text: Str, lines: Str, from: Size, at: Size) {
       line == whole_line and (next == lines.size or whole_next == from + next)
     }
   }
+
+  claim if written_line_at(lines, at) returns (line, _) {
+    if written_line_at(text, from + at) returns (whole_line, _) { line == whole_line }
+  }
 }
 
 proof fn same_line_before(text: Str, lines: Str, from: Size, at: Size) {
