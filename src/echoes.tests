@@ -266,6 +266,14 @@ test "a run of openings is one entry, whatever is repeated in the middle of it" 
     == [sentences.map(_ => "She was").join("/")]
 }
 
+test "a run of openings takes in ends that repeat in another way, and their entries stay" {
+  expect listed("She wept. She ran. She ran.") == ["ran/ran", "She/She/She"]
+  expect listed("She opened the door. She opened the window. She left.")
+    == ["She opened/She opened", "She/She/She"]
+  expect listed("She was early at the lantern. She was cold. He took the lantern. She was cold.")
+    == ["lantern. She was cold/lantern. She was cold", "She was/She was"]
+}
+
 test "the openings inside a repeated passage have no entries" {
   expect listed("Rain fell. It was cold. It was late. ".repeat(2)).size == 1
 }

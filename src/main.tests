@@ -1212,6 +1212,52 @@ test "a marker that ends in a space doesn't match a longer word" with scenarios 
   })
 }
 
+test "a run of openings is listed though its first or last sentences repeat in another way"
+    with scenarios {
+  input = """
+    The ferry came. The ferry left. The rain began. She cursed the ferry.
+
+    # 2
+
+    He wept. He ran. He ran.
+
+    """
+
+  expected = """
+    ECHOES
+
+    1. "ferry" 3 times, the closest 3 words apart (score 111)
+       1:5                                The [ferry] came. The ferry left. The…
+       1:21               The ferry came. The [ferry] left. The rain began. She…
+       1:64       …rain began. She cursed the [ferry].
+
+    SENTENCE OPENINGS
+
+    1. "He" 3 times, the closest 2 words apart (score 76)
+       5:1                                    [He] wept. He ran. He ran.
+       5:10                          He wept. [He] ran. He ran.
+       5:18                  He wept. He ran. [He] ran.
+
+    2. "The" 3 times, the closest 3 words apart (score 70)
+       1:1                                    [The] ferry came. The ferry…
+       1:17                   The ferry came. [The] ferry left. The rain…
+       1:33            …came. The ferry left. [The] rain began. She cursed the…
+
+    DELIBERATE
+
+    1. "ran" twice, 2 words apart (a refrain)
+       5:13                       He wept. He [ran]. He ran.
+       5:21               He wept. He ran. He [ran].
+
+    19 words: 1 echo, 2 repeated openings, 1 repeat spared.
+
+    """
+
+  with_tool(() => {
+    expect run_command("-d", input: input) == CommandResult { stdout: expected }
+  })
+}
+
 test "bad options and unreadable files exit with 2" with scenarios {
   with_tool(() => {
     missing = CommandResult { exit_code: 2, stderr: "echoes: \"x\": no such file or folder\n" }
