@@ -274,6 +274,38 @@ test "a run of openings takes in ends that repeat in another way, and their entr
     == ["lantern. She was cold/lantern. She was cold", "She was/She was"]
 }
 
+test "every run of openings is listed whole, unless another entry says it all" (seed: u32) {
+  var rng = random.new(seed)
+  sentences = List.filled_by(rng.below(40), _ => {
+    lead = ["She", "She was", "She was", "He"][rng.below(4)]
+    "{lead} {["so", "there", "cold", "cold now", "so late"][rng.below(5)]}"
+  })
+
+  found = ranked_echoes(Manuscript(sentences.join(". ")), 100)
+  others = found.filter(ranked => has_striking_word(ranked.uses[0])).map(ranked => ranked.echo)
+  var expected = List<(List<Size>, Size)>(), word_count: Size = 0
+  for run in sentences.chunks_by(sentence => sentence[0]) {
+    var starts = List<Size>(), shared = run[0].words().list()
+    for sentence in run {
+      starts.push(word_count)
+      word_count += sentence.words().count()
+      while not sentence.starts_with(shared.join(" ")) { shared.pop() }
+    }
+
+    (start, end) = (starts[0], starts[run.size - 1] + shared.size)
+    is_excused = (run.size == 2 and shared.size == 1)
+      or has_striking_word(shared.join(" "))
+      or run.all(sentence => sentence == run[0])
+      or others.any(echo => echo.uses().any(use => use <= start and end <= use + echo.length))
+    if not is_excused { expected.push((starts, shared.size)) }
+  }
+
+  plain = found.filter(ranked => not has_striking_word(ranked.uses[0])).map(ranked => ranked.echo)
+  expect plain.sorted_by(echo => echo.first).map(echo => (echo.uses(), echo.length)) == expected
+}
+
+fn has_striking_word(phrase: Str) -> Bool { phrase.contains("cold") or phrase.contains("late") }
+
 test "the openings inside a repeated passage have no entries" {
   expect listed("Rain fell. It was cold. It was late. ".repeat(2)).size == 1
 }
