@@ -41,6 +41,8 @@ None.
 - Space before a `--chapter` marker or a line is skipped. A marker that's a comment has to come first on its line, even before other comments.
 - A heading's own words are neither searched nor counted.
 - A phrase may cross lines, sentences and paragraphs. Ignored words, names and grammar words are left off its ends, except at the start of an opening. An opening with no striking word has all the words that its sentences share.
+- A run of openings takes its distance from the neighbors that repeat in no other way, if it has any. Two repeat in another way if they're the same sentence, or if the second one's shared words overlap a repeated word or phrase.
+- A run lies inside a use of a phrase if all its openings are within that use's brackets.
 - An ignored word adds nothing to a score, and doesn't count toward the words that an opening needs.
 - A phrase's rarest word counts in full, its next rarest for a quarter, and so on. An opening gains 20 points for each sentence after the second. Ties are in reading order.
 - Rarity comes from the whole manuscript, and from a built-in list of everyday words.

@@ -80,7 +80,7 @@ This is only for the manuscript, and not for ignore lists or saved reports.
 - **A speech and its tag are one sentence,** as in `"Who?" I whispered`, so they're only a refrain if both come back. After `?`, `!`, `...` or `…` and a closing quotation mark, the sentence goes on if the next word is "I", a title such as Mr., or not a grammar word, unless a blank line or an opening quotation mark comes first. So `"Who?" She turned.` is two sentences, but `"Who?" Silence fell.` reads as one.
 - **Deliberate repetition** is spared: a whole sentence that comes back, even with other endings, a doubling ("deep, deep") and a pairing ("step by step").
 - **A phrase** has one entry, even where its uses overlap, as in "drip, drip, drip". Its words have none of their own, unless they're also used outside the longer entries.
-- **Sentence openings** have their own section. Even grammar words and names count there, if two sentences in a row share two words, or three share one.
+- **Sentence openings** have their own section. Even grammar words and names count there, if two sentences in a row share two words, or three share one. The whole run is listed, even if some of its sentences also repeat in another way. But it gets no extra entry if they all share an opening that has a striking word, or are all the same sentence, or if it lies inside one use of a repeated phrase.
 - **A chapter break** is a Markdown heading, a line such as `Chapter 12`, `PART II: The Well` or `Epilogue`, or a number by itself after a blank line.
   - After Chapter, the number may be an ordinal in words, from first to ninety-ninth, with or without "the", as in `Chapter the Second`. Part and Book take no ordinals.
   - A line that starts with Chapter, Part, Epilogue or the like may have up to 20 words, counting from its start. A longer one is prose, unless it's underlined. Markdown headings and `--chapter` lines may be any length too.

@@ -193,15 +193,16 @@ pub fn from_links(
 
   for edit echo in found { echo.recognize_opening(chapter, proof_only(window)) }
 
-  for run in openings.plain_runs(chapter, vocabulary, repeats, window) {
-    openings.Run { starts, length, distance } = run
+  runs = openings.plain_runs(chapter, vocabulary, linked, window)
+  for run in outside_phrases(runs, found, chapter.numbers.size) {
+    openings.Run { starts, length } = run
     found.push(Echo {
       first: starts[0],
       second: starts[1],
       later: starts[2..],
       length,
       kind: :opening,
-      distance,
+      distance: run.distance(chapter, repeats, window),
     })
   }
 

@@ -274,6 +274,14 @@ test "a run of openings takes in ends that repeat in another way, and their entr
     == ["lantern. She was cold/lantern. She was cold", "She was/She was"]
 }
 
+test "a run's distance is from the sentences that repeat in no other way, if it has any" {
+  expect pairs_of_words("It was so very late. It was. It was.") == [(:opening, 5, [0, 5, 7])]
+  expect pairs_of_words("It was so very late. It was. It was. It was not.")
+    == [(:opening, 2, [0, 5, 7, 9])]
+  expect pairs_of_words("It was so late. It was cold. Too late. It was cold.")
+    == [(:opening, 4, [0, 4])]
+}
+
 test "every run of openings is listed whole, unless another entry says it all" (seed: u32) {
   var rng = random.new(seed)
   sentences = List.filled_by(rng.below(40), _ => {

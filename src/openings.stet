@@ -1,11 +1,12 @@
 // Finds sentences that open alike.
+import ./links { Link }
 import ./manuscript { Chapter }
 import ./phrases { Repeat, are_alike, is_chain }
 import ./shifts { Window }
 import ./vocabulary { Vocabulary }
 
 // Consecutive sentences whose first `length` words are the same.
-pub data Run { starts: List<Size>, length: Size, distance: Int }
+pub data Run { starts: List<Size>, length: Size }
 
 pub spec fn Run.is_real(self, numbers: [u32], window: Int) -> Bool {
   @length >= 1 and @starts.size >= 2 and is_chain(@starts, @length, numbers, window)
@@ -15,7 +16,7 @@ pub spec fn Run.is_real(self, numbers: [u32], window: Int) -> Bool {
 pub fn plain_runs(
   chapter: Chapter,
   vocabulary: Vocabulary,
-  repeats: [Repeat],
+  linked: [Link],
   window: Window,
 ) -> List<Run> {
   claim every run in result { run.is_real(chapter.numbers, window) }
@@ -29,48 +30,64 @@ pub fn plain_runs(
   }
 
   var runs = List<Run>(), previous: Size = 0
-
-  // The sentences since the last run that repeat in some other way, and how many words they all
-  // share with it. They join the run if it goes on after them.
-  var passed = List<Size>(), common: Size = 0
   for second in chapter.sentence_starts {
     invariant every run in runs { run.is_real(chapter.numbers, window) }
-    invariant if common > 0 {
-      runs.last() is some(run)
-        and run.starts.last() is some(last)
-        and common <= run.length
-        and (passed.last() else last) == previous
-        and is_chain([last] + passed, common, chapter.numbers, window)
-    }
 
     first = replace(edit previous, second)
     length = shared_length(chapter, first, second)
-    distance = second - first
-    if distance > window
+    if second - first > window
         or chapter.numbers[second..second + length].all(number => vocabulary.is_ignored(number)) {
-      common = 0
       continue
     }
 
-    common = min(common, length)
-    passed.push(second)
-    is_refrain = length == distance and chapter.is_sentence_edge(second + length)
-    if is_refrain or overlaps_any(repeats, second, second + length, window) { continue }
-
-    if common > 0 and edit runs.last() is some(run) {
-      run.starts.extend(passed)
-      (run.length, run.distance) = (common, min(run.distance, distance))
+    if edit runs.last() is some(run) and run.starts.last() == first {
+      run.starts.push(second)
+      run.length = min(run.length, length)
     } else {
-      runs.push(Run { starts: [first, second], length, distance })
-      common = length
+      runs.push(Run { starts: [first, second], length })
     }
-
-    passed.clear()
   }
 
-  runs.retain(run => is_noticeable(run, chapter, vocabulary))
+  runs.retain(run => {
+    is_noticeable(run, chapter, vocabulary)
+      and not run.has_trigger(linked)
+      and not run.pairs(chapter).all(pair => is_refrain(pair, chapter))
+  })
+
   runs
 }
+
+// Each trigger in the second sentence's opening is linked, since the first has it too.
+fn Run.has_trigger(self, linked: [Link]) -> Bool {
+  next = linked.partition_point(link => link.at < @starts[1])
+  linked.get(next) is some(link) and link.at < @starts[1] + @length
+}
+
+// Returns all that each sentence's opening shares with the next one's.
+fn Run.pairs(self, chapter: Chapter) -> List<Repeat> {
+  List.filled_by(@starts.size - 1, at => {
+    (first, second) = (@starts[at], @starts[at + 1])
+    Repeat { first, second, length: shared_length(chapter, first, second) }
+  })
+}
+
+fn is_refrain(pair: Repeat, chapter: Chapter) -> Bool {
+  pair.is_back_to_back() and chapter.is_sentence_edge(pair.end())
+}
+
+// The sentences that repeat in some other way only count if they all do.
+pub fn Run.distance(self, chapter: Chapter, repeats: [Repeat], window: Window) -> Int {
+  pairs = @pairs(chapter)
+  closest = pairs.min_by(pair => {
+    is_taken = is_refrain(pair, chapter) or overlaps_any(repeats, pair.second, pair.end(), window)
+    (is_taken, pair.distance())
+  }) else panic("a run has two sentences or more")
+
+  closest.distance()
+}
+
+// How many words there are from the start of the first opening to the end of the last.
+pub fn Run.extent(self) -> Int { @starts[@starts.size - 1] + @length - @starts[0] }
 
 // A reader notices two plain words the second time, and one the third time.
 fn is_noticeable(run: Run, chapter: Chapter, vocabulary: Vocabulary) -> Bool {

@@ -78,23 +78,25 @@ def check_entries(manuscript, listed):
             if not set(phrase) <= manuscript.non_triggers:
                 extents[chapter, phrase].append((starts[0], starts[-1], is_opening))
 
+            is_long_run = set(phrase) <= manuscript.non_triggers and len(starts) > 2
             for earlier, later in zip(starts, starts[1:]):
                 assert (len(phrase) if is_opening else 1) <= later - earlier <= WINDOW, entry
-                is_midway = starts[0] < earlier and later < starts[-1]
+                may_share = is_long_run or (starts[0] < earlier and later < starts[-1])
                 for at in range(len(phrase)):
-                    pairs[chapter, earlier + at, later + at].append((len(phrase), is_midway, at))
+                    pairs[chapter, earlier + at, later + at].append((len(phrase), may_share, at))
 
     for its_uses in not_openings:
         assert not its_uses <= in_longer, ("is only part of longer entries", its_uses)
 
-    # Two entries only pair up the same two words if the shorter has uses on both sides of them.
+    # Two entries only pair up the same two words if the shorter has uses on both sides of them, or
+    # is a longer run of plain openings.
     for pair, owners in pairs.items():
         owners.sort()
-        for (length, is_midway, at), (next_length, _, next_at) in zip(owners, owners[1:]):
+        for (length, may_share, at), (next_length, _, next_at) in zip(owners, owners[1:]):
             # In "a b c a b c a", the phrases "a b c" and "b c a" can't be one, as it would overlap.
             together = max(at, next_at) + max(length - at, next_length - next_at)
             if together <= max(next_length, pair[2] - pair[1]):
-                assert is_midway and length < next_length, ("is paired twice", pair)
+                assert may_share and length < next_length, ("is paired twice", pair)
 
     for (chapter, phrase), spans in extents.items():
         spans.sort()

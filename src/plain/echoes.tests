@@ -40,6 +40,11 @@ fn in_chapter(chapter: Chapter, index: Size, vocabulary: Vocabulary, window: Win
   for edit echo in found { echo.recognize_opening(chapter) }
   for run in openings.plain_runs(chapter, vocabulary, repeats, window) {
     openings.Run { starts, length, distance } = run
+    end = starts[starts.size - 1] + length
+    if found.any(echo => echo.starts.any(use => use <= starts[0] and end <= use + echo.length)) {
+      continue
+    }
+
     found.push(Echo { chapter: index, starts, length, kind: :opening, distance })
   }
 

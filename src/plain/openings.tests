@@ -30,51 +30,40 @@ pub fn plain_runs(
   window: Window,
 ) -> List<Run> {
   is_taken = words_in(repeats, chapter.numbers.size)
-  var runs = List<Run>(), previous: Size = 0
+  var chains = List<List<Repeat>>(), previous: Size = 0
   for second in 1..chapter.numbers.size {
     if not chapter.is_sentence_edge(second) { continue }
     first = replace(edit previous, second)
-    length = shared_length(chapter, first, second)
-    distance = second - first
-    is_refrain = length == distance and chapter.is_sentence_edge(second + length)
-    if chapter.numbers[second..second + length].all(number => vocabulary.is_ignored(number))
-        or distance > window
-        or is_refrain
-        or is_taken[second..second + length].has(true) {
-      continue
-    }
-
-    if edit runs.last() is some(run)
-        and run.extended_to(second, chapter, vocabulary, window) is some(longer) {
-      run = Run { ..longer, distance: min(run.distance, distance) }
+    pair = Repeat { first, second, length: shared_length(chapter, first, second) }
+    shared = chapter.numbers[second..second + pair.length]
+    if shared.all(number => vocabulary.is_ignored(number)) or pair.distance() > window { continue }
+    if edit chains.last() is some(chain) and chain.last()?.second == first {
+      chain.push(pair)
     } else {
-      runs.push(Run { starts: [first, second], length, distance })
+      chains.push([pair])
     }
   }
 
-  runs.retain(run => is_noticeable(run, chapter, vocabulary))
-  runs
-}
+  var runs = List<Run>()
+  for pairs in chains {
+    varied = pairs.filter(pair => {
+      pair.length < pair.distance() or not chapter.is_sentence_edge(pair.second + pair.length)
+    })
 
-// Returns none unless each sentence on the way opens like the one before it.
-fn Run.extended_to(
-  self,
-  end: Size,
-  chapter: Chapter,
-  vocabulary: Vocabulary,
-  window: Window,
-) -> Run? {
-  var run = self, last = @starts[@starts.size - 1]
-  for next in last + 1..=end {
-    if not chapter.is_sentence_edge(next) { continue }
-    run.length = min(run.length, shared_length(chapter, last, next))
-    words = chapter.numbers[next..next + run.length]
-    if next - last > window or words.all(number => vocabulary.is_ignored(number)) { return none }
-    run.starts.push(next)
-    last = next
+    free = varied.filter(pair => not is_taken[pair.second..pair.second + pair.length].has(true))
+    counted = if free.is_empty() { pairs } else { free }
+    run = Run {
+      starts: [pairs[0].first] + pairs.map(pair => pair.second),
+      length: pairs.map(pair => pair.length).sorted()[0],
+      distance: counted.map(pair => pair.distance()).sorted()[0],
+    }
+
+    opening = chapter.numbers[run.starts[0]..run.starts[0] + run.length]
+    if varied.is_empty() or opening.any(number => vocabulary.is_trigger(number)) { continue }
+    if is_noticeable(run, chapter, vocabulary) { runs.push(run) }
   }
 
-  run
+  runs
 }
 
 // A reader notices two plain words the second time, and one the third time.
