@@ -37,6 +37,8 @@ expect listed("A moth or two moths", window: 3) == ["moth/moths"]
 expect listed("A moth or two moths", window: 2).is_empty()
 expect listed("3rd place (3rd of nine)").is_empty()
 
+expect listed("He carried it.\n\n# 2\n\n\"Come in,\" Carrie said. Then Carrie left.").is_empty()
+
 test "a phrase has one entry, however often it's used" {
   expect listed("A silver lantern, two silver\nlanterns and her silver lantern")
     == ["silver lantern/silver\nlanterns/silver lantern"]

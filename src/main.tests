@@ -1258,6 +1258,66 @@ test "a run of openings is listed though its first or last sentences repeat in a
   })
 }
 
+test "a name that folds with an ordinary word is still a name, and a separate word" with scenarios {
+  input = """
+    He carried it to Carrie, and Carrie's aunt carries it now.
+
+    # 2
+
+    "Come in," Matt said. Matt stood on the mat.
+
+    """
+
+  expected = """
+    ECHOES
+
+    1. "carried" twice, 7 words apart (score 70)
+       1:4                                 He [carried] it to Carrie, and Carrie's…
+       1:44        …Carrie, and Carrie's aunt [carries] it now.
+
+    Free to repeat, as names: Carrie, Matt
+
+    20 words: 1 echo, 0 repeated openings, 0 repeats spared.
+
+    """
+
+  with_tool(() => {
+    expect run_command("-d", input: input) == CommandResult { stdout: expected }
+  })
+}
+
+test "only its own spelling in lower case stops a name" with scenarios {
+  input = """
+    She marked a rose.
+
+    # 2
+
+    He waved to Mark, but Mark left.
+
+    # 3
+
+    He spoke to Rose, but Rose stayed.
+
+    """
+
+  expected = """
+    ECHOES
+
+    1. "Rose" twice, 2 words apart (score 117)
+       9:13                       He spoke to [Rose], but Rose stayed.
+       9:23             He spoke to Rose, but [Rose] stayed.
+
+    Free to repeat, as names: Mark
+
+    18 words: 1 echo, 0 repeated openings, 0 repeats spared.
+
+    """
+
+  with_tool(() => {
+    expect run_command("-d", input: input) == CommandResult { stdout: expected }
+  })
+}
+
 test "bad options and unreadable files exit with 2" with scenarios {
   with_tool(() => {
     missing = CommandResult { exit_code: 2, stderr: "echoes: \"x\": no such file or folder\n" }
