@@ -387,3 +387,35 @@ test "any two regular forms echo, unless any form is ignored" (first: Syllable, 
     }
   }
 }
+
+test "any form can be a name, which leaves the other forms as they'd be without it" (
+  first: Syllable,
+  second: Syllable?,
+  family: Family,
+) {
+  forms = family.forms.words().map(form => form.replace("~", root("zv", first, second)))
+  for own in forms.filter(form => not form.ends_with("'s")) {
+    name = "Z{own[1..]}"
+    scene = "{name} or {name}’s, {name.upper_ascii()}"
+    for other in forms {
+      ordinary = "the {other} or her {other}"
+      for text in ["{scene}. {ordinary}", "{ordinary}. {scene}", "{scene}\n#\n{ordinary}"] {
+        if other.trim_suffix("'s") == own {
+          expect listed(text).any(uses => uses.contains("{name}/{name}’s"))
+        } else {
+          expect listed(text) == ["{other}/{other}"]
+          expect scores(text) == scores(text.replace("Z", "K"))
+        }
+
+        // Ignoring any form also silences the name as an opening.
+        expect listed("{text}. {name} 1. {name} 2. {name} 3.", other).is_empty()
+      }
+    }
+  }
+}
+
+test "the forms of a name are one word, unless some form is in lower case" {
+  text = "Mark was 1. Marks was 2. So was Mark, and Marks too."
+  expect listed(text) == ["Mark was/Marks was"]
+  expect listed("{text} It is marked.").is_empty()
+}

@@ -119,3 +119,33 @@ test "a chapter's only echo comes back if its word turns out not to be a name" {
   sharing = Sharing { piece_size: each(10, 1000), core_count: each(1, 3) }
   expect checked_report(text, sharing, each(none, some(1))).contains("\"Rose\" twice")
 }
+
+test "a name is told from its other forms as the plain version does, with any sharing" (
+  seed: u32,
+  piece_size: u8,
+  top: u8?,
+) {
+  sharing = Sharing { piece_size: Int(piece_size) + 20, core_count: 3 }
+  _ = checked_report(samples.namesakes(seed), sharing, top.map(most => Size(most % 5)))
+}
+
+const far_from_namesakes = """
+  Matt ran. Matt hid. Matt’s hat fell. Miles came, and so did Miles.
+  # Two
+  A mat lay by the mats. She met Rose, and Roses too.
+  # Three
+  They called Matt.
+  # Four
+  It was a mile to the rose's bed.
+  # Five
+  Miles away, Miles sat.
+  # Six
+  It went on for miles.
+  """
+
+test "a spelling is judged by the whole manuscript, whichever core reads each chapter" {
+  (sharing, top) = (Sharing { piece_size: 20, core_count: 3 }, each(none, some(2)))
+  found = simulate(() => checked_report(far_from_namesakes, sharing, top))
+  expect found.contains("as names: Matt, Roses\n")
+  expect found.contains(": 3 echoes, 1 repeated opening,")
+}

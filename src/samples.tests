@@ -80,6 +80,20 @@ pub fn crowded(seed: u32) -> Text {
   text
 }
 
+// Short chapters of words whose forms may be names. What settles each tends to be far away.
+pub fn namesakes(seed: u32) -> Text {
+  var rng = random.new(seed), text = ""
+  forms =
+    choices(["Mark|Mark|Mark’s|MARK|Marks|Marked|Carrie|Carrie's|Carried|Zoë|Zoe\u{308}|Zoës"])
+  for _ in 0..rng.below(120) {
+    form = pick(edit rng, forms)
+    text.add(if rng.below(16) == 0 { form.lower_ascii() } else { form })
+    text.add(pick(edit rng, [". ", ". ", " was. ", " moth: ", "—fern—", "\n#\n", " "]))
+  }
+
+  text
+}
+
 // Edits a few places in a draft, by cutting a word or copying a passage.
 pub fn revised(draft: Str, seed: u32) -> Text {
   var rng = random.new(seed), tokens = draft.split(' ').map(token => copy token)

@@ -53,6 +53,10 @@ LOOKALIKE_GRAMMAR = ["7", "two", "of", "her", "one", "went"]
 Word = collections.namedtuple("Word", "root spelling gap")
 
 
+def form_of(spelling):
+    return spelling.lower().removesuffix("'s").removesuffix("’s")
+
+
 class Manuscript:
     def __init__(self, rng, chapter_count):
         self.rng = rng
@@ -79,8 +83,20 @@ class Manuscript:
             self.add_chapter()
 
         self.text = "".join(self.parts)
-        self.names = self.shown_as_names - self.in_lower_case - set(GRAMMAR)
+        self.settle_names()
         self.non_triggers = self.names | {*self.ignored, *GRAMMAR, *LOOKALIKE_GRAMMAR}
+
+    def settle_names(self):
+        """A name becomes its own root, if another of its root's forms is in lower case."""
+        common = {root for root, _ in self.in_lower_case}
+        shown = {use for use in self.shown_as_names - self.in_lower_case if use[0] not in GRAMMAR}
+        self.separate_names = {form for root, form in shown if root in common}
+        self.names = self.separate_names | {root for root, _ in shown if root not in common}
+        self.ignored += [form for root, form in shown if root in common and root in self.ignored]
+        for words in self.chapters:
+            for at, word in enumerate(words):
+                if form_of(word.spelling) in self.separate_names:
+                    words[at] = word._replace(root=form_of(word.spelling))
 
     def add_chapter(self):
         rng = self.rng
@@ -152,9 +168,9 @@ class Manuscript:
         self.write(spelling)
         self.gap = ""
         if spelling[0].islower():
-            self.in_lower_case.add(root)
+            self.in_lower_case.add((root, form_of(spelling)))
         elif shows_name and spelling != spelling.upper():
-            self.shown_as_names.add(root)
+            self.shown_as_names.add((root, form_of(spelling)))
 
     def write(self, text):
         *ended, last = re.split("\r\n|\r|\n", text)

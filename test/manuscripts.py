@@ -129,6 +129,7 @@ def check_rules(seed, chapter_count=40):
                 assert ((chapter, at) in reported) == is_repeated, (seed, chapter, at)
 
     roots = {form: root for root, forms in manuscript.forms.items() for form in forms}
+    roots.update((form, form) for form in manuscript.separate_names)
     names = re.findall(r"\w+", "".join(re.findall(r"^Free to .* names: (.*)", output, re.M)))
     assert sorted(roots[name.lower()] for name in names) == sorted(manuscript.names)
     assert f"\n{len(manuscript.places):,} words: " in output

@@ -2,7 +2,7 @@
 import ./chapters
 import ./comments
 import ./gaps { Gap }
-import ./vocabulary { Vocabulary }
+import ./vocabulary { Use, Vocabulary }
 import ../words { Span }
 
 // Each list has an item for each word. A search is only ever given one chapter, and counts words
@@ -12,6 +12,7 @@ pub data Chapter {
   // Where each byte of the text is in the manuscript, which still has its comments.
   origins: List<Size>,
   numbers: List<u32> = [],
+  uses: List<Use> = [],
   spans: List<Span> = [],
   gaps_before: List<Gap> = [],
 }
@@ -23,23 +24,32 @@ pub fn Manuscript.new(
   ignore_list: Str = "",
   chapter_markers: [Text] = [],
 ) -> Manuscript {
-  var vocabulary = Vocabulary(ignore_list), found = List<Chapter>()
+  var found = List<Chapter>()
   prose = comments.remove(text)
   for Span { start, end } in chapters.split(prose.text, text, chapter_markers) {
-    found.push(read_chapter(prose.text[start..end], prose.origins[start..end], edit vocabulary))
+    found.push(read_chapter(prose.text[start..end], prose.origins[start..end]))
+  }
+
+  var vocabulary = Vocabulary(Set.of(found.flat_map(chapter => chapter.uses)), ignore_list)
+  for edit chapter in found {
+    chapter.numbers = chapter.uses.map(use => vocabulary.add(use))
   }
 
   Manuscript { text, chapters: found, vocabulary }
 }
 
-fn read_chapter(text: Str, origins: [Size], edit vocabulary: Vocabulary) -> Chapter {
+fn read_chapter(text: Str, origins: [Size]) -> Chapter {
   var chapter = Chapter { text, origins }, previous = text[..0]
   var at: Size = 0
   while words.next(text, at) is some(span) {
     word = text[span.start..span.end]
     between = text[at..span.start]
     gap: Gap = if at == 0 { :sentence_break } else { gaps.classify(previous, between, word) }
-    chapter.numbers.push(vocabulary.add(word, gaps.is_mid_clause(gap, previous, between)))
+    chapter.uses.push(Use {
+      spelling: word,
+      is_mid_clause: gaps.is_mid_clause(gap, previous, between),
+    })
+
     chapter.spans.push(span)
     chapter.gaps_before.push(gap)
     previous = word

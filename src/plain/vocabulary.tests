@@ -33,28 +33,54 @@ fn Entry.is_name(self) -> Bool {
   @capitalized is not none and not @is_ever_lower_case and @kind is not :grammar
 }
 
+// A use of a word. `is_mid_clause` says that only a name would have a capital there.
+pub data Use { spelling: Text, is_mid_clause: Bool }
+
 pub type Vocabulary {
   ignored_stems: Set<Text>,
-  // A word's number is its position here. The kind is in the key to tell "willing" from "will".
-  entries: Map<(Text, Kind), Entry> = Map(),
+  // The forms that are names, though another form of their word is in lower case.
+  separate: Set<Text>,
+  // A word's number is its position here. The kind is in the key to tell "willing" from "will", and
+  // so is the form of a separate name.
+  entries: Map<(Text, Kind, Text?), Entry> = Map(),
   // This saves normalizing and stemming a spelling more than once.
   numbers_by_spelling: Map<Text, u32> = Map(),
   pub readonly total_uses: Size = 0,
 }
 
-// In an ignore list, a # starts a comment that runs to the end of its line.
-pub fn Vocabulary.new(ignore_list: Str = "") -> Vocabulary {
+// `uses` has all of the manuscript's words, which still have to be added. In an ignore list, a #
+// starts a comment that runs to the end of its line.
+pub fn Vocabulary.new(uses: Set<Use>, ignore_list: Str) -> Vocabulary {
   var ignored_stems = Set<Text>()
   for line in ignore_list.split_in(ascii_set("\r\n")) {
     ignored_stems.extend(words.list(line.cut('#').0).map(word => stems.stem(words.normalize(word))))
   }
 
-  Vocabulary { ignored_stems }
+  Vocabulary { ignored_stems, separate: separate_names(uses) }
 }
 
-// Counts a use of a word, and returns its number. `is_mid_clause` says that only a name would have
-// a capital there.
-pub fn Vocabulary.add(edit self, spelling: Str, is_mid_clause: Bool = false) -> u32 {
+fn separate_names(uses: Set<Use>) -> Set<Text> {
+  lower = uses.filter(use => words.starts_in_lower_case(use.spelling))
+  lower_roots = Set.of(lower.map(use => root_of(use.spelling)))
+  shown = uses.filter(use => {
+    use.is_mid_clause and is_capitalized(use.spelling) and lower_roots.has(root_of(use.spelling))
+  })
+
+  Set.of(shown.map(use => form_of(use.spelling)))
+    .difference(Set.of(lower.map(use => form_of(use.spelling))))
+}
+
+fn form_of(spelling: Str) -> Text { words.normalize(spelling).trim_suffix("'s") }
+
+fn root_of(spelling: Str) -> (Text, Kind) {
+  word = words.normalize(spelling)
+  stem = stems.stem(word)
+  (stem, kind_of(word, stem))
+}
+
+// Counts a use of a word, and returns its number.
+pub fn Vocabulary.add(edit self, use: Use) -> u32 {
+  Use { spelling, is_mid_clause } = use
   number: u32 = @numbers_by_spelling.get(spelling) else @learn(spelling)
   edit entry = @entries.value_at(number)
   entry.uses += 1
@@ -89,10 +115,11 @@ pub fn Vocabulary.rarity(self, number: u32) -> F64 {
 }
 
 fn Vocabulary.learn(edit self, spelling: Str) -> u32 {
-  word = words.normalize(spelling)
-  stem = stems.stem(word)
-  entry = Entry { kind: kind_of(word, stem), is_ignored: @ignored_stems.has(stem) }
-  number = u32(@entries.position_or_insert((stem, entry.kind), entry))
+  (stem, kind) = root_of(spelling)
+  form = form_of(spelling)
+  name: Text? = if kind is not :grammar and @separate.has(form) { form } else { none }
+  entry = Entry { kind, is_ignored: @ignored_stems.has(stem) }
+  number = u32(@entries.position_or_insert((stem, kind, name), entry))
   @numbers_by_spelling[spelling] = number
   if words.starts_in_lower_case(spelling) { @entries.value_at(number).is_ever_lower_case = true }
   number
