@@ -17,6 +17,7 @@ None.
 11. No word inside a comment is ever counted, or shown in a report.
 12. A manuscript without comments gets the same report as if comments weren't looked for.
 13. No echo crosses a line that I marked with `--chapter`, even a comment.
+14. A name never triggers an echo, whatever other spellings fold with it.
 
 ## Other rules
 - A scene break such as `* * *` ends a chapter only if the writer says so.
@@ -33,6 +34,7 @@ None.
 - Distance runs from the first word of one use to the first word of the next, so neighbors are 1 apart.
 - A word that starts with a digit, such as "19th" or "10am", is a number.
 - A hyphen separates words, in the ignore list too. Case is ignored, and accents aren't.
+- If no form of a word is in lower case, its forms are one name, as with Pell and Pells. Otherwise each name is a word of its own, which includes its spelling in capitals, and is still ignored if any of the word's forms is listed.
 - Before a speaker's name, several closing quotation marks count as one, and so do several spaces. Before any name, a no-break or thin space counts as a space.
 - After `?"` and the like, a number or an initial carries the sentence on, as a name does. "I'm" and "I'd" start a new one, and so does any word after a full stop, as in `"Who?". Tom`.
 - An underlined title is one line, after a blank line or a heading. Dashes only underline one that ends in a word, apart from closing marks. Otherwise they're a scene break.

@@ -77,6 +77,7 @@ This is only for the manuscript, and not for ignore lists or saved reports.
   - A capital counts after a space, a comma or a semicolon inside a sentence, and after a title or an initial, as in `Mr. Pell`.
   - It also counts after a comma, a closing quotation mark and a space, on the same line, as in `"Come in," Tom said`. The comma may be outside the mark, as in `"Come in", Tom said`, whatever comes before that. The mark may be single or double, straight or curly.
   - It shows nothing at the start of a line, after an opening quotation mark, or after other punctuation. That includes a full stop, a question mark or an exclamation mark, with or without a closing quotation mark, as in `"Who?" Tom said`.
+  - If some form of a word is in lower case, each spelling is judged by itself, together with its -'s. So Carrie is a name though "carried" is used, and it's a separate word: it doesn't match "carried" or "carries", or count toward their rarity. But "rose" still stops Rose from being a name.
 - **A speech and its tag are one sentence,** as in `"Who?" I whispered`, so they're only a refrain if both come back. After `?`, `!`, `...` or `…` and a closing quotation mark, the sentence goes on if the next word is "I", a title such as Mr., or not a grammar word, unless a blank line or an opening quotation mark comes first. So `"Who?" She turned.` is two sentences, but `"Who?" Silence fell.` reads as one.
 - **Deliberate repetition** is spared: a whole sentence that comes back, even with other endings, a doubling ("deep, deep") and a pairing ("step by step").
 - **A phrase** has one entry, even where its uses overlap, as in "drip, drip, drip". Its words have none of their own, unless they're also used outside the longer entries.

@@ -267,8 +267,8 @@ fn Job.search_piece(
 
     span = Span { start: offset + start, end: offset + end }
     prose = Prose(text[start..end])
-    chapter = Chapter.read(prose.text(), span.start, edit vocabulary)
-    (found, guesses) = search_by_guesses(chapter, vocabulary, @rules.window)
+    var chapter = Chapter.read(prose.text(), span.start, edit vocabulary)
+    (found, guesses) = search_by_guesses(edit chapter, vocabulary, @rules.window)
     if found.is_empty() and guesses.is_empty() { continue }
 
     prove every whole: List<u8> {
@@ -311,7 +311,7 @@ fn count_lines(text: [u8], start: Size, end: Size) -> Size {
 }
 
 fn search_by_guesses(
-  chapter: Chapter,
+  edit chapter: Chapter,
   vocabulary: Vocabulary,
   window: Window,
 ) -> (List<echoes.Echo>, List<Guess>) {
@@ -324,7 +324,8 @@ fn search_by_guesses(
     }
   }
 
-  var linked = links.find(chapter.numbers, vocabulary.may_trigger, window), uncertain = Set<u32>()
+  var uncertain = vocabulary.fold_by_guesses(edit chapter.numbers)
+  var linked = links.find(chapter.numbers, vocabulary.may_trigger, window)
   spec all = linked
   for done, link in linked {
     invariant every earlier in all[..done] {

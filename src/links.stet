@@ -71,7 +71,7 @@ fn plain_find(numbers: [u32], is_wanted: Flags, window: Window) -> List<Link> {
   found
 }
 
-simd fn places_of_wanted(numbers: [u32], is_wanted: Flags) -> List<Size> {
+pub simd fn places_of_wanted(numbers: [u32], is_wanted: Flags) -> List<Size> {
   claim lists(result, numbers.map(number => is_wanted.is_set(number)), numbers.size)
 
   simd512.enable()

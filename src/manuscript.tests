@@ -18,9 +18,17 @@ expect first_words("Mr. Pell met J. R. Dunn at 3.15 p.m. today. So did I. Then")
 expect first_words("one line\nand more\r\nand more\r\n\r\nnext\n \nlast") == "one next last"
 expect first_words("she ran. she fell.") == "she she"
 
+// Closes the gaps that folded forms leave among the word numbers.
+fn renumbered(manuscript: Manuscript) -> List<List<u32>> {
+  var seen = Map<u32, ()>()
+  manuscript.chapters.map(
+    chapter => chapter.numbers.map(number => u32(seen.position_or_insert(number, ())))
+  )
+}
+
 test "chapters share their word numbers, and headings have none" {
   manuscript = Manuscript("# Well\nMoths, lamp\n# Two\nA moth")
-  expect manuscript.chapters.map(chapter => chapter.numbers) == [[], [0, 1], [2, 0]]
+  expect renumbered(manuscript) == [[], [0, 1], [2, 0]]
   expect [0, 1].map(word => manuscript.chapters[1].gap_before(word)) == [:sentence_break, :pause]
   expect manuscript.chapters[1].phrase(0, 2) == "Moths, lamp"
   expect manuscript.offsets[2] == 25
@@ -31,8 +39,8 @@ test "words, gaps and names are the plain version's" (seed: u32, size: u8) {
   expect names(text) == plain.Manuscript(text).vocabulary.names()
 
   expected = plain.Manuscript(text).chapters
+  expect renumbered(Manuscript(text)) == expected.map(chapter => chapter.numbers)
   for index, chapter in Manuscript(text).chapters {
-    expect chapter.numbers == expected[index].numbers
     for word, gap in expected[index].gaps_before {
       expect chapter.gap_before(word).name == gap.name
       expect chapter.is_sentence_edge(word) == (gap is :sentence_break)
@@ -42,12 +50,15 @@ test "words, gaps and names are the plain version's" (seed: u32, size: u8) {
 
 test "a chapter can be read again, unless it has gained a spelling" {
   text = "Moths met Tom, by Tom’s unquestionably pale lamp."
-  manuscript = Manuscript(text)
-  expect Chapter.reread(text, manuscript.vocabulary)?.numbers == manuscript.chapters[0].numbers
-  expect Chapter.reread("{text} A lantern.", manuscript.vocabulary) is none
+  var counted = Vocabulary()
+  chapter = Chapter.read(text, 0, edit counted)
+  expect Chapter.reread(text, counted)?.numbers == chapter.numbers
+  expect Chapter.reread("{text} A lantern.", counted) is none
 }
 
-fn names(text: Str) -> List<Text> { vocabulary.names([Manuscript(text).verdicts()]) }
+fn names(text: Str) -> List<Text> {
+  vocabulary.names([Manuscript(text).vocabulary]).map(name => name.spelling)
+}
 
 expect names("Mara ran. Then I’m sure Mara met Mr. Pell and Éloïse.") == ["Mara", "Pell", "Éloïse"]
 expect names("Ines waved. “Hello, Ines.”") == ["Ines"]

@@ -16,7 +16,6 @@ import ./positions { Position }
 import ./ranking { Entry, Ranking, Run }
 import ./sources { Source }
 import ./survey { Survey }
-import ./vocabulary
 import ./words { Span }
 
 const position_width = 10
@@ -78,7 +77,7 @@ pub fn Report.new(source: Source, survey: Survey, layout: Layout) -> Report {
     }
   }
 
-  names = vocabulary.names(survey.verdicts)
+  names = survey.names.map(name => name.spelling)
   if layout.lists_deliberate and not names.is_empty() {
     report.parts.push(:text("Free to repeat, as names: {excerpts.one_line(names.join(", "))}\n\n"))
   }

@@ -10,7 +10,7 @@ import ./leaders
 import ./manuscript { Chapter }
 import ./shifts { Window }
 import ./sources { Loaded, Source }
-import ./vocabulary { Verdicts, Vocabulary }
+import ./vocabulary { Name, Verdicts, Vocabulary }
 
 // How the work is shared out, which never changes the answer.
 pub data Sharing { piece_size: Size where it > 0, core_count: Size where it > 0 }
@@ -19,6 +19,7 @@ pub data Survey {
   // These have the top echoes of each section, with their uses.
   chapters: List<Searched>,
   texts: List<Loaded>,
+  names: List<Name>,
   // One for each core.
   verdicts: List<Verdicts>,
   // How many echoes each section has, in the whole manuscript.
@@ -42,7 +43,9 @@ pub fn Survey.new(source: Source, rules: Rules, sharing: Sharing, top: Size?) ->
   var reading = first_pass.run(source, rules, cuts, sharing.core_count, keeps_all: few is none)
   vocabularies = take reading.vocabularies
   var chapters = take reading.chapters, texts = take reading.texts
-  verdicts = parallel.filled_by(vocabularies.size, core => vocabulary.verdicts(vocabularies, core))
+  names = vocabulary.names(vocabularies)
+  verdicts =
+    parallel.filled_by(vocabularies.size, core => vocabulary.verdicts(vocabularies, core, names))
   second_pass = SecondPass { source, window: rules.window, vocabularies, verdicts }
 
   second_pass.correct(edit chapters, texts)
@@ -57,6 +60,7 @@ pub fn Survey.new(source: Source, rules: Rules, sharing: Sharing, top: Size?) ->
     texts,
     totals,
     word_count: vocabularies.sum(words => words.total_uses),
+    names,
     verdicts,
   }
 }
@@ -143,7 +147,8 @@ fn SecondPass.search(self, searched: Searched, loaded: Loaded, with_uses: Bool) 
   vocabulary = @vocabularies[searched.core]
   is_name = @verdicts[searched.core].is_name
   prose = Prose(@source.text(loaded, searched.span))
-  chapter = Chapter.reread(prose.text(), vocabulary) else fail sources.Unusable {}
+  var chapter = Chapter.reread(prose.text(), vocabulary) else fail sources.Unusable {}
+  vocabulary.fold(edit chapter.numbers, is_name)
   Findings(chapter, prose, echoes.find(chapter, vocabulary, @window, is_name), with_uses)
 }
 

@@ -1,7 +1,12 @@
 // Gives each word a number that all of its forms share, and works out how rare it is.
+//
+// A form with a capital may turn out to be a *separate name*, as Carrie is if "carried" is used and
+// "carrie" isn't. So it's counted under a number of its own. Before a search, that's *folded* into
+// its word's number, unless it is such a name.
 import unicode
 import ./flags { Flags }
 import ./grammar
+import ./links
 import ./spans { Spans }
 import ./spellings { Spellings }
 import ./stems
@@ -23,13 +28,14 @@ table Kind | assumed_uses: Int {
   unusual  | 0
 }
 
-// What a word's uses have shown so far. It only ever changes to a later case.
+// What the uses of a word or a form have shown so far. It only ever changes to a later case.
 type Casing =
   | undecided  // Its capitals may all be due to sentences, quotations or lines of verse.
   | name       // It has had a capital that they don't explain.
   | common     // It has been in lower case, or it's a grammar word.
 
-type Entry { kind: Kind, is_ignored: Bool, casing: Casing }
+// `word` is the number that a form is folded into, or a word's own.
+type Entry { word: u32, kind: Kind, is_ignored: Bool, casing: Casing }
 
 // Whether repeating a word is enough for an echo, unless it's a name. Other words can only be part
 // of a phrase.
@@ -42,8 +48,9 @@ fn Entry.may_trigger(self) -> Bool {
 // A spelling, and where it is in the manuscript.
 data Sighting { offset: Size, spelling: Text }
 
-// Where a word that may be a name was first used, and the first spelling that showed it to be one.
-data Capitalized { first_use: Size, as_name: Sighting? = none }
+// A form that may be a name, where it was first used, and the first spelling that showed it to be
+// one.
+data Capitalized { root: Root, first_use: Size, as_name: Sighting? = none }
 
 fn Capitalized.merge(edit self, other: Capitalized) {
   @first_use = min(@first_use, other.first_use)
@@ -55,17 +62,22 @@ fn Capitalized.merge(edit self, other: Capitalized) {
 pub type Vocabulary {
   ignored_stems: WordSet,
   numbers_by_root: WordTable = WordTable(),
+  numbers_by_form: WordTable = WordTable(),
   // These save normalizing and stemming a spelling more than once. One that may yet show a name is
   // kept apart, so that each of its uses gets looked at.
   spellings: Spellings = Spellings(),
   undecided_spellings: WordTable = WordTable(),
+  // The forms that were in lower case, but can't be found among the spellings, like that of
+  // "moth's".
+  other_lower_case_forms: Set<Text> = Set(),
   // Each of these has an item for each number.
   entries: List<Entry> = [],
   uses: Tallies = Tallies(),
   pub readonly may_trigger: Flags = Flags(),
   // A quick way to rule out most words as names.
   began_common: Flags = Flags(),
-  // This has every word that isn't common.
+  is_form: Flags = Flags(),
+  // This has every form that has a number.
   capitalized: Map<u32, Capitalized> = Map(),
   pub readonly total_uses: Size = 0,
 }
@@ -100,7 +112,9 @@ pub spec fn Vocabulary.is_common(self, number: Int) -> Bool {
 }
 
 pub spec fn Vocabulary.seems_name(self, number: Int) -> Bool {
-  @entries.get(number) is some(entry) and entry.casing is :name
+  @entries.get(number) is some(entry)
+    and entry.casing is :name
+    and (entry.word == number or @is_common(entry.word))
 }
 
 // Whether these could be the whole manuscript's names, given what has been read so far.
@@ -133,8 +147,9 @@ fn listed_words(ignore_list: Str) -> List<Str> {
 
 fn stem_of(spelling: Str) -> Text { stems.stem(words.normalize(spelling)) }
 
-// Counts the words of a text that starts at `offset` in the manuscript, and returns their numbers.
-// `is_mid_clause` says whether only a name would have a capital at one of them.
+// Counts the words of a text that starts at `offset` in the manuscript, and returns their numbers,
+// which are still to be folded. `is_mid_clause` says whether only a name would have a capital at
+// one of them.
 pub fn Vocabulary.add(
   edit self,
   text: Str,
@@ -198,11 +213,33 @@ pub fn Vocabulary.numbers(self, text: Str, spans: Spans) -> List<u32>? {
   numbers
 }
 
-// This goes by the words so far, and more may change it.
+// Gives each form its word's number, unless it's a separate name.
+pub fn Vocabulary.fold(self, edit numbers: [u32], is_name: [Bool]) {
+  for at in links.places_of_wanted(numbers, @is_form) {
+    if not is_name[numbers[at]] { numbers[at] = @entries[numbers[at]].word }
+  }
+}
+
+// The same, going by the words so far. Returns the forms that more words may prove it wrong about.
+pub fn Vocabulary.fold_by_guesses(self, edit numbers: [u32]) -> Set<u32> {
+  var uncertain = Set<u32>()
+  for at in links.places_of_wanted(numbers, @is_form) {
+    form = numbers[at]
+    if not @is_never_name(form) { uncertain.add(form) }
+    if not @is_name(form) { numbers[at] = @entries[form].word }
+  }
+
+  uncertain
+}
+
+// This goes by the words so far, and more may change it. A form only counts if it's a separate
+// name.
 pub inline fn Vocabulary.is_name(self, number: u32) -> Bool {
   claim result == @seems_name(number)
 
-  not @began_common.has(number) and @entries[number].casing is :name
+  if @began_common.has(number) { return false }
+  entry = @entries[number]
+  entry.casing is :name and (entry.word == number or @is_never_name(entry.word))
 }
 
 pub inline fn Vocabulary.is_never_name(self, number: u32) -> Bool {
@@ -217,6 +254,48 @@ pub fn Vocabulary.is_ignored(self, number: u32) -> Bool {
   @entries[number].is_ignored
 }
 
+// A whole word that's never in lower case, or else a separate name.
+pub type Name { pub readonly spelling: Text, root: Root, is_separate: Bool, uses: Size }
+
+// Lists the manuscript's names in the order of their first uses. Each vocabulary has counted a part
+// of it.
+pub fn names(vocabularies: [Vocabulary]) -> List<Name> {
+  var candidates = Map<(Bool, Str), (Capitalized, Size)>()
+  for vocabulary in vocabularies {
+    for number, form in vocabulary.capitalized {
+      if vocabulary.is_never_name(number) { continue }
+      is_separate = vocabularies.any(other => other.has_common_word(form.root))
+      if is_separate and vocabularies.any(other => other.has_lower_case_form(form.root)) {
+        continue
+      }
+
+      key: Str = if is_separate { form.root.form } else { form.root.key }
+      edit candidate = candidates.get_or_insert_by((is_separate, key), () => (form, 0))
+      candidate.0.merge(form)
+      candidate.1 += vocabulary.uses.get(number)
+    }
+  }
+
+  var found = candidates.filter_map(((is_separate, _), (form, uses)) => {
+    (
+      form.first_use,
+      Name { spelling: (try form.as_name).spelling, root: form.root, is_separate, uses },
+    )
+  })
+
+  found.sort_by_int(((first_use, _)) => first_use)
+  found.map(((_, name)) => name)
+}
+
+fn Vocabulary.has_common_word(self, root: Root) -> Bool {
+  @numbers_by_root.get(root.key) is some(word) and @is_never_name(word)
+}
+
+fn Vocabulary.has_lower_case_form(self, root: Root) -> Bool {
+  (words.starts_in_lower_case(root.form) and @spellings.get(root.form) is not none)
+    or @other_lower_case_forms.has(root.form)
+}
+
 // What the whole manuscript shows about each word, by its number.
 pub data Verdicts {
   // How surprising it is, in bits. A word that's half as frequent has one more, and one that's
@@ -224,39 +303,38 @@ pub data Verdicts {
   rarities: List<F64>,
   // A story has to repeat its names, so they aren't triggers.
   is_name: List<Bool>,
-  // The names whose first use this vocabulary counted, each with that use's offset.
-  introduced: List<(Size, Text)>,
 }
 
 // Each vocabulary has counted a part of the manuscript. The result goes by the numbers of `own`.
-pub fn verdicts(vocabularies: [Vocabulary], own: Size) -> Verdicts {
+pub fn verdicts(vocabularies: [Vocabulary], own: Size, all_names: [Name]) -> Verdicts {
   require own < vocabularies.size
 
   // What a core took for certain is never overruled.
   claim vocabularies[own].allows_names(result.is_name)
 
   vocabulary = vocabularies[own]
-  var uses = List.filled_by(vocabulary.entries.size, number => vocabulary.uses.get(number))
-  var capitalized = copy vocabulary.capitalized
-  var casings = vocabulary.entries.map(entry => entry.casing)
+  var uses = vocabulary.uses_in_any_form()
   for index, other in vocabularies {
-    invariant casings.size == vocabulary.entries.size
-      and every common, entry in vocabulary.entries {
-        if entry.casing is :common { casings[common] is :common }
-      }
-
     if index == own { continue }
+    its_uses = other.uses_in_any_form()
     vocabulary.numbers_by_root.for_each_shared(other.numbers_by_root, (number, its_number) => {
-      invariant casings.size == vocabulary.entries.size
-        and every common, entry in vocabulary.entries {
-          if entry.casing is :common { casings[common] is :common }
-        }
-
-      uses[number] += other.uses.get(its_number)
-      if casings[number] is :common { return }
-      casings[number] = Casing.all[max(Int(casings[number]), Int(other.entries[its_number].casing))]
-      if casings[number] is not :common { capitalized[number].merge(other.capitalized[its_number]) }
+      uses[number] += its_uses[its_number]
     })
+  }
+
+  var named = Set<u32>()
+  for name in all_names {
+    word = vocabulary.numbers_by_root.get(name.root.key) else continue
+    if not name.is_separate {
+      named.add(word)
+      continue
+    }
+
+    uses[word] -= name.uses
+    if vocabulary.numbers_by_form.get(name.root.form) is some(form) {
+      named.add(form)
+      uses[form] = name.uses
+    }
   }
 
   total_uses = vocabularies.sum(other => other.total_uses)
@@ -265,21 +343,17 @@ pub fn verdicts(vocabularies: [Vocabulary], own: Size) -> Verdicts {
       uses.size,
       number => vocabulary.entries[number].rarity(uses[number], total_uses),
     ),
-    is_name: casings.map(casing => casing is :name),
-    introduced: capitalized.filter_map((number, word) => {
-      is_first = word.first_use == vocabulary.capitalized[number].first_use
-      if casings[number] is :name and is_first {
-        (word.first_use, (try word.as_name).spelling)
-      } else {
-        none
-      }
-    }),
+    is_name: List.filled_by(
+      vocabulary.entries.size,
+      number => not vocabulary.is_never_name(u32(number)) and named.has(u32(number)),
+    ),
   }
 }
 
-// Lists the manuscript's names in the order of their first uses.
-pub fn names(all: [Verdicts]) -> List<Text> {
-  all.flat_map(own => own.introduced).sorted().map(((_, spelling)) => spelling)
+fn Vocabulary.uses_in_any_form(self) -> List<Size> {
+  var uses = List.filled_by(@entries.size, number => @uses.get(number))
+  for form, _ in @capitalized { uses[@entries[form].word] += uses[form] }
+  uses
 }
 
 fn Entry.rarity(self, uses: Size, total_uses: Size) -> F64 {
@@ -288,8 +362,8 @@ fn Entry.rarity(self, uses: Size, total_uses: Size) -> F64 {
 }
 
 // What decides a word's number. A grammar word's key has a mark after its stem, to tell "will" from
-// "willing".
-data Root { key: Text, is_grammar: Bool }
+// "willing". A form is a normalized spelling, without any -'s.
+data Root { key: Text, is_grammar: Bool, form: Text }
 
 const grammar_mark = "-"
 
@@ -297,8 +371,9 @@ fn Root.of(spelling: Str) -> Root {
   claim result.stem() == stem_of(spelling)
 
   word = words.normalize(spelling)
-  var root = Root { key: stems.stem(word), is_grammar: is_grammar_word(word) }
+  var root = Root { key: stems.stem(word), is_grammar: is_grammar_word(word), form: word }
   if root.is_grammar { root.key.add(grammar_mark) }
+  root.form.truncate(root.form.trim_suffix("'s").size)
   root
 }
 
@@ -325,29 +400,59 @@ fn Vocabulary.learn(
   offset: Size,
   is_mid_clause: fn() -> Bool,
 ) -> u32 {
-  is_lower_case = words.starts_in_lower_case(spelling)
   known = @undecided_number(spelling)
-  number =
-    known else @number_by_root(root else panic("a spelling has a number or a root"), is_lower_case)
-  if is_lower_case {
-    @entries[number].casing = :common
-  } else if @entries[number].casing is :undecided {
-    edit capitalized = @capitalized.get_or_insert(number, Capitalized { first_use: offset })
-    if known is not none or not is_shout(spelling) {
-      if not is_mid_clause() {
-        if known is none { @undecided_spellings.insert(spelling, number) }
-        return number
-      }
+  number = known
+    else @number_spelling(spelling, root else panic("a spelling has a number or a root"), offset)
+  if @entries[number].casing is :undecided and (known is not none or not is_shout(spelling)) {
+    if not is_mid_clause() {
+      if known is none { @undecided_spellings.insert(spelling, number) }
+      return number
+    }
 
-      @entries[number].casing = :name
-      capitalized.as_name = Sighting {
-        offset,
-        spelling: spelling.trim_suffix("'s").trim_suffix("’s"),
-      }
+    word = @entries[number].word
+    @entries[number].casing = :name
+    if @entries[word].casing is :undecided { @entries[word].casing = :name }
+    @capitalized[number].as_name = Sighting {
+      offset,
+      spelling: spelling.trim_suffix("'s").trim_suffix("’s"),
     }
   }
 
   @spellings.add(spelling, number)
+  number
+}
+
+// Returns the number of a new spelling's form, or that of its word if the form can't be a name.
+fn Vocabulary.number_spelling(edit self, spelling: Str, root: Root, offset: Size) -> u32 {
+  is_lower_case = words.starts_in_lower_case(spelling)
+  word = @number_by_root(root, is_lower_case)
+  if root.is_grammar { return word }
+  if not is_lower_case {
+    is_settled = @is_never_name(word) and @has_lower_case_form(root)
+    return if is_settled { word } else { @number_by_form(root, word, offset) }
+  }
+
+  @entries[word].casing = :common
+  if @numbers_by_form.get(root.form) is some(form) { @entries[form].casing = :common }
+  if spelling != root.form and not @has_lower_case_form(root) {
+    @other_lower_case_forms.add(root.form)
+  }
+
+  word
+}
+
+fn Vocabulary.number_by_form(edit self, root: Root, word: u32, offset: Size) -> u32 {
+  // A new form is ignored just if its word is.
+  claim if @entries.size > old @entries.size {
+    result == old @entries.size and @ignores(result) == @ignores(word)
+  }
+
+  if @numbers_by_form.get(root.form) is some(number) { return number }
+
+  number = u32(@entries.size)
+  @numbers_by_form.insert(root.form, number)
+  @capitalized[number] = Capitalized { root, first_use: offset }
+  @add_entry(Entry { ..@entries[word], casing: :undecided })
   number
 }
 
@@ -361,19 +466,24 @@ fn Vocabulary.number_by_root(edit self, root: Root, is_lower_case: Bool) -> u32 
 
   stem = root.stem()
   kind: Kind = if everyday_stems.has(stem) { :everyday } else { :unusual }
-  entry = Entry {
+  number = u32(@entries.size)
+  @numbers_by_root.insert(root.key, number)
+  @add_entry(Entry {
+    word: number,
     kind: if root.is_grammar { :grammar } else { kind },
     is_ignored: @ignored_stems.has(stem),
     casing: if root.is_grammar or is_lower_case { :common } else { :undecided },
-  }
+  })
 
-  number = u32(@entries.size)
-  @numbers_by_root.insert(root.key, number)
+  number
+}
+
+fn Vocabulary.add_entry(edit self, entry: Entry) {
+  @is_form.push(entry.word != @entries.size)
   @entries.push(entry)
   @uses.add_number()
   @began_common.push(entry.casing is :common)
   @may_trigger.push(entry.may_trigger())
-  number
 }
 
 fn is_grammar_word(word: Str) -> Bool { is_number_or_initial(word) or grammar.has(word) }

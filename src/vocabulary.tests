@@ -12,8 +12,9 @@ fn triggers(text: Str, ignore_list: Str = "") -> Text {
 
 test "the forms of a word share a number" {
   var vocabulary = Vocabulary()
-  numbers = vocabulary.add_text("Glimmer moth GLIMMERED moth’s will willing")
-  expect numbers == [0, 1, 0, 1, 2, 3]
+  var numbers = vocabulary.add_text("Glimmer moth GLIMMERED moth’s will willing")
+  _ = vocabulary.fold_by_guesses(edit numbers)
+  expect numbers == [0, 2, 0, 2, 4, 5]
   expect vocabulary.total_uses == 6
 }
 
@@ -41,7 +42,7 @@ test "a word is rarer if the manuscript or English uses it less" {
   var vocabulary = Vocabulary()
   [gossamer, moth, _, looked, the] =
     vocabulary.add_text("gossamer moth moth looked the") else panic("there are five words")
-  rarities = verdicts([vocabulary], 0).rarities
+  rarities = verdicts([vocabulary], 0, []).rarities
   expect rarities[gossamer] > rarities[moth]
   expect rarities[moth] > rarities[looked]
   expect rarities[looked] > rarities[the]

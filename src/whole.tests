@@ -13,7 +13,12 @@ pub fn Manuscript.new(text: Str, ignore_list: Str = "") -> Manuscript {
     found.push(Chapter.read(text[span.start..span.end], span.start, edit vocabulary))
   }
 
-  Manuscript { chapters: found, offsets: spans.map(span => span.start), vocabulary }
+  var whole = Manuscript { chapters: found, offsets: spans.map(span => span.start), vocabulary }
+  is_name = whole.verdicts().is_name
+  for edit chapter in whole.chapters { whole.vocabulary.fold(edit chapter.numbers, is_name) }
+  whole
 }
 
-pub fn Manuscript.verdicts(self) -> Verdicts { vocabulary.verdicts([@vocabulary], 0) }
+pub fn Manuscript.verdicts(self) -> Verdicts {
+  vocabulary.verdicts([@vocabulary], 0, vocabulary.names([@vocabulary]))
+}
