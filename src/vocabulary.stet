@@ -260,10 +260,18 @@ pub type Name { pub readonly spelling: Text, root: Root, is_separate: Bool, uses
 // Lists the manuscript's names in the order of their first uses. Each vocabulary has counted a part
 // of it.
 pub fn names(vocabularies: [Vocabulary]) -> List<Name> {
+  // Most words with a capital never show a name in any form, and needn't be looked up.
+  var shown_keys = Set<Str>()
+  for vocabulary in vocabularies {
+    for _, form in vocabulary.capitalized {
+      if form.as_name is not none { shown_keys.add(form.root.key) }
+    }
+  }
+
   var candidates = Map<(Bool, Str), (Capitalized, Size)>()
   for vocabulary in vocabularies {
     for number, form in vocabulary.capitalized {
-      if vocabulary.is_never_name(number) { continue }
+      if not shown_keys.has(form.root.key) { continue }
       is_separate = vocabularies.any(other => other.has_common_word(form.root))
       if is_separate and vocabularies.any(other => other.has_lower_case_form(form.root)) {
         continue
