@@ -315,7 +315,14 @@ fn search_by_guesses(
   vocabulary: Vocabulary,
   window: Window,
 ) -> (List<echoes.Echo>, List<Guess>) {
-  // If the guesses turn out right, the echoes are those that knowing the names would have given.
+  // If the guesses turn out right, the words and the echoes are those that knowing the names would
+  // have given.
+  claim every is_name: List<Bool> {
+    if vocabulary.allows_names(is_name) and are_right(result.1, is_name) {
+      vocabulary.are_folded(chapter.numbers, old chapter.numbers, is_name)
+    }
+  }
+
   claim every is_name: List<Bool> {
     if vocabulary.allows_names(is_name)
         and are_right(result.1, is_name)
@@ -328,6 +335,10 @@ fn search_by_guesses(
   var linked = links.find(chapter.numbers, vocabulary.may_trigger, window)
   spec all = linked
   for done, link in linked {
+    invariant every at, counted in old chapter.numbers {
+      vocabulary.is_guessed(chapter.numbers[at], counted, uncertain)
+    }
+
     invariant every earlier in all[..done] {
       vocabulary.is_common(chapter.numbers[earlier.at])
         or uncertain.has(chapter.numbers[earlier.at])
@@ -339,6 +350,10 @@ fn search_by_guesses(
 
   guesses = uncertain.map(number => Guess { number, is_name: vocabulary.is_name(number) })
   linked.retain(link => not vocabulary.is_name(chapter.numbers[link.at]))
+  prove every number in uncertain {
+    guesses.has(Guess { number, is_name: vocabulary.seems_name(number) })
+  }
+
   prove every link in all {
     number = chapter.numbers[link.at]
     vocabulary.is_common(number)

@@ -160,6 +160,8 @@ fn outside_phrases(
   found: [Echo],
   word_count: Size,
 ) -> List<openings.Run> {
+  claim every run in result { (old runs).has(run) }
+
   if runs.is_empty() { return runs }
   left = words_left(found, word_count)
   runs.retain(run => left[run.starts[0]] < run.extent())

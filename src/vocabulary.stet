@@ -7,6 +7,7 @@ import unicode
 import ./flags { Flags }
 import ./grammar
 import ./links
+import ./proofs/bits
 import ./spans { Spans }
 import ./spellings { Spellings }
 import ./stems
@@ -89,6 +90,8 @@ pub type Vocabulary {
   claim every number, entry in @entries {
     if @began_common.is_set(number) { entry.casing is :common }
   }
+  claim @is_form.size == @entries.size
+    and every number, entry in @entries { @is_form.is_set(number) == (entry.word != number) }
   // Reading more never changes what an earlier chapter's search took for certain.
   claim every method { @has_grown_from(old self) }
 
@@ -97,7 +100,8 @@ spec fn Vocabulary.has_grown_from(self, before: Vocabulary) -> Bool {
     and before.entries.size <= @entries.size
     and every number, was in before.entries {
       entry = @entries[number]
-      entry.kind == was.kind
+      entry.word == was.word
+        and entry.kind == was.kind
         and entry.is_ignored == was.is_ignored
         and Int(entry.casing) >= Int(was.casing)
     }
@@ -213,23 +217,66 @@ pub fn Vocabulary.numbers(self, text: Str, spans: Spans) -> List<u32>? {
   numbers
 }
 
+// The number that a search sees.
+pub spec fn Vocabulary.folded(self, number: u32, is_name: Bool) -> u32 {
+  if not is_name and @entries.get(number) is some(entry) { entry.word } else { number }
+}
+
+pub spec fn Vocabulary.are_folded(self, numbers: [u32], counted: [u32], is_name: [Bool]) -> Bool {
+  numbers.size == counted.size
+    and every at, number in counted { numbers[at] == @folded(number, is_name.get(number) == true) }
+}
+
 // Gives each form its word's number, unless it's a separate name.
 pub fn Vocabulary.fold(self, edit numbers: [u32], is_name: [Bool]) {
-  for at in links.places_of_wanted(numbers, @is_form) {
+  claim @are_folded(numbers, old numbers, is_name)
+
+  places = @places_of_forms(numbers)
+  for done, at in places {
+    invariant every place, number in old numbers {
+      is_done = place < (places.get(done) else numbers.size)
+      numbers[place] == if is_done { @folded(number, is_name.get(number) == true) } else { number }
+    }
+
     if not is_name[numbers[at]] { numbers[at] = @entries[numbers[at]].word }
   }
 }
 
 // The same, going by the words so far. Returns the forms that more words may prove it wrong about.
 pub fn Vocabulary.fold_by_guesses(self, edit numbers: [u32]) -> Set<u32> {
+  claim every at, number in old numbers { @is_guessed(numbers[at], number, result) }
+
   var uncertain = Set<u32>()
-  for at in links.places_of_wanted(numbers, @is_form) {
+  places = @places_of_forms(numbers)
+  for done, at in places {
+    invariant every place, number in old numbers {
+      if place < (places.get(done) else numbers.size) {
+        @is_guessed(numbers[place], number, uncertain)
+      } else {
+        numbers[place] == number
+      }
+    }
+
     form = numbers[at]
     if not @is_never_name(form) { uncertain.add(form) }
     if not @is_name(form) { numbers[at] = @entries[form].word }
   }
 
   uncertain
+}
+
+pub spec fn Vocabulary.is_guessed(self, number: u32, counted: u32, uncertain: Set<u32>) -> Bool {
+  number == @folded(counted, @seems_name(counted))
+    and (@folded(counted, false) == counted or @is_common(counted) or uncertain.has(counted))
+}
+
+fn Vocabulary.places_of_forms(self, numbers: [u32]) -> List<Size> {
+  claim bits.is_rising(result), every at in result { at < numbers.size }
+  claim every at, number in numbers { result.has(at) or @folded(number, false) == number }
+
+  places = links.places_of_wanted(numbers, @is_form)
+  proof bits.lists_each_once(places, numbers.map(number => @is_form.is_set(number)))
+  places
 }
 
 // This goes by the words so far, and more may change it. A form only counts if it's a separate
