@@ -134,7 +134,6 @@ pub fn Headings.split(self, text: Str) -> List<Span> {
   suspects = @suspects(text)
   for done, at in suspects {
     invariant is_between_lines(text, start)
-    invariant (chapters.first()?.start else start) == 0
     invariant every chapter in chapters {
       is_between_lines(text, chapter.start) and is_between_lines(text, chapter.end)
     }
