@@ -334,6 +334,8 @@ fn line_before(text: [u8], start: Size) -> Size {
 
 // Returns a line without its comments or the space around it, and the offset of the next line.
 fn line_at(text: Str, start: Size) -> (Text, Size) {
+  claim is_between_lines(text, result.1) and min(start + 1, text.size) <= result.1 <= text.size
+
   (written, next) = written_line_at(text, start)
   line = Prose(written)
   (unicode.trim(line.text()), next)
