@@ -1,7 +1,7 @@
 # Notes
 
 ## Open questions
-None.
+- Should every pair of sentences count toward the distance of a run of openings? Those that also repeat in another way never did in the middle of a run, so they don't at its ends either. As with a spared pair in an echo, two of the uses shown can then be nearer than "the closest".
 
 ## Rules that must always hold
 1. Every echo points to the exact line and column of each use.

@@ -122,8 +122,8 @@ These times are for four cores with AVX-512, on a shared machine where they vary
 |-|-|-|-|
 | A novel of 100,000 words | default | 10 ms | under 15 MB |
 | The same | `--keep`, with its own `--all` report | 15 ms | about 15 MB |
-| A shelf of 20 million words (122 MB) | default | 0.14 s | 44 MB |
-| The same | `--all`, with its 184 MB discarded | 0.22 s | 185 MB |
+| A shelf of 20 million words (122 MB) | default | 0.18 s | 48 MB |
+| The same | `--all`, with its 184 MB discarded | 0.27 s | 200 MB |
 | The same | `--keep`, with its own `--all` report | 1.3 s | 410 MB |
 
 The text stays in memory for `--all` or `--keep`, or if it comes from a pipe or has few chapters. A chapter that has both comments and entries to list is held twice. A chapter is searched by one core, however long it is. `STET_CORES=1` uses one core and less memory, for the same report.
@@ -141,7 +141,7 @@ All the rules share two gaps, which are **only tested**:
 |-|-|-|
 | 1. Positions are exact | Each use is stored with the line and column of its first word in its chapter, comments included. Reading that back and adding the lines before the chapter gives its exact position in the manuscript, if the file doesn't change. | Skipping a byte-order mark, and looking up the right chapter and uses for each entry. |
 | 2. Ignored words trigger nothing | A word is ignored exactly when it has the stem of a word on the list. An echo begins and ends with a striking word, and an opening is never all ignored words. In an opening with no striking word, ignored words don't count toward those that it needs. | Reading the list, and that a word's forms share a stem. |
-| 3. No echo crosses a chapter break | All of an echo's uses are in the chapter that was searched. Chapters are whole lines, and only headings are left out between them. A line that's recognized as a heading is never inside a chapter. | Recognizing headings, including the quick test that rules out most lines by how they start. The proof also leaves out a lone number or an underlined title on the first line, or straight after another heading. |
+| 3 and 13. No echo crosses a chapter break | All of an echo's uses are in the chapter that was searched. Chapters are whole lines, and only headings are left out between them. A line that's recognized as a heading is never inside a chapter. | Recognizing headings and `--chapter` lines, including the quick test that rules out most lines by how they start. The proof also leaves out a lone number or an underlined title on the first line, or straight after another heading. |
 | 4. A phrase is reported once | Apart from openings, a phrase of two words or more never has two entries with uses within the distance of each other, and no entry lies wholly inside longer ones. Merging entries loses no use, dropping one loses no word, and neither changes an opening. A match between two uses runs on to the last striking word that they share, unless they'd overlap. | That a single word or an opening has just one entry. A merged entry's section and distance. That a phrase reaches back as far as it should, and that the longest match is chosen. |
 | 5. Every echo is real | Each use of an echo or an opening has the same words as the use before, and is within the distance of it. | The distance that's printed. |
 | 6. No striking repeat is missed | If a striking word is used twice in a chapter within the distance, the search puts each use in an entry. They may be in different entries, or in one that's spared. | That a use outside any phrase shares an entry with its neighbors. Finding the openings that have no striking word. |
@@ -151,7 +151,7 @@ All the rules share two gaps, which are **only tested**:
 The shortcuts that make it fast have proofs of their own:
 - **Finding words.** The SIMD code finds the same words as the plain rule in src/words.stet.
 - **Cutting the manuscript into pieces for the cores.** A place that's found for a cut is the start of a heading, and never comes between a title and its underline. That the pieces then have the same chapters as the whole is only tested.
-- **Guessing names.** A chapter is searched before the whole book has shown which words are names, so the search guesses. If it guessed right, it found the echoes that knowing the names would have given. The step that checks the guesses searches the chapter again if any was wrong, and no chapter with an echo or a guess is dropped by the first search. That the second search sees the same words and the final names is only tested.
+- **Guessing names.** A chapter is searched before the whole book has shown which words are names, so the search guesses. If it guessed right, it set the same spellings apart as names, and found the same echoes, as knowing the names would have. The step that checks the guesses searches the chapter again if any was wrong, and no chapter with an echo or a guess is dropped by the first search. That the second search sees the same words and the final names is only tested.
 - **Choosing chapters for `--top N`.** A chapter with entries in a section is only passed over if N others each have a better best score there, or the same and come earlier. Working out each chapter's best score, and going back to those that are chosen, are only tested.
 - **Storing entries in a few bytes.** Each of a chapter's entries is counted and stored once, and reads back with the same kind, distance, score and uses.
 
@@ -159,13 +159,13 @@ REVIEWS.md lists the bugs that have been found in the parts that are only tested
 
 ## What's only tested
 Besides what's named above:
-- Rule 7, that a speaker's name doesn't echo.
+- Rules 7 and 14, that a speaker's name doesn't echo, and nor does one that folds with another word.
 - Rules 9 and 10, that keeping loses and changes no entry, and that a draft's own report keeps all its echoes and openings.
-- Endings, sentences, deliberate repetition, scores, excerpts and the printed report.
+- Endings, contractions, sentences, dialogue tags, deliberate repetition, scores, excerpts and the printed report.
 - The report is the same however the manuscript is cut up and shared among cores.
 - A file that isn't text is refused, and one that changes is read again.
 
-src/plain/ has a plain version of the program, and the tests compare the two on generated manuscripts. To change a rule, change it in both. Its rules for headings, endings and names are close copies of the program's, so it can't show that those are right. Each kind of regular ending is tried on invented words, as an echo and on the ignore list.
+src/plain/ has a plain version of the program, and the tests compare the two on generated manuscripts. To change a rule, change it in both. Its rules for headings, sentences, endings and names are close copies of the program's, so it can't show that those are right. Each kind of regular ending is tried on invented words, as an echo and on the ignore list.
 
 test/manuscripts.py checks the built program's reports against the first eleven rules, without the plain version. Its manuscripts come from test/invented.py, which knows each word's root, position and chapter from how it wrote it. They have names, every form of heading, lines that only look like headings, and each kind of regular ending. Putting comments in place of their spaces has to move the columns, and change nothing else.
 

@@ -1,5 +1,7 @@
 # Reviews
 
+Since these reviews, the first one's bug 1 and the second one's bugs 1, 2 and 4 have been mended. So has the name that folds with an ordinary word.
+
 ## 2027-01-08, at 0182aa2
 I found four small bugs, and no panic or wrong position. In the inputs below, `\n` is a line break.
 
