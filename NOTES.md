@@ -1,6 +1,7 @@
 # Notes
 
 ## Open questions
+- Should a speaker who only ever follows `?"` or `!"` be free to repeat? A capital there shows no name, so rule 7 doesn't apply, and `"Who?" Tom asked. "Run!" Tom said.` lists Tom as an echo.
 - Should every pair of sentences count toward the distance of a run of openings? Those that also repeat in another way never did in the middle of a run, so they don't at its ends either. As with a spared pair in an echo, two of the uses shown can then be nearer than "the closest".
 
 ## Rules that must always hold
