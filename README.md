@@ -76,7 +76,7 @@ This is only for the manuscript, and not for ignore lists or saved reports.
 - **A name** is a word that has a capital in mid-sentence, and is never in lower case. A word that's all in capitals doesn't show one.
   - A capital counts after a space, a comma or a semicolon inside a sentence, and after a title or an initial, as in `Mr. Pell`.
   - It also counts after a comma, a closing quotation mark and a space, on the same line, as in `"Come in," Tom said`. The comma may be outside the mark, as in `"Come in", Tom said`, whatever comes before that. The mark may be single or double, straight or curly.
-  - It shows nothing at the start of a line, after an opening quotation mark, or after other punctuation. That includes a full stop, a question mark or an exclamation mark, with or without a closing quotation mark, as in `"Who?" Tom said`.
+  - It shows nothing at the start of a line, after an opening quotation mark, or after other punctuation. That includes a full stop, a question mark or an exclamation mark, with or without a closing quotation mark, as in `"Who?" Tom said`. So a speaker who only ever follows `?"` or `!"` isn't a name, and belongs on the ignore list.
   - If some form of a word is in lower case, each spelling is judged by itself, together with its -'s. So Carrie is a name though "carried" is used, and it's a separate word: it doesn't match "carried" or "carries", or count toward their rarity. But "rose" still stops Rose from being a name.
 - **A speech and its tag are one sentence,** as in `"Who?" I whispered`, so they're only a refrain if both come back. After `?`, `!`, `...` or `…` and a closing quotation mark, the sentence goes on if the next word is "I", a title such as Mr., or not a grammar word, unless a blank line or an opening quotation mark comes first. So `"Who?" She turned.` is two sentences, but `"Who?" Silence fell.` reads as one.
 - **Deliberate repetition** is spared: a whole sentence that comes back, even with other endings, a doubling ("deep, deep") and a pairing ("step by step").
@@ -141,12 +141,12 @@ All the rules share two gaps, which are **only tested**:
 |-|-|-|
 | 1. Positions are exact | Each use is stored with the line and column of its first word in its chapter, comments included. Reading that back and adding the lines before the chapter gives its exact position in the manuscript, if the file doesn't change. | Skipping a byte-order mark, and looking up the right chapter and uses for each entry. |
 | 2. Ignored words trigger nothing | A word is ignored exactly when it has the stem of a word on the list. An echo begins and ends with a striking word, and an opening is never all ignored words. In an opening with no striking word, ignored words don't count toward those that it needs. | Reading the list, and that a word's forms share a stem. |
-| 3 and 13. No echo crosses a chapter break | All of an echo's uses are in the chapter that was searched. Chapters are whole lines, and only headings are left out between them. A line that's recognized as a heading is never inside a chapter. | Recognizing headings and `--chapter` lines, including the quick test that rules out most lines by how they start. The proof also leaves out a lone number or an underlined title on the first line, or straight after another heading. |
+| 3. No echo crosses a chapter break | All of an echo's uses are in the chapter that was searched. Chapters are whole lines, and only headings are left out between them. A line that's recognized as a heading is never inside a chapter. | Recognizing headings and `--chapter` lines, including the quick test that rules out most lines by how they start. The proof also leaves out a lone number or an underlined title on the first line, or straight after another heading. |
 | 4. A phrase is reported once | Apart from openings, a phrase of two words or more never has two entries with uses within the distance of each other, and no entry lies wholly inside longer ones. Merging entries loses no use, dropping one loses no word, and neither changes an opening. A match between two uses runs on to the last striking word that they share, unless they'd overlap. | That a single word or an opening has just one entry. A merged entry's section and distance. That a phrase reaches back as far as it should, and that the longest match is chosen. |
 | 5. Every echo is real | Each use of an echo or an opening has the same words as the use before, and is within the distance of it. | The distance that's printed. |
 | 6. No striking repeat is missed | If a striking word is used twice in a chapter within the distance, the search puts each use in an entry. They may be in different entries, or in one that's spared. | That a use outside any phrase shares an entry with its neighbors. Finding the openings that have no striking word. |
 | 8. Keeping hides nothing new | An entry passes the check for keeping exactly when one saved entry has a separate line with each of its excerpts, and at most twice its distance. | Reading saved reports, working out the excerpts, and that a spared repeat is never kept. |
-| 11 and 12. Comments are left out | Taking the comments out of a text turns each into one space, and changes nothing else. No comment runs past its line. A text without comments is unchanged. | That the search, headings, word count, names, titles and excerpts all use the text with its comments taken out. |
+| 11. Comments are left out | Taking the comments out of a text turns each into one space, and changes nothing else. No comment runs past its line. A text without comments is unchanged. | That the search, headings, word count, names, titles and excerpts all use the text with its comments taken out. |
 
 The shortcuts that make it fast have proofs of their own:
 - **Finding words.** The SIMD code finds the same words as the plain rule in src/words.stet.
@@ -159,7 +159,7 @@ REVIEWS.md lists the bugs that have been found in the parts that are only tested
 
 ## What's only tested
 Besides what's named above:
-- Rules 7 and 14, that a speaker's name doesn't echo, and nor does one that folds with another word.
+- Rule 7, that a speaker's name doesn't echo, and nor does one that folds with another word.
 - Rules 9 and 10, that keeping loses and changes no entry, and that a draft's own report keeps all its echoes and openings.
 - Endings, contractions, sentences, dialogue tags, deliberate repetition, scores, excerpts and the printed report.
 - The report is the same however the manuscript is cut up and shared among cores.
@@ -167,7 +167,7 @@ Besides what's named above:
 
 src/plain/ has a plain version of the program, and the tests compare the two on generated manuscripts. To change a rule, change it in both. Its rules for headings, sentences, endings and names are close copies of the program's, so it can't show that those are right. Each kind of regular ending is tried on invented words, as an echo and on the ignore list.
 
-test/manuscripts.py checks the built program's reports against the first eleven rules, without the plain version. Its manuscripts come from test/invented.py, which knows each word's root, position and chapter from how it wrote it. They have names, every form of heading, lines that only look like headings, and each kind of regular ending. Putting comments in place of their spaces has to move the columns, and change nothing else.
+test/manuscripts.py checks the built program's reports against all eleven rules, without the plain version. Its manuscripts come from test/invented.py, which knows each word's root, position and chapter from how it wrote it. They have names, every form of heading, lines that only look like headings, and each kind of regular ending. Putting comments in place of their spaces has to move the columns, and change nothing else.
 
 ## What's checked as it runs
 Each piece of the manuscript has to have been read exactly once, and sentences have to start in order. Indexes and arithmetic that aren't proved safe are checked too. If such a check fails, the program stops.
