@@ -68,7 +68,7 @@ fn is_opening(rest: Str, is_apart: Bool, is_closed: Bool) -> Bool {
 // As in `"Who?" Tom asked`, but not `"Who?" She turned`. Names aren't known yet, so any word that
 // could be one has to count.
 fn may_start_tag(word: Str) -> Bool {
-  word == "I" or is_title(word) or not grammar.has(words.normalize(word))
+  word == "I" or is_title(word) or not grammar.is_listed(words.normalize(word))
 }
 
 // As in "3.14" and "Mr. Pell".

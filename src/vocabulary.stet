@@ -5,9 +5,10 @@
 // its word's number, unless it is such a name.
 import unicode
 import ./flags { Flags }
-import ./grammar
+import ./ignoring { IgnoreList }
 import ./links
 import ./proofs/bits
+import ./roots { Root }
 import ./spans { Spans }
 import ./spellings { Spellings }
 import ./stems
@@ -61,7 +62,7 @@ fn Capitalized.merge(edit self, other: Capitalized) {
 }
 
 pub type Vocabulary {
-  ignored_stems: WordSet,
+  ignore_list: IgnoreList,
   numbers_by_root: WordTable = WordTable(),
   numbers_by_form: WordTable = WordTable(),
   // These save normalizing and stemming a spelling more than once. One that may yet show a name is
@@ -96,7 +97,7 @@ pub type Vocabulary {
   claim every method { @has_grown_from(old self) }
 
 spec fn Vocabulary.has_grown_from(self, before: Vocabulary) -> Bool {
-  identical(@ignored_stems, before.ignored_stems)
+  identical(@ignore_list, before.ignore_list)
     and before.entries.size <= @entries.size
     and every number, was in before.entries {
       entry = @entries[number]
@@ -134,22 +135,12 @@ pub proof fn allowed_all_along(earlier: Vocabulary, later: Vocabulary, is_name: 
 }
 
 pub fn Vocabulary.new(ignore_list: Str = "") -> Vocabulary {
-  claim if listed_words(ignore_list) returns listed {
-    (every word in listed { result.ignored_stems.words.has(stem_of(word)) })
-      and every stem in result.ignored_stems.words {
-        any word in listed { stem == stem_of(word) }
-      }
+  claim if ignoring.listed_words(ignore_list) returns listed {
+    result.ignore_list.has_just_stems_of(listed)
   }
 
-  Vocabulary { ignored_stems: WordSet.of(listed_words(ignore_list).map(word => stem_of(word))) }
+  Vocabulary { ignore_list: IgnoreList(ignore_list) }
 }
-
-// In an ignore list, a # starts a comment that runs to the end of its line.
-fn listed_words(ignore_list: Str) -> List<Str> {
-  ignore_list.split_in(ascii_set("\r\n")).list().flat_map(line => words.list(line.cut('#').0))
-}
-
-fn stem_of(spelling: Str) -> Text { stems.stem(words.normalize(spelling)) }
 
 // Counts the words of a text that starts at `offset` in the manuscript, and returns their numbers,
 // which are still to be folded. `is_mid_clause` says whether only a name would have a capital at
@@ -416,26 +407,6 @@ fn Entry.rarity(self, uses: Size, total_uses: Size) -> F64 {
   (F64(total_uses + assumed_words) / F64(uses + @kind.assumed_uses)).log2()
 }
 
-// What decides a word's number. A grammar word's key has a mark after its stem, to tell "will" from
-// "willing". A form is a normalized spelling, without any -'s.
-data Root { key: Text, is_grammar: Bool, form: Text }
-
-const grammar_mark = "-"
-
-fn Root.of(spelling: Str) -> Root {
-  claim result.stem() == stem_of(spelling)
-
-  word = words.normalize(spelling)
-  var root = Root { key: stems.stem(word), is_grammar: is_grammar_word(word), form: word }
-  if root.is_grammar { root.key.add(grammar_mark) }
-  root.form.truncate(root.form.trim_suffix("'s").size)
-  root
-}
-
-fn Root.stem(self) -> Str {
-  if @is_grammar { @key.trim_suffix(grammar_mark) } else { @key }
-}
-
 // Returns none for an undecided spelling, which already has a number.
 fn Vocabulary.prepare(self, spelling: Str) -> Root? {
   if @undecided_number(spelling) is not none { return none }
@@ -514,7 +485,7 @@ fn Vocabulary.number_by_form(edit self, root: Root, word: u32, offset: Size) -> 
 fn Vocabulary.number_by_root(edit self, root: Root, is_lower_case: Bool) -> u32 {
   // A new word is ignored just if a word on the list has its stem.
   claim if @entries.size > old @entries.size {
-    result == old @entries.size and @ignores(result) == @ignored_stems.words.has(root.stem())
+    result == old @entries.size and @ignores(result) == @ignore_list.stems.words.has(root.stem())
   }
 
   if @numbers_by_root.get(root.key) is some(number) { return number }
@@ -526,7 +497,7 @@ fn Vocabulary.number_by_root(edit self, root: Root, is_lower_case: Bool) -> u32 
   @add_entry(Entry {
     word: number,
     kind: if root.is_grammar { :grammar } else { kind },
-    is_ignored: @ignored_stems.has(stem),
+    is_ignored: @ignore_list.has(root),
     casing: if root.is_grammar or is_lower_case { :common } else { :undecided },
   })
 
@@ -539,20 +510,6 @@ fn Vocabulary.add_entry(edit self, entry: Entry) {
   @uses.add_number()
   @began_common.push(entry.casing is :common)
   @may_trigger.push(entry.may_trigger())
-}
-
-fn is_grammar_word(word: Str) -> Bool { is_number_or_initial(word) or grammar.has(word) }
-
-fn is_number_or_initial(word: Str) -> Bool {
-  if word.get(0) is some('0'..='9') { return true }
-
-  var letters = 0
-  for char in word.chars {
-    letters += Int(unicode.is_letter(char))
-    if letters == 2 { return false }
-  }
-
-  true
 }
 
 // A word that's all in capitals is more likely a shout than a name.

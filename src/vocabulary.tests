@@ -1,3 +1,5 @@
+import ./grammar
+
 fn Vocabulary.add_text(edit self, text: Str) -> List<u32> { @add(text, 0, Spans(text), _ => false) }
 
 fn triggers(text: Str, ignore_list: Str = "") -> Text {
