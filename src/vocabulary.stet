@@ -8,27 +8,13 @@ import ./flags { Flags }
 import ./ignoring { IgnoreList }
 import ./links
 import ./proofs/bits
+import ./rarity { Band }
 import ./roots { Root }
 import ./spans { Spans }
 import ./spellings { Spellings }
-import ./stems
 import ./tallies { Tallies }
-import ./word_sets { WordSet }
 import ./word_tables { WordTable }
 import ./words
-
-const everyday_text: [u8] = embed "everyday_words.txt"
-const everyday_stems = WordSet.of(everyday_text.words().map(word => stems.stem(word.utf8_lossy())))
-
-// A short story is too small to show which words are rare. So counting starts as if we had already
-// read this many words of ordinary English, in which each word had its kind's `assumed_uses`.
-const assumed_words = 20_000
-
-table Kind | assumed_uses: Int {
-  grammar  | 200
-  everyday | 20
-  unusual  | 0
-}
 
 // What the uses of a word or a form have shown so far. It only ever changes to a later case.
 type Casing =
@@ -36,15 +22,16 @@ type Casing =
   | name       // It has had a capital that they don't explain.
   | common     // It has been in lower case, or it's a grammar word.
 
-// `word` is the number that a form is folded into, or a word's own.
-type Entry { word: u32, kind: Kind, is_ignored: Bool, casing: Casing }
+// What a number stands for, which is a word or one of its forms. `word` is the number that a form
+// is folded into, or a word's own.
+type Term { word: u32, band: Band, is_ignored: Bool, casing: Casing }
 
 // Whether repeating a word is enough for an echo, unless it's a name. Other words can only be part
 // of a phrase.
-fn Entry.may_trigger(self) -> Bool {
+fn Term.may_trigger(self) -> Bool {
   claim if @is_ignored { not result }
 
-  not @is_ignored and @kind is not :grammar
+  not @is_ignored and @band is not :grammar
 }
 
 // A spelling, and where it is in the manuscript.
@@ -73,7 +60,7 @@ pub type Vocabulary {
   // "moth's".
   other_lower_case_forms: Set<Text> = Set(),
   // Each of these has an item for each number.
-  entries: List<Entry> = [],
+  terms: List<Term> = [],
   uses: Tallies = Tallies(),
   pub readonly may_trigger: Flags = Flags(),
   // A quick way to rule out most words as names.
@@ -84,48 +71,48 @@ pub type Vocabulary {
   pub readonly total_uses: Size = 0,
 }
   // The flags that a search reads are set for just the words that aren't ignored or grammar.
-  claim @may_trigger.size == @entries.size and @began_common.size == @entries.size
-  claim every number, entry in @entries {
-    @may_trigger.is_set(number) == (not entry.is_ignored and entry.kind is not :grammar)
+  claim @may_trigger.size == @terms.size and @began_common.size == @terms.size
+  claim every number, term in @terms {
+    @may_trigger.is_set(number) == (not term.is_ignored and term.band is not :grammar)
   }
-  claim every number, entry in @entries {
-    if @began_common.is_set(number) { entry.casing is :common }
+  claim every number, term in @terms {
+    if @began_common.is_set(number) { term.casing is :common }
   }
-  claim @is_form.size == @entries.size
-    and every number, entry in @entries { @is_form.is_set(number) == (entry.word != number) }
+  claim @is_form.size == @terms.size
+    and every number, term in @terms { @is_form.is_set(number) == (term.word != number) }
   // Reading more never changes what an earlier chapter's search took for certain.
   claim every method { @has_grown_from(old self) }
 
 spec fn Vocabulary.has_grown_from(self, before: Vocabulary) -> Bool {
   identical(@ignore_list, before.ignore_list)
-    and before.entries.size <= @entries.size
-    and every number, was in before.entries {
-      entry = @entries[number]
-      entry.word == was.word
-        and entry.kind == was.kind
-        and entry.is_ignored == was.is_ignored
-        and Int(entry.casing) >= Int(was.casing)
+    and before.terms.size <= @terms.size
+    and every number, was in before.terms {
+      term = @terms[number]
+      term.word == was.word
+        and term.band == was.band
+        and term.is_ignored == was.is_ignored
+        and Int(term.casing) >= Int(was.casing)
     }
 }
 
 pub spec fn Vocabulary.ignores(self, number: Int) -> Bool {
-  @entries.get(number) is some(entry) and entry.is_ignored
+  @terms.get(number) is some(term) and term.is_ignored
 }
 
 pub spec fn Vocabulary.is_common(self, number: Int) -> Bool {
-  @entries.get(number) is some(entry) and entry.casing is :common
+  @terms.get(number) is some(term) and term.casing is :common
 }
 
 pub spec fn Vocabulary.seems_name(self, number: Int) -> Bool {
-  @entries.get(number) is some(entry)
-    and entry.casing is :name
-    and (entry.word == number or @is_common(entry.word))
+  @terms.get(number) is some(term)
+    and term.casing is :name
+    and (term.word == number or @is_common(term.word))
 }
 
 // Whether these could be the whole manuscript's names, given what has been read so far.
 pub spec fn Vocabulary.allows_names(self, is_name: [Bool]) -> Bool {
-  is_name.size >= @entries.size
-    and every number in 0..@entries.size { not (is_name[number] and @is_common(number)) }
+  is_name.size >= @terms.size
+    and every number in 0..@terms.size { not (is_name[number] and @is_common(number)) }
 }
 
 // So the final names are among those that each earlier search allowed for.
@@ -210,7 +197,7 @@ pub fn Vocabulary.numbers(self, text: Str, spans: Spans) -> List<u32>? {
 
 // The number that a search sees.
 pub spec fn Vocabulary.folded(self, number: u32, is_name: Bool) -> u32 {
-  if not is_name and @entries.get(number) is some(entry) { entry.word } else { number }
+  if not is_name and @terms.get(number) is some(term) { term.word } else { number }
 }
 
 pub spec fn Vocabulary.are_folded(self, numbers: [u32], counted: [u32], is_name: [Bool]) -> Bool {
@@ -229,7 +216,7 @@ pub fn Vocabulary.fold(self, edit numbers: [u32], is_name: [Bool]) {
       numbers[place] == if is_done { @folded(number, is_name.get(number) == true) } else { number }
     }
 
-    if not is_name[numbers[at]] { numbers[at] = @entries[numbers[at]].word }
+    if not is_name[numbers[at]] { numbers[at] = @terms[numbers[at]].word }
   }
 }
 
@@ -250,7 +237,7 @@ pub fn Vocabulary.fold_by_guesses(self, edit numbers: [u32]) -> Set<u32> {
 
     form = numbers[at]
     if not @is_never_name(form) { uncertain.add(form) }
-    if not @is_name(form) { numbers[at] = @entries[form].word }
+    if not @is_name(form) { numbers[at] = @terms[form].word }
   }
 
   uncertain
@@ -276,20 +263,20 @@ pub inline fn Vocabulary.is_name(self, number: u32) -> Bool {
   claim result == @seems_name(number)
 
   if @began_common.has(number) { return false }
-  entry = @entries[number]
-  entry.casing is :name and (entry.word == number or @is_never_name(entry.word))
+  term = @terms[number]
+  term.casing is :name and (term.word == number or @is_never_name(term.word))
 }
 
 pub inline fn Vocabulary.is_never_name(self, number: u32) -> Bool {
   claim result == @is_common(number)
 
-  @began_common.has(number) or @entries[number].casing is :common
+  @began_common.has(number) or @terms[number].casing is :common
 }
 
 pub fn Vocabulary.is_ignored(self, number: u32) -> Bool {
   claim result == @ignores(number)
 
-  @entries[number].is_ignored
+  @terms[number].is_ignored
 }
 
 // A whole word that's never in lower case, or else a separate name.
@@ -387,24 +374,24 @@ pub fn verdicts(vocabularies: [Vocabulary], own: Size, all_names: [Name]) -> Ver
   Verdicts {
     rarities: List.filled_by(
       uses.size,
-      number => vocabulary.entries[number].rarity(uses[number], total_uses),
+      number => vocabulary.rarity(number, uses[number], total_uses),
     ),
     is_name: List.filled_by(
-      vocabulary.entries.size,
+      vocabulary.terms.size,
       number => not vocabulary.is_never_name(u32(number)) and named.has(u32(number)),
     ),
   }
 }
 
 fn Vocabulary.uses_in_any_form(self) -> List<Size> {
-  var uses = List.filled_by(@entries.size, number => @uses.get(number))
-  for form, _ in @capitalized { uses[@entries[form].word] += uses[form] }
+  var uses = List.filled_by(@terms.size, number => @uses.get(number))
+  for form, _ in @capitalized { uses[@terms[form].word] += uses[form] }
   uses
 }
 
-fn Entry.rarity(self, uses: Size, total_uses: Size) -> F64 {
-  if @is_ignored { return 0.0 }
-  (F64(total_uses + assumed_words) / F64(uses + @kind.assumed_uses)).log2()
+fn Vocabulary.rarity(self, number: Int, uses: Size, total_uses: Size) -> F64 {
+  term = @terms[number]
+  if term.is_ignored { 0.0 } else { term.band.rarity(uses, total_uses) }
 }
 
 // Returns none for an undecided spelling, which already has a number.
@@ -429,15 +416,15 @@ fn Vocabulary.learn(
   known = @undecided_number(spelling)
   number = known
     else @number_spelling(spelling, root else panic("a spelling has a number or a root"), offset)
-  if @entries[number].casing is :undecided and (known is not none or not is_shout(spelling)) {
+  if @terms[number].casing is :undecided and (known is not none or not is_shout(spelling)) {
     if not is_mid_clause() {
       if known is none { @undecided_spellings.insert(spelling, number) }
       return number
     }
 
-    word = @entries[number].word
-    @entries[number].casing = :name
-    if @entries[word].casing is :undecided { @entries[word].casing = :name }
+    word = @terms[number].word
+    @terms[number].casing = :name
+    if @terms[word].casing is :undecided { @terms[word].casing = :name }
     @capitalized[number].as_name = Sighting {
       offset,
       spelling: spelling.trim_suffix("'s").trim_suffix("’s"),
@@ -458,8 +445,8 @@ fn Vocabulary.number_spelling(edit self, spelling: Str, root: Root, offset: Size
     return if is_settled { word } else { @number_by_form(root, word, offset) }
   }
 
-  @entries[word].casing = :common
-  if @numbers_by_form.get(root.form) is some(form) { @entries[form].casing = :common }
+  @terms[word].casing = :common
+  if @numbers_by_form.get(root.form) is some(form) { @terms[form].casing = :common }
   if spelling != root.form and not @has_lower_case_form(root) {
     @other_lower_case_forms.add(root.form)
   }
@@ -469,34 +456,32 @@ fn Vocabulary.number_spelling(edit self, spelling: Str, root: Root, offset: Size
 
 fn Vocabulary.number_by_form(edit self, root: Root, word: u32, offset: Size) -> u32 {
   // A new form is ignored just if its word is.
-  claim if @entries.size > old @entries.size {
-    result == old @entries.size and @ignores(result) == @ignores(word)
+  claim if @terms.size > old @terms.size {
+    result == old @terms.size and @ignores(result) == @ignores(word)
   }
 
   if @numbers_by_form.get(root.form) is some(number) { return number }
 
-  number = u32(@entries.size)
+  number = u32(@terms.size)
   @numbers_by_form.insert(root.form, number)
   @capitalized[number] = Capitalized { root, first_use: offset }
-  @add_entry(Entry { ..@entries[word], casing: :undecided })
+  @add_term(Term { ..@terms[word], casing: :undecided })
   number
 }
 
 fn Vocabulary.number_by_root(edit self, root: Root, is_lower_case: Bool) -> u32 {
   // A new word is ignored just if a word on the list has its stem.
-  claim if @entries.size > old @entries.size {
-    result == old @entries.size and @ignores(result) == @ignore_list.stems.words.has(root.stem())
+  claim if @terms.size > old @terms.size {
+    result == old @terms.size and @ignores(result) == @ignore_list.stems.words.has(root.stem())
   }
 
   if @numbers_by_root.get(root.key) is some(number) { return number }
 
-  stem = root.stem()
-  kind: Kind = if everyday_stems.has(stem) { :everyday } else { :unusual }
-  number = u32(@entries.size)
+  number = u32(@terms.size)
   @numbers_by_root.insert(root.key, number)
-  @add_entry(Entry {
+  @add_term(Term {
     word: number,
-    kind: if root.is_grammar { :grammar } else { kind },
+    band: Band.of(root),
     is_ignored: @ignore_list.has(root),
     casing: if root.is_grammar or is_lower_case { :common } else { :undecided },
   })
@@ -504,12 +489,12 @@ fn Vocabulary.number_by_root(edit self, root: Root, is_lower_case: Bool) -> u32 
   number
 }
 
-fn Vocabulary.add_entry(edit self, entry: Entry) {
-  @is_form.push(entry.word != @entries.size)
-  @entries.push(entry)
+fn Vocabulary.add_term(edit self, term: Term) {
+  @is_form.push(term.word != @terms.size)
+  @terms.push(term)
   @uses.add_number()
-  @began_common.push(entry.casing is :common)
-  @may_trigger.push(entry.may_trigger())
+  @began_common.push(term.casing is :common)
+  @may_trigger.push(term.may_trigger())
 }
 
 // A word that's all in capitals is more likely a shout than a name.

@@ -20,7 +20,7 @@ table Kind | assumed_uses: Int {
   unusual  | 0
 }
 
-type Entry {
+type Term {
   kind: Kind,
   is_ignored: Bool,
   uses: Size = 0,
@@ -29,7 +29,7 @@ type Entry {
   capitalized: Text? = none,
 }
 
-fn Entry.is_name(self) -> Bool {
+fn Term.is_name(self) -> Bool {
   @capitalized is not none and not @is_ever_lower_case and @kind is not :grammar
 }
 
@@ -42,7 +42,7 @@ pub type Vocabulary {
   separate: Set<Text>,
   // A word's number is its position here. The kind is in the key to tell "willing" from "will", and
   // so is the form of a separate name.
-  entries: Map<(Text, Kind, Text?), Entry> = Map(),
+  terms: Map<(Text, Kind, Text?), Term> = Map(),
   // This saves normalizing and stemming a spelling more than once.
   numbers_by_spelling: Map<Text, u32> = Map(),
   pub readonly total_uses: Size = 0,
@@ -82,13 +82,13 @@ fn root_of(spelling: Str) -> (Text, Kind) {
 pub fn Vocabulary.add(edit self, use: Use) -> u32 {
   Use { spelling, is_mid_clause } = use
   number: u32 = @numbers_by_spelling.get(spelling) else @learn(spelling)
-  edit entry = @entries.value_at(number)
-  entry.uses += 1
-  if not entry.is_ever_lower_case
+  edit term = @terms.value_at(number)
+  term.uses += 1
+  if not term.is_ever_lower_case
       and is_mid_clause
-      and entry.capitalized is none
+      and term.capitalized is none
       and is_capitalized(spelling) {
-    entry.capitalized = spelling.trim_suffix("'s").trim_suffix("’s")
+    term.capitalized = spelling.trim_suffix("'s").trim_suffix("’s")
   }
 
   @total_uses += 1
@@ -97,31 +97,31 @@ pub fn Vocabulary.add(edit self, use: Use) -> u32 {
 
 // A story has to repeat its names, so they aren't triggers.
 pub fn Vocabulary.names(self) -> List<Text> {
-  @entries.filter_map((_, entry) => if entry.is_name() { entry.capitalized } else { none })
+  @terms.filter_map((_, term) => if term.is_name() { term.capitalized } else { none })
 }
 
 // Whether repeating this word is enough for an echo. Other words can only be part of a phrase.
 pub fn Vocabulary.is_trigger(self, number: u32) -> Bool {
-  entry = @entries.value_at(number)
-  not entry.is_ignored and entry.kind is not :grammar and not entry.is_name()
+  term = @terms.value_at(number)
+  not term.is_ignored and term.kind is not :grammar and not term.is_name()
 }
 
-pub fn Vocabulary.is_ignored(self, number: u32) -> Bool { @entries.value_at(number).is_ignored }
+pub fn Vocabulary.is_ignored(self, number: u32) -> Bool { @terms.value_at(number).is_ignored }
 
 // Returns how surprising the word is, in bits. A word that's half as frequent has one more.
 pub fn Vocabulary.rarity(self, number: u32) -> F64 {
-  entry = @entries.value_at(number)
-  (F64(@total_uses + assumed_words) / F64(entry.uses + entry.kind.assumed_uses)).log2()
+  term = @terms.value_at(number)
+  (F64(@total_uses + assumed_words) / F64(term.uses + term.kind.assumed_uses)).log2()
 }
 
 fn Vocabulary.learn(edit self, spelling: Str) -> u32 {
   (stem, kind) = root_of(spelling)
   form = form_of(spelling)
   name: Text? = if kind is not :grammar and @separate.has(form) { form } else { none }
-  entry = Entry { kind, is_ignored: @ignored_stems.has(stem) }
-  number = u32(@entries.position_or_insert((stem, kind, name), entry))
+  term = Term { kind, is_ignored: @ignored_stems.has(stem) }
+  number = u32(@terms.position_or_insert((stem, kind, name), term))
   @numbers_by_spelling[spelling] = number
-  if words.starts_in_lower_case(spelling) { @entries.value_at(number).is_ever_lower_case = true }
+  if words.starts_in_lower_case(spelling) { @terms.value_at(number).is_ever_lower_case = true }
   number
 }
 
