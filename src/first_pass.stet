@@ -345,11 +345,11 @@ fn search_by_guesses(
     }
 
     number = chapter.numbers[link.at]
-    if not vocabulary.is_never_name(number) { uncertain.add(number) }
+    if not vocabulary.evidence.is_never_name(number) { uncertain.add(number) }
   }
 
-  guesses = uncertain.map(number => Guess { number, is_name: vocabulary.is_name(number) })
-  linked.retain(link => not vocabulary.is_name(chapter.numbers[link.at]))
+  guesses = uncertain.map(number => Guess { number, is_name: vocabulary.is_name_so_far(number) })
+  linked.retain(link => not vocabulary.is_name_so_far(chapter.numbers[link.at]))
   prove every number in uncertain {
     guesses.has(Guess { number, is_name: vocabulary.seems_name(number) })
   }

@@ -1,3 +1,4 @@
+import ./names
 import ./plain/manuscript as plain
 import ./samples
 import ./whole { Manuscript }
@@ -36,7 +37,7 @@ test "chapters share their word numbers, and headings have none" {
 
 test "words, gaps and names are the plain version's" (seed: u32, size: u8) {
   text = samples.manuscript(seed, size)
-  expect names(text) == plain.Manuscript(text).vocabulary.names()
+  expect names_in(text) == plain.Manuscript(text).vocabulary.names()
 
   expected = plain.Manuscript(text).chapters
   expect renumbered(Manuscript(text)) == expected.map(chapter => chapter.numbers)
@@ -56,34 +57,37 @@ test "a chapter can be read again, unless it has gained a spelling" {
   expect Chapter.reread("{text} A lantern.", counted) is none
 }
 
-fn names(text: Str) -> List<Text> {
-  vocabulary.names([Manuscript(text).vocabulary]).map(name => name.spelling)
+fn names_in(text: Str) -> List<Text> {
+  names.find([Manuscript(text).vocabulary]).map(name => name.spelling)
 }
 
-expect names("Mara ran. Then I’m sure Mara met Mr. Pell and Éloïse.") == ["Mara", "Pell", "Éloïse"]
-expect names("Ines waved. “Hello, Ines.”") == ["Ines"]
+expect names_in("Mara ran. Then I’m sure Mara met Mr. Pell and Éloïse.")
+  == ["Mara", "Pell", "Éloïse"]
+
+expect names_in("Ines waved. “Hello, Ines.”") == ["Ines"]
 
 test "other capitals don't make a name" {
-  expect names("Moths flew. Moths fell. She said, “Gossamer” and\n  Lanterns went BANG").is_empty()
-  expect names("She met Rose.\n# Two\nA rose grew.").is_empty()
+  expect names_in("Moths flew. Moths fell. She said, “Gossamer” and\n  Lanterns went BANG")
+    .is_empty()
+  expect names_in("She met Rose.\n# Two\nA rose grew.").is_empty()
 }
 
-expect names("On the 19th she left at 10am.").is_empty()
-expect names("It fell.Gossamer tore.").is_empty()
-expect names("Mr.\u{a0}Pell sat.") == ["Pell"]
+expect names_in("On the 19th she left at 10am.").is_empty()
+expect names_in("It fell.Gossamer tore.").is_empty()
+expect names_in("Mr.\u{a0}Pell sat.") == ["Pell"]
 
 test "the mark before a capital decides whether it's a name, and the kind of space doesn't" {
   space = each("", " ", "  ", "\u{a0}", "\u{2009}", "\u{202f}", "\u{a0} ")
   for lead in ["Mr.", "Prof.", "J.", "J.R.", "so,", "so;"] {
-    expect names("{lead}{space}Pell") == ["Pell"]
+    expect names_in("{lead}{space}Pell") == ["Pell"]
   }
 
   for lead in ["so", "“so,”"] {
-    if not space.is_empty() { expect names("{lead}{space}Pell") == ["Pell"] }
+    if not space.is_empty() { expect names_in("{lead}{space}Pell") == ["Pell"] }
   }
 
   for lead in ["so.", "I.", "3.", "so?", "so!", "so...", "so…", "so:", "so—", "“so.”"] {
-    expect names("{lead}{space}Pell").is_empty()
+    expect names_in("{lead}{space}Pell").is_empty()
   }
 }
 
@@ -131,13 +135,13 @@ test "after speech, a capital is a name just after a comma on its line" (
           "{quote.opening}Come in{tail.text}{stop.text}{inner?.closing else ""}{quote.closing}"
         is_name = stop is :comma and spacing.is_same_line
         scene = "{speech}{spacing.text}Tom said. "
-        expect names(scene) == if is_name { ["Tom"] } else { [] }
+        expect names_in(scene) == if is_name { ["Tom"] } else { [] }
 
         manuscript = Manuscript("{scene}Tom left.")
-        expect manuscript.vocabulary.is_name(manuscript.chapters[0].numbers[2]) == is_name
+        expect manuscript.vocabulary.is_name_so_far(manuscript.chapters[0].numbers[2]) == is_name
 
-        expect names("{scene}A tom yowled.").is_empty()
-        expect names("{speech}{spacing.text}{next.opening}Gossamer{next.closing}").is_empty()
+        expect names_in("{scene}A tom yowled.").is_empty()
+        expect names_in("{speech}{spacing.text}{next.opening}Gossamer{next.closing}").is_empty()
       }
     }
   }
@@ -156,20 +160,20 @@ test "a comma shows a speaker on either side of the closing mark, whatever comes
       for marks in [",{quote.closing}", "{quote.closing},"] {
         speech = "{quote.opening}Come in{tail.text}{end}{marks}"
         for spacing in Spacing.all {
-          expect names("{speech}{spacing.text}Tom said.")
+          expect names_in("{speech}{spacing.text}Tom said.")
             == if spacing.is_same_line { ["Tom"] } else { [] }
-          expect names("{speech}{spacing.text}{next.opening}Gossamer{next.closing}").is_empty()
+          expect names_in("{speech}{spacing.text}{next.opening}Gossamer{next.closing}").is_empty()
         }
 
-        expect names("{speech}\u{a0}Tom said.") == ["Tom"]
-        expect names("{speech} Tom said. A tom yowled.").is_empty()
+        expect names_in("{speech}\u{a0}Tom said.") == ["Tom"]
+        expect names_in("{speech} Tom said. A tom yowled.").is_empty()
       }
     }
   }
 }
 
 test "a comma after any other mark shows no name" {
-  expect names("It was so{each(")", "_", "“", "‘", "”)", "” ", "?")}, Gossamer").is_empty()
+  expect names_in("It was so{each(")", "_", "“", "‘", "”)", "” ", "?")}, Gossamer").is_empty()
 }
 
 test "a speech and its tag are one sentence, whoever speaks" (inner: Quote?, next: Quote) {

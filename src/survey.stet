@@ -8,9 +8,10 @@ import ./findings { Findings }
 import ./first_pass { Reading, Rules, Searched }
 import ./leaders
 import ./manuscript { Chapter }
+import ./names { Name }
 import ./shifts { Window }
 import ./sources { Loaded, Source }
-import ./vocabulary { Name, Verdicts, Vocabulary }
+import ./vocabulary { Verdicts, Vocabulary }
 
 // How the work is shared out, which never changes the answer.
 pub data Sharing { piece_size: Size where it > 0, core_count: Size where it > 0 }
@@ -43,9 +44,11 @@ pub fn Survey.new(source: Source, rules: Rules, sharing: Sharing, top: Size?) ->
   var reading = first_pass.run(source, rules, cuts, sharing.core_count, keeps_all: few is none)
   vocabularies = take reading.vocabularies
   var chapters = take reading.chapters, texts = take reading.texts
-  names = vocabulary.names(vocabularies)
-  verdicts =
-    parallel.filled_by(vocabularies.size, core => vocabulary.verdicts(vocabularies, core, names))
+  all_names = names.find(vocabularies)
+  verdicts = parallel.filled_by(
+    vocabularies.size,
+    core => vocabulary.verdicts(vocabularies, core, all_names),
+  )
   second_pass = SecondPass { source, window: rules.window, vocabularies, verdicts }
 
   second_pass.correct(edit chapters, texts)
@@ -60,7 +63,7 @@ pub fn Survey.new(source: Source, rules: Rules, sharing: Sharing, top: Size?) ->
     texts,
     totals,
     word_count: vocabularies.sum(words => words.total_uses),
-    names,
+    names: all_names,
     verdicts,
   }
 }

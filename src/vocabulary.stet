@@ -3,10 +3,10 @@
 // A form with a capital may turn out to be a *separate name*, as Carrie is if "carried" is used and
 // "carrie" isn't. So it's counted under a number of its own. Before a search, that's *folded* into
 // its word's number, unless it is such a name.
-import unicode
 import ./flags { Flags }
 import ./ignoring { IgnoreList }
 import ./links
+import ./names { Evidence, Name, Occurrence }
 import ./proofs/bits
 import ./rarity { Band }
 import ./roots { Root }
@@ -16,15 +16,9 @@ import ./tallies { Tallies }
 import ./word_tables { WordTable }
 import ./words
 
-// What the uses of a word or a form have shown so far. It only ever changes to a later case.
-type Casing =
-  | undecided  // Its capitals may all be due to sentences, quotations or lines of verse.
-  | name       // It has had a capital that they don't explain.
-  | common     // It has been in lower case, or it's a grammar word.
-
 // What a number stands for, which is a word or one of its forms. `word` is the number that a form
 // is folded into, or a word's own.
-type Term { word: u32, band: Band, is_ignored: Bool, casing: Casing }
+type Term { word: u32, band: Band, is_ignored: Bool }
 
 // Whether repeating a word is enough for an echo, unless it's a name. Other words can only be part
 // of a phrase.
@@ -32,20 +26,6 @@ fn Term.may_trigger(self) -> Bool {
   claim if @is_ignored { not result }
 
   not @is_ignored and @band is not :grammar
-}
-
-// A spelling, and where it is in the manuscript.
-data Sighting { offset: Size, spelling: Text }
-
-// A form that may be a name, where it was first used, and the first spelling that showed it to be
-// one.
-data Capitalized { root: Root, first_use: Size, as_name: Sighting? = none }
-
-fn Capitalized.merge(edit self, other: Capitalized) {
-  @first_use = min(@first_use, other.first_use)
-  if other.as_name is some(sighting) and sighting.offset < (@as_name?.offset else Int.max_value()) {
-    @as_name = sighting
-  }
 }
 
 pub type Vocabulary {
@@ -61,22 +41,16 @@ pub type Vocabulary {
   other_lower_case_forms: Set<Text> = Set(),
   // Each of these has an item for each number.
   terms: List<Term> = [],
-  uses: Tallies = Tallies(),
+  pub readonly uses: Tallies = Tallies(),
   pub readonly may_trigger: Flags = Flags(),
-  // A quick way to rule out most words as names.
-  began_common: Flags = Flags(),
   is_form: Flags = Flags(),
-  // This has every form that has a number.
-  capitalized: Map<u32, Capitalized> = Map(),
+  pub readonly evidence: Evidence = Evidence(),
   pub readonly total_uses: Size = 0,
 }
   // The flags that a search reads are set for just the words that aren't ignored or grammar.
-  claim @may_trigger.size == @terms.size and @began_common.size == @terms.size
+  claim @may_trigger.size == @terms.size and @evidence.casings.size == @terms.size
   claim every number, term in @terms {
     @may_trigger.is_set(number) == (not term.is_ignored and term.band is not :grammar)
-  }
-  claim every number, term in @terms {
-    if @began_common.is_set(number) { term.casing is :common }
   }
   claim @is_form.size == @terms.size
     and every number, term in @terms { @is_form.is_set(number) == (term.word != number) }
@@ -85,28 +59,18 @@ pub type Vocabulary {
 
 spec fn Vocabulary.has_grown_from(self, before: Vocabulary) -> Bool {
   identical(@ignore_list, before.ignore_list)
-    and before.terms.size <= @terms.size
-    and every number, was in before.terms {
-      term = @terms[number]
-      term.word == was.word
-        and term.band == was.band
-        and term.is_ignored == was.is_ignored
-        and Int(term.casing) >= Int(was.casing)
-    }
+    and before.terms.is_prefix_of(@terms)
+    and @evidence.has_grown_from(before.evidence)
 }
 
 pub spec fn Vocabulary.ignores(self, number: Int) -> Bool {
   @terms.get(number) is some(term) and term.is_ignored
 }
 
-pub spec fn Vocabulary.is_common(self, number: Int) -> Bool {
-  @terms.get(number) is some(term) and term.casing is :common
-}
+pub spec fn Vocabulary.is_common(self, number: Int) -> Bool { @evidence.is_common(number) }
 
 pub spec fn Vocabulary.seems_name(self, number: Int) -> Bool {
-  @terms.get(number) is some(term)
-    and term.casing is :name
-    and (term.word == number or @is_common(term.word))
+  @terms.get(number) is some(term) and @evidence.seems_name(number, term.word)
 }
 
 // Whether these could be the whole manuscript's names, given what has been read so far.
@@ -236,8 +200,8 @@ pub fn Vocabulary.fold_by_guesses(self, edit numbers: [u32]) -> Set<u32> {
     }
 
     form = numbers[at]
-    if not @is_never_name(form) { uncertain.add(form) }
-    if not @is_name(form) { numbers[at] = @terms[form].word }
+    if not @evidence.is_never_name(form) { uncertain.add(form) }
+    if not @is_name_so_far(form) { numbers[at] = @terms[form].word }
   }
 
   uncertain
@@ -257,20 +221,11 @@ fn Vocabulary.places_of_forms(self, numbers: [u32]) -> List<Size> {
   places
 }
 
-// This goes by the words so far, and more may change it. A form only counts if it's a separate
-// name.
-pub inline fn Vocabulary.is_name(self, number: u32) -> Bool {
+// This is only a guess. `Verdicts.is_name` is final.
+pub inline fn Vocabulary.is_name_so_far(self, number: u32) -> Bool {
   claim result == @seems_name(number)
 
-  if @began_common.has(number) { return false }
-  term = @terms[number]
-  term.casing is :name and (term.word == number or @is_never_name(term.word))
-}
-
-pub inline fn Vocabulary.is_never_name(self, number: u32) -> Bool {
-  claim result == @is_common(number)
-
-  @began_common.has(number) or @terms[number].casing is :common
+  @evidence.is_name_so_far(number, @terms[number].word)
 }
 
 pub fn Vocabulary.is_ignored(self, number: u32) -> Bool {
@@ -279,52 +234,16 @@ pub fn Vocabulary.is_ignored(self, number: u32) -> Bool {
   @terms[number].is_ignored
 }
 
-// A whole word that's never in lower case, or else a separate name.
-pub type Name { pub readonly spelling: Text, root: Root, is_separate: Bool, uses: Size }
+pub fn Vocabulary.word_number(self, root: Root) -> u32? { @numbers_by_root.get(root.key) }
 
-// Lists the manuscript's names in the order of their first uses. Each vocabulary has counted a part
-// of it.
-pub fn names(vocabularies: [Vocabulary]) -> List<Name> {
-  // Most words with a capital never show a name in any form, and needn't be looked up.
-  var shown_keys = Set<Str>()
-  for vocabulary in vocabularies {
-    for _, form in vocabulary.capitalized {
-      if form.as_name is not none { shown_keys.add(form.root.key) }
-    }
-  }
+// A form only has a number of its own if it could have been a name when it was first used.
+pub fn Vocabulary.form_number(self, root: Root) -> u32? { @numbers_by_form.get(root.form) }
 
-  var candidates = Map<(Bool, Str), (Capitalized, Size)>()
-  for vocabulary in vocabularies {
-    for number, form in vocabulary.capitalized {
-      if not shown_keys.has(form.root.key) { continue }
-      is_separate = vocabularies.any(other => other.has_common_word(form.root))
-      if is_separate and vocabularies.any(other => other.has_lower_case_form(form.root)) {
-        continue
-      }
-
-      key: Str = if is_separate { form.root.form } else { form.root.key }
-      edit candidate = candidates.get_or_insert_by((is_separate, key), () => (form, 0))
-      candidate.0.merge(form)
-      candidate.1 += vocabulary.uses.get(number)
-    }
-  }
-
-  var found = candidates.filter_map(((is_separate, _), (form, uses)) => {
-    (
-      form.first_use,
-      Name { spelling: (try form.as_name).spelling, root: form.root, is_separate, uses },
-    )
-  })
-
-  found.sort_by_int(((first_use, _)) => first_use)
-  found.map(((_, name)) => name)
+pub fn Vocabulary.has_common_word(self, root: Root) -> Bool {
+  @word_number(root) is some(word) and @evidence.is_never_name(word)
 }
 
-fn Vocabulary.has_common_word(self, root: Root) -> Bool {
-  @numbers_by_root.get(root.key) is some(word) and @is_never_name(word)
-}
-
-fn Vocabulary.has_lower_case_form(self, root: Root) -> Bool {
+pub fn Vocabulary.has_lower_case_form(self, root: Root) -> Bool {
   (words.starts_in_lower_case(root.form) and @spellings.get(root.form) is not none)
     or @other_lower_case_forms.has(root.form)
 }
@@ -355,18 +274,10 @@ pub fn verdicts(vocabularies: [Vocabulary], own: Size, all_names: [Name]) -> Ver
     })
   }
 
-  var named = Set<u32>()
   for name in all_names {
-    word = vocabulary.numbers_by_root.get(name.root.key) else continue
-    if not name.is_separate {
-      named.add(word)
-      continue
-    }
-
-    uses[word] -= name.uses
-    if vocabulary.numbers_by_form.get(name.root.form) is some(form) {
-      named.add(form)
-      uses[form] = name.uses
+    if name.scope is :one_form and vocabulary.word_number(name.root) is some(word) {
+      uses[word] -= name.uses
+      if vocabulary.form_number(name.root) is some(form) { uses[form] = name.uses }
     }
   }
 
@@ -376,16 +287,16 @@ pub fn verdicts(vocabularies: [Vocabulary], own: Size, all_names: [Name]) -> Ver
       uses.size,
       number => vocabulary.rarity(number, uses[number], total_uses),
     ),
-    is_name: List.filled_by(
-      vocabulary.terms.size,
-      number => not vocabulary.is_never_name(u32(number)) and named.has(u32(number)),
-    ),
+    is_name: names.by_number(all_names, vocabulary),
   }
 }
 
 fn Vocabulary.uses_in_any_form(self) -> List<Size> {
   var uses = List.filled_by(@terms.size, number => @uses.get(number))
-  for form, _ in @capitalized { uses[@terms[form].word] += uses[form] }
+  for number, term in @terms {
+    if term.word != number { uses[term.word] += uses[number] }
+  }
+
   uses
 }
 
@@ -406,6 +317,7 @@ fn Vocabulary.undecided_number(self, spelling: Str) -> u32? {
   if words.starts_in_lower_case(spelling) { none } else { @undecided_spellings.get(spelling) }
 }
 
+// Numbers a spelling that isn't settled yet, and settles it unless it may still show a name.
 fn Vocabulary.learn(
   edit self,
   spelling: Str,
@@ -416,37 +328,27 @@ fn Vocabulary.learn(
   known = @undecided_number(spelling)
   number = known
     else @number_spelling(spelling, root else panic("a spelling has a number or a root"), offset)
-  if @terms[number].casing is :undecided and (known is not none or not is_shout(spelling)) {
-    if not is_mid_clause() {
-      if known is none { @undecided_spellings.insert(spelling, number) }
-      return number
-    }
-
-    word = @terms[number].word
-    @terms[number].casing = :name
-    if @terms[word].casing is :undecided { @terms[word].casing = :name }
-    @capitalized[number].as_name = Sighting {
-      offset,
-      spelling: spelling.trim_suffix("'s").trim_suffix("’s"),
-    }
+  use = Occurrence { number, word: @terms[number].word, spelling, offset, is_new: known is none }
+  is_undecided = @evidence.look_for_name(use, is_mid_clause)
+  if not is_undecided {
+    @spellings.add(spelling, number)
+  } else if use.is_new {
+    @undecided_spellings.insert(spelling, number)
   }
 
-  @spellings.add(spelling, number)
   number
 }
 
 // Returns the number of a new spelling's form, or that of its word if the form can't be a name.
 fn Vocabulary.number_spelling(edit self, spelling: Str, root: Root, offset: Size) -> u32 {
-  is_lower_case = words.starts_in_lower_case(spelling)
-  word = @number_by_root(root, is_lower_case)
+  word = @number_by_root(root)
   if root.is_grammar { return word }
-  if not is_lower_case {
-    is_settled = @is_never_name(word) and @has_lower_case_form(root)
+  if not words.starts_in_lower_case(spelling) {
+    is_settled = @evidence.is_never_name(word) and @has_lower_case_form(root)
     return if is_settled { word } else { @number_by_form(root, word, offset) }
   }
 
-  @terms[word].casing = :common
-  if @numbers_by_form.get(root.form) is some(form) { @terms[form].casing = :common }
+  @evidence.note_lower_case(word, @form_number(root))
   if spelling != root.form and not @has_lower_case_form(root) {
     @other_lower_case_forms.add(root.form)
   }
@@ -460,32 +362,27 @@ fn Vocabulary.number_by_form(edit self, root: Root, word: u32, offset: Size) -> 
     result == old @terms.size and @ignores(result) == @ignores(word)
   }
 
-  if @numbers_by_form.get(root.form) is some(number) { return number }
+  if @form_number(root) is some(number) { return number }
 
   number = u32(@terms.size)
   @numbers_by_form.insert(root.form, number)
-  @capitalized[number] = Capitalized { root, first_use: offset }
-  @add_term(Term { ..@terms[word], casing: :undecided })
+  @evidence.add_form(root, offset)
+  @add_term(@terms[word])
   number
 }
 
-fn Vocabulary.number_by_root(edit self, root: Root, is_lower_case: Bool) -> u32 {
+fn Vocabulary.number_by_root(edit self, root: Root) -> u32 {
   // A new word is ignored just if a word on the list has its stem.
   claim if @terms.size > old @terms.size {
     result == old @terms.size and @ignores(result) == @ignore_list.stems.words.has(root.stem())
   }
 
-  if @numbers_by_root.get(root.key) is some(number) { return number }
+  if @word_number(root) is some(number) { return number }
 
   number = u32(@terms.size)
   @numbers_by_root.insert(root.key, number)
-  @add_term(Term {
-    word: number,
-    band: Band.of(root),
-    is_ignored: @ignore_list.has(root),
-    casing: if root.is_grammar or is_lower_case { :common } else { :undecided },
-  })
-
+  @evidence.add_word(root)
+  @add_term(Term { word: number, band: Band.of(root), is_ignored: @ignore_list.has(root) })
   number
 }
 
@@ -493,9 +390,5 @@ fn Vocabulary.add_term(edit self, term: Term) {
   @is_form.push(term.word != @terms.size)
   @terms.push(term)
   @uses.add_number()
-  @began_common.push(term.casing is :common)
   @may_trigger.push(term.may_trigger())
 }
-
-// A word that's all in capitals is more likely a shout than a name.
-fn is_shout(spelling: Str) -> Bool { unicode.upper(spelling) == spelling }

@@ -2,6 +2,7 @@
 // them.
 import ./chapters { Headings }
 import ./manuscript { Chapter }
+import ./names
 import ./vocabulary { Verdicts, Vocabulary }
 
 pub data Manuscript { chapters: List<Chapter>, offsets: List<Size>, vocabulary: Vocabulary }
@@ -20,5 +21,5 @@ pub fn Manuscript.new(text: Str, ignore_list: Str = "") -> Manuscript {
 }
 
 pub fn Manuscript.verdicts(self) -> Verdicts {
-  vocabulary.verdicts([@vocabulary], 0, vocabulary.names([@vocabulary]))
+  vocabulary.verdicts([@vocabulary], 0, names.find([@vocabulary]))
 }
