@@ -8,7 +8,7 @@ import ./leaders { Best, Score }
 import ./manuscript { Chapter }
 import ./packed { Packed, Reader, decode }
 import ./positions { Position, column_of, line_of }
-import ./vocabulary { Verdicts }
+import ./verdicts { Verdicts }
 import ./words { Span }
 
 pub type Findings {

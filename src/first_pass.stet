@@ -14,7 +14,8 @@ import ./manuscript { Chapter }
 import ./positions { follows_line_end, is_between_lines, line_of }
 import ./shifts { Window }
 import ./sources { Loaded, Source }
-import ./vocabulary { Verdicts, Vocabulary }
+import ./verdicts { Verdicts }
+import ./vocabulary { Vocabulary }
 import ./words { Span }
 
 pub data Rules { ignore_list: Text, headings: Headings, window: Window }

@@ -7,7 +7,7 @@ import parallel
 import ./echoes { Kind, Section }
 import ./findings { Findings }
 import ./packed { Packed, Reader }
-import ./vocabulary { Verdicts }
+import ./verdicts { Verdicts }
 
 // This keeps down how much of the report has to be built at once.
 pub const longest_run = 512

@@ -11,7 +11,8 @@ import ./manuscript { Chapter }
 import ./names { Name }
 import ./shifts { Window }
 import ./sources { Loaded, Source }
-import ./vocabulary { Verdicts, Vocabulary }
+import ./verdicts { Verdicts }
+import ./vocabulary { Vocabulary }
 
 // How the work is shared out, which never changes the answer.
 pub data Sharing { piece_size: Size where it > 0, core_count: Size where it > 0 }
@@ -45,10 +46,7 @@ pub fn Survey.new(source: Source, rules: Rules, sharing: Sharing, top: Size?) ->
   vocabularies = take reading.vocabularies
   var chapters = take reading.chapters, texts = take reading.texts
   all_names = names.find(vocabularies)
-  verdicts = parallel.filled_by(
-    vocabularies.size,
-    core => vocabulary.verdicts(vocabularies, core, all_names),
-  )
+  verdicts = parallel.filled_by(vocabularies.size, core => Verdicts(vocabularies, core, all_names))
   second_pass = SecondPass { source, window: rules.window, vocabularies, verdicts }
 
   second_pass.correct(edit chapters, texts)

@@ -1,12 +1,12 @@
-// Gives each word a number that all of its forms share, and works out how rare it is.
+// Gives each word a number that all of its forms share, and counts its uses.
 //
-// A form with a capital may turn out to be a *separate name*, as Carrie is if "carried" is used and
-// "carrie" isn't. So it's counted under a number of its own. Before a search, that's *folded* into
-// its word's number, unless it is such a name.
+// A form with a capital may turn out to be a separate name, by the rule in src/names.stet. So it's
+// counted under a number of its own. Before a search, that's *folded* into its word's number,
+// unless it is such a name.
 import ./flags { Flags }
 import ./ignoring { IgnoreList }
 import ./links
-import ./names { Evidence, Name, Occurrence }
+import ./names { Evidence, Occurrence }
 import ./proofs/bits
 import ./rarity { Band }
 import ./roots { Root }
@@ -18,7 +18,7 @@ import ./words
 
 // What a number stands for, which is a word or one of its forms. `word` is the number that a form
 // is folded into, or a word's own.
-type Term { word: u32, band: Band, is_ignored: Bool }
+pub data Term { word: u32, band: Band, is_ignored: Bool }
 
 // Whether repeating a word is enough for an echo, unless it's a name. Other words can only be part
 // of a phrase.
@@ -40,7 +40,7 @@ pub type Vocabulary {
   // "moth's".
   other_lower_case_forms: Set<Text> = Set(),
   // Each of these has an item for each number.
-  terms: List<Term> = [],
+  pub readonly terms: List<Term> = [],
   pub readonly uses: Tallies = Tallies(),
   pub readonly may_trigger: Flags = Flags(),
   is_form: Flags = Flags(),
@@ -248,50 +248,8 @@ pub fn Vocabulary.has_lower_case_form(self, root: Root) -> Bool {
     or @other_lower_case_forms.has(root.form)
 }
 
-// What the whole manuscript shows about each word, by its number.
-pub data Verdicts {
-  // How surprising it is, in bits. A word that's half as frequent has one more, and one that's
-  // ignored has none.
-  rarities: List<F64>,
-  // A story has to repeat its names, so they aren't triggers.
-  is_name: List<Bool>,
-}
-
-// Each vocabulary has counted a part of the manuscript. The result goes by the numbers of `own`.
-pub fn verdicts(vocabularies: [Vocabulary], own: Size, all_names: [Name]) -> Verdicts {
-  require own < vocabularies.size
-
-  // What a core took for certain is never overruled.
-  claim vocabularies[own].allows_names(result.is_name)
-
-  vocabulary = vocabularies[own]
-  var uses = vocabulary.uses_in_any_form()
-  for index, other in vocabularies {
-    if index == own { continue }
-    its_uses = other.uses_in_any_form()
-    vocabulary.numbers_by_root.for_each_shared(other.numbers_by_root, (number, its_number) => {
-      uses[number] += its_uses[its_number]
-    })
-  }
-
-  for name in all_names {
-    if name.scope is :one_form and vocabulary.word_number(name.root) is some(word) {
-      uses[word] -= name.uses
-      if vocabulary.form_number(name.root) is some(form) { uses[form] = name.uses }
-    }
-  }
-
-  total_uses = vocabularies.sum(other => other.total_uses)
-  Verdicts {
-    rarities: List.filled_by(
-      uses.size,
-      number => vocabulary.rarity(number, uses[number], total_uses),
-    ),
-    is_name: names.by_number(all_names, vocabulary),
-  }
-}
-
-fn Vocabulary.uses_in_any_form(self) -> List<Size> {
+// A word's count includes those of its forms.
+pub fn Vocabulary.uses_in_any_form(self) -> List<Size> {
   var uses = List.filled_by(@terms.size, number => @uses.get(number))
   for number, term in @terms {
     if term.word != number { uses[term.word] += uses[number] }
@@ -300,9 +258,9 @@ fn Vocabulary.uses_in_any_form(self) -> List<Size> {
   uses
 }
 
-fn Vocabulary.rarity(self, number: Int, uses: Size, total_uses: Size) -> F64 {
-  term = @terms[number]
-  if term.is_ignored { 0.0 } else { term.band.rarity(uses, total_uses) }
+// Visits each word that both have, with its number here and its number in the other.
+pub fn Vocabulary.for_each_shared_word(self, other: Vocabulary, visit: fn(u32, u32)) {
+  @numbers_by_root.for_each_shared(other.numbers_by_root, visit)
 }
 
 // Returns none for an undecided spelling, which already has a number.
@@ -341,7 +299,7 @@ fn Vocabulary.learn(
 
 // Returns the number of a new spelling's form, or that of its word if the form can't be a name.
 fn Vocabulary.number_spelling(edit self, spelling: Str, root: Root, offset: Size) -> u32 {
-  word = @number_by_root(root)
+  word = @number_by_root(root, offset)
   if root.is_grammar { return word }
   if not words.starts_in_lower_case(spelling) {
     is_settled = @evidence.is_never_name(word) and @has_lower_case_form(root)
@@ -366,12 +324,11 @@ fn Vocabulary.number_by_form(edit self, root: Root, word: u32, offset: Size) -> 
 
   number = u32(@terms.size)
   @numbers_by_form.insert(root.form, number)
-  @evidence.add_form(root, offset)
-  @add_term(@terms[word])
+  @add_term(@terms[word], root, offset)
   number
 }
 
-fn Vocabulary.number_by_root(edit self, root: Root) -> u32 {
+fn Vocabulary.number_by_root(edit self, root: Root, offset: Size) -> u32 {
   // A new word is ignored just if a word on the list has its stem.
   claim if @terms.size > old @terms.size {
     result == old @terms.size and @ignores(result) == @ignore_list.stems.words.has(root.stem())
@@ -381,13 +338,15 @@ fn Vocabulary.number_by_root(edit self, root: Root) -> u32 {
 
   number = u32(@terms.size)
   @numbers_by_root.insert(root.key, number)
-  @evidence.add_word(root)
-  @add_term(Term { word: number, band: Band.of(root), is_ignored: @ignore_list.has(root) })
+  term = Term { word: number, band: Band.of(root), is_ignored: @ignore_list.has(root) }
+  @add_term(term, root, offset)
   number
 }
 
-fn Vocabulary.add_term(edit self, term: Term) {
-  @is_form.push(term.word != @terms.size)
+fn Vocabulary.add_term(edit self, term: Term, root: Root, offset: Size) {
+  is_form = term.word != @terms.size
+  if is_form { @evidence.add_form(root, offset) } else { @evidence.add_word(root) }
+  @is_form.push(is_form)
   @terms.push(term)
   @uses.add_number()
   @may_trigger.push(term.may_trigger())

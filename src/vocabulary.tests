@@ -1,4 +1,5 @@
 import ./grammar
+import ./verdicts { Verdicts }
 
 fn Vocabulary.add_text(edit self, text: Str) -> List<u32> { @add(text, 0, Spans(text), _ => false) }
 
@@ -44,7 +45,7 @@ test "a word is rarer if the manuscript or English uses it less" {
   var vocabulary = Vocabulary()
   [gossamer, moth, _, looked, the] =
     vocabulary.add_text("gossamer moth moth looked the") else panic("there are five words")
-  rarities = verdicts([vocabulary], 0, []).rarities
+  rarities = Verdicts([vocabulary], 0, []).rarities
   expect rarities[gossamer] > rarities[moth]
   expect rarities[moth] > rarities[looked]
   expect rarities[looked] > rarities[the]

@@ -3,7 +3,8 @@
 import ./chapters { Headings }
 import ./manuscript { Chapter }
 import ./names
-import ./vocabulary { Verdicts, Vocabulary }
+import ./verdicts { Verdicts }
+import ./vocabulary { Vocabulary }
 
 pub data Manuscript { chapters: List<Chapter>, offsets: List<Size>, vocabulary: Vocabulary }
 
@@ -21,5 +22,5 @@ pub fn Manuscript.new(text: Str, ignore_list: Str = "") -> Manuscript {
 }
 
 pub fn Manuscript.verdicts(self) -> Verdicts {
-  vocabulary.verdicts([@vocabulary], 0, names.find([@vocabulary]))
+  Verdicts([@vocabulary], 0, names.find([@vocabulary]))
 }
