@@ -17,7 +17,27 @@ fn with_tool(scene: fn()) {
   )
 }
 
-test "the whole report" with scenarios {
+with scenarios
+
+// Runs the command once. The machine has the usual files, and any others that are given.
+pub fn run_once(arguments: Str, input: [u8] = [], files: [(Str, [u8])] = []) -> CommandResult {
+  var result = CommandResult { exit_code: -1 }
+  with_tool(() => {
+    for (name, contents) in files { write_file(name, contents) }
+    result = run_command(arguments, input)
+  })
+
+  result
+}
+
+// Returns what the command prints. It has to succeed, and print nothing else.
+pub fn report_of(arguments: Str, input: [u8] = [], files: [(Str, [u8])] = []) -> Text {
+  result = run_once(arguments, input, files)
+  expect result.exit_code == 0 and result.stderr == ""
+  result.stdout
+}
+
+test "the whole report" {
   expected = """
     ECHOES
 
@@ -33,24 +53,20 @@ test "the whole report" with scenarios {
 
     """
 
-  with_tool(() => {
-    expect run_command("story") == CommandResult { stdout: expected }
-    expect run_command("", input: "\u{feff}{story}") == CommandResult { stdout: expected }
-  })
+  expect report_of("story") == expected
+  expect report_of("", "\u{feff}{story}") == expected
 }
 
-test "each option" with scenarios {
-  with_tool(() => {
-    expect run_command("-w 8 story").stdout.contains(": 1 echo,")
-    expect run_command("-i doors -i silk story").stdout.starts_with("15 words: 0 echoes,")
-    expect run_command("-c A story").stdout.starts_with("8 words: 0 echoes,")
-    expect run_command("-n 1 story").stdout.contains("said.\n\n…and 1 more, which --all lists.\n")
-    expect run_command("-n 1 --all story") == run_command("story")
-    expect run_command("--help").stdout.contains("usage")
-  })
+test "each option" {
+  expect report_of("-w 8 story").contains(": 1 echo,")
+  expect report_of("-i doors -i silk story").starts_with("15 words: 0 echoes,")
+  expect report_of("-c A story").starts_with("8 words: 0 echoes,")
+  expect report_of("-n 1 story").contains("said.\n\n…and 1 more, which --all lists.\n")
+  expect run_once("-n 1 --all story") == run_once("story")
+  expect report_of("--help").contains("usage")
 }
 
-test "an ignored word is ignored in the singular and the plural" with scenarios {
+test "an ignored word is ignored in the singular and the plural" {
   input = """
     The taxis waited by the buses, and more taxis came behind other buses.
     One menu lay on another menu.
@@ -62,13 +78,10 @@ test "an ignored word is ignored in the singular and the plural" with scenarios 
 
     """
 
-  with_tool(() => {
-    write_file("ignore.txt", "taxi\nbus\nmenus\n")
-    expect run_command("-i ignore.txt", input: input) == CommandResult { stdout: expected }
-  })
+  expect report_of("-i ignore.txt", input, [("ignore.txt", "taxi\nbus\nmenus\n")]) == expected
 }
 
-test "a noun in i or s echoes its plural" with scenarios {
+test "a noun in i or s echoes its plural" {
   input = """
     She hailed a taxi, but all the taxis were full.
     The bus left, and no more buses came.
@@ -90,12 +103,10 @@ test "a noun in i or s echoes its plural" with scenarios {
 
     """
 
-  with_tool(() => {
-    expect run_command("", input: input) == CommandResult { stdout: expected }
-  })
+  expect report_of("", input) == expected
 }
 
-test "an adjective in -ic or -ble echoes its adverb" with scenarios {
+test "an adjective in -ic or -ble echoes its adverb" {
   input = """
     A frantic bird beat frantically at the pane.
     His feeble hand rose, and then it fell feebly.
@@ -117,12 +128,10 @@ test "an adjective in -ic or -ble echoes its adverb" with scenarios {
 
     """
 
-  with_tool(() => {
-    expect run_command("", input: input) == CommandResult { stdout: expected }
-  })
+  expect report_of("", input) == expected
 }
 
-test "a word echoes its own forms, and not its lookalikes" with scenarios {
+test "a word echoes its own forms, and not its lookalikes" {
   input = """
     The new bell rang with the news, and his belly shook.
     An iris stood among irises, numb as he numbly waited.
@@ -144,36 +153,27 @@ test "a word echoes its own forms, and not its lookalikes" with scenarios {
 
     """
 
-  with_tool(() => {
-    expect run_command("", input: input) == CommandResult { stdout: expected }
-  })
+  expect report_of("", input) == expected
 }
 
-test "openings have their own section" with scenarios {
-  with_tool(() => {
-    expect run_command("", input: "It was cold.\nIt was late.").stdout
-      .starts_with("SENTENCE OPENINGS\n\n1. \"It was\" twice, 3 words apart")
-  })
+test "openings have their own section" {
+  expect report_of("", "It was cold.\nIt was late.")
+    .starts_with("SENTENCE OPENINGS\n\n1. \"It was\" twice, 3 words apart")
 }
 
-test "deliberate repetition is only listed on request" with scenarios {
+test "deliberate repetition is only listed on request" {
   input = "A deep, deep well."
-  with_tool(() => {
-    expect run_command("", input: input).stdout
-      == "4 words: 0 echoes, 0 repeated openings, 1 repeat spared.\n"
-    expect run_command("-d", input: input).stdout
-      .starts_with("DELIBERATE\n\n1. \"deep\" twice, 1 word apart (a doubling)\n   1:3 ")
-  })
+  expect report_of("", input) == "4 words: 0 echoes, 0 repeated openings, 1 repeat spared.\n"
+  expect report_of("-d", input)
+    .starts_with("DELIBERATE\n\n1. \"deep\" twice, 1 word apart (a doubling)\n   1:3 ")
 }
 
-test "a name doesn't echo, and is listed on request" with scenarios {
-  with_tool(() => {
-    expect run_command("-d", input: "Mara ran to Mara's aunt.").stdout
-      == "Free to repeat, as names: Mara\n\n5 words: 0 echoes, 0 repeated openings, 0 repeats spared.\n"
-  })
+test "a name doesn't echo, and is listed on request" {
+  expect report_of("-d", "Mara ran to Mara's aunt.")
+    == "Free to repeat, as names: Mara\n\n5 words: 0 echoes, 0 repeated openings, 0 repeats spared.\n"
 }
 
-test "a speaker's name doesn't echo" with scenarios {
+test "a speaker's name doesn't echo" {
   input = """
     "Come in," Tom said. She nodded. "Sit down," Tom said.
 
@@ -186,12 +186,10 @@ test "a speaker's name doesn't echo" with scenarios {
 
     """
 
-  with_tool(() => {
-    expect run_command("-d", input: input) == CommandResult { stdout: expected }
-  })
+  expect report_of("-d", input) == expected
 }
 
-test "curly quotation marks show a speaker's name too" with scenarios {
+test "curly quotation marks show a speaker's name too" {
   input = """
     ‘Not now,’ Ines said. The kettle sang. “Very well,” Bram muttered.
     ‘Thank you,’ Ines whispered. “Goodnight,” Bram said.
@@ -205,12 +203,10 @@ test "curly quotation marks show a speaker's name too" with scenarios {
 
     """
 
-  with_tool(() => {
-    expect run_command("-d", input: input) == CommandResult { stdout: expected }
-  })
+  expect report_of("-d", input) == expected
 }
 
-test "a capital that opens a quotation isn't a name" with scenarios {
+test "a capital that opens a quotation isn't a name" {
   input = """
     She said, "Gossamer is fine." He whispered, "Gossamer tears."
 
@@ -227,12 +223,10 @@ test "a capital that opens a quotation isn't a name" with scenarios {
 
     """
 
-  with_tool(() => {
-    expect run_command("-d", input: input) == CommandResult { stdout: expected }
-  })
+  expect report_of("-d", input) == expected
 }
 
-test "a long paragraph that starts like a heading is searched" with scenarios {
+test "a long paragraph that starts like a heading is searched" {
   input = """
     The gossamer hung.
 
@@ -251,12 +245,10 @@ test "a long paragraph that starts like a heading is searched" with scenarios {
 
     """
 
-  with_tool(() => {
-    expect run_command("", input: input) == CommandResult { stdout: expected }
-  })
+  expect report_of("", input) == expected
 }
 
-test "a heading may have twenty words, or any number in Markdown" with scenarios {
+test "a heading may have twenty words, or any number in Markdown" {
   input = """
     The gossamer hung.
 
@@ -275,12 +267,10 @@ test "a heading may have twenty words, or any number in Markdown" with scenarios
 
     """
 
-  with_tool(() => {
-    expect run_command("", input: input) == CommandResult { stdout: expected }
-  })
+  expect report_of("", input) == expected
 }
 
-test "a word that's only in two repeated phrases has no entry" with scenarios {
+test "a word that's only in two repeated phrases has no entry" {
   input = """
     The storm lantern swung. We saw lantern light on it. Her storm lantern fell, and his lantern light died.
 
@@ -301,12 +291,10 @@ test "a word that's only in two repeated phrases has no entry" with scenarios {
 
     """
 
-  with_tool(() => {
-    expect run_command("-d", input: input) == CommandResult { stdout: expected }
-  })
+  expect report_of("-d", input) == expected
 }
 
-test "a word of two repeated phrases keeps its entry if it's also used alone" with scenarios {
+test "a word of two repeated phrases keeps its entry if it's also used alone" {
   input = """
     The storm lantern swung. We saw lantern light on it. Her storm lantern fell, and his lantern light died. I had a lantern too.
 
@@ -334,12 +322,10 @@ test "a word of two repeated phrases keeps its entry if it's also used alone" wi
 
     """
 
-  with_tool(() => {
-    expect run_command("", input: input) == CommandResult { stdout: expected }
-  })
+  expect report_of("", input) == expected
 }
 
-test "a phrase whose uses overlap has one entry" with scenarios {
+test "a phrase whose uses overlap has one entry" {
   input = """
     It went drip, drip all night, then drip, drip, drip, and at dawn drip, drip again.
 
@@ -358,12 +344,10 @@ test "a phrase whose uses overlap has one entry" with scenarios {
 
     """
 
-  with_tool(() => {
-    expect run_command("-d", input: input) == CommandResult { stdout: expected }
-  })
+  expect report_of("-d", input) == expected
 }
 
-test "an ordinal after Chapter makes a break" with scenarios {
+test "an ordinal after Chapter makes a break" {
   input = """
     The gossamer hung.
 
@@ -386,12 +370,10 @@ test "an ordinal after Chapter makes a break" with scenarios {
 
     """
 
-  with_tool(() => {
-    expect run_command("-d", input: input) == CommandResult { stdout: expected }
-  })
+  expect report_of("-d", input) == expected
 }
 
-test "a comma outside the quotation mark shows a speaker's name too" with scenarios {
+test "a comma outside the quotation mark shows a speaker's name too" {
   input = """
     "Come in", Tom said. She nodded. "Sit down", Tom said.
     ‘Not now’, Ines muttered. The kettle sang. “Very well”, Ines whispered.
@@ -405,12 +387,10 @@ test "a comma outside the quotation mark shows a speaker's name too" with scenar
 
     """
 
-  with_tool(() => {
-    expect run_command("-d", input: input) == CommandResult { stdout: expected }
-  })
+  expect report_of("-d", input) == expected
 }
 
-test "prose with an ordinal, and a number with a full stop, aren't breaks" with scenarios {
+test "prose with an ordinal, and a number with a full stop, aren't breaks" {
   input = """
     The gossamer hung.
 
@@ -435,14 +415,12 @@ test "prose with an ordinal, and a number with a full stop, aren't breaks" with 
 
     """
 
-  with_tool(() => {
-    expect run_command("", input: input) == CommandResult { stdout: expected }
-  })
+  expect report_of("", input) == expected
 }
 
 const ferry: [u8] = embed "../examples/ferry.md"
 
-test "a kept entry frees its place in the top entries" with scenarios {
+test "a kept entry frees its place in the top entries" {
   earlier = """
     The same lamp, on purpose:
 
@@ -476,13 +454,10 @@ test "a kept entry frees its place in the top entries" with scenarios {
 
     """
 
-  with_tool(() => {
-    write_file("keep.txt", earlier)
-    expect run_command("--keep keep.txt -n 2", input: ferry) == CommandResult { stdout: expected }
-  })
+  expect report_of("--keep keep.txt -n 2", ferry, [("keep.txt", earlier)]) == expected
 }
 
-test "entries stay kept when they move, and their lines are wrapped anew" with scenarios {
+test "entries stay kept when they move, and their lines are wrapped anew" {
   earlier = """
     ECHOES
 
@@ -545,14 +520,10 @@ test "entries stay kept when they move, and their lines are wrapped anew" with s
 
     """
 
-  with_tool(() => {
-    write_file("seen.txt", earlier)
-    expect run_command("-k seen.txt", input: input) == CommandResult { stdout: expected }
-  })
+  expect report_of("-k seen.txt", input, [("seen.txt", earlier)]) == expected
 }
 
-test "an entry comes back if it gains a use or an excerpt changes, but not if it loses a use"
-    with scenarios {
+test "an entry comes back if it gains a use or an excerpt changes, but not if it loses a use" {
   earlier = """
     ECHOES
 
@@ -612,13 +583,10 @@ test "an entry comes back if it gains a use or an excerpt changes, but not if it
 
     """
 
-  with_tool(() => {
-    write_file("seen.txt", earlier)
-    expect run_command("-k seen.txt -d", input: input) == CommandResult { stdout: expected }
-  })
+  expect report_of("-k seen.txt -d", input, [("seen.txt", earlier)]) == expected
 }
 
-test "an entry comes back if its distance falls below half" with scenarios {
+test "an entry comes back if its distance falls below half" {
   earlier = """
     ECHOES
 
@@ -654,13 +622,10 @@ test "an entry comes back if its distance falls below half" with scenarios {
 
     """
 
-  with_tool(() => {
-    write_file("seen.txt", earlier)
-    expect run_command("-k seen.txt", input: input) == CommandResult { stdout: expected }
-  })
+  expect report_of("-k seen.txt", input, [("seen.txt", earlier)]) == expected
 }
 
-test "kept entries from several files are listed on request" with scenarios {
+test "kept entries from several files are listed on request" {
   first = """
     4. "gossamer" twice, 29 words apart (score 79)
     3:37       …over the water meadow like [gossamer]. Ines carried the storm…
@@ -726,14 +691,13 @@ test "kept entries from several files are listed on request" with scenarios {
 
     """
 
-  with_tool(() => {
-    write_file("a.txt", "\u{feff}" + first.replace("\n", "\r\n"))
-    write_file("b.txt", second)
-    expect run_command("-d -k a.txt -k b.txt", input: ferry) == CommandResult { stdout: expected }
-  })
+  expect report_of("-d -k a.txt -k b.txt", ferry, [
+    ("a.txt", "\u{feff}" + first.replace("\n", "\r\n")),
+    ("b.txt", second),
+  ]) == expected
 }
 
-test "split, spared and interrupted entries keep nothing" with scenarios {
+test "split, spared and interrupted entries keep nothing" {
   earlier = """
     4. "gossamer" twice, 29 words apart (score 79)
        3:37       …over the water meadow like [gossamer]. Ines carried the storm…
@@ -786,13 +750,10 @@ test "split, spared and interrupted entries keep nothing" with scenarios {
 
     """
 
-  with_tool(() => {
-    write_file("keep.txt", earlier)
-    expect run_command("-k keep.txt", input: ferry) == CommandResult { stdout: expected }
-  })
+  expect report_of("-k keep.txt", ferry, [("keep.txt", earlier)]) == expected
 }
 
-test "one saved entry keeps each copy of a passage" with scenarios {
+test "one saved entry keeps each copy of a passage" {
   earlier = """
     ECHOES
 
@@ -820,47 +781,36 @@ test "one saved entry keeps each copy of a passage" with scenarios {
 
     """
 
-  with_tool(() => {
-    write_file("keep.txt", earlier)
-    expect run_command("-k keep.txt", input: input) == CommandResult { stdout: expected }
-  })
+  expect report_of("-k keep.txt", input, [("keep.txt", earlier)]) == expected
 }
 
-test "a file to keep is refused as an ignore list is" with scenarios {
-  with_tool(() => {
-    write_file("zero", "one\ncaf\u{0}")
-    write_file("latin", concat(["one\ncaf", [u8(0xe9)]]))
-    for name in ["missing.txt", "zero", "latin", "."] {
-      refusal = run_command("-k {name}", input: "A moth. Her moth.\n")
-      expect refusal.exit_code == 2 and refusal.stdout == "" and refusal.stderr.contains(name)
-      expect refusal == run_command("-i {name} story")
-    }
-  })
+test "a file to keep that can't be read is refused as an ignore list is" {
+  for name in ["missing.txt", "."] {
+    refusal = run_once("-k {name}", "A moth. Her moth.\n")
+    expect refusal.exit_code == 2 and refusal.stdout == "" and refusal.stderr.contains(name)
+    expect refusal == run_once("-i {name} story")
+  }
 }
 
-test "an empty file keeps nothing, and an entry ends with its file" with scenarios {
-  with_tool(() => {
-    report = run_command("story").stdout
-    at = report.find_bytes("   1:14") else panic("that's the first use")
-    write_file("empty", "")
-    write_file("head", report[..at])
-    write_file("rest", report[at..])
-    expect run_command("-k empty story").stdout == report.replace("spared.", "spared, 0 kept.")
-    expect run_command("-k head -k rest story").stdout.starts_with("ECHOES\n\n1. \"gossamer\"")
-  })
+test "an empty file keeps nothing, and an entry ends with its file" {
+  report = report_of("story")
+  expect report_of("-k empty story", files: [("empty", "")])
+    == report.replace("spared.", "spared, 0 kept.")
+
+  at = report.find_bytes("   1:14") else panic("that's the first use")
+  expect report_of("-k head -k rest story", files: [("head", report[..at]), ("rest", report[at..])])
+    .starts_with("ECHOES\n\n1. \"gossamer\"")
 }
 
-test "a spared repeat is never kept, even by an entry with a score" with scenarios {
+test "a spared repeat is never kept, even by an entry with a score" {
   input = "A deep, deep well."
-  with_tool(() => {
-    report = run_command("-d", input: input).stdout
-    write_file("seen", report.replace("a doubling", "score 100"))
-    expect run_command("-d -k seen", input: input).stdout
-      == report.replace("spared.", "spared, 0 kept.")
-  })
+  report = report_of("-d", input)
+  seen = report.replace("a doubling", "score 100")
+  expect report_of("-d -k seen", input, [("seen", seen)])
+    == report.replace("spared.", "spared, 0 kept.")
 }
 
-test "a comment's words aren't searched or counted" with scenarios {
+test "a comment's words aren't searched or counted" {
   input = """
     A gossamer thread hung from the gate. <!-- gossamer again? -->
 
@@ -871,12 +821,10 @@ test "a comment's words aren't searched or counted" with scenarios {
 
     """
 
-  with_tool(() => {
-    expect run_command("", input: input) == CommandResult { stdout: expected }
-  })
+  expect report_of("", input) == expected
 }
 
-test "a comment adds nothing to a distance" with scenarios {
+test "a comment adds nothing to a distance" {
   input = """
     The kestrel hung over the weir. <!-- Does a kestrel hunt at dusk? Check. -->
     Then the kestrel was gone.
@@ -894,12 +842,10 @@ test "a comment adds nothing to a distance" with scenarios {
 
     """
 
-  with_tool(() => {
-    expect run_command("-w 7", input: input) == CommandResult { stdout: expected }
-  })
+  expect report_of("-w 7", input) == expected
 }
 
-test "a comment separates words, and a phrase may run across it" with scenarios {
+test "a comment separates words, and a phrase may run across it" {
   input = """
     She raised the storm <!-- or hurricane? -->
     lantern and waited.
@@ -918,12 +864,10 @@ test "a comment separates words, and a phrase may run across it" with scenarios 
 
     """
 
-  with_tool(() => {
-    expect run_command("", input: input) == CommandResult { stdout: expected }
-  })
+  expect report_of("", input) == expected
 }
 
-test "a comment has no say in what's a name" with scenarios {
+test "a comment has no say in what's a name" {
   input = """
     She waved to Mark. <!-- mark this for later -->
     Nobody else had seen Mark.
@@ -937,12 +881,10 @@ test "a comment has no say in what's a name" with scenarios {
 
     """
 
-  with_tool(() => {
-    expect run_command("-d", input: input) == CommandResult { stdout: expected }
-  })
+  expect report_of("-d", input) == expected
 }
 
-test "a comment beside or above a heading leaves it a break" with scenarios {
+test "a comment beside or above a heading leaves it a break" {
   note = "This is too slow, so cut the walk to the mill and start it at the gate"
   input = """
     A moth.
@@ -962,12 +904,10 @@ test "a comment beside or above a heading leaves it a break" with scenarios {
 
     """
 
-  with_tool(() => {
-    expect run_command("", input: input) == CommandResult { stdout: expected }
-  })
+  expect report_of("", input) == expected
 }
 
-test "a line may have several comments, which don't nest" with scenarios {
+test "a line may have several comments, which don't nest" {
   input = """
     A moth <!-- one moth --> flew <!-- two <!-- moths --> home --> late.
 
@@ -978,12 +918,10 @@ test "a line may have several comments, which don't nest" with scenarios {
 
     """
 
-  with_tool(() => {
-    expect run_command("", input: input) == CommandResult { stdout: expected }
-  })
+  expect report_of("", input) == expected
 }
 
-test "a comment that isn't closed on its line is prose" with scenarios {
+test "a comment that isn't closed on its line is prose" {
   input = """
     A moth flew in. <!-- is the
     moth too much? -->
@@ -1001,12 +939,10 @@ test "a comment that isn't closed on its line is prose" with scenarios {
 
     """
 
-  with_tool(() => {
-    expect run_command("", input: input) == CommandResult { stdout: expected }
-  })
+  expect report_of("", input) == expected
 }
 
-test "a long comment doesn't bring back a kept entry" with scenarios {
+test "a long comment doesn't bring back a kept entry" {
   note = "Is it brass or tin? It was tin in the first draft, and brass at the café. "
   input = """
     Her lantern stood there. <!-- {note.repeat(4)}-->
@@ -1036,44 +972,25 @@ test "a long comment doesn't bring back a kept entry" with scenarios {
 
     """
 
-  with_tool(() => {
-    write_file("kept.txt", kept)
-    expect run_command("-k kept.txt -d", input: input) == CommandResult { stdout: expected }
-  })
+  expect report_of("-k kept.txt -d", input, [("kept.txt", kept)]) == expected
 }
 
-test "a use after a comment has the column where it was written" with scenarios {
+test "a use after a comment has the column where it was written" {
   input = "<!-- café -->A moth <!-- again? --> met<!---->a moth.\n"
-  with_tool(() => {
-    typed = run_command("", input: " A moth   met a moth.\n").stdout
-    expected = typed.replace("1:17", "1:49").replace("1:4 ", "1:16")
-    expect expected != typed and run_command("", input: input) == CommandResult { stdout: expected }
-  })
+  typed = report_of("", " A moth   met a moth.\n")
+  expected = typed.replace("1:17", "1:49").replace("1:4 ", "1:16")
+  expect expected != typed and report_of("", input) == expected
 }
 
-test "ignore lists and saved reports have no Markdown comments" with scenarios {
-  with_tool(() => {
-    write_file("ignore.txt", "<!-- door gossamer -->")
-    expect run_command("-i ignore.txt story").stdout.starts_with("15 words: 0 echoes,")
+test "ignore lists and saved reports have no Markdown comments" {
+  expect report_of("-i ignore.txt story", files: [("ignore.txt", "<!-- door gossamer -->")])
+    .starts_with("15 words: 0 echoes,")
 
-    write_file("kept.txt", run_command("story").stdout.replace("mist was", "mist<!---->was"))
-    expect run_command("-k kept.txt story").stdout.ends_with(" 0 kept.\n")
-  })
+  seen = report_of("story").replace("mist was", "mist<!---->was")
+  expect report_of("-k kept.txt story", files: [("kept.txt", seen)]).ends_with(" 0 kept.\n")
 }
 
-test "a fault inside a comment is refused" with scenarios {
-  with_tool(() => {
-    for byte in [u8(0), 0xe9] {
-      write_file("bad", concat(["<!---->a<!-- caf", [byte], " -->"]))
-      expect run_command("bad") == CommandResult {
-        exit_code: 2,
-        stderr: "echoes: bad isn't plain UTF-8 text, at line 1, column 17\n",
-      }
-    }
-  })
-}
-
-test "a contraction of grammar words doesn't echo" with scenarios {
+test "a contraction of grammar words doesn't echo" {
   input = """
     She would've gone, but he would’ve stayed.
     I shouldn't've, and you shouldn't've either.
@@ -1087,12 +1004,10 @@ test "a contraction of grammar words doesn't echo" with scenarios {
 
     """
 
-  with_tool(() => {
-    expect run_command("-d", input: input) == CommandResult { stdout: expected }
-  })
+  expect report_of("-d", input) == expected
 }
 
-test "a repeated dialogue tag is an echo" with scenarios {
+test "a repeated dialogue tag is an echo" {
   input = """
     "Who is it?" I whispered. Nobody came. "Is that you?" I whispered.
 
@@ -1109,13 +1024,10 @@ test "a repeated dialogue tag is an echo" with scenarios {
 
     """
 
-  with_tool(() => {
-    expect run_command("-d", input: input) == CommandResult { stdout: expected }
-  })
+  expect report_of("-d", input) == expected
 }
 
-test "a tag may start with a name or a title, and is only a refrain along with its speech"
-    with scenarios {
+test "a tag may start with a name or a title, and is only a refrain along with its speech" {
   input = """
     “Run!” Tom bellowed. We looked at Tom. “Faster…” Tom bellowed.
 
@@ -1154,12 +1066,10 @@ test "a tag may start with a name or a title, and is only a refrain along with i
 
     """
 
-  with_tool(() => {
-    expect run_command("", input: input) == CommandResult { stdout: expected }
-  })
+  expect report_of("", input) == expected
 }
 
-test "a comment can mark a chapter break" with scenarios {
+test "a comment can mark a chapter break" {
   input = """
     A moth.
 
@@ -1178,13 +1088,10 @@ test "a comment can mark a chapter break" with scenarios {
 
     """
 
-  with_tool(() => {
-    expect run_command("-c '<!-- scene' -c '* * *'", input: input)
-      == CommandResult { stdout: expected }
-  })
+  expect report_of("-c '<!-- scene' -c '* * *'", input) == expected
 }
 
-test "a marker that ends in a space doesn't match a longer word" with scenarios {
+test "a marker that ends in a space doesn't match a longer word" {
   input = """
     Day 1
 
@@ -1207,13 +1114,10 @@ test "a marker that ends in a space doesn't match a longer word" with scenarios 
 
     """
 
-  with_tool(() => {
-    expect run_command("-c 'Day '", input: input) == CommandResult { stdout: expected }
-  })
+  expect report_of("-c 'Day '", input) == expected
 }
 
-test "a run of openings is listed though its first or last sentences repeat in another way"
-    with scenarios {
+test "a run of openings is listed though its first or last sentences repeat in another way" {
   input = """
     The ferry came. The ferry left. The rain began. She cursed the ferry.
 
@@ -1253,12 +1157,10 @@ test "a run of openings is listed though its first or last sentences repeat in a
 
     """
 
-  with_tool(() => {
-    expect run_command("-d", input: input) == CommandResult { stdout: expected }
-  })
+  expect report_of("-d", input) == expected
 }
 
-test "a name that folds with an ordinary word is still a name, and a separate word" with scenarios {
+test "a name that folds with an ordinary word is still a name, and a separate word" {
   input = """
     He carried it to Carrie, and Carrie's aunt carries it now.
 
@@ -1281,12 +1183,10 @@ test "a name that folds with an ordinary word is still a name, and a separate wo
 
     """
 
-  with_tool(() => {
-    expect run_command("-d", input: input) == CommandResult { stdout: expected }
-  })
+  expect report_of("-d", input) == expected
 }
 
-test "only its own spelling in lower case stops a name" with scenarios {
+test "only its own spelling in lower case stops a name" {
   input = """
     She marked a rose.
 
@@ -1313,38 +1213,29 @@ test "only its own spelling in lower case stops a name" with scenarios {
 
     """
 
-  with_tool(() => {
-    expect run_command("-d", input: input) == CommandResult { stdout: expected }
-  })
+  expect report_of("-d", input) == expected
 }
 
-test "bad options and unreadable files exit with 2" with scenarios {
-  with_tool(() => {
-    missing = CommandResult { exit_code: 2, stderr: "echoes: \"x\": no such file or folder\n" }
-    expect run_command("x") == missing and run_command("-i x story") == missing
-    expect run_command("-w 0 story").exit_code == 2
-    expect run_command("--chapter= story").exit_code == 2
-
-    for byte in [u8(0), 0xe9] {
-      write_file("bad", concat(["one\ncaf", [byte]]))
-      expect run_command("bad") == CommandResult {
-        exit_code: 2,
-        stderr: "echoes: bad isn't plain UTF-8 text, at line 2, column 4\n",
-      }
-    }
-  })
+test "bad options and unreadable files exit with 2" {
+  missing = CommandResult { exit_code: 2, stderr: "echoes: \"x\": no such file or folder\n" }
+  expect run_once("x") == missing and run_once("-i x story") == missing
+  expect run_once("-w 0 story").exit_code == 2
+  expect run_once("--chapter= story").exit_code == 2
 }
 
-test "a byte-order mark isn't a column of a fault's position" with scenarios {
-  with_tool(() => {
-    for byte in [u8(0), 0xe9] {
-      write_file("bad", concat(["\u{feff}caf", [byte]]))
-      expect run_command("bad").stderr.ends_with("at line 1, column 4\n")
-    }
-  })
+test "a file that isn't text is refused at its fault, even after a byte-order mark or in a comment" {
+  (before, after, position) = each(
+    ("one\ncaf", "", "line 2, column 4"),
+    ("\u{feff}caf", "", "line 1, column 4"),
+    ("<!---->a<!-- caf", " -->", "line 1, column 17"),
+  )
+
+  bad = concat([before, [each(u8(0), u8(0xe9))], after])
+  expect run_once(each("bad", "-i bad story", "-k bad"), "A moth. Her moth.\n", [("bad", bad)])
+    == CommandResult { exit_code: 2, stderr: "echoes: bad isn't plain UTF-8 text, at {position}\n" }
 }
 
-test "a reader that goes away ends the tool with 141" with scenarios {
+test "a reader that goes away ends the tool with 141" {
   with_tool(() => {
     process = start_command("story")
     process.close_output()
@@ -1352,24 +1243,18 @@ test "a reader that goes away ends the tool with 141" with scenarios {
   })
 }
 
-test "damaged input is only refused if it's no longer text" (at: u8, byte: u8) with scenarios {
+test "damaged input is only refused if it's no longer text" (at: u8, byte: u8) {
   var damaged = copy story.bytes
   damaged[at % damaged.size] = byte
   is_text = byte != 0 and damaged.utf8() is not none
-  with_tool(() => {
-    write_file("damaged", damaged)
-    expect run_command("damaged").exit_code == if is_text { 0 } else { 2 }
-  })
+  expect run_once("damaged", files: [("damaged", damaged)]).exit_code == if is_text { 0 } else { 2 }
 }
 
-test "the report is the plain version's" (seed: u32, size: u8, reach: u8) with scenarios {
+test "the report is the plain version's" (seed: u32, size: u8, reach: u8) {
   input = samples.manuscript(seed, size) + each("", "\n#\n{samples.crowded(seed)}")
   window = Int(reach) + 1
   plain = plain_manuscript.Manuscript(input, "door", ["* * *"])
   layout = plain_report.Layout { top: none, lists_deliberate: true }
   expected = plain_report.render(plain, plain_echoes.find(plain, window), layout)
-  with_tool(() => {
-    expect run_command("-a -d -i doors -c '* * *' -w {window}", input: input)
-      == CommandResult { stdout: expected }
-  })
+  expect report_of("-a -d -i doors -c '* * *' -w {window}", input) == expected
 }
