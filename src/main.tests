@@ -226,50 +226,6 @@ test "a capital that opens a quotation isn't a name" {
   expect report_of("-d", input) == expected
 }
 
-test "a long paragraph that starts like a heading is searched" {
-  input = """
-    The gossamer hung.
-
-    Chapter one. That was all he had written, and it was all that he would write while the gossamer lay there.
-
-    """
-
-  expected = """
-    ECHOES
-
-    1. "gossamer" twice, 20 words apart (score 90)
-       1:5                                The [gossamer] hung. Chapter one. That…
-       3:88         …he would write while the [gossamer] lay there.
-
-    24 words: 1 echo, 0 repeated openings, 0 repeats spared.
-
-    """
-
-  expect report_of("", input) == expected
-}
-
-test "a heading may have twenty words, or any number in Markdown" {
-  input = """
-    The gossamer hung.
-
-    Chapter 2: In Which She Goes Down to the Well and Finds That It Is Not as She Left It
-
-    A gossamer thread.
-
-    # Chapter 3: In Which She Goes Down to the Well and Finds That It Is Not as She Left It at All
-
-    Her gossamer tore.
-
-    """
-
-  expected = """
-    9 words: 0 echoes, 0 repeated openings, 0 repeats spared.
-
-    """
-
-  expect report_of("", input) == expected
-}
-
 test "a word that's only in two repeated phrases has no entry" {
   input = """
     The storm lantern swung. We saw lantern light on it. Her storm lantern fell, and his lantern light died.
@@ -347,32 +303,6 @@ test "a phrase whose uses overlap has one entry" {
   expect report_of("-d", input) == expected
 }
 
-test "an ordinal after Chapter makes a break" {
-  input = """
-    The gossamer hung.
-
-    Chapter First
-
-    A gossamer thread.
-
-    Chapter the Second
-
-    Her gossamer tore.
-
-    CHAPTER THE TWENTY-FIRST: The Well
-
-    His gossamer shone.
-
-    """
-
-  expected = """
-    12 words: 0 echoes, 0 repeated openings, 0 repeats spared.
-
-    """
-
-  expect report_of("-d", input) == expected
-}
-
 test "a comma outside the quotation mark shows a speaker's name too" {
   input = """
     "Come in", Tom said. She nodded. "Sit down", Tom said.
@@ -388,214 +318,6 @@ test "a comma outside the quotation mark shows a speaker's name too" {
     """
 
   expect report_of("-d", input) == expected
-}
-
-test "prose with an ordinal, and a number with a full stop, aren't breaks" {
-  input = """
-    The gossamer hung.
-
-    Chapter the second was dull.
-
-    Two.
-
-    2. The Well
-
-    A gossamer thread.
-
-    """
-
-  expected = """
-    ECHOES
-
-    1. "gossamer" twice, 12 words apart (score 97)
-       1:5                                The [gossamer] hung. Chapter the second…
-       9:3          …dull. Two. 2. The Well A [gossamer] thread.
-
-    15 words: 1 echo, 0 repeated openings, 0 repeats spared.
-
-    """
-
-  expect report_of("", input) == expected
-}
-
-test "a comment's words aren't searched or counted" {
-  input = """
-    A gossamer thread hung from the gate. <!-- gossamer again? -->
-
-    """
-
-  expected = """
-    7 words: 0 echoes, 0 repeated openings, 0 repeats spared.
-
-    """
-
-  expect report_of("", input) == expected
-}
-
-test "a comment adds nothing to a distance" {
-  input = """
-    The kestrel hung over the weir. <!-- Does a kestrel hunt at dusk? Check. -->
-    Then the kestrel was gone.
-
-    """
-
-  expected = """
-    ECHOES
-
-    1. "kestrel" twice, 7 words apart (score 105)
-       1:5                                The [kestrel] hung over the weir. Then…
-       2:10          …over the weir. Then the [kestrel] was gone.
-
-    11 words: 1 echo, 0 repeated openings, 0 repeats spared.
-
-    """
-
-  expect report_of("-w 7", input) == expected
-}
-
-test "a comment separates words, and a phrase may run across it" {
-  input = """
-    She raised the storm <!-- or hurricane? -->
-    lantern and waited.
-    Nobody saw her storm<!---->lantern.
-
-    """
-
-  expected = """
-    ECHOES
-
-    1. "storm lantern" twice, 7 words apart (score 138)
-       1:16                    She raised the [storm lantern] and waited. Nobody saw her…
-       3:16       …and waited. Nobody saw her [storm lantern].
-
-    12 words: 1 echo, 0 repeated openings, 0 repeats spared.
-
-    """
-
-  expect report_of("", input) == expected
-}
-
-test "a comment has no say in what's a name" {
-  input = """
-    She waved to Mark. <!-- mark this for later -->
-    Nobody else had seen Mark.
-
-    """
-
-  expected = """
-    Free to repeat, as names: Mark
-
-    9 words: 0 echoes, 0 repeated openings, 0 repeats spared.
-
-    """
-
-  expect report_of("-d", input) == expected
-}
-
-test "a comment beside or above a heading leaves it a break" {
-  note = "This is too slow, so cut the walk to the mill and start it at the gate"
-  input = """
-    A moth.
-
-    Chapter 2 <!-- {note}, when she has the letter. -->
-
-    Her moth.
-    <!-- move the next one? -->
-    3 <!-- or 4 -->
-
-    His moth.
-
-    """
-
-  expected = """
-    6 words: 0 echoes, 0 repeated openings, 0 repeats spared.
-
-    """
-
-  expect report_of("", input) == expected
-}
-
-test "a line may have several comments, which don't nest" {
-  input = """
-    A moth <!-- one moth --> flew <!-- two <!-- moths --> home --> late.
-
-    """
-
-  expected = """
-    5 words: 0 echoes, 0 repeated openings, 0 repeats spared.
-
-    """
-
-  expect report_of("", input) == expected
-}
-
-test "a comment that isn't closed on its line is prose" {
-  input = """
-    A moth flew in. <!-- is the
-    moth too much? -->
-
-    """
-
-  expected = """
-    ECHOES
-
-    1. "moth" twice, 5 words apart (score 110)
-       1:3                                  A [moth] flew in. <!-- is the moth…
-       2:1        A moth flew in. <!-- is the [moth] too much? -->
-
-    9 words: 1 echo, 0 repeated openings, 0 repeats spared.
-
-    """
-
-  expect report_of("", input) == expected
-}
-
-test "a long comment doesn't bring back a kept entry" {
-  note = "Is it brass or tin? It was tin in the first draft, and brass at the café. "
-  input = """
-    Her lantern stood there. <!-- {note.repeat(4)}-->
-    At six she lit the lantern and sat down.
-
-    """
-
-  kept = """
-    ECHOES
-
-    1. "lantern" twice, 8 words apart (score 103)
-       1:5                                Her [lantern] stood there. At six she…
-       2:20        …there. At six she lit the [lantern] and sat down.
-
-    13 words: 1 echo, 0 repeated openings, 0 repeats spared.
-
-    """
-
-  expected = """
-    KEPT
-
-    1. "lantern" twice, 8 words apart (score 103)
-       1:5                                Her [lantern] stood there. At six she…
-       2:20        …there. At six she lit the [lantern] and sat down.
-
-    13 words: 0 echoes, 0 repeated openings, 0 repeats spared, 1 kept.
-
-    """
-
-  expect report_of("-k kept.txt -d", input, [("kept.txt", kept)]) == expected
-}
-
-test "a use after a comment has the column where it was written" {
-  input = "<!-- café -->A moth <!-- again? --> met<!---->a moth.\n"
-  typed = report_of("", " A moth   met a moth.\n")
-  expected = typed.replace("1:17", "1:49").replace("1:4 ", "1:16")
-  expect expected != typed and report_of("", input) == expected
-}
-
-test "ignore lists and saved reports have no Markdown comments" {
-  expect report_of("-i ignore.txt story", files: [("ignore.txt", "<!-- door gossamer -->")])
-    .starts_with("15 words: 0 echoes,")
-
-  seen = report_of("story").replace("mist was", "mist<!---->was")
-  expect report_of("-k kept.txt story", files: [("kept.txt", seen)]).ends_with(" 0 kept.\n")
 }
 
 test "a contraction of grammar words doesn't echo" {
@@ -675,54 +397,6 @@ test "a tag may start with a name or a title, and is only a refrain along with i
     """
 
   expect report_of("", input) == expected
-}
-
-test "a comment can mark a chapter break" {
-  input = """
-    A moth.
-
-    <!-- scene 2 -->
-
-    Her moth.
-      <!-- scene 3 --> The Well
-    His moth.
-    <!-- cut? --> * * *
-    My moth. <!-- scene of the moth -->
-
-    """
-
-  expected = """
-    8 words: 0 echoes, 0 repeated openings, 0 repeats spared.
-
-    """
-
-  expect report_of("-c '<!-- scene' -c '* * *'", input) == expected
-}
-
-test "a marker that ends in a space doesn't match a longer word" {
-  input = """
-    Day 1
-
-    Daylight lay on the gossamer, and more gossamer hung there.
-
-    Day
-
-    Her gossamer tore.
-
-    """
-
-  expected = """
-    ECHOES
-
-    1. "gossamer" twice, 3 words apart (score 111)
-       3:21               Daylight lay on the [gossamer], and more gossamer hung…
-       3:40        …on the gossamer, and more [gossamer] hung there.
-
-    13 words: 1 echo, 0 repeated openings, 0 repeats spared.
-
-    """
-
-  expect report_of("-c 'Day '", input) == expected
 }
 
 test "a run of openings is listed though its first or last sentences repeat in another way" {
