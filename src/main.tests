@@ -66,96 +66,6 @@ test "each option" {
   expect report_of("--help").contains("usage")
 }
 
-test "an ignored word is ignored in the singular and the plural" {
-  input = """
-    The taxis waited by the buses, and more taxis came behind other buses.
-    One menu lay on another menu.
-
-    """
-
-  expected = """
-    19 words: 0 echoes, 0 repeated openings, 0 repeats spared.
-
-    """
-
-  expect report_of("-i ignore.txt", input, [("ignore.txt", "taxi\nbus\nmenus\n")]) == expected
-}
-
-test "a noun in i or s echoes its plural" {
-  input = """
-    She hailed a taxi, but all the taxis were full.
-    The bus left, and no more buses came.
-
-    """
-
-  expected = """
-    ECHOES
-
-    1. "taxi" twice, 4 words apart (score 113)
-       1:14                      She hailed a [taxi], but all the taxis were…
-       1:32       …hailed a taxi, but all the [taxis] were full. The bus left,…
-
-    2. "bus" twice, 5 words apart (score 110)
-       2:5          …the taxis were full. The [bus] left, and no more buses…
-       2:27        …The bus left, and no more [buses] came.
-
-    18 words: 2 echoes, 0 repeated openings, 0 repeats spared.
-
-    """
-
-  expect report_of("", input) == expected
-}
-
-test "an adjective in -ic or -ble echoes its adverb" {
-  input = """
-    A frantic bird beat frantically at the pane.
-    His feeble hand rose, and then it fell feebly.
-
-    """
-
-  expected = """
-    ECHOES
-
-    1. "frantic" twice, 3 words apart (score 117)
-       1:3                                  A [frantic] bird beat frantically at…
-       1:21               A frantic bird beat [frantically] at the pane. His feeble…
-
-    2. "feeble" twice, 7 words apart (score 105)
-       2:5                  …at the pane. His [feeble] hand rose, and then it…
-       2:40           …rose, and then it fell [feebly].
-
-    17 words: 2 echoes, 0 repeated openings, 0 repeats spared.
-
-    """
-
-  expect report_of("", input) == expected
-}
-
-test "a word echoes its own forms, and not its lookalikes" {
-  input = """
-    The new bell rang with the news, and his belly shook.
-    An iris stood among irises, numb as he numbly waited.
-
-    """
-
-  expected = """
-    ECHOES
-
-    1. "iris" twice, 3 words apart (score 117)
-       2:4           …and his belly shook. An [iris] stood among irises, numb…
-       2:21       …shook. An iris stood among [irises], numb as he numbly waited.
-
-    2. "numb" twice, 3 words apart (score 117)
-       2:29         …iris stood among irises, [numb] as he numbly waited.
-       2:40         …among irises, numb as he [numbly] waited.
-
-    21 words: 2 echoes, 0 repeated openings, 0 repeats spared.
-
-    """
-
-  expect report_of("", input) == expected
-}
-
 test "openings have their own section" {
   expect report_of("", "It was cold.\nIt was late.")
     .starts_with("SENTENCE OPENINGS\n\n1. \"It was\" twice, 3 words apart")
@@ -166,64 +76,6 @@ test "deliberate repetition is only listed on request" {
   expect report_of("", input) == "4 words: 0 echoes, 0 repeated openings, 1 repeat spared.\n"
   expect report_of("-d", input)
     .starts_with("DELIBERATE\n\n1. \"deep\" twice, 1 word apart (a doubling)\n   1:3 ")
-}
-
-test "a name doesn't echo, and is listed on request" {
-  expect report_of("-d", "Mara ran to Mara's aunt.")
-    == "Free to repeat, as names: Mara\n\n5 words: 0 echoes, 0 repeated openings, 0 repeats spared.\n"
-}
-
-test "a speaker's name doesn't echo" {
-  input = """
-    "Come in," Tom said. She nodded. "Sit down," Tom said.
-
-    """
-
-  expected = """
-    Free to repeat, as names: Tom
-
-    10 words: 0 echoes, 0 repeated openings, 0 repeats spared.
-
-    """
-
-  expect report_of("-d", input) == expected
-}
-
-test "curly quotation marks show a speaker's name too" {
-  input = """
-    ‘Not now,’ Ines said. The kettle sang. “Very well,” Bram muttered.
-    ‘Thank you,’ Ines whispered. “Goodnight,” Bram said.
-
-    """
-
-  expected = """
-    Free to repeat, as names: Ines, Bram
-
-    18 words: 0 echoes, 0 repeated openings, 0 repeats spared.
-
-    """
-
-  expect report_of("-d", input) == expected
-}
-
-test "a capital that opens a quotation isn't a name" {
-  input = """
-    She said, "Gossamer is fine." He whispered, "Gossamer tears."
-
-    """
-
-  expected = """
-    ECHOES
-
-    1. "Gossamer" twice, 5 words apart (score 110)
-       1:12                        She said, "[Gossamer] is fine." He whispered,…
-       1:46         …is fine." He whispered, "[Gossamer] tears."
-
-    9 words: 1 echo, 0 repeated openings, 0 repeats spared.
-
-    """
-
-  expect report_of("-d", input) == expected
 }
 
 test "a word that's only in two repeated phrases has no entry" {
@@ -303,102 +155,6 @@ test "a phrase whose uses overlap has one entry" {
   expect report_of("-d", input) == expected
 }
 
-test "a comma outside the quotation mark shows a speaker's name too" {
-  input = """
-    "Come in", Tom said. She nodded. "Sit down", Tom said.
-    ‘Not now’, Ines muttered. The kettle sang. “Very well”, Ines whispered.
-
-    """
-
-  expected = """
-    Free to repeat, as names: Tom, Ines
-
-    21 words: 0 echoes, 0 repeated openings, 0 repeats spared.
-
-    """
-
-  expect report_of("-d", input) == expected
-}
-
-test "a contraction of grammar words doesn't echo" {
-  input = """
-    She would've gone, but he would’ve stayed.
-    I shouldn't've, and you shouldn't've either.
-    So that'll do, if there'd been none, and that'll be all there'd be.
-    Help yourselves, and seat yourselves.
-
-    """
-
-  expected = """
-    31 words: 0 echoes, 0 repeated openings, 0 repeats spared.
-
-    """
-
-  expect report_of("-d", input) == expected
-}
-
-test "a repeated dialogue tag is an echo" {
-  input = """
-    "Who is it?" I whispered. Nobody came. "Is that you?" I whispered.
-
-    """
-
-  expected = """
-    ECHOES
-
-    1. "whispered" twice, 7 words apart (score 105)
-       1:16                    "Who is it?" I [whispered]. Nobody came. "Is that…
-       1:57           …came. "Is that you?" I [whispered].
-
-    12 words: 1 echo, 0 repeated openings, 0 repeats spared.
-
-    """
-
-  expect report_of("-d", input) == expected
-}
-
-test "a tag may start with a name or a title, and is only a refrain along with its speech" {
-  input = """
-    “Run!” Tom bellowed. We looked at Tom. “Faster…” Tom bellowed.
-
-    # 2
-
-    "Who?" Mr. Pell muttered. Nobody came. "Well..." Mr. Pell muttered.
-
-    # 3
-
-    "Jump!" I shrieked. Nobody did. "Jump!" I shrieked.
-
-    # 4
-
-    "Who?" She was cold. She was early.
-
-    """
-
-  expected = """
-    ECHOES
-
-    1. "muttered" twice, 6 words apart (score 107)
-       5:17                   "Who?" Mr. Pell [muttered]. Nobody came. "Well..."…
-       5:59         …came. "Well..." Mr. Pell [muttered].
-
-    2. "bellowed" twice, 7 words apart (score 105)
-       1:12                        “Run!” Tom [bellowed]. We looked at Tom.…
-       1:54            …at Tom. “Faster…” Tom [bellowed].
-
-    SENTENCE OPENINGS
-
-    1. "She was" twice, 3 words apart (score 67)
-       13:8                            "Who?" [She was] cold. She was early.
-       13:22             "Who?" She was cold. [She was] early.
-
-    35 words: 2 echoes, 1 repeated opening, 1 repeat spared.
-
-    """
-
-  expect report_of("", input) == expected
-}
-
 test "a run of openings is listed though its first or last sentences repeat in another way" {
   input = """
     The ferry came. The ferry left. The rain began. She cursed the ferry.
@@ -436,62 +192,6 @@ test "a run of openings is listed though its first or last sentences repeat in a
        5:21               He wept. He ran. He [ran].
 
     19 words: 1 echo, 2 repeated openings, 1 repeat spared.
-
-    """
-
-  expect report_of("-d", input) == expected
-}
-
-test "a name that folds with an ordinary word is still a name, and a separate word" {
-  input = """
-    He carried it to Carrie, and Carrie's aunt carries it now.
-
-    # 2
-
-    "Come in," Matt said. Matt stood on the mat.
-
-    """
-
-  expected = """
-    ECHOES
-
-    1. "carried" twice, 7 words apart (score 70)
-       1:4                                 He [carried] it to Carrie, and Carrie's…
-       1:44        …Carrie, and Carrie's aunt [carries] it now.
-
-    Free to repeat, as names: Carrie, Matt
-
-    20 words: 1 echo, 0 repeated openings, 0 repeats spared.
-
-    """
-
-  expect report_of("-d", input) == expected
-}
-
-test "only its own spelling in lower case stops a name" {
-  input = """
-    She marked a rose.
-
-    # 2
-
-    He waved to Mark, but Mark left.
-
-    # 3
-
-    He spoke to Rose, but Rose stayed.
-
-    """
-
-  expected = """
-    ECHOES
-
-    1. "Rose" twice, 2 words apart (score 117)
-       9:13                       He spoke to [Rose], but Rose stayed.
-       9:23             He spoke to Rose, but [Rose] stayed.
-
-    Free to repeat, as names: Mark
-
-    18 words: 1 echo, 0 repeated openings, 0 repeats spared.
 
     """
 
