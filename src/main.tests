@@ -1,4 +1,5 @@
-// These tests run the real main on a simulated machine.
+// Runs the real main on a simulated machine. These tests are about options, files and exit codes,
+// and those in command/ are about what the report says.
 import server/scenarios { CommandResult, run_command, start_command, write_file }
 import ./plain/echoes as plain_echoes
 import ./plain/manuscript as plain_manuscript
@@ -64,138 +65,6 @@ test "each option" {
   expect report_of("-n 1 story").contains("said.\n\n…and 1 more, which --all lists.\n")
   expect run_once("-n 1 --all story") == run_once("story")
   expect report_of("--help").contains("usage")
-}
-
-test "openings have their own section" {
-  expect report_of("", "It was cold.\nIt was late.")
-    .starts_with("SENTENCE OPENINGS\n\n1. \"It was\" twice, 3 words apart")
-}
-
-test "deliberate repetition is only listed on request" {
-  input = "A deep, deep well."
-  expect report_of("", input) == "4 words: 0 echoes, 0 repeated openings, 1 repeat spared.\n"
-  expect report_of("-d", input)
-    .starts_with("DELIBERATE\n\n1. \"deep\" twice, 1 word apart (a doubling)\n   1:3 ")
-}
-
-test "a word that's only in two repeated phrases has no entry" {
-  input = """
-    The storm lantern swung. We saw lantern light on it. Her storm lantern fell, and his lantern light died.
-
-    """
-
-  expected = """
-    ECHOES
-
-    1. "storm lantern" twice, 10 words apart (score 130)
-       1:5                                The [storm lantern] swung. We saw lantern…
-       1:58         …lantern light on it. Her [storm lantern] fell, and his lantern…
-
-    2. "lantern light" twice, 10 words apart (score 114)
-       1:33            …lantern swung. We saw [lantern light] on it. Her storm lantern…
-       1:86            …lantern fell, and his [lantern light] died.
-
-    19 words: 2 echoes, 0 repeated openings, 0 repeats spared.
-
-    """
-
-  expect report_of("-d", input) == expected
-}
-
-test "a word of two repeated phrases keeps its entry if it's also used alone" {
-  input = """
-    The storm lantern swung. We saw lantern light on it. Her storm lantern fell, and his lantern light died. I had a lantern too.
-
-    """
-
-  expected = """
-    ECHOES
-
-    1. "storm lantern" twice, 10 words apart (score 130)
-       1:5                                The [storm lantern] swung. We saw lantern…
-       1:58         …lantern light on it. Her [storm lantern] fell, and his lantern…
-
-    2. "lantern light" twice, 10 words apart (score 111)
-       1:33            …lantern swung. We saw [lantern light] on it. Her storm lantern…
-       1:86            …lantern fell, and his [lantern light] died. I had a lantern too.
-
-    3. "lantern" 5 times, the closest 4 words apart (score 100)
-       1:11                         The storm [lantern] swung. We saw lantern…
-       1:33            …lantern swung. We saw [lantern] light on it. Her storm…
-       1:64           …light on it. Her storm [lantern] fell, and his lantern…
-       1:86            …lantern fell, and his [lantern] light died. I had a…
-       1:114             …light died. I had a [lantern] too.
-
-    24 words: 3 echoes, 0 repeated openings, 0 repeats spared.
-
-    """
-
-  expect report_of("", input) == expected
-}
-
-test "a phrase whose uses overlap has one entry" {
-  input = """
-    It went drip, drip all night, then drip, drip, drip, and at dawn drip, drip again.
-
-    """
-
-  expected = """
-    ECHOES
-
-    1. "drip, drip" 4 times, the closest 5 words apart (score 120)
-       1:9                            It went [drip, drip] all night, then drip,…
-       1:36       …drip, drip all night, then [drip, drip], drip, and at dawn drip,…
-       1:42       …drip all night, then drip, [drip, drip], and at dawn drip, drip…
-       1:66          …drip, drip, and at dawn [drip, drip] again.
-
-    16 words: 1 echo, 0 repeated openings, 0 repeats spared.
-
-    """
-
-  expect report_of("-d", input) == expected
-}
-
-test "a run of openings is listed though its first or last sentences repeat in another way" {
-  input = """
-    The ferry came. The ferry left. The rain began. She cursed the ferry.
-
-    # 2
-
-    He wept. He ran. He ran.
-
-    """
-
-  expected = """
-    ECHOES
-
-    1. "ferry" 3 times, the closest 3 words apart (score 111)
-       1:5                                The [ferry] came. The ferry left. The…
-       1:21               The ferry came. The [ferry] left. The rain began. She…
-       1:64       …rain began. She cursed the [ferry].
-
-    SENTENCE OPENINGS
-
-    1. "He" 3 times, the closest 2 words apart (score 76)
-       5:1                                    [He] wept. He ran. He ran.
-       5:10                          He wept. [He] ran. He ran.
-       5:18                  He wept. He ran. [He] ran.
-
-    2. "The" 3 times, the closest 3 words apart (score 70)
-       1:1                                    [The] ferry came. The ferry…
-       1:17                   The ferry came. [The] ferry left. The rain…
-       1:33            …came. The ferry left. [The] rain began. She cursed the…
-
-    DELIBERATE
-
-    1. "ran" twice, 2 words apart (a refrain)
-       5:13                       He wept. He [ran]. He ran.
-       5:21               He wept. He ran. He [ran].
-
-    19 words: 1 echo, 2 repeated openings, 1 repeat spared.
-
-    """
-
-  expect report_of("-d", input) == expected
 }
 
 test "bad options and unreadable files exit with 2" {
