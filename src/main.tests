@@ -58,6 +58,22 @@ test "the whole report" {
   expect report_of("", "\u{feff}{story}") == expected
 }
 
+test "a position counts characters and any kind of line end, but no byte-order mark" {
+  input = "\u{feff}\tÉ, a kestrel.\r\nIt fell,\rand “her kestrel” rose.\n"
+  expected = """
+    ECHOES
+
+    1. "kestrel" twice, 5 words apart (score 110)
+       1:7                               É, a [kestrel]. It fell, and “her…
+       3:10       …kestrel. It fell, and “her [kestrel]” rose.
+
+    9 words: 1 echo, 0 repeated openings, 0 repeats spared.
+
+    """
+
+  expect report_of("", input) == expected
+}
+
 test "each option" {
   expect report_of("-w 8 story").contains(": 1 echo,")
   expect report_of("-i doors -i silk story").starts_with("15 words: 0 echoes,")
@@ -84,6 +100,13 @@ test "a file that isn't text is refused at its fault, even after a byte-order ma
   bad = concat([before, [each(u8(0), u8(0xe9))], after])
   expect run_once(each("bad", "-i bad story", "-k bad"), "A moth. Her moth.\n", [("bad", bad)])
     == CommandResult { exit_code: 2, stderr: "echoes: bad isn't plain UTF-8 text, at {position}\n" }
+}
+
+test "standard input is refused if it has a zero byte" {
+  expect run_once("", "A moth.\nHer\u{0} moth.\n") == CommandResult {
+    exit_code: 2,
+    stderr: "echoes: stdin isn't plain UTF-8 text, at line 2, column 4\n",
+  }
 }
 
 test "a reader that goes away ends the tool with 141" {

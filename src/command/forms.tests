@@ -110,3 +110,23 @@ test "an ignored word is ignored in the singular and the plural" {
 
   expect report_of("-i ignore.txt", input, [("ignore.txt", "taxi\nbus\nmenus\n")]) == expected
 }
+
+test "an ignored word can be inside a phrase, and a comment on the list ignores nothing" {
+  input = """
+    A gossamer moth cocoon hung by her gossamer moth cocoon, and one more moth.
+
+    """
+
+  expected = """
+    ECHOES
+
+    1. "gossamer moth cocoon" twice, 6 words apart (score 140)
+       1:3                                  A [gossamer moth cocoon] hung by her gossamer moth…
+       1:36          …moth cocoon hung by her [gossamer moth cocoon], and one more moth.
+
+    14 words: 1 echo, 0 repeated openings, 0 repeats spared.
+
+    """
+
+  expect report_of("-i ignore.txt", input, [("ignore.txt", "MOTHS  # not gossamer\n")]) == expected
+}

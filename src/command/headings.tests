@@ -172,3 +172,36 @@ test "a marker that ends in a space doesn't match a longer word" {
 
   expect report_of("-c 'Day '", input) == expected
 }
+
+test "an underlined title and a lone numeral are breaks, and a scene break isn't" {
+  input = """
+    A moth.
+
+    The Moth
+    ========
+
+    Her moth.
+
+    XII
+
+    His moth.
+
+    * * *
+
+    My moth.
+
+    """
+
+  expected = """
+    ECHOES
+
+    1. "moth" twice, 2 words apart (score 113)
+       10:5                               His [moth]. * * * My moth.
+       14:4                His moth. * * * My [moth].
+
+    8 words: 1 echo, 0 repeated openings, 0 repeats spared.
+
+    """
+
+  expect report_of("", input) == expected
+}

@@ -196,3 +196,46 @@ test "a tag may start with a name or a title, and is only a refrain along with i
 
   expect report_of("", input) == expected
 }
+
+test "a speaker who only follows a question or a cry isn't a name" {
+  input = """
+    "Who?" Tom asked. "Run!" Tom said.
+
+    """
+
+  expected = """
+    ECHOES
+
+    1. "Tom" twice, 3 words apart (score 117)
+       1:8                             "Who?" [Tom] asked. "Run!" Tom said.
+       1:26          "Who?" Tom asked. "Run!" [Tom] said.
+
+    6 words: 1 echo, 0 repeated openings, 0 repeats spared.
+
+    """
+
+  expect report_of("-d", input) == expected
+}
+
+test "a name includes its spelling in capitals, or all its forms if none is in lower case" {
+  input = """
+    The mat lay there. He met Matt. "MATT!" she cried. MATT ran to the mats.
+    We saw Pell, and then the Pells.
+
+    """
+
+  expected = """
+    ECHOES
+
+    1. "mat" twice, 13 words apart (score 96)
+       1:5                                The [mat] lay there. He met Matt.…
+       1:68       …she cried. MATT ran to the [mats]. We saw Pell, and then the…
+
+    Free to repeat, as names: Matt, Pell
+
+    22 words: 1 echo, 0 repeated openings, 0 repeats spared.
+
+    """
+
+  expect report_of("-d", input) == expected
+}

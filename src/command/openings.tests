@@ -51,3 +51,50 @@ test "a run of openings is listed though its first or last sentences repeat in a
 
   expect report_of("-d", input) == expected
 }
+
+test "a run's distance leaves out neighbors that are the same sentence" {
+  input = """
+    It was so very late. It was. It was.
+
+    """
+
+  expected = """
+    SENTENCE OPENINGS
+
+    1. "It was" 3 times, the closest 5 words apart (score 80)
+       1:1                                    [It was] so very late. It was. It…
+       1:22              It was so very late. [It was]. It was.
+       1:30        …was so very late. It was. [It was].
+
+    9 words: 0 echoes, 1 repeated opening, 0 repeats spared.
+
+    """
+
+  expect report_of("", input) == expected
+}
+
+test "an opening is listed if its uses lie in separate uses of a phrase" {
+  input = """
+    He lit the lantern. It was gossamer by the lantern. It was. Gossamer burns.
+
+    """
+
+  expected = """
+    ECHOES
+
+    1. "lantern. It was gossamer" twice, 6 words apart (score 145)
+       1:12                        He lit the [lantern. It was gossamer] by the lantern. It was.…
+       1:44           …It was gossamer by the [lantern. It was. Gossamer] burns.
+
+    SENTENCE OPENINGS
+
+    1. "It was" twice, 6 words apart (score 57)
+       1:21               He lit the lantern. [It was] gossamer by the lantern.…
+       1:53         …gossamer by the lantern. [It was]. Gossamer burns.
+
+    14 words: 1 echo, 1 repeated opening, 0 repeats spared.
+
+    """
+
+  expect report_of("", input) == expected
+}
