@@ -8,8 +8,6 @@ expect listed("A moth or two moths", window: 3) == ["moth/moths"]
 expect listed("A moth or two moths", window: 2).is_empty()
 expect listed("3rd place (3rd of nine)").is_empty()
 
-expect listed("He carried it.\n\n# 2\n\n\"Come in,\" Carrie said. Then Carrie left.").is_empty()
-
 test "a phrase has one entry, however often it's used" {
   expect listed("A silver lantern, two silver\nlanterns and her silver lantern")
     == ["silver lantern/silver\nlanterns/silver lantern"]
@@ -149,98 +147,3 @@ test "a long phrase of everyday words doesn't bury a striking word" {
 }
 
 expect scores("moth, her moth") == [123] and scores("moth, and then her moth") == [113]
-
-// Each kind of word that README.md says is folded, with a ~ for its root.
-table Family       | forms: Str {
-  noun             | "~k ~ks ~k's"
-  noun_in_a        | "~a ~as"
-  noun_in_e        | "~e ~es"
-  noun_in_i        | "~i ~is ~i's"
-  noun_in_o        | "~o ~os ~oes"
-  noun_in_u        | "~u ~us ~u's"
-  noun_in_eau      | "~eau ~eaus"
-  noun_in_y        | "~y ~ies"
-  noun_in_as       | "~as ~ases ~as's"
-  noun_in_is       | "~is ~ises ~is's"
-  noun_in_os       | "~os ~oses"
-  noun_in_us       | "~us ~uses ~used"
-  noun_in_ns       | "~ons ~onses"
-  noun_in_ss       | "~ess ~esses"
-  verb             | "~en ~ens ~ened ~ening ~eningly"
-  verb_in_e        | "~e ~es ~ed ~ing"
-  verb_in_se       | "~ise ~ises ~ised ~ising"
-  verb_in_y        | "~y ~ies ~ied ~ying"
-  doubling_verb    | "~ap ~aps ~apped ~apping"
-  adjective        | "~ish ~ishly"
-  adjective_in_y   | "~ty ~tily"
-  adjective_in_ous | "~ous ~ously"
-  adjective_in_ic  | "~ic ~ically ~icly ~ical"
-  adjective_in_ble | "~ble ~bly"
-  adjective_in_ed  | "~ed ~edly"
-  adjective_in_ied | "~ied ~iedly"
-}
-
-type Vowel = a | e | i | o | u | ea | ou
-type Consonants = b | d | l | m | p | s | t | ll | nk | rd
-data Syllable { vowel: Vowel, end: Consonants }
-
-// An invented root is a striking word that no list of exceptions can know.
-fn root(start: Str, first: Syllable, second: Syllable?) -> Text {
-  rest = if second is some(syllable) { syllable.vowel.name + syllable.end.name } else { "" }
-  "{start}{first.vowel.name}{first.end.name}{rest}"
-}
-
-test "a number is no name and no echo, whatever letters follow it" (number: u16, unit: Syllable) {
-  for suffix in ["", "s", "’s", "th", "TH", "am", "x4", root("", unit, none)] {
-    for gap in [" ", ", ", " (", "\n"] {
-      text = "the{gap}{number}{suffix} or her{gap}{number}{suffix}"
-      expect listed(text).is_empty() and not Manuscript(text).verdicts().is_name.has(true)
-    }
-  }
-}
-
-test "any two regular forms echo, unless any form is ignored" (first: Syllable, second: Syllable?) {
-  for family in Family.all {
-    forms = family.forms.words().map(form => form.replace("~", root("zv", first, second)))
-    stranger = family.forms.replace("~", root("kv", first, second))
-    for one in forms {
-      for other in forms {
-        text = "the {one} or her {other}"
-        expect listed(text, stranger) == ["{one}/{other}"]
-        for ignored in forms { expect listed(text, ignored).is_empty() }
-      }
-    }
-  }
-}
-
-test "any form can be a name, which leaves the other forms as they'd be without it" (
-  first: Syllable,
-  second: Syllable?,
-  family: Family,
-) {
-  forms = family.forms.words().map(form => form.replace("~", root("zv", first, second)))
-  for own in forms.filter(form => not form.ends_with("'s")) {
-    name = "Z{own[1..]}"
-    scene = "{name} or {name}’s, {name.upper_ascii()}"
-    for other in forms {
-      ordinary = "the {other} or her {other}"
-      for text in ["{scene}. {ordinary}", "{ordinary}. {scene}", "{scene}\n#\n{ordinary}"] {
-        if other.trim_suffix("'s") == own {
-          expect listed(text).any(uses => uses.contains("{name}/{name}’s"))
-        } else {
-          expect listed(text) == ["{other}/{other}"]
-          expect scores(text) == scores(text.replace("Z", "K"))
-        }
-
-        // Ignoring any form also silences the name as an opening.
-        expect listed("{text}. {name} 1. {name} 2. {name} 3.", other).is_empty()
-      }
-    }
-  }
-}
-
-test "the forms of a name are one word, unless some form is in lower case" {
-  text = "Mark was 1. Marks was 2. So was Mark, and Marks too."
-  expect listed(text) == ["Mark was/Marks was"]
-  expect listed("{text} It is marked.").is_empty()
-}

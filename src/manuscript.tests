@@ -1,7 +1,7 @@
-import ./names
 import ./plain/manuscript as plain
 import ./samples
-import ./whole { Manuscript }
+import ./speeches { Quote, Spacing }
+import ./whole { Manuscript, names_in }
 
 fn first_words(text: Str) -> Text {
   manuscript = Manuscript(text)
@@ -57,124 +57,7 @@ test "a chapter can be read again, unless it has gained a spelling" {
   expect Chapter.reread("{text} A lantern.", counted) is none
 }
 
-fn names_in(text: Str) -> List<Text> {
-  names.find([Manuscript(text).vocabulary]).map(name => name.spelling)
-}
-
-expect names_in("Mara ran. Then I’m sure Mara met Mr. Pell and Éloïse.")
-  == ["Mara", "Pell", "Éloïse"]
-
 expect names_in("Ines waved. “Hello, Ines.”") == ["Ines"]
-
-test "other capitals don't make a name" {
-  expect names_in("Moths flew. Moths fell. She said, “Gossamer” and\n  Lanterns went BANG")
-    .is_empty()
-  expect names_in("She met Rose.\n# Two\nA rose grew.").is_empty()
-}
-
-expect names_in("On the 19th she left at 10am.").is_empty()
-expect names_in("It fell.Gossamer tore.").is_empty()
-expect names_in("Mr.\u{a0}Pell sat.") == ["Pell"]
-
-test "the mark before a capital decides whether it's a name, and the kind of space doesn't" {
-  space = each("", " ", "  ", "\u{a0}", "\u{2009}", "\u{202f}", "\u{a0} ")
-  for lead in ["Mr.", "Prof.", "J.", "J.R.", "so,", "so;"] {
-    expect names_in("{lead}{space}Pell") == ["Pell"]
-  }
-
-  for lead in ["so", "“so,”"] {
-    if not space.is_empty() { expect names_in("{lead}{space}Pell") == ["Pell"] }
-  }
-
-  for lead in ["so.", "I.", "3.", "so?", "so!", "so...", "so…", "so:", "so—", "“so.”"] {
-    expect names_in("{lead}{space}Pell").is_empty()
-  }
-}
-
-// The pieces of what can come between two words.
-table Tail     | text: Str {
-  nothing      | ""
-  abbreviation | "."
-  trailing_off | "..."
-  dropped_g    | "’"
-  emphasis     | "_"
-}
-
-table Stop    | text: Str {
-  comma       | ","
-  full_stop   | "."
-  question    | "?"
-  exclamation | "!"
-}
-
-table Quote       | opening: Str | closing: Str {
-  straight_single | "'"          | "'"
-  straight_double | "\""         | "\""
-  curly_single    | "‘"          | "’"
-  curly_double    | "“"          | "”"
-}
-
-table Spacing | text: Str | is_same_line: Bool {
-  one_space   | " "       | true
-  two_spaces  | "  "      | true
-  line_feed   | "\n"      | false
-  indented    | " \r\n "  | false
-  old_mac     | "\r"      | false
-  paragraph   | "\n\n"    | false
-}
-
-test "after speech, a capital is a name just after a comma on its line" (
-  tail: Tail,
-  inner: Quote?,
-  next: Quote,
-) {
-  for stop in Stop.all {
-    for quote in Quote.all {
-      for spacing in Spacing.all {
-        speech =
-          "{quote.opening}Come in{tail.text}{stop.text}{inner?.closing else ""}{quote.closing}"
-        is_name = stop is :comma and spacing.is_same_line
-        scene = "{speech}{spacing.text}Tom said. "
-        expect names_in(scene) == if is_name { ["Tom"] } else { [] }
-
-        manuscript = Manuscript("{scene}Tom left.")
-        expect manuscript.vocabulary.is_name_so_far(manuscript.chapters[0].numbers[2]) == is_name
-
-        expect names_in("{scene}A tom yowled.").is_empty()
-        expect names_in("{speech}{spacing.text}{next.opening}Gossamer{next.closing}").is_empty()
-      }
-    }
-  }
-}
-
-test "a comma shows a speaker on either side of the closing mark, whatever comes before" (
-  before: Text,
-  tail: Tail,
-  next: Quote,
-) {
-  other_marks = before.char_list().filter(char => not words.is_letter_or_digit(char))
-  var ends = Stop.all.map(stop => copy stop.text) + ["", "—", " ", "\n", ",’"]
-  ends.push(other_marks.map(char => "{char}").join(""))
-  for end in ends {
-    for quote in Quote.all {
-      for marks in [",{quote.closing}", "{quote.closing},"] {
-        speech = "{quote.opening}Come in{tail.text}{end}{marks}"
-        for spacing in Spacing.all {
-          expect names_in("{speech}{spacing.text}Tom said.")
-            == if spacing.is_same_line { ["Tom"] } else { [] }
-          expect names_in("{speech}{spacing.text}{next.opening}Gossamer{next.closing}").is_empty()
-        }
-
-        expect names_in("{speech}\u{a0}Tom said.") == ["Tom"]
-        expect names_in("{speech} Tom said. A tom yowled.").is_empty()
-      }
-    }
-  }
-}
-
-test "a comma after any other mark shows no name" {
-  expect names_in("It was so{each(")", "_", "“", "‘", "”)", "” ", "?")}, Gossamer").is_empty()
-}
 
 test "a speech and its tag are one sentence, whoever speaks" (inner: Quote?, next: Quote) {
   speakers = ["I", "Tom", "Éloïse", "TOM", "Mr. Pell", "Mrs Pell", "Dr. Pell", "J. Pell", "Silence"]

@@ -24,3 +24,7 @@ pub fn Manuscript.new(text: Str, ignore_list: Str = "") -> Manuscript {
 pub fn Manuscript.verdicts(self) -> Verdicts {
   Verdicts([@vocabulary], 0, names.find([@vocabulary]))
 }
+
+pub fn names_in(text: Str) -> List<Text> {
+  names.find([Manuscript(text).vocabulary]).map(name => name.spelling)
+}
