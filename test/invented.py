@@ -84,7 +84,7 @@ class Manuscript:
 
         self.text = "".join(self.parts)
         self.settle_names()
-        self.non_triggers = self.names | {*self.ignored, *GRAMMAR, *LOOKALIKE_GRAMMAR}
+        self.not_striking = self.names | {*self.ignored, *GRAMMAR, *LOOKALIKE_GRAMMAR}
 
     def settle_names(self):
         """A name becomes its own root, if another of its root's forms is in lower case."""

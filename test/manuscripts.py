@@ -8,6 +8,7 @@ import re
 import subprocess
 import tempfile
 
+import entry_rules
 import invented
 
 WINDOW = 40
@@ -30,103 +31,15 @@ def sections(output):
     }
 
 
-def locate(entry, manuscript):
-    """Returns an entry's chapter, the word that each use starts at, and its roots."""
-    uses = re.findall(r"^   (\d+:\d+) .*\[(.*)\]", entry, re.M)
-    places = [manuscript.places[position] for position, _ in uses]
-    chapter, first = places[0]
-    words = manuscript.chapters[chapter]
-    length = len(re.findall(r"\w+(?:['’]\w+)*", uses[0][1]))
-    phrase = tuple(word.root for word in words[first:first + length])
-    for (its_chapter, start), (_, shown) in zip(places, uses):
-        assert its_chapter == chapter, ("crosses a chapter break", entry)
-        head, *rest = used = words[start:start + length]
-        written = head.spelling + "".join(word.gap + word.spelling for word in rest)
-        assert shown == " ".join(written.split()), ("isn't what's at its position", entry)
-        assert tuple(word.root for word in used) == phrase, ("has different words", entry)
-    return chapter, [start for _, start in places], phrase
-
-
-def check_entries(manuscript, listed):
-    """Returns the (chapter, index) of each word that's in an entry."""
-    reported, uses = set(), set()
-    in_longer, not_openings = set(), []
-    pairs, extents = collections.defaultdict(list), collections.defaultdict(list)
-    for heading, entries in listed.items():
-        for entry in entries:
-            chapter, starts, phrase = locate(entry, manuscript)
-            is_opening = heading == "SENTENCE OPENINGS"
-            if is_opening:
-                counted = [root for root in phrase if root not in manuscript.ignored]
-                is_plain = set(phrase) <= manuscript.non_triggers
-                assert len(counted) >= (2 if is_plain and len(starts) == 2 else 1), entry
-            else:
-                assert not {phrase[0], phrase[-1]} & manuscript.non_triggers, ("no trigger", entry)
-                not_openings.append({(chapter, start, start + len(phrase)) for start in starts})
-
-            for start in starts:
-                assert (chapter, start, phrase) not in uses, ("is reported twice", entry)
-                uses.add((chapter, start, phrase))
-                reported.update((chapter, start + at) for at in range(len(phrase)))
-                parts = itertools.combinations(range(start, start + len(phrase) + 1), 2)
-                in_longer.update((chapter, a, b) for a, b in parts if b - a < len(phrase))
-
-            times, distance = re.search(r'" (twice|\d+ times), \D*(\d+) words? ap', entry).groups()
-            assert times == ("twice" if len(starts) == 2 else f"{len(starts)} times"), entry
-            assert any(start + int(distance) in starts for start in starts), entry
-
-            if not set(phrase) <= manuscript.non_triggers:
-                extents[chapter, phrase].append((starts[0], starts[-1], is_opening))
-
-            is_long_run = set(phrase) <= manuscript.non_triggers and len(starts) > 2
-            for earlier, later in zip(starts, starts[1:]):
-                assert (len(phrase) if is_opening else 1) <= later - earlier <= WINDOW, entry
-                may_share = is_long_run or (starts[0] < earlier and later < starts[-1])
-                for at in range(len(phrase)):
-                    pairs[chapter, earlier + at, later + at].append((len(phrase), may_share, at))
-
-    for its_uses in not_openings:
-        assert not its_uses <= in_longer, ("is only part of longer entries", its_uses)
-
-    # Two entries only pair up the same two words if the shorter has uses on both sides of them, or
-    # is a longer run of plain openings.
-    for pair, owners in pairs.items():
-        owners.sort()
-        for (length, may_share, at), (next_length, _, next_at) in zip(owners, owners[1:]):
-            # In "a b c a b c a", the phrases "a b c" and "b c a" can't be one, as it would overlap.
-            together = max(at, next_at) + max(length - at, next_length - next_at)
-            if together <= max(next_length, pair[2] - pair[1]):
-                assert may_share and length < next_length, ("is paired twice", pair)
-
-    for (chapter, phrase), spans in extents.items():
-        spans.sort()
-        others = [(first, last) for first, last, is_opening in spans if not is_opening]
-        for (_, last), (first, _) in zip(others, others[1:]):
-            assert first - last > WINDOW, ("has two entries", phrase)
-
-        # An opening's uses can't overlap, so "ha ha ha" may end one of "ha ha" and begin an entry.
-        roots = tuple(word.root for word in manuscript.chapters[chapter])
-        for (_, last, _), (first, _, _) in zip(spans, spans[1:]):
-            starts = [at for at in range(last, first + 1) if roots[at:at + len(phrase)] == phrase]
-            gaps = [later - earlier for earlier, later in zip(starts, starts[1:])]
-            assert not all(len(phrase) <= gap <= WINDOW for gap in gaps), ("is split", phrase)
-    return reported
-
-
 def check_rules(seed, chapter_count=40):
     """Returns the text that it checked."""
+    print(f"seed {seed}", flush=True)
     manuscript = invented.Manuscript(random.Random(seed), chapter_count)
     with open("ignored", "w", encoding="utf-8") as file:
         file.write(manuscript.ignore_list)
     output = report(manuscript.text, "--all", "--deliberate", *RULES)
     listed = sections(output)
-    reported = check_entries(manuscript, listed)
-    for chapter, words in enumerate(manuscript.chapters):
-        roots = [word.root for word in words]
-        for at, root in enumerate(roots):
-            if root not in manuscript.non_triggers:
-                is_repeated = roots[max(at - WINDOW, 0):at + WINDOW + 1].count(root) > 1
-                assert ((chapter, at) in reported) == is_repeated, (seed, chapter, at)
+    entry_rules.check_all(manuscript, listed, WINDOW)
 
     roots = {form: root for root, forms in manuscript.forms.items() for form in forms}
     roots.update((form, form) for form in manuscript.separate_names)
