@@ -154,8 +154,24 @@ def may_pair_same_words(shorter, longer):
     if together > max(longer.length, longer.later - longer.earlier):
         return True
 
-    is_long_run = shorter.entry.is_plain and len(shorter.entry.starts) > 2
-    return shorter.length < longer.length and (shorter.is_midway() or is_long_run)
+    # An entry points to the uses that it passes on its way to later ones, though another has them.
+    if shorter.length < longer.length and shorter.is_midway():
+        return True
+
+    # So does either of two phrases that share only some words.
+    if together > longer.length and (shorter.is_midway() or longer.is_midway()):
+        return True
+
+    is_run = shorter.entry.is_plain and shorter.length < longer.length
+    is_long_run = is_run and len(shorter.entry.starts) > 2
+    return is_long_run or (is_run and is_in_separate_uses(shorter, longer))
+
+
+def is_in_separate_uses(opening, phrase):
+    """A run of openings is only left out for a phrase if one use of that has the whole run."""
+    end = phrase.earlier + phrase.length
+    is_inside = phrase.earlier <= opening.earlier and opening.earlier + opening.length <= end
+    return is_inside and opening.later + opening.length > end and not phrase.entry.is_plain
 
 
 def group_by_words(entries):

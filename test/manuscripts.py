@@ -207,7 +207,9 @@ def check_keeping_novels(text):
     check_keeping_is_quick("".join(f"{lead}{n} the moth.\n#\n" for n in range(8000)))
 
 
-for seed in range(30):
+# In 525, two phrases share only some words. In the other large seeds, an opening's two uses lie in
+# separate uses of a phrase.
+for seed in [*range(30), 94, 495, 522, 525, 678]:
     check_rules(seed)
 for seed in range(5):
     check_keeping(seed)
