@@ -8,6 +8,7 @@ import ./comments { Prose }
 import ./positions { follows_line_end, is_between_lines }
 import ./prefixes { Prefixes }
 import ./proofs/bits
+import ./punctuation
 import ./words { Span }
 
 const line_ends = ascii_set("\r\n")
@@ -392,7 +393,7 @@ fn ends_in_word(line: Str) -> Bool {
 
 // Looks past any marks that close a quotation, a bracket or emphasis.
 fn last_char(line: Str) -> Char? {
-  line.char_list().last_where(char => char is not '"' | '\'' | '”' | '’' | ')' | ']' | '*' | '_')
+  line.char_list().last_where(char => not punctuation.is_closing_mark(char))
 }
 
 // Tells what follows in "Chapter 2: The Well" from what follows in "Chapter 2 was dull".

@@ -1,6 +1,7 @@
 // Reads the punctuation between two words, to find where sentences start and names show.
 import unicode
 import ./grammar
+import ./punctuation { is_closing_mark, is_stop, may_close_quote }
 import ./words
 
 // A pause is any punctuation inside a sentence, such as a comma or a dash.
@@ -31,31 +32,65 @@ pub fn ends_sentence(before: Str, between: Str, after: Str) -> Bool {
   if line_feeds > 1 or returns > 1 { return true }
   if dots == 1 and is_inner_dot(before, between) { return false }
 
-  // The sentence goes on in `"Run!" she said`, and in `well... perhaps`.
-  seems_to_end = (dots == 1 and not has_comma and before.size > 1)
-    or ((has_stop or between.contains("…")) and not words.starts_in_lower_case(after))
+  // After one letter or digit, a dot may just close an abbreviation, as in "at 3 p.m. today".
+  is_full_stop = dots == 1 and not has_comma and before.size > 1
+
+  // After any other stop, a word in lower case carries the sentence on, as in `well... perhaps`.
+  seems_to_end =
+    is_full_stop or ((has_stop or between.contains("…")) and not words.starts_in_lower_case(after))
   seems_to_end and not (may_lead_to_tag(between) and may_start_tag(after))
 }
 
-// Whether a gap closes a speech after ?, ! or an ellipsis, with no full stop or new speech after
-// that.
+// Whether a gap closes a speech after ?, ! or an ellipsis, and has no full stop as its last stop,
+// and opens no new speech.
 fn may_lead_to_tag(between: Str) -> Bool {
-  var dots = 0, may_go_on = false, is_closed = false, is_apart = false
+  ends_in_open_stop(through_last_stop(between))
+    and find_speech_end(between) is some(speech_end)
+    and not opens_speech(between, speech_end)
+}
+
+// An open stop is one that a sentence can go on from.
+fn ends_in_open_stop(marks: Str) -> Bool {
+  ["?", "!", "…", "..."].any(stop => marks.ends_with(stop))
+}
+
+fn through_last_stop(between: Str) -> Str {
+  var end: Size = 0
   for (at, char) in unicode.char_indices(between) {
-    dots = if char == '.' { dots + 1 } else { 0 }
-    match char {
-      '.' | '?' | '!' | '…' => (may_go_on, is_apart) = (dots is not 1 | 2, false)
-      '“' | '‘' | '«' | '„' => return false
-      '”' | '’' => is_closed |= may_go_on
-      '"' | '\'' => {
-        if is_opening(between[at + 1..], is_apart, is_closed) { return false }
-        is_closed |= may_go_on
-      }
-      else => is_apart |= char is not '*' | '_' | ')' | ']' | ','
-    }
+    if is_stop(char) { end = at + char.utf8_size() }
   }
 
-  may_go_on and is_closed
+  between[..end]
+}
+
+// Finds the first quotation mark that closes a speech after an open stop.
+fn find_speech_end(between: Str) -> Size? {
+  var follows_open_stop = false
+  for (at, char) in unicode.char_indices(between) {
+    if is_stop(char) {
+      follows_open_stop = ends_in_open_stop(between[..at + char.utf8_size()])
+    }
+
+    if follows_open_stop and may_close_quote(char) { return at }
+  }
+
+  none
+}
+
+fn opens_speech(between: Str, speech_end: Size) -> Bool {
+  // Whether anything but closing marks and commas has come since the last stop.
+  var is_apart = false
+  for (at, char) in unicode.char_indices(between) {
+    if punctuation.is_only_opening_quote(char) { return true }
+    if punctuation.is_straight_quote(char)
+        and is_opening(between[at + 1..], is_apart, is_closed: at > speech_end) {
+      return true
+    }
+
+    is_apart = not is_stop(char) and (is_apart or not (is_closing_mark(char) or char == ','))
+  }
+
+  false
 }
 
 // Whether a straight mark opens a quotation. That goes by the rest of its gap, whether it stands
@@ -80,6 +115,10 @@ fn is_inner_dot(before: Str, between: Str) -> Bool {
 // takes no branch, and is true of most such gaps.
 pub inline fn plainly_ends_sentence(before: [u8], between: [u8], after: [u8]) -> Bool {
   may_be_abbreviation = (before.size <= longest_title) & is_capital(before[0])
+
+  // A space or a line end in the middle of so short a gap rules out the dot in "3.14". It also
+  // rules out a tag, which needs a stop and then a closing mark, as in `?" `. In `? "` the mark
+  // opens a speech.
   is_bare_stop = (between.size <= 3) & (between[between.size / 2] <= ' ')
   is_bare_stop & is_capital(after[0]) & (not may_be_abbreviation)
 }
@@ -111,15 +150,13 @@ fn leads_to_speaker(between: Str) -> Bool {
   (before_comma, some(after_comma)) = between.cut_last(',') else return false
   (marks, some(rest)) = after_comma.cut(' ') else return false
   is_closed = if marks.is_empty() {
-    before_comma.char_list().last() is some(mark) and is_closing_mark(mark)
+    before_comma.char_list().last() is some(mark) and may_close_quote(mark)
   } else {
-    marks.chars.all(is_closing_mark)
+    marks.chars.all(may_close_quote)
   }
 
   is_closed and rest.bytes.all(byte => byte == ' ')
 }
-
-fn is_closing_mark(char: Char) -> Bool { char is '"' | '\'' | '”' | '’' }
 
 fn is_abbreviation(word: Str) -> Bool {
   is_initial = word.size == 1 and word[0] is 'A'..='Z' and word != "I"
