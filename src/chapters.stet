@@ -2,16 +2,15 @@
 part proofs/chapters
 
 import unicode
-import cpu/simd512
-import ./blocks
-import ./comments { Prose }
+import ./comments
+import ./lines {
+  Line, ends_line, follows_blank_line, line_at, line_before, line_ends, line_starts, starts_line,
+}
 import ./positions { follows_line_end, is_between_lines }
 import ./prefixes { Prefixes }
-import ./proofs/bits
 import ./punctuation
 import ./words { Span }
 
-const line_ends = ascii_set("\r\n")
 const indentation = ascii_set(" \t")
 const decoration = ascii_set("*_=-~[] \t")
 
@@ -199,15 +198,15 @@ pub fn Headings.find_cut(self, bytes: [u8]) -> Size? {
   first_end = try bytes.find_in(line_ends)
   start = first_end + if bytes[first_end..].starts_with("\r\n") { 2 } else { 1 }
   last_end = try bytes.find_last_where(byte => line_ends.has(byte))
-  lines = try bytes[start..last_end + 1].utf8()
-  for at in @suspects(lines) {
-    if @may_cut(lines, at) {
+  whole_lines = try bytes[start..last_end + 1].utf8()
+  for at in @suspects(whole_lines) {
+    if @may_cut(whole_lines, at) {
       prove every text: Text, from: Size {
         if appears_at(text, bytes, from) and @may_cut(text, from + start + at) returns is_safe {
           is_safe
         }
       } by {
-        breaks_whole(self, text, lines, from + start, at)
+        breaks_whole(self, text, whole_lines, from + start, at)
       }
 
       return start + at
@@ -262,98 +261,25 @@ inline fn Headings.may_start(self, text: [u8], at: Size) -> Bool {
 
 // If a line is a heading, returns the offset of the next one.
 fn Headings.heading_end(self, text: Str, at: Size, is_set_apart: fn() -> Bool) -> Size? {
-  (line, next) = line_at(text, at)
-  (written, _) = written_line_at(text, at)
-  if @is_marked(written) or @is_marked(line) { return next }
+  line = line_at(text, at)
+  if @is_marked(line.written) or @is_marked(line.text) { return line.next }
 
-  is_break = if is_heading(line) {
-    not may_be_prose(line) or follows_sentence(text, at) or is_set_apart()
+  is_heading = if is_worded_as_heading(line.text) {
+    not may_be_prose(line.text) or follows_sentence(text, at) or is_set_apart()
   } else {
-    (is_lone_number(line) or is_underlined(line, text, next)) and is_set_apart()
+    (is_lone_number(line.text) or is_underlined(line, text)) and is_set_apart()
   }
 
-  if is_break { next } else { none }
+  if is_heading { line.next } else { none }
 }
 
 fn Headings.is_marked(self, line: Str) -> Bool { @markers.any(marker => marker.starts(line)) }
 
 fn follows_sentence(text: Str, at: Size) -> Bool {
-  at > 0 and not stops_mid_sentence(line_at(text, line_before(text, at)).0)
+  at > 0 and not stops_mid_sentence(line_at(text, line_before(text, at)).text)
 }
 
-fn follows_blank_line(text: Str, at: Size) -> Bool {
-  at > 0 and line_at(text, line_before(text, at)).0.is_empty()
-}
-
-// Leaves out the lines that have no bytes.
-spec fn starts_line(text: [u8], at: Int) -> Bool {
-  (at == 0 or ends_line(text, at - 1)) and not ends_line(text, at)
-}
-
-spec fn ends_line(text: [u8], at: Int) -> Bool { text.get(at) == '\n' or text.get(at) == '\r' }
-
-simd fn line_starts(text: [u8]) -> List<Size> {
-  claim bits.is_rising(result)
-  claim every at in result { at < text.size and starts_line(text, at) }
-  claim every at in 0..text.size {
-    if starts_line(text, at) { result.has(at) }
-  }
-
-  simd512.enable()
-  spec passes = range_list(0, blocks.count(text) * 64).map(at => starts_line(text, at))
-  var starts = blocks.Collector(), carry: u64 = 1
-  blocks.for_each(text, (at, row) => {
-    invariant bits.lists(starts.list(), passes, at)
-    invariant carry == if at == 0 or ends_line(text, at - 1) { 1 } else { 0 }
-
-    ends = blocks.equal_to(row, '\n') | blocks.equal_to(row, '\r')
-    firsts = ((ends <<% 1) | carry) & ~ends
-    prove every k in 0..64 { has_bit(ends, k) == ends_line(text, at + k) }
-
-    proof bits.lists_mask(firsts, passes, at)
-    starts.add(firsts, before => at + before.count_ones())
-    carry = ends >> 63
-  })
-
-  var found = starts.into_list()
-  proof bits.lists_each_once(found, passes)
-  if found.last() == text.size { found.pop() }
-  found
-}
-
-// Returns the start of the line before the one at `start`.
-fn line_before(text: [u8], start: Size) -> Size {
-  claim if follows_line_end(text, start) {
-    result < start
-      and is_between_lines(text, result)
-      and every at in result + 1..start { not follows_line_end(text, at) }
-  }
-
-  end = start - if text[..start].ends_with("\r\n") { 2 } else { 1 }
-  (text[..end].find_last_where(byte => line_ends.has(byte)) else -1) + 1
-}
-
-// Returns a line without its comments or the space around it, and the offset of the next line.
-fn line_at(text: Str, start: Size) -> (Text, Size) {
-  claim is_between_lines(text, result.1) and min(start + 1, text.size) <= result.1 <= text.size
-
-  (written, next) = written_line_at(text, start)
-  line = Prose(written)
-  (unicode.trim(line.text()), next)
-}
-
-// The same, but with its comments.
-fn written_line_at(text: Str, start: Size) -> (Str, Size) {
-  claim is_between_lines(text, result.1) and min(start + 1, text.size) <= result.1 <= text.size
-
-  end = start + text.bytes[start..].find_in_or_end(line_ends)
-  next = if text[end..].starts_with("\r\n") { end + 2 } else { min(end + 1, text.size) }
-
-  // Joining a file for each chapter can leave a byte-order mark in front of each heading.
-  (unicode.trim(text[start..end].trim_prefix("\u{feff}")), next)
-}
-
-fn is_heading(line: Str) -> Bool {
+fn is_worded_as_heading(line: Str) -> Bool {
   if line.starts_with("#") {
     title = line.trim_start_chars("#")
     if title.is_empty() or title[0].is_space() { return true }
@@ -408,15 +334,15 @@ fn is_lone_number(line: Str) -> Bool {
 }
 
 // Dashes under a finished sentence are a scene break, and not an underline.
-fn is_underlined(line: Str, text: Str, next_line: Size) -> Bool {
-  if line.is_empty() or next_line == text.size { return false }
-  (underline, _) = line_at(text, next_line)
+fn is_underlined(line: Line, text: Str) -> Bool {
+  if line.text.is_empty() or line.next == text.size { return false }
+  underline = line_at(text, line.next).text
   mark = underline.get(0) else return false
   underline.bytes.all(byte => byte == mark)
-    and (mark == '=' or (mark == '-' and ends_in_word(line)))
+    and (mark == '=' or (mark == '-' and ends_in_word(line.text)))
 }
 
-fn may_underline(text: Str, at: Size) -> Bool { line_at(text, at).0.get(0) is some('=' | '-') }
+fn may_underline(text: Str, at: Size) -> Bool { line_at(text, at).text.get(0) is some('=' | '-') }
 
 // Skips a number such as 21, XXI or Twenty-One. Returns none if the text doesn't start with one.
 fn after_number(text: Str) -> Str? {
