@@ -58,6 +58,17 @@ pub fn spans(text: Str) -> List<Span> {
 
 pub fn list(text: Str) -> List<Str> { spans(text).map(span => text[span.start..span.end]) }
 
+// Returns the word at the very start of the text, which is empty if there's none, and the rest.
+pub fn cut_word(text: Str) -> (Str, Str) {
+  end = if next(text, 0) is some(word) and word.start == 0 { word.end } else { 0 }
+  (text[..end], text[end..])
+}
+
+// Ignores the case of ASCII letters.
+pub fn is_one_of(word: Str, choices: [Text]) -> Bool {
+  choices.any(choice => word.equals_no_case_ascii(choice))
+}
+
 // Removes differences of case, of the kind of apostrophe and of how an accent was typed.
 pub fn normalize(word: Str) -> Text {
   if word.bytes.is_ascii() { return word.lower_ascii() }
