@@ -1,56 +1,27 @@
-// Finds the chapter breaks in a manuscript.
+// Scans a manuscript for its headings, to split it into chapters or cut it into pieces.
 part proofs/chapters
 
-import unicode
 import ./comments
+import ./headings { Headings, may_underline }
 import ./lines {
-  Line, ends_line, follows_blank_line, line_at, line_before, line_ends, line_starts, starts_line,
+  ends_line, follows_blank_line, line_at, line_before, line_ends, line_starts, starts_line,
 }
-import ./numerals { after_number, after_ordinal, is_numeral, number_words }
 import ./positions { follows_line_end, is_between_lines }
 import ./prefixes { Prefixes }
-import ./punctuation
-import ./words { Span, cut_word, is_one_of }
+import ./words { Span }
 
 const indentation = ascii_set(" \t")
-const decoration = ascii_set("*_=-~[] \t")
 
-// A longer line that starts with "Chapter 2" or the like is taken for a paragraph.
-const max_heading_words = 20
+// Finds headings quickly, by ruling out most lines by their first bytes.
+pub type Splitter { headings: Headings, first_bytes: Prefixes }
 
-const numbered_divisions: List<Text> = ["chapter", "part", "book"]
-
-const named_divisions: List<Text> = [
-  "prologue", "epilogue", "interlude", "preface", "foreword", "afterword",
-]
-
-// One of the writer's markers, without the space around it.
-data Marker { text: Text, ends_in_space: Bool }
-
-fn Marker.of(typed: Str) -> Marker {
-  Marker {
-    text: unicode.trim(typed),
-    ends_in_space: typed.char_list().last() is some(last) and last.is_space(),
-  }
-}
-
-fn Marker.starts(self, line: Str) -> Bool {
-  rest = line.strip_prefix(@text) else return false
-  (next, _) = rest.bytes.decode_char(0) else return true
-  next.is_space() or not @ends_in_space
-}
-
-// The rules for headings. A line that starts with one of the writer's markers counts as one too.
-pub type Headings { markers: List<Marker>, first_bytes: Prefixes }
-
-pub fn Headings.new(typed_markers: [Text] = []) -> Headings {
-  markers = typed_markers.map(typed => Marker.of(typed))
+pub fn Splitter.new(headings: Headings = Headings()) -> Splitter {
   var first_bytes = usual_first_bytes
-  for marker in markers {
+  for marker in headings.markers {
     first_bytes.add(marker.text.size, (at, byte) => byte == marker.text[at])
   }
 
-  Headings { markers, first_bytes }
+  Splitter { headings, first_bytes }
 }
 
 const usual_first_bytes = list_first_bytes()
@@ -59,8 +30,8 @@ const usual_first_bytes = list_first_bytes()
 // match a pattern here, both with its indentation and without.
 fn list_first_bytes() -> Prefixes {
   var starts = Prefixes()
-  starts.add(1, (_, byte) => decoration.has(byte) or byte is '#' | '0'..='9' | 0x0b | 0x0c)
-  for word in numbered_divisions + named_divisions + number_words.keys() {
+  starts.add(1, (_, byte) => headings.decoration.has(byte) or byte is '#' | '0'..='9' | 0x0b | 0x0c)
+  for word in headings.first_words {
     starts.add(word.size + 1, (at, byte) => {
       if at < word.size { byte.lower_ascii() == word[at] } else { not byte.is_letter() }
     })
@@ -89,7 +60,7 @@ fn list_first_bytes() -> Prefixes {
 }
 
 // Returns the stretches of text between headings, in order. Some may be empty.
-pub fn Headings.split(self, text: Str) -> List<Span> {
+pub fn Splitter.split(self, text: Str) -> List<Span> {
   claim every chapter in result {
     is_between_lines(text, chapter.start) and is_between_lines(text, chapter.end)
   }
@@ -144,25 +115,25 @@ pub fn Headings.split(self, text: Str) -> List<Span> {
 }
 
 // If a heading comes just after a chapter, returns the offset of the line after that.
-fn Headings.end_of_break(self, text: Str, chapter: Span) -> Size? {
+fn Splitter.end_of_break(self, text: Str, chapter: Span) -> Size? {
   Span { start, end } = chapter
-  @heading_end(text, end, () => end == start or follows_blank_line(text, end))
+  @headings.end_of(text, end, () => end == start or follows_blank_line(text, end))
 }
 
 // Whether the line at `at` is a heading, even without another just before it.
-fn Headings.is_break(self, text: Str, at: Size) -> Bool {
-  @heading_end(text, at, () => follows_blank_line(text, at)) is not none
+fn Splitter.is_break(self, text: Str, at: Size) -> Bool {
+  @headings.end_of(text, at, () => follows_blank_line(text, at)) is not none
 }
 
 // A heading that may underline the line before has to stay in the same piece as that line.
-fn Headings.may_cut(self, text: Str, at: Size) -> Bool {
+fn Splitter.may_cut(self, text: Str, at: Size) -> Bool {
   @is_break(text, at) and (follows_blank_line(text, at) or not may_underline(text, at))
 }
 
 // Looks in any stretch of a manuscript's bytes for a place to cut it, so that splitting the two
 // parts finds the same headings as splitting the whole. That's the start of a heading, unless it
 // may also underline the line before.
-pub fn Headings.find_cut(self, bytes: [u8]) -> Size? {
+pub fn Splitter.find_cut(self, bytes: [u8]) -> Size? {
   claim if result is some(cut) { cut < bytes.size and follows_line_end(bytes, cut) }
 
   // Whatever text the bytes came from, the cut is at a heading that underlines nothing.
@@ -196,7 +167,7 @@ pub fn Headings.find_cut(self, bytes: [u8]) -> Size? {
 }
 
 // Returns the starts of the lines that may be headings, in order.
-fn Headings.suspects(self, text: Str) -> List<Size> {
+fn Splitter.suspects(self, text: Str) -> List<Size> {
   claim every later in 0..result.size {
     every earlier in 0..later { result[earlier] <= result[later] }
   }
@@ -234,91 +205,6 @@ fn Headings.suspects(self, text: Str) -> List<Size> {
   found
 }
 
-inline fn Headings.may_start(self, text: [u8], at: Size) -> Bool {
+inline fn Splitter.may_start(self, text: [u8], at: Size) -> Bool {
   @first_bytes.may_match(text[at..]) and @first_bytes.may_match(text[text.skip(at, indentation)..])
 }
-
-// If a line is a heading, returns the offset of the next one.
-fn Headings.heading_end(self, text: Str, at: Size, is_set_apart: fn() -> Bool) -> Size? {
-  line = line_at(text, at)
-  if @is_marked(line.written) or @is_marked(line.text) { return line.next }
-
-  is_heading = if is_worded_as_heading(line.text) {
-    not may_be_prose(line.text) or follows_sentence(text, at) or is_set_apart()
-  } else {
-    (is_lone_number(line.text) or is_underlined(line, text)) and is_set_apart()
-  }
-
-  if is_heading { line.next } else { none }
-}
-
-fn Headings.is_marked(self, line: Str) -> Bool { @markers.any(marker => marker.starts(line)) }
-
-fn follows_sentence(text: Str, at: Size) -> Bool {
-  at > 0 and not stops_mid_sentence(line_at(text, line_before(text, at)).text)
-}
-
-fn is_worded_as_heading(line: Str) -> Bool {
-  if line.starts_with("#") {
-    title = line.trim_start_chars("#")
-    if title.is_empty() or title[0].is_space() { return true }
-  }
-
-  rest = after_division(line.trim_start_chars("#").trim_chars(decoration)) else return false
-  is_title(rest) and not is_too_long(line)
-}
-
-fn is_too_long(line: Str) -> Bool {
-  var at: Size = 0
-  for _ in 0..=max_heading_words { at = words.next(line, at)?.end else return false }
-  true
-}
-
-// Skips "Chapter 2", "Epilogue" or the like. Returns none if the text doesn't start with one.
-fn after_division(text: Str) -> Str? {
-  (first, rest) = cut_word(text)
-  if is_one_of(first, named_divisions) { return rest }
-  if first.equals_no_case_ascii("chapter") and after_ordinal(rest) is some(title) { return title }
-  if is_one_of(first, numbered_divisions) { after_number(rest) } else { none }
-}
-
-// Wrapping a paragraph can leave a line such as "interlude. Then she left".
-fn may_be_prose(heading: Str) -> Bool {
-  bare = heading.trim_chars(decoration)
-  words.starts_in_lower_case(bare) and after_division(bare) != ""
-}
-
-fn stops_mid_sentence(line: Str) -> Bool {
-  ends_in_word(line) or last_char(line) is some(',' | ';' | ':' | '—')
-}
-
-fn ends_in_word(line: Str) -> Bool {
-  last_char(line) is some(last) and words.is_letter_or_digit(last)
-}
-
-// Looks past any marks that close a quotation, a bracket or emphasis.
-fn last_char(line: Str) -> Char? {
-  line.char_list().last_where(char => not punctuation.is_closing_mark(char))
-}
-
-// Tells what follows in "Chapter 2: The Well" from what follows in "Chapter 2 was dull".
-fn is_title(rest: Str) -> Bool {
-  (first, _) = unicode.trim(rest).bytes.decode_char(0) else return true
-  not unicode.is_lower(first) and first is not ',' | ';' | '?' | '!'
-}
-
-fn is_lone_number(line: Str) -> Bool {
-  bare = line.trim_chars(decoration)
-  after_number(bare) == "" or is_numeral(bare.trim_suffix("."))
-}
-
-// Dashes under a finished sentence are a scene break, and not an underline.
-fn is_underlined(line: Line, text: Str) -> Bool {
-  if line.text.is_empty() or line.next == text.size { return false }
-  underline = line_at(text, line.next).text
-  mark = underline.get(0) else return false
-  underline.bytes.all(byte => byte == mark)
-    and (mark == '=' or (mark == '-' and ends_in_word(line.text)))
-}
-
-fn may_underline(text: Str, at: Size) -> Bool { line_at(text, at).text.get(0) is some('=' | '-') }

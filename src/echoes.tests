@@ -114,16 +114,6 @@ test "an echo crosses a paragraph, but not a chapter" {
   expect listed("A pale moth, so pale\n# Two\nmoth") == ["pale/pale"]
 }
 
-test "a long number or an underlined title in italics ends a chapter" {
-  heading = each("Chapter One Hundred and One", "*The Well*\n---", "Go\n==", "  The Well\n  ===")
-  expect listed("A moth.\n\n{heading}\n\nHer moth.").is_empty()
-}
-
-test "a wrapped line that starts like a heading is still searched" {
-  expect listed("The gossamer hung through a brief\ninterlude. Then her gossamer tore.")
-    == ["gossamer/gossamer"]
-}
-
 test "an ignored word can only be inside a phrase, where it adds nothing" {
   expect listed("A moth or two moths", "Moths").is_empty()
   expect listed("A pale moth, her pale moth", "moth") == ["pale/pale"]

@@ -5,7 +5,7 @@
 // Whether a word is a name depends on the whole manuscript. So a search goes by what its core has
 // read so far, and notes what it guessed.
 import cores
-import ./chapters { Headings }
+import ./chapters { Splitter }
 import ./comments { Prose }
 import ./echoes
 import ./findings { Findings }
@@ -18,7 +18,7 @@ import ./verdicts { Verdicts }
 import ./vocabulary { Vocabulary }
 import ./words { Span }
 
-pub data Rules { ignore_list: Text, headings: Headings, window: Window }
+pub data Rules { ignore_list: Text, splitter: Splitter, window: Window }
 
 pub data Searched {
   span: Span,
@@ -151,14 +151,14 @@ pub spec fn are_cuts(cuts: [Size], text: [u8]) -> Bool {
 const glance_size = 8192
 
 // Returns where each piece starts, and where the last one ends.
-pub fn find_cuts(source: Source, headings: Headings, piece_size: Size) -> List<Size> {
+pub fn find_cuts(source: Source, splitter: Splitter, piece_size: Size) -> List<Size> {
   claim every contents: List<u8> {
     if succeeds and source.holds(contents) { are_cuts(result, source.manuscript(contents)) }
   }
 
   size = source.size()
   starts = List.filled_by(size / piece_size, piece => (piece + 1) * piece_size)
-  found = cores.map(starts, start => find_cut(source, headings, Span {
+  found = cores.map(starts, start => find_cut(source, splitter, Span {
     start,
     end: min(start + piece_size, size),
   }))
@@ -169,7 +169,7 @@ pub fn find_cuts(source: Source, headings: Headings, piece_size: Size) -> List<S
   cuts
 }
 
-fn find_cut(source: Source, headings: Headings, span: Span) -> Size? {
+fn find_cut(source: Source, splitter: Splitter, span: Span) -> Size? {
   claim every contents: List<u8> {
     text = source.manuscript(contents)
     if succeeds and source.holds(contents) and span.end <= text.size and result is some(cut) {
@@ -179,7 +179,7 @@ fn find_cut(source: Source, headings: Headings, span: Span) -> Size? {
 
   for start in span.start..span.end by glance_size {
     glance = source.bytes(Span { start, end: min(start + glance_size, span.end) })
-    if headings.find_cut(glance) is some(cut) { return start + cut }
+    if splitter.find_cut(glance) is some(cut) { return start + cut }
   }
 
   none
@@ -260,7 +260,7 @@ fn Job.search_piece(
 
   offset = @cuts[index]
   var piece = Piece { index }, counted: Size = 0
-  for Span { start, end } in @rules.headings.split(text) {
+  for Span { start, end } in @rules.splitter.split(text) {
     invariant piece.line_count + 1 == line_of(text, counted)
 
     piece.line_count += count_lines(text, replace(edit counted, start), start)

@@ -5,8 +5,9 @@ import cli
 import cores
 import io
 import unicode
-import ./chapters { Headings }
+import ./chapters { Splitter }
 import ./first_pass { Rules }
+import ./headings { Headings }
 import ./keeping { KeepList }
 import ./positions { Position }
 import ./report { Layout, Report }
@@ -74,7 +75,8 @@ fn run(options: Options) {
     KeepList(reports.flat_map(text => saved.read(text)))
   }
 
-  rules = Rules { ignore_list, headings: Headings(options.chapter), window: options.within }
+  splitter = Splitter(Headings(options.chapter))
+  rules = Rules { ignore_list, splitter, window: options.within }
   top: Size? = if options.all { none } else { options.top }
   layout = Layout { top, lists_deliberate: options.deliberate, keep_list }
 

@@ -1,5 +1,6 @@
-import ./chapters { Headings }
+import ./chapters { Splitter }
 import ./first_pass { Rules }
+import ./headings { Headings }
 import ./plain/echoes as plain_echoes
 import ./plain/manuscript as plain_manuscript
 import ./plain/report as plain
@@ -15,7 +16,7 @@ fn checked_report(
   marker: Str = "* * *",
   keep: [Text] = [],
 ) -> Text {
-  rules = Rules { ignore_list: "door", headings: Headings([marker]), window: 30 }
+  rules = Rules { ignore_list: "door", splitter: Splitter(Headings([marker])), window: 30 }
   keep_list: KeepList? = if keep.is_empty() {
     none
   } else {

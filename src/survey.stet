@@ -38,7 +38,7 @@ pub fn Survey.new(source: Source, rules: Rules, sharing: Sharing, top: Size?) ->
     }
   }
 
-  cuts = first_pass.find_cuts(source, rules.headings, sharing.piece_size)
+  cuts = first_pass.find_cuts(source, rules.splitter, sharing.piece_size)
 
   // Going back for the top entries doesn't pay if they may be in every piece.
   few: Size? = if top is some(most) and most < cuts.size - 1 { most } else { none }

@@ -1,6 +1,6 @@
 // Reads all of a small manuscript's chapters before any is searched, for tests that look inside
 // them.
-import ./chapters { Headings }
+import ./chapters { Splitter }
 import ./manuscript { Chapter }
 import ./names
 import ./verdicts { Verdicts }
@@ -10,7 +10,7 @@ pub data Manuscript { chapters: List<Chapter>, offsets: List<Size>, vocabulary: 
 
 pub fn Manuscript.new(text: Str, ignore_list: Str = "") -> Manuscript {
   var vocabulary = Vocabulary(ignore_list), found = List<Chapter>()
-  spans = Headings().split(text)
+  spans = Splitter().split(text)
   for span in spans {
     found.push(Chapter.read(text[span.start..span.end], span.start, edit vocabulary))
   }

@@ -7,10 +7,10 @@ spec fn is_excerpt(excerpt: [u8], text: [u8], from: Int) -> Bool {
     and ends_line(excerpt, excerpt.size - 1)
 }
 
-proof fn breaks_whole(headings: Headings, text: Str, excerpt: Str, from: Size, at: Size) {
+proof fn breaks_whole(splitter: Splitter, text: Str, excerpt: Str, from: Size, at: Size) {
   require is_excerpt(excerpt, text, from), at < excerpt.size, is_between_lines(excerpt, at)
-  claim if headings.may_cut(excerpt, at) returns true {
-    if headings.may_cut(text, from + at) returns is_safe { is_safe }
+  claim if splitter.may_cut(excerpt, at) returns true {
+    if splitter.may_cut(text, from + at) returns is_safe { is_safe }
   }
 
   same_line(text, excerpt, from, at)
