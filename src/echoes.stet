@@ -1,9 +1,8 @@
 // Gathers a chapter's repeats into echoes, and says how loud an echo is.
-part chains, overlaps, proofs/echoes, proofs/overlaps
+part chains, openings, overlaps, proofs/echoes, proofs/overlaps
 
 import ./links { Link, is_in_order, is_linked }
 import ./manuscript { Chapter }
-import ./openings
 import ./phrases { Repeat, are_alike, is_chain }
 import ./rhetoric { Device }
 import ./shifts { Window }
@@ -192,20 +191,7 @@ pub fn from_links(
   }
 
   for edit echo in found { echo.recognize_opening(chapter, proof_only(window)) }
-
-  runs = openings.plain_runs(chapter, vocabulary, linked, window)
-  for run in outside_phrases(runs, found, chapter.numbers.size) {
-    openings.Run { starts, length } = run
-    found.push(Echo {
-      first: starts[0],
-      second: starts[1],
-      later: starts[2..],
-      length,
-      kind: :opening,
-      distance: run.distance(chapter, repeats, window),
-    })
-  }
-
+  found.append(plain_openings(chapter, vocabulary, window, linked, repeats, found))
   tidy(found, chapter.numbers, window)
 }
 
@@ -302,39 +288,6 @@ fn Echo.weigh(edit self, kind: Kind, distance: Int) {
     (:echoes, :deliberate) => {}
     else => @distance = min(@distance, distance)
   }
-}
-
-// If an accident's uses all open sentences in the same way, it grows back to their first words.
-fn Echo.recognize_opening(edit self, chapter: Chapter, window: ProofOnly<Int>) {
-  proved require @is_real(chapter.numbers, window)
-  claim @is_real(chapter.numbers, window) and @has_grown_from(old self)
-
-  if @kind is not :accidental { return }
-  lead = @shared_lead(chapter) else return
-  (@first, @second) = (@first - lead, @second - lead)
-  for edit start in @later { start -= lead }
-  @length += lead
-  @kind = :opening
-}
-
-// If every use is part of the same opening, returns how many words come before it.
-fn Echo.shared_lead(self, chapter: Chapter) -> Size? {
-  claim if result is some(lead) {
-    every use in 1..@starts().size {
-      rhetoric.is_lead(chapter, @starts()[use - 1], @starts()[use], lead)
-    }
-  }
-
-  var pair = Repeat { first: @first, second: @second, length: @length }
-  var lead = try rhetoric.sentence_lead(chapter, pair)
-  for done, start in @later {
-    invariant pair.second == @starts()[done + 1]
-
-    pair = Repeat { ..pair, first: pair.second, second: start }
-    lead = try rhetoric.sentence_lead(chapter, pair)
-  }
-
-  lead
 }
 
 // A phrase's rarest word counts in full, the next for a quarter, and so on, or else any long phrase

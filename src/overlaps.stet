@@ -154,20 +154,6 @@ fn without_parts(take found: List<Echo>, numbers: [u32], window: ProofOnly<Int>)
   found
 }
 
-// Drops each run of openings that lies inside one use of a repeated phrase.
-fn outside_phrases(
-  take runs: List<openings.Run>,
-  found: [Echo],
-  word_count: Size,
-) -> List<openings.Run> {
-  claim every run in result { (old runs).has(run) }
-
-  if runs.is_empty() { return runs }
-  left = words_left(found, word_count)
-  runs.retain(run => left[run.starts[0]] < run.extent())
-  runs
-}
-
 // Returns, for each word, the most words that any use of a phrase has from there on.
 fn words_left(found: [Echo], word_count: Size) -> List<u32> {
   claim result.size == word_count and are_words_left(result, found)
