@@ -32,7 +32,7 @@ table kind_of(device: Device?) -> Kind {
   some(:pairing)  => :pairing
 }
 
-// A phrase of `length` words in one chapter. Its first two uses are kept out of the list, so that
+// A phrase of `length` words in one chapter. Its first two uses are outside the list, so that
 // most echoes allocate nothing.
 pub data Echo {
   first: Size,

@@ -1,7 +1,7 @@
-// What's kept of a chapter once it's been searched, which is a few bytes for each echo.
+// What's stored of a chapter once it's been searched, which is a few bytes for each echo.
 //
 // An echo can't be scored until the whole manuscript's words have been counted, so its words'
-// numbers are kept until then.
+// numbers are stored until then.
 import ./comments { Prose }
 import ./echoes { Echo, Kind, Section }
 import ./leaders { Best, Score }
@@ -20,7 +20,7 @@ pub type Findings {
   pub readonly uses: Packed,
   pub readonly use_starts: Packed,
   // The echoes, in the order that they were packed.
-  pub readonly kept: ProofOnly<List<Echo>>,
+  pub readonly stored: ProofOnly<List<Echo>>,
 }
 
 // Both count from the start of the chapter. The span is in its text without comments, but the
@@ -35,16 +35,16 @@ pub fn Findings.new(
 ) -> Findings {
   proved require chapter.text == prose.text()
 
-  // Each echo is counted once and kept once, and its two records are in the same order.
+  // Each echo is counted once and stored once, and its two records are in the same order.
   claim every section in Section.all {
     result.counts[Int(section)] == (old found).count(echo => echo.kind.section == section)
   }
 
-  claim is_permutation(result.kept, old found)
+  claim is_permutation(result.stored, old found)
   claim decode(result.phrases.units, 0)
-    == result.kept.flat_map(echo => phrase_record(echo, chapter.numbers))
+    == result.stored.flat_map(echo => phrase_record(echo, chapter.numbers))
   claim if with_uses {
-    has_uses(result.uses, result.use_starts, result.kept, chapter, prose)
+    has_uses(result.uses, result.use_starts, result.stored, chapter, prose)
   }
 
   var counts = [0; Section.all.size]
@@ -62,14 +62,14 @@ pub fn Findings.new(
     phrases: pack_phrases(chapter, found),
     uses,
     use_starts,
-    kept: proof_only(found),
+    stored: proof_only(found),
   }
 }
 
 // Most echoes are one accidental word, which needs only its distance and its number.
 inline fn is_usual(echo: Echo) -> Bool { (echo.length == 1) & (echo.kind is :accidental) }
 
-// The numbers that are kept to score an echo.
+// The numbers that are stored to score an echo.
 spec fn phrase_record(echo: Echo, numbers: [u32]) -> [Int] {
   words = echo.words(numbers).map(word => Int(word))
   if echo.length == 1 and echo.kind is :accidental {
@@ -113,7 +113,7 @@ fn pack_phrases(chapter: Chapter, found: [Echo]) -> Packed {
 
 pub data Scored { kind: Kind, distance: Size, score: Int }
 
-// If the uses were kept, this goes in reading order, as they do.
+// If the uses were stored, this goes in reading order, as they do.
 pub inline fn Findings.score_each(self, verdicts: Verdicts, visit: fn(Scored)) {
   var reader = @phrases.reader(), rarities = List<F64>()
   while reader.has_more() { visit(read_scored(edit reader, verdicts, edit rarities)) }
@@ -177,7 +177,7 @@ pub simd fn Findings.best_scores(self, verdicts: Verdicts) -> Best {
   scores
 }
 
-// The numbers that are kept to list an echo.
+// The numbers that are stored to list an echo.
 pub spec fn uses_record(echo: Echo, chapter: Chapter, prose: Prose) -> [Int] {
   [Int(echo.starts().size)]
     + echo.starts().flat_map(word => use_record(word, echo.length, chapter, prose))

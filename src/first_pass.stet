@@ -1,5 +1,5 @@
 // Reads and searches a manuscript a chapter at a time, so that each is still in the processor's
-// cache, and its word numbers needn't be kept. Each core takes pieces of the manuscript in turn,
+// cache, and its word numbers needn't be stored. Each core takes pieces of the manuscript in turn,
 // and has a vocabulary of its own.
 //
 // Whether a word is a name depends on the whole manuscript. So a search goes by what its core has
@@ -23,7 +23,7 @@ pub data Rules { ignore_list: Text, splitter: Splitter, window: Window }
 pub data Searched {
   span: Span,
   lines_before: Size,
-  // Which of the kept texts it's in, if they were kept.
+  // Which of the stored texts it's in, if they were stored.
   piece: Size,
   // Which vocabulary its word numbers belong to.
   core: Size,
@@ -58,13 +58,13 @@ pub data Reading {
   texts: List<Loaded> = [],
 }
 
-// `keeps_all` asks for the text and the uses of every echo, which are needed to list it.
+// `stores_all` asks for the text and the uses of every echo, which are needed to list it.
 pub fn run(
   source: Source,
   rules: Rules,
   cuts: [Size],
   core_count: Size,
-  keeps_all: Bool,
+  stores_all: Bool,
 ) -> Reading {
   claim every contents: List<u8> {
     text = source.manuscript(contents)
@@ -73,7 +73,7 @@ pub fn run(
     }
   }
 
-  job = Job { source, rules, cuts, keeps_all }
+  job = Job { source, rules, cuts, stores_all }
   core_numbers = List.filled_by(min(core_count, cuts.size - 1), core => core)
   shares = with Pieces = Counter {} { cores.map(core_numbers, core => job.read_share(core)) }
 
@@ -123,10 +123,10 @@ fn join(take pieces: List<Piece>, cuts: [Size]) -> Reading {
       }
     }
 
-    Piece { chapters, line_count, text: kept, .. } = take piece
+    Piece { chapters, line_count, text: stored, .. } = take piece
     reading.chapters.append(moved_down(chapters, lines_before))
     lines_before += line_count
-    if take kept is some(loaded) { reading.texts.push(loaded) }
+    if take stored is some(loaded) { reading.texts.push(loaded) }
   }
 
   reading
@@ -185,7 +185,7 @@ fn find_cut(source: Source, splitter: Splitter, span: Span) -> Size? {
   none
 }
 
-data Job { source: Source, rules: read Rules, cuts: [Size], keeps_all: Bool }
+data Job { source: Source, rules: read Rules, cuts: [Size], stores_all: Bool }
 
 // Its chapters' lines count from its own start.
 data Piece {
@@ -235,7 +235,7 @@ fn Job.read_piece(self, index: Size, core: Size, edit vocabulary: Vocabulary) ->
   whole = Span { start: @cuts[index], end: @cuts[index + 1] }
   loaded = @source.load(whole)
   var piece = @search_piece(@source.text(loaded, whole), index, core, edit vocabulary)
-  if @keeps_all { piece.text = loaded }
+  if @stores_all { piece.text = loaded }
   piece
 }
 
@@ -254,7 +254,7 @@ fn Job.search_piece(
   // A chapter is only dropped if it has no echo, and no guess that could have hidden one.
   claim every search_by_guesses(_, _, _) returned outcome {
     (outcome.0.is_empty() and outcome.1.is_empty()) or any chapter in result.chapters {
-      chapter.guesses == outcome.1 and is_permutation(chapter.findings.kept, outcome.0)
+      chapter.guesses == outcome.1 and is_permutation(chapter.findings.stored, outcome.0)
     }
   }
 
@@ -280,7 +280,7 @@ fn Job.search_piece(
       positions.counts_from_part(whole, offset, offset + text.size, start)
     }
 
-    findings = Findings(chapter, prose, found, with_uses: @keeps_all)
+    findings = Findings(chapter, prose, found, with_uses: @stores_all)
     piece.chapters.push(Searched {
       span,
       lines_before: piece.line_count,

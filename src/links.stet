@@ -123,7 +123,7 @@ inline fn has_run_within(places: [Size], steps: Size, window: Window) -> Bool {
 simd fn within<T: Lane + Plain + Equal>(window: Window, places: [Size], steps: [T]) -> List<Link> {
   proved require is_rising(places), steps.size == places.size
   proved require every index, step in steps { 0 <= step.widen() <= index }
-  claim are_kept(result, window, places, steps.map(step => step.widen()), steps.size)
+  claim are_links_of(result, window, places, steps.map(step => step.widen()), steps.size)
 
   simd512.enable()
   zero = T.narrow(0)
@@ -134,17 +134,23 @@ simd fn within<T: Lane + Plain + Equal>(window: Window, places: [Size], steps: [
     proof_only(steps.map(step => step != zero)),
   )
 
-  var links = List.filled(repeated.size, Link { at: 0, distance: 0 }), kept: Size = 0
+  var links = List.filled(repeated.size, Link { at: 0, distance: 0 }), link_count: Size = 0
   spec widened = steps.map(step => step.widen())
   for done, index in repeated {
-    invariant are_kept(links[..kept], window, places, widened, repeated.get(done) else steps.size)
+    invariant are_links_of(
+      links[..link_count],
+      window,
+      places,
+      widened,
+      repeated.get(done) else steps.size,
+    )
 
     distance = places[index] - places[index - steps[index].widen()]
-    links[kept] = Link { at: places[index], distance: u32(min(distance, window)) }
-    kept += Int(distance <= window)
+    links[link_count] = Link { at: places[index], distance: u32(min(distance, window)) }
+    link_count += Int(distance <= window)
   }
 
-  links.truncate(kept)
+  links.truncate(link_count)
   links
 }
 
@@ -158,7 +164,7 @@ inline fn differing<T: Lane + Plain + Equal>(steps: [T], at: Size, zero: T) -> u
 }
 
 // The links are those of the first `count` steps that stay within the window, in order.
-spec fn are_kept(links: [Link], window: Int, places: [Size], steps: [Int], count: Int) -> Bool {
+spec fn are_links_of(links: [Link], window: Int, places: [Size], steps: [Int], count: Int) -> Bool {
   is_in_order(links)
     and (every link in links {
       1 <= link.distance <= window and any index in 0..count {

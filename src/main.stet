@@ -109,7 +109,7 @@ fn run(options: Options) {
 // That also gives the right message for any fault.
 fn survey_in_pieces(file: io.File, rules: Rules, top: Size?) -> (Source, Survey)? {
   {
-    if file.size() < kept_piece_size { return none }
+    if file.size() < stored_piece_size { return none }
     source = Source.of_file(file)
     (source, file.fail_if_changed(() => run_survey(source, rules, top)))
   } catch _ {
@@ -118,9 +118,9 @@ fn survey_in_pieces(file: io.File, rules: Rules, top: Size?) -> (Source, Survey)
 }
 
 // A piece that's dropped once it's read should fit in a core's cache, beside its vocabulary. Those
-// that are kept waste less memory if they're larger.
+// that are stored waste less memory if they're larger.
 const passing_piece_size = 256 * 1024
-const kept_piece_size = 1024 * 1024
+const stored_piece_size = 1024 * 1024
 
 // Below this, huge pages cost more to clear than they save.
 const least_for_huge_pages = 16 * 1024 * 1024
@@ -133,7 +133,7 @@ fn run_survey(source: Source, rules: Rules, top: Size?) -> Survey {
   // the text for twice the cores to pay.
   core_count = (size / passing_piece_size).isqrt().clamp(1, cores.count())
   cores.at_most(core_count)
-  piece_size = if top is none { kept_piece_size } else { passing_piece_size }
+  piece_size = if top is none { stored_piece_size } else { passing_piece_size }
   Survey(source, rules, Sharing { piece_size, core_count }, top)
 }
 

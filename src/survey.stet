@@ -42,7 +42,7 @@ pub fn Survey.new(source: Source, rules: Rules, sharing: Sharing, top: Size?) ->
 
   // Going back for the top entries doesn't pay if they may be in every piece.
   few: Size? = if top is some(most) and most < cuts.size - 1 { most } else { none }
-  var reading = first_pass.run(source, rules, cuts, sharing.core_count, keeps_all: few is none)
+  var reading = first_pass.run(source, rules, cuts, sharing.core_count, stores_all: few is none)
   vocabularies = take reading.vocabularies
   var chapters = take reading.chapters, texts = take reading.texts
   all_names = names.find(vocabularies)
@@ -82,11 +82,11 @@ fn indexes_where(chapters: [Searched], test: fn(Searched) -> Bool) -> List<Int> 
 
 data SecondPass { source: Source, window: Window, vocabularies: [Vocabulary], verdicts: [Verdicts] }
 
-// `texts` is empty unless the first pass kept everything.
+// `texts` is empty unless the first pass stored everything.
 fn SecondPass.correct(self, edit chapters: [Searched], texts: [Loaded]) {
   claim are_in_same_places(chapters, old chapters)
 
-  // A chapter only keeps its first findings if all its guesses were right.
+  // A chapter's first findings only stand if all its guesses were right.
   claim every index, was in old chapters {
     if succeeds
         and @verdicts.get(was.core) is some(own)
