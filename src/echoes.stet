@@ -101,7 +101,7 @@ spec fn are_twins(one: Echo, other: Echo, numbers: [u32], window: Int) -> Bool {
 
 // Whether a word is neither ignored, nor grammar, nor a name.
 pub spec fn is_striking(number: u32?, vocabulary: Vocabulary, is_name: [Bool]) -> Bool {
-  number is some(word) and vocabulary.may_trigger.is_set(word) and is_name.get(word) == false
+  number is some(word) and vocabulary.may_be_striking.is_set(word) and is_name.get(word) == false
 }
 
 // `is_name` has an item for each number.
@@ -136,7 +136,7 @@ pub fn find(
     }
   }
 
-  all = links.find(chapter.numbers, vocabulary.may_trigger, window)
+  all = links.find(chapter.numbers, vocabulary.may_be_striking, window)
   linked = all.filter(link => not is_name[chapter.numbers[link.at]])
   prove every at, number in chapter.numbers {
     every earlier in max(at - window, 0)..at {

@@ -333,7 +333,7 @@ fn search_by_guesses(
   }
 
   var uncertain = vocabulary.fold_by_guesses(edit chapter.numbers)
-  var linked = links.find(chapter.numbers, vocabulary.may_trigger, window)
+  var linked = links.find(chapter.numbers, vocabulary.may_be_striking, window)
   spec all = linked
   for done, link in linked {
     invariant every at, counted in old chapter.numbers {

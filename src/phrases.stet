@@ -11,9 +11,9 @@ pub fn Repeat.distance(self) -> Int { @second - @first }
 
 pub fn Repeat.end(self) -> Int { @second + @length }
 
-// Returns the repeats in the order that they end. `links` has those of all the triggers, so a word
-// in a repeat's second use is a trigger exactly if it's linked. Each repeat begins and ends with
-// one.
+// Returns the repeats in the order that they end. `links` has those of all the striking words, so a
+// word in a repeat's second use is striking exactly if it's linked. Each repeat begins and ends
+// with one.
 pub fn find(numbers: [u32], links: [Link], window: Window) -> List<Repeat> {
   proved require every link in links { link.is_real(numbers, window) }
   proved require is_in_order(links)
@@ -158,7 +158,7 @@ pub spec fn is_chain(starts: [Size], length: Int, numbers: [u32], window: Int) -
 }
 
 // Tries each earlier use of a word, by following the distances from one to the next. The phrase
-// with the most triggers wins, and the nearest if there's a tie.
+// with the most striking words wins, and the nearest if there's a tie.
 fn longest_at(numbers: [u32], distances: [u32], at: Size, window: Window, ends: [Int]) -> Repeat {
   require distances.size == numbers.size, at < numbers.size, distances[at] != 0
   proved require are_real_distances(distances, numbers, window), every end in ends { end <= at }
@@ -223,7 +223,7 @@ pub fn Repeat.extended(self, numbers: [u32], floor: Int = 0) -> Repeat {
   Repeat { first: start - distance, second: start, length: end - start }
 }
 
-// Drops the words at each end that aren't triggers. `anchor` is a trigger in the second use.
+// Drops the words at each end that aren't striking. `anchor` is a striking word in the second use.
 fn Repeat.trimmed(self, distances: [u32], anchor: Size) -> Repeat {
   proved require @second <= anchor < @end() <= distances.size and distances[anchor] != 0
   claim result.distance() == @distance()

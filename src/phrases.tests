@@ -1,12 +1,12 @@
 import random
 import ./flags { Flags }
 
-const is_trigger = Flags(List.filled_by(128, letter => u8(letter) is 'A'..='Z'))
+const is_striking = Flags(List.filled_by(128, letter => u8(letter) is 'A'..='Z'))
 
-// Each letter stands for a word, and the capitals are triggers.
+// Each letter stands for a word, and the capitals are striking.
 fn repeats_in(letters: [u8], window: Window = 100) -> List<Repeat> {
   numbers = letters.map(letter => u32(letter))
-  find(numbers, links.find(numbers, is_trigger, window), window)
+  find(numbers, links.find(numbers, is_striking, window), window)
 }
 
 fn listed(letters: Str, window: Window = 100) -> Text {
@@ -43,7 +43,7 @@ fn check_rules(letters: [u8], window: Window) {
   for at, letter in letters {
     if letter is not 'A'..='Z' { continue }
 
-    // A trigger is in a repeat exactly when it has another use within the window.
+    // A striking word is in a repeat exactly when it has another use within the window.
     nearby = letters[max(at - window, 0)..min(at + window + 1, letters.size)]
     expect repeats.any(repeat => covers(repeat, at)) == (nearby.count(other => other == letter) > 1)
   }

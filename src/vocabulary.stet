@@ -20,9 +20,9 @@ import ./words
 // is folded into, or a word's own.
 pub data Term { word: u32, band: Band, is_ignored: Bool }
 
-// Whether repeating a word is enough for an echo, unless it's a name. Other words can only be part
-// of a phrase.
-fn Term.may_trigger(self) -> Bool {
+// A word is *striking* if it isn't ignored, grammar or a name. Repeating one is enough for an echo,
+// while other words can only be part of a phrase. This leaves the question of names open.
+fn Term.may_be_striking(self) -> Bool {
   claim if @is_ignored { not result }
 
   not @is_ignored and @band is not :grammar
@@ -42,15 +42,15 @@ pub type Vocabulary {
   // Each of these has an item for each number.
   pub readonly terms: List<Term> = [],
   pub readonly uses: Tallies = Tallies(),
-  pub readonly may_trigger: Flags = Flags(),
+  pub readonly may_be_striking: Flags = Flags(),
   is_form: Flags = Flags(),
   pub readonly evidence: Evidence = Evidence(),
   pub readonly total_uses: Size = 0,
 }
   // The flags that a search reads are set for just the words that aren't ignored or grammar.
-  claim @may_trigger.size == @terms.size and @evidence.casings.size == @terms.size
+  claim @may_be_striking.size == @terms.size and @evidence.casings.size == @terms.size
   claim every number, term in @terms {
-    @may_trigger.is_set(number) == (not term.is_ignored and term.band is not :grammar)
+    @may_be_striking.is_set(number) == (not term.is_ignored and term.band is not :grammar)
   }
   claim @is_form.size == @terms.size
     and every number, term in @terms { @is_form.is_set(number) == (term.word != number) }
@@ -349,5 +349,5 @@ fn Vocabulary.add_term(edit self, term: Term, root: Root, offset: Size) {
   @is_form.push(is_form)
   @terms.push(term)
   @uses.add_number()
-  @may_trigger.push(term.may_trigger())
+  @may_be_striking.push(term.may_be_striking())
 }

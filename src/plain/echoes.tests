@@ -34,8 +34,8 @@ pub fn find(manuscript: Manuscript, window: Window) -> List<Ranked> {
 }
 
 fn in_chapter(chapter: Chapter, index: Size, vocabulary: Vocabulary, window: Window) -> List<Echo> {
-  triggers = chapter.numbers.map(number => vocabulary.is_trigger(number))
-  repeats = phrases.find(chapter.numbers, triggers, window)
+  striking = chapter.numbers.map(number => vocabulary.is_striking(number))
+  repeats = phrases.find(chapter.numbers, striking, window)
   var found = join_chains(gather(repeats, chapter, index), chapter, window)
   for edit echo in found { echo.recognize_opening(chapter) }
   for run in openings.plain_runs(chapter, vocabulary, repeats, window) {

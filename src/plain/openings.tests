@@ -22,7 +22,7 @@ pub fn shared_lead(chapter: Chapter, starts: [Size], length: Size) -> Size? {
   lead
 }
 
-// Finds openings such as "She was", which have no trigger, and so aren't among the repeats.
+// Finds openings such as "She was", which have no striking word, and so aren't repeats.
 pub fn plain_runs(
   chapter: Chapter,
   vocabulary: Vocabulary,
@@ -59,7 +59,7 @@ pub fn plain_runs(
     }
 
     opening = chapter.numbers[run.starts[0]..run.starts[0] + run.length]
-    if varied.is_empty() or opening.any(number => vocabulary.is_trigger(number)) { continue }
+    if varied.is_empty() or opening.any(number => vocabulary.is_striking(number)) { continue }
     if is_noticeable(run, chapter, vocabulary) { runs.push(run) }
   }
 

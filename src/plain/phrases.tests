@@ -8,9 +8,9 @@ pub fn Repeat.distance(self) -> Int { @second - @first }
 
 fn Repeat.end(self) -> Int { @second + @length }
 
-// Returns the repeats in the order that they end. Each begins and ends with a trigger.
-pub fn find(numbers: [u32], triggers: [Bool], window: Window) -> List<Repeat> {
-  require triggers.size == numbers.size
+// Returns the repeats in the order that they end. Each begins and ends with a striking word.
+pub fn find(numbers: [u32], striking: [Bool], window: Window) -> List<Repeat> {
+  require striking.size == numbers.size
 
   distances = List.filled_by(numbers.size, at => distance_back(numbers, at, window))
   var found = List<Repeat>(), covered = 0
@@ -18,8 +18,8 @@ pub fn find(numbers: [u32], triggers: [Bool], window: Window) -> List<Repeat> {
   // Where the latest repeat at each distance ended.
   var ends = List.filled(min(window, numbers.size) + 1, 0)
   for at, distance in distances {
-    if triggers[at] & (distance != 0) and at >= covered {
-      repeat = longest_at(numbers, triggers, distances, at, window, ends)
+    if striking[at] & (distance != 0) and at >= covered {
+      repeat = longest_at(numbers, striking, distances, at, window, ends)
       found.push(repeat)
       covered = repeat.end()
       ends[repeat.distance()] = covered
@@ -36,10 +36,10 @@ fn distance_back(numbers: [u32], at: Int, window: Window) -> u32 {
 }
 
 // Tries each earlier use of a word, by following the distances from one to the next. The phrase
-// with the most triggers wins, and the nearest if there's a tie.
+// with the most striking words wins, and the nearest if there's a tie.
 fn longest_at(
   numbers: [u32],
-  triggers: [Bool],
+  striking: [Bool],
   distances: [u32],
   at: Size,
   window: Window,
@@ -51,8 +51,8 @@ fn longest_at(
     // In "a b, a b, a", going back over a repeat at the same distance would invent "b, a".
     floor = ends[at - earlier]
     whole = Repeat { first: earlier, second: at, length: 1 }.extended(numbers, floor)
-    count = triggers[whole.second..whole.end()].count(is_trigger => is_trigger)
-    if count > best_count { (best, best_count) = (whole.trimmed(triggers, at), count) }
+    count = striking[whole.second..whole.end()].count(is_striking => is_striking)
+    if count > best_count { (best, best_count) = (whole.trimmed(striking, at), count) }
 
     // Looking past a use that touches this one would find "ha ha" twice in "ha ha ha ha".
     step = distances[earlier]
@@ -78,11 +78,11 @@ pub fn Repeat.extended(self, numbers: [u32], floor: Int = 0) -> Repeat {
   Repeat { first: start - distance, second: start, length: end - start }
 }
 
-// Drops the words at each end that aren't triggers. `anchor` is a trigger in the second use.
-fn Repeat.trimmed(self, triggers: [Bool], anchor: Size) -> Repeat {
+// Drops the words at each end that aren't striking. `anchor` is a striking word in the second use.
+fn Repeat.trimmed(self, striking: [Bool], anchor: Size) -> Repeat {
   var start = @second, last = @end() - 1
-  while start < anchor and not triggers[start] { start += 1 }
-  while last > anchor and not triggers[last] { last -= 1 }
+  while start < anchor and not striking[start] { start += 1 }
+  while last > anchor and not striking[last] { last -= 1 }
   Repeat { first: start - @distance(), second: start, length: last + 1 - start }
 }
 

@@ -95,13 +95,13 @@ pub fn Vocabulary.add(edit self, use: Use) -> u32 {
   number
 }
 
-// A story has to repeat its names, so they aren't triggers.
+// A story has to repeat its names, so they aren't striking.
 pub fn Vocabulary.names(self) -> List<Text> {
   @terms.filter_map((_, term) => if term.is_name() { term.capitalized } else { none })
 }
 
 // Whether repeating this word is enough for an echo. Other words can only be part of a phrase.
-pub fn Vocabulary.is_trigger(self, number: u32) -> Bool {
+pub fn Vocabulary.is_striking(self, number: u32) -> Bool {
   term = @terms.value_at(number)
   not term.is_ignored and term.kind is not :grammar and not term.is_name()
 }
