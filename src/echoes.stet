@@ -8,7 +8,7 @@ import ./rhetoric { Device }
 import ./shifts { Window }
 import ./vocabulary { Vocabulary }
 
-pub table Section | heading: Str        | one: Str           | many: Str {
+pub table Section | title: Str          | one: Str           | many: Str {
   echoes          | "ECHOES"            | "echo"             | "echoes"
   openings        | "SENTENCE OPENINGS" | "repeated opening" | "repeated openings"
   deliberate      | "DELIBERATE"        | "repeat spared"    | "repeats spared"

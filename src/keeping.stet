@@ -1,8 +1,8 @@
 // Decides whether the writer has already seen an entry, and chosen to leave it.
-import ./saved { Entry }
+import ./saved { SavedEntry }
 
 // The rule: the saved entry has a line for each use, and its distance is at most twice this one.
-spec fn shows(entry: Entry, excerpts: [Str], distance: Int) -> Bool {
+spec fn shows(entry: SavedEntry, excerpts: [Str], distance: Int) -> Bool {
   entry.distance <= 2 * distance
     and every excerpt in excerpts { copies(excerpts, excerpt) <= copies(entry.excerpts, excerpt) }
 }
@@ -12,18 +12,18 @@ spec fn copies(excerpts: [Str], excerpt: Str) -> Int { excerpts.count(each => ea
 // For each excerpt, which of the entries have it, and on how many lines.
 type Holders = Map<Str, Map<Int, Int>>
 
-pub type KeepList { holders: Holders, pub readonly entries: List<Entry> }
+pub type KeepList { holders: Holders, pub readonly entries: List<SavedEntry> }
   claim are_indexed(@entries, @holders)
 
-spec fn are_indexed(entries: [Entry], holders: Holders) -> Bool {
+spec fn are_indexed(entries: [SavedEntry], holders: Holders) -> Bool {
   every at: Int, excerpt: Str {
     lines_with(holders, at, excerpt)
       == if entries.get(at) is some(entry) { copies(entry.excerpts, excerpt) } else { 0 }
   }
 }
 
-pub fn KeepList.new(take all: List<Entry>) -> KeepList {
-  claim every entry: Entry { result.entries.has(entry) == (old all).has(entry) }
+pub fn KeepList.new(take all: List<SavedEntry>) -> KeepList {
+  claim every entry: SavedEntry { result.entries.has(entry) == (old all).has(entry) }
 
   // A passage that's copied many times gives many entries that are alike, and one of them will do.
   entries = Set.of(all).keys()

@@ -1,5 +1,5 @@
-fn saved_entry(excerpts: Str, distance: Int = 10) -> Entry {
-  Entry { distance, excerpts: excerpts.words().list() }
+fn saved_entry(excerpts: Str, distance: Int = 10) -> SavedEntry {
+  SavedEntry { distance, excerpts: excerpts.words().list() }
 }
 
 fn KeepList.keeps_uses(self, excerpts: Str, distance: Size = 10) -> Bool {

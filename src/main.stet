@@ -18,17 +18,17 @@ import ./survey { Sharing, Survey }
 
 // Finds words and phrases that are repeated too close together in a manuscript.
 data Options {
-  file: cli.FileOrDash?,   // the manuscript, as plain text or Markdown (default: standard input)
-  within: Window = 100,    // how many words apart two uses may be
-  ignore: List<cli.File>,  // a file of words that never trigger an echo
-  keep: List<cli.File>,    // an earlier report, whose entries are left out until they change
-  chapter: List<Marker>,   // a line that starts with this is also a chapter break
-  top: Size = 20,          // how many entries to list in each section
-  all: Bool,               // list every entry
-  deliberate: Bool,        // also list what was spared as deliberate, or kept
+  file: cli.FileOrDash?,     // the manuscript, as plain text or Markdown (default: standard input)
+  within: Window = 100,      // how many words apart two uses may be
+  ignore: List<cli.File>,    // a file of words that never trigger an echo
+  keep: List<cli.File>,      // an earlier report, whose entries are left out until they change
+  chapter: List<MarkerArg>,  // a line that starts with this is also a chapter break
+  top: Size = 20,            // how many entries to list in each section
+  all: Bool,                 // list every entry
+  deliberate: Bool,          // also list what was spared as deliberate, or kept
 }
 
-type Marker = Text where not unicode.trim(it).is_empty(), "can't be blank"
+type MarkerArg = Text where not unicode.trim(it).is_empty(), "can't be blank"
 
 Options is cli.Cli {
   file as "FILE",

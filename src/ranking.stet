@@ -1,8 +1,8 @@
 // Puts echoes in the order that they're listed: by section, the loudest first, and then as they're
 // read.
 //
-// Each stretch of chapters is sorted by itself, which leaves *runs* of echoes with the same score.
-// To rank the whole manuscript, only those runs have to be sorted.
+// Each stretch of chapters is sorted by itself, which leaves *ties*, of echoes with the same score.
+// To rank the whole manuscript, only those ties have to be sorted.
 import parallel
 import ./echoes { Kind, Section }
 import ./findings { Findings }
@@ -10,9 +10,10 @@ import ./packed { Packed, Reader }
 import ./verdicts { Verdicts }
 
 // This keeps down how much of the report has to be built at once.
-pub const longest_run = 512
+pub const largest_tie = 512
 
-pub data Run { section: Section, score: Int, stretch: Size, at: Size, count: Size }
+// Some entries of one section that have the same score, and are packed together from `at`.
+pub data Tie { section: Section, score: Int, stretch: Size, at: Size, count: Size }
 
 // `uses_at` is a place in the chapter's findings.
 pub data Entry { chapter: Size, kind: Kind, distance: Size, uses_at: Size }
@@ -41,46 +42,46 @@ inline fn Entry.read(edit reader: Reader) -> Entry {
 }
 
 // The findings have to include their uses.
-pub data Chapter { findings: read Findings, verdicts: read Verdicts }
+pub data ChapterFindings { findings: read Findings, verdicts: read Verdicts }
 
-pub type Ranking { stretches: List<Packed>, pub readonly runs: List<Run> }
+pub type Ranking { stretches: List<Packed>, pub readonly ties: List<Tie> }
 
 const stretch_count = 64
 
-pub fn Ranking.new(chapters: [Chapter], is_kept: pure fn(Entry) -> Bool) -> Ranking {
+pub fn Ranking.new(chapters: [ChapterFindings], is_kept: pure fn(Entry) -> Bool) -> Ranking {
   size = max(chapters.size.ceil_div(stretch_count), 1)
   sorted = parallel.filled_by(
     chapters.size.ceil_div(size),
     stretch => sort_stretch(chapters.chunk_up_to(stretch, size), stretch * size, stretch, is_kept),
   )
 
-  var ranking = Ranking { stretches: [], runs: [] }
-  for (entries, runs) in take sorted {
+  var ranking = Ranking { stretches: [], ties: [] }
+  for (entries, ties) in take sorted {
     ranking.stretches.push(entries)
-    ranking.runs.append(runs)
+    ranking.ties.append(ties)
   }
 
-  ranking.runs.sort_by_int(run => -run.score)
+  ranking.ties.sort_by_int(tie => -tie.score)
   ranking
 }
 
 pub fn Ranking.count(self, section: Section) -> Int {
-  @runs.sum(run => if run.section == section { run.count } else { 0 })
+  @ties.sum(tie => if tie.section == section { tie.count } else { 0 })
 }
 
-pub inline fn Ranking.for_each_entry(self, run: Run, visit: fn(Entry)) {
-  var reader = @stretches[run.stretch].reader(run.at)
-  for _ in 0..run.count { visit(Entry.read(edit reader)) }
+pub inline fn Ranking.for_each_entry(self, tie: Tie, visit: fn(Entry)) {
+  var reader = @stretches[tie.stretch].reader(tie.at)
+  for _ in 0..tie.count { visit(Entry.read(edit reader)) }
 }
 
 data Unsorted { score: Int, entry: Entry }
 
 simd fn sort_stretch(
-  chapters: [Chapter],
+  chapters: [ChapterFindings],
   first_chapter: Size,
   stretch: Size,
   is_kept: pure fn(Entry) -> Bool,
-) -> (Packed, List<Run>) {
+) -> (Packed, List<Tie>) {
   var found = List<Unsorted>()
   found.reserve_exact(chapters.sum(chapter => chapter.findings.counts.sum()))
   for index, chapter in chapters {
@@ -95,19 +96,19 @@ simd fn sort_stretch(
 
   found.sort_by_int(echo => -echo.score * Section.all.size + Int(echo.entry.kind.section))
 
-  var entries = Packed(3 * found.size), runs = List<Run>()
+  var entries = Packed(3 * found.size), ties = List<Tie>()
   for Unsorted { score, entry } in found {
     section = entry.kind.section
-    if edit runs.last() is some(run)
-        and (run.section, run.score) == (section, score)
-        and run.count < longest_run {
-      run.count += 1
+    if edit ties.last() is some(tie)
+        and (tie.section, tie.score) == (section, score)
+        and tie.count < largest_tie {
+      tie.count += 1
     } else {
-      runs.push(Run { section, score, stretch, at: entries.units.size, count: 1 })
+      ties.push(Tie { section, score, stretch, at: entries.units.size, count: 1 })
     }
 
     entry.write(edit entries)
   }
 
-  (entries, runs)
+  (entries, ties)
 }

@@ -13,7 +13,7 @@ import ./manuscript { Chapter }
 import ./output { Output }
 import ./packed { Reader }
 import ./positions { Position }
-import ./ranking { Entry, Ranking, Run }
+import ./ranking { Entry, Ranking, Tie }
 import ./sources { Source }
 import ./survey { Survey }
 import ./words { Span }
@@ -41,7 +41,7 @@ pub type Report { pages: List<Page>, ranking: Ranking, pub readonly parts: List<
 
 pub type Part = text(Text) | entries(Batch)
 
-pub data Batch { first_number: Size, runs: List<Run>, count: Size }
+pub data Batch { first_number: Size, ties: List<Tie>, count: Size }
 
 pub fn Report.new(source: Source, survey: Survey, layout: Layout) -> Report {
   texts = survey.chapters.map(chapter => source.text(survey.texts[chapter.piece], chapter.span))
@@ -52,7 +52,7 @@ pub fn Report.new(source: Source, survey: Survey, layout: Layout) -> Report {
   })
 
   ranked = Ranking(
-    survey.chapters.map(chapter => ranking.Chapter {
+    survey.chapters.map(chapter => ranking.ChapterFindings {
       findings: chapter.findings,
       verdicts: survey.verdicts[chapter.core],
     }),
@@ -89,28 +89,28 @@ pub fn Report.new(source: Source, survey: Survey, layout: Layout) -> Report {
 fn Page.is_kept(self, entry: Entry, list: KeepList) -> Bool {
   if entry.kind.section is :deliberate { return false }
 
-  var lines = List<Line>()
+  var lines = List<UseLine>()
   _ = @add_lines(entry.uses_at, edit lines)
   shown = lines.map(line => excerpts.trimmed(line.text, line.span))
   list.keeps(shown.map(excerpt => excerpt[..]), entry.distance)
 }
 
 fn Report.add_section(edit self, section: Section, total: Size, wanted: Size) {
-  @parts.push(:text("{section.heading}\n\n"))
+  @parts.push(:text("{section.title}\n\n"))
   var listed: Size = 0
-  for whole_run in @ranking.runs {
+  for whole_tie in @ranking.ties {
     if listed == wanted { break }
-    if whole_run.section != section { continue }
+    if whole_tie.section != section { continue }
 
-    run = Run { ..whole_run, count: min(whole_run.count, wanted - listed) }
-    if edit @parts.last() is some(:entries(batch)) and batch.count < ranking.longest_run {
-      batch.runs.push(run)
-      batch.count += run.count
+    tie = Tie { ..whole_tie, count: min(whole_tie.count, wanted - listed) }
+    if edit @parts.last() is some(:entries(batch)) and batch.count < ranking.largest_tie {
+      batch.ties.push(tie)
+      batch.count += tie.count
     } else {
-      @parts.push(:entries(Batch { first_number: listed + 1, runs: [run], count: run.count }))
+      @parts.push(:entries(Batch { first_number: listed + 1, ties: [tie], count: tie.count }))
     }
 
-    listed += run.count
+    listed += tie.count
   }
 
   if listed < total {
@@ -122,38 +122,39 @@ pub fn Report.render(self, part: Part) -> List<u8> {
   match part {
     :text(text) => copy text.bytes
     :entries(batch) => {
-      (headings, lines) = @unpack(batch)
-      render_entries(batch.first_number, headings, lines)
+      (first_lines, lines) = @unpack(batch)
+      render_entries(batch.first_number, first_lines, lines)
     }
   }
 }
 
-// An entry is a heading, and then a line for each use.
-data Heading { entry: Entry, score: Int, use_count: Size = 0 }
-data Line { text: Str, span: Span, position: Position }
+// An entry is printed as a first line, and then a line for each use.
+data FirstLine { entry: Entry, score: Int, use_count: Size = 0 }
+data UseLine { text: Str, span: Span, position: Position }
 
 // Entries with the same score are far apart in memory. So each stage of building them asks for what
 // it will need well before it needs it.
-fn Report.unpack(self, batch: Batch) -> (List<Heading>, List<Line>) {
-  var headings = List<Heading>(), lines = List<Line>()
-  headings.reserve_exact(batch.count)
-  for run in batch.runs {
-    @ranking.for_each_entry(run, entry => {
+fn Report.unpack(self, batch: Batch) -> (List<FirstLine>, List<UseLine>) {
+  var first_lines = List<FirstLine>(), lines = List<UseLine>()
+  first_lines.reserve_exact(batch.count)
+  for tie in batch.ties {
+    @ranking.for_each_entry(tie, entry => {
       @pages[entry.chapter].uses.moved_to(entry.uses_at).prefetch()
-      headings.push(Heading { entry, score: run.score })
+      first_lines.push(FirstLine { entry, score: tie.score })
     })
   }
 
   lines.reserve_exact(3 * batch.count)
-  for edit heading in headings {
-    heading.use_count = @pages[heading.entry.chapter].add_lines(heading.entry.uses_at, edit lines)
+  for edit first_line in first_lines {
+    first_line.use_count =
+      @pages[first_line.entry.chapter].add_lines(first_line.entry.uses_at, edit lines)
   }
 
-  (headings, lines)
+  (first_lines, lines)
 }
 
 // Adds a line for each use of the echo whose record is at `uses_at`, and returns how many.
-inline fn Page.add_lines(self, uses_at: Size, edit lines: List<Line>) -> Size {
+inline fn Page.add_lines(self, uses_at: Size, edit lines: List<UseLine>) -> Size {
   from self
 
   claim (old lines).is_prefix_of(lines) and lines.size == old lines.size + result
@@ -168,18 +169,18 @@ inline fn Page.add_lines(self, uses_at: Size, edit lines: List<Line>) -> Size {
 
     findings.Use { span, position } = findings.read_use(edit reader)
     line = @lines_before + position.line
-    lines.push(Line { text: @prose.text(), span, position: Position { ..position, line } })
+    lines.push(UseLine { text: @prose.text(), span, position: Position { ..position, line } })
   }
 
   use_count
 }
 
-spec fn Page.has_lines(self, record: [Int], lines: [Line]) -> Bool {
+spec fn Page.has_lines(self, record: [Int], lines: [UseLine]) -> Bool {
   record.first() == lines.size and every use, line in lines { @has_line(record, use, line) }
 }
 
-spec fn Page.has_line(self, record: [Int], use: Int, line: Line) -> Bool {
-  Line { span, position, .. } = line
+spec fn Page.has_line(self, record: [Int], use: Int, line: UseLine) -> Bool {
+  UseLine { span, position, .. } = line
   at = 1 + 4 * use
   0 <= at <= record.size - 4
     and record[at..at + 4]
@@ -189,22 +190,22 @@ spec fn Page.has_line(self, record: [Int], use: Int, line: Line) -> Bool {
 const usual_line_size = 80
 const lines_ahead = 8
 
-simd fn render_entries(first_number: Size, headings: [Heading], lines: [Line]) -> List<u8> {
+simd fn render_entries(first_number: Size, first_lines: [FirstLine], lines: [UseLine]) -> List<u8> {
   simd512.enable()
-  var out = Output((headings.size + lines.size) * usual_line_size), first: Size = 0
-  for index, heading in headings {
+  var out = Output((first_lines.size + lines.size) * usual_line_size), first: Size = 0
+  for index, first_line in first_lines {
     out.add_int(first_number + index)
     out.add(". \"")
     excerpts.add_title(edit out, lines[first].text, lines[first].span)
     out.add("\" ")
     add_summary(
       edit out,
-      heading.use_count,
-      heading.entry.distance,
-      heading.entry.kind,
-      heading.score,
+      first_line.use_count,
+      first_line.entry.distance,
+      first_line.entry.kind,
+      first_line.score,
     )
-    for at in first..first + heading.use_count {
+    for at in first..first + first_line.use_count {
       if lines.get(at + lines_ahead) is some(later) { excerpts.prefetch(later.text, later.span) }
       add_position(edit out, lines[at].position)
       excerpts.add_excerpt(edit out, lines[at].text, lines[at].span)
@@ -212,7 +213,7 @@ simd fn render_entries(first_number: Size, headings: [Heading], lines: [Line]) -
     }
 
     out.add("\n")
-    first += heading.use_count
+    first += first_line.use_count
   }
 
   out.into_bytes()

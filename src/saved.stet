@@ -2,20 +2,20 @@
 import ./sources
 
 // An echo or an opening, with just the parts that are compared.
-pub data Entry { distance: Int, excerpts: List<Str> = [] }
+pub data SavedEntry { distance: Int, excerpts: List<Str> = [] }
 
 const blanks = ascii_set(" \t")
 const line_ends = ascii_set("\r\n")
 
 // An entry that was spared is skipped like a note, since it keeps nothing.
-pub fn read(text: Str) -> List<Entry> {
-  var entries = List<Entry>(), is_in_entry = false, rest = text
+pub fn read(text: Str) -> List<SavedEntry> {
+  var entries = List<SavedEntry>(), is_in_entry = false, rest = text
   while not rest.is_empty() {
     line = next_line(edit rest).trim_prefix(sources.byte_order_mark).trim_chars(blanks)
     if excerpt_in(line) is some(excerpt) {
       if is_in_entry { entries[entries.size - 1].excerpts.push(excerpt) }
     } else if distance_in(line) is some(distance) {
-      entries.push(Entry { distance })
+      entries.push(SavedEntry { distance })
       is_in_entry = true
     } else {
       is_in_entry = false

@@ -13,8 +13,8 @@ test "an entry is its first line and the uses that come straight after it" {
     """
 
   expect read(text) == [
-    Entry { distance: 3, excerpts: ["A [moth], and two moths.", "…and two [moths].  [sic]"] },
-    Entry { distance: 1, excerpts: ["[It] fell."] },
+    SavedEntry { distance: 3, excerpts: ["A [moth], and two moths.", "…and two [moths].  [sic]"] },
+    SavedEntry { distance: 1, excerpts: ["[It] fell."] },
   ]
 }
 
@@ -23,13 +23,13 @@ test "any other line ends an entry" {
   other = each("", " \t", "I meant this.", "KEPT", "4:1", "4:1[a]", "4: [a]", "x:1 [a]", spared)
   end = each("\n", "\r\n", "\r")
   expect read([moth, "1:1 [a]", other, "1:5 [b]"].join(end))
-    == [Entry { distance: 3, excerpts: ["[a]"] }]
+    == [SavedEntry { distance: 3, excerpts: ["[a]"] }]
 }
 
 test "blanks, line endings and byte-order marks don't matter" {
   (blank, end, mark) = (each("", "  ", "\t "), each("\n", "\r\n", "\r"), each("", "\u{feff}"))
   file = "{mark}{blank}{moth}{blank}{end}{blank}1:1 {blank}a [b]{blank}{end}"
-  entry = Entry { distance: 3, excerpts: ["a [b]"] }
+  entry = SavedEntry { distance: 3, excerpts: ["a [b]"] }
   expect read(file + file) == [entry, entry]
 }
 
@@ -60,5 +60,5 @@ test "a line that only looks like a first line isn't one" {
 }
 
 test "any text can be read" (text: Text) {
-  expect read("{text}\n{moth}\n1:1 [a]").last() == Entry { distance: 3, excerpts: ["[a]"] }
+  expect read("{text}\n{moth}\n1:1 [a]").last() == SavedEntry { distance: 3, excerpts: ["[a]"] }
 }

@@ -8,7 +8,7 @@ pub type Device =
   | doubling  // "deep, deep water"
   | pairing   // "wave upon wave"
 
-const links: List<Text> = ["after", "against", "and", "by", "for", "in", "on", "to", "upon"]
+const pairing_words: List<Text> = ["after", "against", "and", "by", "for", "in", "on", "to", "upon"]
 
 pub fn device(chapter: Chapter, repeat: Repeat) -> Device? {
   if sentence_lead(chapter, repeat) is not none and ends_sentences(chapter, repeat) {
@@ -61,9 +61,9 @@ fn is_doubling(chapter: Chapter, repeat: Repeat) -> Bool {
     and chapter.gaps_before[repeat.first + repeat.length..repeat.second + 1].has(:pause)
 }
 
-// A longer phrase on both sides of a link, as in "a pale moth and pale moth wings", is no idiom.
+// A longer phrase on both sides, as in "a pale moth and pale moth wings", is no idiom.
 fn is_pairing(chapter: Chapter, repeat: Repeat) -> Bool {
   repeat.length == 1
     and repeat.distance() == 2
-    and links.any(link => chapter.phrase(repeat.first + 1).equals_no_case_ascii(link))
+    and pairing_words.any(word => chapter.phrase(repeat.first + 1).equals_no_case_ascii(word))
 }

@@ -11,7 +11,7 @@ pub proof fn lists_exact_positions(
   echo: Echo,
   page: Page,
   record: [Int],
-  lines: [Line],
+  lines: [UseLine],
 ) {
   require searched.is_placed(text, 0), prose.written == text[searched.span.start..searched.span.end]
   require chapter.text == prose.text()
