@@ -1,7 +1,9 @@
 // Reads the punctuation between two words, to find where sentences start and names show.
 import unicode
 import ./grammar
-import ./punctuation { is_closing_mark, is_stop, may_close_quote }
+import ./punctuation {
+  is_closing_mark, is_only_opening_quote, is_stop, is_straight_quote, may_close_quote,
+}
 import ./words
 
 // A pause is any punctuation inside a sentence, such as a comma or a dash.
@@ -41,56 +43,44 @@ pub fn ends_sentence(before: Str, between: Str, after: Str) -> Bool {
   seems_to_end and not (may_lead_to_tag(between) and may_start_tag(after))
 }
 
-// Whether a gap closes a speech after ?, ! or an ellipsis, and has no full stop as its last stop,
-// and opens no new speech.
+// How far the marks in a gap have brought a speech.
+table Speech | is_closed: Bool {
+  unstopped  | false  // It has had no stop that its sentence can go on from.
+  stopped    | false  // "Who?
+  closed     | true   // "Who?"
+  finished   | true   // "Who?".
+}
+
+// An open stop is ?, ! or an ellipsis, which a sentence can go on from.
+table after_stop(is_closed: Bool, is_open_stop: Bool) -> Speech {
+  false | false => :unstopped
+  false | true  => :stopped
+  true  | true  => :closed
+  true  | false => :finished
+}
+
+// Whether a gap closes a speech that its sentence can go on from, and opens no other.
 fn may_lead_to_tag(between: Str) -> Bool {
-  ends_in_open_stop(through_last_stop(between))
-    and find_speech_end(between) is some(speech_end)
-    and not opens_speech(between, speech_end)
-}
-
-// An open stop is one that a sentence can go on from.
-fn ends_in_open_stop(marks: Str) -> Bool {
-  ["?", "!", "…", "..."].any(stop => marks.ends_with(stop))
-}
-
-fn through_last_stop(between: Str) -> Str {
-  var end: Size = 0
-  for (at, char) in unicode.char_indices(between) {
-    if is_stop(char) { end = at + char.utf8_size() }
-  }
-
-  between[..end]
-}
-
-// Finds the first quotation mark that closes a speech after an open stop.
-fn find_speech_end(between: Str) -> Size? {
-  var follows_open_stop = false
+  // A mark stands apart if anything but closing marks and commas has come since the last stop.
+  var speech = Speech.unstopped, is_apart = false
   for (at, char) in unicode.char_indices(between) {
     if is_stop(char) {
-      follows_open_stop = ends_in_open_stop(between[..at + char.utf8_size()])
-    }
+      is_open_stop = char != '.' or between.bytes[..at].ends_with("..")
+      (speech, is_apart) = (after_stop(speech.is_closed, is_open_stop), false)
+    } else if may_close_quote(char) {
+      if is_straight_quote(char) and is_opening(between[at + 1..], is_apart, speech.is_closed) {
+        return false
+      }
 
-    if follows_open_stop and may_close_quote(char) { return at }
+      if speech is :stopped { speech = :closed }
+    } else if is_only_opening_quote(char) {
+      return false
+    } else if not is_closing_mark(char) and char != ',' {
+      is_apart = true
+    }
   }
 
-  none
-}
-
-fn opens_speech(between: Str, speech_end: Size) -> Bool {
-  // Whether anything but closing marks and commas has come since the last stop.
-  var is_apart = false
-  for (at, char) in unicode.char_indices(between) {
-    if punctuation.is_only_opening_quote(char) { return true }
-    if punctuation.is_straight_quote(char)
-        and is_opening(between[at + 1..], is_apart, is_closed: at > speech_end) {
-      return true
-    }
-
-    is_apart = not is_stop(char) and (is_apart or not (is_closing_mark(char) or char == ','))
-  }
-
-  false
+  speech is :closed
 }
 
 // Whether a straight mark opens a quotation. That goes by the rest of its gap, whether it stands
