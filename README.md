@@ -1,5 +1,10 @@
 # echoes
-Finds the striking word or phrase that you accidentally used twice, too close together. It reads an English manuscript in plain text or Markdown (UTF-8), works offline, and changes no file.
+This command is for writers. It finds the striking word or phrase that you accidentally used twice, too close together, and shows you where. It leaves alone your characters' names, plain words such as "the", and repetition that you seem to have meant.
+
+It reads an English manuscript in plain text or Markdown (UTF-8). It works offline, and changes no file.
+
+## Checking a manuscript
+Build the program once, from this folder, and then give it your manuscript. This checks a short story that comes with it:
 
     stet build -o tmp/echoes
     tmp/echoes --ignore examples/ignore.txt examples/ferry.md
@@ -29,7 +34,9 @@ SENTENCE OPENINGS
 81 words: 3 echoes, 1 repeated opening, 2 repeats spared.
 ```
 
-Each use is shown at its line and column. The loudest echoes come first: a score gains ten points if the word is twice as rare, or its uses are twice as close.
+Each entry shows the line and column of every use. The loudest echoes come first: a score gains ten points if the word is twice as rare, or its uses are twice as close. The forms of a word count as one, so "glimmered" echoes "glimmer". Sentences that begin alike have a section of their own, and no echo crosses a chapter break.
+
+This story is meant to repeat "ferry" and "water", so examples/ignore.txt lists them. The two repeats that were spared are "deep, deep" and "step by step".
 
 | Option | What it does |
 |-|-|
@@ -41,55 +48,90 @@ Each use is shown at its line and column. The loudest echoes come first: a score
 | `-a`, `--all` | Lists every entry. |
 | `-d`, `--deliberate` | Also lists the repeats and names that were spared, and any entries that were kept. |
 
-`-i`, `-k` and `-c` can be repeated. With no file, it reads standard input. It exits with 0 whether or not there are echoes, with 2 for a bad option or a file that it can't read, and with 3 if output was lost. If its reader goes away, as after `| head`, it stops quietly with 141.
+You can give `-i`, `-k` and `-c` more than once. If you name no manuscript, the program reads standard input.
 
-## Keeping the echoes that you meant
-Save a draft's report, and delete the entries that you mean to fix. Then give what's left to the next draft's check:
+### Keeping the echoes that you meant
+Save a report, and delete from it the entries that you mean to fix. Then give what's left to the next draft's check, which lists only what's new or changed:
 
-    tmp/echoes --all draft1.md > kept.txt
-    tmp/echoes --keep kept.txt draft2.md
+    tmp/echoes --all examples/ferry.md > tmp/kept.txt
+    tmp/echoes --keep tmp/kept.txt examples/ferry.md
 
-That lists only what's new or changed, and its last line counts the rest, as in `81 words: 4 echoes, 1 repeated opening, 2 repeats spared, 1 kept.` With `--deliberate`, they're listed under `KEPT`. To keep more, paste them into kept.txt, or into a file for another `--keep`. Don't send a report to kept.txt with `>` while you're using it, since the shell empties it first.
+```
+81 words: 0 echoes, 0 repeated openings, 2 repeats spared, 6 kept.
+```
 
-- **A saved entry** is an entry's first line, as it was printed, and the lines for uses that come straight after it. Any other line, even a blank one, ends it and is skipped, so you can write notes between entries. Indentation, line endings and a byte-order mark don't matter.
-- **An echo or an opening is kept** if a single saved entry has a score, a line with the same excerpt for each of its uses, and at most twice its distance. The excerpt is the text after the line and column.
-- **It stays kept** when it moves, is copied or loses a use. Positions, numbering, titles, counts, sections and scores aren't compared.
-- **It comes back,** with all its uses, when it gains one or its distance falls below half. **An edit within an excerpt also brings it back,** even an edit of the words around the brackets.
-- **A spared repeat** is never kept, and one that was saved keeps nothing.
+Nothing was deleted or revised here, so all six entries are kept. To keep more later, paste them into that file. Don't send a report there with `>` while you're using it with `--keep`, since the shell empties it first.
 
-## Notes to yourself
-A Markdown comment in the manuscript is read as a single space:
+### Leaving notes to yourself
+A Markdown comment that opens and closes on one line isn't searched, counted or shown:
 
     A gossamer thread hung from the gate. <!-- gossamer again? -->
 
-- **A comment has to close on the line where it opens.** It runs from `<!--` to the first `-->` after those four characters. A line may have several, and they don't nest. A `<!--` that isn't closed on its line is ordinary text, and so is a stray `-->`.
-- **Its words** aren't searched, counted or shown, and have no say in distances, rarity or names. Its punctuation ends no sentence, and a phrase may run across it. So a note after a sentence doesn't bring back an entry that you kept.
-- **A line with nothing but comments is blank.** A comment beside a heading doesn't count toward its 20 words.
-- **A comment can mark a break,** as with `-c '<!-- scene'`. A line is one if it starts with the marker, either as it's written or with its comments read as spaces.
-- **Columns do count a comment's characters,** so that each position still leads to its word in your file.
+## What is proved, and what is only tested
+The program is written in Stet, whose compiler can prove that a piece of code keeps a rule for every input. A test only tries some inputs. A *striking* word, here and below, is one that isn't on your ignore list, a grammar word or a name.
 
-This is only for the manuscript, and not for ignore lists or saved reports.
+These things are **proved** about the steps of the program:
+- The line and column that are stored for each use are exact.
+- Every echo is real. Its uses have the same words, and each is within your distance of the one before.
+- If a chapter uses a striking word twice within that distance, the search puts both uses in entries, though an entry may be spared as deliberate.
+- An echo begins and ends with a striking word, so an ignored word never makes one.
+- All of an echo's uses are in the one chapter that was searched.
+- Apart from openings, a phrase of two words or more never has two entries within that distance of each other, and no entry lies wholly inside longer ones.
+- An entry passes the check for `--keep` only if one saved entry has the excerpt of each of its uses.
+- Taking out your comments turns each into a space, and changes nothing else in the text.
 
-## What counts
-- **Endings** are folded together, in the manuscript and on the ignore list, whichever form is listed. "Which forms are one word", below, has the details.
-- **Grammar words,** such as "the", "was" and "said", numbers in digits and names don't echo, but they can be inside a phrase. A grammar word is still one with any number of 've, 'll, 'd and 're after it, as in "shouldn't've".
-- **A name** is a word that has a capital in mid-sentence, and is never in lower case. A word that's all in capitals doesn't show one.
-  - A capital counts after a space, a comma or a semicolon inside a sentence, and after a title or an initial, as in `Mr. Pell`.
-  - It also counts after a comma, a closing quotation mark and a space, on the same line, as in `"Come in," Tom said`. The comma may be outside the mark, as in `"Come in", Tom said`, whatever comes before that. The mark may be single or double, straight or curly.
-  - It shows nothing at the start of a line, after an opening quotation mark, or after other punctuation. That includes a full stop, a question mark or an exclamation mark, with or without a closing quotation mark, as in `"Who?" Tom said`. So a speaker who only ever follows `?"` or `!"` isn't a name, and belongs on the ignore list.
-  - If some form of a word is in lower case, each spelling is judged by itself, together with its -'s. So Carrie is a name though "carried" is used, and it's a separate word: it doesn't match "carried" or "carries", or count toward their rarity. But "rose" still stops Rose from being a name.
+These things are **only tested**:
+- Telling words apart is only tested. The proofs take it as given which spellings are one word, and which words are grammar or names.
+- Recognizing headings, sentences, dialogue tags and deliberate repetition is only tested, and so is finding openings such as "She was".
+- Reading your ignore list and saved reports is only tested, and so are the scores, the excerpts and the printed report.
+- Putting the steps together is only tested. The proofs don't show that every chapter is searched, with its own text and your options, or that what's found is then put in the right section, ranked, totaled and printed.
+
+[The proofs and tests in detail](#the-proofs-and-tests-in-detail) says just where each proof stops.
+
+## Known limits
+The program knows a name by its capital in mid-sentence, so it misses some names and reports them like other words. Put those on your ignore list.
+- A speaker who only ever follows `?"` or `!"` isn't a name. So `"Who?" Tom asked. "Run!" Tom said.` has an echo of Tom.
+- No name shows after a title that the program doesn't know, such as Fr., or after an accented initial. The titles that it knows are Mr., Mrs., Ms., Dr., St., Mt., Prof., Rev., Capt., Col., Lt. and Sgt.
+- No name shows in italics alone, as in `_Titanic_`, or where its capital isn't its first letter, as in d'Artagnan.
+
+It has these other limits:
+- An underlined title straight after another isn't a heading. A blank line between them makes it one.
+- `#`, `# # #`, `xxx`, `[1]` or `L.` alone after a blank line ends a chapter.
+- A word that's typed twice where a block quotation wraps is spared, and so is a short paragraph that's pasted twice.
+- "Cliché" and "clichéd" don't count as one word, and nor do "eye" and "eying".
+- "Shan't" and "needn't" echo, as if they were striking words.
+- Link addresses and other markup are searched as prose.
+- A huge `--within` is slow on a very long chapter.
+
+That's all you need to use the program. The rest of this page is for looking things up.
+
+## The fine print
+NOTES.md has the rules that must always hold, and the few details that aren't here.
+
+### Grammar words and names
+Grammar words such as "the", "was" and "said", numbers in digits and names don't echo, but they can be inside a phrase. A grammar word is still one with any number of 've, 'll, 'd and 're after it, as in "shouldn't've".
+
+A name is a word that has a capital in mid-sentence, and is never in lower case. A word that's all in capitals doesn't show one.
+- A capital counts after a space, a comma or a semicolon inside a sentence, and after a title or an initial, as in `Mr. Pell`.
+- It also counts after a comma, a closing quotation mark and a space, on the same line, as in `"Come in," Tom said`. The comma may be outside the mark, as in `"Come in", Tom said`, whatever comes before that. The mark may be single or double, straight or curly.
+- It shows nothing at the start of a line, after an opening quotation mark, or after other punctuation. That includes a full stop, a question mark or an exclamation mark, with or without a closing quotation mark, as in `"Who?" Tom said`.
+- If some form of a word is in lower case, each spelling is judged by itself, together with its -'s. So Carrie is a name though "carried" is used, and it's a separate word: it doesn't match "carried" or "carries", or count toward their rarity. But "rose" still stops Rose from being a name.
+
+### Sentences, phrases and openings
 - **A speech and its tag are one sentence,** as in `"Who?" I whispered`, so they're only a refrain if both come back. After `?`, `!`, `...` or `…` and a closing quotation mark, the sentence goes on if the next word is "I", a title such as Mr., or not a grammar word, unless a blank line or an opening quotation mark comes first. So `"Who?" She turned.` is two sentences, but `"Who?" Silence fell.` reads as one.
 - **Deliberate repetition** is spared: a whole sentence that comes back, even with other endings, a doubling ("deep, deep") and a pairing ("step by step").
 - **A phrase** has one entry, even where its uses overlap, as in "drip, drip, drip". Its words have none of their own, unless they're also used outside the longer entries.
 - **Sentence openings** have their own section. Even grammar words and names count there, if two sentences in a row share two words, or three share one. The whole run is listed, even if some of its sentences also repeat in another way. But it gets no extra entry if they all share an opening that has a striking word, or are all the same sentence, or if it lies inside one use of a repeated phrase.
-- **A chapter break** is a Markdown heading, a line such as `Chapter 12`, `PART II: The Well` or `Epilogue`, or a number by itself after a blank line.
-  - After Chapter, the number may be an ordinal in words, from first to ninety-ninth, with or without "the", as in `Chapter the Second`. Part and Book take no ordinals.
-  - A line that starts with Chapter, Part, Epilogue or the like may have up to 20 words, counting from its start. A longer one is prose, unless it's underlined. Markdown headings and `--chapter` lines may be any length too.
-  - A shorter line of prose, such as `Chapter one. That was all.`, can still be mistaken for a heading, and then it isn't searched.
-  - `Chapter 2, The Well`, `Two.`, `2. The Well` and a question over dashes aren't breaks. To make one a break, write it as a Markdown heading, or use `--chapter`.
 
-## Which forms are one word
-The regular endings are -'s, -s, -es, -ed, -ing and -ly, with the usual changes of spelling, as in hope/hoping, hop/hopped and weary/wearily. That includes:
+### Chapter breaks
+A chapter break is a Markdown heading, a line such as `Chapter 12`, `PART II: The Well` or `Epilogue`, or a number by itself after a blank line.
+- After Chapter, the number may be an ordinal in words, from first to ninety-ninth, with or without "the", as in `Chapter the Second`. Part and Book take no ordinals.
+- A line that starts with Chapter, Part, Epilogue or the like may have up to 20 words, counting from its start. A longer one is prose, unless it's underlined. Markdown headings and `--chapter` lines may be any length too.
+- A shorter line of prose, such as `Chapter one. That was all.`, can still be mistaken for a heading, and then it isn't searched.
+- `Chapter 2, The Well`, `Two.`, `2. The Well` and a question over dashes aren't breaks. To make one a break, write it as a Markdown heading, or use `--chapter`.
+
+### Which forms are one word
+Endings are *folded* together, in the manuscript and on the ignore list, whichever form is listed. The regular endings are -'s, -s, -es, -ed, -ing and -ly, with the usual changes of spelling, as in hope/hoping, hop/hopped and weary/wearily. That includes:
 - a noun in i or u, and its plural: taxi/taxis, menu/menus;
 - a noun in s, and its plural: bus/buses, iris/irises, alias/aliases;
 - an adjective in -ic, -ble or -ed, and its adverb: frantic/frantically, feeble/feebly, wicked/wickedly.
@@ -107,15 +149,39 @@ Folding goes by spelling, so these kinds **don't fold**. To ignore one, list eac
 
 Spelling also joins a few strangers, such as "suit" and "suite". And "comic" joins "comical", since "comically" is the adverb of both.
 
-## How it works
-1. src/first_pass.stet cuts the manuscript at headings, and shares the pieces among the cores.
-2. src/comments.stet puts a space for each comment, and src/manuscript.stet turns each chapter into word numbers. src/spans.stet finds the words, and src/spellings.stet looks them up.
-3. src/links.stet keeps the words that could echo, and src/shifts.stet compares that list with shifted copies of itself, 64 words at a time, using SIMD.
-4. src/phrases.stet extends the matches into phrases, src/chains.stet joins each phrase's uses, and src/echoes.stet sorts them into kinds. src/overlaps.stet merges or drops the entries that say the same thing. A few bytes are kept for each.
-5. Once every word has been counted, src/survey.stet settles the names, and goes back to the chapters that need it. src/leaders.stet chooses those with the top entries.
+### Saved reports
+- **A saved entry** is an entry's first line, as it was printed, and the lines for uses that come straight after it. Any other line, even a blank one, ends it and is skipped, so you can write notes between entries. Indentation, line endings and a byte-order mark don't matter.
+- **An echo or an opening is kept** if a single saved entry has a score, a line with the same excerpt for each of its uses, and at most twice its distance. The excerpt is the text after the line and column.
+- **It stays kept** when it moves, is copied or loses a use. Positions, numbering, titles, counts, sections and scores aren't compared.
+- **It comes back,** with all its uses, when it gains one or its distance falls below half. **An edit within an excerpt also brings it back,** even an edit of the words around the brackets.
+- **A spared repeat** is never kept, and one that was saved keeps nothing.
+
+With `--deliberate`, the kept entries are listed under `KEPT`.
+
+### Comments
+A comment is read as a single space.
+- **A comment has to close on the line where it opens.** It runs from `<!--` to the first `-->` after those four characters. A line may have several, and they don't nest. A `<!--` that isn't closed on its line is ordinary text, and so is a stray `-->`.
+- **Its words** aren't searched, counted or shown, and have no say in distances, rarity or names. Its punctuation ends no sentence, and a phrase may run across it. So a note after a sentence doesn't bring back an entry that you kept.
+- **A line with nothing but comments is blank.** A comment beside a heading doesn't count toward its 20 words.
+- **A comment can mark a break,** as with `-c '<!-- scene'`. A line is one if it starts with the marker, either as it's written or with its comments read as spaces.
+- **Columns do count a comment's characters,** so that each position still leads to its word in your file.
+
+This is only for the manuscript, and not for ignore lists or saved reports.
+
+### Exit codes
+The program exits with 0 whether or not there are echoes, with 2 for a bad option or a file that it can't read, and with 3 if output was lost. If its reader goes away, as after `| head`, it stops quietly with 141.
+
+## For programmers
+
+### How it works
+1. src/first_pass.stet shares the manuscript among the cores, in pieces. src/chapters.stet scans it for the lines that src/headings.stet takes for headings.
+2. src/comments.stet puts a space for each comment, and src/manuscript.stet turns each chapter into word numbers. src/spans.stet finds the words, src/vocabulary.stet numbers them, and src/gaps.stet reads the punctuation between them.
+3. src/links.stet picks out the words that could echo, and src/shifts.stet compares that list with shifted copies of itself, 64 words at a time, using SIMD.
+4. src/phrases.stet extends the matches into phrases, src/chains.stet joins each phrase's uses, and src/echoes.stet sorts them into kinds. src/openings.stet finds the sentences that open alike, and src/overlaps.stet merges or drops the entries that say the same thing. A few bytes are stored for each.
+5. Once every word has been counted, src/names.stet settles the names, and src/verdicts.stet works out each word's rarity. src/survey.stet then goes back to the chapters that need it, and src/leaders.stet chooses those with the top entries.
 6. src/ranking.stet puts the echoes in order, and src/report.stet prints them a batch at a time. With `--keep`, src/saved.stet reads the saved entries, and src/keeping.stet says which echoes they keep.
 
-## Speed
+### Speed
 These times are for four cores with AVX-512, on a shared machine where they vary by a quarter. With only AVX2 they're about 15% longer.
 
 | Manuscript | Report | Time | Memory |
@@ -130,12 +196,10 @@ The text stays in memory for `--all` or `--keep`, or if it comes from a pipe or 
 
 bench/shelf.py writes that shelf. The build is guided by src/main.counts, which bench/train.sh renews.
 
-## What's proved
-The numbers are those of the rules in NOTES.md. Each proof is about runs that finish, and the longer ones are in src/proofs/.
+### The proofs and tests in detail
+`stet prove --thorough` checks the proofs, and `stet test --thorough --scripts` runs the tests. Each proof is about runs that finish, and the longer ones are in src/proofs/.
 
-All the rules share two gaps, which are **only tested**:
-- **Telling words apart.** That's deciding which spellings are the same word, and which words are grammar or names. The proofs take those decisions as given. A *striking* word is one that isn't ignored, grammar or a name.
-- **Putting the steps together.** Most proofs are about one step, such as searching one chapter. They don't show that every chapter is searched, with its own text and your options, or that what's found is then put in the right section, ranked, totaled and printed.
+The numbers are those of the rules in NOTES.md. For every rule, telling words apart and putting the steps together are only tested.
 
 | Rule | What's proved | What's only tested |
 |-|-|-|
@@ -155,19 +219,16 @@ The shortcuts that make it fast have proofs of their own:
 - **Choosing chapters for `--top N`.** A chapter with entries in a section is only passed over if N others each have a better best score there, or the same and come earlier. Working out each chapter's best score, and going back to those that are chosen, are only tested.
 - **Storing entries in a few bytes.** Each of a chapter's entries is counted and stored once, and reads back with the same kind, distance, score and uses.
 
-REVIEWS.md lists the bugs that have been found in the parts that are only tested.
-
-## What's only tested
-Besides what's named above:
-- Rule 7, that a speaker's name doesn't echo, and nor does one that folds with another word.
-- Rules 9 and 10, that keeping loses and changes no entry, and that a draft's own report keeps all its echoes and openings.
-- Endings, contractions, sentences, dialogue tags, deliberate repetition, scores, excerpts and the printed report.
+These are only tested too:
+- No name echoes, even a speaker's or one that folds with another word (rule 7).
+- Keeping loses and changes no entry, and a draft's own report keeps all its echoes and openings (rules 9 and 10).
 - The report is the same however the manuscript is cut up and shared among cores.
 - A file that isn't text is refused, and one that changes is read again.
 
+A module's tests are beside it. Those in src/main.tests and src/command/ run the whole command, and one of them checks this page's examples.
+
 src/plain/ has a plain version of the program, and the tests compare the two on generated manuscripts. To change a rule, change it in both. Its rules for headings, sentences, endings and names are close copies of the program's, so it can't show that those are right. Each kind of regular ending is tried on invented words, as an echo and on the ignore list.
 
-test/manuscripts.py checks the built program's reports against all eleven rules, without the plain version. Its manuscripts come from test/invented.py, which knows each word's root, position and chapter from how it wrote it. They have names, every form of heading, lines that only look like headings, and each kind of regular ending. Putting comments in place of their spaces has to move the columns, and change nothing else.
+test/manuscripts.py checks the built program's reports against all eleven rules, with the help of test/entry_rules.py and without the plain version. Its manuscripts come from test/invented.py, which knows each word's root, position and chapter from how it wrote it. They have names, every form of heading, lines that only look like headings, and each kind of regular ending. Putting comments in place of their spaces has to move the columns, and change nothing else.
 
-## What's checked as it runs
-Each piece of the manuscript has to have been read exactly once, and sentences have to start in order. Indexes and arithmetic that aren't proved safe are checked too. If such a check fails, the program stops.
+Some things are checked as the program runs. Each piece of the manuscript has to have been read exactly once, and sentences have to start in order. Indexes and arithmetic that aren't proved safe are checked too. If such a check fails, the program stops.

@@ -74,6 +74,16 @@ test "a position counts characters and any kind of line end, but no byte-order m
   expect report_of("", input) == expected
 }
 
+pub const ferry: [u8] = embed "../examples/ferry.md"
+const ferry_ignore_list: [u8] = embed "../examples/ignore.txt"
+const readme: [u8] = embed "../README.md"
+
+test "README.md shows what its examples print" {
+  first = report_of("--ignore ignore.txt", ferry, [("ignore.txt", ferry_ignore_list)])
+  second = report_of("--keep kept.txt", ferry, [("kept.txt", report_of("--all", ferry))])
+  for report in [first, second] { expect readme.contains("```\n{report}```\n") }
+}
+
 test "each option" {
   expect report_of("-w 8 story").contains(": 1 echo,")
   expect report_of("-i doors -i silk story").starts_with("15 words: 0 echoes,")

@@ -1,10 +1,8 @@
 // Runs the command with --keep.
 import server/scenarios
-import ../main { report_of, run_once }
+import ../main { ferry, report_of, run_once }
 
 with scenarios
-
-const ferry: [u8] = embed "../../examples/ferry.md"
 
 test "a kept entry frees its place in the top entries" {
   earlier = """
